@@ -1,0 +1,48 @@
+# Notes
+
+## Open questions about the spec
+- **Is the target a number of pieces, or a share of the run?** "How many sold of those that were
+  made" can be read either way. Here it's a number of pieces. The head buyer enters both how many
+  were made and how many sold, and only the number sold is compared with the target. So a run that's
+  smaller than its target misses even if it sells out, and the form warns of that.
+- **When is a weight kept between one and ten?** Here it's once, after the whole sum. So seven right
+  calls and then a wrong one leave a weight of ten, and not nine.
+- **May the head buyer vote?** Here they may, though they also set the target and enter the sales
+  that judge their own calls. Every figure that they enter stays on show, with their name.
+- **Do names show after the close?** Here they do, with each vote's reason and weight, so that anyone
+  can check a verdict. Nobody is shown another's history, but they could piece it together.
+- **Does the verdict bind the head buyer?** Here it's advice. They may make a sample that the team
+  turned down, or drop one that it liked.
+
+## Rules that must always hold
+Who may do what:
+- A **visitor** sees nothing but the sign-in form. Nobody joins without an invitation.
+- A **team member** votes, and sees the open samples, every verdict and their own history.
+- A **head buyer** can also prepare samples, open, withdraw and close votes, enter what was made and
+  sold, and invite or disable team members. Only head buyers see drafts.
+- An **admin** can do all that a head buyer can, and also gives out roles.
+
+Voting:
+1. The target is set before anyone votes. Once a vote is open, nothing about its sample changes.
+2. I have one vote on each sample. Only I can cast or change it, and only while the vote is open.
+3. Until the close, nobody else can see my vote or my reason, not even a head buyer or an admin.
+4. A verdict counts every vote once, at the weight that its voter had at the close.
+5. A verdict never changes and is never removed, whatever sells later.
+
+Weights:
+
+6. My weight is five, plus my right calls, minus my wrong ones, kept between one and ten.
+7. My yes was right if the sample sold at least its target, and my no was right if it sold fewer.
+8. A sample that wasn't made, that has no sales entered or that I didn't vote on changes nothing.
+9. Sales are only entered after the close, and never exceed what was made. A mistake can be
+   corrected, but the earlier figure stays on record.
+
+## Other rules that a user would notice
+- While a vote is open, everyone sees how many people have voted, but not who.
+- A vote can be changed or taken back until the close. It may have a short reason.
+- Equal weight on both sides is a tie, which is neither a yes nor a no.
+- A vote that nobody has voted in can't be closed, only withdrawn.
+- Withdrawing a vote throws its votes away unseen, and puts the sample back among the drafts.
+- Correcting sales corrects today's weights too, as if the right figure had been entered then.
+- The votes of someone whose account is disabled still count, even on a sample that's still open.
+- Prices are in Turkish lira.
