@@ -1,0 +1,50 @@
+// How a garment is described, in the reader's language.
+import locale
+import messages { translate }
+import ../../share/garment { Color, Garment, Kind }
+
+table Say             | text: Literal? {
+  target(pieces: Int) | `Target {pieces, number}`
+}
+
+Say is translated
+
+pub table kind_name(kind: Kind) -> Text {
+  :dress    => translate("Dress")
+  :blouse   => translate("Blouse")
+  :tee      => translate("T-shirt")
+  :knit     => translate("Knitwear")
+  :jacket   => translate("Jacket")
+  :coat     => translate("Coat")
+  :trousers => translate("Trousers")
+  :skirt    => translate("Skirt")
+}
+
+pub table color_name(color: Color) -> Text {
+  :black    => translate("Black")
+  :ivory    => translate("Ivory")
+  :gray     => translate("Gray")
+  :camel    => translate("Camel")
+  :brown    => translate("Brown")
+  :red      => translate("Red")
+  :burgundy => translate("Burgundy")
+  :pink     => translate("Pink")
+  :orange   => translate("Orange")
+  :yellow   => translate("Yellow")
+  :olive    => translate("Olive")
+  :green    => translate("Green")
+  :sky      => translate("Sky blue")
+  :navy     => translate("Navy")
+  :lilac    => translate("Lilac")
+}
+
+// The sign is written here, since English would otherwise show "TRY".
+fn price(garment: Garment) -> Text { "₺{locale.number(garment.price, decimals: 2)}" }
+
+pub fn summary(garment: Garment) -> Text {
+  "{kind_name(garment.kind)} · {color_name(garment.color)} · {price(garment)}"
+}
+
+pub fn summary_with_target(garment: Garment) -> Text {
+  "{summary(garment)} · {say(:target(garment.target))}"
+}

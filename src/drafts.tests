@@ -1,0 +1,54 @@
+import test_tabs { BrowserTab, css }
+import server/scenarios { TestClient, anonymous }
+import ../share/garment { Name, Pieces }
+import ./account { joined }
+import ./main { play }
+import ./people { invited }
+
+with scenarios, test_tabs
+
+pub fn head_buyer() -> TestClient { invited("Hale", :buyer).0 }
+
+pub fn garment(name: Name, target: Pieces = 100) -> Garment { Garment { name, price: 900, target } }
+
+fn fill_in(tab: BrowserTab, target: Str) {
+  tab.type("Name", "Linen coat")
+  tab.type("Kind", "coat")
+  tab.type("Color", "olive")
+  tab.type("Price in lira", "2499.90")
+  tab.type("Sales target", target)
+}
+
+test "a head buyer saves a draft, and finds it on the desk" {
+  play(() => {
+    tab = head_buyer().open_tab("/desk")
+    expect tab.is_visible("No drafts.")
+    tab.click("New sample")
+    fill_in(tab, "1200")
+    tab.click("Save draft")
+    tab.click("Desk")
+    expect tab.texts(css("#drafts li a")) == ["Linen coat"]
+    expect tab.texts(css("#drafts li small")) == ["Coat · Olive · ₺2,499.90 · Target 1,200"]
+  })
+}
+
+test "a sample needs a real target, and what was typed stays" {
+  play(() => {
+    hale = head_buyer()
+    tab = hale.open_tab("/desk/new")
+    fill_in(tab, each("0", "-5", "1000001"))
+    tab.click("Save draft")
+    expect tab.is_visible("Enter a whole number from 1 to 1,000,000.")
+    expect tab.value("Name") == "Linen coat" and hale.send(Server.drafts.list()).is_empty()
+  })
+}
+
+test "only head buyers see or add drafts" {
+  play(() => {
+    ali = joined("Ali")
+    expect ali.send(Server.drafts.list()) fails e and e.kind is :forbidden
+    expect ali.send(Server.drafts.add(garment("Coat"))) fails e and e.kind is :forbidden
+    expect anonymous().send(Server.drafts.list()) fails e and e.kind is :signed_out
+    expect not ali.open_tab("/account").is_visible("Desk")
+  })
+}
