@@ -13,6 +13,19 @@ h2 { font-size: 1.35rem; font-weight: 500 }
 .brand { font-family: var(--font-heading); font-size: 1.2rem }
 .pair { display: grid; grid-template-columns: 1fr 1fr; gap: 1rem; align-items: start }
 
+/* A sample's picture, and a screen that has one beside its details */
+.picture { aspect-ratio: 5 / 6; overflow: hidden; border-radius: var(--radius); background: light-dark(#efe9df, #c9c2b6) }
+.list .picture { flex: none; width: 3rem }
+.sketch { display: block; width: 100%; height: 100%; fill: none; stroke: #2a2622; stroke-width: 1.1; stroke-linejoin: round; stroke-linecap: round }
+.sketch .seams { stroke-width: .8; opacity: .6 }
+.sketch .light-thread { stroke: #fff; opacity: .45 }
+.spread { display: grid; grid-template-columns: minmax(0, 2fr) minmax(0, 3fr); gap: 2.5rem; align-items: start }
+.spread > .stack { --gap: 1.25rem }
+.as-typed { white-space: pre-line; overflow-wrap: anywhere }
+@media (width < 48rem) {
+  .spread { grid-template-columns: minmax(0, 1fr); gap: 1.25rem }
+}
+
 /* Signing in */
 .doorway { max-width: 28rem; padding-top: 10vh }
 .doorway > .brand { display: flex; gap: .5rem; align-items: center; justify-content: center; font-size: 1.6rem; color: inherit; text-decoration: none }

@@ -10,3 +10,7 @@ pub fn is_buyer(user: User) -> Bool { user.role >= Role.buyer.rank() }
 // ## Drafts, which only head buyers see
 
 pub fn drafts(db: State, _buyer: Staff) -> List<(Text, SampleDraft)> { db.drafts.all().to_list() }
+
+pub fn draft(db: State, _buyer: Staff, id: Str) -> SampleDraft {
+  db.drafts.get(id) else fail calls.not_found("That draft has been deleted, or put to the vote.")
+}

@@ -1,7 +1,7 @@
 import test_tabs { BrowserTab, css }
 import server/scenarios { TestClient, anonymous }
 import ../share/garment { Name, Pieces }
-import ./account { joined }
+import ./account { joined, signed_in }
 import ./main { play }
 import ./people { invited }
 
@@ -50,5 +50,35 @@ test "only head buyers see or add drafts" {
     expect ali.send(Server.drafts.add(garment("Coat"))) fails e and e.kind is :forbidden
     expect anonymous().send(Server.drafts.list()) fails e and e.kind is :signed_out
     expect not ali.open_tab("/account").is_visible("Desk")
+  })
+}
+
+test "a draft is edited, and is only deleted once that's confirmed" {
+  play(() => {
+    hale = head_buyer()
+    tab = hale.open_tab("/desk/drafts/{hale.send(Server.drafts.add(garment("Coat")))}")
+    tab.click("Edit")
+    fill_in(tab, "250")
+    tab.click("Save draft")
+    expect tab.texts(css(".facts dd")) == ["250 pieces", "₺2,499.90"]
+    tab.click("Delete")
+    tab.click("Cancel")
+    expect hale.send(Server.drafts.list()).size == 1
+    tab.click("Delete")
+    tab.click("Delete it")
+    expect tab.address() == "/desk" and tab.is_visible("No drafts.")
+  })
+}
+
+test "a screen that's out of date can't overwrite or delete another buyer's edit" {
+  play(() => {
+    (hale, admin) = (head_buyer(), signed_in("admin"))
+    id = hale.send(Server.drafts.add(garment("Coat", 100)))
+    seen = hale.send(Server.drafts.get(id))
+    _ = admin.send(Server.drafts.update(id, Edit.of(seen.garment, garment("Coat", 500))))
+    late_edit = Server.drafts.update(id, Edit.of(seen.garment, garment("Parka", 100)))
+    expect hale.send(late_edit) fails e and e.code == "changed_elsewhere"
+    expect hale.send(Server.drafts.delete(Seen.of(seen))) fails e and e.code == "changed_elsewhere"
+    expect hale.send(Server.drafts.get(id)).garment == garment("Coat", 500)
   })
 }

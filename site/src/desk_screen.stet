@@ -4,6 +4,7 @@ import messages { translate }
 import ../../src/drafts
 import ./garment_words
 import ./layout { Shell }
+import ./picture { Picture }
 
 view DeskScreen() at "/desk" in Shell {
   live all_drafts = await Server.drafts.list()
@@ -24,6 +25,7 @@ view DeskScreen() at "/desk" in Shell {
     <ul class="list">
       for draft in @all_drafts {
         <li>
+          <Picture garment={draft.garment}/>
           <div>
             <a href="/desk/drafts/{draft.id}">{draft.garment.name}</a>
             <small>{garment_words.summary_with_target(draft.garment)}</small>

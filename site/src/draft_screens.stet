@@ -1,28 +1,100 @@
 // Where a head buyer prepares a sample.
+import calls
 import editing { Draft }
 import messages { translate }
 import router
+import widgets/dialog
 import ../../share/garment { Color, Garment, Kind }
-import ../../src/drafts
+import ../../src/drafts { ShownDraft }
+import ./garment_facts { GarmentFacts }
 import ./garment_words { color_name, kind_name }
 import ./layout { Field, Shell }
+import ./picture { Picture }
+import ./sketch { Sketch }
 
 view NewSample() at "/desk/new" in Shell {
   var typed = Draft<Garment>.blank()
 
   <title>{translate("New sample")}</title>
-  <h1>{translate("New sample")}</h1>
+  <div class="spread">
+    <div class="picture wide-only">
+      <Sketch kind={@typed.kind.value() else :dress} color={@typed.color.value() else :black}/>
+    </div>
+    <div class="stack">
+      <h1>{translate("New sample")}</h1>
+      <form
+        edits={edit @typed}
+        key={1}
+        on.submit={
+          id = await Server.drafts.add(form)
+          form.reset()
+          router.replace("/desk/drafts/{id}")
+        }
+      >
+        <GarmentFields garment={edit @typed}/>
+        <footer><button class="primary">{translate("Save draft")}</button></footer>
+      </form>
+    </div>
+  </div>
+}
+
+view DraftScreen(id: Text) at "/desk/drafts/{id}" in Shell {
+  live draft = await Server.drafts.get(id)
+  var is_editing = false
+
+  <title>{@draft.garment.name}</title>
+  <div class="spread">
+    <Picture garment={@draft.garment}/>
+    <div class="stack">
+      if @is_editing {
+        <h1>{translate("Edit the draft")}</h1>
+        <DraftEditor draft={@draft} on.close={@is_editing = false}/>
+      } else {
+        <GarmentFacts garment={@draft.garment}>
+          <span class="badge">{translate("Draft")}</span>
+        </GarmentFacts>
+        <DraftButtons draft={@draft} on.edit={@is_editing = true}/>
+      }
+    </div>
+  </div>
+}
+
+view DraftButtons(draft: ShownDraft, on.edit) {
+  live decision = calls.deciding_on(draft)
+
+  fn delete() {
+    question = translate("Delete this draft?")
+    if await dialog.confirm(question, accept: translate("Delete it"), is_destructive: true) {
+      await Server.drafts.delete(@decision.seen)
+      router.replace("/desk")
+    }
+  }
+
+  <div class="card stack">
+    <p>{translate("The team can't see this sample yet.")}</p>
+    <div class="row">
+      <button on.click={on.edit()}>{translate("Edit")}</button>
+      <button class="ghost end" on.click={await delete()}>{translate("Delete")}</button>
+    </div>
+  </div>
+}
+
+view DraftEditor(draft: ShownDraft, on.close) {
+  var typed = Draft.of(draft.garment)
+
   <form
     edits={edit @typed}
-    key={1}
+    key={draft.id}
     on.submit={
-      _ = await Server.drafts.add(form)
-      form.reset()
-      router.replace("/desk")
+      await Server.drafts.update(draft.id, form)
+      on.close()
     }
   >
     <GarmentFields garment={edit @typed}/>
-    <footer><button class="primary">{translate("Save draft")}</button></footer>
+    <footer>
+      <button class="primary">{translate("Save draft")}</button>
+      <button type="button" on.click={on.close()}>{translate("Cancel")}</button>
+    </footer>
   </form>
 }
 

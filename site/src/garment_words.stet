@@ -5,6 +5,7 @@ import ../../share/garment { Color, Garment, Kind }
 
 table Say             | text: Literal? {
   target(pieces: Int) | `Target {pieces, number}`
+  pieces(count: Int)  | `{count, plural, one {# piece} other {# pieces}}`
 }
 
 Say is translated
@@ -39,7 +40,9 @@ pub table color_name(color: Color) -> Text {
 }
 
 // The sign is written here, since English would otherwise show "TRY".
-fn price(garment: Garment) -> Text { "₺{locale.number(garment.price, decimals: 2)}" }
+pub fn price(garment: Garment) -> Text { "₺{locale.number(garment.price, decimals: 2)}" }
+
+pub fn pieces(count: Int) -> Text { say(:pieces(count)) }
 
 pub fn summary(garment: Garment) -> Text {
   "{kind_name(garment.kind)} · {color_name(garment.color)} · {price(garment)}"
