@@ -1,0 +1,65 @@
+// A vote, and the two ways that votes are added up.
+
+pub type Choice = yes | no
+pub type Reason = Text where it.char_count() <= 280, "Keep your reason to 280 characters."
+pub data Vote { choice: Choice, reason: Reason = "" }
+
+// Nobody is ever left with no say, and nobody outweighs more than ten others.
+pub type Weight = Int where 1 <= it <= 10
+
+// A vote as a verdict keeps it, with the weight that its voter had at the close.
+pub data CountedVote { voter_id: Text, vote: Vote, weight: Weight }
+
+// How much is on each side, in weight or in people.
+pub data Tally { yes: Int, no: Int }
+
+pub fn weighted_tally(votes: [CountedVote]) -> Tally {
+  claim result.yes == votes.sum(it => if it.vote.choice is :yes { Int(it.weight) } else { 0 })
+  claim result.no == votes.sum(it => if it.vote.choice is :no { Int(it.weight) } else { 0 })
+
+  var yes = 0, no = 0
+  for counted in votes {
+    match counted.vote.choice {
+      :yes => yes += counted.weight
+      :no => no += counted.weight
+    }
+  }
+
+  Tally { yes, no }
+}
+
+pub fn plain_tally(votes: [CountedVote]) -> Tally {
+  claim result.yes == votes.count(it => it.vote.choice is :yes)
+  claim result.no == votes.count(it => it.vote.choice is :no)
+
+  yes = votes.count(it => it.vote.choice is :yes)
+  Tally { yes, no: votes.size - yes }
+}
+
+// Returns none for a tie.
+pub fn Tally.winner(self) -> Choice? {
+  claim (result == some(Choice.yes)) == (@yes > @no)
+  claim (result == some(Choice.no)) == (@no > @yes)
+
+  if @yes == @no { return none }
+  if @yes > @no { Choice.yes } else { Choice.no }
+}
+
+// However the weights fall, they never overrule a team that all voted the same way.
+pub proof fn agreement_is_never_overruled(votes: [CountedVote], choice: Choice) {
+  require not votes.is_empty() and votes.all(it => it.vote.choice == choice)
+  claim weighted_tally(votes).winner() == some(choice)
+}
+
+fn counted(choice: Choice, weight: Weight) -> CountedVote {
+  CountedVote { voter_id: "", vote: Vote { choice }, weight }
+}
+
+test "one proven eye can outweigh two unproven ones, and equal weight is a tie" {
+  votes = [counted(:yes, 9), counted(:no, 5), counted(:no, 3)]
+  expect weighted_tally(votes) == Tally { yes: 9, no: 8 }
+  expect plain_tally(votes) == Tally { yes: 1, no: 2 }
+  expect weighted_tally(votes).winner() == some(Choice.yes)
+  expect plain_tally(votes).winner() == some(Choice.no)
+  expect weighted_tally([counted(:yes, 8), counted(:no, 5), counted(:no, 3)]).winner() is none
+}

@@ -1,0 +1,76 @@
+// How a call is judged by what sold, and what that makes a person's vote weigh.
+import ./garment { Pieces }
+import ./votes { Choice, Weight }
+
+pub type PiecesSold = Int where 0 <= it <= 1_000_000, "Enter a whole number from 0 to 1,000,000."
+
+pub data Sales { made: Pieces, sold: PiecesSold }
+  where sold <= made, "You can't sell more than were made."
+
+// What became of a sample after its verdict.
+pub type Outcome = undecided | not_made | in_production | sold(Sales)
+
+pub type Judgment = right | wrong | unjudged
+
+// Returns none unless sales have been entered.
+pub fn Outcome.met_target(self, target: Pieces) -> Bool? {
+  if self is :sold(sales) { sales.sold >= target } else { none }
+}
+
+pub fn judge(choice: Choice, target: Pieces, outcome: Outcome) -> Judgment {
+  claim match (outcome, choice) {
+    (:sold(sales), :yes) => if sales.sold >= target { result is :right } else { result is :wrong }
+    (:sold(sales), :no) => if sales.sold < target { result is :right } else { result is :wrong }
+    else => result is :unjudged
+  }
+
+  is_seller = outcome.met_target(target) else return :unjudged
+  if is_seller == (choice is :yes) { :right } else { :wrong }
+}
+
+pub const starting_weight = 5
+
+// A person's right and wrong calls.
+pub data Score { right: Size = 0, wrong: Size = 0 }
+
+pub fn Score.of(judgments: [Judgment]) -> Score {
+  claim result.right == judgments.count(it => it is :right)
+  claim result.wrong == judgments.count(it => it is :wrong)
+
+  Score { right: judgments.count(it => it is :right), wrong: judgments.count(it => it is :wrong) }
+}
+
+// The sum before it's kept between one and ten.
+pub fn Score.total(self) -> Int { starting_weight + @right - @wrong }
+
+pub fn Score.weight(self) -> Weight {
+  claim result == max(1, min(10, 5 + @right - @wrong))
+
+  @total().clamp(1, 10)
+}
+
+// Nobody loses by being right, or gains by being wrong, and no one call moves a weight by over 1.
+pub proof fn one_more_call_is_fair(earlier: [Judgment], latest: Judgment) {
+  require earlier.size < Size.max_items()
+
+  spec change = Score.of(earlier + [latest]).weight() - Score.of(earlier).weight()
+  claim match latest {
+    :right => 0 <= change <= 1
+    :wrong => -1 <= change <= 0
+    :unjudged => change == 0
+  }
+}
+
+test "selling exactly the target makes a yes right, and one fewer makes a no right" {
+  (met, missed) = (Sales { made: 150, sold: 100 }, Sales { made: 150, sold: 99 })
+  expect judge(:yes, 100, :sold(met)) is :right and judge(:no, 100, :sold(met)) is :wrong
+  expect judge(:yes, 100, :sold(missed)) is :wrong and judge(:no, 100, :sold(missed)) is :right
+  expect judge(each(:yes, :no), 100, each(:undecided, :not_made, :in_production)) is :unjudged
+}
+
+test "a weight is kept between one and ten only after the whole sum" {
+  expect Score {}.weight() == 5
+  expect Score { right: 3, wrong: 1 }.weight() == 7
+  expect Score { right: 7, wrong: 1 }.weight() == 10
+  expect Score { right: 1, wrong: 7 }.weight() == 1
+}
