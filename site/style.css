@@ -9,7 +9,7 @@
 }
 
 h1 { font-size: 2rem; font-weight: 500 }
-h2 { font-size: 1.35rem; font-weight: 500 }
+h2 { font: 500 1.35rem/1.25 var(--font-heading) }
 .brand { font-family: var(--font-heading); font-size: 1.2rem }
 .pair { display: grid; grid-template-columns: 1fr 1fr; gap: 1rem; align-items: start }
 
@@ -25,6 +25,14 @@ h2 { font-size: 1.35rem; font-weight: 500 }
 @media (width < 48rem) {
   .spread { grid-template-columns: minmax(0, 1fr); gap: 1.25rem }
 }
+
+/* Samples side by side, as on a clothes rail */
+.rail { display: grid; grid-template-columns: repeat(auto-fill, minmax(min(15rem, 42%), 1fr)); gap: 2rem 1.25rem; margin-bottom: 0; padding: 0; list-style: none }
+.rail:empty { display: none }
+.rail > li { display: flex; flex-direction: column; gap: .25rem; margin: 0; min-width: 0 }
+.rail > li > a { color: inherit; text-decoration: none }
+.rail > li > a:hover h3 { text-decoration: underline }
+.rail h3 { margin-top: .7rem; font: 500 1.2rem/1.25 var(--font-heading); overflow-wrap: anywhere }
 
 /* Signing in */
 .doorway { max-width: 28rem; padding-top: 10vh }

@@ -3,14 +3,24 @@
 import calls
 import server/backend { Staff, User }
 import ./roles { Role }
-import ./state { SampleDraft, State }
+import ./state { Design, Sample, State }
 
 pub fn is_buyer(user: User) -> Bool { user.role >= Role.buyer.rank() }
 
 // ## Drafts, which only head buyers see
 
-pub fn drafts(db: State, _buyer: Staff) -> List<(Text, SampleDraft)> { db.drafts.all().to_list() }
+pub fn drafts(db: State, _buyer: Staff) -> List<(Text, Design)> { db.drafts.all().to_list() }
 
-pub fn draft(db: State, _buyer: Staff, id: Str) -> SampleDraft {
+pub fn draft(db: State, _buyer: Staff, id: Str) -> Design {
   db.drafts.get(id) else fail calls.not_found("That draft has been deleted, or put to the vote.")
 }
+
+// ## Samples, which the whole team sees
+
+pub fn sample(db: State, _user: User, id: Str) -> Sample {
+  db.samples.get(id) else fail calls.not_found("That sample has been withdrawn, or was never here.")
+}
+
+pub fn open_sample(db: State, user: User, id: Str) -> Sample { sample(db, user, id) }
+
+pub fn open_samples(db: State, _user: User) -> List<(Text, Sample)> { db.samples.all().to_list() }

@@ -3,11 +3,11 @@ import calls { Edit, Seen }
 import server/backend { Staff, Tx }
 import ../share/garment { Garment }
 import ./access
-import ./state { SampleDraft, State }
+import ./state { Design, State }
 
 pub data ShownDraft { key id: Text, garment: Garment }
 
-fn shown(id: Str, draft: SampleDraft) -> ShownDraft { ShownDraft { id, garment: draft.garment } }
+fn shown(id: Str, draft: Design) -> ShownDraft { ShownDraft { id, garment: draft.garment } }
 
 export query list(buyer: Staff, db: State) -> List<ShownDraft> {
   access.drafts(db, buyer).map(((id, draft)) => shown(id, draft))
@@ -19,7 +19,7 @@ export query get(buyer: Staff, db: State, id: Text) -> ShownDraft {
 
 export mutation add(_: Staff, edit db: State, edit tx: Tx, garment: Garment) -> Text {
   id = tx.new_id()
-  db.drafts.insert(id, SampleDraft { garment })
+  db.drafts.insert(id, Design { garment })
   id
 }
 
@@ -31,7 +31,14 @@ export mutation update(buyer: Staff, edit db: State, id: Text, change: Edit<Garm
 }
 
 export mutation delete(buyer: Staff, edit db: State, seen: Seen<ShownDraft>) {
+  _ = remove_as_seen(edit db, buyer, seen)
+}
+
+// Refuses if the draft has changed since the buyer's screen showed it.
+pub fn remove_as_seen(edit db: State, buyer: Staff, seen: Seen<ShownDraft>) -> Design {
   id = seen.value.id
-  seen.check_unchanged(shown(id, access.draft(db, buyer, id)))
+  draft = access.draft(db, buyer, id)
+  seen.check_unchanged(shown(id, draft))
   db.drafts.remove(id)
+  draft
 }

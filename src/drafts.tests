@@ -9,7 +9,7 @@ with scenarios, test_tabs
 
 pub fn head_buyer() -> TestClient { invited("Hale", :buyer).0 }
 
-pub fn garment(name: Name, target: Pieces = 100) -> Garment { Garment { name, price: 900, target } }
+pub fn dress(name: Name, target: Pieces = 100) -> Garment { Garment { name, price: 900, target } }
 
 fn fill_in(tab: BrowserTab, target: Str) {
   tab.type("Name", "Linen coat")
@@ -47,7 +47,7 @@ test "only head buyers see or add drafts" {
   play(() => {
     ali = joined("Ali")
     expect ali.send(Server.drafts.list()) fails e and e.kind is :forbidden
-    expect ali.send(Server.drafts.add(garment("Coat"))) fails e and e.kind is :forbidden
+    expect ali.send(Server.drafts.add(dress("Coat"))) fails e and e.kind is :forbidden
     expect anonymous().send(Server.drafts.list()) fails e and e.kind is :signed_out
     expect not ali.open_tab("/account").is_visible("Desk")
   })
@@ -56,7 +56,7 @@ test "only head buyers see or add drafts" {
 test "a draft is edited, and is only deleted once that's confirmed" {
   play(() => {
     hale = head_buyer()
-    tab = hale.open_tab("/desk/drafts/{hale.send(Server.drafts.add(garment("Coat")))}")
+    tab = hale.open_tab("/desk/drafts/{hale.send(Server.drafts.add(dress("Coat")))}")
     tab.click("Edit")
     fill_in(tab, "250")
     tab.click("Save draft")
@@ -73,12 +73,12 @@ test "a draft is edited, and is only deleted once that's confirmed" {
 test "a screen that's out of date can't overwrite or delete another buyer's edit" {
   play(() => {
     (hale, admin) = (head_buyer(), signed_in("admin"))
-    id = hale.send(Server.drafts.add(garment("Coat", 100)))
+    id = hale.send(Server.drafts.add(dress("Coat", 100)))
     seen = hale.send(Server.drafts.get(id))
-    _ = admin.send(Server.drafts.update(id, Edit.of(seen.garment, garment("Coat", 500))))
-    late_edit = Server.drafts.update(id, Edit.of(seen.garment, garment("Parka", 100)))
+    _ = admin.send(Server.drafts.update(id, Edit.of(seen.garment, dress("Coat", 500))))
+    late_edit = Server.drafts.update(id, Edit.of(seen.garment, dress("Parka", 100)))
     expect hale.send(late_edit) fails e and e.code == "changed_elsewhere"
     expect hale.send(Server.drafts.delete(Seen.of(seen))) fails e and e.code == "changed_elsewhere"
-    expect hale.send(Server.drafts.get(id)).garment == garment("Coat", 500)
+    expect hale.send(Server.drafts.get(id)).garment == dress("Coat", 500)
   })
 }

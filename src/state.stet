@@ -10,12 +10,18 @@ import ./roles { Role }
 pub type UserName = Text
   where not it.is_blank() and it.char_count() <= 100, "Enter a name of up to 100 characters."
 
-pub data SampleDraft { garment: Garment }
+// All that a head buyer prepares, and that the team then votes on.
+pub data Design { garment: Garment }
 
+// A design that has been put to the vote.
+pub data Sample { design: Design, opened_at: Moment }
+
+// access.stet says who may see which of these rows.
 pub type State {
   // By user id. Show these to others, and not email addresses.
   pub names: store.Table<Text, UserName> = store.Table(),
-  pub drafts: store.Table<Text, SampleDraft> = store.Table(),  // by id
+  pub drafts: store.Table<Text, Design> = store.Table(),   // by id
+  pub samples: store.Table<Text, Sample> = store.Table(),  // by id
 }
 
 pub State is store.Tables
@@ -42,7 +48,7 @@ pub State is saved_state.Stored {
   // nothing is saved. state.tests breaks each on purpose.
   fn rules(before: State, after: State, edit tx: saved_state.Tx) {
     // A new table won't compile until it's listed here. Give it a rule, or write `name: _`.
-    State { names, drafts } = after
+    State { names, drafts, samples } = after
     is_buyer = tx.role >= Role.buyer.rank()
 
     only_own_name = names.all_changes(before.names, (member_id, _, _) => member_id == tx.user_id)
@@ -50,5 +56,14 @@ pub State is saved_state.Stored {
 
     buyers_draft = drafts.all_changes(before.drafts, (_, _, _) => is_buyer)
     tx.guard_rule("only a head buyer prepares samples", buyers_draft)
+
+    buyers_open = samples.all_changes(before.samples, (_, _, _) => is_buyer)
+    tx.guard_rule("only a head buyer opens or withdraws a vote", buyers_open)
+
+    sample_is_fixed = samples.all_changes(before.samples, (_, old_sample, new_sample) => {
+      old_sample is none or new_sample is none
+    })
+
+    tx.guard_rule("a sample and its target never change once its vote is open", sample_is_fixed)
   }
 }

@@ -1,6 +1,7 @@
 // These tests break each rule on purpose. The mutations never do, so nothing else would notice if
 // a rule were weakened or removed.
-import ./drafts { garment }
+import ../share/garment { Pieces }
+import ./drafts { dress }
 
 // Returns whether the rules let `user_id` make this edit. Only Hale is a head buyer.
 fn is_allowed(user_id: Str, make_edit: fn(edit State)) -> Bool {
@@ -14,8 +15,13 @@ fn is_allowed(user_id: Str, make_edit: fn(edit State)) -> Bool {
 
 fn starting_state() -> State {
   var db = State {}
-  db.drafts.insert("draft", SampleDraft { garment: garment("Draft") })
+  db.drafts.insert("draft", Design { garment: dress("Draft") })
+  db.samples.insert("open", sample(100))
   db
+}
+
+fn sample(target: Pieces) -> Sample {
+  Sample { design: Design { garment: dress("Coat", target) }, opened_at: Moment.epoch() }
 }
 
 test "only a head buyer can set someone else's name" {
@@ -24,8 +30,18 @@ test "only a head buyer can set someone else's name" {
 }
 
 test "only a head buyer prepares samples" {
-  (id, draft) = (each("draft", "new"), SampleDraft { garment: garment("Other") })
+  (id, draft) = (each("draft", "new"), Design { garment: dress("Other") })
   expect is_allowed("hale", db => db.drafts.put(id, draft))
   expect not is_allowed("ali", db => db.drafts.put(id, draft))
   expect not is_allowed("ali", db => db.drafts.remove("draft"))
+}
+
+test "only a head buyer opens or withdraws a vote" {
+  user = each("hale", "ali")
+  expect is_allowed(user, db => db.samples.put("new", sample(100))) == (user == "hale")
+  expect is_allowed(user, db => db.samples.remove("open")) == (user == "hale")
+}
+
+test "a sample and its target never change once its vote is open" {
+  expect not is_allowed("hale", db => db.samples.put("open", sample(99)))
 }

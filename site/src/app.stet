@@ -8,7 +8,9 @@ import ./desk_screen
 import ./draft_screens
 import ./people_screen
 import ./reset_screens
+import ./sample_screen
 import ./sign_in { SignInForm }
+import ./vote_screen
 
 const config = site.Config {}
 

@@ -28,7 +28,7 @@ view DeskScreen() at "/desk" in Shell {
           <Picture garment={draft.garment}/>
           <div>
             <a href="/desk/drafts/{draft.id}">{draft.garment.name}</a>
-            <small>{garment_words.summary_with_target(draft.garment)}</small>
+            <small>{garment_words.summary(draft.garment)}</small>
           </div>
         </li>
       }

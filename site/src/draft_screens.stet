@@ -6,6 +6,7 @@ import router
 import widgets/dialog
 import ../../share/garment { Color, Garment, Kind }
 import ../../src/drafts { ShownDraft }
+import ../../src/samples
 import ./garment_facts { GarmentFacts }
 import ./garment_words { color_name, kind_name }
 import ./layout { Field, Shell }
@@ -62,6 +63,20 @@ view DraftScreen(id: Text) at "/desk/drafts/{id}" in Shell {
 view DraftButtons(draft: ShownDraft, on.edit) {
   live decision = calls.deciding_on(draft)
 
+  fn open_vote() {
+    is_sure = await dialog.confirm(
+      translate("Open the vote?"),
+      detail: translate(
+        "The team will see this sample, and its details and target can no longer change."
+      ),
+      accept: translate("Open it"),
+    )
+    if not is_sure { return }
+
+    id = await Server.samples.open_vote(@decision.seen)
+    router.replace("/samples/{id}")
+  }
+
   fn delete() {
     question = translate("Delete this draft?")
     if await dialog.confirm(question, accept: translate("Delete it"), is_destructive: true) {
@@ -73,6 +88,7 @@ view DraftButtons(draft: ShownDraft, on.edit) {
   <div class="card stack">
     <p>{translate("The team can't see this sample yet.")}</p>
     <div class="row">
+      <button class="primary" on.click={await open_vote()}>{translate("Open the vote")}</button>
       <button on.click={on.edit()}>{translate("Edit")}</button>
       <button class="ghost end" on.click={await delete()}>{translate("Delete")}</button>
     </div>

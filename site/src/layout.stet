@@ -41,6 +41,7 @@ pub view Shell(children: view()) in Layout {
     <header>
       <Brand/>
       <nav>
+        <a href="/" aria-current={current_if("")}><Icon name={icons.shirt}/>{translate("Vote")}</a>
         if @me.is_buyer {
           <a href="/desk" aria-current={current_if("desk")}>
             <Icon name={icons.scissors}/>

@@ -1,0 +1,45 @@
+// Putting a sample to the vote, and what the team sees of it.
+import calls { Seen }
+import server/backend { Staff, Tx, User }
+import ../share/garment { Garment }
+import ./access
+import ./drafts { ShownDraft }
+import ./state { Sample, State }
+
+pub data ShownSample { key id: Text, garment: Garment, opened_at: Moment }
+
+pub fn shown(id: Str, sample: Sample) -> ShownSample {
+  ShownSample { id, garment: sample.design.garment, opened_at: sample.opened_at }
+}
+
+// Gives the oldest first, so that a new sample doesn't move the others while someone is voting.
+export query list_open(user: User, db: State) -> List<ShownSample> {
+  access.open_samples(db, user).map(((id, sample)) => shown(id, sample))
+}
+
+export query get(user: User, db: State, id: Text) -> ShownSample {
+  shown(id, access.sample(db, user, id))
+}
+
+// The sample gets a new id each time that it's opened. So a vote from a screen that still shows a
+// withdrawn sample can't land on a corrected one, whose target may be different.
+export mutation open_vote(
+  buyer: Staff,
+  edit db: State,
+  edit tx: Tx,
+  seen: Seen<ShownDraft>,
+) -> Text {
+  design = drafts.remove_as_seen(edit db, buyer, seen)
+  id = tx.new_id()
+  db.samples.insert(id, Sample { design, opened_at: tx.now })
+  id
+}
+
+// Returns the id of the draft that the sample becomes.
+export mutation withdraw(buyer: Staff, edit db: State, edit tx: Tx, id: Text) -> Text {
+  sample = access.open_sample(db, User.of_staff(buyer), id)
+  db.samples.remove(id)
+  draft_id = tx.new_id()
+  db.drafts.insert(draft_id, sample.design)
+  draft_id
+}
