@@ -39,7 +39,8 @@ Weights:
 
 ## Other rules that a user would notice
 - While a vote is open, everyone sees how many people have voted, but not who.
-- A vote can be changed or taken back until the close. It may have a short reason.
+- A vote can be changed or taken back until the close. It may have a short reason, which is dropped
+  if the vote changes sides.
 - Equal weight on both sides is a tie, which is neither a yes nor a no.
 - A vote that nobody has voted in can't be closed, only withdrawn.
 - Withdrawing a vote throws its votes away unseen, and puts the sample back among the drafts.

@@ -8,18 +8,18 @@ pub data Vote { choice: Choice, reason: Reason = "" }
 pub type Weight = Int where 1 <= it <= 10
 
 // A vote as a verdict keeps it, with the weight that its voter had at the close.
-pub data CountedVote { voter_id: Text, vote: Vote, weight: Weight }
+pub data CountedVote { voter_id: Text, choice: Choice, reason: Reason = "", weight: Weight }
 
 // How much is on each side, in weight or in people.
 pub data Tally { yes: Int, no: Int }
 
 pub fn weighted_tally(votes: [CountedVote]) -> Tally {
-  claim result.yes == votes.sum(it => if it.vote.choice is :yes { Int(it.weight) } else { 0 })
-  claim result.no == votes.sum(it => if it.vote.choice is :no { Int(it.weight) } else { 0 })
+  claim result.yes == votes.sum(it => if it.choice is :yes { Int(it.weight) } else { 0 })
+  claim result.no == votes.sum(it => if it.choice is :no { Int(it.weight) } else { 0 })
 
   var yes = 0, no = 0
   for counted in votes {
-    match counted.vote.choice {
+    match counted.choice {
       :yes => yes += counted.weight
       :no => no += counted.weight
     }
@@ -29,10 +29,10 @@ pub fn weighted_tally(votes: [CountedVote]) -> Tally {
 }
 
 pub fn plain_tally(votes: [CountedVote]) -> Tally {
-  claim result.yes == votes.count(it => it.vote.choice is :yes)
-  claim result.no == votes.count(it => it.vote.choice is :no)
+  claim result.yes == votes.count(it => it.choice is :yes)
+  claim result.no == votes.count(it => it.choice is :no)
 
-  yes = votes.count(it => it.vote.choice is :yes)
+  yes = votes.count(it => it.choice is :yes)
   Tally { yes, no: votes.size - yes }
 }
 
@@ -47,12 +47,12 @@ pub fn Tally.winner(self) -> Choice? {
 
 // However the weights fall, they never overrule a team that all voted the same way.
 pub proof fn agreement_is_never_overruled(votes: [CountedVote], choice: Choice) {
-  require not votes.is_empty() and votes.all(it => it.vote.choice == choice)
+  require not votes.is_empty() and votes.all(it => it.choice == choice)
   claim weighted_tally(votes).winner() == some(choice)
 }
 
 fn counted(choice: Choice, weight: Weight) -> CountedVote {
-  CountedVote { voter_id: "", vote: Vote { choice }, weight }
+  CountedVote { voter_id: "", choice, weight }
 }
 
 test "one proven eye can outweigh two unproven ones, and equal weight is a tie" {

@@ -5,6 +5,9 @@
 
 :root {
   --radius: 6px;
+  /* Blue and rust are for yes and no, which leaves green and red for right and wrong. */
+  --yes: light-dark(#1f4e8c, #8db6ee);
+  --no: light-dark(#a24e1b, #eda673);
   --font-heading: "Iowan Old Style", "Palatino Linotype", Palatino, Georgia, "Liberation Serif", serif;
 }
 
@@ -33,6 +36,17 @@ h2 { font: 500 1.35rem/1.25 var(--font-heading) }
 .rail > li > a { color: inherit; text-decoration: none }
 .rail > li > a:hover h3 { text-decoration: underline }
 .rail h3 { margin-top: .7rem; font: 500 1.2rem/1.25 var(--font-heading); overflow-wrap: anywhere }
+
+/* Voting */
+.yes { --side: var(--yes) }
+.no { --side: var(--no) }
+.choices { display: grid; grid-template-columns: 1fr 1fr; gap: .5rem }
+.rail .choices { margin-top: auto; padding-top: .4rem }
+.choices button { min-height: 2.75rem; border: 1px solid var(--input); background: var(--card); color: var(--side) }
+.choices button:hover { border-color: var(--side) }
+.choices button[aria-pressed=true] { border-color: var(--side); background: var(--side); color: var(--background) }
+.with-icon { display: flex; gap: .5rem }
+.with-icon > svg { flex: none; margin-top: .15em }
 
 /* Signing in */
 .doorway { max-width: 28rem; padding-top: 10vh }

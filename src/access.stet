@@ -2,6 +2,8 @@
 // test the user themselves. An export that takes `Staff` is only for head buyers and admins.
 import calls
 import server/backend { Staff, User }
+import server/private_rows
+import ../share/votes { Vote }
 import ./roles { Role }
 import ./state { Design, Sample, State }
 
@@ -24,3 +26,14 @@ pub fn sample(db: State, _user: User, id: Str) -> Sample {
 pub fn open_sample(db: State, user: User, id: Str) -> Sample { sample(db, user, id) }
 
 pub fn open_samples(db: State, _user: User) -> List<(Text, Sample)> { db.samples.all().to_list() }
+
+// ## Ballots, which are hidden until the close
+
+pub fn own_vote(db: State, user: User, sample_id: Str) -> Vote? {
+  sealed = try db.ballots.get((sample_id, user.id))
+  ballot = try sealed.read(private_rows.read_as(user.id))
+  Vote { choice: ballot.choice, reason: ballot.reason }
+}
+
+// How many have voted, which is all that anyone learns of other people's ballots.
+pub fn turnout(db: State, _user: User, sample_id: Str) -> Int { db.ballots.count_under(sample_id) }

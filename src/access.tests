@@ -2,8 +2,11 @@ import server/access_test { Customer }
 import server/scenarios { anonymous }
 import server/two_worlds
 import ./account { joined, signed_in }
+import ./drafts { head_buyer }
 import ./main { play }
 import ./people { invited }
+import ./samples { opened }
+import ./voting { vote }
 
 // This fails if a user can see or change what's another's, or use what's only for staff. It finds
 // each export by itself, so whatever the whole team is meant to share is listed here.
@@ -14,6 +17,7 @@ test "each route keeps users apart" with scenarios {
     :shared("/_calls/reset/*"),
     :shared("/_calls/samples/list_open"),
     :shared("/_calls/samples/get"),
+    :shared("/_calls/voting/*"),
   ])
 }
 
@@ -29,6 +33,21 @@ test "only staff can tell what a member's email address is" with scenarios {
       outsiders: [bo, anonymous()],
       () => admin.post_call(Server.people.invite("Ann", "ann@example.com", :member)),
       () => admin.post_call(Server.people.invite("Ann", "amy@example.com", :member)),
+    )
+  })
+}
+
+test "nobody can tell which way someone else has voted, not even a head buyer" with scenarios {
+  set_time_limit(5m)
+  two_worlds.run(play, worlds => {
+    (hale, ali, can) = (head_buyer(), joined("Ali"), joined("Can"))
+    coat = opened(hale, "Coat")
+    vote(can, coat, :yes)
+    _ = worlds.secretly_either(
+      owner: ali,
+      outsiders: [can, hale, signed_in("admin"), anonymous()],
+      () => ali.post_call(Server.voting.cast(coat, :yes)),
+      () => ali.post_call(Server.voting.cast(coat, :no)),
     )
   })
 }

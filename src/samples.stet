@@ -2,6 +2,7 @@
 import calls { Seen }
 import server/backend { Staff, Tx, User }
 import ../share/garment { Garment }
+import ../share/votes { Vote }
 import ./access
 import ./drafts { ShownDraft }
 import ./state { Sample, State }
@@ -12,13 +13,24 @@ pub fn shown(id: Str, sample: Sample) -> ShownSample {
   ShownSample { id, garment: sample.design.garment, opened_at: sample.opened_at }
 }
 
-// Gives the oldest first, so that a new sample doesn't move the others while someone is voting.
-export query list_open(user: User, db: State) -> List<ShownSample> {
-  access.open_samples(db, user).map(((id, sample)) => shown(id, sample))
+// All that one person may know of an open vote.
+pub data Poll { my_vote: Vote?, turnout: Int }
+
+pub data OpenSample { sample: ShownSample, poll: Poll }
+
+fn poll_for(db: State, user: User, id: Str) -> Poll {
+  Poll { my_vote: access.own_vote(db, user, id), turnout: access.turnout(db, user, id) }
 }
 
-export query get(user: User, db: State, id: Text) -> ShownSample {
-  shown(id, access.sample(db, user, id))
+// Gives the oldest first, so that a new sample doesn't move the others while someone is voting.
+export query list_open(user: User, db: State) -> List<OpenSample> {
+  access.open_samples(db, user).map(((id, sample)) => {
+    OpenSample { sample: shown(id, sample), poll: poll_for(db, user, id) }
+  })
+}
+
+export query get(user: User, db: State, id: Text) -> OpenSample {
+  OpenSample { sample: shown(id, access.sample(db, user, id)), poll: poll_for(db, user, id) }
 }
 
 // The sample gets a new id each time that it's opened. So a vote from a screen that still shows a
@@ -39,6 +51,7 @@ export mutation open_vote(
 export mutation withdraw(buyer: Staff, edit db: State, edit tx: Tx, id: Text) -> Text {
   sample = access.open_sample(db, User.of_staff(buyer), id)
   db.samples.remove(id)
+  db.clear_ballots(id)
   draft_id = tx.new_id()
   db.drafts.insert(draft_id, sample.design)
   draft_id

@@ -1,9 +1,11 @@
 // What the server saves, and the rules that it follows. Rows are held in memory, and each change is
 // synced to a log on disk before the reply is sent.
 import server/members
+import server/private_rows { Private }
 import server/saved_state
 import server/store
 import ../share/garment { Garment }
+import ../share/votes { Choice, Reason }
 import ./roles { Role }
 
 // A form shows the message that follows each `where`.
@@ -16,15 +18,26 @@ pub data Design { garment: Garment }
 // A design that has been put to the vote.
 pub data Sample { design: Design, opened_at: Moment }
 
+pub data Ballot { choice: Choice, reason: Reason = "" }
+
 // access.stet says who may see which of these rows.
 pub type State {
   // By user id. Show these to others, and not email addresses.
   pub names: store.Table<Text, UserName> = store.Table(),
   pub drafts: store.Table<Text, Design> = store.Table(),   // by id
   pub samples: store.Table<Text, Sample> = store.Table(),  // by id
+
+  // The votes that are still hidden, by sample id and voter id.
+  pub ballots: store.Table<(Text, Text), Private<Ballot>> = store.Table(),
 }
 
 pub State is store.Tables
+
+pub fn State.is_open(self, sample_id: Str) -> Bool { @samples.has(sample_id) }
+
+pub fn State.clear_ballots(edit self, sample_id: Str) {
+  _ = @ballots.remove_range(:under(sample_id))
+}
 
 pub const database = saved_state.Database<State>.new()
 
@@ -48,7 +61,7 @@ pub State is saved_state.Stored {
   // nothing is saved. state.tests breaks each on purpose.
   fn rules(before: State, after: State, edit tx: saved_state.Tx) {
     // A new table won't compile until it's listed here. Give it a rule, or write `name: _`.
-    State { names, drafts, samples } = after
+    State { names, drafts, samples, ballots } = after
     is_buyer = tx.role >= Role.buyer.rank()
 
     only_own_name = names.all_changes(before.names, (member_id, _, _) => member_id == tx.user_id)
@@ -65,5 +78,13 @@ pub State is saved_state.Stored {
     })
 
     tx.guard_rule("a sample and its target never change once its vote is open", sample_is_fixed)
+
+    own_open_vote = ballots.all_changes(before.ballots, ((sample_id, voter_id), _, ballot) => {
+      // Ballots are cleared away when their vote ends.
+      if not after.is_open(sample_id) { return ballot is none }
+      voter_id == tx.user_id and (ballot is none or ballot?.owner == voter_id)
+    })
+
+    tx.guard_rule("only its voter casts or changes a vote, and only while it's open", own_open_vote)
   }
 }

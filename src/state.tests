@@ -17,8 +17,11 @@ fn starting_state() -> State {
   var db = State {}
   db.drafts.insert("draft", Design { garment: dress("Draft") })
   db.samples.insert("open", sample(100))
+  db.ballots.insert(("open", "ali"), ballot("ali", :yes))
   db
 }
+
+fn ballot(owner: Str, choice: Choice) -> Private<Ballot> { Private(owner, Ballot { choice }) }
 
 fn sample(target: Pieces) -> Sample {
   Sample { design: Design { garment: dress("Coat", target) }, opened_at: Moment.epoch() }
@@ -44,4 +47,13 @@ test "only a head buyer opens or withdraws a vote" {
 
 test "a sample and its target never change once its vote is open" {
   expect not is_allowed("hale", db => db.samples.put("open", sample(99)))
+}
+
+test "only its voter casts or changes a vote, and only while it's open" {
+  user = each("ali", "can", "hale")
+  expect is_allowed(user, db => db.ballots.put(("open", "ali"), ballot("ali", :no)))
+    == (user == "ali")
+  expect is_allowed(user, db => db.ballots.remove(("open", "ali"))) == (user == "ali")
+  expect not is_allowed(user, db => db.ballots.put(("open", user), ballot("ece", :no)))
+  expect not is_allowed(user, db => db.ballots.put(("draft", user), ballot(user, :no)))
 }

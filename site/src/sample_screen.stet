@@ -2,6 +2,7 @@
 import messages { translate }
 import ../../src/account
 import ../../src/samples
+import ./ballot { BallotCard }
 import ./closing { ClosingCard }
 import ./garment_facts { GarmentFacts }
 import ./layout { Shell }
@@ -9,7 +10,8 @@ import ./picture { Picture }
 
 view SampleScreen(id: Text) at "/samples/{id}" in Shell {
   live me = await Server.account.me()
-  live sample = await Server.samples.get(id)
+  live found = await Server.samples.get(id)
+  live sample = @found.sample
 
   <title>{@sample.garment.name}</title>
   <div class="spread">
@@ -18,6 +20,7 @@ view SampleScreen(id: Text) at "/samples/{id}" in Shell {
       <GarmentFacts garment={@sample.garment}>
         <span class="badge primary">{translate("Voting is open")}</span>
       </GarmentFacts>
+      <BallotCard sample={@sample} poll={@found.poll}/>
       if @me.is_buyer { <ClosingCard sample={@sample}/> }
     </div>
   </div>

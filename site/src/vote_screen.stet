@@ -1,12 +1,20 @@
 // The first screen, which has the samples that are open for votes.
 import messages { translate }
-import ../../src/samples { ShownSample }
+import ../../src/samples { Poll, ShownSample }
+import ./ballot { ChoiceButtons }
 import ./garment_words
 import ./layout { Shell }
 import ./picture { Picture }
 
+table Say             | text: Literal? {
+  waiting(count: Int) | `{count, plural, =0 {You've voted on every sample.} one {# sample is waiting for your vote.} other {# samples are waiting for your vote.}}`
+}
+
+Say is translated
+
 view VoteScreen() at "/" in Shell {
   live open = await Server.samples.list_open()
+  live waiting = @open.count(it => it.poll.my_vote is none)
 
   <title>{translate("Vote")}</title>
   <header>
@@ -23,13 +31,17 @@ view VoteScreen() at "/" in Shell {
     <p class="empty">
       {translate("No samples are open. They'll appear here when the head buyer opens a vote.")}
     </p>
+  } else {
+    <p class="status" class.warning={@waiting > 0} class.success={@waiting == 0}>
+      {say(:waiting(@waiting))}
+    </p>
   }
   <ul id="open" class="rail">
-    for sample in @open { <OpenCard sample={sample}/> }
+    for item in @open key item.sample.id { <OpenCard sample={item.sample} poll={item.poll}/> }
   </ul>
 }
 
-view OpenCard(sample: ShownSample) {
+view OpenCard(sample: ShownSample, poll: Poll) {
   live garment = sample.garment
 
   <li>
@@ -38,5 +50,7 @@ view OpenCard(sample: ShownSample) {
       <h3>{@garment.name}</h3>
     </a>
     <p class="muted">{garment_words.price_and_target(@garment)}</p>
+    <ChoiceButtons sample={sample} chosen={poll.my_vote?.choice}/>
+    <small class="muted">{ballot.turnout(poll)}</small>
   </li>
 }

@@ -1,0 +1,39 @@
+// A person's own vote, while the vote is open.
+import calls { Edit }
+import server/backend { Tx, User }
+import server/private_rows { Private }
+import ../share/votes { Choice, Vote }
+import ./access
+import ./state { Ballot, State }
+
+// Changing sides drops the reason, which was given for the other side.
+export mutation cast(user: User, edit db: State, edit tx: Tx, id: Text, choice: Choice) {
+  _ = access.open_sample(db, user, id)
+  if access.own_vote(db, user, id)?.choice == choice { return }
+  save(edit db, tx, id, Vote { choice })
+}
+
+// This takes the whole vote, so that a reason isn't added to one that has changed sides since.
+export mutation explain(
+  user: User,
+  edit db: State,
+  edit tx: Tx,
+  id: Text,
+  change: Edit<Vote>,
+) -> Vote {
+  _ = access.open_sample(db, user, id)
+  saved = access.own_vote(db, user, id) else fail calls.invalid("Vote yes or no first.")
+  vote = change.over(saved)
+  save(edit db, tx, id, vote)
+  vote
+}
+
+export mutation take_back(user: User, edit db: State, edit tx: Tx, id: Text) {
+  _ = access.open_sample(db, user, id)
+  db.ballots.remove((id, tx.user_id))
+}
+
+fn save(edit db: State, tx: Tx, sample_id: Str, vote: Vote) {
+  ballot = Ballot { choice: vote.choice, reason: vote.reason }
+  db.ballots.put((sample_id, tx.user_id), Private(tx.user_id, ballot))
+}

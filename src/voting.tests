@@ -1,0 +1,98 @@
+import test_tabs { css }
+import server/scenarios { TestClient, becomes_true, kill, start, wait }
+import ./account { joined }
+import ./drafts { head_buyer }
+import ./main { play }
+import ./samples { Poll, opened }
+
+with scenarios, test_tabs
+
+pub fn vote(voter: TestClient, id: Text, choice: Choice) {
+  voter.send(Server.voting.cast(id, choice))
+}
+
+pub fn explaining(id: Text, choice: Choice, reason: votes.Reason) -> calls.ExportCall<Vote> {
+  Server.voting.explain(id, Edit.of(Vote { choice }, Vote { choice, reason }))
+}
+
+fn poll(viewer: TestClient) -> Poll { copy viewer.send(Server.samples.list_open())[0].poll }
+
+test "someone votes from the first screen, and changing their mind doesn't add a vote" {
+  play(() => {
+    hale = head_buyer()
+    (coat, _) = (opened(hale, "Coat"), opened(hale, "Skirt"))
+    vote(hale, coat, :yes)
+    tab = joined("Ali").open_tab("/")
+    expect tab.is_visible("2 samples are waiting for your vote.")
+    expect tab.count(css("#open [aria-pressed=true]")) == 0
+    tab.click("Yes to Coat")
+    tab.click("No to Coat")
+    expect tab.texts(css("#open [aria-pressed=true]")) == ["No"]
+    expect tab.texts(css("#open small")) == ["2 votes so far", "No votes yet"]
+    expect tab.is_visible("1 sample is waiting for your vote.")
+    tab.click("Yes to Skirt")
+    expect tab.is_visible("You've voted on every sample.")
+  })
+}
+
+test "a reason stays with its side, and a vote can be taken back" {
+  play(() => {
+    (hale, ali) = (head_buyer(), joined("Ali"))
+    tab = ali.open_tab("/samples/{opened(hale, "Coat")}")
+    tab.click("Yes to Coat")
+    tab.type("Your reason, if you like", "Good cloth")
+    tab.click("Save reason")
+    tab.click("Yes to Coat")
+    expect poll(ali).my_vote == Vote { choice: :yes, reason: "Good cloth" }
+    tab.click("No to Coat")
+    expect poll(ali).my_vote == Vote { choice: :no } and tab.value("Your reason, if you like") == ""
+    tab.click("Take back my vote")
+    expect poll(ali) == Poll { my_vote: none, turnout: 0 }
+  })
+}
+
+test "a reason needs the vote that it was written for" {
+  play(() => {
+    (coat, ali) = (opened(head_buyer(), "Coat"), joined("Ali"))
+    late_reason = explaining(coat, :yes, "Good cloth")
+    expect ali.send(late_reason) fails e and e.message == "Vote yes or no first."
+    vote(ali, coat, :no)
+    expect ali.send(late_reason) fails e and e.code == "changed_elsewhere"
+  })
+}
+
+test "a vote counts once through a bad network and a restart" {
+  play(() => {
+    (_, ali) = (opened(head_buyer(), "Coat"), joined("Ali"))
+    tab = ali.open_tab("/")
+    tab.set_network(each(:lost_request(1), :lost_reply(1), :repeat(5s)))
+    tab.click("Yes to Coat")
+    wait(45s)
+    kill()
+    start([])
+    expect poll(ali) == Poll { my_vote: Vote { choice: :yes }, turnout: 1 }
+  })
+}
+
+test "a vote that never reached the server isn't shown as cast" {
+  play(() => {
+    _ = opened(head_buyer(), "Coat")
+    tab = joined("Ali").open_tab("/")
+    tab.set_network(:offline)
+    tab.click("Yes to Coat")
+    expect becomes_true(1m, () => tab.has_text(css("body"), "The server can't be reached"))
+    expect tab.count(css("#open [aria-pressed=true]")) == 0
+  })
+}
+
+test "votes on a withdrawn sample don't carry over when it's opened again" {
+  play(() => {
+    (hale, ali) = (head_buyer(), joined("Ali"))
+    coat = opened(hale, "Coat")
+    vote(ali, coat, :yes)
+    draft = hale.send(Server.drafts.get(hale.send(Server.samples.withdraw(coat))))
+    _ = hale.send(Server.samples.open_vote(calls.Seen.of(draft)))
+    expect vote(ali, coat, :no) fails e and e.message.contains("has been withdrawn")
+    expect poll(ali) == Poll { my_vote: none, turnout: 0 }
+  })
+}
