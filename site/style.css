@@ -40,6 +40,7 @@ h2 { font: 500 1.35rem/1.25 var(--font-heading) }
 /* Voting */
 .yes { --side: var(--yes) }
 .no { --side: var(--no) }
+.tie { --side: var(--muted-foreground) }
 .choices { display: grid; grid-template-columns: 1fr 1fr; gap: .5rem }
 .rail .choices { margin-top: auto; padding-top: .4rem }
 .choices button { min-height: 2.75rem; border: 1px solid var(--input); background: var(--card); color: var(--side) }
@@ -47,6 +48,13 @@ h2 { font: 500 1.35rem/1.25 var(--font-heading) }
 .choices button[aria-pressed=true] { border-color: var(--side); background: var(--side); color: var(--background) }
 .with-icon { display: flex; gap: .5rem }
 .with-icon > svg { flex: none; margin-top: .15em }
+
+/* Verdicts */
+.count { display: grid; gap: .35rem; min-width: 0 }
+.count h3 { font: inherit; color: var(--muted-foreground) }
+.count strong { font: 500 2.5rem/1.1 var(--font-heading); color: var(--side) }
+.bar { display: flex; gap: 2px; height: .9rem; overflow: hidden; border-radius: 3px }
+.bar > span { flex-basis: 0; background: var(--side) }
 
 /* Signing in */
 .doorway { max-width: 28rem; padding-top: 10vh }

@@ -5,7 +5,7 @@ import server/backend { Staff, User }
 import server/private_rows
 import ../share/votes { Vote }
 import ./roles { Role }
-import ./state { Design, Sample, State }
+import ./state { Ballot, Design, Sample, State, Verdict }
 
 pub fn is_buyer(user: User) -> Bool { user.role >= Role.buyer.rank() }
 
@@ -23,9 +23,21 @@ pub fn sample(db: State, _user: User, id: Str) -> Sample {
   db.samples.get(id) else fail calls.not_found("That sample has been withdrawn, or was never here.")
 }
 
-pub fn open_sample(db: State, user: User, id: Str) -> Sample { sample(db, user, id) }
+pub fn open_sample(db: State, user: User, id: Str) -> Sample {
+  found = sample(db, user, id)
+  if db.verdicts.has(id) {
+    fail calls.invalid("The vote on this sample has already closed.")
+  }
 
-pub fn open_samples(db: State, _user: User) -> List<(Text, Sample)> { db.samples.all().to_list() }
+  found
+}
+
+pub fn open_samples(db: State, _user: User) -> List<(Text, Sample)> {
+  db.samples.all().to_list().filter(((id, _)) => not db.verdicts.has(id))
+}
+
+// Returns none while the vote is open.
+pub fn verdict(db: State, _user: User, sample_id: Str) -> Verdict? { db.verdicts.get(sample_id) }
 
 // ## Ballots, which are hidden until the close
 
@@ -37,3 +49,9 @@ pub fn own_vote(db: State, user: User, sample_id: Str) -> Vote? {
 
 // How many have voted, which is all that anyone learns of other people's ballots.
 pub fn turnout(db: State, _user: User, sample_id: Str) -> Int { db.ballots.count_under(sample_id) }
+
+// Opens someone else's ballot. A claim in main.stet keeps this for closing the vote.
+pub fn unseal(db: State, _buyer: Staff, sample_id: Str, voter_id: Str) -> Ballot {
+  sealed = db.ballots.get((sample_id, voter_id)) else panic("only a voter's ballot is asked for")
+  copy (sealed.read(private_rows.read_as(sealed.owner)) else panic("its owner can read it"))
+}

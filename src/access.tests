@@ -37,25 +37,30 @@ test "only staff can tell what a member's email address is" with scenarios {
   })
 }
 
+// Closing the vote is the one call that's meant to tell.
 test "nobody can tell which way someone else has voted, not even a head buyer" with scenarios {
   set_time_limit(5m)
-  two_worlds.run(play, worlds => {
-    (hale, ali, can) = (head_buyer(), joined("Ali"), joined("Can"))
-    coat = opened(hale, "Coat")
-    vote(can, coat, :yes)
-    _ = worlds.secretly_either(
-      owner: ali,
-      outsiders: [can, hale, signed_in("admin"), anonymous()],
-      () => ali.post_call(Server.voting.cast(coat, :yes)),
-      () => ali.post_call(Server.voting.cast(coat, :no)),
-    )
-  })
+  two_worlds.run(
+    play,
+    worlds => {
+      (hale, ali, can) = (head_buyer(), joined("Ali"), joined("Can"))
+      coat = opened(hale, "Coat")
+      vote(can, coat, :yes)
+      _ = worlds.secretly_either(
+        owner: ali,
+        outsiders: [can, hale, signed_in("admin"), anonymous()],
+        () => ali.post_call(Server.voting.cast(coat, :yes)),
+        () => ali.post_call(Server.voting.cast(coat, :no)),
+      )
+    },
+    except: ["POST /_calls/verdicts/close"],
+  )
 }
 
 // List what a lower role may use after `except`, so that a route that's added later is refused too.
 const only_for_admins = """
   /_calls/people/* except /_calls/people/list /_calls/people/invite /_calls/people/withdraw
-  /_calls/people/set_disabled
+  /_calls/people/set_disabled /_calls/people/team_size
   """
 
 // This is called for each of two users, on one server. If the test can't make an export work, it
@@ -70,7 +75,7 @@ fn set_up_users(name: Str) -> Customer {
     staff: [copy admin, copy clerk],  // They may see every user's data.
     staff_only: [
       "/_calls/people/*", "/_calls/drafts/*", "/_calls/samples/open_vote",
-      "/_calls/samples/withdraw",
+      "/_calls/samples/withdraw", "/_calls/verdicts/close",
     ],
     refused: [(signed_out, "/_calls/account/me"), (clerk, only_for_admins)],
     leavers: [(leaver, admin.new_call(Server.people.set_disabled(leaver_id, true)))],

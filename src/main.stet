@@ -16,9 +16,11 @@ import ./access
 import ./people
 import ./routes
 import ./state { database }
+import ./verdicts
 
-// No other code can look inside a ballot.
-claim never uses private_rows.read_as except [access.own_vote]
+// A ballot is only looked at for its own voter, or to close its vote.
+claim never uses private_rows.read_as except [access.own_vote, access.unseal]
+claim never uses access.unseal except [verdicts.close]
 
 fn main() {
   system.private_file_modes()  // so that this machine's other users can't read what it saves

@@ -6,6 +6,7 @@ import ../share/votes { Vote }
 import ./access
 import ./drafts { ShownDraft }
 import ./state { Sample, State }
+import ./verdicts { ShownVerdict }
 
 pub data ShownSample { key id: Text, garment: Garment, opened_at: Moment }
 
@@ -18,6 +19,9 @@ pub data Poll { my_vote: Vote?, turnout: Int }
 
 pub data OpenSample { sample: ShownSample, poll: Poll }
 
+pub type Stage = open(Poll) | closed(ShownVerdict)
+pub data SamplePage { sample: ShownSample, stage: Stage }
+
 fn poll_for(db: State, user: User, id: Str) -> Poll {
   Poll { my_vote: access.own_vote(db, user, id), turnout: access.turnout(db, user, id) }
 }
@@ -29,8 +33,14 @@ export query list_open(user: User, db: State) -> List<OpenSample> {
   })
 }
 
-export query get(user: User, db: State, id: Text) -> OpenSample {
-  OpenSample { sample: shown(id, access.sample(db, user, id)), poll: poll_for(db, user, id) }
+export query get(user: User, db: State, id: Text) -> SamplePage {
+  sample = shown(id, access.sample(db, user, id))
+  stage: Stage = match access.verdict(db, user, id) {
+    some(verdict) => :closed(verdicts.shown(db, user, verdict))
+    none => :open(poll_for(db, user, id))
+  }
+
+  SamplePage { sample, stage }
 }
 
 // The sample gets a new id each time that it's opened. So a vote from a screen that still shows a

@@ -5,7 +5,7 @@ import server/private_rows { Private }
 import server/saved_state
 import server/store
 import ../share/garment { Garment }
-import ../share/votes { Choice, Reason }
+import ../share/votes { Choice, CountedVote, Reason }
 import ./roles { Role }
 
 // A form shows the message that follows each `where`.
@@ -20,6 +20,8 @@ pub data Sample { design: Design, opened_at: Moment }
 
 pub data Ballot { choice: Choice, reason: Reason = "" }
 
+pub data Verdict { closed_at: Moment, closed_by: Text, votes: List<CountedVote> }
+
 // access.stet says who may see which of these rows.
 pub type State {
   // By user id. Show these to others, and not email addresses.
@@ -29,11 +31,15 @@ pub type State {
 
   // The votes that are still hidden, by sample id and voter id.
   pub ballots: store.Table<(Text, Text), Private<Ballot>> = store.Table(),
+
+  pub verdicts: store.Table<Text, Verdict> = store.Table(),  // by sample id
 }
 
 pub State is store.Tables
 
-pub fn State.is_open(self, sample_id: Str) -> Bool { @samples.has(sample_id) }
+pub fn State.is_open(self, sample_id: Str) -> Bool {
+  @samples.has(sample_id) and not @verdicts.has(sample_id)
+}
 
 pub fn State.clear_ballots(edit self, sample_id: Str) {
   _ = @ballots.remove_range(:under(sample_id))
@@ -61,7 +67,7 @@ pub State is saved_state.Stored {
   // nothing is saved. state.tests breaks each on purpose.
   fn rules(before: State, after: State, edit tx: saved_state.Tx) {
     // A new table won't compile until it's listed here. Give it a rule, or write `name: _`.
-    State { names, drafts, samples, ballots } = after
+    State { names, drafts, samples, ballots, verdicts } = after
     is_buyer = tx.role >= Role.buyer.rank()
 
     only_own_name = names.all_changes(before.names, (member_id, _, _) => member_id == tx.user_id)
@@ -86,5 +92,13 @@ pub State is saved_state.Stored {
     })
 
     tx.guard_rule("only its voter casts or changes a vote, and only while it's open", own_open_vote)
+
+    buyers_close =
+      verdicts.all_changes(before.verdicts, (id, _, _) => is_buyer and before.is_open(id))
+    tx.guard_rule("only a head buyer closes a vote, and only an open one", buyers_close)
+
+    verdict_is_final = verdicts.all_old_rows(before.verdicts, _ => false)
+      and samples.all_changes(before.samples, (id, _, _) => not verdicts.has(id))
+    tx.guard_rule("a verdict and its sample are never changed or removed", verdict_is_final)
   }
 }

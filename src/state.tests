@@ -18,7 +18,17 @@ fn starting_state() -> State {
   db.drafts.insert("draft", Design { garment: dress("Draft") })
   db.samples.insert("open", sample(100))
   db.ballots.insert(("open", "ali"), ballot("ali", :yes))
+  db.samples.insert("closed", sample(100))
+  db.verdicts.insert("closed", verdict([counted("ali", :yes, 5)]))
   db
+}
+
+fn counted(voter_id: Str, choice: Choice, weight: votes.Weight) -> CountedVote {
+  CountedVote { voter_id, choice, weight }
+}
+
+fn verdict(counted_votes: List<CountedVote>) -> Verdict {
+  Verdict { closed_at: Moment.epoch(), closed_by: "hale", votes: counted_votes }
 }
 
 fn ballot(owner: Str, choice: Choice) -> Private<Ballot> { Private(owner, Ballot { choice }) }
@@ -55,5 +65,21 @@ test "only its voter casts or changes a vote, and only while it's open" {
     == (user == "ali")
   expect is_allowed(user, db => db.ballots.remove(("open", "ali"))) == (user == "ali")
   expect not is_allowed(user, db => db.ballots.put(("open", user), ballot("ece", :no)))
-  expect not is_allowed(user, db => db.ballots.put(("draft", user), ballot(user, :no)))
+  expect not is_allowed(
+    user,
+    db => db.ballots.put((each("draft", "closed"), user), ballot(user, :no)),
+  )
+}
+
+test "only a head buyer closes a vote, and only an open one" {
+  fair = verdict([counted("ali", :yes, 5)])
+  expect is_allowed("hale", db => db.verdicts.put("open", fair))
+  expect not is_allowed("ali", db => db.verdicts.put("open", fair))
+  expect not is_allowed("hale", db => db.verdicts.put("draft", verdict([])))
+}
+
+test "a verdict and its sample are never changed or removed" {
+  expect not is_allowed("hale", db => db.verdicts.put("closed", verdict([counted("ali", :yes, 6)])))
+  expect not is_allowed("hale", db => db.verdicts.remove("closed"))
+  expect not is_allowed("hale", db => db.samples.remove("closed"))
 }

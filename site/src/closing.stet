@@ -2,17 +2,42 @@
 import messages { translate }
 import router
 import widgets/dialog
-import ../../src/samples { ShownSample }
+import ../../src/people
+import ../../src/samples { Poll }
+import ../../src/verdicts
 
-pub view ClosingCard(sample: ShownSample) {
+table Say                       | text: Literal? {
+  team(turnout: Int, size: Int) | `Voted so far: {turnout, number}, in a team of {size, number}.`
+}
+
+Say is translated
+
+pub view ClosingCard(sample_id: Text, poll: Poll) {
+  live team_size = Server.people.team_size()
+
   <div class="card stack">
     <h2>{translate("For the head buyer")}</h2>
+    <p>
+      if @team_size is some(size) { {say(:team(poll.turnout, size))} }
+    </p>
     <div class="row">
-      <button class="ghost end" on.click={await withdraw(sample.id)}>
+      <button class="primary" disabled={poll.turnout == 0} on.click={await close(sample_id)}>
+        {translate("Close the vote")}
+      </button>
+      <button class="ghost end" on.click={await withdraw(sample_id)}>
         {translate("Withdraw")}
       </button>
     </div>
   </div>
+}
+
+fn close(id: Text) {
+  is_sure = await dialog.confirm(
+    translate("Close the vote?"),
+    detail: translate("Everyone will see the votes and the verdict. It can't be opened again."),
+    accept: translate("Close it"),
+  )
+  if is_sure { await Server.verdicts.close(id) }
 }
 
 fn withdraw(id: Text) {

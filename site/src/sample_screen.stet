@@ -7,6 +7,7 @@ import ./closing { ClosingCard }
 import ./garment_facts { GarmentFacts }
 import ./layout { Shell }
 import ./picture { Picture }
+import ./verdict { VerdictCard, Voters }
 
 view SampleScreen(id: Text) at "/samples/{id}" in Shell {
   live me = await Server.account.me()
@@ -17,11 +18,23 @@ view SampleScreen(id: Text) at "/samples/{id}" in Shell {
   <div class="spread">
     <Picture garment={@sample.garment}/>
     <div class="stack">
-      <GarmentFacts garment={@sample.garment}>
-        <span class="badge primary">{translate("Voting is open")}</span>
-      </GarmentFacts>
-      <BallotCard sample={@sample} poll={@found.poll}/>
-      if @me.is_buyer { <ClosingCard sample={@sample}/> }
+      match @found.stage {
+        :open(poll) => {
+          <GarmentFacts garment={@sample.garment}>
+            <span class="badge primary">{translate("Voting is open")}</span>
+            <small class="muted">{ballot.turnout(poll)}</small>
+          </GarmentFacts>
+          <BallotCard sample={@sample} poll={poll}/>
+          if @me.is_buyer { <ClosingCard sample_id={id} poll={poll}/> }
+        }
+        :closed(verdict) => {
+          <GarmentFacts garment={@sample.garment}>
+            <span class="badge">{translate("Voting has closed")}</span>
+          </GarmentFacts>
+          <VerdictCard verdict={verdict}/>
+        }
+      }
     </div>
   </div>
+  if @found.stage is :closed(verdict) { <Voters votes={verdict.votes}/> }
 }

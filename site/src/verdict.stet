@@ -1,0 +1,94 @@
+// A verdict, with the plain count beside it and the votes that it was made of.
+import avatar { Avatar }
+import locale
+import messages { translate }
+import ../../share/votes { Choice, Tally }
+import ../../src/verdicts { NamedVote, ShownVerdict }
+
+table Say                        | text: Literal? {
+  score(yes: Int, no: Int)       | `{yes, number} for, {no, number} against`
+  weight(weight: Int)            | `Weight {weight}`
+  closed(name: Text, date: Text) | `Closed by {name} on {date}. Each vote keeps the weight that it had then.`
+  you(name: Text)                | `{name} (you)`
+}
+
+Say is translated
+
+pub table side_name(side: Choice?) -> Text {
+  some(:yes) => translate("Yes")
+  some(:no)  => translate("No")
+  none       => translate("Tie")
+}
+
+// The class that gives a side its color.
+pub table side_class(side: Choice?) -> Literal {
+  some(:yes) => "yes"
+  some(:no)  => "no"
+  none       => "tie"
+}
+
+pub view VerdictCard(verdict: ShownVerdict) {
+  live sides = verdict.votes.sorted_by(vote => Int(vote.choice))
+
+  <div class="card stack">
+    <div class="pair">
+      <Count id="weighted" title={translate("Weighted verdict")} tally={verdict.weighted}>
+        for i, vote in @sides key i { <Segment vote={vote} size={vote.weight}/> }
+      </Count>
+      <Count id="plain" title={translate("Plain count")} tally={verdict.plain}>
+        for i, vote in @sides key i { <Segment vote={vote} size={1}/> }
+      </Count>
+    </div>
+    if verdict.weighted.winner() != verdict.plain.winner() {
+      <p class="alert">{translate("The weights changed the answer here.")}</p>
+    }
+    <small class="muted">
+      {say(:closed(verdict.closed_by, locale.moment_date(verdict.closed_at)))}
+    </small>
+  </div>
+}
+
+view Count(title: Str, tally: Tally, children: view(), ...div) {
+  <div class="count" ...>
+    <h3>{title}</h3>
+    <strong class={side_class(tally.winner())}>{side_name(tally.winner())}</strong>
+    <div class="bar" aria-hidden="true">children()</div>
+    <p>{say(:score(tally.yes, tally.no))}</p>
+  </div>
+}
+
+view Segment(vote: NamedVote, size: Int) {
+  <span class={side_class(vote.choice)} style.flex-grow="{size}" title={vote.name}></span>
+}
+
+pub view Voters(votes: List<NamedVote>) {
+  <div class="columns voters">
+    <Side
+      id="said-yes"
+      title={translate("Said yes")}
+      votes={votes.filter(it => it.choice is :yes)}
+    />
+    <Side id="said-no" title={translate("Said no")} votes={votes.filter(it => it.choice is :no)}/>
+  </div>
+}
+
+view Side(title: Str, votes: List<NamedVote>, ...section) {
+  <section ...>
+    <h2>{title}</h2>
+    if votes.is_empty() { <p class="muted">{translate("Nobody.")}</p> }
+    <ul class="list">
+      for i, vote in votes key i {
+        <li>
+          <Avatar name={vote.name}/>
+          <div>
+            <b>
+              if vote.is_mine { {say(:you(vote.name))} } else { {vote.name} }
+            </b>
+            if not vote.reason.is_blank() { <small class="as-typed">{vote.reason}</small> }
+          </div>
+          <span class="badge">{say(:weight(vote.weight))}</span>
+        </li>
+      }
+    </ul>
+  </section>
+}

@@ -1,0 +1,59 @@
+// Closing a vote, and the verdict that comes of it.
+import calls
+import server/backend { Staff, Tx, User }
+import ../share/votes { Choice, CountedVote, Tally, plain_tally, weighted_tally }
+import ../share/weights
+import ./access
+import ./account
+import ./state { State, Verdict }
+
+pub data NamedVote { name: Text, is_mine: Bool, choice: Choice, reason: Text, weight: Int }
+
+// `votes` has the heaviest first.
+pub data ShownVerdict {
+  closed_at: Moment,
+  closed_by: Text,
+  weighted: Tally,
+  plain: Tally,
+  votes: List<NamedVote>,
+}
+
+pub fn shown(db: State, user: User, verdict: Verdict) -> ShownVerdict {
+  named = verdict.votes.map(vote => NamedVote {
+    name: account.name_of(db, vote.voter_id),
+    is_mine: vote.voter_id == user.id,
+    choice: vote.choice,
+    reason: vote.reason,
+    weight: vote.weight,
+  })
+
+  ShownVerdict {
+    closed_at: verdict.closed_at,
+    closed_by: account.name_of(db, verdict.closed_by),
+    weighted: weighted_tally(verdict.votes),
+    plain: plain_tally(verdict.votes),
+    votes: named.sorted_by(vote => (-vote.weight, vote.name[..])),
+  }
+}
+
+// Each weight is copied into the verdict, which is how later sales leave it alone.
+export mutation close(buyer: Staff, edit db: State, edit tx: Tx, id: Text) {
+  _ = access.open_sample(db, User.of_staff(buyer), id)
+  if db.ballots.count_under(id) == 0 {
+    fail calls.invalid("Nobody has voted yet, so there's no verdict to reach.")
+  }
+
+  counted = db.ballots.keys_in(:under(id)).map(((_, voter_id)) => count(db, buyer, id, voter_id))
+  db.verdicts.insert(id, Verdict { closed_at: tx.now, closed_by: tx.user_id, votes: counted })
+  db.clear_ballots(id)
+}
+
+fn count(db: State, buyer: Staff, sample_id: Str, voter_id: Str) -> CountedVote {
+  ballot = access.unseal(db, buyer, sample_id, voter_id)
+  CountedVote {
+    voter_id,
+    choice: ballot.choice,
+    reason: ballot.reason,
+    weight: weights.starting_weight,
+  }
+}

@@ -1,0 +1,123 @@
+import tasks
+import test_tabs { css }
+import server/scenarios { TestClient, becomes_true }
+import ./account { joined }
+import ./drafts { head_buyer }
+import ./main { play }
+import ./people { invited }
+import ./samples { opened }
+import ./voting { explaining, vote }
+
+with scenarios, test_tabs
+
+pub fn verdict_on(viewer: TestClient, id: Text) -> ShownVerdict {
+  :closed(verdict) = viewer.send(Server.samples.get(id)).stage else panic("the vote is still open")
+  copy verdict
+}
+
+test "votes and reasons reach nobody until the close, and then everybody" {
+  play(() => {
+    (hale, ali, can) = (head_buyer(), joined("Ali"), joined("Can"))
+    coat = opened(hale, "Coat")
+    vote(hale, coat, :yes)
+    vote(can, coat, :yes)
+    vote(ali, coat, :no)
+    _ = ali.send(explaining(coat, :no, "Too heavy for İzmir"))
+    (office, tab) = (hale.open_tab("/samples/{coat}"), can.open_tab("/samples/{coat}"))
+    expect office.is_visible("Voted so far: 3, in a team of 4.")
+    expect not (office.received_text() + tab.received_text()).contains("Too heavy")
+
+    office.click("Close the vote")
+    office.click("Close it")
+    expect becomes_true(15s, () => tab.is_visible("Too heavy for İzmir"))
+    expect tab.texts(css("#weighted strong, #weighted p")) == ["Yes", "10 for, 5 against"]
+    expect tab.texts(css("#plain strong, #plain p")) == ["Yes", "2 for, 1 against"]
+    expect tab.texts(css("#said-yes b")) == ["Can (you)", "Hale"]
+    expect tab.texts(css("#said-no b")) == ["Ali"]
+    expect can.send(Server.samples.list_open()).is_empty()
+  })
+}
+
+test "a closed vote takes no more votes, and can't be closed again or withdrawn" {
+  play(() => {
+    (hale, ali) = (head_buyer(), joined("Ali"))
+    coat = opened(hale, "Coat")
+    vote(ali, coat, :yes)
+    hale.send(Server.verdicts.close(coat))
+    closed = "The vote on this sample has already closed."
+    expect vote(ali, coat, :no) fails e and e.message == closed
+    expect ali.send(explaining(coat, :yes, "Hindsight")) fails e and e.message == closed
+    expect ali.send(Server.voting.take_back(coat)) fails e and e.message == closed
+    expect hale.send(Server.verdicts.close(coat)) fails e and e.message == closed
+    expect hale.send(Server.samples.withdraw(coat)) fails e and e.message == closed
+  })
+}
+
+test "only a head buyer closes a vote, and only one that has votes" {
+  play(() => {
+    (hale, ali) = (head_buyer(), joined("Ali"))
+    coat = opened(hale, "Coat")
+    expect hale.open_tab("/samples/{coat}").is_disabled("Close the vote")
+    expect hale.send(Server.verdicts.close(coat)) fails e and e.message.contains("Nobody has voted")
+    vote(ali, coat, :yes)
+    expect not ali.open_tab("/samples/{coat}").is_visible("Close the vote")
+    expect ali.send(Server.verdicts.close(coat)) fails e and e.kind is :forbidden
+  })
+}
+
+test "someone whose vote arrives just after the close is told so" {
+  play(() => {
+    hale = head_buyer()
+    coat = opened(hale, "Coat")
+    vote(hale, coat, :yes)
+    tab = joined("Ali").open_tab("/")
+    tab.set_network(:late_request(2s))
+    tab.click("No to Coat")
+    hale.send(Server.verdicts.close(coat))
+    expect becomes_true(10s, () => tab.is_visible("The vote on this sample has already closed."))
+    expect verdict_on(hale, coat).plain == Tally { yes: 1, no: 0 }
+  })
+}
+
+test "when votes race the close, just those that were accepted are counted" {
+  play(() => {
+    hale = head_buyer()
+    (coat, team) = (opened(hale, "Coat"), ["Ali", "Can", "Ece", "Nur"].map(name => joined(name)))
+    vote(hale, coat, :no)
+    simulate(only: [], () => {
+      replies = tasks.map_index(team.size + 1, i => {
+        if i == team.size { return hale.post_call(Server.verdicts.close(coat)) }
+        team[i].post_call(Server.voting.cast(coat, :yes))
+      })
+
+      accepted = replies[..team.size].count(reply => reply.status() == 200)
+      expect verdict_on(hale, coat).plain == Tally { yes: accepted, no: 1 }
+    })
+  })
+}
+
+test "a close is saved whole and once, even if the server crashes or its disk fails" {
+  play(() => {
+    (hale, ali) = (head_buyer(), joined("Ali"))
+    coat = opened(hale, "Coat")
+    vote(ali, coat, :yes)
+    same_call = hale.with_header("idempotency-key", "closing")
+    _ = simulate(() => same_call.post_call(Server.verdicts.close(coat)))
+    same_call.send(Server.verdicts.close(coat))
+    expect verdict_on(ali, coat).weighted == Tally { yes: 5, no: 0 }
+  })
+}
+
+test "the vote of someone who has left still counts, and an even split is a tie" {
+  play(() => {
+    (hale, (ali, ali_id)) = (head_buyer(), invited("Ali"))
+    coat = opened(hale, "Coat")
+    vote(ali, coat, :yes)
+    vote(hale, coat, :no)
+    hale.send(Server.people.set_disabled(ali_id, true))
+    expect vote(ali, coat, :no) fails e and e.kind is :signed_out
+    expect hale.send(Server.people.team_size()) == 2
+    hale.send(Server.verdicts.close(coat))
+    expect hale.open_tab("/samples/{coat}").texts(css(".count strong")) == ["Tie", "Tie"]
+  })
+}
