@@ -5,7 +5,7 @@ import server/backend { Staff, User }
 import server/private_rows
 import ../share/votes { Vote }
 import ./roles { Role }
-import ./state { Ballot, Design, Sample, State, Verdict }
+import ./state { Ballot, Design, OutcomeEntry, Sample, State, Verdict }
 
 pub fn is_buyer(user: User) -> Bool { user.role >= Role.buyer.rank() }
 
@@ -32,12 +32,22 @@ pub fn open_sample(db: State, user: User, id: Str) -> Sample {
   found
 }
 
+pub fn closed_sample(db: State, user: User, id: Str) -> Sample {
+  found = sample(db, user, id)
+  if not db.verdicts.has(id) { fail calls.invalid("Close the vote on this sample first.") }
+  found
+}
+
 pub fn open_samples(db: State, _user: User) -> List<(Text, Sample)> {
   db.samples.all().to_list().filter(((id, _)) => not db.verdicts.has(id))
 }
 
 // Returns none while the vote is open.
 pub fn verdict(db: State, _user: User, sample_id: Str) -> Verdict? { db.verdicts.get(sample_id) }
+
+pub fn outcome_log(db: State, _user: User, sample_id: Str) -> List<OutcomeEntry> {
+  db.outcomes.get(sample_id) else []
+}
 
 // ## Ballots, which are hidden until the close
 

@@ -5,6 +5,7 @@ import ../share/garment { Garment }
 import ../share/votes { Vote }
 import ./access
 import ./drafts { ShownDraft }
+import ./outcomes { ShownEntry, Standing }
 import ./state { Sample, State }
 import ./verdicts { ShownVerdict }
 
@@ -19,7 +20,10 @@ pub data Poll { my_vote: Vote?, turnout: Int }
 
 pub data OpenSample { sample: ShownSample, poll: Poll }
 
-pub type Stage = open(Poll) | closed(ShownVerdict)
+// A verdict, and all that has happened since.
+pub data Review { verdict: ShownVerdict, standing: Standing, log: List<ShownEntry> }
+
+pub type Stage = open(Poll) | closed(Review)
 pub data SamplePage { sample: ShownSample, stage: Stage }
 
 fn poll_for(db: State, user: User, id: Str) -> Poll {
@@ -36,7 +40,11 @@ export query list_open(user: User, db: State) -> List<OpenSample> {
 export query get(user: User, db: State, id: Text) -> SamplePage {
   sample = shown(id, access.sample(db, user, id))
   stage: Stage = match access.verdict(db, user, id) {
-    some(verdict) => :closed(verdicts.shown(db, user, verdict))
+    some(verdict) => :closed(Review {
+      verdict: verdicts.shown(db, user, verdict),
+      standing: outcomes.standing(db, user, id),
+      log: outcomes.log(db, user, id),
+    })
     none => :open(poll_for(db, user, id))
   }
 

@@ -6,6 +6,7 @@ import server/saved_state
 import server/store
 import ../share/garment { Garment }
 import ../share/votes { Choice, CountedVote, Reason }
+import ../share/weights { Outcome }
 import ./roles { Role }
 
 // A form shows the message that follows each `where`.
@@ -22,6 +23,8 @@ pub data Ballot { choice: Choice, reason: Reason = "" }
 
 pub data Verdict { closed_at: Moment, closed_by: Text, votes: List<CountedVote> }
 
+pub data OutcomeEntry { outcome: Outcome, entered_by: Text, entered_at: Moment }
+
 // access.stet says who may see which of these rows.
 pub type State {
   // By user id. Show these to others, and not email addresses.
@@ -33,12 +36,20 @@ pub type State {
   pub ballots: store.Table<(Text, Text), Private<Ballot>> = store.Table(),
 
   pub verdicts: store.Table<Text, Verdict> = store.Table(),  // by sample id
+
+  // By sample id. The last entry is the one that counts, and any before it were corrected by it.
+  pub outcomes: store.Table<Text, List<OutcomeEntry>> = store.Table(),
 }
 
 pub State is store.Tables
 
 pub fn State.is_open(self, sample_id: Str) -> Bool {
   @samples.has(sample_id) and not @verdicts.has(sample_id)
+}
+
+pub fn State.outcome(self, sample_id: Str) -> Outcome {
+  entries = @outcomes.get(sample_id) else return :undecided
+  entries.last()?.outcome else :undecided
 }
 
 pub fn State.clear_ballots(edit self, sample_id: Str) {
@@ -67,7 +78,7 @@ pub State is saved_state.Stored {
   // nothing is saved. state.tests breaks each on purpose.
   fn rules(before: State, after: State, edit tx: saved_state.Tx) {
     // A new table won't compile until it's listed here. Give it a rule, or write `name: _`.
-    State { names, drafts, samples, ballots, verdicts } = after
+    State { names, drafts, samples, ballots, verdicts, outcomes } = after
     is_buyer = tx.role >= Role.buyer.rank()
 
     only_own_name = names.all_changes(before.names, (member_id, _, _) => member_id == tx.user_id)
@@ -100,5 +111,20 @@ pub State is saved_state.Stored {
     verdict_is_final = verdicts.all_old_rows(before.verdicts, _ => false)
       and samples.all_changes(before.samples, (id, _, _) => not verdicts.has(id))
     tx.guard_rule("a verdict and its sample are never changed or removed", verdict_is_final)
+
+    buyers_enter =
+      outcomes.all_changes(before.outcomes, (id, _, _) => is_buyer and before.verdicts.has(id))
+    tx.guard_rule("only a head buyer enters sales, and only after the close", buyers_enter)
+
+    is_only_added_to = outcomes.all_changes(before.outcomes, (_, old_entries, new_entries) => {
+      entries = new_entries else return false
+      latest = entries.last() else return false
+      latest.entered_by == tx.user_id and entries[..entries.size - 1] == (old_entries else [])
+    })
+
+    tx.guard_rule(
+      "a correction is signed, and leaves the earlier figures on record",
+      is_only_added_to,
+    )
   }
 }

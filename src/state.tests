@@ -20,7 +20,12 @@ fn starting_state() -> State {
   db.ballots.insert(("open", "ali"), ballot("ali", :yes))
   db.samples.insert("closed", sample(100))
   db.verdicts.insert("closed", verdict([counted("ali", :yes, 5)]))
+  db.outcomes.insert("closed", [entry("hale", :in_production)])
   db
+}
+
+fn entry(entered_by: Str, outcome: Outcome) -> OutcomeEntry {
+  OutcomeEntry { outcome, entered_by, entered_at: Moment.epoch() }
 }
 
 fn counted(voter_id: Str, choice: Choice, weight: votes.Weight) -> CountedVote {
@@ -82,4 +87,19 @@ test "a verdict and its sample are never changed or removed" {
   expect not is_allowed("hale", db => db.verdicts.put("closed", verdict([counted("ali", :yes, 6)])))
   expect not is_allowed("hale", db => db.verdicts.remove("closed"))
   expect not is_allowed("hale", db => db.samples.remove("closed"))
+}
+
+test "only a head buyer enters sales, and only after the close" {
+  user = each("hale", "ali")
+  entries: List<OutcomeEntry> = [entry("hale", :in_production), entry(user, :not_made)]
+  expect is_allowed(user, db => db.outcomes.put("closed", entries)) == (user == "hale")
+  expect not is_allowed(user, db => db.outcomes.put("open", [entry(user, :not_made)]))
+}
+
+test "a correction is signed, and leaves the earlier figures on record" {
+  (first, second) = (entry("hale", :in_production), entry("hale", :not_made))
+  expect not is_allowed("hale", db => db.outcomes.put("closed", [second]))
+  expect not is_allowed("hale", db => db.outcomes.put("closed", [second, second]))
+  expect not is_allowed("hale", db => db.outcomes.put("closed", [first, entry("ali", :not_made)]))
+  expect not is_allowed("hale", db => db.outcomes.remove("closed"))
 }

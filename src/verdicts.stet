@@ -2,10 +2,10 @@
 import calls
 import server/backend { Staff, Tx, User }
 import ../share/votes { Choice, CountedVote, Tally, plain_tally, weighted_tally }
-import ../share/weights
 import ./access
 import ./account
 import ./state { State, Verdict }
+import ./weighing
 
 pub data NamedVote { name: Text, is_mine: Bool, choice: Choice, reason: Text, weight: Int }
 
@@ -54,6 +54,6 @@ fn count(db: State, buyer: Staff, sample_id: Str, voter_id: Str) -> CountedVote 
     voter_id,
     choice: ballot.choice,
     reason: ballot.reason,
-    weight: weights.starting_weight,
+    weight: weighing.weight_of(db, voter_id),
   }
 }

@@ -5,14 +5,18 @@ import ./account { joined }
 import ./drafts { head_buyer }
 import ./main { play }
 import ./people { invited }
-import ./samples { opened }
+import ./samples { Review, opened }
 import ./voting { explaining, vote }
 
 with scenarios, test_tabs
 
 pub fn verdict_on(viewer: TestClient, id: Text) -> ShownVerdict {
-  :closed(verdict) = viewer.send(Server.samples.get(id)).stage else panic("the vote is still open")
-  copy verdict
+  copy review_of(viewer, id).verdict
+}
+
+pub fn review_of(viewer: TestClient, id: Text) -> Review {
+  :closed(review) = viewer.send(Server.samples.get(id)).stage else panic("the vote is still open")
+  copy review
 }
 
 test "votes and reasons reach nobody until the close, and then everybody" {

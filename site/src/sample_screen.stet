@@ -27,14 +27,14 @@ view SampleScreen(id: Text) at "/samples/{id}" in Shell {
           <BallotCard sample={@sample} poll={poll}/>
           if @me.is_buyer { <ClosingCard sample_id={id} poll={poll}/> }
         }
-        :closed(verdict) => {
+        :closed(review) => {
           <GarmentFacts garment={@sample.garment}>
             <span class="badge">{translate("Voting has closed")}</span>
           </GarmentFacts>
-          <VerdictCard verdict={verdict}/>
+          <VerdictCard verdict={review.verdict}/>
         }
       }
     </div>
   </div>
-  if @found.stage is :closed(verdict) { <Voters votes={verdict.votes}/> }
+  if @found.stage is :closed(review) { <Voters votes={review.verdict.votes}/> }
 }

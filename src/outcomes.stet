@@ -1,0 +1,44 @@
+// What became of a sample after its verdict: whether it was made, and how many sold.
+import calls { Seen }
+import server/backend { Staff, Tx, User }
+import ../share/weights { Outcome }
+import ./access
+import ./account
+import ./state { OutcomeEntry, State }
+
+// What a head buyer was looking at. `revision` tells apart an outcome that was changed and changed
+// back.
+pub data Standing { sample_id: Text, outcome: Outcome, revision: Int }
+
+pub data ShownEntry { outcome: Outcome, entered_by: Text, entered_at: Moment }
+
+pub fn standing(db: State, user: User, sample_id: Str) -> Standing {
+  revision = access.outcome_log(db, user, sample_id).size
+  Standing { sample_id, outcome: db.outcome(sample_id), revision }
+}
+
+// Gives the newest first.
+pub fn log(db: State, user: User, sample_id: Str) -> List<ShownEntry> {
+  access.outcome_log(db, user, sample_id).reversed().map(entry => ShownEntry {
+    outcome: entry.outcome,
+    entered_by: account.name_of(db, entry.entered_by),
+    entered_at: entry.entered_at,
+  })
+}
+
+export mutation record(
+  buyer: Staff,
+  edit db: State,
+  edit tx: Tx,
+  seen: Seen<Standing>,
+  outcome: Outcome,
+) {
+  (user, id) = (User.of_staff(buyer), seen.value.sample_id)
+  _ = access.closed_sample(db, user, id)
+  seen.check_unchanged(standing(db, user, id))
+  if outcome == db.outcome(id) { return }
+
+  var entries = access.outcome_log(db, user, id)
+  entries.push(OutcomeEntry { outcome, entered_by: tx.user_id, entered_at: tx.now })
+  db.outcomes.put(id, entries)
+}

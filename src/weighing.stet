@@ -1,0 +1,17 @@
+// What a person's vote weighs today. It's worked out afresh from the verdicts and the sales, so
+// there's no saved number that a correction could leave behind.
+import ../share/votes { Weight }
+import ../share/weights { Judgment, Score, judge }
+import ./state { State }
+
+pub fn weight_of(db: State, person_id: Str) -> Weight {
+  Score.of(db.verdicts.all().keys().map(id => judgment(db, person_id, id))).weight()
+}
+
+// How a person's vote on one sample has turned out.
+pub fn judgment(db: State, person_id: Str, sample_id: Str) -> Judgment {
+  verdict = db.verdicts.get(sample_id) else return :unjudged
+  vote = verdict.votes.first_where(it => it.voter_id == person_id) else return :unjudged
+  sample = db.samples.get(sample_id) else return :unjudged
+  judge(vote.choice, sample.design.garment.target, db.outcome(sample_id))
+}
