@@ -53,8 +53,17 @@ h2 { font: 500 1.35rem/1.25 var(--font-heading) }
 .count { display: grid; gap: .35rem; min-width: 0 }
 .count h3 { font: inherit; color: var(--muted-foreground) }
 .count strong { font: 500 2.5rem/1.1 var(--font-heading); color: var(--side) }
-.bar { display: flex; gap: 2px; height: .9rem; overflow: hidden; border-radius: 3px }
-.bar > span { flex-basis: 0; background: var(--side) }
+.bar { display: block; width: 100%; height: .9rem; border-radius: 3px }
+.bar rect { fill: var(--side); stroke: var(--card); stroke-width: 2px; vector-effect: non-scaling-stroke }
+
+/* Sales against the target */
+.meter { width: 100%; height: 42px; overflow: visible }
+.meter .made { fill: var(--border) }
+.meter .sold { fill: var(--destructive) }
+.meter.met .sold { fill: var(--success) }
+.meter line { stroke: var(--foreground); stroke-width: 2 }
+.meter text { fill: var(--foreground); font-size: .9em }
+.mark { display: inline-flex; gap: .25rem; align-items: center; font-weight: 500 }
 
 /* Signing in */
 .doorway { max-width: 28rem; padding-top: 10vh }

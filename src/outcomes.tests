@@ -1,3 +1,4 @@
+import test_tabs { BrowserTab, css }
 import server/scenarios { TestClient, kill, start }
 import ../share/garment { Name }
 import ../share/votes { Tally }
@@ -9,7 +10,7 @@ import ./samples { opened }
 import ./verdicts { review_of, verdict_on }
 import ./voting { vote }
 
-with scenarios
+with scenarios, test_tabs
 
 // Holds a whole vote on a sample whose target is 100, and returns its id.
 pub fn voted_on(buyer: TestClient, name: Name, yes: [TestClient], no: [TestClient]) -> Text {
@@ -101,5 +102,78 @@ test "the server itself refuses more sold than made" {
     reply =
       hale.post("/_calls/outcomes/record", call.body.replace(`"sold":177`, "\"sold\":{count}"))
     expect (reply.status() == 200) == (count == "200")
+  })
+}
+
+// ## Through the page
+
+fn save_sales(tab: BrowserTab, made: Str, pieces_sold: Str) {
+  tab.type("Pieces made", made)
+  tab.type("Pieces sold", pieces_sold)
+  tab.click("Save sales")
+}
+
+test "a head buyer makes a sample, enters its sales and corrects them, all on the record" {
+  play(() => {
+    (hale, ali) = (head_buyer(), joined("Ali"))
+    address: Text = "/samples/{voted_on(hale, "Coat", [ali], [hale])}"
+    office = hale.open_tab(address)
+    office.click("Make it")
+    office.click("Enter sales")
+    save_sales(office, "200", "15")
+    expect office.is_visible("Missed its target")
+    expect office.texts(css("#my-call > span")) == ["Your vote: No", "Right call"]
+    office.click("Correct the sales")
+    expect office.value("Pieces made") == "200" and office.value("Pieces sold") == "15"
+    save_sales(office, "200", "150")
+
+    tab = ali.open_tab(address)
+    expect tab.is_visible("Met its target") and tab.count(css("#outcome button")) == 0
+    expect tab.texts(css("#my-call > span")) == ["Your vote: Yes", "Right call"]
+    expect tab.attribute(css(".meter .sold"), "width") == "75%"
+    expect tab.attribute(css(".meter line"), "x1") == "50%"
+    tab.click("Who entered what")
+    expect tab.texts(css("#log span"))
+      == ["150 sold of 200 made", "15 sold of 200 made", "In production"]
+    expect tab.texts(css("#log small")).all(line => line.starts_with("Hale · Mar 1, 2027"))
+  })
+}
+
+test "the sales form explains an impossible figure, and warns of a run below the target" {
+  play(() => {
+    hale = head_buyer()
+    coat = voted_on(hale, "Coat", [hale], [])
+    tab = hale.open_tab("/samples/{coat}")
+    tab.click("Don't make it")
+    expect tab.is_visible("A sample that isn't made changes nobody's weight.")
+    tab.click("Make it after all")
+    tab.click("Enter sales")
+    save_sales(tab, "99", "120")
+    expect tab.is_visible("You can't sell more than were made.")
+    expect tab.has_text(css("form"), "fewer than the target")
+    save_sales(tab, "100", "100")
+    tab.click("Correct the sales")
+    expect not tab.has_text(css("form"), "fewer than the target")
+    tab.click("Remove the sales")
+    expect review_of(hale, coat).standing.outcome is :in_production
+  })
+}
+
+test "a weighted verdict that overrules the count says so, and its bar is drawn by weight" {
+  play(() => {
+    (hale, ali, can) = (head_buyer(), joined("Ali"), joined("Can"))
+    for _ in 0..2 {
+      enter(hale, voted_on(hale, "Earlier", [ali], [can, hale]), sold(150))
+    }
+
+    tab = can.open_tab("/samples/{voted_on(hale, "Coat", [ali], [can, hale])}")
+    expect tab.texts(css("#weighted strong, #weighted p")) == ["Yes", "7 for, 6 against"]
+    expect tab.texts(css("#plain strong, #plain p")) == ["No", "1 for, 2 against"]
+    expect tab.is_visible("The weights changed the answer here.")
+    expect tab.texts(css(".voters .badge")) == ["Weight 7", "Weight 3", "Weight 3"]
+    expect tab.attribute(css("#weighted .bar"), "viewBox") == "0 0 13 1"
+    expect tab.attribute(css("#weighted .bar .yes"), "width") == "7"
+    expect tab.attribute(css("#weighted .bar rect:last-child"), "x") == "10"
+    expect tab.attribute(css("#plain .bar"), "viewBox") == "0 0 3 1"
   })
 }

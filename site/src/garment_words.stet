@@ -44,9 +44,9 @@ pub fn price(garment: Garment) -> Text { "₺{locale.number(garment.price, decim
 
 pub fn pieces(count: Int) -> Text { say(:pieces(count)) }
 
-pub fn price_and_target(garment: Garment) -> Text {
-  "{price(garment)} · {say(:target(garment.target))}"
-}
+pub fn target(count: Int) -> Text { say(:target(count)) }
+
+pub fn price_and_target(garment: Garment) -> Text { "{price(garment)} · {target(garment.target)}" }
 
 pub fn summary(garment: Garment) -> Text {
   "{kind_name(garment.kind)} · {color_name(garment.color)} · {price_and_target(garment)}"

@@ -6,6 +6,8 @@ import ./ballot { BallotCard }
 import ./closing { ClosingCard }
 import ./garment_facts { GarmentFacts }
 import ./layout { Shell }
+import ./outcome { OutcomeCard }
+import ./outcome_words { OutcomeBadge }
 import ./picture { Picture }
 import ./verdict { VerdictCard, Voters }
 
@@ -29,9 +31,10 @@ view SampleScreen(id: Text) at "/samples/{id}" in Shell {
         }
         :closed(review) => {
           <GarmentFacts garment={@sample.garment}>
-            <span class="badge">{translate("Voting has closed")}</span>
+            <OutcomeBadge outcome={review.standing.outcome} target={@sample.garment.target}/>
           </GarmentFacts>
           <VerdictCard verdict={review.verdict}/>
+          <OutcomeCard review={review} target={@sample.garment.target} is_buyer={@me.is_buyer}/>
         }
       }
     </div>

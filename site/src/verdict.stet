@@ -4,6 +4,7 @@ import locale
 import messages { translate }
 import ../../share/votes { Choice, Tally }
 import ../../src/verdicts { NamedVote, ShownVerdict }
+import ./bar { Bar, Part }
 
 table Say                        | text: Literal? {
   score(yes: Int, no: Int)       | `{yes, number} for, {no, number} against`
@@ -33,10 +34,10 @@ pub view VerdictCard(verdict: ShownVerdict) {
   <div class="card stack">
     <div class="pair">
       <Count id="weighted" title={translate("Weighted verdict")} tally={verdict.weighted}>
-        for i, vote in @sides key i { <Segment vote={vote} size={vote.weight}/> }
+        <Bar parts={@sides.map(vote => Part { side: vote.choice, size: vote.weight })}/>
       </Count>
       <Count id="plain" title={translate("Plain count")} tally={verdict.plain}>
-        for i, vote in @sides key i { <Segment vote={vote} size={1}/> }
+        <Bar parts={@sides.map(vote => Part { side: vote.choice, size: 1 })}/>
       </Count>
     </div>
     if verdict.weighted.winner() != verdict.plain.winner() {
@@ -52,13 +53,9 @@ view Count(title: Str, tally: Tally, children: view(), ...div) {
   <div class="count" ...>
     <h3>{title}</h3>
     <strong class={side_class(tally.winner())}>{side_name(tally.winner())}</strong>
-    <div class="bar" aria-hidden="true">children()</div>
+    children()
     <p>{say(:score(tally.yes, tally.no))}</p>
   </div>
-}
-
-view Segment(vote: NamedVote, size: Int) {
-  <span class={side_class(vote.choice)} style.flex-grow="{size}" title={vote.name}></span>
 }
 
 pub view Voters(votes: List<NamedVote>) {
