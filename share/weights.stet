@@ -49,6 +49,21 @@ pub fn Score.weight(self) -> Weight {
   @total().clamp(1, 10)
 }
 
+// The weight before any of these judgments, and then after each.
+pub fn running(judgments: [Judgment]) -> List<Weight> {
+  claim result.size == judgments.size + 1
+  claim every i in 0..=judgments.size { result[i] == Score.of(judgments[..i]).weight() }
+
+  var score = Score {}, so_far: List<Weight> = [starting_weight]
+  for judgment in judgments {
+    if judgment is :right { score.right += 1 }
+    if judgment is :wrong { score.wrong += 1 }
+    so_far.push(score.weight())
+  }
+
+  so_far
+}
+
 // Nobody loses by being right, or gains by being wrong, and no one call moves a weight by over 1.
 pub proof fn one_more_call_is_fair(earlier: [Judgment], latest: Judgment) {
   require earlier.size < Size.max_items()

@@ -65,6 +65,26 @@ h2 { font: 500 1.35rem/1.25 var(--font-heading) }
 .meter text { fill: var(--foreground); font-size: .9em }
 .mark { display: inline-flex; gap: .25rem; align-items: center; font-weight: 500 }
 
+/* Weights */
+.my-weight { display: flex; gap: .75rem; align-items: center; color: var(--muted-foreground); text-decoration: none }
+.my-weight b { display: grid; place-items: center; width: 3rem; height: 3rem; border-radius: 50%; background: var(--foreground); color: var(--background); font: 500 1.6rem/1 var(--font-heading) }
+.sum { display: grid; gap: .5rem }
+.sum > div { display: flex; justify-content: space-between; align-items: baseline }
+.sum dd { margin: 0; font: 500 1.5rem/1.2 var(--font-heading) }
+.sum > :last-child { padding-top: .6rem; border-top: 2px solid }
+.sum > :last-child dd { font-size: 4rem; line-height: 1 }
+.chart { width: 100%; height: 164px }
+.chart text { fill: var(--muted-foreground); font-size: .85em }
+.chart .grid { stroke: var(--border) }
+.chart .trend { stroke: var(--foreground); stroke-width: 1.5 }
+.chart .right { fill: var(--success) }
+.chart .wrong { fill: var(--card); stroke: var(--destructive); stroke-width: 2 }
+
+/* Tables */
+.sample-link { display: flex; gap: .75rem; align-items: center; white-space: normal }
+.sample-link .picture { flex: none; width: 2.25rem }
+b.side { color: var(--side) }
+
 /* Signing in */
 .doorway { max-width: 28rem; padding-top: 10vh }
 .doorway > .brand { display: flex; gap: .5rem; align-items: center; justify-content: center; font-size: 1.6rem; color: inherit; text-decoration: none }

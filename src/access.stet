@@ -42,6 +42,10 @@ pub fn open_samples(db: State, _user: User) -> List<(Text, Sample)> {
   db.samples.all().to_list().filter(((id, _)) => not db.verdicts.has(id))
 }
 
+pub fn closed_samples(db: State, _user: User) -> List<(Text, Sample)> {
+  db.samples.all().to_list().filter(((id, _)) => db.verdicts.has(id))
+}
+
 // Returns none while the vote is open.
 pub fn verdict(db: State, _user: User, sample_id: Str) -> Verdict? { db.verdicts.get(sample_id) }
 

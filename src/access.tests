@@ -1,9 +1,11 @@
 import server/access_test { Customer }
 import server/scenarios { anonymous }
 import server/two_worlds
+import ../share/garment
 import ./account { joined, signed_in }
 import ./drafts { head_buyer }
 import ./main { play }
+import ./outcomes { enter, sold, voted_on }
 import ./people { invited }
 import ./samples { opened }
 import ./voting { vote }
@@ -70,6 +72,8 @@ fn set_up_users(name: Str) -> Customer {
   expect signed_out.post("/_calls/sign_out", "").status() == 204
   ((clerk, _), (leaver, leaver_id)) =
     (invited("clerk-{name}", :buyer), invited("left-{name}", :buyer))
+  sample_name = garment.Name.of("Coat for {name}") else panic("that's short enough")
+  enter(clerk, voted_on(clerk, sample_name, [user], []), sold(150))
   Customer {
     people: [user],
     staff: [copy admin, copy clerk],  // They may see every user's data.

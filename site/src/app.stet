@@ -11,6 +11,7 @@ import ./reset_screens
 import ./sample_screen
 import ./sign_in { SignInForm }
 import ./vote_screen
+import ./weight_screen
 
 const config = site.Config {}
 

@@ -22,11 +22,13 @@ pub table side_name(side: Choice?) -> Text {
 }
 
 // The class that gives a side its color.
-pub table side_class(side: Choice?) -> Literal {
+table side_class(side: Choice?) -> Literal {
   some(:yes) => "yes"
   some(:no)  => "no"
   none       => "tie"
 }
+
+pub view Side(side: Choice?) { <b class="side {side_class(side)}">{side_name(side)}</b> }
 
 pub view VerdictCard(verdict: ShownVerdict) {
   live sides = verdict.votes.sorted_by(vote => Int(vote.choice))
@@ -60,16 +62,20 @@ view Count(title: Str, tally: Tally, children: view(), ...div) {
 
 pub view Voters(votes: List<NamedVote>) {
   <div class="columns voters">
-    <Side
+    <VoterList
       id="said-yes"
       title={translate("Said yes")}
       votes={votes.filter(it => it.choice is :yes)}
     />
-    <Side id="said-no" title={translate("Said no")} votes={votes.filter(it => it.choice is :no)}/>
+    <VoterList
+      id="said-no"
+      title={translate("Said no")}
+      votes={votes.filter(it => it.choice is :no)}
+    />
   </div>
 }
 
-view Side(title: Str, votes: List<NamedVote>, ...section) {
+view VoterList(title: Str, votes: List<NamedVote>, ...section) {
   <section ...>
     <h2>{title}</h2>
     if votes.is_empty() { <p class="muted">{translate("Nobody.")}</p> }

@@ -1,5 +1,6 @@
 // The first screen, which has the samples that are open for votes.
 import messages { translate }
+import ../../src/history
 import ../../src/samples { Poll, ShownSample }
 import ./ballot { ChoiceButtons }
 import ./garment_words
@@ -14,6 +15,7 @@ Say is translated
 
 view VoteScreen() at "/" in Shell {
   live open = await Server.samples.list_open()
+  live weight = await Server.history.my_weight()
   live waiting = @open.count(it => it.poll.my_vote is none)
 
   <title>{translate("Vote")}</title>
@@ -26,6 +28,7 @@ view VoteScreen() at "/" in Shell {
         )}
       </p>
     </hgroup>
+    <a class="my-weight" href="/weight">{translate("Your vote weighs")} <b>"{@weight}"</b></a>
   </header>
   if @open.is_empty() {
     <p class="empty">
