@@ -53,6 +53,10 @@ h2 { font: 500 1.35rem/1.25 var(--font-heading) }
 .count { display: grid; gap: .35rem; min-width: 0 }
 .count h3 { font: inherit; color: var(--muted-foreground) }
 .count strong { font: 500 2.5rem/1.1 var(--font-heading); color: var(--side) }
+.tallies { display: grid; gap: .15rem; margin: 0 }
+.tallies > div { display: flex; flex-wrap: wrap; justify-content: space-between; gap: 0 1rem }
+.tallies dt { color: var(--muted-foreground) }
+.tallies dd { margin: 0 }
 .bar { display: block; width: 100%; height: .9rem; border-radius: 3px }
 .bar rect { fill: var(--side); stroke: var(--card); stroke-width: 2px; vector-effect: non-scaling-stroke }
 

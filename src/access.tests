@@ -19,6 +19,7 @@ test "each route keeps users apart" with scenarios {
     :shared("/_calls/reset/*"),
     :shared("/_calls/samples/list_open"),
     :shared("/_calls/samples/get"),
+    :shared("/_calls/archive/*"),
     :shared("/_calls/voting/*"),
   ])
 }

@@ -10,6 +10,7 @@ import ./people_screen
 import ./reset_screens
 import ./sample_screen
 import ./sign_in { SignInForm }
+import ./verdicts_screen
 import ./vote_screen
 import ./weight_screen
 

@@ -42,6 +42,9 @@ pub view Shell(children: view()) in Layout {
       <Brand/>
       <nav>
         <a href="/" aria-current={current_if("")}><Icon name={icons.shirt}/>{translate("Vote")}</a>
+        <a href="/verdicts" aria-current={current_if("verdicts")}>
+          <Icon name={icons.gavel}/>{translate("Verdicts")}
+        </a>
         <a href="/weight" aria-current={current_if("weight")}>
           <Icon name={icons.scale}/>{translate("Your weight")}
         </a>

@@ -19,12 +19,20 @@ pub fn describe(outcome: Outcome) -> Text {
   }
 }
 
-pub view OutcomeBadge(outcome: Outcome, target: Pieces) {
+pub fn status(outcome: Outcome, target: Pieces) -> Text {
   match outcome.met_target(target) {
-    some(true) => <span class="badge success">{translate("Met its target")}</span>
-    some(false) => <span class="badge danger">{translate("Missed its target")}</span>
-    none => <span class="badge">{describe(outcome)}</span>
+    some(true) => translate("Met its target")
+    some(false) => translate("Missed its target")
+    none => describe(outcome)
   }
+}
+
+pub view OutcomeBadge(outcome: Outcome, target: Pieces) {
+  live is_met = outcome.met_target(target)
+
+  <span class="badge" class.success={@is_met == true} class.danger={@is_met == false}>
+    {status(outcome, target)}
+  </span>
 }
 
 pub view JudgmentMark(judgment: Judgment) {

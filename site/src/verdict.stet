@@ -30,6 +30,20 @@ table side_class(side: Choice?) -> Literal {
 
 pub view Side(side: Choice?) { <b class="side {side_class(side)}">{side_name(side)}</b> }
 
+// A tally in brief, with the yes side's figure first.
+pub view TallyLine(tally: Tally) {
+  <span class="number" title={say(:score(tally.yes, tally.no))}>
+    <Side side={tally.winner()}/> " {tally.yes}–{tally.no}"
+  </span>
+}
+
+pub view BothTallies(weighted: Tally, plain: Tally) {
+  <dl class="tallies">
+    <div><dt>{translate("Weighted verdict")}</dt><dd><TallyLine tally={weighted}/></dd></div>
+    <div><dt>{translate("Plain count")}</dt><dd><TallyLine tally={plain}/></dd></div>
+  </dl>
+}
+
 pub view VerdictCard(verdict: ShownVerdict) {
   live sides = verdict.votes.sorted_by(vote => Int(vote.choice))
 

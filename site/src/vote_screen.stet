@@ -1,11 +1,13 @@
-// The first screen, which has the samples that are open for votes.
+// The first screen, which has the samples that are open for votes, and the latest verdicts.
 import messages { translate }
+import ../../src/archive { Summary }
 import ../../src/history
 import ../../src/samples { Poll, ShownSample }
 import ./ballot { ChoiceButtons }
 import ./garment_words
 import ./layout { Shell }
 import ./picture { Picture }
+import ./verdict { BothTallies }
 
 table Say             | text: Literal? {
   waiting(count: Int) | `{count, plural, =0 {You've voted on every sample.} one {# sample is waiting for your vote.} other {# samples are waiting for your vote.}}`
@@ -15,6 +17,7 @@ Say is translated
 
 view VoteScreen() at "/" in Shell {
   live open = await Server.samples.list_open()
+  live latest = await Server.archive.latest()
   live weight = await Server.history.my_weight()
   live waiting = @open.count(it => it.poll.my_vote is none)
 
@@ -42,17 +45,37 @@ view VoteScreen() at "/" in Shell {
   <ul id="open" class="rail">
     for item in @open key item.sample.id { <OpenCard sample={item.sample} poll={item.poll}/> }
   </ul>
+  if not @latest.is_empty() { <LatestVerdicts latest={@latest}/> }
+}
+
+view LatestVerdicts(latest: List<Summary>) {
+  <section id="latest">
+    <header>
+      <h2>{translate("Latest verdicts")}</h2>
+      <a href="/verdicts">{translate("See them all")}</a>
+    </header>
+    <ul class="rail">
+      for summary in latest key summary.sample.id {
+        <li>
+          <CardTop sample={summary.sample}/>
+          <BothTallies weighted={summary.weighted} plain={summary.plain}/>
+        </li>
+      }
+    </ul>
+  </section>
+}
+
+view CardTop(sample: ShownSample) {
+  <a href="/samples/{sample.id}" aria-label={sample.garment.name}>
+    <Picture garment={sample.garment}/>
+    <h3>{sample.garment.name}</h3>
+  </a>
 }
 
 view OpenCard(sample: ShownSample, poll: Poll) {
-  live garment = sample.garment
-
   <li>
-    <a href="/samples/{sample.id}" aria-label={@garment.name}>
-      <Picture garment={@garment}/>
-      <h3>{@garment.name}</h3>
-    </a>
-    <p class="muted">{garment_words.price_and_target(@garment)}</p>
+    <CardTop sample={sample}/>
+    <p class="muted">{garment_words.price_and_target(sample.garment)}</p>
     <ChoiceButtons sample={sample} chosen={poll.my_vote?.choice}/>
     <small class="muted">{ballot.turnout(poll)}</small>
   </li>
