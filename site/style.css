@@ -84,6 +84,13 @@ h2 { font: 500 1.35rem/1.25 var(--font-heading) }
 .chart .right { fill: var(--success) }
 .chart .wrong { fill: var(--card); stroke: var(--destructive); stroke-width: 2 }
 
+/* The buyer's desk */
+.trays { display: grid; grid-template-columns: repeat(auto-fit, minmax(min(28rem, 100%), 1fr)); gap: 2.5rem; align-items: start }
+.trays li { position: relative; align-items: center }
+.trays li a { color: inherit; font-weight: 600; text-decoration: none }
+.trays li a::after { content: ""; position: absolute; inset: 0 }
+.trays li a:hover { text-decoration: underline }
+
 /* Tables */
 .sample-link { display: flex; gap: .75rem; align-items: center; white-space: normal }
 .sample-link .picture { flex: none; width: 2.25rem }

@@ -38,3 +38,8 @@ export query latest(user: User, db: State) -> List<Summary> {
   found.truncate(4)
   found
 }
+
+// Those that still need a decision or their sales, with the one that has waited longest first.
+export query unfinished(user: User, db: State) -> List<Summary> {
+  summaries(db, user).filter(it => it.outcome is :undecided | :in_production).reversed()
+}

@@ -61,3 +61,17 @@ test "the verdicts' screen works before any vote has closed" {
     expect tab.texts(css(".stats dd")) == ["0 of 0", "0 of 0", "0 of 0"]
   })
 }
+
+test "the desk has each sample that's waiting for the head buyer, in its own tray" {
+  play(() => {
+    (hale, ali, can) = (head_buyer(), joined("Ali"), joined("Can"))
+    hold_a_season(hale, ali, can)
+    enter(hale, voted_on(hale, "Jacket", [ali], [can, hale]), :in_production)
+    _ = voted_on(hale, "Trousers", [], [can])
+    tab = hale.open_tab("/desk")
+    expect tab.texts(css("#voting a, #voting .badge")) == ["Still open", "1 vote so far"]
+    expect tab.texts(css("#undecided a")) == ["Coat", "Trousers"]
+    expect tab.texts(css("#in-production a, #in-production dd")) == ["Jacket", "Yes 9–3", "No 1–2"]
+    expect tab.texts(css(".trays h2 span")) == ["0", "1", "2", "1"]
+  })
+}

@@ -1,13 +1,20 @@
 // The head buyer's desk, which lists the samples that are waiting for them.
 import icons { Icon }
 import messages { translate }
+import ../../share/garment { Garment }
+import ../../src/archive { Summary }
 import ../../src/drafts
+import ../../src/samples
+import ./ballot
 import ./garment_words
 import ./layout { Shell }
 import ./picture { Picture }
+import ./verdict { BothTallies }
 
 view DeskScreen() at "/desk" in Shell {
   live all_drafts = await Server.drafts.list()
+  live open = await Server.samples.list_open()
+  live unfinished = await Server.archive.unfinished()
 
   <title>{translate("Buyer's desk")}</title>
   <header>
@@ -19,19 +26,68 @@ view DeskScreen() at "/desk" in Shell {
       <Icon name={icons.plus}/>{translate("New sample")}
     </a>
   </header>
-  <section id="drafts">
-    <h2>{translate("Drafts")}</h2>
-    if @all_drafts.is_empty() { <p class="muted">{translate("No drafts.")}</p> }
-    <ul class="list">
+  <div class="trays">
+    <Tray
+      id="drafts"
+      title={translate("Drafts")}
+      size={@all_drafts.size}
+      empty={translate("No drafts.")}
+    >
       for draft in @all_drafts {
-        <li>
-          <Picture garment={draft.garment}/>
-          <div>
-            <a href="/desk/drafts/{draft.id}">{draft.garment.name}</a>
-            <small>{garment_words.summary(draft.garment)}</small>
-          </div>
-        </li>
+        <DeskRow garment={draft.garment} href="/desk/drafts/{draft.id}"/>
       }
-    </ul>
+    </Tray>
+    <Tray
+      id="voting"
+      title={translate("Open votes")}
+      size={@open.size}
+      empty={translate("No vote is open.")}
+    >
+      for item in @open key item.sample.id {
+        <DeskRow garment={item.sample.garment} href="/samples/{item.sample.id}">
+          <span class="badge">{ballot.turnout(item.poll)}</span>
+        </DeskRow>
+      }
+    </Tray>
+    <ClosedTray
+      id="undecided"
+      title={translate("To make, or not")}
+      summaries={@unfinished.filter(it => it.outcome is :undecided)}
+      empty={translate("Nothing to decide.")}
+    />
+    <ClosedTray
+      id="in-production"
+      title={translate("Waiting for sales")}
+      summaries={@unfinished.filter(it => it.outcome is :in_production)}
+      empty={translate("Nothing is in production.")}
+    />
+  </div>
+}
+
+view Tray(title: Str, size: Int, empty: Str, children: view(), ...section) {
+  <section ...>
+    <h2>{title} <span class="muted">" {size}"</span></h2>
+    if size == 0 { <p class="muted">{empty}</p> } else { <ul class="list">children()</ul> }
   </section>
+}
+
+view ClosedTray(id: HtmlName, title: Str, summaries: List<Summary>, empty: Str) {
+  <Tray id={id} title={title} size={summaries.size} empty={empty}>
+    for summary in summaries key summary.sample.id {
+      <DeskRow garment={summary.sample.garment} href="/samples/{summary.sample.id}">
+        <BothTallies weighted={summary.weighted} plain={summary.plain}/>
+      </DeskRow>
+    }
+  </Tray>
+}
+
+view DeskRow(garment: Garment, href: Href, children: view()) {
+  <li>
+    <Picture garment={garment}/>
+    <div>
+      <a href={href}>{garment.name}</a>
+      <small>{garment_words.summary(garment)}</small>
+    </div>
+    children()
+  </li>
 }
