@@ -46,4 +46,5 @@ Weights:
 - Withdrawing a vote throws its votes away unseen, and puts the sample back among the drafts.
 - Correcting sales corrects today's weights too, as if the right figure had been entered then.
 - The votes of someone whose account is disabled still count, even on a sample that's still open.
+- A sample has one photo, which the page shrinks to 1,600 pixels. Without one, it gets a sketch.
 - Prices are in Turkish lira.

@@ -18,6 +18,7 @@ h2 { font: 500 1.35rem/1.25 var(--font-heading) }
 
 /* A sample's picture, and a screen that has one beside its details */
 .picture { aspect-ratio: 5 / 6; overflow: hidden; border-radius: var(--radius); background: light-dark(#efe9df, #c9c2b6) }
+.picture img { display: block; width: 100%; height: 100%; object-fit: cover }
 .list .picture { flex: none; width: 3rem }
 .sketch { display: block; width: 100%; height: 100%; fill: none; stroke: #2a2622; stroke-width: 1.1; stroke-linejoin: round; stroke-linecap: round }
 .sketch .seams { stroke-width: .8; opacity: .6 }
@@ -86,6 +87,7 @@ h2 { font: 500 1.35rem/1.25 var(--font-heading) }
 
 /* The buyer's desk */
 .trays { display: grid; grid-template-columns: repeat(auto-fit, minmax(min(28rem, 100%), 1fr)); gap: 2.5rem; align-items: start }
+.turnout { display: grid; gap: .2rem; justify-items: end; font-size: .93em }
 .trays li { position: relative; align-items: center }
 .trays li a { color: inherit; font-weight: 600; text-decoration: none }
 .trays li a::after { content: ""; position: absolute; inset: 0 }

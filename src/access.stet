@@ -1,11 +1,12 @@
 // Who may see and do what. Queries and mutations get their rows from these functions, and don't
 // test the user themselves. An export that takes `Staff` is only for head buyers and admins.
-import calls
+import calls { Seen }
 import server/backend { Staff, User }
 import server/private_rows
 import ../share/votes { Vote }
 import ./roles { Role }
-import ./state { Ballot, Design, OutcomeEntry, Sample, State, Verdict }
+import ./samples { ShownSample }
+import ./state { Ballot, Design, OutcomeEntry, Photo, Sample, State, Verdict }
 
 pub fn is_buyer(user: User) -> Bool { user.role >= Role.buyer.rank() }
 
@@ -15,6 +16,19 @@ pub fn drafts(db: State, _buyer: Staff) -> List<(Text, Design)> { db.drafts.all(
 
 pub fn draft(db: State, _buyer: Staff, id: Str) -> Design {
   db.drafts.get(id) else fail calls.not_found("That draft has been deleted, or put to the vote.")
+}
+
+// Refuses if the draft has changed since the buyer's screen showed it.
+pub fn draft_as_seen(db: State, buyer: Staff, seen: Seen<ShownSample>) -> Design {
+  found = draft(db, buyer, seen.value.id)
+  seen.check_unchanged(samples.shown(seen.value.id, found))
+  found
+}
+
+// `id` may be a sample's or a draft's.
+pub fn photo(db: State, user: User, id: Str) -> Photo? {
+  if db.samples.get(id) is some(found) { return found.design.photo }
+  if is_buyer(user) { db.drafts.get(id)?.photo } else { none }
 }
 
 // ## Samples, which the whole team sees

@@ -1,12 +1,13 @@
 import server/access_test { Customer }
-import server/scenarios { anonymous }
+import server/scenarios { TestClient, anonymous }
 import server/two_worlds
 import ../share/garment
 import ./account { joined, signed_in }
-import ./drafts { head_buyer }
+import ./drafts { dress, head_buyer }
 import ./main { play }
 import ./outcomes { enter, sold, voted_on }
 import ./people { invited }
+import ./photos { setting_photo }
 import ./samples { opened }
 import ./voting { vote }
 
@@ -20,6 +21,7 @@ test "each route keeps users apart" with scenarios {
     :shared("/_calls/samples/list_open"),
     :shared("/_calls/samples/get"),
     :shared("/_calls/archive/*"),
+    :shared("/photos/:id"),
     :shared("/_calls/voting/*"),
   ])
 }
@@ -37,6 +39,7 @@ test "only staff can tell what a member's email address is" with scenarios {
       () => admin.post_call(Server.people.invite("Ann", "ann@example.com", :member)),
       () => admin.post_call(Server.people.invite("Ann", "amy@example.com", :member)),
     )
+    try_photo([bo, anonymous()], "no-such-draft")
   })
 }
 
@@ -55,9 +58,15 @@ test "nobody can tell which way someone else has voted, not even a head buyer" w
         () => ali.post_call(Server.voting.cast(coat, :yes)),
         () => ali.post_call(Server.voting.cast(coat, :no)),
       )
+      try_photo([can, hale, signed_in("admin"), anonymous()], coat)
     },
     except: ["POST /_calls/verdicts/close"],
   )
+}
+
+// two_worlds can't make up a file, so the scenes send one.
+fn try_photo(outsiders: [TestClient], id: Text) {
+  for outsider in outsiders { _ = outsider.post_call(setting_photo(id)) }
 }
 
 // List what a lower role may use after `except`, so that a route that's added later is refused too.
@@ -75,12 +84,14 @@ fn set_up_users(name: Str) -> Customer {
     (invited("clerk-{name}", :buyer), invited("left-{name}", :buyer))
   sample_name = garment.Name.of("Coat for {name}") else panic("that's short enough")
   enter(clerk, voted_on(clerk, sample_name, [user], []), sold(150))
+  clerk.send(setting_photo(clerk.send(Server.drafts.add(dress(sample_name)))))
   Customer {
     people: [user],
     staff: [copy admin, copy clerk],  // They may see every user's data.
     staff_only: [
       "/_calls/people/*", "/_calls/drafts/*", "/_calls/samples/open_vote",
       "/_calls/samples/withdraw", "/_calls/verdicts/close", "/_calls/outcomes/*",
+      "/_calls/photos/*",
     ],
     refused: [(signed_out, "/_calls/account/me"), (clerk, only_for_admins)],
     leavers: [(leaver, admin.new_call(Server.people.set_disabled(leaver_id, true)))],

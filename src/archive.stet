@@ -19,7 +19,7 @@ fn summaries(db: State, user: User) -> List<Summary> {
   found = access.closed_samples(db, user).filter_map(((id, sample)) => {
     verdict = try access.verdict(db, user, id)
     Summary {
-      sample: samples.shown(id, sample),
+      sample: samples.shown(id, sample.design),
       closed_at: verdict.closed_at,
       weighted: weighted_tally(verdict.votes),
       plain: plain_tally(verdict.votes),

@@ -3,17 +3,14 @@ import calls { Edit, Seen }
 import server/backend { Staff, Tx }
 import ../share/garment { Garment }
 import ./access
+import ./samples { ShownSample, shown }
 import ./state { Design, State }
 
-pub data ShownDraft { key id: Text, garment: Garment }
-
-fn shown(id: Str, draft: Design) -> ShownDraft { ShownDraft { id, garment: draft.garment } }
-
-export query list(buyer: Staff, db: State) -> List<ShownDraft> {
+export query list(buyer: Staff, db: State) -> List<ShownSample> {
   access.drafts(db, buyer).map(((id, draft)) => shown(id, draft))
 }
 
-export query get(buyer: Staff, db: State, id: Text) -> ShownDraft {
+export query get(buyer: Staff, db: State, id: Text) -> ShownSample {
   shown(id, access.draft(db, buyer, id))
 }
 
@@ -30,15 +27,7 @@ export mutation update(buyer: Staff, edit db: State, id: Text, change: Edit<Garm
   draft.garment
 }
 
-export mutation delete(buyer: Staff, edit db: State, seen: Seen<ShownDraft>) {
-  _ = remove_as_seen(edit db, buyer, seen)
-}
-
-// Refuses if the draft has changed since the buyer's screen showed it.
-pub fn remove_as_seen(edit db: State, buyer: Staff, seen: Seen<ShownDraft>) -> Design {
-  id = seen.value.id
-  draft = access.draft(db, buyer, id)
-  seen.check_unchanged(shown(id, draft))
-  db.drafts.remove(id)
-  draft
+export mutation delete(buyer: Staff, edit db: State, seen: Seen<ShownSample>) {
+  _ = access.draft_as_seen(db, buyer, seen)
+  db.drafts.remove(seen.value.id)
 }

@@ -23,7 +23,7 @@ export query my_weight(user: User, db: State) -> Int { weighing.weight_of(db, us
 // Gives the oldest first, which is the order in which they moved the weight.
 export query my_calls(user: User, db: State) -> List<Call> {
   found = access.closed_samples(db, user)
-    .filter_map(((id, sample)) => { find_call(db, user, samples.shown(id, sample)) })
+    .filter_map(((id, sample)) => { find_call(db, user, samples.shown(id, sample.design)) })
 
   found.sorted_by(call => call.at)
 }

@@ -1,6 +1,7 @@
 // The server's routes.
 import server/backend
 import server/http
+import server/verbs { Verbs }
 import ./account
 import ./account_mail
 import ./archive
@@ -8,6 +9,7 @@ import ./drafts
 import ./history
 import ./outcomes
 import ./people
+import ./photos
 import ./reset
 import ./samples
 import ./state { database }
@@ -29,10 +31,12 @@ pub fn add(edit router: backend.Router) {
   history.add_routes(edit router)
   outcomes.add_routes(edit router)
   people.add_routes(edit router)
+  photos.add_routes(edit router)
   reset.add_routes(edit router)
   samples.add_routes(edit router)
   verdicts.add_routes(edit router)
   voting.add_routes(edit router)
+  router.stream("GET /photos/:id", photos.send)
   backend.add_sign_out(edit router, database)
   router.background(() => account_mail.send_codes(database))
   router.background(() => account_mail.send_links(database))

@@ -4,21 +4,21 @@ import server/backend { Staff, Tx, User }
 import ../share/garment { Garment }
 import ../share/votes { Vote }
 import ./access
-import ./drafts { ShownDraft }
 import ./outcomes { ShownEntry, Standing }
-import ./state { Sample, State }
+import ./state { Design, Sample, State }
 import ./verdicts { ShownVerdict }
 
-pub data ShownSample { key id: Text, garment: Garment, opened_at: Moment }
+// A sample or a draft, as the page shows it.
+pub data ShownSample { key id: Text, garment: Garment, photo_id: Text? }
 
-pub fn shown(id: Str, sample: Sample) -> ShownSample {
-  ShownSample { id, garment: sample.design.garment, opened_at: sample.opened_at }
+pub fn shown(id: Str, design: Design) -> ShownSample {
+  ShownSample { id, garment: design.garment, photo_id: design.photo?.id }
 }
 
 // All that one person may know of an open vote.
 pub data Poll { my_vote: Vote?, turnout: Int }
 
-pub data OpenSample { sample: ShownSample, poll: Poll }
+pub data OpenSample { sample: ShownSample, opened_at: Moment, poll: Poll }
 
 // A verdict, and all that has happened since.
 pub data Review { verdict: ShownVerdict, standing: Standing, log: List<ShownEntry> }
@@ -33,12 +33,16 @@ fn poll_for(db: State, user: User, id: Str) -> Poll {
 // Gives the oldest first, so that a new sample doesn't move the others while someone is voting.
 export query list_open(user: User, db: State) -> List<OpenSample> {
   access.open_samples(db, user).map(((id, sample)) => {
-    OpenSample { sample: shown(id, sample), poll: poll_for(db, user, id) }
+    OpenSample {
+      sample: shown(id, sample.design),
+      opened_at: sample.opened_at,
+      poll: poll_for(db, user, id),
+    }
   })
 }
 
 export query get(user: User, db: State, id: Text) -> SamplePage {
-  sample = shown(id, access.sample(db, user, id))
+  sample = shown(id, access.sample(db, user, id).design)
   stage: Stage = match access.verdict(db, user, id) {
     some(verdict) => :closed(Review {
       verdict: verdicts.shown(db, user, verdict),
@@ -57,9 +61,10 @@ export mutation open_vote(
   buyer: Staff,
   edit db: State,
   edit tx: Tx,
-  seen: Seen<ShownDraft>,
+  seen: Seen<ShownSample>,
 ) -> Text {
-  design = drafts.remove_as_seen(edit db, buyer, seen)
+  design = access.draft_as_seen(db, buyer, seen)
+  db.drafts.remove(seen.value.id)
   id = tx.new_id()
   db.samples.insert(id, Sample { design, opened_at: tx.now })
   id

@@ -1,10 +1,10 @@
 // The head buyer's desk, which lists the samples that are waiting for them.
 import icons { Icon }
 import messages { translate }
-import ../../share/garment { Garment }
+import widgets/relative_time { RelativeTime }
 import ../../src/archive { Summary }
 import ../../src/drafts
-import ../../src/samples
+import ../../src/samples { ShownSample }
 import ./ballot
 import ./garment_words
 import ./layout { Shell }
@@ -34,7 +34,7 @@ view DeskScreen() at "/desk" in Shell {
       empty={translate("No drafts.")}
     >
       for draft in @all_drafts {
-        <DeskRow garment={draft.garment} href="/desk/drafts/{draft.id}"/>
+        <DeskRow sample={draft} href="/desk/drafts/{draft.id}"/>
       }
     </Tray>
     <Tray
@@ -44,8 +44,11 @@ view DeskScreen() at "/desk" in Shell {
       empty={translate("No vote is open.")}
     >
       for item in @open key item.sample.id {
-        <DeskRow garment={item.sample.garment} href="/samples/{item.sample.id}">
-          <span class="badge">{ballot.turnout(item.poll)}</span>
+        <DeskRow sample={item.sample} href="/samples/{item.sample.id}">
+          <p class="turnout">
+            <span class="badge">{ballot.turnout(item.poll)}</span>
+            <RelativeTime class="muted" at={item.opened_at} is_past={true}/>
+          </p>
         </DeskRow>
       }
     </Tray>
@@ -74,19 +77,19 @@ view Tray(title: Str, size: Int, empty: Str, children: view(), ...section) {
 view ClosedTray(id: HtmlName, title: Str, summaries: List<Summary>, empty: Str) {
   <Tray id={id} title={title} size={summaries.size} empty={empty}>
     for summary in summaries key summary.sample.id {
-      <DeskRow garment={summary.sample.garment} href="/samples/{summary.sample.id}">
+      <DeskRow sample={summary.sample} href="/samples/{summary.sample.id}">
         <BothTallies weighted={summary.weighted} plain={summary.plain}/>
       </DeskRow>
     }
   </Tray>
 }
 
-view DeskRow(garment: Garment, href: Href, children: view()) {
+view DeskRow(sample: ShownSample, href: Href, children: view()) {
   <li>
-    <Picture garment={garment}/>
+    <Picture sample={sample}/>
     <div>
-      <a href={href}>{garment.name}</a>
-      <small>{garment_words.summary(garment)}</small>
+      <a href={href}>{sample.garment.name}</a>
+      <small>{garment_words.summary(sample.garment)}</small>
     </div>
     children()
   </li>

@@ -3,14 +3,15 @@ import calls
 import editing { Draft }
 import messages { translate }
 import router
+import uploads
 import widgets/dialog
 import ../../share/garment { Color, Garment, Kind }
-import ../../src/drafts { ShownDraft }
-import ../../src/samples
+import ../../src/drafts
+import ../../src/samples { ShownSample }
 import ./garment_facts { GarmentFacts }
 import ./garment_words { color_name, kind_name }
 import ./layout { Field, Shell }
-import ./picture { Picture }
+import ./photo_picker { PhotoPicker }
 import ./sketch { Sketch }
 
 view NewSample() at "/desk/new" in Shell {
@@ -33,7 +34,10 @@ view NewSample() at "/desk/new" in Shell {
         }
       >
         <GarmentFields garment={edit @typed}/>
-        <footer><button class="primary">{translate("Save draft")}</button></footer>
+        <footer>
+          <button class="primary">{translate("Save draft")}</button>
+          <span class="muted">{translate("You can add a photo next.")}</span>
+        </footer>
       </form>
     </div>
   </div>
@@ -45,7 +49,7 @@ view DraftScreen(id: Text) at "/desk/drafts/{id}" in Shell {
 
   <title>{@draft.garment.name}</title>
   <div class="spread">
-    <Picture garment={@draft.garment}/>
+    <PhotoPicker draft={@draft}/>
     <div class="stack">
       if @is_editing {
         <h1>{translate("Edit the draft")}</h1>
@@ -60,7 +64,7 @@ view DraftScreen(id: Text) at "/desk/drafts/{id}" in Shell {
   </div>
 }
 
-view DraftButtons(draft: ShownDraft, on.edit) {
+view DraftButtons(draft: ShownSample, on.edit) {
   live decision = calls.deciding_on(draft)
 
   fn open_vote() {
@@ -88,14 +92,16 @@ view DraftButtons(draft: ShownDraft, on.edit) {
   <div class="card stack">
     <p>{translate("The team can't see this sample yet.")}</p>
     <div class="row">
-      <button class="primary" on.click={await open_vote()}>{translate("Open the vote")}</button>
+      <button class="primary" disabled={uploads.is_sending(draft.id)} on.click={await open_vote()}>
+        {translate("Open the vote")}
+      </button>
       <button on.click={on.edit()}>{translate("Edit")}</button>
       <button class="ghost end" on.click={await delete()}>{translate("Delete")}</button>
     </div>
   </div>
 }
 
-view DraftEditor(draft: ShownDraft, on.close) {
+view DraftEditor(draft: ShownSample, on.close) {
   var typed = Draft.of(draft.garment)
 
   <form

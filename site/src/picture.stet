@@ -1,16 +1,35 @@
-// A sample's picture. It fills the width that it's given.
-import ../../share/garment { Garment }
+// A sample's photo, or else its sketch. Each fills the width that it's given.
+import messages { translate }
+import extra/zoomable { Zoomable }
 import ../../src/samples { ShownSample }
 import ./sketch { Sketch }
 
-pub view Picture(garment: Garment) {
-  <div class="picture"><Sketch kind={garment.kind} color={garment.color}/></div>
+pub view Picture(sample: ShownSample) {
+  <div class="picture">
+    if sample.photo_id is some(photo_id) {
+      // The photo's id is in the address so that a new photo is fetched.
+      <img src="/photos/{sample.id}?photo={photo_id}" alt="" loading="lazy"/>
+    } else {
+      <Sketch kind={sample.garment.kind} color={sample.garment.color}/>
+    }
+  </div>
+}
+
+// For a sample's own screen, where people look closely at the cloth.
+pub view LargePicture(sample: ShownSample) {
+  if sample.photo_id is some(photo_id) {
+    <Zoomable label={translate("Photo")}>
+      <img src="/photos/{sample.id}?photo={photo_id}" alt={sample.garment.name}/>
+    </Zoomable>
+  } else {
+    <Picture sample={sample}/>
+  }
 }
 
 // A sample's name and a small picture, for a row of a table.
 pub view SampleLink(sample: ShownSample) {
   <div class="sample-link">
-    <Picture garment={sample.garment}/>
+    <Picture sample={sample}/>
     <a class="row-link" href="/samples/{sample.id}">{sample.garment.name}</a>
   </div>
 }

@@ -8,7 +8,7 @@ import ./garment_facts { GarmentFacts }
 import ./layout { Shell }
 import ./outcome { OutcomeCard }
 import ./outcome_words { OutcomeBadge }
-import ./picture { Picture }
+import ./picture { LargePicture }
 import ./verdict { VerdictCard, Voters }
 
 view SampleScreen(id: Text) at "/samples/{id}" in Shell {
@@ -18,7 +18,7 @@ view SampleScreen(id: Text) at "/samples/{id}" in Shell {
 
   <title>{@sample.garment.name}</title>
   <div class="spread">
-    <Picture garment={@sample.garment}/>
+    <LargePicture sample={@sample}/>
     <div class="stack">
       match @found.stage {
         :open(poll) => {

@@ -67,7 +67,7 @@ view LatestVerdicts(latest: List<Summary>) {
 
 view CardTop(sample: ShownSample) {
   <a href="/samples/{sample.id}" aria-label={sample.garment.name}>
-    <Picture garment={sample.garment}/>
+    <Picture sample={sample}/>
     <h3>{sample.garment.name}</h3>
   </a>
 }
