@@ -96,6 +96,8 @@ h2 { font: 500 1.35rem/1.25 var(--font-heading) }
 /* Tables */
 .sample-link { display: flex; gap: .75rem; align-items: center; white-space: normal }
 .sample-link .picture { flex: none; width: 2.25rem }
+.person { display: flex; gap: .75rem; align-items: center }
+.person small { display: block }
 b.side { color: var(--side) }
 
 /* Signing in */

@@ -1,6 +1,7 @@
 import test_tabs { open_tab }
 import server/scenarios { TestClient, anonymous, checkpoint }
 import ./account { address_of, mailed_code, signed_in }
+import ./history { column }
 import ./main { play }
 import ./people
 import ./reset
@@ -32,9 +33,13 @@ test "an admin invites someone as a head buyer, demotes them, and disables them"
 
     ann = signed_in("ann")
     expect ann.send(Server.people.list()).size == 2
-    office.click("Make ann@example.com member")
+    office.click("Manage ann@example.com")
+    office.click("Change role to Team member")
     expect ann.send(Server.people.list()) fails e and e.kind is :forbidden
-    office.click("Disable ann@example.com")
+    office.click("Manage ann@example.com")
+    office.click("Disable")
+    expect column(office, 2) == ["Admin", "Team member"]
+      and column(office, 3) == ["Active", "Disabled"]
     expect ann.send(Server.people.list()) fails e and e.kind is :signed_out
   })
 }
