@@ -1,6 +1,6 @@
 // What the team is told about a sample. A form shows the message that follows each `where`.
 
-pub type Kind = dress | blouse | tee | knit | jacket | coat | trousers | skirt
+pub type Kind = dress | blouse | tee | knit | jacket | coat | trousers | skirt | other
 
 pub type Color =
   | black
@@ -18,6 +18,7 @@ pub type Color =
   | sky
   | navy
   | lilac
+  | patterned
 
 pub type Name = Text
   where not it.is_blank() and it.char_count() <= 80, "Enter a name of up to 80 characters."

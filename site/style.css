@@ -5,6 +5,7 @@
 
 :root {
   --radius: 6px;
+  --backdrop: light-dark(#efe9df, #c9c2b6);
   /* Blue and rust are for yes and no, which leaves green and red for right and wrong. */
   --yes: light-dark(#1f4e8c, #8db6ee);
   --no: light-dark(#a24e1b, #eda673);
@@ -17,7 +18,7 @@ h2 { font: 500 1.35rem/1.25 var(--font-heading) }
 .pair { display: grid; grid-template-columns: 1fr 1fr; gap: 1rem; align-items: start }
 
 /* A sample's picture, and a screen that has one beside its details */
-.picture { aspect-ratio: 5 / 6; overflow: hidden; border-radius: var(--radius); background: light-dark(#efe9df, #c9c2b6) }
+.picture { aspect-ratio: 5 / 6; overflow: hidden; border-radius: var(--radius); background: var(--backdrop) }
 .picture img { display: block; width: 100%; height: 100%; object-fit: cover }
 .list .picture { flex: none; width: 3rem }
 .sketch { display: block; width: 100%; height: 100%; fill: none; stroke: #2a2622; stroke-width: 1.1; stroke-linejoin: round; stroke-linecap: round }
@@ -25,6 +26,8 @@ h2 { font: 500 1.35rem/1.25 var(--font-heading) }
 .sketch .light-thread { stroke: #fff; opacity: .45 }
 .spread { display: grid; grid-template-columns: minmax(0, 2fr) minmax(0, 3fr); gap: 2.5rem; align-items: start }
 .spread > .stack { --gap: 1.25rem }
+.columns > form { align-self: start }
+form > footer { align-items: center }
 .as-typed { white-space: pre-line; overflow-wrap: anywhere }
 @media (width < 48rem) {
   .spread { grid-template-columns: minmax(0, 1fr); gap: 1.25rem }
@@ -34,15 +37,17 @@ h2 { font: 500 1.35rem/1.25 var(--font-heading) }
 .rail { display: grid; grid-template-columns: repeat(auto-fill, minmax(min(15rem, 42%), 1fr)); gap: 2rem 1.25rem; margin-bottom: 0; padding: 0; list-style: none }
 .rail:empty { display: none }
 .rail > li { display: flex; flex-direction: column; gap: .25rem; margin: 0; min-width: 0 }
+.rail .tallies { margin-top: auto }
 .rail > li > a { color: inherit; text-decoration: none }
 .rail > li > a:hover h3 { text-decoration: underline }
-.rail h3 { margin-top: .7rem; font: 500 1.2rem/1.25 var(--font-heading); overflow-wrap: anywhere }
+.rail h3 { margin: .7rem 0 0; font: 500 1.2rem/1.25 var(--font-heading); overflow-wrap: anywhere }
 
 /* Voting */
 .yes { --side: var(--yes) }
 .no { --side: var(--no) }
 .tie { --side: var(--muted-foreground) }
 .choices { display: grid; grid-template-columns: 1fr 1fr; gap: .5rem }
+.rail p { margin: 0 }
 .rail .choices { margin-top: auto; padding-top: .4rem }
 .choices button { min-height: 2.75rem; border: 1px solid var(--input); background: var(--card); color: var(--side) }
 .choices button:hover { border-color: var(--side) }
@@ -51,11 +56,12 @@ h2 { font: 500 1.35rem/1.25 var(--font-heading) }
 .with-icon > svg { flex: none; margin-top: .15em }
 
 /* Verdicts */
+.pair:has(.count) { gap: clamp(1rem, 4vw, 2.5rem) }
 .count { display: grid; gap: .35rem; min-width: 0 }
 .count h3 { font: inherit; color: var(--muted-foreground) }
 .count strong { font: 500 2.5rem/1.1 var(--font-heading); color: var(--side) }
 .tallies { display: grid; gap: .15rem; margin: 0 }
-.tallies > div { display: flex; flex-wrap: wrap; justify-content: space-between; gap: 0 1rem }
+.tallies > div { display: flex; align-items: baseline; flex-wrap: wrap; justify-content: space-between; gap: 0 1rem }
 .tallies dt { color: var(--muted-foreground) }
 .tallies dd { margin: 0 }
 .bar { display: block; width: 100%; height: .9rem; border-radius: 3px }
@@ -68,7 +74,7 @@ h2 { font: 500 1.35rem/1.25 var(--font-heading) }
 .meter.met .sold { fill: var(--success) }
 .meter line { stroke: var(--foreground); stroke-width: 2 }
 .meter text { fill: var(--foreground); font-size: .9em }
-.mark { display: inline-flex; gap: .25rem; align-items: center; font-weight: 500 }
+.mark { display: inline-flex; vertical-align: middle; gap: .25rem; align-items: center; font-weight: 500 }
 
 /* Weights */
 .my-weight { display: flex; gap: .75rem; align-items: center; color: var(--muted-foreground); text-decoration: none }
@@ -87,6 +93,7 @@ h2 { font: 500 1.35rem/1.25 var(--font-heading) }
 
 /* The buyer's desk */
 .trays { display: grid; grid-template-columns: repeat(auto-fit, minmax(min(28rem, 100%), 1fr)); gap: 2.5rem; align-items: start }
+.trays h2 { margin-bottom: .5rem; padding-top: .75rem; border-top: 2px solid }
 .turnout { display: grid; gap: .2rem; justify-items: end; font-size: .93em }
 .trays li { position: relative; align-items: center }
 .trays li a { color: inherit; font-weight: 600; text-decoration: none }
@@ -101,8 +108,12 @@ h2 { font: 500 1.35rem/1.25 var(--font-heading) }
 b.side { color: var(--side) }
 
 /* Signing in */
-.doorway { max-width: 28rem; padding-top: 10vh }
-.doorway > .brand { display: flex; gap: .5rem; align-items: center; justify-content: center; font-size: 1.6rem; color: inherit; text-decoration: none }
+.doorway { display: grid; grid-template-columns: minmax(0, 4fr) minmax(0, 3fr); gap: 2rem 4rem; align-items: center; align-content: center; max-width: 64rem; min-height: 100dvh; margin-inline: auto; padding: 1.5rem }
+.doorway .name { font: 500 2.5rem/1.15 var(--font-heading); color: var(--foreground) }
+.window { display: grid; grid-template-columns: repeat(3, 1fr); padding: 8% 3%; border-radius: var(--radius); background: var(--backdrop) }
+@media (width < 48rem) {
+  .doorway { grid-template-columns: minmax(0, 1fr) }
+}
 .sign-in { width: 100%; max-width: 24rem; margin-inline: auto }
 .signed-out { visibility: hidden }
 .sign-in-again { width: 26rem; border: 0; background: none; box-shadow: none }

@@ -45,7 +45,7 @@ test "the history lists each closed vote, in the order that it moved the weight"
     expect column(tab, 4) == ["5", "6", "6", "5"]
     expect column(tab, 5) == ["100", "100", "100", "100"]
     expect column(tab, 6)[1..3] == ["100 sold of 200 made", "Not made"]
-    expect column(tab, 7) == ["Wrong call", "Right call", "Not counted", "Right call"]
+    expect column(tab, 7) == ["Wrong call", "Right call", "No change", "Right call"]
     expect column(tab, 8) == ["6", "7", "6", "6"]
     expect tab.attribute(css(".chart"), "aria-label") == "5, 6, 7, and 6"
     expect tab.attribute(css(".chart .wrong"), "cy") == "74"

@@ -36,6 +36,7 @@ pub view CallTable(my_calls: List<Call>) {
         "call.sample.garment.name" => <SampleLink sample={row.call.sample}/>
         "call.at" => "{locale.moment_date(row.call.at)}"
         "call.choice" => <Side side={row.call.choice}/>
+        "call.sample.garment.target" => "{locale.number(row.call.sample.garment.target)}"
         "outcome" => "{outcome_words.describe(row.call.outcome)}"
         "call.judgment" => <JudgmentMark judgment={row.call.judgment}/>
         else => "{@table.cell_text(row, field)}"

@@ -47,7 +47,9 @@ view DeskScreen() at "/desk" in Shell {
         <DeskRow sample={item.sample} href="/samples/{item.sample.id}">
           <p class="turnout">
             <span class="badge">{ballot.turnout(item.poll)}</span>
-            <RelativeTime class="muted" at={item.opened_at} is_past={true}/>
+            <span class="muted">
+              "{translate("Opened")} " <RelativeTime at={item.opened_at} is_past={true}/>
+            </span>
           </p>
         </DeskRow>
       }

@@ -35,8 +35,8 @@ view NewSample() at "/desk/new" in Shell {
       >
         <GarmentFields garment={edit @typed}/>
         <footer>
-          <button class="primary">{translate("Save draft")}</button>
           <span class="muted">{translate("You can add a photo next.")}</span>
+          <button class="primary">{translate("Save draft")}</button>
         </footer>
       </form>
     </div>

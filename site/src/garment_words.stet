@@ -19,24 +19,26 @@ pub table kind_name(kind: Kind) -> Text {
   :coat     => translate("Coat")
   :trousers => translate("Trousers")
   :skirt    => translate("Skirt")
+  :other    => translate("Other")
 }
 
 pub table color_name(color: Color) -> Text {
-  :black    => translate("Black")
-  :ivory    => translate("Ivory")
-  :gray     => translate("Gray")
-  :camel    => translate("Camel")
-  :brown    => translate("Brown")
-  :red      => translate("Red")
-  :burgundy => translate("Burgundy")
-  :pink     => translate("Pink")
-  :orange   => translate("Orange")
-  :yellow   => translate("Yellow")
-  :olive    => translate("Olive")
-  :green    => translate("Green")
-  :sky      => translate("Sky blue")
-  :navy     => translate("Navy")
-  :lilac    => translate("Lilac")
+  :black     => translate("Black")
+  :ivory     => translate("Ivory")
+  :gray      => translate("Gray")
+  :camel     => translate("Camel")
+  :brown     => translate("Brown")
+  :red       => translate("Red")
+  :burgundy  => translate("Burgundy")
+  :pink      => translate("Pink")
+  :orange    => translate("Orange")
+  :yellow    => translate("Yellow")
+  :olive     => translate("Olive")
+  :green     => translate("Green")
+  :sky       => translate("Sky blue")
+  :navy      => translate("Navy")
+  :lilac     => translate("Lilac")
+  :patterned => translate("Patterned")
 }
 
 // The sign is written here, since English would otherwise show "TRY".

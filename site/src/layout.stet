@@ -8,6 +8,7 @@ import widgets/menus
 import widgets/toasts
 import ../../src/account
 import ./sign_in { SignInAgain }
+import ./sketch { Sketch }
 
 // Goes around every screen.
 pub view Layout(children: view()) {
@@ -23,11 +24,25 @@ pub view Layout(children: view()) {
   if Server.session_ended { <title>{translate("Sign in again")}</title> }
 }
 
-// Goes around the screens that a visitor can see.
-pub view Doorway(children: view()) in Layout {
-  <main class="flow narrow doorway">
-    <Brand/>
-    children()
+// What a visitor sees around a form or a message.
+pub view Doorway(children: view()) {
+  <main class="doorway">
+    <div class="stack">
+      <div class="window">
+        <Sketch kind={:coat} color={:camel}/>
+        <Sketch kind={:dress} color={:burgundy}/>
+        <Sketch kind={:knit} color={:navy}/>
+      </div>
+      <hgroup>
+        <p class="name">"An Eye for Sellers"</p>
+        <p>
+          {translate(
+            "Vote on which samples to make. The better your calls sell, the more your vote weighs."
+          )}
+        </p>
+      </hgroup>
+    </div>
+    <div class="stack">children()</div>
   </main>
 }
 
@@ -39,14 +54,14 @@ pub view Shell(children: view()) in Layout {
 
   <div class="shell">
     <header>
-      <Brand/>
+      <a class="brand" href="/"><Icon name={icons.eye}/>"An Eye for Sellers"</a>
       <nav>
         <a href="/" aria-current={current_if("")}><Icon name={icons.shirt}/>{translate("Vote")}</a>
         <a href="/verdicts" aria-current={current_if("verdicts")}>
           <Icon name={icons.gavel}/>{translate("Verdicts")}
         </a>
         <a href="/weight" aria-current={current_if("weight")}>
-          <Icon name={icons.scale}/>{translate("Your weight")}
+          <Icon name={icons.scale}/>{translate("Vote weight")}
         </a>
         if @me.is_buyer {
           <a href="/desk" aria-current={current_if("desk")}>

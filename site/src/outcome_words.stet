@@ -39,6 +39,6 @@ pub view JudgmentMark(judgment: Judgment) {
   match judgment {
     :right => <span class="success mark"><Icon name={icons.check}/>{translate("Right call")}</span>
     :wrong => <span class="danger mark"><Icon name={icons.x}/>{translate("Wrong call")}</span>
-    :unjudged => <span class="muted">{translate("Not counted")}</span>
+    :unjudged => <span class="muted">{translate("No change")}</span>
   }
 }

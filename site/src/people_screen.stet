@@ -33,11 +33,11 @@ view PeopleScreen() at "/people" in Shell {
   <header>
     <hgroup>
       <h1>{translate("People")}</h1>
-      <p>{translate("Everyone here can vote. Nobody joins without an invitation.")}</p>
+      <p>{translate("Nobody joins without an invitation. A newcomer's vote weighs 5.")}</p>
     </hgroup>
   </header>
   <div class="columns">
-    <div class="wide"><PeopleTable everyone={@everyone} is_admin={@me.is_admin}/></div>
+    <div class="wide stack"><PeopleTable everyone={@everyone} is_admin={@me.is_admin}/></div>
     <InviteForm is_admin={@me.is_admin}/>
   </div>
 }

@@ -9,21 +9,22 @@ pub view Sketch(kind: Kind, color: Color) {
 }
 
 table dye(color: Color) -> Literal {
-  :black    => "#2b2a2e"
-  :ivory    => "#fbf6e9"
-  :gray     => "#a3a5a8"
-  :camel    => "#c89f6c"
-  :brown    => "#6f4a32"
-  :red      => "#c63a32"
-  :burgundy => "#742234"
-  :pink     => "#eab3bb"
-  :orange   => "#dd7d3f"
-  :yellow   => "#e8c253"
-  :olive    => "#74773f"
-  :green    => "#27694f"
-  :sky      => "#a5c6e2"
-  :navy     => "#24365c"
-  :lilac    => "#bba8d6"
+  :black     => "#2b2a2e"
+  :ivory     => "#fbf6e9"
+  :gray      => "#a3a5a8"
+  :camel     => "#c89f6c"
+  :brown     => "#6f4a32"
+  :red       => "#c63a32"
+  :burgundy  => "#742234"
+  :pink      => "#eab3bb"
+  :orange    => "#dd7d3f"
+  :yellow    => "#e8c253"
+  :olive     => "#74773f"
+  :green     => "#27694f"
+  :sky       => "#a5c6e2"
+  :navy      => "#24365c"
+  :lilac     => "#bba8d6"
+  :patterned => "#d9c3b0"
 }
 
 fn is_dark(color: Color) -> Bool {
@@ -39,6 +40,7 @@ table outline(kind: Kind) -> Literal {
   :coat     => "M86 16 58 30Q44 60 32 150L50 153 66 76 70 106 54 220Q100 228 146 220L130 106 134 76 150 153 168 150Q156 60 142 30L114 16Z"
   :trousers => "M70 22H130L131 33Q140 60 148 220H108L100 90 92 220H52Q60 60 69 33Z"
   :skirt    => "M72 46H128V58Q146 110 160 190Q100 208 40 190Q54 110 72 58Z"
+  :other    => "M100 40 128 72V190Q128 196 122 196H78Q72 196 72 190V72Z"
 }
 
 table seams(kind: Kind) -> Literal {
@@ -50,4 +52,5 @@ table seams(kind: Kind) -> Literal {
   :coat     => "M86 16 106 76M114 16 100 58M86 16 74 36 82 42 74 48 106 92M114 16 126 36 118 42 126 48 106 76V224M70 102H130M69 111H131M94 100h12v13H94zM58 30Q68 52 66 76M142 30Q132 52 134 76M76 130 72 156M124 130 128 156M34 140 52 143M166 140 148 143"
   :trousers => "M69 33H131M100 33V90M107 33V62Q107 70 100 72M78 33Q76 52 65 58M122 33Q124 52 135 58M85 33 72 220M115 33 128 220M80 22v11M120 22v11M100 27h1"
   :skirt    => "M72 58H128M79 58 56 194M86 58 71 197M93 58 86 199M100 58V199M107 58 114 199M114 58 129 197M121 58 144 194"
+  :other    => "M100 62a5 5 0 1 0 .1 0M100 62Q84 30 104 18M84 120H116M84 134H116M84 148H104"
 }

@@ -25,7 +25,11 @@ view VerdictsScreen() at "/verdicts" in Shell {
   <header>
     <hgroup>
       <h1>{translate("Verdicts")}</h1>
-      <p>{translate("What the team said, and how it turned out.")}</p>
+      <p>
+        {translate(
+          "What the team said, and how it turned out. Each pair of figures is yes first, then no."
+        )}
+      </p>
     </hgroup>
   </header>
   <dl class="stats">
@@ -108,6 +112,8 @@ view VerdictTable(summaries: List<Summary>) {
         "summary.closed_at" => "{locale.moment_date(summary.closed_at)}"
         "weighted" => <TallyLine tally={summary.weighted}/>
         "plain" => <TallyLine tally={summary.plain}/>
+        "summary.sample.garment.target" => "{locale.number(summary.sample.garment.target)}"
+        "sold" => "{row.sold.map(count => locale.number(count)) else ""}"
         "status" => <OutcomeBadge outcome={summary.outcome} target={summary.sample.garment.target}/>
         else => "{@table.cell_text(row, field)}"
       }

@@ -16,10 +16,10 @@ view WeightScreen() at "/weight" in Shell {
   live my_calls = await Server.history.my_calls()
   live judged = @my_calls.map(call => call.judgment).filter(it => it is not :unjudged)
 
-  <title>{translate("Your weight")}</title>
+  <title>{translate("Your vote's weight")}</title>
   <header>
     <hgroup>
-      <h1>{translate("Your weight")}</h1>
+      <h1>{translate("Your vote's weight")}</h1>
       <p>
         {translate(
           "A yes is right if the sample met its target, and a no is right if it missed. Samples that weren't made change nothing."
