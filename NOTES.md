@@ -47,4 +47,5 @@ Weights:
 - Correcting sales corrects today's weights too, as if the right figure had been entered then.
 - The votes of someone whose account is disabled still count, even on a sample that's still open.
 - A sample has one photo, which the page shrinks to 1,600 pixels. Without one, it gets a sketch.
+- The page is in Turkish or English, by the browser's language or the account menu. Mail is in both.
 - Prices are in Turkish lira.

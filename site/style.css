@@ -110,6 +110,7 @@ b.side { color: var(--side) }
 /* Signing in */
 .doorway { display: grid; grid-template-columns: minmax(0, 4fr) minmax(0, 3fr); gap: 2rem 4rem; align-items: center; align-content: center; max-width: 64rem; min-height: 100dvh; margin-inline: auto; padding: 1.5rem }
 .doorway .name { font: 500 2.5rem/1.15 var(--font-heading); color: var(--foreground) }
+.languages { display: flex; gap: 1rem; justify-content: center }
 .window { display: grid; grid-template-columns: repeat(3, 1fr); padding: 8% 3%; border-radius: var(--radius); background: var(--backdrop) }
 @media (width < 48rem) {
   .doorway { grid-template-columns: minmax(0, 1fr) }

@@ -177,3 +177,19 @@ test "a weighted verdict that overrules the count says so, and its bar is drawn 
     expect tab.attribute(css("#plain .bar"), "viewBox") == "0 0 3 1"
   })
 }
+
+test "a sales form that was open during another buyer's correction doesn't silently undo it" {
+  play(() => {
+    hale = head_buyer()
+    coat = voted_on(hale, "Coat", [hale], [])
+    enter(hale, coat, sold(10))
+    tab = hale.open_tab("/samples/{coat}")
+    tab.click("Correct the sales")
+    tab.type("Pieces sold", "11")
+    enter(signed_in("admin"), coat, sold(150))
+    scenarios.wait(each(0s, 20s))
+    tab.click("Save sales")
+    expect tab.has_text(css("body"), "has changed since")
+    expect review_of(hale, coat).standing.outcome == sold(150)
+  })
+}

@@ -96,3 +96,17 @@ test "votes on a withdrawn sample don't carry over when it's opened again" {
     expect poll(ali) == Poll { my_vote: none, turnout: 0 }
   })
 }
+
+test "the page speaks Turkish, down to its numbers and the server's refusals" {
+  play(() => {
+    _ = opened(head_buyer(), "Kaban", 1_250)
+    tab = joined("Ali").open_tab("/")
+    tab.click("Account menu")
+    tab.click("Türkçe")
+    expect becomes_true(5s, () => tab.is_visible("₺900,00 · Hedef 1.250"))
+    tab.click("Kaban için evet")
+    expect tab.is_visible("Bütün numunelere oy verdiniz.")
+    tab.visit("/samples/yok")
+    expect tab.is_visible("Bu numune geri çekilmiş ya da hiç var olmamış.")
+  })
+}

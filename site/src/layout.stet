@@ -1,6 +1,7 @@
 // The frames that go around the screens.
 import avatar { Avatar }
 import icons { Icon }
+import locale
 import messages { translate }
 import router
 import widgets/dialog
@@ -42,7 +43,13 @@ pub view Doorway(children: view()) {
         </p>
       </hgroup>
     </div>
-    <div class="stack">children()</div>
+    <div class="stack">
+      children()
+      <p class="languages">
+        <a href="?lang=tr" lang="tr">"Türkçe"</a>
+        <a href="?lang=en" lang="en">"English"</a>
+      </p>
+    </div>
   </main>
 }
 
@@ -84,10 +91,6 @@ fn current_if(section: Str) -> Literal? {
   if (router.segments().first() else "") == section { "page" } else { none }
 }
 
-view Brand() {
-  <a class="brand" href="/"><Icon name={icons.eye}/>"An Eye for Sellers"</a>
-}
-
 view AccountMenu(name: Str) {
   <div class="row">
     <menus.Menu class="ghost" aria-label={translate("Account menu")}>
@@ -96,6 +99,11 @@ view AccountMenu(name: Str) {
         <span class="wide-only">{name}</span>
       }
       <menus.MenuLink href="/account">{translate("Your account")}</menus.MenuLink>
+      if locale.language().starts_with("tr") {
+        <menus.MenuLink href="?lang=en" lang="en">"English"</menus.MenuLink>
+      } else {
+        <menus.MenuLink href="?lang=tr" lang="tr">"Türkçe"</menus.MenuLink>
+      }
       // This waits for unfinished saves itself, and holds even if the tab is closed meanwhile.
       <menus.MenuItem on.click={Server.sign_out("/")}>{translate("Sign out")}</menus.MenuItem>
     </menus.Menu>

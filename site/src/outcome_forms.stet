@@ -58,6 +58,7 @@ view SalesForm(saved: Sales?, target: Pieces, on.save: Outcome, on.cancel) {
     await on.save(:sold(Sales { made, sold }))
   }
 
+  // allow(unchecked-edit): the save carries a Seen, which stops it if the sales have changed.
   <form on.submit={await save(form)}>
     <div class="pair">
       <Field
