@@ -94,6 +94,7 @@ form > footer { align-items: center }
 /* The buyer's desk */
 .trays { display: grid; grid-template-columns: repeat(auto-fit, minmax(min(28rem, 100%), 1fr)); gap: 2.5rem; align-items: start }
 .trays h2 { margin-bottom: .5rem; padding-top: .75rem; border-top: 2px solid }
+.trays li small { white-space: normal }
 .turnout { display: grid; gap: .2rem; justify-items: end; font-size: .93em }
 .trays li { position: relative; align-items: center }
 .trays li a { color: inherit; font-weight: 600; text-decoration: none }

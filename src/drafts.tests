@@ -82,3 +82,15 @@ test "a screen that's out of date can't overwrite or delete another buyer's edit
     expect hale.send(Server.drafts.get(id)).garment == dress("Coat", 500)
   })
 }
+
+test "a price can be typed with a decimal comma" {
+  play(() => {
+    hale = head_buyer()
+    tab = hale.open_tab("/desk/new?lang=tr")
+    tab.type("Ad", "Kaban")
+    tab.type("Fiyat (TL)", "1299,90")
+    tab.type("Satış hedefi", "300")
+    tab.click("Taslağı kaydet")
+    expect hale.send(Server.drafts.list())[0].garment.price == 1299.90
+  })
+}

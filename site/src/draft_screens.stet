@@ -137,8 +137,7 @@ view GarmentFields(edit garment: Draft<Garment>) {
     </label>
     <Field
       label={translate("Price in lira")}
-      type="number"
-      step="0.01"
+      inputmode="decimal"
       value={edit @garment.price}
       required
     />

@@ -45,9 +45,10 @@ pub view Doorway(children: view()) {
     </div>
     <div class="stack">
       children()
+      // An invitation's code follows the #, and has to survive a change of language.
       <p class="languages">
-        <a href="?lang=tr" lang="tr">"Türkçe"</a>
-        <a href="?lang=en" lang="en">"English"</a>
+        <a href="?lang=tr#{router.fragment()}" lang="tr">"Türkçe"</a>
+        <a href="?lang=en#{router.fragment()}" lang="en">"English"</a>
       </p>
     </div>
   </main>
