@@ -1,4 +1,5 @@
 import server/access_test { Customer }
+import server/request_search
 import server/scenarios { TestClient, anonymous }
 import server/two_worlds
 import ../share/garment
@@ -96,4 +97,9 @@ fn set_up_users(name: Str) -> Customer {
     refused: [(signed_out, "/_calls/account/me"), (clerk, only_for_admins)],
     leavers: [(leaver, admin.new_call(Server.people.set_disabled(leaver_id, true)))],
   }
+}
+
+test "no request breaks a rule" (seed: request_search.Seed) with scenarios {
+  set_time_limit(5m)
+  request_search.run(play, seed, set_up_users)
 }

@@ -14,12 +14,13 @@ import server/private_rows
 import server/saved_state
 import ./access
 import ./people
+import ./privacy
 import ./routes
 import ./state { database }
 import ./verdicts
 
-// A ballot is only looked at for its own voter, or to close its vote.
-claim never uses private_rows.read_as except [access.own_vote, access.unseal]
+// A ballot is only looked at for its own voter, to close its vote, or to check that verdict.
+claim never uses private_rows.read_as except [access.own_vote, access.unseal, state.State.rules]
 claim never uses access.unseal except [verdicts.close]
 
 fn main() {

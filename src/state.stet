@@ -9,6 +9,7 @@ import ../share/garment { Garment }
 import ../share/votes { Choice, CountedVote, Reason }
 import ../share/weights { Outcome }
 import ./roles { Role }
+import ./rules
 
 // A form shows the message that follows each `where`.
 pub type UserName = Text
@@ -50,7 +51,26 @@ pub fn State.is_open(self, sample_id: Str) -> Bool {
   @samples.has(sample_id) and not @verdicts.has(sample_id)
 }
 
+// The ids of those who have a ballot on this sample.
+pub fn State.voters(self, sample_id: Str) -> List<Text> {
+  // The close and the rule that checks it both call this, so only a claim would notice a slip in
+  // it.
+  claim every id: Text {
+    result.has(id) == (@ballots.row((Text(sample_id), id)) is not none)
+  }
+
+  claim result.all_distinct(id => id)
+
+  @ballots.keys_in(:under(sample_id)).map(((_, voter_id)) => voter_id)
+}
+
 pub fn State.outcome(self, sample_id: Str) -> Outcome {
+  claim if @outcomes.row(sample_id) is some(log) and log.size > 0 {
+    result == log[log.size - 1].outcome
+  } else {
+    result is :undecided
+  }
+
   entries = @outcomes.get(sample_id) else return :undecided
   entries.last()?.outcome else :undecided
 }
@@ -81,54 +101,60 @@ pub State is saved_state.Stored {
   // This runs after every change, whichever mutation, job or sign-up made it. If a rule is broken,
   // nothing is saved. state.tests breaks each on purpose.
   fn rules(before: State, after: State, edit tx: saved_state.Tx) {
-    // A new table won't compile until it's listed here. Give it a rule, or write `name: _`.
-    State { names, drafts, samples, ballots, verdicts, outcomes } = after
-    is_buyer = tx.role >= Role.buyer.rank()
-
-    only_own_name = names.all_changes(before.names, (member_id, _, _) => member_id == tx.user_id)
-    tx.guard_rule("only a head buyer can set someone else's name", only_own_name or is_buyer)
-
-    buyers_draft = drafts.all_changes(before.drafts, (_, _, _) => is_buyer)
-    tx.guard_rule("only a head buyer prepares samples", buyers_draft)
-
-    buyers_open = samples.all_changes(before.samples, (_, _, _) => is_buyer)
-    tx.guard_rule("only a head buyer opens or withdraws a vote", buyers_open)
-
-    sample_is_fixed = samples.all_changes(before.samples, (_, old_sample, new_sample) => {
-      old_sample is none or new_sample is none
-    })
-
-    tx.guard_rule("a sample and its target never change once its vote is open", sample_is_fixed)
-
-    own_open_vote = ballots.all_changes(before.ballots, ((sample_id, voter_id), _, ballot) => {
-      // Ballots are cleared away when their vote ends.
-      if not after.is_open(sample_id) { return ballot is none }
-      voter_id == tx.user_id and (ballot is none or ballot?.owner == voter_id)
-    })
-
-    tx.guard_rule("only its voter casts or changes a vote, and only while it's open", own_open_vote)
-
-    buyers_close =
-      verdicts.all_changes(before.verdicts, (id, _, _) => is_buyer and before.is_open(id))
-    tx.guard_rule("only a head buyer closes a vote, and only an open one", buyers_close)
-
-    verdict_is_final = verdicts.all_old_rows(before.verdicts, _ => false)
-      and samples.all_changes(before.samples, (id, _, _) => not verdicts.has(id))
-    tx.guard_rule("a verdict and its sample are never changed or removed", verdict_is_final)
-
-    buyers_enter =
-      outcomes.all_changes(before.outcomes, (id, _, _) => is_buyer and before.verdicts.has(id))
-    tx.guard_rule("only a head buyer enters sales, and only after the close", buyers_enter)
-
-    is_only_added_to = outcomes.all_changes(before.outcomes, (_, old_entries, new_entries) => {
-      entries = new_entries else return false
-      latest = entries.last() else return false
-      latest.entered_by == tx.user_id and entries[..entries.size - 1] == (old_entries else [])
-    })
+    // A new table won't compile until it's listed here. Give it a rule too.
+    State { names: _, drafts: _, samples: _, ballots: _, verdicts: _, outcomes: _ } = after
 
     tx.guard_rule(
-      "a correction is signed, and leaves the earlier figures on record",
-      is_only_added_to,
+      "only a head buyer can set someone else's name",
+      rules.names_are_own(before, after, tx),
     )
+
+    kept_buyers = tx.keeps_rule(
+      "only a head buyer prepares, opens or withdraws a sample",
+      rules.buyers_run_samples(before, after, tx),
+    )
+    proved require kept_buyers
+
+    kept_fixed = tx.keeps_rule(
+      "a sample and its target never change once its vote is open",
+      rules.samples_are_fixed(before, after),
+    )
+    proved require kept_fixed
+
+    kept_own_votes = tx.keeps_rule(
+      "only its voter casts or changes a vote, and only while it's open",
+      rules.votes_are_own(before, after, tx),
+    )
+    proved require kept_own_votes
+
+    kept_closing = tx.keeps_rule(
+      "only a head buyer closes a vote, and only an open one",
+      rules.buyers_close(before, after, tx),
+    )
+    proved require kept_closing
+
+    kept_fair = tx.keeps_rule(
+      "a verdict counts every vote once, at its voter's weight at the close",
+      rules.verdicts_are_fair(before, after),
+    )
+    proved require kept_fair
+
+    kept_final = tx.keeps_rule(
+      "a verdict and its sample are never changed or removed",
+      rules.verdicts_are_final(before, after),
+    )
+    proved require kept_final
+
+    kept_sales = tx.keeps_rule(
+      "only a head buyer enters sales, and only after the close",
+      rules.buyers_enter_sales(before, after, tx),
+    )
+    proved require kept_sales
+
+    kept_corrections = tx.keeps_rule(
+      "a correction is signed, and leaves the earlier figures on record",
+      rules.corrections_are_kept(before, after, tx),
+    )
+    proved require kept_corrections
   }
 }

@@ -103,3 +103,16 @@ test "a correction is signed, and leaves the earlier figures on record" {
   expect not is_allowed("hale", db => db.outcomes.put("closed", [first, entry("ali", :not_made)]))
   expect not is_allowed("hale", db => db.outcomes.remove("closed"))
 }
+
+test "a verdict counts every vote once, at its voter's weight at the close" {
+  ali = counted("ali", :yes, 5)
+  unfair: List<CountedVote> = each(
+    [],
+    [ali, ali],
+    [ali, counted("can", :yes, 5)],
+    [counted("ali", :no, 5)],
+    [counted("ali", :yes, 6)],
+    [CountedVote { ..ali, reason: "Words put in his mouth" }],
+  )
+  expect not is_allowed("hale", db => db.verdicts.put("open", verdict(unfair)))
+}

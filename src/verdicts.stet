@@ -43,7 +43,7 @@ export mutation close(buyer: Staff, edit db: State, edit tx: Tx, id: Text) {
     fail calls.invalid("Nobody has voted yet, so there's no verdict to reach.")
   }
 
-  counted = db.ballots.keys_in(:under(id)).map(((_, voter_id)) => count(db, buyer, id, voter_id))
+  counted = db.voters(id).map(voter_id => count(db, buyer, id, voter_id))
   db.verdicts.insert(id, Verdict { closed_at: tx.now, closed_by: tx.user_id, votes: counted })
   db.clear_ballots(id)
 }

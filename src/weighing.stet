@@ -5,11 +5,26 @@ import ../share/weights { Judgment, Score, judge }
 import ./state { State }
 
 pub fn weight_of(db: State, person_id: Str) -> Weight {
+  spec closed = db.verdicts.all().keys()
+  spec right = closed.count(id => judgment(db, person_id, id) is :right)
+  spec wrong = closed.count(id => judgment(db, person_id, id) is :wrong)
+  claim result == max(1, min(10, 5 + right - wrong))
+
   Score.of(db.verdicts.all().keys().map(id => judgment(db, person_id, id))).weight()
 }
 
 // How a person's vote on one sample has turned out.
 pub fn judgment(db: State, person_id: Str, sample_id: Str) -> Judgment {
+  claim if db.verdicts.row(sample_id) is some(closed)
+      and closed.votes.first_where(it => it.voter_id == person_id) is some(theirs)
+      and db.samples.row(sample_id) is some(tested)
+      and db.outcome(sample_id) is :sold(sales) {
+    is_right = (theirs.choice is :yes) == (sales.sold >= tested.design.garment.target)
+    if is_right { result is :right } else { result is :wrong }
+  } else {
+    result is :unjudged
+  }
+
   verdict = db.verdicts.get(sample_id) else return :unjudged
   vote = verdict.votes.first_where(it => it.voter_id == person_id) else return :unjudged
   sample = db.samples.get(sample_id) else return :unjudged
