@@ -10,7 +10,7 @@ import ./outcomes { enter, sold, voted_on }
 import ./people { invited }
 import ./photos { setting_photo }
 import ./samples { opened }
-import ./voting { vote }
+import ./voting { explaining, vote }
 
 // This fails if a user can see or change what's another's, or use what's only for staff. It finds
 // each export by itself, so whatever the whole team is meant to share is listed here.
@@ -83,9 +83,7 @@ fn set_up_users(name: Str) -> Customer {
   expect signed_out.post("/_calls/sign_out", "").status() == 204
   ((clerk, _), (leaver, leaver_id)) =
     (invited("clerk-{name}", :buyer), invited("left-{name}", :buyer))
-  sample_name = garment.Name.of("Coat for {name}") else panic("that's short enough")
-  enter(clerk, voted_on(clerk, sample_name, [user], []), sold(150))
-  clerk.send(setting_photo(clerk.send(Server.drafts.add(dress(sample_name)))))
+  add_samples(clerk, user, garment.Name.of("Coat for {name}") else panic("that's short enough"))
   Customer {
     people: [user],
     staff: [copy admin, copy clerk],  // They may see every user's data.
@@ -97,6 +95,22 @@ fn set_up_users(name: Str) -> Customer {
     refused: [(signed_out, "/_calls/account/me"), (clerk, only_for_admins)],
     leavers: [(leaver, admin.new_call(Server.people.set_disabled(leaver_id, true)))],
   }
+}
+
+// Leaves a sample at each stage, so that every route has something to work on.
+fn add_samples(buyer: TestClient, voter: TestClient, name: garment.Name) {
+  enter(buyer, voted_on(buyer, name, [voter], []), sold(150))
+
+  open = opened(buyer, name)
+  vote(voter, open, :no)
+  voter.send(Server.voting.take_back(open))
+  vote(voter, open, :yes)
+  _ = voter.send(explaining(open, :yes, "Good cloth"))
+
+  draft = buyer.send(Server.drafts.add(dress(name)))
+  buyer.send(setting_photo(draft))
+  buyer.send(Server.photos.remove(calls.Seen.of(buyer.send(Server.drafts.get(draft)))))
+  buyer.send(setting_photo(draft))
 }
 
 test "no request breaks a rule" (seed: request_search.Seed) with scenarios {
