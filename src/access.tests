@@ -111,6 +111,9 @@ fn add_samples(buyer: TestClient, voter: TestClient, name: garment.Name) {
   buyer.send(setting_photo(draft))
   buyer.send(Server.photos.remove(calls.Seen.of(buyer.send(Server.drafts.get(draft)))))
   buyer.send(setting_photo(draft))
+
+  spare = buyer.send(Server.drafts.get(buyer.send(Server.drafts.add(dress(name)))))
+  buyer.send(Server.drafts.delete(calls.Seen.of(spare)))
 }
 
 test "no request breaks a rule" (seed: request_search.Seed) with scenarios {

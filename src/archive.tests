@@ -68,7 +68,9 @@ test "the desk has each sample that's waiting for the head buyer, in its own tra
     hold_a_season(hale, ali, can)
     enter(hale, voted_on(hale, "Jacket", [ali], [can, hale]), :in_production)
     _ = voted_on(hale, "Trousers", [], [can])
+    wait(3h)
     tab = hale.open_tab("/desk")
+    expect tab.texts(css("#voting time")) == ["3 hours ago"]
     expect tab.texts(css("#voting a, #voting .badge")) == ["Still open", "1 vote so far"]
     expect tab.texts(css("#undecided a")) == ["Coat", "Trousers"]
     expect tab.texts(css("#in-production a, #in-production dd")) == ["Jacket", "Yes 9–3", "No 1–2"]

@@ -151,7 +151,12 @@ test "the sales form explains an impossible figure, and warns of a run below the
     save_sales(tab, "99", "120")
     expect tab.is_visible("You can't sell more than were made.")
     expect tab.has_text(css("form"), "fewer than the target")
+    save_sales(tab, "80", "80")
+    expect tab.attribute(css(".meter .sold"), "width") == "80%"
+      and tab.count(css(".meter.met")) == 0
+    tab.click("Correct the sales")
     save_sales(tab, "100", "100")
+    expect tab.count(css(".meter.met")) == 1
     tab.click("Correct the sales")
     expect not tab.has_text(css("form"), "fewer than the target")
     tab.click("Remove the sales")

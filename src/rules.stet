@@ -29,6 +29,12 @@ pub fn votes_are_own(before: State, after: State, tx: Tx) -> Bool {
   })
 }
 
+pub fn withdrawn_votes_are_gone(before: State, after: State) -> Bool {
+  after.samples.all_changes(before.samples, (id, _, now) => {
+    now is not none or after.ballots.count_under(id) == 0
+  })
+}
+
 pub fn buyers_close(before: State, after: State, tx: Tx) -> Bool {
   after.verdicts.all_changes(before.verdicts, (id, _, _) => is_buyer(tx) and before.is_open(id))
 }

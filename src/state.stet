@@ -127,6 +127,12 @@ pub State is saved_state.Stored {
     )
     proved require kept_own_votes
 
+    kept_withdrawn = tx.keeps_rule(
+      "a withdrawn sample's votes are thrown away",
+      rules.withdrawn_votes_are_gone(before, after),
+    )
+    proved require kept_withdrawn
+
     kept_closing = tx.keeps_rule(
       "only a head buyer closes a vote, and only an open one",
       rules.buyers_close(before, after, tx),

@@ -57,7 +57,14 @@ test "only a head buyer prepares samples" {
 test "only a head buyer opens or withdraws a vote" {
   user = each("hale", "ali")
   expect is_allowed(user, db => db.samples.put("new", sample(100))) == (user == "hale")
-  expect is_allowed(user, db => db.samples.remove("open")) == (user == "hale")
+  expect is_allowed(user, db => {
+    db.samples.remove("open")
+    db.clear_ballots("open")
+  }) == (user == "hale")
+}
+
+test "a withdrawn sample's votes are thrown away" {
+  expect not is_allowed("hale", db => db.samples.remove("open"))
 }
 
 test "a sample and its target never change once its vote is open" {

@@ -38,6 +38,7 @@ test "votes and reasons reach nobody until the close, and then everybody" {
     expect tab.texts(css("#plain strong, #plain p")) == ["Yes", "2 for, 1 against"]
     expect tab.texts(css("#said-yes b")) == ["Can (you)", "Hale"]
     expect tab.texts(css("#said-no b")) == ["Ali"]
+    expect tab.has_text(css("main"), "Closed by Hale on Mar 1, 2027.")
     expect can.send(Server.samples.list_open()).is_empty()
   })
 }
