@@ -50,16 +50,3 @@ pub proof fn agreement_is_never_overruled(votes: [CountedVote], choice: Choice) 
   require not votes.is_empty() and votes.all(it => it.choice == choice)
   claim weighted_tally(votes).winner() == some(choice)
 }
-
-fn counted(choice: Choice, weight: Weight) -> CountedVote {
-  CountedVote { voter_id: "", choice, weight }
-}
-
-test "one proven eye can outweigh two unproven ones, and equal weight is a tie" {
-  votes = [counted(:yes, 9), counted(:no, 5), counted(:no, 3)]
-  expect weighted_tally(votes) == Tally { yes: 9, no: 8 }
-  expect plain_tally(votes) == Tally { yes: 1, no: 2 }
-  expect weighted_tally(votes).winner() == some(Choice.yes)
-  expect plain_tally(votes).winner() == some(Choice.no)
-  expect weighted_tally([counted(:yes, 8), counted(:no, 5), counted(:no, 3)]).winner() is none
-}

@@ -15,11 +15,14 @@
 h1 { font-size: 2rem; font-weight: 500 }
 h2 { font: 500 1.35rem/1.25 var(--font-heading) }
 .brand { font-family: var(--font-heading); font-size: 1.2rem }
+@media (48rem <= width < 62rem) {
+  .shell > header .wide-only, .shell > header nav svg { display: none }
+}
 .pair { display: grid; grid-template-columns: 1fr 1fr; gap: 1rem; align-items: start }
 
 /* A sample's picture, and a screen that has one beside its details */
-.picture { aspect-ratio: 5 / 6; overflow: hidden; border-radius: var(--radius); background: var(--backdrop) }
-.picture img { display: block; width: 100%; height: 100%; object-fit: cover }
+.picture { position: relative; aspect-ratio: 5 / 6; overflow: hidden; border-radius: var(--radius); background: var(--backdrop) }
+.picture > img { display: block; width: 100%; height: 100%; object-fit: contain }
 .list .picture { flex: none; width: 3rem }
 .sketch { display: block; width: 100%; height: 100%; fill: none; stroke: #2a2622; stroke-width: 1.1; stroke-linejoin: round; stroke-linecap: round }
 .sketch .seams { stroke-width: .8; opacity: .6 }

@@ -1,5 +1,6 @@
 // Who may see and do what. Queries and mutations get their rows from these functions, and don't
-// test the user themselves. An export that takes `Staff` is only for head buyers and admins.
+// test the user themselves. One that takes `Staff` is only for head buyers and admins, and one that
+// takes a `User` is for anyone who has signed in.
 import calls { Seen }
 import server/backend { Staff, User }
 import server/private_rows

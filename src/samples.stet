@@ -43,16 +43,16 @@ export query list_open(user: User, db: State) -> List<OpenSample> {
 
 export query get(user: User, db: State, id: Text) -> SamplePage {
   sample = shown(id, access.sample(db, user, id).design)
-  stage: Stage = match access.verdict(db, user, id) {
-    some(verdict) => :closed(Review {
-      verdict: verdicts.shown(db, user, verdict),
-      standing: outcomes.standing(db, user, id),
-      log: outcomes.log(db, user, id),
-    })
-    none => :open(poll_for(db, user, id))
+  verdict = access.verdict(db, user, id)
+    else return SamplePage { sample, stage: :open(poll_for(db, user, id)) }
+
+  review = Review {
+    verdict: verdicts.shown(db, user, verdict),
+    standing: outcomes.standing(db, user, id),
+    log: outcomes.log(db, user, id),
   }
 
-  SamplePage { sample, stage }
+  SamplePage { sample, stage: :closed(review) }
 }
 
 // The sample gets a new id each time that it's opened. So a vote from a screen that still shows a

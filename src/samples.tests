@@ -19,6 +19,7 @@ test "the team sees a sample only once its vote is open" {
     (hale, ali) = (head_buyer(), joined("Ali").open_tab("/"))
     tab = hale.open_tab("/desk/drafts/{hale.send(Server.drafts.add(dress("Coat", 1_250)))}")
     expect ali.count(css("#open li")) == 0 and ali.has_text(css("main"), "No samples are open.")
+    expect not ali.is_visible("New sample") and hale.open_tab("/").is_visible("New sample")
     tab.click("Open the vote")
     tab.click("Open it")
     expect tab.is_visible("Voting is open") and hale.send(Server.drafts.list()).is_empty()

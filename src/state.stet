@@ -53,8 +53,7 @@ pub fn State.is_open(self, sample_id: Str) -> Bool {
 
 // The ids of those who have a ballot on this sample.
 pub fn State.voters(self, sample_id: Str) -> List<Text> {
-  // The close and the rule that checks it both call this, so only a claim would notice a slip in
-  // it.
+  // The close and its rule both call this, so only these claims would notice a slip here.
   claim every id: Text {
     result.has(id) == (@ballots.row((Text(sample_id), id)) is not none)
   }

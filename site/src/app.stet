@@ -1,4 +1,4 @@
-// The page. Each screen is a view with an address. Each is in a file that's imported here.
+// The page. Each screen is a view with an address, in one of the files that's imported here.
 import calls { CallError }
 import messages { translate }
 import site

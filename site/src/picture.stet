@@ -18,9 +18,11 @@ pub view Picture(sample: ShownSample) {
 // For a sample's own screen, where people look closely at the cloth.
 pub view LargePicture(sample: ShownSample) {
   if sample.photo_id is some(photo_id) {
-    <Zoomable label={translate("Photo")}>
-      <img src="/photos/{sample.id}?photo={photo_id}" alt={sample.garment.name}/>
-    </Zoomable>
+    <div class="picture">
+      <Zoomable label={translate("Photo")} fills={true}>
+        <img src="/photos/{sample.id}?photo={photo_id}" alt={sample.garment.name}/>
+      </Zoomable>
+    </div>
   } else {
     <Picture sample={sample}/>
   }

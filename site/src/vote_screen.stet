@@ -1,5 +1,7 @@
 // The first screen, which has the samples that are open for votes, and the latest verdicts.
+import icons { Icon }
 import messages { translate }
+import ../../src/account
 import ../../src/archive { Summary }
 import ../../src/history
 import ../../src/samples { Poll, ShownSample }
@@ -16,6 +18,7 @@ table Say             | text: Literal? {
 Say is translated
 
 view VoteScreen() at "/" in Shell {
+  live me = await Server.account.me()
   live open = await Server.samples.list_open()
   live latest = await Server.archive.latest()
   live weight = await Server.history.my_weight()
@@ -34,9 +37,15 @@ view VoteScreen() at "/" in Shell {
     <a class="my-weight" href="/weight">{translate("Your vote weighs")} <b>"{@weight}"</b></a>
   </header>
   if @open.is_empty() {
-    <p class="empty">
-      {translate("No samples are open. They'll appear here when the head buyer opens a vote.")}
-    </p>
+    <div class="empty">
+      <Icon name={icons.shirt}/>
+      <p>
+        {translate("No samples are open. They'll appear here when the head buyer opens a vote.")}
+      </p>
+      if @me.is_buyer {
+        <a class="button primary" href="/desk/new">{translate("New sample")}</a>
+      }
+    </div>
   } else {
     <p class="status" class.warning={@waiting > 0} class.success={@waiting == 0}>
       {say(:waiting(@waiting))}
