@@ -101,6 +101,23 @@ test "when votes race the close, just those that were accepted are counted" {
   })
 }
 
+test "a change of mind that races the close counts only if it was accepted" {
+  play(() => {
+    (hale, ali) = (head_buyer(), joined("Ali"))
+    coat = opened(hale, "Coat")
+    vote(ali, coat, :no)
+    replies = simulate(only: [], () => {
+      tasks.map_index(2, i => {
+        if i == 0 { return ali.post_call(Server.voting.cast(coat, :yes)) }
+        hale.post_call(Server.verdicts.close(coat))
+      })
+    })
+
+    counted = if replies[0].status() == 200 { Choice.yes } else { Choice.no }
+    expect verdict_on(hale, coat).votes.map(it => it.choice) == [counted]
+  })
+}
+
 test "a close is saved whole and once, even if the server crashes or its disk fails" {
   play(() => {
     (hale, ali) = (head_buyer(), joined("Ali"))
