@@ -132,6 +132,12 @@ pub State is saved_state.Stored {
     )
     proved require kept_withdrawn
 
+    kept_final = tx.keeps_rule(
+      "a verdict and its sample are never changed or removed",
+      rules.verdicts_are_final(before, after),
+    )
+    proved require kept_final
+
     kept_closing = tx.keeps_rule(
       "only a head buyer closes a vote, and only an open one",
       rules.buyers_close(before, after, tx),
@@ -143,12 +149,6 @@ pub State is saved_state.Stored {
       rules.verdicts_are_fair(before, after),
     )
     proved require kept_fair
-
-    kept_final = tx.keeps_rule(
-      "a verdict and its sample are never changed or removed",
-      rules.verdicts_are_final(before, after),
-    )
-    proved require kept_final
 
     kept_sales = tx.keeps_rule(
       "only a head buyer enters sales, and only after the close",

@@ -1,16 +1,16 @@
 // These tests break each rule on purpose. The mutations never do, so nothing else would notice if
-// a rule were weakened or removed.
+// a rule were weakened or removed. Each names its rule, or another rule could hide that.
 import ../share/garment { Pieces }
 import ./drafts { dress }
 
-// Returns whether the rules let `user_id` make this edit. Only Hale is a head buyer.
-fn is_allowed(user_id: Str, make_edit: fn(edit State)) -> Bool {
+// Returns the first rule that `user_id` breaks by making this edit. Only Hale is a head buyer.
+fn broken_by(user_id: Str, make_edit: fn(edit State)) -> Text? {
   before = starting_state()
   role = if user_id == "hale" { Role.buyer } else { Role.member }
   var after = copy before, tx = saved_state.fake_tx(user_id, Moment.epoch(), role.rank())
   make_edit(edit after)
   saved_state.run_rules(before, after, edit tx)
-  tx.broken_rule is none
+  tx.broken_rule.map(error => "{error.text()}")
 }
 
 fn starting_state() -> State {
@@ -42,76 +42,99 @@ fn sample(target: Pieces) -> Sample {
   Sample { design: Design { garment: dress("Coat", target) }, opened_at: Moment.epoch() }
 }
 
+fn withdraw(edit db: State, id: Str) {
+  db.samples.remove(id)
+  db.clear_ballots(id)
+}
+
+fn close(edit db: State, id: Str, reached: Verdict) {
+  db.verdicts.put(id, reached)
+  db.clear_ballots(id)
+}
+
 test "only a head buyer can set someone else's name" {
-  expect is_allowed(each("ali", "hale"), db => db.names.put("ali", "Ali"))
-  expect not is_allowed("can", db => db.names.put("ali", "Ali"))
+  rule = "only a head buyer can set someone else's name"
+  expect broken_by(each("ali", "hale"), db => db.names.put("ali", "Ali")) is none
+  expect broken_by("can", db => db.names.put("ali", "Ali")) == rule
 }
 
 test "only a head buyer prepares samples" {
+  rule = "only a head buyer prepares, opens or withdraws a sample"
   (id, draft) = (each("draft", "new"), Design { garment: dress("Other") })
-  expect is_allowed("hale", db => db.drafts.put(id, draft))
-  expect not is_allowed("ali", db => db.drafts.put(id, draft))
-  expect not is_allowed("ali", db => db.drafts.remove("draft"))
+  expect broken_by("hale", db => db.drafts.put(id, draft)) is none
+  expect broken_by("ali", db => db.drafts.put(id, draft)) == rule
+  expect broken_by("ali", db => db.drafts.remove("draft")) == rule
 }
 
 test "only a head buyer opens or withdraws a vote" {
-  user = each("hale", "ali")
-  expect is_allowed(user, db => db.samples.put("new", sample(100))) == (user == "hale")
-  expect is_allowed(user, db => {
-    db.samples.remove("open")
-    db.clear_ballots("open")
-  }) == (user == "hale")
+  rule = "only a head buyer prepares, opens or withdraws a sample"
+  expect broken_by("hale", db => db.samples.put("new", sample(100))) is none
+  expect broken_by("ali", db => db.samples.put("new", sample(100))) == rule
+  expect broken_by("hale", db => withdraw(edit db, "open")) is none
+  expect broken_by("ali", db => withdraw(edit db, "open")) == rule
 }
 
 test "a withdrawn sample's votes are thrown away" {
-  expect not is_allowed("hale", db => db.samples.remove("open"))
+  rule = "a withdrawn sample's votes are thrown away"
+  expect broken_by("hale", db => db.samples.remove("open")) == rule
 }
 
 test "a sample and its target never change once its vote is open" {
-  expect not is_allowed("hale", db => db.samples.put("open", sample(99)))
+  rule = "a sample and its target never change once its vote is open"
+  expect broken_by("hale", db => db.samples.put(each("open", "closed"), sample(99))) == rule
 }
 
 test "only its voter casts or changes a vote, and only while it's open" {
-  user = each("ali", "can", "hale")
-  expect is_allowed(user, db => db.ballots.put(("open", "ali"), ballot("ali", :no)))
-    == (user == "ali")
-  expect is_allowed(user, db => db.ballots.remove(("open", "ali"))) == (user == "ali")
-  expect not is_allowed(user, db => db.ballots.put(("open", user), ballot("ece", :no)))
-  expect not is_allowed(
-    user,
-    db => db.ballots.put((each("draft", "closed"), user), ballot(user, :no)),
-  )
+  rule = "only its voter casts or changes a vote, and only while it's open"
+  expect broken_by("ali", db => db.ballots.put(("open", "ali"), ballot("ali", :no))) is none
+  expect broken_by("ali", db => db.ballots.remove(("open", "ali"))) is none
+
+  other = each("can", "hale")
+  expect broken_by(other, db => db.ballots.put(("open", "ali"), ballot("ali", :no))) == rule
+  expect broken_by(other, db => db.ballots.remove(("open", "ali"))) == rule
+
+  (user, not_open) = (each("ali", "can", "hale"), each("draft", "closed"))
+  expect broken_by(user, db => db.ballots.put(("open", user), ballot("ece", :no))) == rule
+  expect broken_by(user, db => db.ballots.put((not_open, user), ballot(user, :no))) == rule
 }
 
 test "only a head buyer closes a vote, and only an open one" {
+  rule = "only a head buyer closes a vote, and only an open one"
   fair = verdict([counted("ali", :yes, 5)])
-  expect is_allowed("hale", db => db.verdicts.put("open", fair))
-  expect not is_allowed("ali", db => db.verdicts.put("open", fair))
-  expect not is_allowed("hale", db => db.verdicts.put("draft", verdict([])))
+  expect broken_by("hale", db => close(edit db, "open", fair)) is none
+  expect broken_by("ali", db => close(edit db, "open", fair)) == rule
+  expect broken_by("hale", db => close(edit db, "draft", verdict([]))) == rule
 }
 
 test "a verdict and its sample are never changed or removed" {
-  expect not is_allowed("hale", db => db.verdicts.put("closed", verdict([counted("ali", :yes, 6)])))
-  expect not is_allowed("hale", db => db.verdicts.remove("closed"))
-  expect not is_allowed("hale", db => db.samples.remove("closed"))
+  rule = "a verdict and its sample are never changed or removed"
+  heavier = verdict([counted("ali", :yes, 6)])
+  expect broken_by("hale", db => db.verdicts.put("closed", heavier)) == rule
+  expect broken_by("hale", db => db.verdicts.remove("closed")) == rule
+  expect broken_by("hale", db => db.samples.remove("closed")) == rule
 }
 
 test "only a head buyer enters sales, and only after the close" {
+  rule = "only a head buyer enters sales, and only after the close"
+  first = entry("hale", :in_production)
+  expect broken_by("hale", db => db.outcomes.put("closed", [first, entry("hale", :not_made)]))
+    is none
+  expect broken_by("ali", db => db.outcomes.put("closed", [first, entry("ali", :not_made)])) == rule
+
   user = each("hale", "ali")
-  entries: List<OutcomeEntry> = [entry("hale", :in_production), entry(user, :not_made)]
-  expect is_allowed(user, db => db.outcomes.put("closed", entries)) == (user == "hale")
-  expect not is_allowed(user, db => db.outcomes.put("open", [entry(user, :not_made)]))
+  expect broken_by(user, db => db.outcomes.put("open", [entry(user, :not_made)])) == rule
 }
 
 test "a correction is signed, and leaves the earlier figures on record" {
+  rule = "a correction is signed, and leaves the earlier figures on record"
   (first, second) = (entry("hale", :in_production), entry("hale", :not_made))
-  expect not is_allowed("hale", db => db.outcomes.put("closed", [second]))
-  expect not is_allowed("hale", db => db.outcomes.put("closed", [second, second]))
-  expect not is_allowed("hale", db => db.outcomes.put("closed", [first, entry("ali", :not_made)]))
-  expect not is_allowed("hale", db => db.outcomes.remove("closed"))
+  log: List<OutcomeEntry> = each([second], [second, second], [first, entry("ali", :not_made)])
+  expect broken_by("hale", db => db.outcomes.put("closed", log)) == rule
+  expect broken_by("hale", db => db.outcomes.remove("closed")) == rule
 }
 
 test "a verdict counts every vote once, at its voter's weight at the close" {
+  rule = "a verdict counts every vote once, at its voter's weight at the close"
   ali = counted("ali", :yes, 5)
   unfair: List<CountedVote> = each(
     [],
@@ -121,5 +144,5 @@ test "a verdict counts every vote once, at its voter's weight at the close" {
     [counted("ali", :yes, 6)],
     [CountedVote { ..ali, reason: "Words put in his mouth" }],
   )
-  expect not is_allowed("hale", db => db.verdicts.put("open", verdict(unfair)))
+  expect broken_by("hale", db => close(edit db, "open", verdict(unfair))) == rule
 }
