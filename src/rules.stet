@@ -39,6 +39,21 @@ pub fn buyers_close(before: State, after: State, tx: Tx) -> Bool {
   after.verdicts.all_changes(before.verdicts, (id, _, _) => is_buyer(tx) and before.is_open(id))
 }
 
+pub fn verdicts_are_signed(before: State, after: State, tx: Tx) -> Bool {
+  after.verdicts.all_changes(before.verdicts, (_, _, now) => {
+    verdict = now else return true
+    verdict.closed_by == tx.user_id and verdict.closed_at == tx.now
+  })
+}
+
+pub fn verdicts_have_votes(before: State, after: State) -> Bool {
+  after.verdicts.all_changes(before.verdicts, (_, _, now) => now?.votes.size != 0)
+}
+
+pub fn closed_ballots_are_gone(before: State, after: State) -> Bool {
+  after.verdicts.all_changes(before.verdicts, (id, _, _) => after.ballots.count_under(id) == 0)
+}
+
 pub fn verdicts_are_fair(before: State, after: State) -> Bool {
   after.verdicts.all_changes(before.verdicts, (id, _, verdict) => {
     counted = verdict?.votes else return true
@@ -74,6 +89,8 @@ pub fn corrections_are_kept(before: State, after: State, tx: Tx) -> Bool {
   after.outcomes.all_changes(before.outcomes, (_, old_entries, new_entries) => {
     entries = new_entries else return false
     latest = entries.last() else return false
-    latest.entered_by == tx.user_id and entries[..entries.size - 1] == (old_entries else [])
+    latest.entered_by == tx.user_id
+      and latest.entered_at == tx.now
+      and entries[..entries.size - 1] == (old_entries else [])
   })
 }

@@ -144,6 +144,22 @@ pub State is saved_state.Stored {
     )
     proved require kept_closing
 
+    kept_signed = tx.keeps_rule(
+      "a verdict says who closed the vote, and when",
+      rules.verdicts_are_signed(before, after, tx),
+    )
+    proved require kept_signed
+
+    kept_voted =
+      tx.keeps_rule("a verdict has at least one vote", rules.verdicts_have_votes(before, after))
+    proved require kept_voted
+
+    kept_cleared = tx.keeps_rule(
+      "a close leaves no ballots behind",
+      rules.closed_ballots_are_gone(before, after),
+    )
+    proved require kept_cleared
+
     kept_fair = tx.keeps_rule(
       "a verdict counts every vote once, at its voter's weight at the close",
       rules.verdicts_are_fair(before, after),
@@ -157,7 +173,7 @@ pub State is saved_state.Stored {
     proved require kept_sales
 
     kept_corrections = tx.keeps_rule(
-      "a correction is signed, and leaves the earlier figures on record",
+      "a correction is signed and dated, and leaves the earlier figures on record",
       rules.corrections_are_kept(before, after, tx),
     )
     proved require kept_corrections

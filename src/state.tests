@@ -13,16 +13,24 @@ fn broken_by(user_id: Str, make_edit: fn(edit State)) -> Text? {
   tx.broken_rule.map(error => "{error.text()}")
 }
 
+// Ali and Nur have voted on "open". Ali weighs 6, since his yes to "sold" was right.
 fn starting_state() -> State {
   var db = State {}
   db.drafts.insert("draft", Design { garment: dress("Draft") })
   db.samples.insert("open", sample(100))
   db.ballots.insert(("open", "ali"), ballot("ali", :yes))
+  db.ballots.insert(("open", "nur"), ballot("nur", :no))
+  db.samples.insert("unvoted", sample(100))
   db.samples.insert("closed", sample(100))
   db.verdicts.insert("closed", verdict([counted("ali", :yes, 5)]))
   db.outcomes.insert("closed", [entry("hale", :in_production)])
+  db.samples.insert("sold", sample(100))
+  db.verdicts.insert("sold", verdict([counted("ali", :yes, 5)]))
+  db.outcomes.insert("sold", [entry("hale", :sold(weights.Sales { made: 200, sold: 100 }))])
   db
 }
+
+fn fair_verdict() -> Verdict { verdict([counted("ali", :yes, 6), counted("nur", :no, 5)]) }
 
 fn entry(entered_by: Str, outcome: Outcome) -> OutcomeEntry {
   OutcomeEntry { outcome, entered_by, entered_at: Moment.epoch() }
@@ -100,10 +108,31 @@ test "only its voter casts or changes a vote, and only while it's open" {
 
 test "only a head buyer closes a vote, and only an open one" {
   rule = "only a head buyer closes a vote, and only an open one"
-  fair = verdict([counted("ali", :yes, 5)])
-  expect broken_by("hale", db => close(edit db, "open", fair)) is none
-  expect broken_by("ali", db => close(edit db, "open", fair)) == rule
+  expect broken_by("hale", db => close(edit db, "open", fair_verdict())) is none
+  expect broken_by("ali", db => close(edit db, "open", fair_verdict())) == rule
   expect broken_by("hale", db => close(edit db, "draft", verdict([]))) == rule
+}
+
+test "a verdict says who closed the vote, and when" {
+  rule = "a verdict says who closed the vote, and when"
+  fair = fair_verdict()
+  forged =
+    each(Verdict { ..fair, closed_by: "ali" }, Verdict { ..fair, closed_at: Moment.epoch() + 1s })
+  expect broken_by("hale", db => close(edit db, "open", forged)) == rule
+}
+
+test "a verdict has at least one vote" {
+  rule = "a verdict has at least one vote"
+  expect broken_by("hale", db => close(edit db, each("unvoted", "open"), verdict([]))) == rule
+}
+
+test "a close leaves no ballots behind" {
+  rule = "a close leaves no ballots behind"
+  expect broken_by("hale", db => db.verdicts.put("open", fair_verdict())) == rule
+  expect broken_by("hale", db => {
+    db.verdicts.put("open", fair_verdict())
+    db.ballots.remove(("open", "ali"))
+  }) == rule
 }
 
 test "a verdict and its sample are never changed or removed" {
@@ -125,24 +154,31 @@ test "only a head buyer enters sales, and only after the close" {
   expect broken_by(user, db => db.outcomes.put("open", [entry(user, :not_made)])) == rule
 }
 
-test "a correction is signed, and leaves the earlier figures on record" {
-  rule = "a correction is signed, and leaves the earlier figures on record"
+test "a correction is signed and dated, and leaves the earlier figures on record" {
+  rule = "a correction is signed and dated, and leaves the earlier figures on record"
   (first, second) = (entry("hale", :in_production), entry("hale", :not_made))
-  log: List<OutcomeEntry> = each([second], [second, second], [first, entry("ali", :not_made)])
+  log: List<OutcomeEntry> = each(
+    [second],
+    [second, second],
+    [first, entry("ali", :not_made)],
+    [first, OutcomeEntry { ..second, entered_at: Moment.epoch() + 1s }],
+  )
   expect broken_by("hale", db => db.outcomes.put("closed", log)) == rule
   expect broken_by("hale", db => db.outcomes.remove("closed")) == rule
 }
 
 test "a verdict counts every vote once, at its voter's weight at the close" {
   rule = "a verdict counts every vote once, at its voter's weight at the close"
-  ali = counted("ali", :yes, 5)
+  (ali, nur) = (counted("ali", :yes, 6), counted("nur", :no, 5))
   unfair: List<CountedVote> = each(
-    [],
+    [ali],
     [ali, ali],
-    [ali, counted("can", :yes, 5)],
-    [counted("ali", :no, 5)],
-    [counted("ali", :yes, 6)],
-    [CountedVote { ..ali, reason: "Words put in his mouth" }],
+    [ali, ali, nur],
+    [ali, counted("can", :yes, 5), nur],
+    [counted("ali", :no, 6), nur],
+    [counted("ali", :yes, 5), nur],
+    [ali, counted("nur", :no, 6)],
+    [CountedVote { ..ali, reason: "Words put in his mouth" }, nur],
   )
   expect broken_by("hale", db => close(edit db, "open", verdict(unfair))) == rule
 }
