@@ -71,16 +71,16 @@ pub fn outcome_log(db: State, _user: User, sample_id: Str) -> List<OutcomeEntry>
 // ## Ballots, which are hidden until the close
 
 pub fn own_vote(db: State, user: User, sample_id: Str) -> Vote? {
-  sealed = try db.ballots.get((sample_id, user.id))
+  sealed = try db.sealed_ballot(sample_id, user.id)
   ballot = try sealed.read(private_rows.read_as(user.id))
   Vote { choice: ballot.choice, reason: ballot.reason }
 }
 
 // How many have voted, which is all that anyone learns of other people's ballots.
-pub fn turnout(db: State, _user: User, sample_id: Str) -> Int { db.ballots.count_under(sample_id) }
+pub fn turnout(db: State, _user: User, sample_id: Str) -> Int { db.turnout(sample_id) }
 
 // Opens someone else's ballot. A claim in main.stet keeps this for closing the vote.
 pub fn unseal(db: State, _buyer: Staff, sample_id: Str, voter_id: Str) -> Ballot {
-  sealed = db.ballots.get((sample_id, voter_id)) else panic("only a voter's ballot is asked for")
+  sealed = db.sealed_ballot(sample_id, voter_id) else panic("only a voter's ballot is asked for")
   copy (sealed.read(private_rows.read_as(sealed.owner)) else panic("its owner can read it"))
 }

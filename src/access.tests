@@ -44,22 +44,37 @@ test "only staff can tell what a member's email address is" with scenarios {
   })
 }
 
+type BallotSecret = which_way | why | who
+
 // Closing the vote is the one call that's meant to tell.
-test "nobody can tell which way someone else has voted, not even a head buyer" with scenarios {
+test "nobody can tell who else has voted, which way or why, not even a head buyer" with scenarios {
   set_time_limit(5m)
+  secret = each(BallotSecret.which_way, :why, :who)
   two_worlds.run(
     play,
     worlds => {
-      (hale, ali, can) = (head_buyer(), joined("Ali"), joined("Can"))
+      (hale, ali, can, nur) = (head_buyer(), joined("Ali"), joined("Can"), joined("Nur"))
+      outsiders = [copy can, copy hale, signed_in("admin"), anonymous()]
+
+      // This leaves Ali heavier than Nur, so a sum of the voters' weights would tell them apart.
+      enter(hale, voted_on(hale, "Tee", [ali], [nur]), sold(150))
       coat = opened(hale, "Coat")
       vote(can, coat, :yes)
+      if secret is :why { vote(ali, coat, :yes) }
       _ = worlds.secretly_either(
         owner: ali,
-        outsiders: [can, hale, signed_in("admin"), anonymous()],
-        () => ali.post_call(Server.voting.cast(coat, :yes)),
-        () => ali.post_call(Server.voting.cast(coat, :no)),
+        outsiders: outsiders,
+        () => match secret {
+          :which_way | :who => ali.post_call(Server.voting.cast(coat, :yes))
+          :why => ali.post_call(explaining(coat, :yes, "Good cloth"))
+        },
+        () => match secret {
+          :which_way => ali.post_call(Server.voting.cast(coat, :no))
+          :why => ali.post_call(explaining(coat, :yes, ""))
+          :who => nur.post_call(Server.voting.cast(coat, :yes))
+        },
       )
-      try_photo([can, hale, signed_in("admin"), anonymous()], coat)
+      try_photo(outsiders, coat)
     },
     except: ["POST /_calls/verdicts/close"],
   )

@@ -23,6 +23,10 @@ import ./verdicts
 claim never uses private_rows.read_as except [access.own_vote, access.unseal, state.State.rules]
 claim never uses access.unseal except [verdicts.close]
 
+// The same goes for finding out who has voted.
+claim never uses state.State.voters except [verdicts.close, state.State.rules]
+claim never uses state.State.sealed_ballot except [access.own_vote, access.unseal]
+
 fn main() {
   system.private_file_modes()  // so that this machine's other users can't read what it saves
   host = settings.host("HOST") else "127.0.0.1"

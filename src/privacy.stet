@@ -1,50 +1,88 @@
-// Proves that what one person has voted makes no difference to what another is shown, until the
-// close. Nothing calls this code. It covers the two queries that read ballots, so add any other.
-import server/backend { User }
-import server/private_rows { Private }
+// Proves that until the close, it makes no difference to what someone is sent who else has voted,
+// which way or why. Nothing calls this code. There's a proof for each query that's given the State,
+// so add one for a new query.
+import server/backend { Staff, User }
+import ./account
+import ./archive
+import ./drafts
+import ./history
 import ./samples
-import ./state { Ballot, State }
+import ./state { State }
+
+pub fn a_samples_screen_hides_votes(
+  user: User,
+  one: State,
+  other: State,
+  id: Text,
+) -> ProofOnly<Bool> {
+  claim if one.looks_the_same_to(user.id, other) { result }
+
+  same_reply(one, other, db => samples.get(user, db, id))
+}
+
+pub fn the_open_list_hides_votes(user: User, one: State, other: State) -> ProofOnly<Bool> {
+  claim if one.looks_the_same_to(user.id, other) { result }
+
+  same_reply(one, other, db => samples.list_open(user, db))
+}
+
+pub fn the_archive_hides_votes(user: User, one: State, other: State) -> ProofOnly<Bool> {
+  claim if one.looks_the_same_to(user.id, other) { result }
+
+  same_reply(one, other, db => archive.list(user, db))
+}
+
+pub fn the_latest_list_hides_votes(user: User, one: State, other: State) -> ProofOnly<Bool> {
+  claim if one.looks_the_same_to(user.id, other) { result }
+
+  same_reply(one, other, db => archive.latest(user, db))
+}
+
+pub fn the_unfinished_list_hides_votes(user: User, one: State, other: State) -> ProofOnly<Bool> {
+  claim if one.looks_the_same_to(user.id, other) { result }
+
+  same_reply(one, other, db => archive.unfinished(user, db))
+}
+
+pub fn my_weight_hides_votes(user: User, one: State, other: State) -> ProofOnly<Bool> {
+  claim if one.looks_the_same_to(user.id, other) { result }
+
+  same_reply(one, other, db => history.my_weight(user, db))
+}
+
+pub fn my_history_hides_votes(user: User, one: State, other: State) -> ProofOnly<Bool> {
+  claim if one.looks_the_same_to(user.id, other) { result }
+
+  same_reply(one, other, db => history.my_calls(user, db))
+}
+
+pub fn my_account_hides_votes(user: User, one: State, other: State) -> ProofOnly<Bool> {
+  claim if one.looks_the_same_to(user.id, other) { result }
+
+  same_reply(one, other, db => account.me(user, db))
+}
+
+pub fn the_draft_list_hides_votes(user: Staff, one: State, other: State) -> ProofOnly<Bool> {
+  claim if one.looks_the_same_to(user.id, other) { result }
+
+  same_reply(one, other, db => drafts.list(user, db))
+}
+
+pub fn a_draft_hides_votes(user: Staff, one: State, other: State, id: Text) -> ProofOnly<Bool> {
+  claim if one.looks_the_same_to(user.id, other) { result }
+
+  same_reply(one, other, db => drafts.get(user, db, id))
+}
+
+// This can't fail, so no query gets out of its proof by refusing.
+fn same_reply<T, E>(one: State, other: State, query: fn(State) -> T fails E) -> ProofOnly<Bool>
+    fails nothing {
+  (first, second) = (reply(() => query(one)), reply(() => query(other)))
+  proof_only(identical(first, second))
+}
 
 type Reply<T, E> = replied(T) | refused(E)
 
 fn reply<T, E>(query: fn() -> T fails E) -> Reply<T, E> {
   :replied(query() catch refusal { return :refused(refusal) })
-}
-
-// Returns false if there's no such ballot, or if it's the user's own.
-fn swap_ballot(edit db: State, user: User, sample_id: Text, voter_id: Text, other: Ballot) -> Bool {
-  if voter_id == user.id or not db.ballots.has((sample_id, voter_id)) { return false }
-  db.ballots.put((sample_id, voter_id), Private(voter_id, other))
-  true
-}
-
-pub fn a_samples_screen_hides_votes(
-  edit db: State,
-  user: User,
-  asked_id: Text,
-  sample_id: Text,
-  voter_id: Text,
-  other: Ballot,
-) -> ProofOnly<Bool> fails nothing {
-  claim result
-
-  before = reply(() => samples.get(user, db, asked_id))
-  if not swap_ballot(edit db, user, sample_id, voter_id, other) { return proof_only(true) }
-  after = reply(() => samples.get(user, db, asked_id))
-  proof_only(identical(before, after))
-}
-
-pub fn the_open_list_hides_votes(
-  edit db: State,
-  user: User,
-  sample_id: Text,
-  voter_id: Text,
-  other: Ballot,
-) -> ProofOnly<Bool> fails nothing {
-  claim result
-
-  before = reply(() => samples.list_open(user, db))
-  if not swap_ballot(edit db, user, sample_id, voter_id, other) { return proof_only(true) }
-  after = reply(() => samples.list_open(user, db))
-  proof_only(identical(before, after))
 }

@@ -1,27 +1,22 @@
 // What each of the rules in `State.rules` tests. `before` and `after` are the two ends of a change.
-import server/private_rows
-import server/saved_state { Tx }
-import ../share/votes { CountedVote }
-import ./roles { Role }
-import ./state { State }
-import ./weighing
+part of state
 
 fn is_buyer(tx: Tx) -> Bool { tx.role >= Role.buyer.rank() }
 
-pub fn names_are_own(before: State, after: State, tx: Tx) -> Bool {
+fn names_are_own(before: State, after: State, tx: Tx) -> Bool {
   is_buyer(tx) or after.names.all_changes(before.names, (id, _, _) => id == tx.user_id)
 }
 
-pub fn buyers_run_samples(before: State, after: State, tx: Tx) -> Bool {
+fn buyers_run_samples(before: State, after: State, tx: Tx) -> Bool {
   after.drafts.all_changes(before.drafts, (_, _, _) => is_buyer(tx))
     and after.samples.all_changes(before.samples, (_, _, _) => is_buyer(tx))
 }
 
-pub fn samples_are_fixed(before: State, after: State) -> Bool {
+fn samples_are_fixed(before: State, after: State) -> Bool {
   after.samples.all_changes(before.samples, (_, was, now) => was is none or now is none)
 }
 
-pub fn votes_are_own(before: State, after: State, tx: Tx) -> Bool {
+fn votes_are_own(before: State, after: State, tx: Tx) -> Bool {
   after.ballots.all_changes(before.ballots, ((sample_id, voter_id), _, ballot) => {
     // Ballots are cleared away when their vote ends.
     if not after.is_open(sample_id) { return ballot is none }
@@ -29,32 +24,32 @@ pub fn votes_are_own(before: State, after: State, tx: Tx) -> Bool {
   })
 }
 
-pub fn withdrawn_votes_are_gone(before: State, after: State) -> Bool {
+fn withdrawn_votes_are_gone(before: State, after: State) -> Bool {
   after.samples.all_changes(before.samples, (id, _, now) => {
     now is not none or after.ballots.count_under(id) == 0
   })
 }
 
-pub fn buyers_close(before: State, after: State, tx: Tx) -> Bool {
+fn buyers_close(before: State, after: State, tx: Tx) -> Bool {
   after.verdicts.all_changes(before.verdicts, (id, _, _) => is_buyer(tx) and before.is_open(id))
 }
 
-pub fn verdicts_are_signed(before: State, after: State, tx: Tx) -> Bool {
+fn verdicts_are_signed(before: State, after: State, tx: Tx) -> Bool {
   after.verdicts.all_changes(before.verdicts, (_, _, now) => {
     verdict = now else return true
     verdict.closed_by == tx.user_id and verdict.closed_at == tx.now
   })
 }
 
-pub fn verdicts_have_votes(before: State, after: State) -> Bool {
+fn verdicts_have_votes(before: State, after: State) -> Bool {
   after.verdicts.all_changes(before.verdicts, (_, _, now) => now?.votes.size != 0)
 }
 
-pub fn closed_ballots_are_gone(before: State, after: State) -> Bool {
+fn closed_ballots_are_gone(before: State, after: State) -> Bool {
   after.verdicts.all_changes(before.verdicts, (id, _, _) => after.ballots.count_under(id) == 0)
 }
 
-pub fn verdicts_are_fair(before: State, after: State) -> Bool {
+fn verdicts_are_fair(before: State, after: State) -> Bool {
   after.verdicts.all_changes(before.verdicts, (id, _, verdict) => {
     counted = verdict?.votes else return true
     counted.map(vote => vote.voter_id) == before.voters(id)
@@ -70,7 +65,7 @@ fn is_as_cast(db: State, sample_id: Str, vote: CountedVote) -> Bool {
     and vote.weight == weighing.weight_of(db, vote.voter_id)
 }
 
-pub fn verdicts_are_final(before: State, after: State) -> Bool {
+fn verdicts_are_final(before: State, after: State) -> Bool {
   after.verdicts.all_old_rows(before.verdicts, _ => false)
     and after.samples.all_changes(
       before.samples,
@@ -78,14 +73,14 @@ pub fn verdicts_are_final(before: State, after: State) -> Bool {
     )
 }
 
-pub fn buyers_enter_sales(before: State, after: State, tx: Tx) -> Bool {
+fn buyers_enter_sales(before: State, after: State, tx: Tx) -> Bool {
   after.outcomes.all_changes(
     before.outcomes,
     (id, _, _) => is_buyer(tx) and before.verdicts.has(id),
   )
 }
 
-pub fn corrections_are_kept(before: State, after: State, tx: Tx) -> Bool {
+fn corrections_are_kept(before: State, after: State, tx: Tx) -> Bool {
   after.outcomes.all_changes(before.outcomes, (_, old_entries, new_entries) => {
     entries = new_entries else return false
     latest = entries.last() else return false

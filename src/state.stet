@@ -1,15 +1,17 @@
 // What the server saves, and the rules that it follows. Rows are held in memory, and each change is
 // synced to a log on disk before the reply is sent.
+part ballots, rules
+
 import server/backend_uploads { SavedFile }
 import server/members
 import server/private_rows { Private }
-import server/saved_state
+import server/saved_state { Tx }
 import server/store
 import ../share/garment { Garment }
 import ../share/votes { Choice, CountedVote, Reason }
 import ../share/weights { Outcome }
 import ./roles { Role }
-import ./rules
+import ./weighing
 
 // A form shows the message that follows each `where`.
 pub type UserName = Text
@@ -36,8 +38,9 @@ pub type State {
   pub drafts: store.Table<Text, Design> = store.Table(),   // by id
   pub samples: store.Table<Text, Sample> = store.Table(),  // by id
 
-  // The votes that are still hidden, by sample id and voter id.
-  pub ballots: store.Table<(Text, Text), Private<Ballot>> = store.Table(),
+  // The votes that are still hidden, by sample id and voter id. The keys say who has voted, which
+  // is hidden too, so other modules only reach this through ballots.stet.
+  ballots: store.Table<(Text, Text), Private<Ballot>> = store.Table(),
 
   pub verdicts: store.Table<Text, Verdict> = store.Table(),  // by sample id
 
@@ -51,18 +54,6 @@ pub fn State.is_open(self, sample_id: Str) -> Bool {
   @samples.has(sample_id) and not @verdicts.has(sample_id)
 }
 
-// The ids of those who have a ballot on this sample.
-pub fn State.voters(self, sample_id: Str) -> List<Text> {
-  // The close and its rule both call this, so only these claims would notice a slip here.
-  claim every id: Text {
-    result.has(id) == (@ballots.row((Text(sample_id), id)) is not none)
-  }
-
-  claim result.all_distinct(id => id)
-
-  @ballots.keys_in(:under(sample_id)).map(((_, voter_id)) => voter_id)
-}
-
 pub fn State.outcome(self, sample_id: Str) -> Outcome {
   claim if @outcomes.row(sample_id) is some(log) and log.size > 0 {
     result == log[log.size - 1].outcome
@@ -72,10 +63,6 @@ pub fn State.outcome(self, sample_id: Str) -> Outcome {
 
   entries = @outcomes.get(sample_id) else return :undecided
   entries.last()?.outcome else :undecided
-}
-
-pub fn State.clear_ballots(edit self, sample_id: Str) {
-  _ = @ballots.remove_range(:under(sample_id))
 }
 
 pub const database = saved_state.Database<State>.new()
@@ -99,82 +86,77 @@ pub State is saved_state.Stored {
 
   // This runs after every change, whichever mutation, job or sign-up made it. If a rule is broken,
   // nothing is saved. state.tests breaks each on purpose.
-  fn rules(before: State, after: State, edit tx: saved_state.Tx) {
+  fn rules(before: State, after: State, edit tx: Tx) {
     // A new table won't compile until it's listed here. Give it a rule too.
     State { names: _, drafts: _, samples: _, ballots: _, verdicts: _, outcomes: _ } = after
 
-    tx.guard_rule(
-      "only a head buyer can set someone else's name",
-      rules.names_are_own(before, after, tx),
-    )
+    tx.guard_rule("only a head buyer can set someone else's name", names_are_own(before, after, tx))
 
     kept_buyers = tx.keeps_rule(
       "only a head buyer prepares, opens or withdraws a sample",
-      rules.buyers_run_samples(before, after, tx),
+      buyers_run_samples(before, after, tx),
     )
     proved require kept_buyers
 
     kept_fixed = tx.keeps_rule(
       "a sample and its target never change once its vote is open",
-      rules.samples_are_fixed(before, after),
+      samples_are_fixed(before, after),
     )
     proved require kept_fixed
 
     kept_own_votes = tx.keeps_rule(
       "only its voter casts or changes a vote, and only while it's open",
-      rules.votes_are_own(before, after, tx),
+      votes_are_own(before, after, tx),
     )
     proved require kept_own_votes
 
     kept_withdrawn = tx.keeps_rule(
       "a withdrawn sample's votes are thrown away",
-      rules.withdrawn_votes_are_gone(before, after),
+      withdrawn_votes_are_gone(before, after),
     )
     proved require kept_withdrawn
 
     kept_final = tx.keeps_rule(
       "a verdict and its sample are never changed or removed",
-      rules.verdicts_are_final(before, after),
+      verdicts_are_final(before, after),
     )
     proved require kept_final
 
     kept_closing = tx.keeps_rule(
       "only a head buyer closes a vote, and only an open one",
-      rules.buyers_close(before, after, tx),
+      buyers_close(before, after, tx),
     )
     proved require kept_closing
 
     kept_signed = tx.keeps_rule(
       "a verdict says who closed the vote, and when",
-      rules.verdicts_are_signed(before, after, tx),
+      verdicts_are_signed(before, after, tx),
     )
     proved require kept_signed
 
     kept_voted =
-      tx.keeps_rule("a verdict has at least one vote", rules.verdicts_have_votes(before, after))
+      tx.keeps_rule("a verdict has at least one vote", verdicts_have_votes(before, after))
     proved require kept_voted
 
-    kept_cleared = tx.keeps_rule(
-      "a close leaves no ballots behind",
-      rules.closed_ballots_are_gone(before, after),
-    )
+    kept_cleared =
+      tx.keeps_rule("a close leaves no ballots behind", closed_ballots_are_gone(before, after))
     proved require kept_cleared
 
     kept_fair = tx.keeps_rule(
       "a verdict counts every vote once, at its voter's weight at the close",
-      rules.verdicts_are_fair(before, after),
+      verdicts_are_fair(before, after),
     )
     proved require kept_fair
 
     kept_sales = tx.keeps_rule(
       "only a head buyer enters sales, and only after the close",
-      rules.buyers_enter_sales(before, after, tx),
+      buyers_enter_sales(before, after, tx),
     )
     proved require kept_sales
 
     kept_corrections = tx.keeps_rule(
       "a correction is signed and dated, and leaves the earlier figures on record",
-      rules.corrections_are_kept(before, after, tx),
+      corrections_are_kept(before, after, tx),
     )
     proved require kept_corrections
   }

@@ -39,7 +39,7 @@ pub fn shown(db: State, user: User, verdict: Verdict) -> ShownVerdict {
 // Each weight is copied into the verdict, which is how later sales leave it alone.
 export mutation close(buyer: Staff, edit db: State, edit tx: Tx, id: Text) {
   _ = access.open_sample(db, User.of_staff(buyer), id)
-  if db.ballots.count_under(id) == 0 {
+  if db.turnout(id) == 0 {
     fail calls.invalid("Nobody has voted yet, so there's no verdict to reach.")
   }
 

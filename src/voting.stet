@@ -1,7 +1,6 @@
 // A person's own vote, while the vote is open.
 import calls { Edit }
 import server/backend { Tx, User }
-import server/private_rows { Private }
 import ../share/votes { Choice, Vote }
 import ./access
 import ./state { Ballot, State }
@@ -30,10 +29,9 @@ export mutation explain(
 
 export mutation take_back(user: User, edit db: State, edit tx: Tx, id: Text) {
   _ = access.open_sample(db, user, id)
-  db.ballots.remove((id, tx.user_id))
+  db.remove_own_ballot(tx, id)
 }
 
 fn save(edit db: State, tx: Tx, sample_id: Str, vote: Vote) {
-  ballot = Ballot { choice: vote.choice, reason: vote.reason }
-  db.ballots.put((sample_id, tx.user_id), Private(tx.user_id, ballot))
+  db.put_own_ballot(tx, sample_id, Ballot { choice: vote.choice, reason: vote.reason })
 }

@@ -1,0 +1,44 @@
+// The only ways to the table of ballots, from outside the State's own files. Any code may count
+// ballots, or change its caller's own. Claims in main.stet say which may find out whose they are.
+part of state
+
+// How many have voted on this sample.
+pub fn State.turnout(self, sample_id: Str) -> Int { @ballots.count_under(sample_id) }
+
+// The ids of those who have a ballot on this sample.
+pub fn State.voters(self, sample_id: Str) -> List<Text> {
+  // The close and its rule both call this, so only these claims would notice a slip here.
+  claim every id: Text {
+    result.has(id) == (@ballots.row((Text(sample_id), id)) is not none)
+  }
+
+  claim result.all_distinct(id => id)
+
+  @ballots.keys_in(:under(sample_id)).map(((_, voter_id)) => voter_id)
+}
+
+// Even unopened, this tells whether that person has voted.
+pub fn State.sealed_ballot(self, sample_id: Str, voter_id: Str) -> Private<Ballot>? {
+  @ballots.get((sample_id, voter_id))
+}
+
+pub fn State.put_own_ballot(edit self, tx: Tx, sample_id: Str, ballot: Ballot) {
+  @ballots.put((sample_id, tx.user_id), Private(tx.user_id, ballot))
+}
+
+pub fn State.remove_own_ballot(edit self, tx: Tx, sample_id: Str) {
+  @ballots.remove((sample_id, tx.user_id))
+}
+
+pub fn State.clear_ballots(edit self, sample_id: Str) {
+  _ = @ballots.remove_range(:under(sample_id))
+}
+
+// Whether two States differ only in what's hidden from this person: which other people have voted
+// on each sample, which way, and why.
+pub spec fn State.looks_the_same_to(self, person_id: Text, other: State) -> Bool {
+  identical(self, State { ..other, ballots: @ballots }) and every id: Text {
+    identical(@ballots.row((id, person_id)), other.ballots.row((id, person_id)))
+      and @ballots.count_in(:under(id)) == other.ballots.count_in(:under(id))
+  }
+}
