@@ -58,6 +58,16 @@ pub fn open_samples(db: State, _user: User) -> List<(Text, Sample)> {
 }
 
 pub fn closed_samples(db: State, _user: User) -> List<(Text, Sample)> {
+  claim every (id, found) in result {
+    db.is_closed(id) and identical(db.samples.row(id), some(found))
+  }
+
+  claim every id: Text {
+    if db.is_closed(id) { result.any(it => it.0 == id) }
+  }
+
+  claim result.all_distinct(it => it.0)
+
   db.samples.all().to_list().filter(((id, _)) => db.verdicts.has(id))
 }
 

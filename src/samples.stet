@@ -15,6 +15,10 @@ pub fn shown(id: Str, design: Design) -> ShownSample {
   ShownSample { id, garment: design.garment, photo_id: design.photo?.id }
 }
 
+pub spec fn ShownSample.is_as_saved(self, db: State) -> Bool {
+  db.samples.row(@id) is some(saved) and @garment == saved.design.garment
+}
+
 // All that one person may know of an open vote.
 pub data Poll { my_vote: Vote?, turnout: Int }
 
@@ -42,6 +46,17 @@ export query list_open(user: User, db: State) -> List<OpenSample> {
 }
 
 export query get(user: User, db: State, id: Text) -> SamplePage {
+  claim succeeds == db.samples.has(id)
+  claim if succeeds { result.sample.id == id and result.sample.is_as_saved(db) }
+  claim if succeeds {
+    match (result.stage, db.verdicts.row(id)) {
+      (:open(_), none) => true
+      (:closed(review), some(saved)) =>
+        review.verdict.is_true_to(saved, db, user.id) and review.standing.outcome == db.outcome(id)
+      else => false
+    }
+  }
+
   sample = shown(id, access.sample(db, user, id).design)
   verdict = access.verdict(db, user, id)
     else return SamplePage { sample, stage: :open(poll_for(db, user, id)) }

@@ -54,6 +54,10 @@ pub fn State.is_open(self, sample_id: Str) -> Bool {
   @samples.has(sample_id) and not @verdicts.has(sample_id)
 }
 
+pub spec fn State.is_closed(self, sample_id: Text) -> Bool {
+  @samples.row(sample_id) is not none and @verdicts.row(sample_id) is not none
+}
+
 pub fn State.outcome(self, sample_id: Str) -> Outcome {
   claim if @outcomes.row(sample_id) is some(log) and log.size > 0 {
     result == log[log.size - 1].outcome

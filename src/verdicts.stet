@@ -18,7 +18,30 @@ pub data ShownVerdict {
   votes: List<NamedVote>,
 }
 
+// Whether this has just the saved verdict's votes, at their saved weights, and adds up those.
+pub spec fn ShownVerdict.is_true_to(self, saved: Verdict, db: State, viewer_id: Str) -> Bool {
+  saved_votes = saved.votes.map(it => NamedVote {
+    name: account.name_of(db, it.voter_id),
+    is_mine: it.voter_id == viewer_id,
+    choice: it.choice,
+    reason: it.reason,
+    weight: it.weight,
+  })
+
+  is_permutation(@votes, saved_votes)
+    and @weighted == weighted_tally(saved.votes)
+    and @plain == plain_tally(saved.votes)
+    and @closed_at == saved.closed_at
+    and @closed_by == account.name_of(db, saved.closed_by)
+}
+
 pub fn shown(db: State, user: User, verdict: Verdict) -> ShownVerdict {
+  claim result.is_true_to(verdict, db, user.id)
+
+  // Anyone can check the tallies against the votes that are listed under them.
+  claim result.weighted.yes == result.votes.sum(it => if it.choice is :yes { it.weight } else { 0 })
+  claim result.weighted.no == result.votes.sum(it => if it.choice is :no { it.weight } else { 0 })
+
   named = verdict.votes.map(vote => NamedVote {
     name: account.name_of(db, vote.voter_id),
     is_mine: vote.voter_id == user.id,
