@@ -2,7 +2,7 @@
 // another's.
 import server/backend { User }
 import ../share/votes { Choice }
-import ../share/weights { Judgment, Outcome }
+import ../share/weights { Judgment, Outcome, Score }
 import ./access
 import ./samples { ShownSample }
 import ./state { State }
@@ -18,14 +18,56 @@ pub data Call {
   judgment: Judgment,
 }
 
-export query my_weight(user: User, db: State) -> Int { weighing.weight_of(db, user.id) }
+// Whether this is the person's vote as its verdict has it, judged by the latest sales.
+spec fn Call.is_as_saved(self, db: State, person_id: Str) -> Bool {
+  db.verdicts.row(@sample.id) is some(saved)
+    and saved.votes.first_where(it => it.voter_id == person_id) is some(theirs)
+    and @choice == theirs.choice
+    and @counted_as == theirs.weight
+    and @sample.is_as_saved(db)
+    and @outcome == db.outcome(@sample.id)
+    and @judgment == weights.judge(@choice, @sample.garment.target, @outcome)
+}
+
+spec fn has_closed_vote(db: State, person_id: Str, sample_id: Text) -> Bool {
+  db.is_closed(sample_id)
+    and db.verdicts.row(sample_id) is some(saved)
+    and saved.votes.any(it => it.voter_id == person_id)
+}
+
+// Whether this has each of the person's closed votes exactly once, and nothing else.
+spec fn is_whole_history(calls: [Call], db: State, person_id: Str) -> Bool {
+  calls.all(call => call.is_as_saved(db, person_id))
+    and calls.all_distinct(call => call.sample.id)
+    and every id: Text {
+      if has_closed_vote(db, person_id, id) { calls.any(call => call.sample.id == id) }
+    }
+}
+
+export query my_weight(user: User, db: State) -> Int {
+  claim succeeds and result == weighing.weight_of(db, user.id)
+
+  weighing.weight_of(db, user.id)
+}
 
 // Gives the oldest first, which is the order in which they moved the weight.
 export query my_calls(user: User, db: State) -> List<Call> {
+  claim succeeds and is_whole_history(result, db, user.id)
+
+  // The weight screen does this sum for itself, and a close gives `weight_of` to each vote.
+  claim succeeds
+    and Score.of(result.map(call => call.judgment)).weight() == weighing.weight_of(db, user.id)
+
   found = access.closed_samples(db, user)
     .filter_map(((id, sample)) => { find_call(db, user, samples.shown(id, sample.design)) })
 
-  found.sorted_by(call => call.at)
+  sorted = found.sorted_by(call => call.at)
+  prove sorted.all(call => call.is_as_saved(db, user.id))
+  prove sorted.all_distinct(call => call.sample.id)
+  prove is_whole_history(sorted, db, user.id)
+  proof counts_agree(sorted, db, user.id, :right)
+  proof counts_agree(sorted, db, user.id, :wrong)
+  sorted
 }
 
 fn find_call(db: State, user: User, sample: ShownSample) -> Call? {
@@ -39,4 +81,26 @@ fn find_call(db: State, user: User, sample: ShownSample) -> Call? {
     outcome: db.outcome(sample.id),
     judgment: weighing.judgment(db, user.id, sample.id),
   }
+}
+
+// A history goes by sample and a weight goes by verdict, but they find the same calls.
+proof fn counts_agree(calls: [Call], db: State, person_id: Str, kind: Judgment) {
+  require is_whole_history(calls, db, person_id) and kind is not :unjudged
+
+  spec closed = db.verdicts.all().keys()
+  claim calls.count(call => call.judgment == kind)
+    == closed.count(id => weighing.judgment(db, person_id, id) == kind)
+
+  spec listed = calls.filter(call => call.judgment == kind)
+  spec weighed = closed.filter(id => weighing.judgment(db, person_id, id) == kind)
+  prove every call in calls {
+    call.judgment == weighing.judgment(db, person_id, call.sample.id)
+  }
+
+  prove closed.all_distinct(id => id)
+  prove every call in calls { closed.has(call.sample.id) }
+  prove every id in weighed { has_closed_vote(db, person_id, id) }
+  prove every id in weighed { listed.any(call => call.sample.id == id) }
+  pigeonhole(listed, call => call.sample.id, weighed)
+  pigeonhole(weighed, id => id, listed.map(call => call.sample.id))
 }

@@ -14,7 +14,8 @@ Say is translated
 
 view WeightScreen() at "/weight" in Shell {
   live my_calls = await Server.history.my_calls()
-  live judged = @my_calls.map(call => call.judgment).filter(it => it is not :unjudged)
+  live judgments = @my_calls.map(call => call.judgment)
+  live judged = @judgments.filter(it => it is not :unjudged)
 
   <title>{translate("Your vote's weight")}</title>
   <header>
@@ -28,7 +29,7 @@ view WeightScreen() at "/weight" in Shell {
     </hgroup>
   </header>
   <div class="columns">
-    <WeightSum score={Score.of(@judged)}/>
+    <WeightSum score={Score.of(@judgments)}/>
     <div class="card stack wide">
       <h2>{translate("How it has moved")}</h2>
       if @judged.is_empty() {
