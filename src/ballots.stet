@@ -34,6 +34,12 @@ pub fn State.clear_ballots(edit self, sample_id: Str) {
   _ = @ballots.remove_range(:under(sample_id))
 }
 
+// What this person has voted. Only proofs can ask.
+pub spec fn State.ballot(self, sample_id: Text, voter_id: Text) -> Ballot? {
+  sealed = try @ballots.row((sample_id, voter_id))
+  sealed.read(private_rows.read_as(voter_id))
+}
+
 // Whether two States differ only in what's hidden from this person: which other people have voted
 // on each sample, which way, and why.
 pub spec fn State.looks_the_same_to(self, person_id: Text, other: State) -> Bool {

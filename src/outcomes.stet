@@ -33,6 +33,12 @@ export mutation record(
   seen: Seen<Standing>,
   outcome: Outcome,
 ) {
+  spec sample_id = seen.value.sample_id
+  spec was = standing(old db, User.of_staff(buyer), sample_id)
+  claim succeeds == ((old db).is_closed(sample_id) and seen.value == was)
+  claim if succeeds { db.outcome(sample_id) == outcome }
+  claim db.outcomes.differs_only_at((old db).outcomes, sample_id)
+
   (user, id) = (User.of_staff(buyer), seen.value.sample_id)
   _ = access.closed_sample(db, user, id)
   seen.check_unchanged(standing(db, user, id))

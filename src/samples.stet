@@ -5,7 +5,7 @@ import ../share/garment { Garment }
 import ../share/votes { Vote }
 import ./access
 import ./outcomes { ShownEntry, Standing }
-import ./state { Design, Sample, State }
+import ./state { Ballot, Design, Sample, State }
 import ./verdicts { ShownVerdict }
 
 // A sample or a draft, as the page shows it.
@@ -31,6 +31,9 @@ pub type Stage = open(Poll) | closed(Review)
 pub data SamplePage { sample: ShownSample, stage: Stage }
 
 fn poll_for(db: State, user: User, id: Str) -> Poll {
+  claim result.my_vote.map(it => Ballot { choice: it.choice, reason: it.reason })
+    == db.ballot(id, user.id)
+
   Poll { my_vote: access.own_vote(db, user, id), turnout: access.turnout(db, user, id) }
 }
 
@@ -78,6 +81,9 @@ export mutation open_vote(
   edit tx: Tx,
   seen: Seen<ShownSample>,
 ) -> Text {
+  // The team votes on just the details and the target that the buyer was looking at.
+  claim if succeeds { db.samples.row(result)?.design.garment == seen.value.garment }
+
   design = access.draft_as_seen(db, buyer, seen)
   db.drafts.remove(seen.value.id)
   id = tx.new_id()
@@ -87,6 +93,12 @@ export mutation open_vote(
 
 // Returns the id of the draft that the sample becomes.
 export mutation withdraw(buyer: Staff, edit db: State, edit tx: Tx, id: Text) -> Text {
+  claim succeeds == (old db).is_open(id)
+  claim if succeeds {
+    not db.samples.has(id)
+      and db.drafts.row(result)?.garment == (old db).samples.row(id)?.design.garment
+  }
+
   sample = access.open_sample(db, User.of_staff(buyer), id)
   db.samples.remove(id)
   db.clear_ballots(id)

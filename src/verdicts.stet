@@ -61,6 +61,10 @@ pub fn shown(db: State, user: User, verdict: Verdict) -> ShownVerdict {
 
 // Each weight is copied into the verdict, which is how later sales leave it alone.
 export mutation close(buyer: Staff, edit db: State, edit tx: Tx, id: Text) {
+  // It's never refused while there's a vote to count, so a refusal can't give one away.
+  claim succeeds == ((old db).is_open(id) and (old db).turnout(id) > 0)
+  claim if succeeds { db.is_closed(id) }
+
   _ = access.open_sample(db, User.of_staff(buyer), id)
   if db.turnout(id) == 0 {
     fail calls.invalid("Nobody has voted yet, so there's no verdict to reach.")

@@ -7,6 +7,12 @@ import ./state { Ballot, State }
 
 // Changing sides drops the reason, which was given for the other side.
 export mutation cast(user: User, edit db: State, edit tx: Tx, id: Text, choice: Choice) {
+  claim succeeds == (old db).is_open(id)
+  claim if succeeds and user.id == tx.user_id {
+    was = (old db).ballot(id, user.id)
+    db.ballot(id, user.id) == if was?.choice == choice { was } else { some(Ballot { choice }) }
+  }
+
   _ = access.open_sample(db, user, id)
   if access.own_vote(db, user, id)?.choice == choice { return }
   save(edit db, tx, id, Vote { choice })
@@ -20,6 +26,10 @@ export mutation explain(
   id: Text,
   change: Edit<Vote>,
 ) -> Vote {
+  claim if succeeds {
+    db.ballot(id, tx.user_id) == some(Ballot { choice: result.choice, reason: result.reason })
+  }
+
   _ = access.open_sample(db, user, id)
   saved = access.own_vote(db, user, id) else fail calls.invalid("Vote yes or no first.")
   vote = change.over(saved)
@@ -28,6 +38,9 @@ export mutation explain(
 }
 
 export mutation take_back(user: User, edit db: State, edit tx: Tx, id: Text) {
+  claim succeeds == (old db).is_open(id)
+  claim if succeeds { db.ballot(id, tx.user_id) is none }
+
   _ = access.open_sample(db, user, id)
   db.remove_own_ballot(tx, id)
 }
