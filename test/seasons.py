@@ -1,92 +1,274 @@
 #!/usr/bin/env python3
-"""Plays many seasons through the built server, and checks every verdict against a plain model.
+"""Plays many seasons through the built server, and checks what it sends against a plain model.
 
-The number of samples is the first argument. It prints how long the heaviest calls take at the end.
+Several votes are open at once, each with a target of its own. People change, explain and take back
+their votes, the buyer withdraws samples and corrects sales, and the server is killed now and then.
+
+The number of verdicts is the first argument, and a seed is the second. It prints how long the
+heaviest calls take at the end.
 """
-import http.client, json, os, random, re, subprocess, sys, tempfile, time
+import collections, dataclasses, http.client, json, os, random, re, subprocess, sys, tempfile, time
 
 PORT = int(os.environ["PORT"])
-SAMPLES = int(sys.argv[1]) if len(sys.argv) > 1 else 200
+VERDICTS = int(sys.argv[1]) if len(sys.argv) > 1 else 200
+SEED = int(sys.argv[2]) if len(sys.argv) > 2 else 1
 TEAM_SIZE = 12
-TARGET = 100
+MOST_OPEN = 4
+MOST_PIECES = 1_000_000
+TARGETS = [1, 2, 40, 100, 750, MOST_PIECES]
 PASSWORD = "a-long-enough-password"
 
 
-class Client:
-    def __init__(self):
-        self.cookie = ""
+# The server and its clients
 
-    def post(self, path, body, content_type):
+
+class Server:
+    def __init__(self, folder):
+        self.folder, self.log, self.process = folder, f"{folder}/log", None
+
+    def start(self):
+        settings = dict(DATA=f"{self.folder}/data", SMTP="log", ADMIN_EMAIL="admin@example.com", ADMIN_PASSWORD=PASSWORD)
+        with open(self.log, "w") as output:
+            self.process = subprocess.Popen([os.environ["PROGRAM"]], env=os.environ | settings, stdout=output, stderr=output)
+        self.wait_for("listening on")
+
+    def kill(self):
+        self.process.kill()
+        self.process.wait()
+
+    def wait_for(self, pattern, count=1):
+        """Returns the pattern's `count`th match in the log."""
+        for _ in range(600):
+            with open(self.log) as file:
+                found = re.findall(pattern, file.read())
+            if len(found) >= count:
+                return found[count - 1]
+            time.sleep(0.1)
+        sys.exit(f"The server never logged {pattern}")
+
+
+class Client:
+    def __init__(self, name=None):
+        self.name, self.cookie = name, ""
+
+    def post(self, export, arguments):
         connection = http.client.HTTPConnection("127.0.0.1", PORT, timeout=60)
-        connection.request("POST", path, body, {"content-type": content_type, "cookie": self.cookie})
+        headers = {"content-type": "application/json", "cookie": self.cookie}
+        connection.request("POST", f"/_calls/{export}", json.dumps(arguments), headers)
         reply = connection.getresponse()
-        text = reply.read()
-        assert reply.status < 300, (path, reply.status, text)
         cookies = [value.split(";")[0] for value in reply.headers.get_all("set-cookie") or []]
         self.cookie = "; ".join(cookies) or self.cookie
-        return json.loads(text) if text else None
+        return reply.status, reply.read().decode()
 
     def call(self, export, **arguments):
-        return self.post(f"/_calls/{export}", json.dumps(arguments), "application/json")
+        status, text = self.post(export, arguments)
+        assert status < 300, (export, status, text)
+        return json.loads(text) if text else None
+
+    def is_refused(self, message, export, **arguments):
+        status, text = self.post(export, arguments)
+        assert 400 <= status < 500 and message in text, (export, status, text)
 
 
-def signed_in(email):
-    client = Client()
+def signed_in(name, email):
+    client = Client(name)
     client.call("account/sign_in", email=email, password=PASSWORD)
     return client
 
 
-def wait_for(log, pattern, count=1):
-    """Returns the pattern's `count`th match in the server's log."""
-    for _ in range(600):
-        with open(log) as file:
-            found = re.findall(pattern, file.read())
-        if len(found) >= count:
-            return found[count - 1]
-        time.sleep(0.1)
-    sys.exit(f"The server never logged {pattern}")
-
-
-def invite_team(buyer, log):
+def invite_team(buyer, server):
     team = []
     for number in range(1, TEAM_SIZE + 1):
-        email = f"person{number}@example.com"
-        buyer.call("people/invite", name=f"Person {number}", email=email, role="member")
-        code = wait_for(log, r"/reset#([\w-]+)", number)
+        name, email = f"Person {number}", f"person{number}@example.com"
+        buyer.call("people/invite", name=name, email=email, role="member")
+        code = server.wait_for(r"/reset#([\w-]+)", number)
         Client().call("reset/set_password", code=code, password=PASSWORD)
-        team.append(signed_in(email))
+        team.append(signed_in(name, email))
     return team
 
 
-def open_vote(buyer, name):
-    garment = dict(name=name, kind="coat", color="navy", price=900, target=TARGET, notes="Wool. " * 40)
-    draft = buyer.call("drafts/get", id=buyer.call("drafts/add", garment=garment))
-    return buyer.call("samples/open_vote", seen=draft)
+def check(sent, expected):
+    assert sent == expected, f"The server sent\n{sent}\nbut the model has\n{expected}"
 
 
-def weight(score):
-    return max(1, min(10, 5 + score))
+# The model, which is written from SPEC.md and NOTES.md
 
 
-def play_sample(buyer, team, scores, number):
-    sample = open_vote(buyer, f"Sample {number}")
-    votes = {voter: random.choice(["yes", "no"]) for voter in random.sample(team, TEAM_SIZE - 2)}
-    for voter, choice in votes.items():
-        voter.call("voting/cast", id=sample, choice=choice)
-    buyer.call("verdicts/close", id=sample)
+@dataclasses.dataclass(eq=False)
+class Sample:
+    id: str
+    target: int
+    will_sell: bool  # This only steers the votes and the first sales.
+    votes: dict = dataclasses.field(default_factory=dict)  # by voter
+    weights: dict = dataclasses.field(default_factory=dict)  # by voter, as they were at the close
+    outcomes: list = dataclasses.field(default_factory=list)  # oldest first
 
-    expected = {"yes": 0, "no": 0}
-    for voter, choice in votes.items():
-        expected[choice] += weight(scores[voter])
+    def outcome(self):
+        return self.outcomes[-1] if self.outcomes else "undecided"
 
-    sold = random.choice([None, 0, TARGET - 1, TARGET, 2 * TARGET])
-    outcome = "not_made" if sold is None else {"sold": {"made": 2 * TARGET, "sold": sold}}
-    seen = {"sample_id": sample, "outcome": "undecided", "revision": 0}
-    buyer.call("outcomes/record", seen=seen, outcome=outcome)
-    if sold is not None:
-        for voter, choice in votes.items():
-            scores[voter] += 1 if (choice == "yes") == (sold >= TARGET) else -1
-    return sample, expected
+    def judgment(self, person):
+        if person not in self.votes or not isinstance(self.outcome(), dict):
+            return "unjudged"
+        right_choice = "yes" if self.outcome()["sold"]["sold"] >= self.target else "no"
+        return "right" if self.votes[person]["choice"] == right_choice else "wrong"
+
+    def tallies(self):
+        weighted, plain = dict(yes=0, no=0), dict(yes=0, no=0)
+        for person, vote in self.votes.items():
+            weighted[vote["choice"]] += self.weights[person]
+            plain[vote["choice"]] += 1
+        return weighted, plain
+
+    def poll(self, person):
+        my_vote = dict(my_vote=self.votes[person]) if person in self.votes else {}
+        return dict(turnout=len(self.votes), **my_vote)
+
+
+class Shop:
+    """Takes each step in both the server and the model. `reached` counts the cases that came up."""
+
+    def __init__(self, server):
+        self.server, self.open, self.closed = server, [], []
+        self.reached = collections.Counter()
+        self.buyer = signed_in("Admin", "admin@example.com")
+        self.team = invite_team(self.buyer, server) + [self.buyer]
+
+    def weight(self, person):
+        judgments = [sample.judgment(person) for sample in self.closed]
+        return max(1, min(10, 5 + judgments.count("right") - judgments.count("wrong")))
+
+    # Steps
+
+    def add_sample(self):
+        garment = dict(name="Coat", kind="coat", color="navy", price=900, target=1, notes="Wool. " * 40)
+        self.open_vote(self.buyer.call("drafts/add", garment=garment))
+
+    def open_vote(self, draft_id):
+        was, target = self.buyer.call("drafts/get", id=draft_id)["garment"], random.choice(TARGETS)
+        self.buyer.call("drafts/update", id=draft_id, change=dict(was=was, now=was | dict(target=target)))
+        id = self.buyer.call("samples/open_vote", seen=self.buyer.call("drafts/get", id=draft_id))
+        self.open.append(Sample(id, target, will_sell=random.random() < 0.5))
+
+    def withdraw(self, sample, person):
+        self.open.remove(sample)
+        self.open_vote(self.buyer.call("samples/withdraw", id=sample.id))
+        person.is_refused("has been withdrawn", "voting/cast", id=sample.id, choice="yes")
+        self.reached["votes withdrawn"] += len(sample.votes)
+
+    def cast(self, sample, person):
+        # The first of the team has a poor eye and the second a good one, so weights reach both ends.
+        skill = {self.team[0]: 0.2, self.team[1]: 0.8}.get(person, 0.5)
+        choice = "yes" if sample.will_sell == (random.random() < skill) else "no"
+        person.call("voting/cast", id=sample.id, choice=choice)
+        was = sample.votes.get(person)
+        if was is None or was["choice"] != choice:
+            sample.votes[person] = dict(choice=choice, reason="")
+        if was and was["reason"]:
+            self.reached["reason kept" if was["choice"] == choice else "reason dropped"] += 1
+
+    def explain(self, sample, person):
+        was = sample.votes.get(person, dict(choice="yes", reason=""))
+        change = dict(was=was, now=was | dict(reason=f"Kumaşı {random.randrange(1000)}"))
+        if person not in sample.votes:
+            return person.is_refused("Vote yes or no first", "voting/explain", id=sample.id, change=change)
+        person.call("voting/explain", id=sample.id, change=change)
+        sample.votes[person] = change["now"]
+
+    def take_back(self, sample, person):
+        person.call("voting/take_back", id=sample.id)
+        self.reached["vote taken back"] += sample.votes.pop(person, None) is not None
+
+    def close(self, sample, person):
+        if not sample.votes:
+            self.reached["close with no votes"] += 1
+            return self.buyer.is_refused("Nobody has voted", "verdicts/close", id=sample.id)
+        self.buyer.call("verdicts/close", id=sample.id)
+        time.sleep(0.002)  # The archive orders closes by the millisecond.
+        sample.weights = {voter: self.weight(voter) for voter in sample.votes}
+        self.open.remove(sample)
+        self.closed.append(sample)
+        person.is_refused("already closed", "voting/cast", id=sample.id, choice="no")
+        self.check_verdict(sample, person)
+        self.reached.update(f"weight {weight}" for weight in sample.weights.values())
+        self.reached["close beside another's votes"] += any(other.votes for other in self.open)
+
+    def enter_outcome(self, person):
+        """Mostly fills in a missing outcome, and otherwise corrects any."""
+        waiting = [sample for sample in self.closed if sample.outcome() in ("undecided", "in_production")]
+        is_correction = not waiting or random.random() < 0.3
+        sample = random.choice(self.closed if is_correction else waiting)
+        is_seller = random.random() < 0.5 if is_correction else sample.will_sell
+        sold = random.choice([sample.target, MOST_PIECES] if is_seller else [0, sample.target - 1])
+        sales = dict(sold=dict(made=random.choice([max(sold, 1), MOST_PIECES]), sold=sold))
+        outcome = random.choice([sales] * 7 + ["not_made", "in_production", "undecided"])
+
+        seen = dict(sample_id=sample.id, outcome=sample.outcome(), revision=len(sample.outcomes))
+        self.buyer.call("outcomes/record", seen=seen, outcome=outcome)
+        was = sample.judgment(person)
+        if outcome != sample.outcome():
+            sample.outcomes.append(outcome)
+        self.reached[f"{was} became {sample.judgment(person)}"] += 1
+        self.check_verdict(sample, person)
+        check(person.call("history/my_weight"), self.weight(person))
+
+    def take_a_step(self):
+        person = random.choice(self.team)
+        if not self.open or (len(self.open) < MOST_OPEN and random.random() < 0.2):
+            self.add_sample()
+        elif self.closed and random.random() < 0.08:
+            self.enter_outcome(person)
+        else:
+            steps = {self.cast: 70, self.explain: 18, self.take_back: 6, self.close: 5, self.withdraw: 1}
+            [step] = random.choices(list(steps), list(steps.values()))
+            step(random.choice(self.open), person)
+        self.check_open_list(person)
+
+    # Checks
+
+    def check_open_list(self, person):
+        sent = [(row["sample"]["id"], row["sample"]["garment"]["target"], row["poll"]) for row in person.call("samples/list_open")]
+        check(sent, [(sample.id, sample.target, sample.poll(person)) for sample in self.open])
+
+    def check_verdict(self, sample, person):
+        review = person.call("samples/get", id=sample.id)["stage"]["closed"]
+        verdict = review["verdict"]
+        votes = [dict(name=voter.name, is_mine=voter is person, weight=sample.weights[voter], **vote) for voter, vote in sample.votes.items()]
+        check(verdict["votes"], sorted(votes, key=lambda vote: (-vote["weight"], vote["name"])))
+        check((verdict["weighted"], verdict["plain"]), sample.tallies())
+        check(review["standing"]["outcome"], sample.outcome())
+        check([entry["outcome"] for entry in review["log"]], sample.outcomes[::-1])
+
+    def check_archive(self, person):
+        def listed(export):
+            return [(row["sample"]["id"], row["weighted"], row["plain"], row["outcome"]) for row in person.call(export)]
+
+        rows = [(sample.id, *sample.tallies(), sample.outcome()) for sample in self.closed]
+        check(listed("archive/list"), rows[::-1])
+        check(listed("archive/latest"), rows[::-1][:4])
+        check(listed("archive/unfinished"), [row for row in rows if row[-1] in ("undecided", "in_production")])
+
+    def check_history(self, person):
+        sent = [(call["sample"]["id"], call["choice"], call["counted_as"], call["judgment"]) for call in person.call("history/my_calls")]
+        voted_on = [sample for sample in self.closed if person in sample.votes]
+        calls = [(sample.id, sample.votes[person]["choice"], sample.weights[person], sample.judgment(person)) for sample in voted_on]
+        check(sorted(sent), sorted(calls))
+        check(person.call("history/my_weight"), self.weight(person))
+
+    def check_everything(self):
+        for person in self.team:
+            self.check_open_list(person)
+            self.check_history(person)
+        self.check_archive(random.choice(self.team))
+        for sample in self.closed:
+            self.check_verdict(sample, random.choice(self.team))
+
+
+# If a change to the steps lost one of these, the checks would pass without trying it.
+CASES = [
+    "reason kept", "reason dropped", "vote taken back", "votes withdrawn", "close with no votes",
+    "close beside another's votes", "right became wrong", "wrong became right", "right became unjudged",
+    *(f"weight {weight}" for weight in range(1, 11)),
+]
 
 
 def print_time(client, export, **arguments):
@@ -95,34 +277,32 @@ def print_time(client, export, **arguments):
     print(f"{export}: {(time.monotonic() - began) * 1000:.0f} ms")
 
 
-def play(log):
-    random.seed(1)
-    buyer = signed_in("admin@example.com")
-    team = invite_team(buyer, log)
-    scores = {person: 0 for person in team}
-    verdicts = dict(play_sample(buyer, team, scores, number) for number in range(SAMPLES))
+def play(server):
+    random.seed(SEED)
+    shop = Shop(server)
+    for season in range(1, 5):
+        while len(shop.closed) < VERDICTS * season // 4:
+            shop.take_a_step()
+        shop.check_everything()
+        server.kill()
+        server.start()
+        shop.check_everything()
+    missed = [case for case in CASES if not shop.reached[case]]
+    assert not missed, f"These never came up: {missed}"
 
-    listed = team[0].call("archive/list")
-    assert {row["sample"]["id"]: row["weighted"] for row in listed} == verdicts
-    for person in team:
-        assert person.call("history/my_weight") == weight(scores[person])
-
-    last = open_vote(buyer, "Last")
-    for person in team:
-        person.call("voting/cast", id=last, choice="yes")
+    shop.add_sample()
+    last = shop.open[-1]
+    for person in shop.team:
+        shop.cast(last, person)
     for export in ["samples/list_open", "archive/latest", "archive/list", "history/my_weight", "history/my_calls"]:
-        print_time(team[0], export)
-    print_time(buyer, "verdicts/close", id=last)
+        print_time(shop.team[0], export)
+    print_time(shop.buyer, "verdicts/close", id=last.id)
 
 
 with tempfile.TemporaryDirectory() as folder:
-    log = f"{folder}/log"
-    settings = dict(DATA=f"{folder}/data", SMTP="log", ADMIN_EMAIL="admin@example.com", ADMIN_PASSWORD=PASSWORD)
-    with open(log, "w") as output:
-        server = subprocess.Popen([os.environ["PROGRAM"]], env=os.environ | settings, stdout=output, stderr=output)
+    server = Server(folder)
     try:
-        wait_for(log, "listening on")
-        play(log)
+        server.start()
+        play(server)
     finally:
-        server.terminate()
-        server.wait()
+        server.kill()
