@@ -3,11 +3,11 @@ import server/request_search
 import server/scenarios { TestClient, anonymous }
 import server/two_worlds
 import ../share/garment
-import ./account { joined, signed_in }
+import ./account { address_of, joined, signed_in }
 import ./drafts { dress, head_buyer }
 import ./main { play }
 import ./outcomes { enter, sold, voted_on }
-import ./people { invited }
+import ./people { id_of, invited }
 import ./photos { setting_photo }
 import ./samples { opened }
 import ./voting { explaining, vote }
@@ -41,6 +41,20 @@ test "only staff can tell what a member's email address is" with scenarios {
       () => admin.post_call(Server.people.invite("Ann", "amy@example.com", :member)),
     )
     try_photo([bo, anonymous()], "no-such-draft")
+  })
+}
+
+test "only a head buyer can tell that there's a draft" with scenarios {
+  set_time_limit(5m)
+  two_worlds.run(play, worlds => {
+    (hale, ali) = (head_buyer(), joined("Ali"))
+    vote(ali, opened(hale, "Skirt"), :yes)
+    _ = worlds.secretly(
+      owner: hale,
+      outsiders: [ali, anonymous()],
+      () => hale.post_call(Server.drafts.add(dress("Coat"))),
+    )
+    try_photo([ali, anonymous()], "no-such-draft")
   })
 }
 
@@ -98,6 +112,7 @@ fn set_up_users(name: Str) -> Customer {
   expect signed_out.post("/_calls/sign_out", "").status() == 204
   ((clerk, _), (leaver, leaver_id)) =
     (invited("clerk-{name}", :buyer), invited("left-{name}", :buyer))
+  change_the_team(admin, name)
   add_samples(clerk, user, garment.Name.of("Coat for {name}") else panic("that's short enough"))
   Customer {
     people: [user],
@@ -110,6 +125,16 @@ fn set_up_users(name: Str) -> Customer {
     refused: [(signed_out, "/_calls/account/me"), (clerk, only_for_admins)],
     leavers: [(leaver, admin.new_call(Server.people.set_disabled(leaver_id, true)))],
   }
+}
+
+// This uses spare people, since a change of role signs a person out.
+fn change_the_team(admin: TestClient, name: Str) {
+  for guest in ["gone-{name}", "guest-{name}"] {
+    admin.send(Server.people.invite("Guest", address_of(guest), :member))
+  }
+
+  admin.send(Server.people.withdraw(id_of(admin, "gone-{name}")))
+  admin.send(Server.people.set_role(id_of(admin, "guest-{name}"), :buyer))
 }
 
 // Leaves a sample at each stage, so that every route has something to work on.
