@@ -44,7 +44,6 @@ fn summaries(db: State, user: User) -> List<Summary> {
     found[i].sample.id == closed[i].0 and found[i].is_as_saved(db)
   }
 
-  prove lists_all(found, db, _ => true)
   sorted = found.sorted_by(summary => summary.closed_at)
   prove lists_all(sorted, db, _ => true)
   sorted.reversed()

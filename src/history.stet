@@ -93,13 +93,8 @@ proof fn counts_agree(calls: [Call], db: State, person_id: Str, kind: Judgment) 
 
   spec listed = calls.filter(call => call.judgment == kind)
   spec weighed = closed.filter(id => weighing.judgment(db, person_id, id) == kind)
-  prove every call in calls {
-    call.judgment == weighing.judgment(db, person_id, call.sample.id)
-  }
 
-  prove closed.all_distinct(id => id)
   prove every call in calls { closed.has(call.sample.id) }
-  prove every id in weighed { has_closed_vote(db, person_id, id) }
   prove every id in weighed { listed.any(call => call.sample.id == id) }
   pigeonhole(listed, call => call.sample.id, weighed)
   pigeonhole(weighed, id => id, listed.map(call => call.sample.id))
