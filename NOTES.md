@@ -13,6 +13,9 @@
   can check a verdict. Nobody is shown another's history, but they could piece it together.
 - **Does the verdict bind the head buyer?** Here it's advice. They may make a sample that the team
   turned down, or drop one that it liked.
+- **Should a verdict keep the names that people had at the close?** Here it shows today's names.
+  People can change their own, even to a colleague's, which changes how an old verdict reads but
+  none of its figures.
 
 ## Rules that must always hold
 Who may do what:
@@ -25,20 +28,22 @@ Who may do what:
 Voting:
 1. The target is set before anyone votes. Once a vote is open, nothing about its sample changes.
 2. I have one vote on each sample. Only I can cast or change it, and only while the vote is open.
-3. Until the close, nobody else can see my vote or my reason, not even a head buyer or an admin.
-4. A verdict counts every vote once, at the weight that its voter had at the close.
+3. Until the close, nobody else is shown my vote, my reason or whether I've voted, not even a head
+   buyer or an admin. Everyone sees how many people have voted.
+4. A verdict counts every vote once, at the weight that its voter had at the close. It has at least
+   one vote, says who closed it and when, and leaves no ballots behind.
 5. A verdict never changes and is never removed, whatever sells later.
 
 Weights:
 
-6. My weight is five, plus my right calls, minus my wrong ones, kept between one and ten.
+6. My weight is five, plus my right calls, minus my wrong ones, kept between one and ten. My
+   history lists each of my closed votes once, and adds up to that weight.
 7. My yes was right if the sample sold at least its target, and my no was right if it sold fewer.
 8. A sample that wasn't made, that has no sales entered or that I didn't vote on changes nothing.
 9. Sales are only entered after the close, and never exceed what was made. A mistake can be
    corrected, but the earlier figure stays on record.
 
 ## Other rules that a user would notice
-- While a vote is open, everyone sees how many people have voted, but not who.
 - A vote can be changed or taken back until the close. It may have a short reason, which is dropped
   if the vote changes sides.
 - Equal weight on both sides is a tie, which is neither a yes nor a no.

@@ -11,33 +11,50 @@ Open http://127.0.0.1:8081 and sign in with those. Invite the team under People,
 `stet prove --thorough` and `stet test --thorough --scripts` check it. The tests need Node 22.15 or later, Python 3.9 or later, and Chromium.
 
 ## What's proved
-For every change that the server can save (`State.rules` in src/state.stet):
+For every change that the server can save (`State.rules` in src/state.stet, which no change may skip):
 - A sample's details and target never change once its vote is open.
 - Only you can cast or change your vote, and only while the vote is open. A head buyer can withdraw the whole sample, which throws all of its votes away.
-- A verdict has every vote exactly once, as it was cast, at its voter's weight at the close.
+- A verdict has every vote exactly once, as it was cast, at its voter's weight at the close. It has at least one vote, says who really closed it and when, and leaves no ballots behind.
 - A verdict is never changed or removed, whatever sells later.
-- Only a head buyer or an admin prepares, opens, withdraws or closes a vote, or enters sales. Sales come only after the close, and a correction leaves the earlier figures on record.
+- Only a head buyer or an admin prepares, opens, withdraws or closes a vote, or enters sales. Sales come only after the close, each entry is signed and dated, and a correction leaves the earlier figures on record.
+
+That the main actions work (claims on each mutation):
+- While a vote is open, you can always cast or take back yours, and a head buyer can always withdraw it, or close it if anyone has voted. Sales are accepted after the close, unless the buyer's screen was out of date.
+- The side that you chose and the sales that were entered are what's saved, and a vote opens on the details and target that the buyer saw.
 
 About the sums (share/ and src/weighing.stet):
 - The weight that a verdict uses is five, plus right calls, minus wrong ones, kept between one and ten. Only samples whose latest entry is a sales figure count.
 - The weighted tally and the plain count add up those votes correctly, and weights never overrule a team that agrees. One more right call never lowers a weight, and one more wrong call never raises it.
 
-About hidden votes (src/privacy.stet):
-- Which way someone else has voted, and why, makes no difference to what the list of open samples or a sample's screen is sent. How many have voted is shown on purpose. The compiler checks that other people's ballots are only opened to close a vote and to check that verdict.
+About what the server sends (src/samples.stet, archive.stet, history.stet and finality.stet):
+- A closed sample's screen is sent just the saved verdict's votes and weights, and their tallies. The archive's three lists have those tallies too. So later sales make no difference to them. People appear under the names that they have today.
+- The full archive has every closed sample exactly once, and the desk's list has every one that's waiting for a decision or its sales.
+- Your history has each of your closed votes exactly once, as it was counted, and judged by the latest sales. It adds up to the weight that you're shown, which is the one that your vote would be given at a close right now.
 
-The proofs take Stet's store and sign-in on trust.
+About hidden votes (src/privacy.stet, and the claims in src/main.stet):
+- Who else has voted on an open sample, which way and why make no difference to any reply or refusal from the ten queries that are given the saved data. How many have voted is shown on purpose.
+- For every route, including any added later, the compiler checks that other people's ballots are only listed, looked up or opened to close a vote and to check that verdict. That doesn't cover a new function in src/state.stet or its two parts, which can reach the table itself.
+
+### Where the proofs stop
+- They end at what a query returns. Sending that, and all that the page does with it, is only tested.
+- They take Stet's store and sign-in on trust, including that an export's user is the one whom its change is made for. They don't cover a call that panics, a full disk, or how long a reply takes.
+- The rules are about this build's changes. Rows from a backup or another build aren't checked again.
+
+## What's checked as it runs
+- That only a head buyer can set someone else's name is checked on every change, and isn't proved. The proved rules are checked on every change too.
+- Each request is checked against its types, which is what refuses more sold than made.
 
 ## What's only tested
 - All that the page shows, including the history, its chart and each way of counting's track record.
-- That what's saved is what was asked for, and that allowed actions aren't refused.
-- That no other route gives a vote away, and that strangers, drafts, photos and accounts are kept apart.
+- Editing drafts, photos, accounts and invitations, that a reason is saved as it was typed, the list of corrections, and the order of the history and the desk. So is that the list of open samples is whole, with the right turnout.
+- That no mutation or other route tells who has voted, which way or why, or that there's a draft. src/access.tests plays each secret in two worlds and compares the replies. It also tests that strangers, photos and accounts are kept apart.
 - Stale screens, races, lost replies, crashes and restarts.
-- test/seasons.py compares 200 verdicts from the built server with a plain model. With 3,000 samples and 12 people, a close took under 0.1 s.
+- test/seasons.py compares the built server with a plain model over 200 verdicts. It has several targets and open votes, changed and retracted votes, withdrawals, corrected sales and crashes. With 3,000 verdicts and 13 people, a close took under 0.1 s.
 
-Whoever can read the server's data folder can read open votes. The Turkish hasn't been read by a native speaker.
+The turnout itself can tell who has voted, as when everyone has, or when someone watches it rise. Whoever can read the server's data folder can read open votes. The Turkish hasn't been read by a native speaker.
 
 ## Finding your way
-- share/ has the sums, which both sides use. src/ is the server: start at state.stet, rules.stet and access.stet. site/ is the page, which starts in site/src/app.stet.
+- share/ has the sums, which both sides use. src/ is the server: start at state.stet, its parts rules.stet and ballots.stet, and access.stet. site/ is the page, which starts in site/src/app.stet.
 - After changing the page's words, run `stet build`, and translate what site/tmp/tr.missing.json lists into site/catalogs/tr.json.
 - The page uses Stet's look, data_table, zoomable, uploads, icons, dialog, menus and toasts. It leaves out tabs, since each screen has its own address, and shortcuts, since a stray key shouldn't cast a vote. The chart and the bars are plain SVG, as Stet has no part for them.
 

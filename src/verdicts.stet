@@ -61,7 +61,7 @@ pub fn shown(db: State, user: User, verdict: Verdict) -> ShownVerdict {
 
 // Each weight is copied into the verdict, which is how later sales leave it alone.
 export mutation close(buyer: Staff, edit db: State, edit tx: Tx, id: Text) {
-  // It's never refused while there's a vote to count, so a refusal can't give one away.
+  // It's never refused while there's a vote to count, so a refusal can't give its votes away.
   claim succeeds == ((old db).is_open(id) and (old db).turnout(id) > 0)
   claim if succeeds { db.is_closed(id) }
 
