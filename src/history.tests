@@ -52,6 +52,25 @@ test "the history lists each closed vote, in the order that it moved the weight"
   })
 }
 
+test "correcting a sample's sales leaves its call where it was in the history" {
+  play(() => {
+    (hale, ali) = (head_buyer(), joined("Ali"))
+    hit = voted_on(hale, "Hit", [ali], [])
+    enter(hale, hit, sold(120))
+    wait(24h)
+    enter(hale, voted_on(hale, "Miss", [ali], []), sold(10))
+    wait(24h)
+    enter(hale, hit, sold(180))
+
+    tab = ali.open_tab("/weight")
+    expect tab.attribute(css(".chart"), "aria-label") == "5, 6, and 5"
+    expect column(tab, 1) == ["Miss", "Hit"]
+    expect column(tab, 2) == ["Mar 2, 2027", "Mar 1, 2027"]
+    expect column(tab, 6) == ["10 sold of 200 made", "180 sold of 200 made"]
+    expect column(tab, 8) == ["5", "6"]
+  })
+}
+
 test "a weight stops at one and at ten, and the screen says what the sum was" {
   play(() => {
     (hale, ali) = (head_buyer(), joined("Ali"))
