@@ -5,10 +5,10 @@ import ../share/votes { Choice }
 import ../share/weights { Judgment, Outcome, Score }
 import ./access
 import ./samples { ShownSample }
-import ./state { State }
+import ./state { OutcomeEntry, State }
 import ./weighing
 
-// A vote that has closed. `at` is when its sample's outcome was last entered, or else its close.
+// A vote that has closed. `at` is when its sample reached the stage that it's at.
 pub data Call {
   sample: ShownSample,
   at: Moment,
@@ -25,9 +25,24 @@ spec fn Call.is_as_saved(self, db: State, person_id: Str) -> Bool {
     and @choice == theirs.choice
     and @counted_as == theirs.weight
     and @sample.is_as_saved(db)
+    and is_dated_by(@at, saved.closed_at, db.outcomes.row(@sample.id) else [])
     and @outcome == db.outcome(@sample.id)
     and @judgment == weights.judge(@choice, @sample.garment.target, @outcome)
 }
+
+// Sales date from when they were first entered, however often they've been corrected since.
+spec fn is_dated_by(at: Moment, closed_at: Moment, log: [OutcomeEntry]) -> Bool {
+  if log.is_empty() { return at == closed_at }
+  if not has_sales(log[log.size - 1]) { return at == log[log.size - 1].entered_at }
+
+  any first in 0..log.size {
+    at == log[first].entered_at
+      and (first == 0 or not has_sales(log[first - 1]))
+      and every later in first..log.size { has_sales(log[later]) }
+  }
+}
+
+spec fn has_sales(entry: OutcomeEntry) -> Bool { entry.outcome is :sold(_) }
 
 spec fn has_closed_vote(db: State, person_id: Str, sample_id: Text) -> Bool {
   db.is_closed(sample_id)
@@ -53,6 +68,7 @@ export query my_weight(user: User, db: State) -> Int {
 // Gives the oldest first, which is the order in which they moved the weight.
 export query my_calls(user: User, db: State) -> List<Call> {
   claim succeeds and is_whole_history(result, db, user.id)
+  claim succeeds and every i in 1..result.size { result[i - 1].at <= result[i].at }
 
   // The weight screen does this sum for itself, and a close gives `weight_of` to each vote.
   claim succeeds

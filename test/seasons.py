@@ -7,7 +7,7 @@ their votes, the buyer withdraws samples and corrects sales, and the server is k
 The number of verdicts is the first argument, and a seed is the second. It prints how long the
 heaviest calls take at the end.
 """
-import collections, dataclasses, http.client, json, os, random, re, subprocess, sys, tempfile, time
+import collections, dataclasses, http.client, itertools, json, os, random, re, subprocess, sys, tempfile, time
 
 PORT = int(os.environ["PORT"])
 VERDICTS = int(sys.argv[1]) if len(sys.argv) > 1 else 200
@@ -102,6 +102,7 @@ class Sample:
     votes: dict = dataclasses.field(default_factory=dict)  # by voter
     weights: dict = dataclasses.field(default_factory=dict)  # by voter, as they were at the close
     outcomes: list = dataclasses.field(default_factory=list)  # oldest first
+    place: int = 0  # in the order of everyone's history
 
     def outcome(self):
         return self.outcomes[-1] if self.outcomes else "undecided"
@@ -129,13 +130,17 @@ class Shop:
 
     def __init__(self, server):
         self.server, self.open, self.closed = server, [], []
-        self.reached = collections.Counter()
+        self.reached, self.places = collections.Counter(), itertools.count()
         self.buyer = signed_in("Admin", "admin@example.com")
         self.team = invite_team(self.buyer, server) + [self.buyer]
 
     def weight(self, person):
         judgments = [sample.judgment(person) for sample in self.closed]
         return max(1, min(10, 5 + judgments.count("right") - judgments.count("wrong")))
+
+    def move_to_the_end(self, sample):
+        sample.place = next(self.places)
+        time.sleep(0.002)  # The server orders its lists by the millisecond.
 
     # Steps
 
@@ -183,7 +188,7 @@ class Shop:
             self.reached["close with no votes"] += 1
             return self.buyer.is_refused("Nobody has voted", "verdicts/close", id=sample.id)
         self.buyer.call("verdicts/close", id=sample.id)
-        time.sleep(0.002)  # The archive orders closes by the millisecond.
+        self.move_to_the_end(sample)
         sample.weights = {voter: self.weight(voter) for voter in sample.votes}
         self.open.remove(sample)
         self.closed.append(sample)
@@ -206,6 +211,9 @@ class Shop:
         self.buyer.call("outcomes/record", seen=seen, outcome=outcome)
         was = sample.judgment(person)
         if outcome != sample.outcome():
+            # A corrected figure counts as if it had been entered in the first place.
+            if not (outcome is sales and isinstance(sample.outcome(), dict)):
+                self.move_to_the_end(sample)
             sample.outcomes.append(outcome)
         self.reached[f"{was} became {sample.judgment(person)}"] += 1
         self.check_verdict(sample, person)
@@ -249,9 +257,9 @@ class Shop:
 
     def check_history(self, person):
         sent = [(call["sample"]["id"], call["choice"], call["counted_as"], call["judgment"]) for call in person.call("history/my_calls")]
-        voted_on = [sample for sample in self.closed if person in sample.votes]
+        voted_on = sorted((sample for sample in self.closed if person in sample.votes), key=lambda sample: sample.place)
         calls = [(sample.id, sample.votes[person]["choice"], sample.weights[person], sample.judgment(person)) for sample in voted_on]
-        check(sorted(sent), sorted(calls))
+        check(sent, calls)
         check(person.call("history/my_weight"), self.weight(person))
 
     def check_everything(self):
