@@ -49,7 +49,9 @@ Weights:
 - Equal weight on both sides is a tie, which is neither a yes nor a no.
 - A vote that nobody has voted in can't be closed, only withdrawn.
 - Withdrawing a vote throws its votes away unseen, and puts the sample back among the drafts.
-- Correcting sales corrects today's weights too, as if the right figure had been entered then.
+- Correcting sales corrects today's weights too, as if the right figure had been entered then. So
+  the call keeps its date and its place in a history. Sales that are removed and entered again date
+  from the new entry.
 - The votes of someone whose account is disabled still count, even on a sample that's still open.
 - A sample has one photo, which the page shrinks to 1,600 pixels. Without one, it gets a sketch.
 - The page is in Turkish or English, by the browser's language or the account menu. Mail is in both.

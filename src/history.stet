@@ -91,12 +91,22 @@ fn find_call(db: State, user: User, sample: ShownSample) -> Call? {
   vote = try verdict.votes.first_where(it => it.voter_id == user.id)
   Call {
     sample,
-    at: access.outcome_log(db, user, sample.id).last()?.entered_at else verdict.closed_at,
+    at: stage_began(verdict.closed_at, access.outcome_log(db, user, sample.id)),
     choice: vote.choice,
     counted_as: vote.weight,
     outcome: db.outcome(sample.id),
     judgment: weighing.judgment(db, user.id, sample.id),
   }
+}
+
+fn stage_began(closed_at: Moment, log: [OutcomeEntry]) -> Moment {
+  claim is_dated_by(result, closed_at, log)
+
+  latest = log.last() else return closed_at
+  if latest.outcome is not :sold(_) { return latest.entered_at }
+
+  before_sales = log.find_last_where(it => it.outcome is not :sold(_)) else -1
+  log[before_sales + 1].entered_at
 }
 
 // A history goes by sample and a weight goes by verdict, but they find the same calls.
