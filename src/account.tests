@@ -3,8 +3,11 @@ import test_tabs { BrowserTab, open_tab }
 import server/scenarios {
   Checkpoint, Reply, TestClient, anonymous, as_user, becomes_true, checkpoint, last_as_reply,
 }
+import ./drafts { head_buyer }
 import ./main { play }
+import ./outcomes { voted_on }
 import ./people { invited }
+import ./verdicts { verdict_on }
 
 // `Server.FILE.NAME(…)` makes the call that the page would. A client's `send` sends it and returns
 // the result, or fails as it would on the page. `post_call` returns the whole reply.
@@ -90,5 +93,17 @@ test "the first admin can give themselves a real name" with scenarios, test_tabs
     tab.type("Your name", "Gül Işık")
     tab.click("Change name")
     expect admin.send(Server.account.me()).name == "Gül Işık"
+  })
+}
+
+test "nobody can pass off their vote or their close as a colleague's" with scenarios {
+  play(() => {
+    (hale, ali, can) = (head_buyer(), joined("Ali"), joined("Can"))
+    coat = voted_on(hale, "Coat", [ali], [can])
+    _ = ali.post_call(Server.account.rename(Edit.of("Ali", "Can")))
+    _ = hale.post_call(Server.account.rename(Edit.of("Hale", "Admin")))
+    verdict = verdict_on(can, coat)
+    expect verdict.votes.map(it => "{it.name} {it.choice.name}") == ["Ali yes", "Can no"]
+    expect verdict.closed_by == "Hale"
   })
 }
