@@ -7,6 +7,13 @@ fn names_are_own(before: State, after: State, tx: Tx) -> Bool {
   is_buyer(tx) or after.names.all_changes(before.names, (id, _, _) => id == tx.user_id)
 }
 
+fn names_are_distinct(before: State, after: State) -> Bool {
+  after.names.all_changes(before.names, (id, _, now) => {
+    name = now else return true
+    after.is_name_free(name, id)
+  })
+}
+
 fn buyers_run_samples(before: State, after: State, tx: Tx) -> Bool {
   after.drafts.all_changes(before.drafts, (_, _, _) => is_buyer(tx))
     and after.samples.all_changes(before.samples, (_, _, _) => is_buyer(tx))

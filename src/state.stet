@@ -10,6 +10,7 @@ import server/store
 import ../share/garment { Garment }
 import ../share/votes { Choice, CountedVote, Reason }
 import ../share/weights { Outcome }
+import ./names
 import ./roles { Role }
 import ./weighing
 
@@ -49,6 +50,17 @@ pub type State {
 }
 
 pub State is store.Tables
+
+// Whether nobody but this person has a name that reads like this one.
+pub fn State.is_name_free(self, name: Str, person_id: Str) -> Bool {
+  claim result == every id: Text {
+    if @names.row(id) is some(theirs) and id != person_id { names.key(theirs) != names.key(name) }
+  }
+
+  @names.all()
+    .to_list()
+    .all(((id, theirs)) => id == person_id or names.key(theirs) != names.key(name))
+}
 
 pub fn State.is_open(self, sample_id: Str) -> Bool {
   @samples.has(sample_id) and not @verdicts.has(sample_id)
@@ -95,6 +107,12 @@ pub State is saved_state.Stored {
     State { names: _, drafts: _, samples: _, ballots: _, verdicts: _, outcomes: _ } = after
 
     tx.guard_rule("only a head buyer can set someone else's name", names_are_own(before, after, tx))
+
+    kept_names = tx.keeps_rule(
+      "nobody is given a name that reads like someone else's",
+      names_are_distinct(before, after),
+    )
+    proved require kept_names
 
     kept_buyers = tx.keeps_rule(
       "only a head buyer prepares, opens or withdraws a sample",

@@ -16,6 +16,7 @@ fn broken_by(user_id: Str, make_edit: fn(edit State)) -> Text? {
 // Ali and Nur have voted on "open". Ali weighs 6, since his yes to "sold" was right.
 fn starting_state() -> State {
   var db = State {}
+  db.names.insert("nur", "Nur")
   db.drafts.insert("draft", Design { garment: dress("Draft") })
   db.samples.insert("open", sample(100))
   db.ballots.insert(("open", "ali"), ballot("ali", :yes))
@@ -64,6 +65,13 @@ test "only a head buyer can set someone else's name" {
   rule = "only a head buyer can set someone else's name"
   expect broken_by(each("ali", "hale"), db => db.names.put("ali", "Ali")) is none
   expect broken_by("can", db => db.names.put("ali", "Ali")) == rule
+}
+
+test "nobody is given a name that reads like someone else's" {
+  (rule, user) = ("nobody is given a name that reads like someone else's", each("ali", "hale"))
+  expect broken_by("nur", db => db.names.put("nur", "NUR")) is none
+  expect broken_by(user, db => db.names.put("ali", "Nur K.")) is none
+  expect broken_by(user, db => db.names.put("ali", each("Nur", "NUR "))) == rule
 }
 
 test "only a head buyer prepares samples" {
