@@ -14,8 +14,9 @@
 - **Does the verdict bind the head buyer?** Here it's advice. They may make a sample that the team
   turned down, or drop one that it liked.
 - **Should a verdict keep the names that people had at the close?** Here it shows today's names.
-  People can change their own, even to a colleague's, which changes how an old verdict reads but
-  none of its figures.
+  Nobody can take a colleague's, but they can take one that a colleague has given up, or spell it
+  with a lookalike letter from another alphabet. That changes how an old verdict reads, but none of
+  its figures. Verdicts could save the names instead, or only head buyers could change one.
 
 ## Rules that must always hold
 Who may do what:
@@ -24,6 +25,8 @@ Who may do what:
 - A **head buyer** can also prepare samples, open, withdraw and close votes, enter what was made and
   sold, and invite or disable team members. Only head buyers see drafts.
 - An **admin** can do all that a head buyer can, and also gives out roles.
+- Nobody is given a name that someone else has, even someone who's only invited or has left. Case,
+  spacing, invisible characters and the dot on an i don't make a name different.
 
 Voting:
 1. The target is set before anyone votes. Once a vote is open, nothing about its sample changes.
@@ -53,6 +56,7 @@ Weights:
   the call keeps its date and its place in a history. Sales that are removed and entered again date
   from the new entry.
 - The votes of someone whose account is disabled still count, even on a sample that's still open.
+- An admin who's added by ADMIN_EMAIL is called "Admin", or "Admin 2" and so on if that's taken.
 - A sample has one photo, which the page shrinks to 1,600 pixels. Without one, it gets a sketch.
 - The page is in Turkish or English, by the browser's language or the account menu. Mail is in both.
 - Prices are in Turkish lira.

@@ -17,6 +17,7 @@ For every change that the server can save (`State.rules` in src/state.stet, whic
 - A verdict has every vote exactly once, as it was cast, at its voter's weight at the close. It has at least one vote, says who really closed it and when, and leaves no ballots behind.
 - A verdict is never changed or removed, whatever sells later.
 - Only a head buyer or an admin prepares, opens, withdraws or closes a vote, or enters sales. Sales come only after the close, each entry is signed and dated, and a correction leaves the earlier figures on record.
+- Nobody is given a name that someone else has. Which spellings count as the same name is only tested.
 
 That the main actions work (claims on each mutation):
 - While a vote is open, you can always cast or take back yours, and a head buyer can always withdraw it, or close it if anyone has voted. Sales are accepted after the close, unless the buyer's screen was out of date.

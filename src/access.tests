@@ -112,6 +112,7 @@ fn set_up_users(name: Str) -> Customer {
   expect signed_out.post("/_calls/sign_out", "").status() == 204
   ((clerk, _), (leaver, leaver_id)) =
     (invited("clerk-{name}", :buyer), invited("left-{name}", :buyer))
+  _ = user.send(Server.account.rename(calls.Edit.of(name, "{name} K.")))
   change_the_team(admin, name)
   add_samples(clerk, user, garment.Name.of("Coat for {name}") else panic("that's short enough"))
   Customer {
@@ -130,7 +131,7 @@ fn set_up_users(name: Str) -> Customer {
 // This uses spare people, since a change of role signs a person out.
 fn change_the_team(admin: TestClient, name: Str) {
   for guest in ["gone-{name}", "guest-{name}"] {
-    admin.send(Server.people.invite("Guest", address_of(guest), :member))
+    admin.send(Server.people.invite(guest, address_of(guest), :member))
   }
 
   admin.send(Server.people.withdraw(id_of(admin, "gone-{name}")))

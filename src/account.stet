@@ -1,5 +1,6 @@
 // Joining, signing in, and a user's own account.
 import calls { Edit }
+import error
 import server/backend { Password, Session, User }
 import ../share/joining { anyone_may_join }
 import ./access
@@ -10,6 +11,14 @@ import ./state { database, State }
 pub type UserName = state.UserName
 
 pub fn name_of(db: State, user_id: Str) -> UserName { db.names.get(user_id) else "?" }
+
+const name_is_taken = "Someone else has that name. Add a surname or an initial."
+
+// A verdict shows its voters by name alone, so no two people may share one.
+pub fn set_name(edit db: State, user_id: Str, name: UserName) {
+  if not db.is_name_free(name, user_id) { fail calls.invalid(name_is_taken) }
+  db.names.put(user_id, name)
+}
 
 // The page asks this which buttons to offer, and never tests a role itself.
 pub data Me { name: UserName, is_buyer: Bool, is_admin: Bool }
@@ -24,7 +33,7 @@ export query me(user: User, db: State) -> Me {
 
 export mutation rename(user: User, edit db: State, change: Edit<UserName>) -> UserName {
   name = change.over(name_of(db, user.id))
-  db.names.put(user.id, name)
+  set_name(edit db, user.id, name)
   name
 }
 
@@ -44,7 +53,7 @@ export mutation join(
   if not anyone_may_join { fail calls.forbidden("You need an invitation to join.") }
   account_mail.check_can_send()
   backend.sign_up_with_code(edit session, email, password, code, database, (draft, user) => {
-    draft.state.names.insert(user.id, name)
+    set_name(edit draft.state, user.id, name) catch _ { fail error.conflict(name_is_taken) }
   })
 }
 

@@ -107,3 +107,13 @@ test "nobody can pass off their vote or their close as a colleague's" with scena
     expect verdict.closed_by == "Hale"
   })
 }
+
+test "someone who picks a colleague's name is told so, in Turkish too" with scenarios, test_tabs {
+  play(() => {
+    (_, tab) = (joined("Can"), joined("Ali").open_tab("/account?lang=tr"))
+    tab.type("Adınız", "CAN")
+    tab.click("Adı değiştir")
+    expect tab.is_visible("Bu adı başkası kullanıyor. Soyadı ya da baş harf ekleyin.")
+    expect tab.value("Adınız") == "CAN"
+  })
+}

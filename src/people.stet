@@ -22,8 +22,23 @@ pub fn add_first_admin() {
     "ADMIN_PASSWORD",
     database,
     Role.admin.rank(),
-    (draft, admin) => { draft.state.names.insert(admin.id, "Admin") },
+    (draft, admin) => {
+      draft.state.names.insert(admin.id, admin_name(draft.state, admin.id))
+    },
   )
+}
+
+// An earlier admin may still be called "Admin", and that mustn't keep a new one out.
+fn admin_name(db: State, admin_id: Str) -> UserName {
+  claim db.is_name_free(result, admin_id)
+
+  var name: UserName = "Admin", number = 1
+  while not db.is_name_free(name, admin_id) {
+    number += 1
+    name = UserName.of("Admin {number}") else panic("that's short enough")
+  }
+
+  name
 }
 
 pub data Person {
@@ -69,7 +84,7 @@ Invitation is backend.Change {
     if @role is not :member { roles.check_at_least(staff.role, :admin) }
     member = password_reset.invite(edit tx, @email, members.as_staff(staff), database)
     members.set_role(edit tx, member.id, @role.rank(), members.as_staff(staff), database)
-    db.names.put(member.id, @name)
+    account.set_name(edit db, member.id, @name)
   }
 }
 

@@ -1,5 +1,5 @@
 import test_tabs { open_tab }
-import server/scenarios { TestClient, anonymous, checkpoint }
+import server/scenarios { TestClient, anonymous, checkpoint, start }
 import ./account { address_of, mailed_code, signed_in }
 import ./history { column }
 import ./main { play }
@@ -61,5 +61,28 @@ test "an admin can disable another, even the first, but not themselves" with sce
     ann.send(Server.people.set_disabled(id_of(ann, "admin"), true))
     expect first.send(Server.people.list()) fails e and e.kind is :signed_out
     expect ann.send(Server.people.set_disabled(ann_id, true)) fails e and e.kind is :forbidden
+  })
+}
+
+test "an invitation needs a name of its own, which it keeps if it's sent again" with scenarios {
+  play(() => {
+    admin = signed_in("admin")
+    for _ in 0..2 {
+      admin.send(Server.people.invite("Ayşe", "ayse@example.com", :member))
+    }
+
+    namesake = Server.people.invite("AYŞE", "other@example.com", :member)
+    expect admin.send(namesake) fails e and e.message.starts_with("Someone else has that name.")
+    expect admin.send(Server.people.list()).size == 2
+
+    admin.send(Server.people.withdraw(id_of(admin, "ayse")))
+    admin.send(namesake)
+  })
+}
+
+test "a new ADMIN_EMAIL adds another admin, under another name" with scenarios {
+  play(() => {
+    start(["ADMIN_EMAIL=second@example.com"])
+    expect signed_in("second").send(Server.people.list()).map(it => it.name) == ["Admin", "Admin 2"]
   })
 }

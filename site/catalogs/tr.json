@@ -342,6 +342,7 @@
   "text: Close the vote on this sample first.": "Önce bu numunenin oylamasını kapatın.",
   "text: Nobody has voted yet, so there's no verdict to reach.": "Henüz kimse oy vermediği için bir karara varılamaz.",
   "text: Sign in again first.": "Önce yeniden giriş yapın.",
+  "text: Someone else has that name. Add a surname or an initial.": "Bu adı başkası kullanıyor. Soyadı ya da baş harf ekleyin.",
   "text: That account has been disabled.": "Bu hesap devre dışı bırakıldı.",
   "text: That account needs a code to sign in, and this page can't take one.": "Bu hesap giriş için kod istiyor, ancak bu sayfa kod alamıyor.",
   "text: That code is wrong or has expired.": "Kod yanlış ya da süresi dolmuş.",
