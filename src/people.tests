@@ -1,4 +1,4 @@
-import test_tabs { open_tab }
+import test_tabs { css, open_tab }
 import server/scenarios { TestClient, anonymous, checkpoint, start }
 import ./account { address_of, mailed_code, signed_in }
 import ./history { column }
@@ -84,5 +84,13 @@ test "a new ADMIN_EMAIL adds another admin, under another name" with scenarios {
   play(() => {
     start(["ADMIN_EMAIL=second@example.com"])
     expect signed_in("second").send(Server.people.list()).map(it => it.name) == ["Admin", "Admin 2"]
+  })
+}
+
+test "a team member who follows a link to the People screen is turned away in Turkish"
+    with scenarios, test_tabs {
+  play(() => {
+    tab = invited("Ali").0.open_tab("/people?lang=tr")
+    expect tab.texts(css("h1")) == ["Bunu yapma yetkiniz yok."]
   })
 }
