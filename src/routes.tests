@@ -1,0 +1,70 @@
+// `stet build` lists the untranslated refusals that are written in this project, but misses some
+// that come from Stet's libraries. So this provokes them.
+import calls { Edit, ExportCall, Seen }
+import messages
+import server/scenarios { TestClient, anonymous }
+import ./account { address_of, signed_in }
+import ./drafts { dress }
+import ./main { play }
+import ./outcomes { Standing, voted_on }
+import ./people { invited }
+import ./photos { setting_photo }
+import ./samples { ShownSample, opened }
+import ./voting { explaining }
+
+const turkish: Str = embed "../site/catalogs/tr.json"
+
+test "whoever is refused whatever call, the reason has a Turkish translation" with scenarios {
+  play(() => {
+    ((hale, hale_id), (ali, ali_id)) = (invited("Hale", :buyer), invited("Ali"))
+    draft = hale.send(Server.drafts.add(dress("Draft")))
+    ids: List<Text> = ["unknown", draft, opened(hale, "Open"), voted_on(hale, "Closed", [ali], [])]
+
+    var reasons = Set<Text>()
+    for caller in [anonymous(), ali, hale, signed_in("admin")] {
+      for id in ids { try_samples(caller, id, edit reasons) }
+      for id in ["unknown", ali_id, hale_id] { try_people(caller, id, edit reasons) }
+    }
+
+    catalog = messages.read_catalog(turkish)
+    expect reasons.size > 0
+    expect reasons.into_list().filter(reason => not catalog.has("text: {reason}")) == []
+  })
+}
+
+// Each Seen and Edit is out of date.
+fn try_samples(caller: TestClient, id: Text, edit reasons: Set<Text>) {
+  seen = Seen.of(ShownSample { id, garment: dress("Stale"), photo_id: none })
+  standing = Seen.of(Standing { sample_id: id, outcome: :not_made, revision: 9 })
+  attempt(caller, Server.drafts.get(id), edit reasons)
+  attempt(caller, Server.drafts.update(id, Edit.of(dress("Stale"), dress("New"))), edit reasons)
+  attempt(caller, Server.drafts.delete(seen), edit reasons)
+  attempt(caller, setting_photo(id, "not a picture".bytes), edit reasons)
+  attempt(caller, Server.photos.remove(seen), edit reasons)
+  attempt(caller, Server.samples.get(id), edit reasons)
+  attempt(caller, Server.samples.open_vote(seen), edit reasons)
+  attempt(caller, Server.outcomes.record(standing, :in_production), edit reasons)
+  attempt(caller, Server.verdicts.close(id), edit reasons)
+  attempt(caller, explaining(id, :no, "Stale"), edit reasons)
+  attempt(caller, Server.voting.cast(id, :yes), edit reasons)
+  attempt(caller, Server.voting.take_back(id), edit reasons)
+  attempt(caller, Server.samples.withdraw(id), edit reasons)
+}
+
+fn try_people(caller: TestClient, id: Text, edit reasons: Set<Text>) {
+  attempt(caller, Server.account.rename(Edit.of("Ali", "Hale")), edit reasons)
+  attempt(caller, Server.account.change_password("a-wrong-one", "a-new-password"), edit reasons)
+  attempt(caller, Server.reset.set_password(id, "a-new-password"), edit reasons)
+  for address in ["no address", address_of("Ali"), address_of("Ece")] {
+    attempt(caller, Server.people.invite("Hale", address, :member), edit reasons)
+  }
+
+  attempt(caller, Server.people.withdraw(id), edit reasons)
+  attempt(caller, Server.people.set_role(id, :member), edit reasons)
+  attempt(caller, Server.people.set_disabled(id, true), edit reasons)
+  attempt(caller, Server.account.sign_in(address_of("Ali"), "a-wrong-one"), edit reasons)
+}
+
+fn attempt<T: Owned>(caller: TestClient, call: ExportCall<T>, edit reasons: Set<Text>) {
+  _ = caller.send(call) catch refusal { _ = reasons.add(refusal.message) }
+}
