@@ -344,6 +344,7 @@
   "text: Sign in again first.": "Önce yeniden giriş yapın.",
   "text: Someone else has that name. Add a surname or an initial.": "Bu adı başkası kullanıyor. Soyadı ya da baş harf ekleyin.",
   "text: That account has been disabled.": "Bu hesap devre dışı bırakıldı.",
+  "text: That account may be in use, so it can't be withdrawn.": "Bu hesap kullanımda olabileceği için daveti geri çekilemez.",
   "text: That account needs a code to sign in, and this page can't take one.": "Bu hesap giriş için kod istiyor, ancak bu sayfa kod alamıyor.",
   "text: That code is wrong or has expired.": "Kod yanlış ya da süresi dolmuş.",
   "text: That didn't go through, because this has changed since you saw it. Please check it and try again.": "Siz gördükten sonra değiştiği için işlem yapılmadı. Lütfen kontrol edip yeniden deneyin.",
@@ -363,6 +364,7 @@
   "text: The password is too short. It needs at least {count} characters.": "Şifre çok kısa. En az {count} karakter olmalıdır.",
   "text: The vote on this sample has already closed.": "Bu numunenin oylaması kapandı.",
   "text: There have been too many attempts. Try again later.": "Çok fazla deneme yapıldı. Daha sonra yeniden deneyin.",
+  "text: There's nothing here.": "Burada bir şey yok.",
   "text: This link has been used or has expired.": "Bu bağlantı kullanılmış ya da süresi dolmuş.",
   "text: This site can't send email yet.": "Bu site henüz e-posta gönderemiyor.",
   "text: This site has no room to save that. Please try again later.": "Sitede bunu kaydedecek yer yok. Lütfen daha sonra yeniden deneyin.",
@@ -370,6 +372,7 @@
   "text: Vote yes or no first.": "Önce evet ya da hayır oyu verin.",
   "text: You aren't allowed to do that.": "Bunu yapma yetkiniz yok.",
   "text: You don't have enough storage left for that.": "Bunun için yeterli depolama alanınız kalmadı.",
+  "text: You don't have permission to do that.": "Bunu yapma yetkiniz yok.",
   "text: You need an invitation to join.": "Katılmak için davet gerekir.",
   "text: You sign in with your organization's account, so you can't add another way to sign in.": "Kurumunuzun hesabıyla giriş yaptığınız için başka bir giriş yolu ekleyemezsiniz.",
   "text: You've already been invited. To choose a password, open the link in your invitation. If that's lost or has expired, ask to be invited again.": "Zaten davet edildiniz. Şifre belirlemek için davetinizdeki bağlantıyı açın. Kaybolduysa ya da süresi dolduysa yeniden davet isteyin.",
