@@ -10,7 +10,11 @@ import ./state { database, State }
 
 pub type UserName = state.UserName
 
-pub fn name_of(db: State, user_id: Str) -> UserName { db.names.get(user_id) else "?" }
+pub fn name_of(db: State, user_id: Str) -> UserName {
+  claim if db.names.row(user_id) is some(saved) { result == saved }
+
+  db.names.get(user_id) else "?"
+}
 
 const name_is_taken = "Someone else has that name. Add a surname or an initial."
 

@@ -3,7 +3,12 @@
 part of state
 
 // How many have voted on this sample.
-pub fn State.turnout(self, sample_id: Str) -> Int { @ballots.count_under(sample_id) }
+pub fn State.turnout(self, sample_id: Str) -> Int {
+  claim result == @ballots.count_in(:under(sample_id))
+  claim (result > 0) == any id: Text { @ballots.row((Text(sample_id), id)) is not none }
+
+  @ballots.count_under(sample_id)
+}
 
 // The ids of those who have a ballot on this sample.
 pub fn State.voters(self, sample_id: Str) -> List<Text> {

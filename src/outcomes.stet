@@ -13,6 +13,9 @@ pub data Standing { sample_id: Text, outcome: Outcome, revision: Int }
 pub data ShownEntry { outcome: Outcome, entered_by: Text, entered_at: Moment }
 
 pub fn standing(db: State, user: User, sample_id: Str) -> Standing {
+  claim result.sample_id == sample_id and result.outcome == db.outcome(sample_id)
+  claim result.revision == (db.outcomes.row(sample_id)?.size else 0)
+
   revision = access.outcome_log(db, user, sample_id).size
   Standing { sample_id, outcome: db.outcome(sample_id), revision }
 }

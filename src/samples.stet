@@ -54,8 +54,8 @@ export query get(user: User, db: State, id: Text) -> SamplePage {
   claim if succeeds {
     match (result.stage, db.verdicts.row(id)) {
       (:open(_), none) => true
-      (:closed(review), some(saved)) =>
-        review.verdict.is_true_to(saved, db, user.id) and review.standing.outcome == db.outcome(id)
+      (:closed(review), some(saved)) => review.verdict.is_true_to(saved, db, user.id)
+        and review.standing == outcomes.standing(db, user, id)
       else => false
     }
   }
