@@ -22,6 +22,7 @@ For every change that the server can save (`State.rules` in src/state.stet, whic
 That the main actions work (claims on each mutation):
 - While a vote is open, you can always cast or take back yours, and a head buyer can always withdraw it, or close it if anyone has voted. Sales are accepted after the close, unless the buyer's screen was out of date.
 - The side that you chose and the sales that were entered are what's saved, and a vote opens on the details and target that the buyer saw.
+- Voting on a sample, opening, withdrawing or closing it, or entering its sales leaves every other sample's votes, verdict and sales alone.
 
 About the sums (share/ and src/weighing.stet):
 - The weight that a verdict uses is five, plus right calls, minus wrong ones, kept between one and ten. Only samples whose latest entry is a sales figure count.

@@ -45,6 +45,16 @@ pub spec fn State.ballot(self, sample_id: Text, voter_id: Text) -> Ballot? {
   sealed.read(private_rows.read_as(voter_id))
 }
 
+// Whether a change left alone every other sample, and its votes, verdict and sales.
+pub spec fn State.differs_only_at_sample(self, earlier: State, sample_id: Text) -> Bool {
+  @samples.differs_only_at(earlier.samples, sample_id)
+    and @verdicts.differs_only_at(earlier.verdicts, sample_id)
+    and @outcomes.differs_only_at(earlier.outcomes, sample_id)
+    and every key: (Text, Text) {
+      if key.0 != sample_id { identical(@ballots.row(key), earlier.ballots.row(key)) }
+    }
+}
+
 // Whether two States differ only in what's hidden from this person: which other people have voted
 // on each sample, which way, and why.
 pub spec fn State.looks_the_same_to(self, person_id: Text, other: State) -> Bool {

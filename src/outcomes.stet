@@ -40,7 +40,7 @@ export mutation record(
   spec was = standing(old db, User.of_staff(buyer), sample_id)
   claim succeeds == ((old db).is_closed(sample_id) and seen.value == was)
   claim if succeeds { db.outcome(sample_id) == outcome }
-  claim db.outcomes.differs_only_at((old db).outcomes, sample_id)
+  claim db.differs_only_at_sample(old db, sample_id)
 
   (user, id) = (User.of_staff(buyer), seen.value.sample_id)
   _ = access.closed_sample(db, user, id)

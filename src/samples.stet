@@ -83,6 +83,7 @@ export mutation open_vote(
 ) -> Text {
   // The team votes on just the details and the target that the buyer was looking at.
   claim if succeeds { db.samples.row(result)?.design.garment == seen.value.garment }
+  claim if succeeds { db.differs_only_at_sample(old db, result) }
 
   design = access.draft_as_seen(db, buyer, seen)
   db.drafts.remove(seen.value.id)
@@ -98,6 +99,8 @@ export mutation withdraw(buyer: Staff, edit db: State, edit tx: Tx, id: Text) ->
     not db.samples.has(id)
       and db.drafts.row(result)?.garment == (old db).samples.row(id)?.design.garment
   }
+
+  claim db.differs_only_at_sample(old db, id)
 
   sample = access.open_sample(db, User.of_staff(buyer), id)
   db.samples.remove(id)

@@ -64,6 +64,7 @@ export mutation close(buyer: Staff, edit db: State, edit tx: Tx, id: Text) {
   // It's never refused while there's a vote to count, so a refusal can't give its votes away.
   claim succeeds == ((old db).is_open(id) and (old db).turnout(id) > 0)
   claim if succeeds { db.is_closed(id) }
+  claim db.differs_only_at_sample(old db, id)
 
   _ = access.open_sample(db, User.of_staff(buyer), id)
   if db.turnout(id) == 0 {

@@ -13,6 +13,8 @@ export mutation cast(user: User, edit db: State, edit tx: Tx, id: Text, choice: 
     db.ballot(id, user.id) == if was?.choice == choice { was } else { some(Ballot { choice }) }
   }
 
+  claim db.differs_only_at_sample(old db, id)
+
   _ = access.open_sample(db, user, id)
   if access.own_vote(db, user, id)?.choice == choice { return }
   save(edit db, tx, id, Vote { choice })
@@ -30,6 +32,8 @@ export mutation explain(
     db.ballot(id, tx.user_id) == some(Ballot { choice: result.choice, reason: result.reason })
   }
 
+  claim db.differs_only_at_sample(old db, id)
+
   _ = access.open_sample(db, user, id)
   saved = access.own_vote(db, user, id) else fail calls.invalid("Vote yes or no first.")
   vote = change.over(saved)
@@ -40,6 +44,7 @@ export mutation explain(
 export mutation take_back(user: User, edit db: State, edit tx: Tx, id: Text) {
   claim succeeds == (old db).is_open(id)
   claim if succeeds { db.ballot(id, tx.user_id) is none }
+  claim db.differs_only_at_sample(old db, id)
 
   _ = access.open_sample(db, user, id)
   db.remove_own_ballot(tx, id)
