@@ -35,7 +35,7 @@ About what the server sends (src/samples.stet, archive.stet, history.stet and fi
 
 About hidden votes (src/privacy.stet, and the claims in src/main.stet):
 - Who else has voted on an open sample, which way and why make no difference to any reply or refusal from the ten queries that are given the saved data. How many have voted is shown on purpose.
-- For every route, including any added later, the compiler checks that other people's ballots are only listed, looked up or opened to close a vote and to check that verdict. That doesn't cover a new function in src/state.stet or its two parts, which can reach the table itself.
+- For every route, including any added later, the compiler checks that other people's ballots are only listed, looked up or opened to close a vote and to check that verdict. That doesn't cover a new function in src/state.stet or its two parts, which can reach the table itself. Nor does it cover a new route in src/verdicts.stet that closes a copy of the data, or one that runs the rules on a guessed verdict.
 
 ### Where the proofs stop
 - They end at what a query returns. Sending that, and all that the page does with it, is only tested.

@@ -24,6 +24,9 @@ import ./verdicts
 claim never uses private_rows.read_as except [access.own_vote, access.unseal, state.State.rules]
 claim never uses access.unseal except [verdicts.close]
 
+// Otherwise any route could close a copy of the State, and so show an open vote's verdict.
+claim never uses verdicts.close except [verdicts.add_routes]
+
 // The same goes for finding out who has voted.
 claim never uses state.State.voters except [verdicts.close, state.State.rules]
 claim never uses state.State.sealed_ballot except [access.own_vote, access.unseal]
