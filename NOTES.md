@@ -1,6 +1,16 @@
 # Notes
 
 ## Open questions about the spec
+- **Should one head buyer be trusted alone?** Here they are, and can decide a verdict in two ways.
+  They can enter false sales, close a vote and then remove them, which leaves the verdict with the
+  false weights, and the only trace under the other samples' "Who entered what". Or they can invite
+  a second address of their own, and vote twice. Sales or invitations could need a second person.
+- **Should someone's invitations end when they're disabled or demoted?** Here they last their week.
+  So an admin who has invited a second address as an admin can come back by it. Ending them would
+  also end their honest ones. For now, look under People for anyone who is still "Invited".
+- **Should the turnout be shown?** Here everyone sees it as it rises. That never tells which way
+  someone voted, but it can tell that they have, as when everyone has. It could be kept for head
+  buyers, or left out.
 - **Is the target a number of pieces, or a share of the run?** "How many sold of those that were
   made" can be read either way. Here it's a number of pieces. The head buyer enters both how many
   were made and how many sold, and only the number sold is compared with the target. So a run that's

@@ -31,7 +31,7 @@ About the sums (share/ and src/weighing.stet):
 About what the server sends (src/samples.stet, archive.stet, history.stet and finality.stet):
 - A closed sample's screen is sent just the saved verdict's votes and weights, and their tallies. The archive's three lists have those tallies too. So later sales make no difference to them. People appear under the names that they have today.
 - The full archive has every closed sample exactly once, and the desk's list has every one that's waiting for a decision or its sales.
-- Your history has each of your closed votes exactly once, as it was counted, and judged by the latest sales. It's in order of date, and a correction leaves a call's date alone. It adds up to the weight that you're shown, which is the one that your vote would be given at a close right now.
+- Your history has each of your closed votes exactly once, as it was counted, and judged by the latest sales. It's in order of date, and correcting a sales figure leaves its call's date alone. It adds up to the weight that you're shown, which is the one that your vote would be given at a close right now.
 
 About hidden votes (src/privacy.stet, and the claims in src/main.stet):
 - Who else has voted on an open sample, which way and why make no difference to any reply or refusal from the ten queries that are given the saved data. How many have voted is shown on purpose.
@@ -50,10 +50,11 @@ About hidden votes (src/privacy.stet, and the claims in src/main.stet):
 - All that the page shows, including the history, its chart and each way of counting's track record.
 - Editing drafts, photos, accounts and invitations, that a reason is saved as it was typed, the list of corrections, and the order of the desk. So is that the list of open samples is whole, with the right turnout.
 - That no mutation or other route tells who has voted, which way or why, or that there's a draft. src/access.tests plays each secret in two worlds and compares the replies. It also tests that strangers, photos and accounts are kept apart.
+- That refusals are in Turkish too, for those that src/routes.tests provokes.
 - Stale screens, races, lost replies, crashes and restarts.
-- test/seasons.py compares the built server with a plain model over 200 verdicts. It has several targets and open votes, changed and retracted votes, withdrawals, corrected sales and crashes. With 3,000 verdicts and 13 people, a close took under 0.1 s.
+- test/seasons.py compares the built server with a plain model over 200 verdicts. It has several targets and open votes, changed and retracted votes, withdrawals, corrected sales and crashes. With 3,000 verdicts and 13 people, a close took under 0.1 s. That grows with the verdicts and with the square of the team, and was 0.75 s for 1,250 verdicts and 50 people who all gave the longest reasons. The server stops a call after 10 s.
 
-The turnout itself can tell who has voted, as when everyone has, or when someone watches it rise. Whoever can read the server's data folder can read open votes. The Turkish hasn't been read by a native speaker.
+The turnout itself can tell who has voted, as when everyone has, or when someone watches it rise. Whoever can read the server's data folder can read open votes, and its log says who cast a vote and when. The Turkish hasn't been read by a native speaker.
 
 ## Finding your way
 - share/ has the sums, which both sides use. src/ is the server: start at state.stet, its parts rules.stet and ballots.stet, and access.stet. site/ is the page, which starts in site/src/app.stet.
