@@ -1,5 +1,5 @@
 import test_tabs { css, open_tab }
-import server/scenarios { TestClient, anonymous, checkpoint, start }
+import server/scenarios { TestClient, anonymous, checkpoint, start, wait }
 import ./account { address_of, mailed_code, signed_in }
 import ./history { column }
 import ./main { play }
@@ -9,10 +9,40 @@ import ./roles { Role }
 
 // Returns someone whom the admin has invited, and their account's id.
 pub fn invited(name: Str, role: Role = :member) -> (TestClient, Text) {
-  (admin, since) = (signed_in("admin"), checkpoint())
-  admin.send(Server.people.invite(name, address_of(name), role))
-  anonymous().send(Server.reset.set_password(mailed_code(name, since), "a-password"))
+  admin = signed_in("admin")
+  follow(send_invitation(admin, name, role))
   (signed_in(name), id_of(admin, name))
+}
+
+// Returns the code in the link that's mailed.
+fn send_invitation(sender: TestClient, name: Str, role: Role = :member) -> Text {
+  since = checkpoint()
+  sender.send(Server.people.invite(name, address_of(name), role))
+  mailed_code(name, since)
+}
+
+fn forgot_password(name: Str) -> Text {
+  wait(11m, jumps: 2)  // An address is mailed at most one link in ten minutes.
+  since = checkpoint()
+  anonymous().send(Server.reset.send_link(address_of(name)))
+  mailed_code(name, since)
+}
+
+fn follow(code: Text) {
+  anonymous().send(Server.reset.set_password(code, "a-password"))
+}
+
+fn lets_in(code: Text) -> Bool {
+  _ = follow(code) catch refusal {
+    expect refusal.code == "bad-link"
+    return false
+  }
+
+  true
+}
+
+fn names_listed(staff: TestClient) -> List<Text> {
+  staff.send(Server.people.list()).map(it => it.name).sorted()
 }
 
 pub fn id_of(staff: TestClient, name: Str) -> Text {
@@ -92,5 +122,27 @@ test "a team member who follows a link to the People screen is turned away in Tu
   play(() => {
     tab = invited("Ali").0.open_tab("/people?lang=tr")
     expect tab.texts(css("h1")) == ["Bunu yapma yetkiniz yok."]
+  })
+}
+
+// ## Invitations that end with their sender
+
+test "a disabled admin can't come back by an invitation that they sent" with scenarios {
+  play(() => {
+    (admin, (deniz, deniz_id)) = (signed_in("admin"), invited("Deniz", :admin))
+    invitation = send_invitation(deniz, "Derya", :admin)
+    follow(send_invitation(deniz, "Nur"))
+    links = [invitation, forgot_password("Derya")]
+
+    for is_disabled in [true, false] {
+      admin.send(Server.people.set_disabled(deniz_id, is_disabled))
+      for link in links { expect not lets_in(link) }
+      expect names_listed(admin) == ["Admin", "Deniz", "Nur"]
+      expect signed_in("Nur").send(Server.account.me()).name == "Nur"
+    }
+
+    new_link = send_invitation(admin, "Derya", :admin)
+    for link in links { expect not lets_in(link) }
+    expect lets_in(new_link) and signed_in("Derya").send(Server.account.me()).is_admin
   })
 }
