@@ -10,6 +10,8 @@ import server/compression
 import server/config
 import server/earlier_pages
 import server/http
+import server/members
+import server/password_reset
 import server/private_rows
 import server/saved_state
 import ./access
@@ -30,6 +32,12 @@ claim never uses verdicts.close except [verdicts.add_routes]
 // The same goes for finding out who has voted.
 claim never uses state.State.voters except [verdicts.close, state.State.rules]
 claim never uses state.State.sealed_ballot except [access.own_vote, access.unseal]
+
+// These three keep track of whose invitations are waiting, and src/people.tests checks how. Any
+// other way to send one, or to take someone's access away, could leave a link that still works.
+claim never uses password_reset.invite except [people.Invitation.save]
+claim never uses members.set_role except [people.set_role, people.Invitation.save]
+claim never uses members.disable except [people.set_disabled]
 
 fn main() {
   system.private_file_modes()  // so that this machine's other users can't read what it saves

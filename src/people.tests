@@ -1,5 +1,5 @@
 import test_tabs { css, open_tab }
-import server/scenarios { TestClient, anonymous, checkpoint, start, wait }
+import server/scenarios { TestClient, anonymous, checkpoint, kill, start, wait }
 import ./account { address_of, mailed_code, signed_in }
 import ./history { column }
 import ./main { play }
@@ -145,4 +145,119 @@ test "a disabled admin can't come back by an invitation that they sent" with sce
     for link in links { expect not lets_in(link) }
     expect lets_in(new_link) and signed_in("Derya").send(Server.account.me()).is_admin
   })
+}
+
+type Sender = deniz | hale
+type Guest = derya | nur | selin  // Derya is invited as an admin, and the others as team members.
+
+type Step =
+  | invite(Sender, Guest)
+  | forget_password(Guest)
+  | join(Guest)
+  | give_role(Sender, Role)
+  | disable(Sender)
+  | enable(Sender)
+  | crash
+
+type Steps = List<Step> where it.size <= 12
+
+data Account { id: Text, role: Role, is_disabled: Bool = false }
+data Waiting { sender: Sender, latest_link: Text }
+
+// Takes each step in the server, and in a plain model of NOTES.md's rules for invitations.
+data Office {
+  admin: TestClient,
+  senders: List<Account>,
+  waiting: Map<Guest, Waiting> = Map(),
+  joined: Set<Guest> = Set(),
+  links: List<Text> = [],
+}
+
+fn Office.take_step(edit self, step: Step) {
+  match step {
+    :invite(sender, guest) => {
+      (role, needed) = if guest is :derya { (Role.admin, Role.admin) } else { (:member, :buyer) }
+      Account { role: held, is_disabled, .. } = @senders[Int(sender)]
+      if is_disabled or held.rank() < needed.rank() or @joined.has(guest) { return }
+      @note_link(guest, sender, send_invitation(signed_in(sender.name), guest.name, role))
+    }
+    :forget_password(guest) => {
+      sender = @waiting.get(guest)?.sender else return
+      @note_link(guest, sender, forgot_password(guest.name))
+    }
+    :join(guest) => {
+      invitation = @waiting.swap_remove(guest) else return
+      expect lets_in(invitation.latest_link)
+      @joined.add(guest)
+    }
+    :give_role(sender, role) => {
+      @admin.send(Server.people.set_role(@senders[Int(sender)].id, role))
+      if role.rank() < @senders[Int(sender)].role.rank() { @end_invitations(sender) }
+      @senders[Int(sender)].role = role
+    }
+    :disable(sender) | :enable(sender) => {
+      @admin.send(Server.people.set_disabled(@senders[Int(sender)].id, step is :disable(_)))
+      if step is :disable(_) { @end_invitations(sender) }
+      @senders[Int(sender)].is_disabled = step is :disable(_)
+    }
+    :crash => {
+      kill()
+      start([])
+    }
+  }
+}
+
+fn Office.note_link(edit self, guest: Guest, sender: Sender, link: Text) {
+  @waiting[guest] = Waiting { sender, latest_link: link }
+  @links.push(link)
+}
+
+fn Office.end_invitations(edit self, sender: Sender) {
+  @waiting.retain((_, invitation) => invitation.sender != sender)
+}
+
+fn Office.check_people(self) {
+  everyone = @admin.send(Server.people.list())
+  for guest in Guest.all {
+    listed = everyone.first_where(it => it.name == guest.name)
+    expect (listed?.is_invited == true) == @waiting.has(guest)
+    expect (listed?.is_invited == false) == @joined.has(guest)
+  }
+}
+
+// Deniz is an admin who has invited Derya, and Hale is a head buyer who has invited Nur.
+fn play_out(steps: [Step]) {
+  play(() => {
+    senders = [(Sender.deniz, Role.admin), (Sender.hale, Role.buyer)].map(
+      ((sender, role)) => Account { id: invited(sender.name, role).1, role }
+    )
+
+    var office = Office { admin: signed_in("admin"), senders }
+    opening: List<Step> = [:invite(:deniz, :derya), :invite(:hale, :nur)]
+    for step in opening + steps {
+      office.take_step(step)
+      office.check_people()
+    }
+
+    for link in office.links {
+      expect lets_in(link) == office.waiting.any((_, it) => it.latest_link == link)
+    }
+  })
+}
+
+test "a link lets someone in just while its sender has kept their access" (steps: Steps)
+    with scenarios {
+  set_time_limit(5m)
+  play_out(steps)
+}
+
+// A scene is only given a few drawn inputs, unless the tests are thorough.
+test "that holds after any two steps that touch one invitation" with scenarios {
+  set_time_limit(5m)
+  steps: List<Step> = [
+    :invite(:hale, :nur), :invite(:deniz, :nur), :forget_password(:nur), :join(:nur),
+    :give_role(:hale, :member), :give_role(:hale, :buyer), :give_role(:hale, :admin),
+    :disable(:hale), :enable(:hale),
+  ]
+  play_out([steps[each(0..steps.size)], steps[each(0..steps.size)]])
 }
