@@ -1,9 +1,10 @@
 # Notes
 
 ## Open questions about the spec
-- **Should someone's invitations end when they're disabled or demoted?** Here they last their week.
-  So an admin who has invited a second address as an admin can come back by it. Ending them would
-  also end their honest ones. For now, look under People for anyone who is still "Invited".
+- **What about an old invitation whose sender had already lost access before senders were saved?**
+  Nothing recorded that, so it waits like any old one, until its link expires or the next head buyer
+  or admin is disabled or demoted. After upgrading, look under People for anyone who is "Invited"
+  with no sender, and withdraw the invitation or send it again.
 - **Should a verdict keep the names that people had at the close?** Here it shows today's names.
   Nobody can take a colleague's, but they can take one that a colleague has given up, or spell it
   with a lookalike letter from another alphabet. That changes how an old verdict reads, but none of
@@ -16,6 +17,7 @@ Who may do what:
 - A **head buyer** can also prepare samples, open, withdraw and close votes, enter what was made and
   sold, and invite or disable team members. Only head buyers see drafts.
 - An **admin** can do all that a head buyer can, and also gives out roles.
+- Nobody gets in by an invitation whose sender has been disabled or demoted since sending it.
 - One head buyer is trusted alone with sales and invitations, and may vote too. A verdict is only
   advice to them, and every figure that they enter stays on record.
 - Nobody is given a name that someone else has, even someone who's only invited or has left. Case,
@@ -55,6 +57,12 @@ Weights:
 - A run that sold out below its target reads "Sold out below target", and never as a miss. Histories
   list it as "No change", and both track records under Verdicts leave it out.
 - The votes of someone whose account is disabled still count, even on a sample that's still open.
+- An invitation belongs to whoever last sent it, and People shows who that is while it's waiting.
+- Disabling or demoting someone ends their waiting invitations at once, as if withdrawn. No link to
+  them works, not even one for a forgotten password, and their names and addresses are free. Enabling
+  or promoting the sender brings none back. People who have joined are untouched.
+- An invitation from before senders were saved ends when any head buyer or admin is disabled or
+  demoted. Someone who is only invited to be one doesn't count, since they can't have sent it.
 - An admin who's added by ADMIN_EMAIL is called "Admin", or "Admin 2" and so on if that's taken.
 - A sample has one photo, which the page shrinks to 1,600 pixels. Without one, it gets a sketch.
 - The page is in Turkish or English, by the browser's language or the account menu. Mail is in both.

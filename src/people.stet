@@ -5,7 +5,7 @@
 // Nothing here sets a password or an address, since whoever can do that can sign in as anyone, and
 // read what's private to them. People choose their own passwords, by a link that's mailed to them.
 import server/backend { After, Staff, Tx }
-import server/members
+import server/members { Member }
 import server/password_reset
 import ./account
 import ./account { UserName }
@@ -47,6 +47,7 @@ pub data Person {
   email: Text,
   role: Role,
   is_invited: Bool,
+  invited_by: Text?,  // The sender's name, while their invitation is waiting.
   is_disabled: Bool,
   may_change: Bool,
 }
@@ -58,10 +59,15 @@ export query list(staff: Staff) -> List<Person> {
     email: member.name,
     role: roles.with_rank(member.role),
     is_invited: member.invited,
+    invited_by: if member.invited { sender_name(database.state(), member.id) } else { none },
     is_disabled: member.disabled,
     may_change: member.role < staff.role
       or (member.role == staff.role and staff.role >= Role.admin.rank() and member.id != staff.id),
   })
+}
+
+fn sender_name(db: State, guest_id: Str) -> Text? {
+  account.name_of(db, try db.senders.get(guest_id))
 }
 
 // How many people can vote today.
@@ -85,31 +91,56 @@ Invitation is backend.Change {
     member = password_reset.invite(edit tx, @email, members.as_staff(staff), database)
     members.set_role(edit tx, member.id, @role.rank(), members.as_staff(staff), database)
     account.set_name(edit db, member.id, @name)
+    db.senders.put(member.id, tx.user_id)
   }
 }
 
-// Removes someone who hasn't accepted, which ends their link and frees their address.
 export mutation withdraw(staff: Staff, edit db: State, edit tx: Tx, id: Text) {
-  members.withdraw_invitation(edit tx, id, members.as_staff(staff), database)
-  db.names.remove(id)
+  remove_guest(staff, edit db, edit tx, id)
 }
 
-export mutation set_role(staff: Staff, edit _db: State, edit tx: Tx, id: Text, role: Role) {
+export mutation set_role(staff: Staff, edit db: State, edit tx: Tx, id: Text, role: Role) {
   roles.check_at_least(staff.role, :admin)
+  before = tx.members.get(id)
   members.set_role(edit tx, id, role.rank(), members.as_staff(staff), database)
+  if before is some(person) and role.rank() < person.role {
+    end_invitations_from(person, staff, edit db, edit tx)
+  }
 }
 
 // For someone who has left. They're signed out and can't sign in, and their rows stay.
 export mutation set_disabled(
   staff: Staff,
-  edit _db: State,
+  edit db: State,
   edit tx: Tx,
   id: Text,
   is_disabled: Bool,
 ) {
   if is_disabled {
     members.disable(edit tx, id, members.as_staff(staff), database)
+    if tx.members.get(id) is some(person) { end_invitations_from(person, staff, edit db, edit tx) }
   } else {
     members.enable(edit tx, id, members.as_staff(staff), database)
   }
+}
+
+// Someone who loses access could otherwise get it back, by having invited another address of
+// theirs. `sender` has the role that they had until now.
+fn end_invitations_from(sender: Member, staff: Staff, edit db: State, edit tx: Tx) {
+  could_invite = sender.role >= Role.buyer.rank() and not sender.invited
+  for guest in tx.members.list().items.filter(it => it.invited) {
+    invariant every id: Text {
+      db.senders.row(id) is none or db.senders.row(id) == (old db).senders.row(id)
+    }
+
+    may_be_theirs = db.senders.get(guest.id).map(id => id == sender.id) else could_invite
+    if may_be_theirs { remove_guest(staff, edit db, edit tx, guest.id) }
+  }
+}
+
+// Removes someone who hasn't accepted, which ends their links and frees their name and address.
+fn remove_guest(staff: Staff, edit db: State, edit tx: Tx, id: Str) {
+  members.withdraw_invitation(edit tx, id, members.as_staff(staff), database)
+  db.names.remove(id)
+  db.senders.remove(id)
 }

@@ -1,3 +1,4 @@
+import tasks
 import test_tabs { css, open_tab }
 import server/scenarios { TestClient, anonymous, checkpoint, kill, start, wait }
 import ./account { address_of, mailed_code, signed_in }
@@ -147,6 +148,56 @@ test "a disabled admin can't come back by an invitation that they sent" with sce
   })
 }
 
+test "an invitation belongs to whoever last sent it, and outlasts a promotion but not a demotion"
+    with scenarios, test_tabs {
+  play(() => {
+    (admin, (hale, hale_id)) = (signed_in("admin"), invited("Hale", :buyer))
+    (selins_link, _) = (send_invitation(hale, "Selin"), send_invitation(hale, "Nur"))
+    nurs_link = send_invitation(admin, "Nur")
+    for role in [Role.buyer, :admin] {
+      admin.send(Server.people.set_role(hale_id, role))
+      expect admin.open_tab("/people").texts(css(".person b, .sender"))
+        == ["Admin", "Hale", "Nur", "Invited by Admin", "Selin", "Invited by Hale"]
+    }
+
+    admin.send(Server.people.set_role(hale_id, :buyer))
+    expect admin.open_tab("/people?lang=tr").texts(css(".person b, .sender"))
+      == ["Admin", "Hale", "Nur", "Davet eden: Admin"]
+    expect not lets_in(selins_link) and lets_in(nurs_link)
+  })
+}
+
+test "an invitation that was put on hold ends with its sender too" with scenarios {
+  play(() => {
+    (admin, (deniz, deniz_id)) = (signed_in("admin"), invited("Deniz", :admin))
+    _ = send_invitation(deniz, "Derya", :admin)
+    deniz.send(Server.people.set_disabled(id_of(deniz, "Derya"), true))
+    admin.send(Server.people.set_disabled(deniz_id, true))
+    expect names_listed(admin) == ["Admin", "Deniz"]
+  })
+}
+
+test "when an invitation and a join race their sender's removal, nothing is left waiting"
+    with scenarios {
+  play(() => {
+    (admin, (deniz, deniz_id)) = (signed_in("admin"), invited("Deniz", :admin))
+    link = send_invitation(deniz, "Nur")
+    removal =
+      each(Server.people.set_disabled(deniz_id, true), Server.people.set_role(deniz_id, :member))
+    replies = simulate(only: [], () => {
+      tasks.map_index(3, i => match i {
+        0 => anonymous().post_call(Server.reset.set_password(link, "a-password"))
+        1 => deniz.post_call(Server.people.invite("Derya", address_of("Derya"), :admin))
+        else => admin.post_call(removal)
+      })
+    })
+
+    expect replies[2].status() == 200
+    newcomers: List<Text> = if replies[0].status() == 200 { ["Nur"] } else { [] }
+    expect names_listed(admin) == ["Admin", "Deniz"] + newcomers
+  })
+}
+
 type Sender = deniz | hale
 type Guest = derya | nur | selin  // Derya is invited as an admin, and the others as team members.
 
@@ -222,6 +273,7 @@ fn Office.check_people(self) {
     listed = everyone.first_where(it => it.name == guest.name)
     expect (listed?.is_invited == true) == @waiting.has(guest)
     expect (listed?.is_invited == false) == @joined.has(guest)
+    expect listed?.invited_by == @waiting.get(guest).map(it => Text(it.sender.name))
   }
 }
 

@@ -14,6 +14,12 @@ fn names_are_distinct(before: State, after: State) -> Bool {
   })
 }
 
+fn invitations_are_signed(before: State, after: State, tx: Tx) -> Bool {
+  after.senders.all_changes(before.senders, (_, _, sender_id) => {
+    is_buyer(tx) and (sender_id is none or sender_id == tx.user_id)
+  })
+}
+
 fn buyers_run_samples(before: State, after: State, tx: Tx) -> Bool {
   after.drafts.all_changes(before.drafts, (_, _, _) => is_buyer(tx))
     and after.samples.all_changes(before.samples, (_, _, _) => is_buyer(tx))

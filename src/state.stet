@@ -47,6 +47,10 @@ pub type State {
 
   // By sample id. The last entry is the one that counts, and any before it were corrected by it.
   pub outcomes: store.Table<Text, List<OutcomeEntry>> = store.Table(),
+
+  // The id of whoever last sent each invitation, by the id of the person invited. An invitation
+  // from before senders were saved has no row.
+  pub senders: store.Table<Text, Text> = store.Table(),
 }
 
 pub State is store.Tables
@@ -104,7 +108,8 @@ pub State is saved_state.Stored {
   // nothing is saved. state.tests breaks each on purpose.
   fn rules(before: State, after: State, edit tx: Tx) {
     // A new table won't compile until it's listed here. Give it a rule too.
-    State { names: _, drafts: _, samples: _, ballots: _, verdicts: _, outcomes: _ } = after
+    State { names: _, drafts: _, samples: _, ballots: _, verdicts: _, outcomes: _, senders: _ } =
+      after
 
     tx.guard_rule("only a head buyer can set someone else's name", names_are_own(before, after, tx))
 
@@ -113,6 +118,12 @@ pub State is saved_state.Stored {
       names_are_distinct(before, after),
     )
     proved require kept_names
+
+    kept_senders = tx.keeps_rule(
+      "only a head buyer sends an invitation, and never in someone else's name",
+      invitations_are_signed(before, after, tx),
+    )
+    proved require kept_senders
 
     kept_buyers = tx.keeps_rule(
       "only a head buyer prepares, opens or withdraws a sample",

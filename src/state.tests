@@ -17,6 +17,7 @@ fn broken_by(user_id: Str, make_edit: fn(edit State)) -> Text? {
 fn starting_state() -> State {
   var db = State {}
   db.names.insert("nur", "Nur")
+  db.senders.insert("selin", "deniz")
   db.drafts.insert("draft", Design { garment: dress("Draft") })
   db.samples.insert("open", sample(100))
   db.ballots.insert(("open", "ali"), ballot("ali", :yes))
@@ -72,6 +73,16 @@ test "nobody is given a name that reads like someone else's" {
   expect broken_by("nur", db => db.names.put("nur", "NUR")) is none
   expect broken_by(user, db => db.names.put("ali", "Nur K.")) is none
   expect broken_by(user, db => db.names.put("ali", each("Nur", "NUR "))) == rule
+}
+
+test "only a head buyer sends an invitation, and never in someone else's name" {
+  rule = "only a head buyer sends an invitation, and never in someone else's name"
+  guest = each("selin", "derya")
+  expect broken_by("hale", db => db.senders.put(guest, "hale")) is none
+  expect broken_by("hale", db => db.senders.remove("selin")) is none
+  expect broken_by("hale", db => db.senders.put(guest, "admin")) == rule
+  expect broken_by("ali", db => db.senders.put(guest, "ali")) == rule
+  expect broken_by("ali", db => db.senders.remove("selin")) == rule
 }
 
 test "only a head buyer prepares samples" {

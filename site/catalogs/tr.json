@@ -44,6 +44,7 @@
   "site/src/outcome_words.Say.sold: {sold, number} sold of {made, number} made": "{made, number} üretildi, {sold, number} satıldı",
   "site/src/people_screen.Say.manage: Manage {email}": "Yönet: {email}",
   "site/src/people_screen.Say.give_role: Change role to {role}": "Rolünü değiştir: {role}",
+  "site/src/people_screen.Say.invited_by: Invited by {name}": "Davet eden: {name}",
   "site/src/verdict.Say.score: {yes, number} for, {no, number} against": "{yes, number} evet, {no, number} hayır",
   "site/src/verdict.Say.weight: Weight {weight}": "Ağırlık {weight}",
   "site/src/verdict.Say.closed: Closed by {name} on {date}. Each vote keeps the weight that it had then.": "{date} tarihinde {name} kapattı. Her oy, o günkü ağırlığını korur.",

@@ -12,9 +12,10 @@ import ../../src/people { Person }
 import ../../src/roles { Role }
 import ./layout { Field, Shell }
 
-table Say               | text: Literal? {
-  manage(email: Text)   | `Manage {email}`
-  give_role(role: Text) | `Change role to {role}`
+table Say                | text: Literal? {
+  manage(email: Text)    | `Manage {email}`
+  give_role(role: Text)  | `Change role to {role}`
+  invited_by(name: Text) | `Invited by {name}`
 }
 
 Say is translated
@@ -76,7 +77,13 @@ view PeopleTable(everyone: List<Person>, is_admin: Bool) {
         "person.name" => {
           <div class="person">
             <Avatar name={row.person.name}/>
-            <div><b>{row.person.name}</b><small class="muted">{row.person.email}</small></div>
+            <div>
+              <b>{row.person.name}</b>
+              <small class="muted">{row.person.email}</small>
+              if row.person.invited_by is some(sender) {
+                <small class="sender">{say(:invited_by(sender))}</small>
+              }
+            </div>
           </div>
         }
         "actions" => {
