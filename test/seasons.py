@@ -7,73 +7,16 @@ their votes, the buyer withdraws samples and corrects sales, and the server is k
 The number of verdicts is the first argument, and a seed is the second. It prints how long the
 heaviest calls take at the end.
 """
-import collections, dataclasses, http.client, itertools, json, os, random, re, subprocess, sys, tempfile, time
+import collections, dataclasses, itertools, random, sys, tempfile, time
 
-PORT = int(os.environ["PORT"])
+from built_server import PASSWORD, Client, Server, check, signed_in
+
 VERDICTS = int(sys.argv[1]) if len(sys.argv) > 1 else 200
 SEED = int(sys.argv[2]) if len(sys.argv) > 2 else 1
 TEAM_SIZE = 12
 MOST_OPEN = 4
 MOST_PIECES = 1_000_000
 TARGETS = [1, 2, 40, 100, 750, MOST_PIECES]
-PASSWORD = "a-long-enough-password"
-
-
-# The server and its clients
-
-
-class Server:
-    def __init__(self, folder):
-        self.folder, self.log, self.process = folder, f"{folder}/log", None
-
-    def start(self):
-        settings = dict(DATA=f"{self.folder}/data", SMTP="log", ADMIN_EMAIL="admin@example.com", ADMIN_PASSWORD=PASSWORD)
-        with open(self.log, "w") as output:
-            self.process = subprocess.Popen([os.environ["PROGRAM"]], env=os.environ | settings, stdout=output, stderr=output)
-        self.wait_for("listening on")
-
-    def kill(self):
-        self.process.kill()
-        self.process.wait()
-
-    def wait_for(self, pattern, count=1):
-        """Returns the pattern's `count`th match in the log."""
-        for _ in range(600):
-            with open(self.log) as file:
-                found = re.findall(pattern, file.read())
-            if len(found) >= count:
-                return found[count - 1]
-            time.sleep(0.1)
-        sys.exit(f"The server never logged {pattern}")
-
-
-class Client:
-    def __init__(self, name=None):
-        self.name, self.cookie = name, ""
-
-    def post(self, export, arguments):
-        connection = http.client.HTTPConnection("127.0.0.1", PORT, timeout=60)
-        headers = {"content-type": "application/json", "cookie": self.cookie}
-        connection.request("POST", f"/_calls/{export}", json.dumps(arguments), headers)
-        reply = connection.getresponse()
-        cookies = [value.split(";")[0] for value in reply.headers.get_all("set-cookie") or []]
-        self.cookie = "; ".join(cookies) or self.cookie
-        return reply.status, reply.read().decode()
-
-    def call(self, export, **arguments):
-        status, text = self.post(export, arguments)
-        assert status < 300, (export, status, text)
-        return json.loads(text) if text else None
-
-    def is_refused(self, message, export, **arguments):
-        status, text = self.post(export, arguments)
-        assert 400 <= status < 500 and message in text, (export, status, text)
-
-
-def signed_in(name, email):
-    client = Client(name)
-    client.call("account/sign_in", email=email, password=PASSWORD)
-    return client
 
 
 def invite_team(buyer, server):
@@ -85,10 +28,6 @@ def invite_team(buyer, server):
         Client().call("reset/set_password", code=code, password=PASSWORD)
         team.append(signed_in(name, email))
     return team
-
-
-def check(sent, expected):
-    assert sent == expected, f"The server sent\n{sent}\nbut the model has\n{expected}"
 
 
 # The model, which is written from SPEC.md and NOTES.md

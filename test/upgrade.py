@@ -1,0 +1,67 @@
+#!/usr/bin/env python3
+"""Starts the built server on data that its first release wrote, which saved no senders or names.
+
+first_release.tar.gz is that release's data folder, from commit 29f6f32, after these steps. Admin
+invited Hale as a head buyer, and Ali, Can and Ece as team members, who all joined. Ali voted yes
+and Can no on Coat, whose target was 100, and Hale closed the vote and entered 60 sold of 60. They
+voted the same way on Skirt, whose verdict was no, 4 to 6. Admin invited Nur, who hasn't joined.
+"""
+import os, subprocess, tempfile
+
+from built_server import Server, check, signed_in
+
+OLD_DATA = os.path.join(os.path.dirname(os.path.abspath(__file__)), "first_release.tar.gz")
+
+
+def person(name):
+    return signed_in(name, f"{name.lower()}@example.com")
+
+
+def id_of(admin, name):
+    [id] = [row["id"] for row in admin.call("people/list") if row["name"] == name]
+    return id
+
+
+def waiting(admin):
+    """Returns the sender of each waiting invitation, by the name of the person invited."""
+    return {row["name"]: row.get("invited_by") for row in admin.call("people/list") if row["is_invited"]}
+
+
+def an_old_invitation_ends_when_a_head_buyer_is_disabled():
+    admin = person("Admin")
+    admin.call("people/set_disabled", id=id_of(admin, "Ece"), is_disabled=True)
+    check(waiting(admin), dict(Nur=None))
+    admin.call("people/set_disabled", id=id_of(admin, "Hale"), is_disabled=True)
+    check(waiting(admin), {})
+
+
+def an_old_invitation_ends_when_an_admin_is_demoted():
+    admin = person("Admin")
+    admin.call("people/invite", name="Derya", email="derya@example.com", role="admin")
+    admin.call("people/set_role", id=id_of(admin, "Derya"), role="buyer")  # She can't have sent it.
+    admin.call("people/set_role", id=id_of(admin, "Hale"), role="admin")
+    check(waiting(admin), dict(Nur=None, Derya="Admin"))
+    admin.call("people/set_role", id=id_of(admin, "Hale"), role="buyer")
+    check(waiting(admin), dict(Derya="Admin"))
+
+
+def an_old_invitation_that_is_sent_again_has_a_sender():
+    admin = person("Admin")
+    admin.call("people/invite", name="Nur", email="nur@example.com", role="member")
+    admin.call("people/set_disabled", id=id_of(admin, "Hale"), is_disabled=True)
+    check(waiting(admin), dict(Nur="Admin"))
+
+
+for case in [
+    an_old_invitation_ends_when_a_head_buyer_is_disabled,
+    an_old_invitation_ends_when_an_admin_is_demoted,
+    an_old_invitation_that_is_sent_again_has_a_sender,
+]:
+    with tempfile.TemporaryDirectory() as folder:
+        subprocess.run(["tar", "-xzf", OLD_DATA, "-C", folder], check=True)
+        server = Server(folder)
+        try:
+            server.start()
+            case()
+        finally:
+            server.kill()
