@@ -61,6 +61,11 @@ pub fn sign_in_by_form(tab: BrowserTab, name: Str, password: Str) {
   tab.click("Sign in")
 }
 
+pub fn take_name(person: TestClient, name: UserName) {
+  was = person.send(Server.account.me()).name
+  _ = person.send(Server.account.rename(Edit.of(was, name)))
+}
+
 test "signing in takes the right password, which its owner can change" with scenarios, test_tabs {
   play(() => {
     (_, tab) = (joined("ann"), open_tab("/"))

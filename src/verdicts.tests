@@ -1,9 +1,10 @@
 import tasks
 import test_tabs { css }
 import server/scenarios { TestClient, becomes_true }
-import ./account { joined }
+import ./account { joined, take_name }
 import ./drafts { head_buyer }
 import ./main { play }
+import ./outcomes { enter, sold, voted_on }
 import ./people { invited }
 import ./samples { Review, opened }
 import ./voting { explaining, vote }
@@ -141,5 +142,29 @@ test "the vote of someone who has left still counts, and an even split is a tie"
     expect hale.send(Server.people.team_size()) == 2
     hale.send(Server.verdicts.close(coat))
     expect hale.open_tab("/samples/{coat}").texts(css(".count strong")) == ["Tie", "Tie"]
+  })
+}
+
+test "a verdict and its sales keep the names that people had, beside today's" {
+  play(() => {
+    (hale, ali, can, ece) = (head_buyer(), joined("Ali"), joined("Can"), joined("Ece"))
+    coat = voted_on(hale, "Coat", [ali], [can])
+    enter(hale, coat, sold(150))
+    take_name(ali, "Ali Kaya")
+    take_name(can, "Ali")
+    take_name(hale, "Hale Demir")
+
+    tab = ece.open_tab("/samples/{coat}")
+    expect tab.texts(css("#said-yes b")) == ["Ali (now Ali Kaya)"]
+    expect tab.texts(css("#said-no b")) == ["Can (now Ali)"]
+    expect tab.has_text(css("main"), "Closed by Hale (now Hale Demir) on Mar 1, 2027.")
+
+    enter(hale, coat, sold(160))
+    take_name(can, "Can")
+    tab.reload()
+    tab.click("Who entered what")
+    expect tab.texts(css("#log small")).map(line => Text(line.cut_text(" · ").0))
+      == ["Hale Demir", "Hale (now Hale Demir)"]
+    expect tab.texts(css("#said-no b")) == ["Can"]
   })
 }
