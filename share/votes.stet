@@ -7,8 +7,14 @@ pub data Vote { choice: Choice, reason: Reason = "" }
 // Nobody is ever left with no say, and nobody outweighs more than ten others.
 pub type Weight = Int where 1 <= it <= 10
 
-// A vote as a verdict keeps it, with the weight that its voter had at the close.
-pub data CountedVote { voter_id: Text, choice: Choice, reason: Reason = "", weight: Weight }
+// A vote as a verdict keeps it, with the weight and the name that its voter had at the close.
+pub data CountedVote {
+  voter_id: Text,
+  choice: Choice,
+  reason: Reason = "",
+  weight: Weight,
+  voter_name: Text? = none,  // Votes from before names were kept have none.
+}
 
 // How much is on each side, in weight or in people.
 pub data Tally { yes: Int, no: Int }

@@ -1,7 +1,8 @@
-// Proves that later sales never alter the verdict that someone is sent. `State.rules` keeps the
-// saved verdict as it was, so these compare any two States that have it, whatever sales and other
-// verdicts each has. Nothing calls this code.
+// Proves that later sales and changes of name never alter the verdict that someone is sent.
+// `State.rules` keeps the saved verdict as it was, so these hold of any State that has it, whatever
+// sales, names and other verdicts that has. Nothing calls this code.
 import server/backend { User }
+import ../share/votes { plain_tally, weighted_tally }
 import ./archive
 import ./samples
 import ./state { State }
@@ -18,13 +19,32 @@ pub proof fn a_samples_screen_keeps_its_verdict(
   id: Text,
 ) {
   require share_verdict(earlier, later, id)
-  require identical(earlier.names, later.names)  // A verdict shows people by today's names.
+  require identical(earlier.names, later.names)  // The next proof is for when they differ.
 
   claim if samples.get(user, earlier, id) returns first
       and samples.get(user, later, id) returns second {
     first.stage is :closed(was)
       and second.stage is :closed(now)
       and identical(now.verdict, was.verdict)
+  }
+}
+
+// Nothing here is read from today's names or sales, so no change to those can alter it.
+pub proof fn a_samples_screen_keeps_who_said_what(user: User, db: State, id: Text) {
+  claim if db.verdicts.row(id) is some(saved) and samples.get(user, db, id) returns page {
+    page.stage is :closed(review)
+      and review.verdict.weighted == weighted_tally(saved.votes)
+      and review.verdict.plain == plain_tally(saved.votes)
+      and (saved.closer_name is none or saved.closer_name == review.verdict.closed_by)
+      and review.verdict.votes.size == saved.votes.size
+      and every vote in saved.votes {
+        review.verdict.votes.any(it => {
+          (vote.voter_name is none or vote.voter_name == it.name)
+            and it.choice == vote.choice
+            and it.reason == vote.reason
+            and it.weight == vote.weight
+        })
+      }
   }
 }
 

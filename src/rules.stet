@@ -54,6 +54,18 @@ fn verdicts_are_signed(before: State, after: State, tx: Tx) -> Bool {
   })
 }
 
+fn verdicts_keep_names(before: State, after: State) -> Bool {
+  after.verdicts.all_changes(before.verdicts, (_, _, now) => {
+    verdict = now else return true
+    is_name_of(before, verdict.closed_by, verdict.closer_name)
+      and verdict.votes.all(vote => is_name_of(before, vote.voter_id, vote.voter_name))
+  })
+}
+
+fn is_name_of(db: State, person_id: Str, kept: Text?) -> Bool {
+  kept is some(name) and name == account.name_of(db, person_id)
+}
+
 fn verdicts_have_votes(before: State, after: State) -> Bool {
   after.verdicts.all_changes(before.verdicts, (_, _, now) => now?.votes.size != 0)
 }
@@ -98,6 +110,7 @@ fn corrections_are_kept(before: State, after: State, tx: Tx) -> Bool {
     entries = new_entries else return false
     latest = entries.last() else return false
     latest.entered_by == tx.user_id
+      and is_name_of(before, tx.user_id, latest.signed_as)
       and latest.entered_at == tx.now
       and entries[..entries.size - 1] == (old_entries else [])
   })

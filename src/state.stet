@@ -10,6 +10,7 @@ import server/store
 import ../share/garment { Garment }
 import ../share/votes { Choice, CountedVote, Reason }
 import ../share/weights { Outcome }
+import ./account
 import ./names
 import ./roles { Role }
 import ./weighing
@@ -28,9 +29,19 @@ pub data Sample { design: Design, opened_at: Moment }
 
 pub data Ballot { choice: Choice, reason: Reason = "" }
 
-pub data Verdict { closed_at: Moment, closed_by: Text, votes: List<CountedVote> }
+pub data Verdict {
+  closed_at: Moment,
+  closed_by: Text,
+  votes: List<CountedVote>,
+  closer_name: Text? = none,  // Verdicts from before names were kept have none.
+}
 
-pub data OutcomeEntry { outcome: Outcome, entered_by: Text, entered_at: Moment }
+pub data OutcomeEntry {
+  outcome: Outcome,
+  entered_by: Text,
+  entered_at: Moment,
+  signed_as: Text? = none,  // Entries from before names were kept have none.
+}
 
 // access.stet says who may see which of these rows.
 pub type State {
@@ -166,6 +177,12 @@ pub State is saved_state.Stored {
       verdicts_are_signed(before, after, tx),
     )
     proved require kept_signed
+
+    kept_named = tx.keeps_rule(
+      "a verdict keeps the names that its voters and its closer had at the close",
+      verdicts_keep_names(before, after),
+    )
+    proved require kept_named
 
     kept_voted =
       tx.keeps_rule("a verdict has at least one vote", verdicts_have_votes(before, after))

@@ -16,7 +16,7 @@ fn broken_by(user_id: Str, make_edit: fn(edit State)) -> Text? {
 // Ali and Nur have voted on "open". Ali weighs 6, since his yes to "sold" was right.
 fn starting_state() -> State {
   var db = State {}
-  db.names.insert("nur", "Nur")
+  for id in ["ali", "hale", "nur"] { db.names.insert(id, name_for(id)) }
   db.senders.insert("selin", "deniz")
   db.drafts.insert("draft", Design { garment: dress("Draft") })
   db.samples.insert("open", sample(100))
@@ -32,18 +32,30 @@ fn starting_state() -> State {
   db
 }
 
+table name_for(id: Str) -> UserName {
+  "ali"  => "Ali"
+  "hale" => "Hale"
+  "nur"  => "Nur"
+  else   => "?"
+}
+
 fn fair_verdict() -> Verdict { verdict([counted("ali", :yes, 6), counted("nur", :no, 5)]) }
 
 fn entry(entered_by: Str, outcome: Outcome) -> OutcomeEntry {
-  OutcomeEntry { outcome, entered_by, entered_at: Moment.epoch() }
+  OutcomeEntry { outcome, entered_by, entered_at: Moment.epoch(), signed_as: name_for(entered_by) }
 }
 
 fn counted(voter_id: Str, choice: Choice, weight: votes.Weight) -> CountedVote {
-  CountedVote { voter_id, choice, weight }
+  CountedVote { voter_id, choice, weight, voter_name: name_for(voter_id) }
 }
 
 fn verdict(counted_votes: List<CountedVote>) -> Verdict {
-  Verdict { closed_at: Moment.epoch(), closed_by: "hale", votes: counted_votes }
+  Verdict {
+    closed_at: Moment.epoch(),
+    closed_by: "hale",
+    votes: counted_votes,
+    closer_name: "Hale",
+  }
 }
 
 fn ballot(owner: Str, choice: Choice) -> Private<Ballot> { Private(owner, Ballot { choice }) }
@@ -64,8 +76,8 @@ fn close(edit db: State, id: Str, reached: Verdict) {
 
 test "only a head buyer can set someone else's name" {
   rule = "only a head buyer can set someone else's name"
-  expect broken_by(each("ali", "hale"), db => db.names.put("ali", "Ali")) is none
-  expect broken_by("can", db => db.names.put("ali", "Ali")) == rule
+  expect broken_by(each("ali", "hale"), db => db.names.put("ali", "Ali K.")) is none
+  expect broken_by("can", db => db.names.put("ali", "Ali K.")) == rule
 }
 
 test "nobody is given a name that reads like someone else's" {
@@ -140,6 +152,16 @@ test "a verdict says who closed the vote, and when" {
   expect broken_by("hale", db => close(edit db, "open", forged)) == rule
 }
 
+test "a verdict keeps the names that its voters and its closer had at the close" {
+  rule = "a verdict keeps the names that its voters and its closer had at the close"
+  (fair, wrong_name) = (fair_verdict(), each(none, some(Text("Ali"))))
+  forged = each(Verdict { ..fair, closer_name: wrong_name }, verdict([
+    fair.votes[0],
+    CountedVote { ..fair.votes[1], voter_name: wrong_name },
+  ]))
+  expect broken_by("hale", db => close(edit db, "open", forged)) == rule
+}
+
 test "a verdict has at least one vote" {
   rule = "a verdict has at least one vote"
   expect broken_by("hale", db => close(edit db, each("unvoted", "open"), verdict([]))) == rule
@@ -158,6 +180,8 @@ test "a verdict and its sample are never changed or removed" {
   rule = "a verdict and its sample are never changed or removed"
   heavier = verdict([counted("ali", :yes, 6)])
   expect broken_by("hale", db => db.verdicts.put("closed", heavier)) == rule
+  renamed = verdict([CountedVote { ..counted("ali", :yes, 5), voter_name: "Ali Kaya" }])
+  expect broken_by("hale", db => db.verdicts.put("closed", renamed)) == rule
   expect broken_by("hale", db => db.verdicts.remove("closed")) == rule
   expect broken_by("hale", db => db.samples.remove("closed")) == rule
 }
@@ -180,6 +204,9 @@ test "a correction is signed and dated, and leaves the earlier figures on record
     [second],
     [second, second],
     [first, entry("ali", :not_made)],
+    [first, OutcomeEntry { ..second, signed_as: "Ali" }],
+    [first, OutcomeEntry { ..second, signed_as: none }],
+    [OutcomeEntry { ..first, signed_as: "Hale Demir" }, second],
     [first, OutcomeEntry { ..second, entered_at: Moment.epoch() + 1s }],
   )
   expect broken_by("hale", db => db.outcomes.put("closed", log)) == rule
