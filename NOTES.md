@@ -5,10 +5,6 @@
   Nothing recorded that, so it waits like any old one, until its link expires or the next head buyer
   or admin is disabled or demoted. After upgrading, look under People for anyone who is "Invited"
   with no sender, and withdraw the invitation or send it again.
-- **Should a verdict keep the names that people had at the close?** Here it shows today's names.
-  Nobody can take a colleague's, but they can take one that a colleague has given up, or spell it
-  with a lookalike letter from another alphabet. That changes how an old verdict reads, but none of
-  its figures. Verdicts could save the names instead, or only head buyers could change one.
 
 ## Rules that must always hold
 Who may do what:
@@ -32,7 +28,8 @@ Voting:
    everyone sees each vote with its voter's name, reason and weight.
 4. A verdict counts every vote once, at the weight that its voter had at the close. It has at least
    one vote, says who closed it and when, and leaves no ballots behind.
-5. A verdict never changes and is never removed, whatever sells later.
+5. A verdict never changes and is never removed. No later change of name or sales alters its figures,
+   or the names that it kept.
 
 Weights:
 
@@ -48,6 +45,9 @@ Weights:
 ## Other rules that a user would notice
 - A vote can be changed or taken back until the close. It may have a short reason, which is dropped
   if the vote changes sides.
+- A verdict keeps the names that its voters and its closer had at the close, and each entry under
+  "Who entered what" keeps the name that it was signed with. If today's name is different at all,
+  both are shown, as in "Can (now Ali)".
 - Equal weight on both sides is a tie, which is neither a yes nor a no.
 - A vote that nobody has voted in can't be closed, only withdrawn.
 - Withdrawing a vote throws its votes away unseen, and puts the sample back among the drafts.

@@ -16,6 +16,22 @@ pub fn name_of(db: State, user_id: Str) -> UserName {
   db.names.get(user_id) else "?"
 }
 
+// The name that a verdict or an entry kept for someone. One that kept none shows today's.
+pub fn name_then(db: State, user_id: Str, kept: Text?) -> Text {
+  claim if kept is some(name) { result == name } else { result == name_of(db, user_id) }
+
+  if kept is some(name) { name } else { name_of(db, user_id) }
+}
+
+// Their name today, if that isn't the one that was kept.
+pub fn name_now(db: State, user_id: Str, kept: Text?) -> Text? {
+  claim (result is none) == (name_then(db, user_id, kept) == name_of(db, user_id))
+  claim if result is some(name) { name == name_of(db, user_id) }
+
+  today = name_of(db, user_id)
+  if kept is none or kept == today { none } else { today }
+}
+
 const name_is_taken = "Someone else has that name. Add a surname or an initial."
 
 // A verdict shows its voters by name alone, so no two people may share one.

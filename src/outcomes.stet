@@ -10,7 +10,13 @@ import ./state { OutcomeEntry, State }
 // back.
 pub data Standing { sample_id: Text, outcome: Outcome, revision: Int }
 
-pub data ShownEntry { outcome: Outcome, entered_by: Text, entered_at: Moment }
+// `entered_by_now` is none unless their name has changed since.
+pub data ShownEntry {
+  outcome: Outcome,
+  entered_by: Text,
+  entered_by_now: Text?,
+  entered_at: Moment,
+}
 
 pub fn standing(db: State, user: User, sample_id: Str) -> Standing {
   claim result.sample_id == sample_id and result.outcome == db.outcome(sample_id)
@@ -22,9 +28,20 @@ pub fn standing(db: State, user: User, sample_id: Str) -> Standing {
 
 // Gives the newest first.
 pub fn log(db: State, user: User, sample_id: Str) -> List<ShownEntry> {
+  spec saved = db.outcomes.row(sample_id) else []
+  claim result.size == saved.size
+  claim every i in 0..saved.size {
+    (entry, sent) = (saved[i], result[saved.size - 1 - i])
+    sent.outcome == entry.outcome
+      and sent.entered_at == entry.entered_at
+      and sent.entered_by == account.name_then(db, entry.entered_by, entry.signed_as)
+      and sent.entered_by_now == account.name_now(db, entry.entered_by, entry.signed_as)
+  }
+
   access.outcome_log(db, user, sample_id).reversed().map(entry => ShownEntry {
     outcome: entry.outcome,
-    entered_by: account.name_of(db, entry.entered_by),
+    entered_by: account.name_then(db, entry.entered_by, entry.signed_as),
+    entered_by_now: account.name_now(db, entry.entered_by, entry.signed_as),
     entered_at: entry.entered_at,
   })
 }
@@ -48,6 +65,7 @@ export mutation record(
   if outcome == db.outcome(id) { return }
 
   var entries = access.outcome_log(db, user, id)
-  entries.push(OutcomeEntry { outcome, entered_by: tx.user_id, entered_at: tx.now })
+  signed_as = account.name_of(db, tx.user_id)
+  entries.push(OutcomeEntry { outcome, entered_by: tx.user_id, entered_at: tx.now, signed_as })
   db.outcomes.put(id, entries)
 }

@@ -56,6 +56,7 @@ export query get(user: User, db: State, id: Text) -> SamplePage {
       (:open(_), none) => true
       (:closed(review), some(saved)) => review.verdict.is_true_to(saved, db, user.id)
         and review.standing == outcomes.standing(db, user, id)
+        and review.log == outcomes.log(db, user, id)
       else => false
     }
   }

@@ -7,21 +7,31 @@ import ./account
 import ./state { State, Verdict }
 import ./weighing
 
-pub data NamedVote { name: Text, is_mine: Bool, choice: Choice, reason: Text, weight: Int }
+pub data NamedVote {
+  name: Text,
+  name_now: Text?,  // This is none unless their name has changed since the close.
+  is_mine: Bool,
+  choice: Choice,
+  reason: Text,
+  weight: Int,
+}
 
 // `votes` has the heaviest first.
 pub data ShownVerdict {
   closed_at: Moment,
   closed_by: Text,
+  closed_by_now: Text?,
   weighted: Tally,
   plain: Tally,
   votes: List<NamedVote>,
 }
 
-// Whether this has just the saved verdict's votes, at their saved weights, and adds up those.
+// Whether this has just the saved verdict's votes, at their saved weights and under their saved
+// names, and adds up those.
 pub spec fn ShownVerdict.is_true_to(self, saved: Verdict, db: State, viewer_id: Str) -> Bool {
   saved_votes = saved.votes.map(it => NamedVote {
-    name: account.name_of(db, it.voter_id),
+    name: account.name_then(db, it.voter_id, it.voter_name),
+    name_now: account.name_now(db, it.voter_id, it.voter_name),
     is_mine: it.voter_id == viewer_id,
     choice: it.choice,
     reason: it.reason,
@@ -32,7 +42,8 @@ pub spec fn ShownVerdict.is_true_to(self, saved: Verdict, db: State, viewer_id: 
     and @weighted == weighted_tally(saved.votes)
     and @plain == plain_tally(saved.votes)
     and @closed_at == saved.closed_at
-    and @closed_by == account.name_of(db, saved.closed_by)
+    and @closed_by == account.name_then(db, saved.closed_by, saved.closer_name)
+    and @closed_by_now == account.name_now(db, saved.closed_by, saved.closer_name)
 }
 
 pub fn shown(db: State, user: User, verdict: Verdict) -> ShownVerdict {
@@ -43,7 +54,8 @@ pub fn shown(db: State, user: User, verdict: Verdict) -> ShownVerdict {
   claim result.weighted.no == result.votes.sum(it => if it.choice is :no { it.weight } else { 0 })
 
   named = verdict.votes.map(vote => NamedVote {
-    name: account.name_of(db, vote.voter_id),
+    name: account.name_then(db, vote.voter_id, vote.voter_name),
+    name_now: account.name_now(db, vote.voter_id, vote.voter_name),
     is_mine: vote.voter_id == user.id,
     choice: vote.choice,
     reason: vote.reason,
@@ -52,14 +64,15 @@ pub fn shown(db: State, user: User, verdict: Verdict) -> ShownVerdict {
 
   ShownVerdict {
     closed_at: verdict.closed_at,
-    closed_by: account.name_of(db, verdict.closed_by),
+    closed_by: account.name_then(db, verdict.closed_by, verdict.closer_name),
+    closed_by_now: account.name_now(db, verdict.closed_by, verdict.closer_name),
     weighted: weighted_tally(verdict.votes),
     plain: plain_tally(verdict.votes),
     votes: named.sorted_by(vote => (-vote.weight, vote.name[..])),
   }
 }
 
-// Each weight is copied into the verdict, which is how later sales leave it alone.
+// Each weight and name is copied into the verdict, which is how later changes leave it alone.
 export mutation close(buyer: Staff, edit db: State, edit tx: Tx, id: Text) {
   // It's never refused while there's a vote to count, so a refusal can't give its votes away.
   claim succeeds == ((old db).is_open(id) and (old db).turnout(id) > 0)
@@ -72,7 +85,13 @@ export mutation close(buyer: Staff, edit db: State, edit tx: Tx, id: Text) {
   }
 
   counted = db.voters(id).map(voter_id => count(db, buyer, id, voter_id))
-  db.verdicts.insert(id, Verdict { closed_at: tx.now, closed_by: tx.user_id, votes: counted })
+  db.verdicts.insert(id, Verdict {
+    closed_at: tx.now,
+    closed_by: tx.user_id,
+    votes: counted,
+    closer_name: account.name_of(db, tx.user_id),
+  })
+
   db.clear_ballots(id)
 }
 
@@ -83,5 +102,6 @@ fn count(db: State, buyer: Staff, sample_id: Str, voter_id: Str) -> CountedVote 
     choice: ballot.choice,
     reason: ballot.reason,
     weight: weighing.weight_of(db, voter_id),
+    voter_name: account.name_of(db, voter_id),
   }
 }

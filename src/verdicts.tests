@@ -168,3 +168,16 @@ test "a verdict and its sales keep the names that people had, beside today's" {
     expect tab.texts(css("#said-no b")) == ["Can"]
   })
 }
+
+test "a name that was borrowed for one vote hides nobody, in either language" {
+  play(() => {
+    (hale, can) = (head_buyer(), joined("Can"))
+    coat = opened(hale, "Coat")
+    vote(can, coat, :no)
+    take_name(can, "Ali")
+    hale.send(Server.verdicts.close(coat))
+    take_name(can, "Can")
+    expect can.open_tab("/samples/{coat}").texts(css("#said-no b")) == ["Ali (now Can) (you)"]
+    expect hale.open_tab("/samples/{coat}?lang=tr").texts(css("#said-no b")) == ["Ali (şimdi Can)"]
+  })
+}

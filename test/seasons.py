@@ -2,7 +2,8 @@
 """Plays many seasons through the built server, and checks what it sends against a plain model.
 
 Several votes are open at once, each with a target of its own. People change, explain and take back
-their votes, the buyer withdraws samples and corrects sales, and the server is killed now and then.
+their votes and take each other's old names, the buyer withdraws samples and corrects sales, and the
+server is killed now and then.
 
 The number of verdicts is the first argument, and a seed is the second. It prints how long the
 heaviest calls take at the end.
@@ -14,6 +15,7 @@ from built_server import PASSWORD, Client, Server, check, signed_in
 VERDICTS = int(sys.argv[1]) if len(sys.argv) > 1 else 200
 SEED = int(sys.argv[2]) if len(sys.argv) > 2 else 1
 TEAM_SIZE = 12
+NAMES = [f"Person {number}" for number in range(1, TEAM_SIZE + 4)]  # Few are spare, so they change hands.
 MOST_OPEN = 4
 MOST_PIECES = 1_000_000
 TARGETS = [1, 2, 40, 100, 750, MOST_PIECES]
@@ -40,6 +42,8 @@ class Sample:
     will_sell: bool  # This only steers the votes and the first sales.
     votes: dict = dataclasses.field(default_factory=dict)  # by voter
     weights: dict = dataclasses.field(default_factory=dict)  # by voter, as they were at the close
+    names: dict = dataclasses.field(default_factory=dict)  # by person, as they were at the close
+    signatures: list = dataclasses.field(default_factory=list)  # the buyer's name at each outcome
     outcomes: list = dataclasses.field(default_factory=list)  # oldest first
     place: int = 0  # in the order of everyone's history
 
@@ -64,6 +68,15 @@ class Sample:
         return dict(turnout=len(self.votes), **my_vote)
 
 
+def signed(field, name, person):
+    """The fields that give the name that someone had, and today's if it differs."""
+    return {field: name} | ({f"{field}_now": person.name} if person.name != name else {})
+
+
+def part(record, prefix):
+    return {field: value for field, value in record.items() if field.startswith(prefix)}
+
+
 class Shop:
     """Takes each step in both the server and the model. `reached` counts the cases that came up."""
 
@@ -82,6 +95,12 @@ class Shop:
         time.sleep(0.002)  # The server orders its lists by the millisecond.
 
     # Steps
+
+    def rename(self, person):
+        name = random.choice([name for name in NAMES if all(name != other.name for other in self.team)])
+        person.call("account/rename", change=dict(was=person.name, now=name))
+        person.name = name
+        self.reached["closer renamed" if person is self.buyer else "voter renamed"] += bool(self.closed)
 
     def add_sample(self):
         garment = dict(name="Coat", kind="coat", color="navy", price=900, target=1, notes="Wool. " * 40)
@@ -129,6 +148,7 @@ class Shop:
         self.buyer.call("verdicts/close", id=sample.id)
         self.move_to_the_end(sample)
         sample.weights = {voter: self.weight(voter) for voter in sample.votes}
+        sample.names = {colleague: colleague.name for colleague in self.team}
         self.open.remove(sample)
         self.closed.append(sample)
         person.is_refused("already closed", "voting/cast", id=sample.id, choice="no")
@@ -154,6 +174,7 @@ class Shop:
             if not (outcome is sales and isinstance(sample.outcome(), dict)):
                 self.move_to_the_end(sample)
             sample.outcomes.append(outcome)
+            sample.signatures.append(self.buyer.name)
         self.reached[f"{was} became {sample.judgment(person)}"] += 1
         self.check_verdict(sample, person)
         check(person.call("history/my_weight"), self.weight(person))
@@ -164,6 +185,8 @@ class Shop:
             self.add_sample()
         elif self.closed and random.random() < 0.08:
             self.enter_outcome(person)
+        elif random.random() < 0.03:
+            self.rename(person)
         else:
             steps = {self.cast: 70, self.explain: 18, self.take_back: 6, self.close: 5, self.withdraw: 1}
             [step] = random.choices(list(steps), list(steps.values()))
@@ -179,9 +202,14 @@ class Shop:
     def check_verdict(self, sample, person):
         review = person.call("samples/get", id=sample.id)["stage"]["closed"]
         verdict = review["verdict"]
-        votes = [dict(name=voter.name, is_mine=voter is person, weight=sample.weights[voter], **vote) for voter, vote in sample.votes.items()]
+        votes = [
+            vote | signed("name", sample.names[voter], voter) | dict(is_mine=voter is person, weight=sample.weights[voter])
+            for voter, vote in sample.votes.items()
+        ]
         check(verdict["votes"], sorted(votes, key=lambda vote: (-vote["weight"], vote["name"])))
         check((verdict["weighted"], verdict["plain"]), sample.tallies())
+        check(part(verdict, "closed_by"), signed("closed_by", sample.names[self.buyer], self.buyer))
+        check([part(entry, "entered_by") for entry in review["log"]], [signed("entered_by", name, self.buyer) for name in sample.signatures[::-1]])
         check(review["standing"]["outcome"], sample.outcome())
         check([entry["outcome"] for entry in review["log"]], sample.outcomes[::-1])
 
@@ -214,6 +242,7 @@ class Shop:
 CASES = [
     "reason kept", "reason dropped", "vote taken back", "votes withdrawn", "close with no votes",
     "close beside another's votes", "right became wrong", "wrong became right", "right became unjudged",
+    "voter renamed", "closer renamed",
     *(f"weight {weight}" for weight in range(1, 11)),
 ]
 

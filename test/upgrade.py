@@ -27,6 +27,22 @@ def waiting(admin):
     return {row["name"]: row.get("invited_by") for row in admin.call("people/list") if row["is_invited"]}
 
 
+def review(viewer, name):
+    [id] = [row["sample"]["id"] for row in viewer.call("archive/list") if row["sample"]["garment"]["name"] == name]
+    return viewer.call("samples/get", id=id)["stage"]["closed"]
+
+
+def old_verdicts_and_entries_show_todays_names():
+    hale, ali = person("Hale"), person("Ali")
+    hale.call("outcomes/record", seen=review(hale, "Coat")["standing"], outcome="in_production")
+    hale.call("account/rename", change=dict(was="Hale", now="Hale Demir"))
+    ali.call("account/rename", change=dict(was="Ali", now="Ali Kaya"))
+    coat = review(ali, "Coat")
+    check([(vote["name"], vote.get("name_now")) for vote in coat["verdict"]["votes"]], [("Ali Kaya", None), ("Can", None)])
+    check((coat["verdict"]["closed_by"], coat["verdict"].get("closed_by_now")), ("Hale Demir", None))
+    check([(entry["entered_by"], entry.get("entered_by_now")) for entry in coat["log"]], [("Hale", "Hale Demir"), ("Hale Demir", None)])
+
+
 def an_old_invitation_ends_when_a_head_buyer_is_disabled():
     admin = person("Admin")
     admin.call("people/set_disabled", id=id_of(admin, "Ece"), is_disabled=True)
@@ -53,6 +69,7 @@ def an_old_invitation_that_is_sent_again_has_a_sender():
 
 
 for case in [
+    old_verdicts_and_entries_show_todays_names,
     an_old_invitation_ends_when_a_head_buyer_is_disabled,
     an_old_invitation_ends_when_an_admin_is_demoted,
     an_old_invitation_that_is_sent_again_has_a_sender,

@@ -49,6 +49,7 @@
   "site/src/verdict.Say.weight: Weight {weight}": "Ağırlık {weight}",
   "site/src/verdict.Say.closed: Closed by {name} on {date}. Each vote keeps the weight that it had then.": "{date} tarihinde {name} kapattı. Her oy, o günkü ağırlığını korur.",
   "site/src/verdict.Say.you: {name} (you)": "{name} (siz)",
+  "site/src/verdict.Say.renamed: {name} (now {today})": "{name} (şimdi {today})",
   "site/src/verdicts_screen.Say.out_of: {right, number} of {all, number}": "{right, number} / {all, number}",
   "site/src/vote_screen.Say.waiting: {count, plural, =0 {You've voted on every sample.} one {# sample is waiting for your vote.} other {# samples are waiting for your vote.}}": "{count, plural, =0 {Bütün numunelere oy verdiniz.} one {# numune oyunuzu bekliyor.} other {# numune oyunuzu bekliyor.}}",
   "site/src/weight_screen.Say.limited: That adds up to {total, number}, but a weight stays between 1 and 10.": "Toplam {total, number} ediyor, ancak ağırlık 1 ile 10 arasında kalır.",

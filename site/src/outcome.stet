@@ -8,7 +8,7 @@ import ../../src/samples { Review }
 import ./garment_words
 import ./outcome_forms { OutcomeButtons }
 import ./outcome_words { JudgmentMark, describe }
-import ./verdict { side_name }
+import ./verdict { known_as, side_name }
 
 table Say               | text: Literal? {
   you_voted(side: Text) | `Your vote: {side}`
@@ -64,10 +64,11 @@ view OutcomeLog(entries: List<ShownEntry>) {
     <summary>{translate("Who entered what")}</summary>
     <ul id="log" class="list">
       for i, entry in entries key i {
+        name = known_as(entry.entered_by, entry.entered_by_now)
         <li>
           <div>
             <span>{describe(entry.outcome)}</span>
-            <small>"{entry.entered_by} · {locale.date_time(entry.entered_at)}"</small>
+            <small>"{name} · {locale.date_time(entry.entered_at)}"</small>
           </div>
         </li>
       }

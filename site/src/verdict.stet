@@ -6,14 +6,20 @@ import ../../share/votes { Choice, Tally }
 import ../../src/verdicts { NamedVote, ShownVerdict }
 import ./bar { Bar, Part }
 
-table Say                        | text: Literal? {
-  score(yes: Int, no: Int)       | `{yes, number} for, {no, number} against`
-  weight(weight: Int)            | `Weight {weight}`
-  closed(name: Text, date: Text) | `Closed by {name} on {date}. Each vote keeps the weight that it had then.`
-  you(name: Text)                | `{name} (you)`
+table Say                          | text: Literal? {
+  score(yes: Int, no: Int)         | `{yes, number} for, {no, number} against`
+  weight(weight: Int)              | `Weight {weight}`
+  closed(name: Text, date: Text)   | `Closed by {name} on {date}. Each vote keeps the weight that it had then.`
+  you(name: Text)                  | `{name} (you)`
+  renamed(name: Text, today: Text) | `{name} (now {today})`
 }
 
 Say is translated
+
+// Both names are shown, so that one that was borrowed for a vote hides nobody.
+pub fn known_as(name: Text, name_now: Text?) -> Text {
+  if name_now is some(today) { say(:renamed(name, today)) } else { name }
+}
 
 pub table side_name(side: Choice?) -> Text {
   some(:yes) => translate("Yes")
@@ -46,6 +52,7 @@ pub view BothTallies(weighted: Tally, plain: Tally) {
 
 pub view VerdictCard(verdict: ShownVerdict) {
   live sides = verdict.votes.sorted_by(vote => Int(vote.choice))
+  live closer = known_as(verdict.closed_by, verdict.closed_by_now)
 
   <div class="card stack">
     <div class="pair">
@@ -59,9 +66,7 @@ pub view VerdictCard(verdict: ShownVerdict) {
     if verdict.weighted.winner() != verdict.plain.winner() {
       <p class="alert">{translate("The weights changed the answer here.")}</p>
     }
-    <small class="muted">
-      {say(:closed(verdict.closed_by, locale.moment_date(verdict.closed_at)))}
-    </small>
+    <small class="muted">{say(:closed(@closer, locale.moment_date(verdict.closed_at)))}</small>
   </div>
 }
 
@@ -95,11 +100,12 @@ view VoterList(title: Str, votes: List<NamedVote>, ...section) {
     if votes.is_empty() { <p class="muted">{translate("Nobody.")}</p> }
     <ul class="list">
       for i, vote in votes key i {
+        name = known_as(vote.name, vote.name_now)
         <li>
           <Avatar name={vote.name}/>
           <div>
             <b>
-              if vote.is_mine { {say(:you(vote.name))} } else { {vote.name} }
+              if vote.is_mine { {say(:you(name))} } else { {name} }
             </b>
             if not vote.reason.is_blank() { <small class="as-typed">{vote.reason}</small> }
           </div>
