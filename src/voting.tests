@@ -61,6 +61,21 @@ test "a reason needs the vote that it was written for" {
   })
 }
 
+test "giving a reason can't move a vote to the other side" {
+  play(() => {
+    (coat, ali) = (opened(head_buyer(), "Coat"), joined("Ali"))
+    vote(ali, coat, :yes)
+    saved = ali.send(explaining(coat, :yes, "Good cloth"))
+    turned = Vote { choice: :no, reason: each("Good cloth", "Poor cut", "") }
+    expect ali.send(Server.voting.explain(coat, Edit.of(saved, turned))) fails e
+      and e.kind is :invalid
+    expect poll(ali).my_vote == Vote { choice: :yes, reason: "Good cloth" }
+
+    ali.open_tab("/samples/{coat}").click("No to Coat")
+    expect poll(ali).my_vote == Vote { choice: :no }
+  })
+}
+
 test "a vote counts once through a bad network and a restart" {
   play(() => {
     (_, ali) = (opened(head_buyer(), "Coat"), joined("Ali"))
