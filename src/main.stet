@@ -22,7 +22,7 @@ import ./routes
 import ./state { database }
 import ./verdicts
 
-// A ballot is only looked at for its own voter, to close its vote, or to check that verdict.
+// A ballot is only looked at for its own voter, to close its vote, or to check a change's rules.
 claim never uses private_rows.read_as except [access.own_vote, access.unseal, state.State.rules]
 claim never uses access.unseal except [verdicts.close]
 

@@ -37,6 +37,15 @@ fn votes_are_own(before: State, after: State, tx: Tx) -> Bool {
   })
 }
 
+fn reasons_keep_sides(before: State, after: State) -> Bool {
+  after.ballots.all_changes(before.ballots, (_, old_ballot, new_ballot) => {
+    (some(old_sealed), some(new_sealed)) = (old_ballot, new_ballot) else return true
+    was = old_sealed.read(private_rows.read_as(old_sealed.owner)) else return false
+    now = new_sealed.read(private_rows.read_as(new_sealed.owner)) else return false
+    now.choice == was.choice or now.reason == ""
+  })
+}
+
 fn withdrawn_votes_are_gone(before: State, after: State) -> Bool {
   after.samples.all_changes(before.samples, (id, _, now) => {
     now is not none or after.ballots.count_under(id) == 0

@@ -154,6 +154,10 @@ pub State is saved_state.Stored {
     )
     proved require kept_own_votes
 
+    kept_reasons =
+      tx.keeps_rule("a vote that changes sides loses its reason", reasons_keep_sides(before, after))
+    proved require kept_reasons
+
     kept_withdrawn = tx.keeps_rule(
       "a withdrawn sample's votes are thrown away",
       withdrawn_votes_are_gone(before, after),

@@ -137,6 +137,14 @@ test "only its voter casts or changes a vote, and only while it's open" {
   expect broken_by(user, db => db.ballots.put((not_open, user), ballot(user, :no))) == rule
 }
 
+test "a vote that changes sides loses its reason" {
+  rule = "a vote that changes sides loses its reason"
+  choice = each(Choice.yes, :no)
+  explained = Private("ali", Ballot { choice, reason: "Good cloth" })
+  broken = broken_by("ali", db => db.ballots.put(("open", "ali"), explained))
+  expect if choice is :yes { broken is none } else { broken == rule }
+}
+
 test "only a head buyer closes a vote, and only an open one" {
   rule = "only a head buyer closes a vote, and only an open one"
   expect broken_by("hale", db => close(edit db, "open", fair_verdict())) is none
