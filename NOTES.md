@@ -44,7 +44,8 @@ Weights:
 
 ## Other rules that a user would notice
 - A vote can be changed or taken back until the close. It may have a short reason, which is dropped
-  if the vote changes sides.
+  if the vote changes sides. A call to give a reason, even an empty one, is refused if it would
+  change the side.
 - A verdict keeps the names that its voters and its closer had at the close, and each entry under
   "Who entered what" keeps the name that it was signed with. If today's name is different at all,
   both are shown, as in "Can (now Ali)".

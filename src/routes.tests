@@ -3,6 +3,7 @@
 import calls { Edit, ExportCall, Seen }
 import messages
 import server/scenarios { TestClient, anonymous }
+import ../share/votes { Vote }
 import ./account { address_of, signed_in }
 import ./drafts { dress }
 import ./main { play }
@@ -47,6 +48,8 @@ fn try_samples(caller: TestClient, id: Text, edit reasons: Set<Text>) {
   attempt(caller, Server.verdicts.close(id), edit reasons)
   attempt(caller, explaining(id, :no, "Stale"), edit reasons)
   attempt(caller, Server.voting.cast(id, :yes), edit reasons)
+  turning = Edit.of(Vote { choice: :yes }, Vote { choice: :no, reason: "Good cloth" })
+  attempt(caller, Server.voting.explain(id, turning), edit reasons)
   attempt(caller, Server.voting.take_back(id), edit reasons)
   attempt(caller, Server.samples.withdraw(id), edit reasons)
 }

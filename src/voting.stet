@@ -32,11 +32,17 @@ export mutation explain(
     db.ballot(id, tx.user_id) == some(Ballot { choice: result.choice, reason: result.reason })
   }
 
+  claim if succeeds { (old db).ballot(id, user.id)?.choice == result.choice }
+  claim if fails { identical(db, old db) }
   claim db.differs_only_at_sample(old db, id)
 
   _ = access.open_sample(db, user, id)
   saved = access.own_vote(db, user, id) else fail calls.invalid("Vote yes or no first.")
   vote = change.over(saved)
+  if vote.choice != saved.choice {
+    fail calls.invalid("Giving a reason can't change your vote. Press Yes or No first.")
+  }
+
   save(edit db, tx, id, vote)
   vote
 }

@@ -364,6 +364,7 @@
   "text: The password is too long. It can be at most {count} bytes.": "Şifre çok uzun. En çok {count} bayt olabilir.",
   "text: The password is too long. It can have at most {count} characters.": "Şifre çok uzun. En çok {count} karakter olabilir.",
   "text: The password is too short. It needs at least {count} characters.": "Şifre çok kısa. En az {count} karakter olmalıdır.",
+  "text: Giving a reason can't change your vote. Press Yes or No first.": "Gerekçe yazmak oyunuzu değiştiremez. Önce Evet ya da Hayır düğmesine basın.",
   "text: The vote on this sample has already closed.": "Bu numunenin oylaması kapandı.",
   "text: There have been too many attempts. Try again later.": "Çok fazla deneme yapıldı. Daha sonra yeniden deneyin.",
   "text: There's nothing here.": "Burada bir şey yok.",
