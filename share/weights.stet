@@ -12,20 +12,28 @@ pub type Outcome = undecided | not_made | in_production | sold(Sales)
 
 pub type Judgment = right | wrong | unjudged
 
-// Returns none unless sales have been entered.
-pub fn Outcome.met_target(self, target: Pieces) -> Bool? {
-  if self is :sold(sales) { sales.sold >= target } else { none }
+// How sales compare with their target. If the shop ran out first, nobody knows whether they'd have
+// reached it.
+pub type Showing = met | missed | sold_out_below
+
+pub fn Sales.showing(self, target: Pieces) -> Showing {
+  if @sold >= target { :met } else if @sold == @made { :sold_out_below } else { :missed }
 }
 
 pub fn judge(choice: Choice, target: Pieces, outcome: Outcome) -> Judgment {
   claim match (outcome, choice) {
+    (:sold(sales), _) if sales.sold == sales.made and sales.made < target => result is :unjudged
     (:sold(sales), :yes) => if sales.sold >= target { result is :right } else { result is :wrong }
     (:sold(sales), :no) => if sales.sold < target { result is :right } else { result is :wrong }
     else => result is :unjudged
   }
 
-  is_seller = outcome.met_target(target) else return :unjudged
-  if is_seller == (choice is :yes) { :right } else { :wrong }
+  :sold(sales) = outcome else return :unjudged
+  match sales.showing(target) {
+    :met => if choice is :yes { :right } else { :wrong }
+    :missed => if choice is :no { :right } else { :wrong }
+    :sold_out_below => :unjudged
+  }
 }
 
 pub const starting_weight = 5

@@ -11,3 +11,13 @@ test "a weight is kept between one and ten only after the whole sum" {
   expect Score { right: 7, wrong: 1 }.weight() == 10
   expect Score { right: 1, wrong: 7 }.weight() == 1
 }
+
+test "a run judges nobody just when it sold out below its target" {
+  short_run = Sales { made: 99, sold: 99 }
+  expect judge(each(:yes, :no), 100, :sold(each(short_run, Sales { made: 1, sold: 1 })))
+    is :unjudged
+  expect judge(:yes, 99, :sold(short_run)) is :right and judge(:no, 99, :sold(short_run)) is :wrong
+
+  unsold = each(Sales { made: 99, sold: 98 }, Sales { made: 1, sold: 0 })
+  expect judge(:yes, 100, :sold(unsold)) is :wrong and judge(:no, 100, :sold(unsold)) is :right
+}

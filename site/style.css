@@ -73,7 +73,8 @@ form > footer { align-items: center }
 /* Sales against the target */
 .meter { width: 100%; height: 42px; overflow: visible }
 .meter .made { fill: var(--border) }
-.meter .sold { fill: var(--destructive) }
+.meter .sold { fill: var(--muted-foreground) }
+.meter.missed .sold { fill: var(--destructive) }
 .meter.met .sold { fill: var(--success) }
 .meter line { stroke: var(--foreground); stroke-width: 2 }
 .meter text { fill: var(--foreground); font-size: .9em }

@@ -5,6 +5,7 @@ import ../share/votes { Tally }
 import ../share/weights { PiecesSold, Sales }
 import ./account { joined, signed_in }
 import ./drafts { head_buyer }
+import ./history { column }
 import ./main { play }
 import ./samples { opened }
 import ./verdicts { review_of, verdict_on }
@@ -150,7 +151,10 @@ test "the sales form explains an impossible figure, and warns of a run below the
     tab.click("Enter sales")
     save_sales(tab, "99", "120")
     expect tab.is_visible("You can't sell more than were made.")
-    expect tab.has_text(css("form"), "fewer than the target")
+    expect tab.has_text(
+      css("form"),
+      "fewer than the target. If every piece sells, no call is right",
+    )
     save_sales(tab, "80", "80")
     expect tab.attribute(css(".meter .sold"), "width") == "80%"
       and tab.count(css(".meter.met")) == 0
@@ -196,5 +200,66 @@ test "a sales form that was open during another buyer's correction doesn't silen
     tab.click("Save sales")
     expect tab.has_text(css("body"), "has changed since")
     expect review_of(hale, coat).standing.outcome == sold(150)
+  })
+}
+
+// ## A short run that sells out
+
+// What Ali and Ece, who said yes, and Can, who said no, are shown after some sales.
+data Shown { status: Text, weights: List<Text>, results: List<Text>, record: Text, red_marks: Int }
+
+fn shown_to(team: [TestClient], id: Text) -> Shown {
+  (sample, archive) = (team[0].open_tab("/samples/{id}"), team[0].open_tab("/verdicts"))
+  expect sample.texts(css("#weighted strong, #weighted p")) == ["Yes", "10 for, 5 against"]
+  (status, records) = (column(archive, 8)[0], archive.texts(css(".stats dd")))
+  expect sample.is_visible(status) and records[0] == records[1]
+
+  histories = team.map(person => person.open_tab("/weight"))
+  Shown {
+    status,
+    weights: histories.map(tab => copy tab.texts(css(".sum dd"))[3]),
+    results: histories.map(tab => copy column(tab, 7)[0]),
+    record: records[0],
+    red_marks: sample.count(css(".badge.danger, .meter.missed, #my-call .danger"))
+      + archive.count(css(".badge.danger")),
+  }
+}
+
+test "a run that sells out below its target judges nobody, and any other run does" {
+  play(() => {
+    (hale, team) = (head_buyer(), ["Ali", "Ece", "Can"].map(name => joined(name)))
+    coat = voted_on(hale, "Coat", team[..2], team[2..])
+    sold_out = Shown {
+      status: "Sold out below target",
+      weights: ["5", "5", "5"],
+      results: ["No change", "No change", "No change"],
+      record: "0 of 0",
+      red_marks: 0,
+    }
+
+    enter(hale, coat, :sold(Sales { made: 60, sold: 60 }))
+    expect shown_to(team, coat) == sold_out
+
+    enter(hale, coat, :sold(Sales { made: 60, sold: 59 }))
+    expect shown_to(team, coat) == Shown {
+      status: "Missed its target",
+      weights: ["4", "4", "6"],
+      results: ["Wrong call", "Wrong call", "Right call"],
+      record: "0 of 1",
+      red_marks: 4,
+    }
+
+    enter(hale, coat, :sold(Sales { made: 99, sold: 99 }))
+    expect shown_to(team, coat) == sold_out
+    expect hale.open_tab("/samples/{coat}?lang=tr").is_visible("Hedefin altında tükendi")
+
+    enter(hale, coat, :sold(Sales { made: 100, sold: 100 }))
+    expect shown_to(team, coat) == Shown {
+      status: "Met its target",
+      weights: ["6", "6", "4"],
+      results: ["Right call", "Right call", "Wrong call"],
+      record: "1 of 1",
+      red_marks: 0,
+    }
   })
 }

@@ -18,7 +18,8 @@ pub fn judgment(db: State, person_id: Str, sample_id: Str) -> Judgment {
   claim if db.verdicts.row(sample_id) is some(closed)
       and closed.votes.first_where(it => it.voter_id == person_id) is some(theirs)
       and db.samples.row(sample_id) is some(tested)
-      and db.outcome(sample_id) is :sold(sales) {
+      and db.outcome(sample_id) is :sold(sales)
+      and (sales.sold >= tested.design.garment.target or sales.sold < sales.made) {
     is_right = (theirs.choice is :yes) == (sales.sold >= tested.design.garment.target)
     if is_right { result is :right } else { result is :wrong }
   } else {
@@ -29,4 +30,22 @@ pub fn judgment(db: State, person_id: Str, sample_id: Str) -> Judgment {
   vote = verdict.votes.first_where(it => it.voter_id == person_id) else return :unjudged
   sample = db.samples.get(sample_id) else return :unjudged
   judge(vote.choice, sample.design.garment.target, db.outcome(sample_id))
+}
+
+// Everyone weighs just what they would if that run's sales had never been entered.
+pub proof fn a_short_run_that_sells_out_moves_no_weight(
+  entered: State,
+  unentered: State,
+  sample_id: Text,
+  person_id: Text,
+) {
+  require identical(entered.samples, unentered.samples)
+    and identical(entered.verdicts, unentered.verdicts)
+    and entered.outcomes.differs_only_at(unentered.outcomes, sample_id)
+  require unentered.outcome(sample_id) is not :sold(_)
+  require entered.samples.row(sample_id) is some(tested)
+    and entered.outcome(sample_id) is :sold(sales)
+    and sales.sold == sales.made < tested.design.garment.target
+
+  claim weight_of(entered, person_id) == weight_of(unentered, person_id)
 }

@@ -50,8 +50,13 @@ class Sample:
     def outcome(self):
         return self.outcomes[-1] if self.outcomes else "undecided"
 
+    def ran_out(self):
+        """Whether every piece made has sold, and that's fewer than the target."""
+        sales = self.outcome()["sold"] if isinstance(self.outcome(), dict) else None
+        return sales is not None and sales["sold"] == sales["made"] and sales["made"] < self.target
+
     def judgment(self, person):
-        if person not in self.votes or not isinstance(self.outcome(), dict):
+        if person not in self.votes or not isinstance(self.outcome(), dict) or self.ran_out():
             return "unjudged"
         right_choice = "yes" if self.outcome()["sold"]["sold"] >= self.target else "no"
         return "right" if self.votes[person]["choice"] == right_choice else "wrong"
@@ -163,7 +168,7 @@ class Shop:
         sample = random.choice(self.closed if is_correction else waiting)
         is_seller = random.random() < 0.5 if is_correction else sample.will_sell
         sold = random.choice([sample.target, MOST_PIECES] if is_seller else [0, sample.target - 1])
-        sales = dict(sold=dict(made=random.choice([max(sold, 1), MOST_PIECES]), sold=sold))
+        sales = dict(sold=dict(made=random.choice([max(sold, 1), min(sold + 1, MOST_PIECES), MOST_PIECES]), sold=sold))
         outcome = random.choice([sales] * 7 + ["not_made", "in_production", "undecided"])
 
         seen = dict(sample_id=sample.id, outcome=sample.outcome(), revision=len(sample.outcomes))
@@ -175,6 +180,7 @@ class Shop:
                 self.move_to_the_end(sample)
             sample.outcomes.append(outcome)
             sample.signatures.append(self.buyer.name)
+        self.reached["sold out below target"] += sample.ran_out()
         self.reached[f"{was} became {sample.judgment(person)}"] += 1
         self.check_verdict(sample, person)
         check(person.call("history/my_weight"), self.weight(person))
@@ -242,7 +248,7 @@ class Shop:
 CASES = [
     "reason kept", "reason dropped", "vote taken back", "votes withdrawn", "close with no votes",
     "close beside another's votes", "right became wrong", "wrong became right", "right became unjudged",
-    "voter renamed", "closer renamed",
+    "voter renamed", "closer renamed", "sold out below target",
     *(f"weight {weight}" for weight in range(1, 11)),
 ]
 

@@ -32,6 +32,12 @@ def review(viewer, name):
     return viewer.call("samples/get", id=id)["stage"]["closed"]
 
 
+def an_old_run_that_sold_out_moves_no_weight_and_no_verdict():
+    for voter in [person("Ali"), person("Can")]:
+        check(voter.call("history/my_weight"), 5)
+        check(review(voter, "Skirt")["verdict"]["weighted"], dict(yes=4, no=6))
+
+
 def old_verdicts_and_entries_show_todays_names():
     hale, ali = person("Hale"), person("Ali")
     hale.call("outcomes/record", seen=review(hale, "Coat")["standing"], outcome="in_production")
@@ -69,6 +75,7 @@ def an_old_invitation_that_is_sent_again_has_a_sender():
 
 
 for case in [
+    an_old_run_that_sold_out_moves_no_weight_and_no_verdict,
     old_verdicts_and_entries_show_todays_names,
     an_old_invitation_ends_when_a_head_buyer_is_disabled,
     an_old_invitation_ends_when_an_admin_is_demoted,

@@ -249,8 +249,8 @@
   "text: You can't sell more than were made.": "Satılan adet, üretilenden fazla olamaz.",
   "text: Pieces made": "Üretilen adet",
   "text: Pieces sold": "Satılan adet",
-  "text: That's fewer than the target, so it counts as a miss even if it sold out.": "Bu, hedeften az. Hepsi satılsa bile hedef tutmamış sayılır.",
-  "text: This changes its voters' weights from now on. No verdict changes.": "Bu, oy verenlerin bundan sonraki ağırlığını değiştirir. Hiçbir karar değişmez.",
+  "text: That's fewer than the target. If every piece sells, no call is right or wrong and no weight changes. If any is left unsold, a no is right.": "Bu, hedeften az. Hepsi satılırsa hiçbir tahmin doğru ya da yanlış sayılmaz ve ağırlıklar değişmez. Satılmayan kalırsa hayır oyu doğru çıkar.",
+  "text: This can change its voters' weights from now on. No verdict changes.": "Bu, oy verenlerin bundan sonraki ağırlığını değiştirebilir. Hiçbir karar değişmez.",
   "text: Save sales": "Satışları kaydet",
   "text: Remove the sales": "Satışları kaldır",
   "text: Right call": "Doğru tahmin",
@@ -258,6 +258,8 @@
   "text: No change": "Etkisi yok",
   "text: Met its target": "Hedefi tuttu",
   "text: Missed its target": "Hedefi tutmadı",
+  "text: Sold out below target": "Hedefin altında tükendi",
+  "text: A run that sells out below its target changes nobody's weight.": "Hedefin altında tükenen bir üretim kimsenin ağırlığını değiştirmez.",
   "text: Not decided": "Karar bekliyor",
   "text: Not made": "Üretilmedi",
   "text: In production": "Üretimde",
@@ -328,9 +330,9 @@
   "text: See them all": "Tümünü gör",
   "text: Only your latest calls are drawn.": "Yalnızca son tahminleriniz çizildi.",
   "text: Your vote's weight": "Oyunuzun ağırlığı",
-  "text: A yes is right if the sample met its target, and a no is right if it missed. Samples that weren't made change nothing.": "Numune hedefi tuttuysa evet, tutmadıysa hayır doğrudur. Üretilmeyen numuneler hiçbir şeyi değiştirmez.",
+  "text: A yes is right if the sample met its target, and a no is right if it missed. Samples that weren't made, or that sold out below target, change nothing.": "Numune hedefi tuttuysa evet, tutmadıysa hayır doğrudur. Üretilmeyen ya da hedefin altında tükenen numuneler hiçbir şeyi değiştirmez.",
   "text: How it has moved": "Nasıl değişti",
-  "text: It will move when a sample that you voted on has its sales entered.": "Oy verdiğiniz bir numunenin satışları girildiğinde değişecek.",
+  "text: It will move when sales prove one of your calls right or wrong.": "Satışlar bir tahmininizi doğru ya da yanlış çıkardığında ağırlığınız değişecek.",
   "text: Everyone starts at": "Herkesin başlangıcı",
   "text: Right calls": "Doğru tahminler",
   "text: Wrong calls": "Yanlış tahminler",

@@ -29,7 +29,14 @@ pub view OutcomeCard(review: Review, target: Pieces, is_buyer: Bool) {
       :in_production => <p class="muted">
         {translate("Weights will move when its sales are entered.")}
       </p>
-      :sold(sales) => <SalesMeter sales={sales} target={target}/>
+      :sold(sales) => {
+        <SalesMeter sales={sales} target={target}/>
+        if sales.showing(target) is :sold_out_below {
+          <p class="muted">
+            {translate("A run that sells out below its target changes nobody's weight.")}
+          </p>
+        }
+      }
     }
     if @outcome is :sold(_) and review.verdict.votes.first_where(it => it.is_mine) is some(mine) {
       <p id="my-call" class="row">
@@ -49,7 +56,7 @@ view SalesMeter(sales: Sales, target: Pieces) {
   live whole = max(Int(sales.made), Int(target))
   live target_at = target * 100 / @whole
 
-  <svg class="meter" class.met={sales.sold >= target} aria-hidden="true">
+  <svg class="meter {sales.showing(target).name}" aria-hidden="true">
     <rect class="made" y="4" width="{sales.made * 100 / @whole}%" height="14" rx="3"/>
     <rect class="sold" y="4" width="{sales.sold * 100 / @whole}%" height="14" rx="3"/>
     <line x1="{@target_at}%" x2="{@target_at}%" y1="0" y2="24"/>

@@ -80,11 +80,13 @@ view SalesForm(saved: Sales?, target: Pieces, on.save: Outcome, on.cancel) {
     </div>
     if @typed_made is some(made) and made < target {
       <p class="alert warning">
-        {translate("That's fewer than the target, so it counts as a miss even if it sold out.")}
+        {translate(
+          "That's fewer than the target. If every piece sells, no call is right or wrong and no weight changes. If any is left unsold, a no is right."
+        )}
       </p>
     }
     <p class="muted">
-      {translate("This changes its voters' weights from now on. No verdict changes.")}
+      {translate("This can change its voters' weights from now on. No verdict changes.")}
     </p>
     <div class="row">
       <button class="primary">{translate("Save sales")}</button>

@@ -2,7 +2,7 @@
 import icons { Icon }
 import messages { translate }
 import ../../share/garment { Pieces }
-import ../../share/weights { Judgment, Outcome }
+import ../../share/weights { Judgment, Outcome, Showing }
 
 table Say                    | text: Literal? {
   sold(sold: Int, made: Int) | `{sold, number} sold of {made, number} made`
@@ -20,17 +20,22 @@ pub fn describe(outcome: Outcome) -> Text {
 }
 
 pub fn status(outcome: Outcome, target: Pieces) -> Text {
-  match outcome.met_target(target) {
-    some(true) => translate("Met its target")
-    some(false) => translate("Missed its target")
-    none => describe(outcome)
+  :sold(sales) = outcome else return describe(outcome)
+  match sales.showing(target) {
+    :met => translate("Met its target")
+    :missed => translate("Missed its target")
+    :sold_out_below => translate("Sold out below target")
   }
 }
 
 pub view OutcomeBadge(outcome: Outcome, target: Pieces) {
-  live is_met = outcome.met_target(target)
+  live showing: Showing? = if outcome is :sold(sales) { sales.showing(target) } else { none }
 
-  <span class="badge" class.success={@is_met == true} class.danger={@is_met == false}>
+  <span
+    class="badge"
+    class.success={@showing is some(:met)}
+    class.danger={@showing is some(:missed)}
+  >
     {status(outcome, target)}
   </span>
 }

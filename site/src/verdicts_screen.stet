@@ -50,8 +50,8 @@ view VerdictsScreen() at "/verdicts" in Shell {
   <VerdictTable summaries={@all}/>
 }
 
-// How often one way of counting was right, among the samples that have sales. A tie made no call,
-// so it's left out.
+// How often one way of counting was right, among the samples whose sales can tell. A tie made no
+// call, so it's left out.
 fn record(summaries: [Summary], tally_of: fn(Summary) -> Tally) -> Text {
   score = Score.of(summaries.filter_map(it => {
     judge(try tally_of(it).winner(), it.sample.garment.target, it.outcome)

@@ -23,7 +23,7 @@ view WeightScreen() at "/weight" in Shell {
       <h1>{translate("Your vote's weight")}</h1>
       <p>
         {translate(
-          "A yes is right if the sample met its target, and a no is right if it missed. Samples that weren't made change nothing."
+          "A yes is right if the sample met its target, and a no is right if it missed. Samples that weren't made, or that sold out below target, change nothing."
         )}
       </p>
     </hgroup>
@@ -34,7 +34,7 @@ view WeightScreen() at "/weight" in Shell {
       <h2>{translate("How it has moved")}</h2>
       if @judged.is_empty() {
         <p class="muted">
-          {translate("It will move when a sample that you voted on has its sales entered.")}
+          {translate("It will move when sales prove one of your calls right or wrong.")}
         </p>
       } else {
         <WeightChart judgments={@judged}/>
