@@ -26,10 +26,13 @@ pub fn judgment(db: State, person_id: Str, sample_id: Str) -> Judgment {
     result is :unjudged
   }
 
-  verdict = db.verdicts.get(sample_id) else return :unjudged
-  vote = verdict.votes.first_where(it => it.voter_id == person_id) else return :unjudged
+  // A close calls this for every voter and verdict, and `get` would copy all the names and reasons.
+  found = db.verdicts.read(sample_id, verdict => {
+    verdict.votes.first_where(it => it.voter_id == person_id)?.choice
+  })
+  some(some(choice)) = found else return :unjudged
   sample = db.samples.get(sample_id) else return :unjudged
-  judge(vote.choice, sample.design.garment.target, db.outcome(sample_id))
+  judge(choice, sample.design.garment.target, db.outcome(sample_id))
 }
 
 // Everyone weighs just what they would if that run's sales had never been entered.
