@@ -78,6 +78,7 @@ form > footer { align-items: center }
 .meter.met .sold { fill: var(--success) }
 .meter line { stroke: var(--foreground); stroke-width: 2 }
 .meter text { fill: var(--foreground); font-size: .9em }
+#log small { white-space: normal; overflow-wrap: anywhere }
 .mark { display: inline-flex; vertical-align: middle; gap: .25rem; align-items: center; font-weight: 500 }
 
 /* Weights */
