@@ -249,7 +249,7 @@
   "text: You can't sell more than were made.": "Satılan adet, üretilenden fazla olamaz.",
   "text: Pieces made": "Üretilen adet",
   "text: Pieces sold": "Satılan adet",
-  "text: That's fewer than the target. If every piece sells, no call is right or wrong and no weight changes. If any is left unsold, a no is right.": "Bu, hedeften az. Hepsi satılırsa hiçbir tahmin doğru ya da yanlış sayılmaz ve ağırlıklar değişmez. Satılmayan kalırsa hayır oyu doğru çıkar.",
+  "text: That's fewer than the target. If every piece sells, no call is right or wrong. If any is left unsold, a no is right.": "Bu, hedeften az. Hepsi satılırsa hiçbir tahmin doğru ya da yanlış sayılmaz. Satılmayan kalırsa hayır oyu doğru çıkar.",
   "text: This can change its voters' weights from now on. No verdict changes.": "Bu, oy verenlerin bundan sonraki ağırlığını değiştirebilir. Hiçbir karar değişmez.",
   "text: Save sales": "Satışları kaydet",
   "text: Remove the sales": "Satışları kaldır",

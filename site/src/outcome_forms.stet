@@ -81,7 +81,7 @@ view SalesForm(saved: Sales?, target: Pieces, on.save: Outcome, on.cancel) {
     if @typed_made is some(made) and made < target {
       <p class="alert warning">
         {translate(
-          "That's fewer than the target. If every piece sells, no call is right or wrong and no weight changes. If any is left unsold, a no is right."
+          "That's fewer than the target. If every piece sells, no call is right or wrong. If any is left unsold, a no is right."
         )}
       </p>
     }
