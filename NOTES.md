@@ -48,7 +48,7 @@ Weights:
   change the side.
 - A verdict keeps the names that its voters and its closer had at the close, and each entry under
   "Who entered what" keeps the name that it was signed with. If today's name is different at all,
-  both are shown, as in "Can (now Ali)".
+  both are shown, as in "Can (now Ali)". README.md gives the two limits of that.
 - Equal weight on both sides is a tie, which is neither a yes nor a no.
 - A vote that nobody has voted in can't be closed, only withdrawn.
 - Withdrawing a vote throws its votes away unseen, and puts the sample back among the drafts.

@@ -8,34 +8,42 @@ A fashion team votes yes or no on sample garments, and each person's vote grows 
 
 Open http://127.0.0.1:8081 and sign in with those. Invite the team under People, and add a sample under Desk. `stet run` prints each invitation in place of mailing it. Without those two settings the server still starts, but nobody can sign in until it has been given them once. Admins can demote or disable each other.
 
+A verdict keeps the names that people had at the close, with two limits. Verdicts and entries from before names were kept go on showing today's names. And a name may use lookalike letters from another alphabet, so it can look like a colleague's.
+
 `stet prove --thorough` and `stet test --thorough --scripts` check it. The tests need Node 22.15 or later, Python 3.9 or later, and Chromium.
 
 ## What's proved
 For every change that the server can save (`State.rules` in src/state.stet, which no change may skip):
 - A sample's details and target never change once its vote is open.
 - Only you can cast or change your vote, and only while the vote is open. A head buyer can withdraw the whole sample, which throws all of its votes away.
+- A vote that changes sides loses its reason.
 - A verdict has every vote exactly once, as it was cast, at its voter's weight at the close. It has at least one vote, says who really closed it and when, and leaves no ballots behind.
-- A verdict is never changed or removed, whatever sells later.
+- A new verdict keeps the names that its voters and its closer had at the close, and a new entry keeps the name of whoever entered it.
+- A verdict is never changed or removed, whatever sells later and whoever is renamed.
 - Only a head buyer or an admin prepares, opens, withdraws or closes a vote, or enters sales. Sales come only after the close, each entry is signed and dated, and a correction leaves the earlier figures on record.
 - Nobody is given a name that someone else has. Which spellings count as the same name is only tested.
+- An invitation's saved sender is the head buyer or admin who made that change. That a sender is saved at all, and that their invitations end, is only tested.
 
 That the main actions work (claims on each mutation):
 - While a vote is open, you can always cast or take back yours, and a head buyer can always withdraw it, or close it if anyone has voted. Sales are accepted after the close, unless the buyer's screen was out of date.
 - The side that you chose and the sales that were entered are what's saved, and a vote opens on the details and target that the buyer saw.
+- Giving a reason never changes your side, and a call to give one that's refused saves nothing.
 - Voting on a sample, opening, withdrawing or closing it, or entering its sales leaves every other sample's votes, verdict and sales alone.
 
 About the sums (share/ and src/weighing.stet):
 - The weight that a verdict uses is five, plus right calls, minus wrong ones, kept between one and ten. Only samples whose latest entry is a sales figure count.
+- A run that sold out below its target leaves everyone's weight as if its sales had never been entered. Any other run's calls are judged by the target.
 - The weighted tally and the plain count add up those votes correctly, and weights never overrule a team that agrees. One more right call never lowers a weight, and one more wrong call never raises it.
 
 About what the server sends (src/samples.stet, archive.stet, history.stet and finality.stet):
-- A closed sample's screen is sent just the saved verdict's votes and weights, and their tallies. The archive's three lists have those tallies too. So later sales make no difference to them. People appear under the names that they have today.
+- A closed sample's screen is sent just the saved verdict's votes and weights, and their tallies. The archive's three lists have those tallies too. So later sales and changes of name make no difference to them.
+- That screen is sent each name that the verdict or an entry kept, and today's too just where that differs. It's sent every entry, newest first.
 - The full archive has every closed sample exactly once, and the desk's list has every one that's waiting for a decision or its sales.
 - Your history has each of your closed votes exactly once, as it was counted, and judged by the latest sales. It's in order of date, and correcting a sales figure leaves its call's date alone. It adds up to the weight that you're shown, which is the one that your vote would be given at a close right now.
 
 About hidden votes (src/privacy.stet, and the claims in src/main.stet):
 - Who else has voted on an open sample, which way and why make no difference to any reply or refusal from the ten queries that are given the saved data. How many have voted is shown on purpose.
-- For every route, including any added later, the compiler checks that other people's ballots are only listed, looked up or opened to close a vote and to check that verdict. That doesn't cover a new function in src/state.stet or its two parts, which can reach the table itself. Nor does it cover a new route in src/verdicts.stet that closes a copy of the data, or one that runs the rules on a guessed verdict.
+- For every route, including any added later, the compiler checks that other people's ballots are only listed, looked up or opened to close a vote and to check a change against the rules. That doesn't cover a new function in src/state.stet or its two parts, which can reach the table itself. Nor does it cover a new route in src/verdicts.stet that closes a copy of the data, or one that runs the rules on a guessed verdict.
 
 ### Where the proofs stop
 - They end at what a query returns. Sending that, and all that the page does with it, is only tested.
@@ -48,11 +56,13 @@ About hidden votes (src/privacy.stet, and the claims in src/main.stet):
 
 ## What's only tested
 - All that the page shows, including the history, its chart and each way of counting's track record.
-- Editing drafts, photos, accounts and invitations, that a reason is saved as it was typed, the list of corrections, and the order of the desk. So is that the list of open samples is whole, with the right turnout.
+- Editing drafts, photos, accounts and invitations, that a reason is saved as it was typed, and the order of the desk. So is that the list of open samples is whole, with the right turnout.
+- That nobody gets in by an invitation whose sender has since been disabled or demoted. src/people.tests compares every mailed link with a model, over drawn steps. The compiler checks that no other route calls the library to invite, demote or disable someone.
+- That old data still opens, and is treated as NOTES.md says. test/upgrade.py starts the built server on a data folder that the first release wrote.
 - That no mutation or other route tells who has voted, which way or why, or that there's a draft. src/access.tests plays each secret in two worlds and compares the replies. It also tests that strangers, photos and accounts are kept apart.
 - That refusals are in Turkish too, for those that src/routes.tests provokes.
 - Stale screens, races, lost replies, crashes and restarts.
-- test/seasons.py compares the built server with a plain model over 200 verdicts. It has several targets and open votes, changed and retracted votes, withdrawals, corrected sales and crashes. With 3,000 verdicts and 13 people, a close took under 0.1 s. That grows with the verdicts and with the square of the team, and was 0.75 s for 1,250 verdicts and 50 people who all gave the longest reasons. The server stops a call after 10 s.
+- test/seasons.py compares the built server with a plain model over 200 verdicts. It has several targets and open votes, changed and retracted votes, changes of name, withdrawals, corrected sales, runs that sell out and crashes. A close's time grows with the verdicts and with the square of the team, and was 0.1 s for 1,250 verdicts and 50 people who all had the longest names and reasons. The server stops a call after 10 s.
 
 The turnout itself can tell who has voted, as when everyone has, or when someone watches it rise. Whoever can read the server's data folder can read open votes, and its log says who cast a vote and when. The Turkish hasn't been read by a native speaker.
 
