@@ -30,6 +30,7 @@ pub fn judgment(db: State, person_id: Str, sample_id: Str) -> Judgment {
   found = db.verdicts.read(sample_id, verdict => {
     verdict.votes.first_where(it => it.voter_id == person_id)?.choice
   })
+
   some(some(choice)) = found else return :unjudged
   sample = db.samples.get(sample_id) else return :unjudged
   judge(choice, sample.design.garment.target, db.outcome(sample_id))
