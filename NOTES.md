@@ -1,17 +1,15 @@
 # Notes
 
 ## Open questions about the spec
-- **What about an old invitation whose sender had already lost access before senders were saved?**
-  Nothing recorded that, so it waits like any old one, until its link expires or the next head buyer
-  or admin is disabled or demoted. After upgrading, look under People for anyone who is "Invited"
-  with no sender, and withdraw the invitation or send it again.
+None.
 
 ## Rules that must always hold
 Who may do what:
 - A **visitor** sees nothing but the sign-in form. Nobody joins without an invitation.
 - A **team member** votes, and sees the open samples, every verdict and their own history.
-- A **head buyer** can also prepare samples, open, withdraw and close votes, enter what was made and
-  sold, and invite or disable team members. Only head buyers see drafts.
+- A **head buyer** can also prepare samples and collections, open, withdraw and close votes, enter
+  what was made and sold, and invite or disable team members. Only head buyers see drafts, and
+  collections that haven't opened.
 - An **admin** can do all that a head buyer can, and also gives out roles.
 - Nobody gets in by an invitation whose sender has been disabled or demoted since sending it.
 - One head buyer is trusted alone with sales and invitations, and may vote too. A verdict is only
@@ -42,6 +40,16 @@ Weights:
 9. Sales are only entered after the close, and never exceed what was made. A mistake can be
    corrected, but the earlier figure stays on record.
 
+Collections:
+
+10. A draft is in one collection at most. A collection's votes open together, on just what the buyer
+    saw. From then on its name, places and period are fixed, and no sample joins it.
+11. Its votes close together, with one weight for each person, and nothing gives away its ranking
+    before then.
+12. Its ranks and picks follow from its verdicts and places alone, and never change.
+13. No more samples are picked than there are places, and none is picked while one that ranks above
+    it isn't. A pick is only advice, and changes no outcome or weight.
+
 ## Other rules that a user would notice
 - A vote can be changed or taken back until the close. It may have a short reason, which is dropped
   if the vote changes sides. A call to give a reason, even an empty one, is refused if it would
@@ -50,8 +58,22 @@ Weights:
   "Who entered what" keeps the name that it was signed with. If today's name is different at all,
   both are shown, as in "Can (now Ali)". README.md gives the two limits of that.
 - Equal weight on both sides is a tie, which is neither a yes nor a no.
-- A vote that nobody has voted in can't be closed, only withdrawn.
-- Withdrawing a vote throws its votes away unseen, and puts the sample back among the drafts.
+- A vote that nobody has voted in can't be closed, only withdrawn. Nor can its collection, and the
+  buyer is told which samples have no votes.
+- Withdrawing a vote throws its votes away unseen, and puts the sample back among the drafts, outside
+  any collection. A collection's last sample can't be withdrawn alone. Withdrawing a whole collection
+  puts it back in preparation, with the samples that it still has.
+- A collection has a name of up to 80 characters, 1 to 60 places, a selling period of 1 to 52 weeks
+  and up to 60 drafts, and needs two to open. The period only tells people what to count.
+- Deleting a collection keeps its drafts. A draft in a collection can still be edited or deleted.
+- A collection's samples rank by yes weight minus no weight, and then by yes votes minus no votes.
+  Equals share a rank, as in 1, 2, 2, 4. The plain rank goes by the second margin alone. Within a
+  rank, and on the Vote screen, samples are in the order that their drafts were made.
+- A weighted yes is "Picked" if it fits in the places with all that rank above or level with it, and
+  "Tied for a place" if there's room for only some of its rank. Places may stay empty.
+- A save on a collection's screen adds one signed entry for each changed row, or else saves nothing.
+  A changed row is marked if it's invalid, or if someone else has changed that sample's outcome since
+  the screen was opened or last saved. The mark says what it's now, and saving again replaces that.
 - Correcting sales corrects today's weights too, as if the right figure had been entered then. So
   the call keeps its date and its place in a history. Sales that are removed and entered again date
   from the new entry.
@@ -63,7 +85,8 @@ Weights:
   them works, not even one for a forgotten password, and their names and addresses are free. Enabling
   or promoting the sender brings none back. People who have joined are untouched.
 - An invitation from before senders were saved ends when any head buyer or admin is disabled or
-  demoted. Someone who is only invited to be one doesn't count, since they can't have sent it.
+  demoted. Someone who is only invited to be one doesn't count, since they can't have sent it. Nor
+  does anyone who lost access before senders were saved, which README.md has advice on.
 - An admin who's added by ADMIN_EMAIL is called "Admin", or "Admin 2" and so on if that's taken.
 - A sample has one photo, which the page shrinks to 1,600 pixels. Without one, it gets a sketch.
 - The page is in Turkish or English, by the browser's language or the account menu. Mail is in both.

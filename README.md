@@ -10,6 +10,8 @@ Open http://127.0.0.1:8081 and sign in with those. Invite the team under People,
 
 A verdict keeps the names that people had at the close, with two limits. Verdicts and entries from before names were kept go on showing today's names. And a name may use lookalike letters from another alphabet, so it can look like a colleague's.
 
+If you upgrade from a release that didn't save who sent each invitation, look under People for anyone who is "Invited" with no sender, and withdraw the invitation or send it again. Its sender may have lost access before the upgrade, and nothing recorded that. So it works until its link expires, or the next head buyer or admin is disabled or demoted.
+
 `stet prove --thorough` and `stet test --thorough --scripts` check it. The tests need Node 22.15 or later, Python 3.9 or later, and Chromium.
 
 ## What's proved
