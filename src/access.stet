@@ -5,9 +5,10 @@ import calls { Seen }
 import server/backend { Staff, User }
 import server/private_rows
 import ../share/votes { Vote }
+import ./plans { ShownPlan }
 import ./roles { Role }
 import ./samples { ShownSample }
-import ./state { Ballot, Design, OutcomeEntry, Photo, Sample, State, Verdict }
+import ./state { Ballot, Design, OutcomeEntry, Photo, Sample, State, Terms, Verdict }
 
 pub fn is_buyer(user: User) -> Bool { user.role >= Role.buyer.rank() }
 
@@ -30,6 +31,22 @@ pub fn draft_as_seen(db: State, buyer: Staff, seen: Seen<ShownSample>) -> Design
 pub fn photo(db: State, user: User, id: Str) -> Photo? {
   if db.samples.get(id) is some(found) { return found.design.photo }
   if is_buyer(user) { db.drafts.get(id)?.photo } else { none }
+}
+
+// ## Collections that are being prepared, which only head buyers see
+
+pub fn all_plans(db: State, _buyer: Staff) -> List<(Text, Terms)> { db.plans.all().to_list() }
+
+pub fn plan(db: State, _buyer: Staff, id: Str) -> Terms {
+  db.plans.get(id)
+    else fail calls.not_found("That collection has been deleted, or put to the vote.")
+}
+
+// Refuses if the plan or any of its drafts has changed since the buyer's screen showed it.
+pub fn plan_as_seen(db: State, buyer: Staff, seen: Seen<ShownPlan>) -> Terms {
+  found = plan(db, buyer, seen.value.id)
+  seen.check_unchanged(plans.shown(db, buyer, seen.value.id, found))
+  found
 }
 
 // ## Samples, which the whole team sees

@@ -9,6 +9,7 @@ import ./main { play }
 import ./outcomes { enter, sold, voted_on }
 import ./people { id_of, invited }
 import ./photos { setting_photo }
+import ./plans { planned, seen_plan, summer }
 import ./samples { opened }
 import ./voting { explaining, vote }
 
@@ -55,6 +56,21 @@ test "only a head buyer can tell that there's a draft" with scenarios {
       () => hale.post_call(Server.drafts.add(dress("Coat"))),
     )
     try_photo([ali, anonymous()], "no-such-draft")
+  })
+}
+
+test "only a head buyer can tell that a collection is being prepared" with scenarios {
+  set_time_limit(5m)
+  two_worlds.run(play, worlds => {
+    (hale, ali) = (head_buyer(), joined("Ali"))
+    vote(ali, opened(hale, "Skirt"), :yes)
+    coat = hale.send(Server.drafts.add(dress("Coat")))
+    _ = worlds.secretly(
+      owner: hale,
+      outsiders: [ali, anonymous()],
+      () => hale.post_call(Server.plans.add(summer([coat]))),
+    )
+    try_photo([ali, anonymous()], coat)
   })
 }
 
@@ -121,7 +137,7 @@ fn set_up_users(name: Str) -> Customer {
     staff_only: [
       "/_calls/people/*", "/_calls/drafts/*", "/_calls/samples/open_vote",
       "/_calls/samples/withdraw", "/_calls/verdicts/close", "/_calls/outcomes/*",
-      "/_calls/photos/*",
+      "/_calls/photos/*", "/_calls/plans/*",
     ],
     refused: [(signed_out, "/_calls/account/me"), (clerk, only_for_admins)],
     leavers: [(leaver, admin.new_call(Server.people.set_disabled(leaver_id, true)))],
@@ -155,6 +171,9 @@ fn add_samples(buyer: TestClient, voter: TestClient, name: garment.Name) {
 
   spare = buyer.send(Server.drafts.get(buyer.send(Server.drafts.add(dress(name)))))
   buyer.send(Server.drafts.delete(calls.Seen.of(spare)))
+
+  _ = planned(buyer, [name, name])
+  buyer.send(Server.plans.delete(seen_plan(buyer, planned(buyer, [name]))))
 }
 
 test "no request breaks a rule" (seed: request_search.Seed) with scenarios {

@@ -6,6 +6,7 @@ import ./account
 import ./archive
 import ./drafts
 import ./history
+import ./plans
 import ./samples
 import ./state { State }
 
@@ -72,6 +73,18 @@ pub fn a_draft_hides_votes(user: Staff, one: State, other: State, id: Text) -> P
   claim if one.looks_the_same_to(user.id, other) { result }
 
   same_reply(one, other, db => drafts.get(user, db, id))
+}
+
+pub fn the_plan_list_hides_votes(user: Staff, one: State, other: State) -> ProofOnly<Bool> {
+  claim if one.looks_the_same_to(user.id, other) { result }
+
+  same_reply(one, other, db => plans.list(user, db))
+}
+
+pub fn a_plan_hides_votes(user: Staff, one: State, other: State, id: Text) -> ProofOnly<Bool> {
+  claim if one.looks_the_same_to(user.id, other) { result }
+
+  same_reply(one, other, db => plans.get(user, db, id))
 }
 
 // This can't fail, so no query gets out of its proof by refusing.

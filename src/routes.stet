@@ -10,6 +10,7 @@ import ./history
 import ./outcomes
 import ./people
 import ./photos
+import ./plans
 import ./reset
 import ./samples
 import ./state { database }
@@ -32,6 +33,7 @@ pub fn add(edit router: backend.Router) {
   outcomes.add_routes(edit router)
   people.add_routes(edit router)
   photos.add_routes(edit router)
+  plans.add_routes(edit router)
   reset.add_routes(edit router)
   samples.add_routes(edit router)
   verdicts.add_routes(edit router)

@@ -1,6 +1,7 @@
 // `stet build` lists the untranslated refusals that are written in this project, but misses some
 // that come from Stet's libraries. So this provokes them.
 import calls { Edit, ExportCall, Seen }
+import json
 import messages
 import server/scenarios { TestClient, anonymous }
 import ../share/votes { Vote }
@@ -10,6 +11,7 @@ import ./main { play }
 import ./outcomes { Standing, voted_on }
 import ./people { invited }
 import ./photos { setting_photo }
+import ./plans { ShownPlan, planned, summer }
 import ./samples { ShownSample, opened }
 import ./voting { explaining }
 
@@ -21,8 +23,13 @@ test "whoever is refused whatever call, the reason has a Turkish translation" wi
     draft = hale.send(Server.drafts.add(dress("Draft")))
     ids: List<Text> = ["unknown", draft, opened(hale, "Open"), voted_on(hale, "Closed", [ali], [])]
 
+    plan = hale.send(Server.plans.get(planned(hale, ["Planned"])))
+    collected: List<Text> = ["unknown", plan.id, plan.drafts[0].id]
+
     var reasons = Set<Text>()
     for caller in [anonymous(), ali, hale, signed_in("admin")] {
+      attempt(caller, Server.samples.open_vote(Seen.of(plan.drafts[0])), edit reasons)
+      for id in collected { try_collections(caller, id, edit reasons) }
       for id in ids { try_samples(caller, id, edit reasons) }
       for id in ["unknown", ali_id, hale_id] { try_people(caller, id, edit reasons) }
     }
@@ -54,6 +61,14 @@ fn try_samples(caller: TestClient, id: Text, edit reasons: Set<Text>) {
   attempt(caller, Server.samples.withdraw(id), edit reasons)
 }
 
+fn try_collections(caller: TestClient, id: Text, edit reasons: Set<Text>) {
+  seen = Seen.of(ShownPlan { id, plan: summer([]), drafts: [] })
+  attempt(caller, Server.plans.get(id), edit reasons)
+  attempt(caller, Server.plans.add(summer([id])), edit reasons)
+  attempt(caller, Server.plans.update(id, Edit.of(summer([]), summer([id]))), edit reasons)
+  attempt(caller, Server.plans.delete(seen), edit reasons)
+}
+
 fn try_people(caller: TestClient, id: Text, edit reasons: Set<Text>) {
   attempt(caller, Server.account.rename(Edit.of("Ali", "Hale")), edit reasons)
   attempt(caller, Server.account.change_password("a-wrong-one", "a-new-password"), edit reasons)
@@ -68,6 +83,10 @@ fn try_people(caller: TestClient, id: Text, edit reasons: Set<Text>) {
   attempt(caller, Server.account.sign_in(address_of("Ali"), "a-wrong-one"), edit reasons)
 }
 
+// A message that has a name in it is translated by its template.
 fn attempt<T: Owned>(caller: TestClient, call: ExportCall<T>, edit reasons: Set<Text>) {
-  _ = caller.send(call) catch refusal { _ = reasons.add(refusal.message) }
+  _ = caller.send(call) catch refusal {
+    body = json.try_decode<calls.RefusalBody>(refusal.reply else "")
+    _ = reasons.add(body?.template?.sentence else refusal.message)
+  }
 }

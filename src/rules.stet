@@ -124,3 +124,21 @@ fn corrections_are_kept(before: State, after: State, tx: Tx) -> Bool {
       and entries[..entries.size - 1] == (old_entries else [])
   })
 }
+
+// ## Collections
+
+fn buyers_run_collections(before: State, after: State, tx: Tx) -> Bool {
+  after.plans.all_changes(before.plans, (_, _, _) => is_buyer(tx))
+}
+
+fn drafts_are_in_plans(before: State, after: State) -> Bool {
+  after.drafts.all_new_values(
+    before.drafts,
+    draft => draft.collection_id,
+    plan_id => { after.plans.has(plan_id else return true) },
+  )
+    and after.plans.all_changes(
+      before.plans,
+      (id, _, now) => now is not none or after.drafts_in(id).is_empty(),
+    )
+}

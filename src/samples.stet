@@ -85,8 +85,13 @@ export mutation open_vote(
   // The team votes on just the details and the target that the buyer was looking at.
   claim if succeeds { db.samples.row(result)?.design.garment == seen.value.garment }
   claim if succeeds { db.differs_only_at_sample(old db, result) }
+  claim if succeeds { (old db).drafts.row(seen.value.id)?.collection_id is none }
 
   design = access.draft_as_seen(db, buyer, seen)
+  if design.collection_id is not none {
+    fail calls.invalid("This draft is in a collection, so its vote opens with the others.")
+  }
+
   db.drafts.remove(seen.value.id)
   id = tx.new_id()
   db.samples.insert(id, Sample { design, opened_at: tx.now })

@@ -7,7 +7,8 @@ import server/members
 import server/private_rows { Private }
 import server/saved_state { Tx }
 import server/store
-import ../share/garment { Garment }
+import ../share/collection { Places, Weeks }
+import ../share/garment { Garment, Name }
 import ../share/votes { Choice, CountedVote, Reason }
 import ../share/weights { Outcome }
 import ./account
@@ -22,10 +23,13 @@ pub type UserName = Text
 pub data Photo { id: Text, file: SavedFile }
 
 // All that a head buyer prepares, and that the team then votes on.
-pub data Design { garment: Garment, photo: Photo? = none }
+pub data Design { garment: Garment, photo: Photo? = none, collection_id: Text? = none }
 
 // A design that has been put to the vote.
 pub data Sample { design: Design, opened_at: Moment }
+
+// What a head buyer sets for a collection.
+pub data Terms { name: Name, places: Places, weeks: Weeks }
 
 pub data Ballot { choice: Choice, reason: Reason = "" }
 
@@ -62,6 +66,9 @@ pub type State {
   // The id of whoever last sent each invitation, by the id of the person invited. An invitation
   // from before senders were saved has no row.
   pub senders: store.Table<Text, Text> = store.Table(),
+
+  // The collections that are still being prepared, by the id that their drafts have.
+  pub plans: store.Table<Text, Terms> = store.Table(),
 }
 
 pub State is store.Tables
@@ -96,6 +103,17 @@ pub fn State.outcome(self, sample_id: Str) -> Outcome {
   entries.last()?.outcome else :undecided
 }
 
+// The ids of the drafts that are in this plan, oldest first.
+pub fn State.drafts_in(self, plan_id: Str) -> List<Text> {
+  claim every id: Text {
+    result.has(id) == (@drafts.row(id)?.collection_id == some(Text(plan_id)))
+  }
+
+  claim result.all_distinct(id => id)
+
+  @drafts.all().keys().filter(id => @drafts.get(id)?.collection_id == some(Text(plan_id)))
+}
+
 pub const database = saved_state.Database<State>.new()
 
 // Users sign in with an email address that they've shown is theirs. Their session is in a cookie.
@@ -119,8 +137,16 @@ pub State is saved_state.Stored {
   // nothing is saved. state.tests breaks each on purpose.
   fn rules(before: State, after: State, edit tx: Tx) {
     // A new table won't compile until it's listed here. Give it a rule too.
-    State { names: _, drafts: _, samples: _, ballots: _, verdicts: _, outcomes: _, senders: _ } =
-      after
+    State {
+      names: _,
+      drafts: _,
+      samples: _,
+      ballots: _,
+      verdicts: _,
+      outcomes: _,
+      senders: _,
+      plans: _,
+    } = after
 
     tx.guard_rule("only a head buyer can set someone else's name", names_are_own(before, after, tx))
 
@@ -213,5 +239,17 @@ pub State is saved_state.Stored {
       corrections_are_kept(before, after, tx),
     )
     proved require kept_corrections
+
+    kept_collectors = tx.keeps_rule(
+      "only a head buyer prepares, opens, withdraws or closes a collection",
+      buyers_run_collections(before, after, tx),
+    )
+    proved require kept_collectors
+
+    kept_planned = tx.keeps_rule(
+      "a draft is only in a collection that's being prepared",
+      drafts_are_in_plans(before, after),
+    )
+    proved require kept_planned
   }
 }

@@ -19,6 +19,8 @@ fn starting_state() -> State {
   for id in ["ali", "hale", "nur"] { db.names.insert(id, name_for(id)) }
   db.senders.insert("selin", "deniz")
   db.drafts.insert("draft", Design { garment: dress("Draft") })
+  db.plans.insert("plan", terms(2))
+  db.drafts.insert("planned", design_in("plan"))
   db.samples.insert("open", sample(100))
   db.ballots.insert(("open", "ali"), ballot("ali", :yes))
   db.ballots.insert(("open", "nur"), ballot("nur", :no))
@@ -63,6 +65,10 @@ fn ballot(owner: Str, choice: Choice) -> Private<Ballot> { Private(owner, Ballot
 fn sample(target: Pieces) -> Sample {
   Sample { design: Design { garment: dress("Coat", target) }, opened_at: Moment.epoch() }
 }
+
+fn terms(places: Places) -> Terms { Terms { name: "Summer", places, weeks: 8 } }
+
+fn design_in(collection_id: Text) -> Design { Design { garment: dress("Coat"), collection_id } }
 
 fn withdraw(edit db: State, id: Str) {
   db.samples.remove(id)
@@ -235,4 +241,18 @@ test "a verdict counts every vote once, at its voter's weight at the close" {
     [CountedVote { ..ali, reason: "Words put in his mouth" }, nur],
   )
   expect broken_by("hale", db => close(edit db, "open", verdict(unfair))) == rule
+}
+
+test "only a head buyer prepares a collection" {
+  rule = "only a head buyer prepares, opens, withdraws or closes a collection"
+  id = each("plan", "new")
+  expect broken_by("hale", db => db.plans.put(id, terms(3))) is none
+  expect broken_by("ali", db => db.plans.put(id, terms(3))) == rule
+}
+
+test "a draft is only in a collection that's being prepared" {
+  rule = "a draft is only in a collection that's being prepared"
+  expect broken_by("hale", db => db.drafts.put("draft", design_in("plan"))) is none
+  expect broken_by("hale", db => db.drafts.put("draft", design_in("unknown"))) == rule
+  expect broken_by("hale", db => db.plans.remove("plan")) == rule
 }

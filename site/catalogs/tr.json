@@ -381,5 +381,8 @@
   "text: You need an invitation to join.": "Katılmak için davet gerekir.",
   "text: You sign in with your organization's account, so you can't add another way to sign in.": "Kurumunuzun hesabıyla giriş yaptığınız için başka bir giriş yolu ekleyemezsiniz.",
   "text: You've already been invited. To choose a password, open the link in your invitation. If that's lost or has expired, ask to be invited again.": "Zaten davet edildiniz. Şifre belirlemek için davetinizdeki bağlantıyı açın. Kaybolduysa ya da süresi dolduysa yeniden davet isteyin.",
-  "text: Your account has been created. Please sign in.": "Hesabınız oluşturuldu. Lütfen giriş yapın."
+  "text: Your account has been created. Please sign in.": "Hesabınız oluşturuldu. Lütfen giriş yapın.",
+  "text: That collection has been deleted, or put to the vote.": "Bu koleksiyon silinmiş ya da oylamaya açılmış.",
+  "text: This draft is in a collection, so its vote opens with the others.": "Bu taslak bir koleksiyonda olduğu için oylaması diğerleriyle birlikte açılır.",
+  "text: {name} is already in another collection.": "{name} zaten başka bir koleksiyonda."
 }
