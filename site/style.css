@@ -106,6 +106,13 @@ form > footer { align-items: center }
 .trays li a::after { content: ""; position: absolute; inset: 0 }
 .trays li a:hover { text-decoration: underline }
 
+/* Collections */
+#collections { grid-column: 1 / -1 }
+.draft-choices { display: grid; grid-template-columns: repeat(auto-fill, minmax(min(20rem, 100%), 1fr)); gap: .75rem 1.5rem }
+.draft-choices > label { display: flex; gap: .75rem; align-items: center; overflow-wrap: anywhere }
+.draft-choices .picture { flex: none; width: 3rem }
+.draft-choices small { display: block }
+
 /* Tables */
 .sample-link { display: flex; gap: .75rem; align-items: center; white-space: normal }
 .sample-link .picture { flex: none; width: 2.25rem }

@@ -172,7 +172,10 @@ fn add_samples(buyer: TestClient, voter: TestClient, name: garment.Name) {
   spare = buyer.send(Server.drafts.get(buyer.send(Server.drafts.add(dress(name)))))
   buyer.send(Server.drafts.delete(calls.Seen.of(spare)))
 
-  _ = planned(buyer, [name, name])
+  plan = buyer.send(Server.plans.get(planned(buyer, [name, name])))
+  _ = buyer.send(
+    Server.plans.update(plan.id, calls.Edit.of(plan.plan, summer(plan.plan.draft_ids, 1)))
+  )
   buyer.send(Server.plans.delete(seen_plan(buyer, planned(buyer, [name]))))
 }
 

@@ -1,10 +1,11 @@
 import tasks
-import server/scenarios { TestClient }
+import test_tabs { BrowserTab, css }
+import server/scenarios { TestClient, becomes_true }
 import ./account { joined, signed_in }
 import ./drafts { dress, head_buyer }
 import ./main { play }
 
-with scenarios
+with scenarios, test_tabs
 
 pub fn summer(draft_ids: DraftIds, places: Places = 2) -> Plan {
   Plan { name: "Summer", places, weeks: 8, draft_ids }
@@ -12,8 +13,12 @@ pub fn summer(draft_ids: DraftIds, places: Places = 2) -> Plan {
 
 // Prepares Summer with a new draft of each name, and returns its id.
 pub fn planned(buyer: TestClient, names: List<Name>, places: Places = 2) -> Text {
-  ids = names.map(name => buyer.send(Server.drafts.add(dress(name))))
-  buyer.send(Server.plans.add(summer(DraftIds.of(ids) else panic("too many drafts"), places)))
+  ids = DraftIds.of(drafted(buyer, names)) else panic("too many drafts")
+  buyer.send(Server.plans.add(summer(ids, places)))
+}
+
+fn drafted(buyer: TestClient, names: List<Name>) -> List<Text> {
+  names.map(name => buyer.send(Server.drafts.add(dress(name))))
 }
 
 pub fn seen_plan(buyer: TestClient, id: Text) -> Seen<ShownPlan> {
@@ -22,6 +27,92 @@ pub fn seen_plan(buyer: TestClient, id: Text) -> Seen<ShownPlan> {
 
 fn names_in(buyer: TestClient, id: Text) -> List<Text> {
   buyer.send(Server.plans.get(id)).drafts.map(it => Text(it.garment.name))
+}
+
+fn fill_in(tab: BrowserTab, places: Str = "2", weeks: Str = "8") {
+  tab.type("Name", "Summer")
+  tab.type("Places", places)
+  tab.type("Weeks on sale", weeks)
+}
+
+test "a head buyer prepares a collection, changes it, and deletes it without losing its drafts" {
+  play(() => {
+    hale = head_buyer()
+    _ = drafted(hale, ["Dress", "Coat", "Skirt"])
+    tab = hale.open_tab("/desk")
+    tab.click("New collection")
+    fill_in(tab)
+    tab.click("Skirt")
+    tab.click("Dress")
+    expect tab.is_visible("2 drafts chosen")
+    tab.click("Save collection")
+    expect tab.texts(css("h1, #terms, h3"))
+      == ["Summer", "2 places · 8 weeks on sale", "Dress", "Skirt"]
+
+    tab.click("Edit")
+    fill_in(tab, places: "1", weeks: "1")
+    tab.click("Skirt")
+    tab.click("Coat")
+    tab.click("Save collection")
+    expect tab.texts(css("#terms, h3")) == ["1 place · 1 week on sale", "Dress", "Coat"]
+
+    tab.click("Dress")
+    expect tab.is_visible("Collection: Summer") and not tab.is_visible("Open the vote")
+    tab.click("Desk")
+    expect tab.count(css("#drafts small", text: "Collection: Summer")) == 2
+    tab.click("Summer")
+    tab.click("Delete")
+    tab.click("Delete it")
+    expect tab.texts(css(".trays li a")) == ["Dress", "Coat", "Skirt"]
+  })
+}
+
+test "a collection needs 1 to 60 places and 1 to 52 weeks" {
+  play(() => {
+    hale = head_buyer()
+    tab = hale.open_tab("/desk/new-collection")
+    (places, weeks) = each(("0", "0"), ("61", "53"))
+    fill_in(tab, places, weeks)
+    tab.click("Save collection")
+    expect tab.texts(css(".field-error"))
+      == ["Enter a whole number from 1 to 60.", "Enter a whole number from 1 to 52."]
+    fill_in(tab, places: "60", weeks: "52")
+    tab.click("Save collection")
+    expect tab.is_visible("60 places · 52 weeks on sale") and tab.is_visible("No drafts.")
+  })
+}
+
+test "a collection takes up to 60 drafts" {
+  play(() => {
+    hale = head_buyer()
+    for number in 1..=61 {
+      _ = hale.send(Server.drafts.add(dress(Name.of("No. {number}") else panic("that's short"))))
+    }
+
+    tab = hale.open_tab("/desk/new-collection")
+    fill_in(tab)
+    for number in 1..=61 { tab.click("No. {number}") }
+    tab.click("Save collection")
+    expect tab.has_text(css("form"), "Choose up to 60 drafts.")
+    tab.click("No. 61")
+    tab.click("Save collection")
+    expect tab.count(css("#drafts li")) == 60
+  })
+}
+
+test "a ticked draft that another buyer takes is dropped from the form" {
+  play(() => {
+    (hale, admin) = (head_buyer(), signed_in("admin"))
+    ids = drafted(hale, ["Coat", "Tee"])
+    tab = hale.open_tab("/desk/new-collection")
+    fill_in(tab)
+    tab.click("Coat")
+    tab.click("Tee")
+    _ = admin.send(Server.plans.add(summer([ids[0]])))
+    expect becomes_true(15s, () => tab.is_visible("1 draft chosen"))
+    tab.click("Save collection")
+    expect tab.texts(css("#drafts h3")) == ["Tee"]
+  })
 }
 
 test "a draft in a collection can't be opened alone, or put in a second one" {

@@ -384,5 +384,24 @@
   "text: Your account has been created. Please sign in.": "Hesabınız oluşturuldu. Lütfen giriş yapın.",
   "text: That collection has been deleted, or put to the vote.": "Bu koleksiyon silinmiş ya da oylamaya açılmış.",
   "text: This draft is in a collection, so its vote opens with the others.": "Bu taslak bir koleksiyonda olduğu için oylaması diğerleriyle birlikte açılır.",
-  "text: {name} is already in another collection.": "{name} zaten başka bir koleksiyonda."
+  "text: {name} is already in another collection.": "{name} zaten başka bir koleksiyonda.",
+  "site/src/collection_words.Say.places: {count, plural, one {# place} other {# places}}": "{count, plural, one {# kontenjan} other {# kontenjan}}",
+  "site/src/collection_words.Say.terms: {places} · {weeks, plural, one {# week} other {# weeks}} on sale": "{places} · {weeks, plural, one {# hafta} other {# hafta}} satışta",
+  "site/src/collection_words.Say.part_of: Collection: {name}": "Koleksiyon: {name}",
+  "site/src/plan_screens.Say.chosen: {count, plural, =0 {No drafts chosen} one {# draft chosen} other {# drafts chosen}}": "{count, plural, =0 {Taslak seçilmedi} one {# taslak seçildi} other {# taslak seçildi}}",
+  "text: Choose up to 60 drafts.": "En çok 60 taslak seçin.",
+  "text: Enter a whole number from 1 to 52.": "1 ile 52 arasında bir tam sayı girin.",
+  "text: Enter a whole number from 1 to 60.": "1 ile 60 arasında bir tam sayı girin.",
+  "text: New collection": "Yeni koleksiyon",
+  "text: Collections": "Koleksiyonlar",
+  "text: In preparation": "Hazırlanıyor",
+  "text: Places": "Kontenjan",
+  "text: Weeks on sale": "Satış süresi (hafta)",
+  "text: Places are how many samples the shop can make. The weeks tell people which sales to count.": "Kontenjan, mağazanın üretebileceği numune sayısıdır. Satış süresi, hangi satışların sayılacağını gösterir.",
+  "text: No draft is free. You can add some later.": "Boşta taslak yok. Daha sonra ekleyebilirsiniz.",
+  "text: Edit the collection": "Koleksiyonu düzenle",
+  "text: Save collection": "Koleksiyonu kaydet",
+  "text: The team can't see this collection yet.": "Ekip bu koleksiyonu henüz göremiyor.",
+  "text: Delete this collection?": "Bu koleksiyon silinsin mi?",
+  "text: Its drafts are kept.": "Taslakları silinmez."
 }

@@ -7,6 +7,7 @@ import ./account_screen
 import ./desk_screen
 import ./draft_screens
 import ./people_screen
+import ./plan_screens
 import ./reset_screens
 import ./sample_screen
 import ./sign_in { SignInForm }

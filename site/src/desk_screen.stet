@@ -4,15 +4,19 @@ import messages { translate }
 import widgets/relative_time { RelativeTime }
 import ../../src/archive { Summary }
 import ../../src/drafts
+import ../../src/plans
 import ../../src/samples { ShownSample }
 import ./ballot
+import ./collection_words
 import ./garment_words
 import ./layout { Shell }
 import ./picture { Picture }
+import ./plan_screens { plan_of }
 import ./verdict { BothTallies }
 
 view DeskScreen() at "/desk" in Shell {
   live all_drafts = await Server.drafts.list()
+  live all_plans = await Server.plans.list()
   live open = await Server.samples.list_open()
   live unfinished = await Server.archive.unfinished()
 
@@ -22,11 +26,27 @@ view DeskScreen() at "/desk" in Shell {
       <h1>{translate("Buyer's desk")}</h1>
       <p>{translate("Everything that's waiting for you, from the first draft to the sales.")}</p>
     </hgroup>
-    <a class="button primary" href="/desk/new">
-      <Icon name={icons.plus}/>{translate("New sample")}
-    </a>
+    <div class="row">
+      <a class="button" href="/desk/new-collection">{translate("New collection")}</a>
+      <a class="button primary" href="/desk/new">
+        <Icon name={icons.plus}/>{translate("New sample")}
+      </a>
+    </div>
   </header>
   <div class="trays">
+    if not @all_plans.is_empty() {
+      <Tray id="collections" title={translate("Collections")} size={@all_plans.size} empty="">
+        for shown in @all_plans {
+          <li>
+            <div>
+              <a href="/desk/collections/{shown.id}">{shown.plan.name}</a>
+              <small>{collection_words.terms(shown.plan.places, shown.plan.weeks)}</small>
+            </div>
+            <span class="badge">{translate("In preparation")}</span>
+          </li>
+        }
+      </Tray>
+    }
     <Tray
       id="drafts"
       title={translate("Drafts")}
@@ -34,7 +54,11 @@ view DeskScreen() at "/desk" in Shell {
       empty={translate("No drafts.")}
     >
       for draft in @all_drafts {
-        <DeskRow sample={draft} href="/desk/drafts/{draft.id}"/>
+        <DeskRow
+          sample={draft}
+          href="/desk/drafts/{draft.id}"
+          collection={plan_of(draft.id, @all_plans)?.plan.name}
+        />
       }
     </Tray>
     <Tray
@@ -86,12 +110,13 @@ view ClosedTray(id: HtmlName, title: Str, summaries: List<Summary>, empty: Str) 
   </Tray>
 }
 
-view DeskRow(sample: ShownSample, href: Href, children: view()) {
+view DeskRow(sample: ShownSample, href: Href, collection: Text? = none, children: view()) {
   <li>
     <Picture sample={sample}/>
     <div>
       <a href={href}>{sample.garment.name}</a>
       <small>{garment_words.summary(sample.garment)}</small>
+      if collection is some(name) { <small>{collection_words.part_of(name)}</small> }
     </div>
     children()
   </li>

@@ -7,11 +7,14 @@ import uploads
 import widgets/dialog
 import ../../share/garment { Color, Garment, Kind }
 import ../../src/drafts
+import ../../src/plans { ShownPlan }
 import ../../src/samples { ShownSample }
+import ./collection_words
 import ./garment_facts { GarmentFacts }
 import ./garment_words { color_name, kind_name }
 import ./layout { Field, Shell }
 import ./photo_picker { PhotoPicker }
+import ./plan_screens { plan_of }
 import ./sketch { Sketch }
 
 view NewSample() at "/desk/new" in Shell {
@@ -45,6 +48,7 @@ view NewSample() at "/desk/new" in Shell {
 
 view DraftScreen(id: Text) at "/desk/drafts/{id}" in Shell {
   live draft = await Server.drafts.get(id)
+  live all_plans = await Server.plans.list()
   var is_editing = false
 
   <title>{@draft.garment.name}</title>
@@ -58,13 +62,17 @@ view DraftScreen(id: Text) at "/desk/drafts/{id}" in Shell {
         <GarmentFacts garment={@draft.garment}>
           <span class="badge">{translate("Draft")}</span>
         </GarmentFacts>
-        <DraftButtons draft={@draft} on.edit={@is_editing = true}/>
+        <DraftButtons
+          draft={@draft}
+          in_plan={plan_of(id, @all_plans)}
+          on.edit={@is_editing = true}
+        />
       }
     </div>
   </div>
 }
 
-view DraftButtons(draft: ShownSample, on.edit) {
+view DraftButtons(draft: ShownSample, in_plan: ShownPlan?, on.edit) {
   live decision = calls.deciding_on(draft)
 
   fn open_vote() {
@@ -91,10 +99,20 @@ view DraftButtons(draft: ShownSample, on.edit) {
 
   <div class="card stack">
     <p>{translate("The team can't see this sample yet.")}</p>
+    if in_plan is some(shown) {
+      <p>{translate("This draft is in a collection, so its vote opens with the others.")}</p>
+      <a href="/desk/collections/{shown.id}">{collection_words.part_of(shown.plan.name)}</a>
+    }
     <div class="row">
-      <button class="primary" disabled={uploads.is_sending(draft.id)} on.click={await open_vote()}>
-        {translate("Open the vote")}
-      </button>
+      if in_plan is none {
+        <button
+          class="primary"
+          disabled={uploads.is_sending(draft.id)}
+          on.click={await open_vote()}
+        >
+          {translate("Open the vote")}
+        </button>
+      }
       <button on.click={on.edit()}>{translate("Edit")}</button>
       <button class="ghost end" on.click={await delete()}>{translate("Delete")}</button>
     </div>

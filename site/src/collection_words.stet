@@ -1,0 +1,14 @@
+// How a collection is described, in the reader's language.
+import messages
+
+table Say                         | text: Literal? {
+  places(count: Int)              | `{count, plural, one {# place} other {# places}}`
+  terms(places: Text, weeks: Int) | `{places} · {weeks, plural, one {# week} other {# weeks}} on sale`
+  part_of(name: Text)             | `Collection: {name}`
+}
+
+Say is translated
+
+pub fn terms(places: Int, weeks: Int) -> Text { say(:terms(say(:places(places)), weeks)) }
+
+pub fn part_of(name: Text) -> Text { say(:part_of(name)) }

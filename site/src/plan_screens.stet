@@ -1,0 +1,173 @@
+// Where a head buyer prepares a collection.
+import calls
+import editing { Draft }
+import messages { translate }
+import router
+import widgets/dialog
+import ../../src/drafts
+import ../../src/plans { Plan, ShownPlan }
+import ../../src/samples { ShownSample }
+import ./collection_words
+import ./garment_words
+import ./layout { Field, Shell }
+import ./picture { Picture }
+
+table Say            | text: Literal? {
+  chosen(count: Int) | `{count, plural, =0 {No drafts chosen} one {# draft chosen} other {# drafts chosen}}`
+}
+
+Say is translated
+
+view NewCollection() at "/desk/new-collection" in Shell {
+  live all_drafts = await Server.drafts.list()
+  live all_plans = await Server.plans.list()
+  var typed = Draft<Plan>.blank()
+
+  <title>{translate("New collection")}</title>
+  <h1>{translate("New collection")}</h1>
+  <form
+    edits={edit @typed}
+    key={1}
+    on.submit={
+      id = await Server.plans.add(form)
+      form.reset()
+      router.replace("/desk/collections/{id}")
+    }
+  >
+    <PlanFields plan={edit @typed} offered={outside(@all_plans, @all_drafts)}/>
+    <footer><button class="primary">{translate("Save collection")}</button></footer>
+  </form>
+}
+
+view PlanScreen(id: Text) at "/desk/collections/{id}" in Shell {
+  live shown = await Server.plans.get(id)
+  live all_drafts = await Server.drafts.list()
+  live all_plans = await Server.plans.list()
+  var is_editing = false
+
+  <title>{@shown.plan.name}</title>
+  if @is_editing {
+    <h1>{translate("Edit the collection")}</h1>
+    <PlanEditor
+      shown={@shown}
+      offered={outside(@all_plans.filter(it => it.id != id), @all_drafts)}
+      on.close={@is_editing = false}
+    />
+  } else {
+    <header>
+      <hgroup>
+        <h1 class="as-typed">{@shown.plan.name}</h1>
+        <p id="terms">{collection_words.terms(@shown.plan.places, @shown.plan.weeks)}</p>
+      </hgroup>
+      <span class="badge">{translate("In preparation")}</span>
+    </header>
+    <PlanButtons shown={@shown} on.edit={@is_editing = true}/>
+    if @shown.drafts.is_empty() { <p class="muted">{translate("No drafts.")}</p> }
+    <ul id="drafts" class="rail">
+      for draft in @shown.drafts {
+        <li>
+          <a href="/desk/drafts/{draft.id}" aria-label={draft.garment.name}>
+            <Picture sample={draft}/>
+            <h3>{draft.garment.name}</h3>
+          </a>
+          <p class="muted">{garment_words.summary(draft.garment)}</p>
+        </li>
+      }
+    </ul>
+  }
+}
+
+pub fn plan_of(draft_id: Text, among: [ShownPlan]) -> ShownPlan? {
+  among.first_where(it => it.plan.draft_ids.has(draft_id))
+}
+
+fn outside(others: [ShownPlan], all_drafts: [ShownSample]) -> List<ShownSample> {
+  all_drafts.filter(draft => plan_of(draft.id, others) is none)
+}
+
+view PlanButtons(shown: ShownPlan, on.edit) {
+  live decision = calls.deciding_on(shown)
+
+  fn delete() {
+    is_sure = await dialog.confirm(
+      translate("Delete this collection?"),
+      detail: translate("Its drafts are kept."),
+      accept: translate("Delete it"),
+      is_destructive: true,
+    )
+    if not is_sure { return }
+
+    await Server.plans.delete(@decision.seen)
+    router.replace("/desk")
+  }
+
+  <div class="card stack">
+    <p>{translate("The team can't see this collection yet.")}</p>
+    <div class="row">
+      <button on.click={on.edit()}>{translate("Edit")}</button>
+      <button class="ghost end" on.click={await delete()}>{translate("Delete")}</button>
+    </div>
+  </div>
+}
+
+view PlanEditor(shown: ShownPlan, offered: List<ShownSample>, on.close) {
+  var typed = Draft.of(shown.plan)
+
+  <form
+    edits={edit @typed}
+    key={shown.id}
+    on.submit={
+      await Server.plans.update(shown.id, form)
+      on.close()
+    }
+  >
+    <PlanFields plan={edit @typed} offered={offered}/>
+    <footer>
+      <button class="primary">{translate("Save collection")}</button>
+      <button type="button" on.click={on.close()}>{translate("Cancel")}</button>
+    </footer>
+  </form>
+}
+
+view PlanFields(edit plan: Draft<Plan>, offered: List<ShownSample>) {
+  live gone = @plan.draft_ids.filter(id => not offered.any(it => it.id == id.text())).size
+
+  // If another buyer takes a ticked draft, its box goes, and nobody could untick it.
+  task drop_those_that_have_gone {
+    run while @gone > 0
+
+    @plan.draft_ids.retain(id => offered.any(it => it.id == id.text()))
+  }
+
+  <Field label={translate("Name")} value={edit @plan.name} required autocomplete="off"/>
+  <div class="pair">
+    <Field label={translate("Places")} type="number" value={edit @plan.places} required/>
+    <Field label={translate("Weeks on sale")} type="number" value={edit @plan.weeks} required/>
+  </div>
+  <p class="muted">
+    {translate(
+      "Places are how many samples the shop can make. The weeks tell people which sales to count."
+    )}
+  </p>
+  <fieldset class="draft-choices">
+    <legend>{say(:chosen(@plan.draft_ids.size))}</legend>
+    if offered.is_empty() {
+      <p class="muted">{translate("No draft is free. You can add some later.")}</p>
+    }
+    for draft in offered {
+      <label>
+        <input
+          type="checkbox"
+          aria-label={draft.garment.name}
+          value={draft.id}
+          checked={edit @plan.draft_ids}
+        />
+        <Picture sample={draft}/>
+        <span>
+          <b>{draft.garment.name}</b>
+          <small>{garment_words.summary(draft.garment)}</small>
+        </span>
+      </label>
+    }
+  </fieldset>
+}
