@@ -8,7 +8,7 @@ import ../share/votes { Vote }
 import ./plans { ShownPlan }
 import ./roles { Role }
 import ./samples { ShownSample }
-import ./state { Ballot, Design, OutcomeEntry, Photo, Sample, State, Terms, Verdict }
+import ./state { Ballot, Collection, Design, OutcomeEntry, Photo, Sample, State, Terms, Verdict }
 
 pub fn is_buyer(user: User) -> Bool { user.role >= Role.buyer.rank() }
 
@@ -93,6 +93,19 @@ pub fn verdict(db: State, _user: User, sample_id: Str) -> Verdict? { db.verdicts
 
 pub fn outcome_log(db: State, _user: User, sample_id: Str) -> List<OutcomeEntry> {
   db.outcomes.get(sample_id) else []
+}
+
+// ## Collections that have opened, which the whole team sees
+
+pub fn collection(db: State, _user: User, id: Str) -> Collection {
+  db.collections.get(id)
+    else fail calls.not_found("That collection has been withdrawn, or was never here.")
+}
+
+// Returns none if the sample is in no collection.
+pub fn collection_with(db: State, _user: User, member: Sample) -> (Text, Collection)? {
+  id = try member.design.collection_id
+  (id, try db.collections.get(id))
 }
 
 // ## Ballots, which are hidden until the close

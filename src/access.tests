@@ -4,6 +4,7 @@ import server/scenarios { TestClient, anonymous }
 import server/two_worlds
 import ../share/garment
 import ./account { address_of, joined, signed_in }
+import ./collections { opened_summer }
 import ./drafts { dress, head_buyer }
 import ./main { play }
 import ./outcomes { enter, sold, voted_on }
@@ -137,7 +138,8 @@ fn set_up_users(name: Str) -> Customer {
     staff_only: [
       "/_calls/people/*", "/_calls/drafts/*", "/_calls/samples/open_vote",
       "/_calls/samples/withdraw", "/_calls/verdicts/close", "/_calls/outcomes/*",
-      "/_calls/photos/*", "/_calls/plans/*",
+      "/_calls/photos/*", "/_calls/plans/*", "/_calls/collections/open_votes",
+      "/_calls/collections/withdraw",
     ],
     refused: [(signed_out, "/_calls/account/me"), (clerk, only_for_admins)],
     leavers: [(leaver, admin.new_call(Server.people.set_disabled(leaver_id, true)))],
@@ -177,6 +179,7 @@ fn add_samples(buyer: TestClient, voter: TestClient, name: garment.Name) {
     Server.plans.update(plan.id, calls.Edit.of(plan.plan, summer(plan.plan.draft_ids, 1)))
   )
   buyer.send(Server.plans.delete(seen_plan(buyer, planned(buyer, [name]))))
+  _ = opened_summer(buyer, [name, name])
 }
 
 test "no request breaks a rule" (seed: request_search.Seed) with scenarios {

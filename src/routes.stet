@@ -5,6 +5,7 @@ import server/verbs { Verbs }
 import ./account
 import ./account_mail
 import ./archive
+import ./collections
 import ./drafts
 import ./history
 import ./outcomes
@@ -28,6 +29,7 @@ pub fn config() -> http.Config {
 pub fn add(edit router: backend.Router) {
   account.add_routes(edit router)
   archive.add_routes(edit router)
+  collections.add_routes(edit router)
   drafts.add_routes(edit router)
   history.add_routes(edit router)
   outcomes.add_routes(edit router)

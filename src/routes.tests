@@ -6,6 +6,7 @@ import messages
 import server/scenarios { TestClient, anonymous }
 import ../share/votes { Vote }
 import ./account { address_of, signed_in }
+import ./collections { opened_summer }
 import ./drafts { dress }
 import ./main { play }
 import ./outcomes { Standing, voted_on }
@@ -24,11 +25,14 @@ test "whoever is refused whatever call, the reason has a Turkish translation" wi
     ids: List<Text> = ["unknown", draft, opened(hale, "Open"), voted_on(hale, "Closed", [ali], [])]
 
     plan = hale.send(Server.plans.get(planned(hale, ["Planned"])))
-    collected: List<Text> = ["unknown", plan.id, plan.drafts[0].id]
+    open = opened_summer(hale, ["Dress", "Coat"])
+    collected: List<Text> = ["unknown", plan.id, plan.drafts[0].id, open.id]
 
     var reasons = Set<Text>()
     for caller in [anonymous(), ali, hale, signed_in("admin")] {
       attempt(caller, Server.samples.open_vote(Seen.of(plan.drafts[0])), edit reasons)
+      attempt(caller, Server.collections.open_votes(Seen.of(plan)), edit reasons)
+      for id in open.samples { try_samples(caller, id, edit reasons) }
       for id in collected { try_collections(caller, id, edit reasons) }
       for id in ids { try_samples(caller, id, edit reasons) }
       for id in ["unknown", ali_id, hale_id] { try_people(caller, id, edit reasons) }
@@ -67,6 +71,8 @@ fn try_collections(caller: TestClient, id: Text, edit reasons: Set<Text>) {
   attempt(caller, Server.plans.add(summer([id])), edit reasons)
   attempt(caller, Server.plans.update(id, Edit.of(summer([]), summer([id]))), edit reasons)
   attempt(caller, Server.plans.delete(seen), edit reasons)
+  attempt(caller, Server.collections.open_votes(seen), edit reasons)
+  attempt(caller, Server.collections.withdraw(id), edit reasons)
 }
 
 fn try_people(caller: TestClient, id: Text, edit reasons: Set<Text>) {

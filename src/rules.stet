@@ -129,6 +129,7 @@ fn corrections_are_kept(before: State, after: State, tx: Tx) -> Bool {
 
 fn buyers_run_collections(before: State, after: State, tx: Tx) -> Bool {
   after.plans.all_changes(before.plans, (_, _, _) => is_buyer(tx))
+    and after.collections.all_changes(before.collections, (_, _, _) => is_buyer(tx))
 }
 
 fn drafts_are_in_plans(before: State, after: State) -> Bool {
@@ -141,4 +142,23 @@ fn drafts_are_in_plans(before: State, after: State) -> Bool {
       before.plans,
       (id, _, now) => now is not none or after.drafts_in(id).is_empty(),
     )
+}
+
+fn terms_are_fixed(before: State, after: State) -> Bool {
+  after.collections.all_changes(before.collections, (_, was, now) => {
+    was is none or now is none or now?.terms == was?.terms
+  })
+}
+
+fn collections_open_together(before: State, after: State) -> Bool {
+  after.samples.all_changes(before.samples, (_, _, now) => {
+    id = now?.design.collection_id else return true
+    after.collections.has(id) and not before.collections.has(id)
+  })
+}
+
+fn withdrawn_collections_are_gone(before: State, after: State) -> Bool {
+  after.collections.all_changes(before.collections, (id, _, now) => {
+    now is not none or after.samples_in(id).is_empty()
+  })
 }

@@ -4,6 +4,7 @@ import server/backend { Staff, Tx, User }
 import ../share/garment { Garment }
 import ../share/votes { Vote }
 import ./access
+import ./collections { ShownCollection }
 import ./outcomes { ShownEntry, Standing }
 import ./state { Ballot, Design, Sample, State }
 import ./verdicts { ShownVerdict }
@@ -22,19 +23,29 @@ pub spec fn ShownSample.is_as_saved(self, db: State) -> Bool {
 // All that one person may know of an open vote.
 pub data Poll { my_vote: Vote?, turnout: Int }
 
-pub data OpenSample { sample: ShownSample, opened_at: Moment, poll: Poll }
+pub data OpenSample {
+  sample: ShownSample,
+  opened_at: Moment,
+  poll: Poll,
+  collection: ShownCollection?,
+}
 
 // A verdict, and all that has happened since.
 pub data Review { verdict: ShownVerdict, standing: Standing, log: List<ShownEntry> }
 
 pub type Stage = open(Poll) | closed(Review)
-pub data SamplePage { sample: ShownSample, stage: Stage }
+pub data SamplePage { sample: ShownSample, stage: Stage, collection: ShownCollection? }
 
 fn poll_for(db: State, user: User, id: Str) -> Poll {
   claim result.my_vote.map(it => Ballot { choice: it.choice, reason: it.reason })
     == db.ballot(id, user.id)
 
   Poll { my_vote: access.own_vote(db, user, id), turnout: access.turnout(db, user, id) }
+}
+
+fn collection_for(db: State, user: User, sample: Sample) -> ShownCollection? {
+  (id, found) = try access.collection_with(db, user, sample)
+  collections.shown(id, found)
 }
 
 // Gives the oldest first, so that a new sample doesn't move the others while someone is voting.
@@ -44,6 +55,7 @@ export query list_open(user: User, db: State) -> List<OpenSample> {
       sample: shown(id, sample.design),
       opened_at: sample.opened_at,
       poll: poll_for(db, user, id),
+      collection: collection_for(db, user, sample),
     }
   })
 }
@@ -61,9 +73,10 @@ export query get(user: User, db: State, id: Text) -> SamplePage {
     }
   }
 
-  sample = shown(id, access.sample(db, user, id).design)
+  found = access.sample(db, user, id)
+  (sample, collection) = (shown(id, found.design), collection_for(db, user, found))
   verdict = access.verdict(db, user, id)
-    else return SamplePage { sample, stage: :open(poll_for(db, user, id)) }
+    else return SamplePage { sample, stage: :open(poll_for(db, user, id)), collection }
 
   review = Review {
     verdict: verdicts.shown(db, user, verdict),
@@ -71,7 +84,7 @@ export query get(user: User, db: State, id: Text) -> SamplePage {
     log: outcomes.log(db, user, id),
   }
 
-  SamplePage { sample, stage: :closed(review) }
+  SamplePage { sample, stage: :closed(review), collection }
 }
 
 // The sample gets a new id each time that it's opened. So a vote from a screen that still shows a
@@ -100,18 +113,26 @@ export mutation open_vote(
 
 // Returns the id of the draft that the sample becomes.
 export mutation withdraw(buyer: Staff, edit db: State, edit tx: Tx, id: Text) -> Text {
-  claim succeeds == (old db).is_open(id)
+  spec is_last = (old db).collection_of(id) is some(own)
+    and every other: Text { other == id or (old db).collection_of(other) != some(own) }
+  claim succeeds == ((old db).is_open(id) and not is_last)
   claim if succeeds {
     not db.samples.has(id)
+      and db.drafts.row(result)?.collection_id is none
       and db.drafts.row(result)?.garment == (old db).samples.row(id)?.design.garment
   }
 
   claim db.differs_only_at_sample(old db, id)
 
   sample = access.open_sample(db, User.of_staff(buyer), id)
+  if sample.design.collection_id is some(collection_id)
+      and db.samples_in(collection_id).all(it => it == id) {
+    fail calls.invalid("This is the last sample in its collection. Withdraw the whole collection.")
+  }
+
   db.samples.remove(id)
   db.clear_ballots(id)
   draft_id = tx.new_id()
-  db.drafts.insert(draft_id, sample.design)
+  db.drafts.insert(draft_id, Design { ..sample.design, collection_id: none })
   draft_id
 }

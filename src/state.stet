@@ -22,7 +22,8 @@ pub type UserName = Text
 
 pub data Photo { id: Text, file: SavedFile }
 
-// All that a head buyer prepares, and that the team then votes on.
+// All that a head buyer prepares, and that the team then votes on. A draft's `collection_id` is a
+// key of `plans`, and a sample's is one of `collections`.
 pub data Design { garment: Garment, photo: Photo? = none, collection_id: Text? = none }
 
 // A design that has been put to the vote.
@@ -30,6 +31,9 @@ pub data Sample { design: Design, opened_at: Moment }
 
 // What a head buyer sets for a collection.
 pub data Terms { name: Name, places: Places, weeks: Weeks }
+
+// A collection that has been put to the vote.
+pub data Collection { terms: Terms }
 
 pub data Ballot { choice: Choice, reason: Reason = "" }
 
@@ -67,8 +71,9 @@ pub type State {
   // from before senders were saved has no row.
   pub senders: store.Table<Text, Text> = store.Table(),
 
-  // The collections that are still being prepared, by the id that their drafts have.
-  pub plans: store.Table<Text, Terms> = store.Table(),
+  // A collection is in the first of these while it's being prepared, and then in the second.
+  pub plans: store.Table<Text, Terms> = store.Table(),             // by id
+  pub collections: store.Table<Text, Collection> = store.Table(),  // by id
 }
 
 pub State is store.Tables
@@ -114,6 +119,23 @@ pub fn State.drafts_in(self, plan_id: Str) -> List<Text> {
   @drafts.all().keys().filter(id => @drafts.get(id)?.collection_id == some(Text(plan_id)))
 }
 
+pub fn State.collection_of(self, sample_id: Str) -> Text? {
+  claim result == @samples.row(sample_id)?.design.collection_id
+
+  @samples.get(sample_id)?.design.collection_id
+}
+
+// The ids of the samples that are in this collection, in the order that their drafts had.
+pub fn State.samples_in(self, collection_id: Text) -> List<Text> {
+  claim every id: Text {
+    result.has(id) == (@collection_of(id) == some(collection_id))
+  }
+
+  claim result.all_distinct(id => id)
+
+  @samples.all().keys().filter(id => @collection_of(id) == some(collection_id))
+}
+
 pub const database = saved_state.Database<State>.new()
 
 // Users sign in with an email address that they've shown is theirs. Their session is in a cookie.
@@ -146,6 +168,7 @@ pub State is saved_state.Stored {
       outcomes: _,
       senders: _,
       plans: _,
+      collections: _,
     } = after
 
     tx.guard_rule("only a head buyer can set someone else's name", names_are_own(before, after, tx))
@@ -251,5 +274,23 @@ pub State is saved_state.Stored {
       drafts_are_in_plans(before, after),
     )
     proved require kept_planned
+
+    kept_terms = tx.keeps_rule(
+      "a collection's name, places and period never change once it's open",
+      terms_are_fixed(before, after),
+    )
+    proved require kept_terms
+
+    kept_opening = tx.keeps_rule(
+      "a collection's votes open together, and no sample joins it later",
+      collections_open_together(before, after),
+    )
+    proved require kept_opening
+
+    kept_whole = tx.keeps_rule(
+      "a withdrawn collection leaves no sample behind",
+      withdrawn_collections_are_gone(before, after),
+    )
+    proved require kept_whole
   }
 }

@@ -13,7 +13,8 @@ fn broken_by(user_id: Str, make_edit: fn(edit State)) -> Text? {
   tx.broken_rule.map(error => "{error.text()}")
 }
 
-// Ali and Nur have voted on "open". Ali weighs 6, since his yes to "sold" was right.
+// Ali and Nur have voted on "open". Ali weighs 6, since his yes to "sold" was right. He has
+// also voted on both samples in the collection "summer".
 fn starting_state() -> State {
   var db = State {}
   for id in ["ali", "hale", "nur"] { db.names.insert(id, name_for(id)) }
@@ -24,6 +25,12 @@ fn starting_state() -> State {
   db.samples.insert("open", sample(100))
   db.ballots.insert(("open", "ali"), ballot("ali", :yes))
   db.ballots.insert(("open", "nur"), ballot("nur", :no))
+  db.collections.insert("summer", Collection { terms: terms(2) })
+  for id in ["dress", "skirt"] {
+    db.samples.insert(id, sample_in("summer"))
+    db.ballots.insert((id, "ali"), ballot("ali", :yes))
+  }
+
   db.samples.insert("unvoted", sample(100))
   db.samples.insert("closed", sample(100))
   db.verdicts.insert("closed", verdict([counted("ali", :yes, 5)]))
@@ -69,6 +76,10 @@ fn sample(target: Pieces) -> Sample {
 fn terms(places: Places) -> Terms { Terms { name: "Summer", places, weeks: 8 } }
 
 fn design_in(collection_id: Text) -> Design { Design { garment: dress("Coat"), collection_id } }
+
+fn sample_in(collection_id: Text) -> Sample {
+  Sample { design: design_in(collection_id), opened_at: Moment.epoch() }
+}
 
 fn withdraw(edit db: State, id: Str) {
   db.samples.remove(id)
@@ -243,11 +254,12 @@ test "a verdict counts every vote once, at its voter's weight at the close" {
   expect broken_by("hale", db => close(edit db, "open", verdict(unfair))) == rule
 }
 
-test "only a head buyer prepares a collection" {
+test "only a head buyer prepares or opens a collection" {
   rule = "only a head buyer prepares, opens, withdraws or closes a collection"
   id = each("plan", "new")
   expect broken_by("hale", db => db.plans.put(id, terms(3))) is none
   expect broken_by("ali", db => db.plans.put(id, terms(3))) == rule
+  expect broken_by("ali", db => db.collections.put("new", Collection { terms: terms(2) })) == rule
 }
 
 test "a draft is only in a collection that's being prepared" {
@@ -255,4 +267,32 @@ test "a draft is only in a collection that's being prepared" {
   expect broken_by("hale", db => db.drafts.put("draft", design_in("plan"))) is none
   expect broken_by("hale", db => db.drafts.put("draft", design_in("unknown"))) == rule
   expect broken_by("hale", db => db.plans.remove("plan")) == rule
+}
+
+test "a collection's name, places and period never change once it's open" {
+  rule = "a collection's name, places and period never change once it's open"
+  other = each(terms(3), Terms { ..terms(2), name: "Winter" }, Terms { ..terms(2), weeks: 9 })
+  expect broken_by("hale", db => db.collections.put("summer", Collection { terms: other })) == rule
+}
+
+test "a collection's votes open together, and no sample joins it later" {
+  rule = "a collection's votes open together, and no sample joins it later"
+  expect broken_by("hale", db => {
+    db.collections.put("winter", Collection { terms: terms(2) })
+    for id in ["coat", "tee"] { db.samples.put(id, sample_in("winter")) }
+  }) is none
+
+  expect broken_by("hale", db => db.samples.put("coat", sample_in(each("summer", "plan")))) == rule
+}
+
+test "a withdrawn collection leaves no sample behind" {
+  rule = "a withdrawn collection leaves no sample behind"
+  is_whole = each(true, false)
+  broken = broken_by("hale", db => {
+    db.collections.remove("summer")
+    withdraw(edit db, "dress")
+    if is_whole { withdraw(edit db, "skirt") }
+  })
+
+  expect if is_whole { broken is none } else { broken == rule }
 }

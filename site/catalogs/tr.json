@@ -403,5 +403,8 @@
   "text: Save collection": "Koleksiyonu kaydet",
   "text: The team can't see this collection yet.": "Ekip bu koleksiyonu henüz göremiyor.",
   "text: Delete this collection?": "Bu koleksiyon silinsin mi?",
-  "text: Its drafts are kept.": "Taslakları silinmez."
+  "text: Its drafts are kept.": "Taslakları silinmez.",
+  "text: A collection needs at least two samples to open.": "Bir koleksiyonun açılması için en az iki numune gerekir.",
+  "text: That collection has been withdrawn, or was never here.": "Bu koleksiyon geri çekilmiş ya da hiç var olmamış.",
+  "text: This is the last sample in its collection. Withdraw the whole collection.": "Bu, koleksiyonundaki son numune. Koleksiyonun tamamını geri çekin."
 }

@@ -1,0 +1,127 @@
+import calls { Edit }
+import tasks
+import server/scenarios { TestClient }
+import ../share/garment { Garment, Name }
+import ./account { joined, signed_in }
+import ./drafts { dress, head_buyer }
+import ./main { play }
+import ./photos { setting_photo }
+import ./plans { planned, seen_plan, summer }
+import ./samples { opened }
+import ./voting { vote }
+
+with scenarios
+
+// An open collection's id, and those of its samples.
+pub data Opened { id: Text, samples: List<Text> }
+
+// Puts Summer to the vote, with a new sample of each name.
+pub fn opened_summer(buyer: TestClient, names: List<Name>, places: Places = 2) -> Opened {
+  open_plan(buyer, planned(buyer, names, places))
+}
+
+fn open_plan(buyer: TestClient, plan_id: Text) -> Opened {
+  id = buyer.send(Server.collections.open_votes(seen_plan(buyer, plan_id)))
+  own = buyer.send(Server.samples.list_open()).filter(it => it.collection?.id == id)
+  Opened { id, samples: own.map(it => it.sample.id) }
+}
+
+fn open_names(viewer: TestClient) -> List<Text> {
+  viewer.send(Server.samples.list_open()).map(it => Text(it.sample.garment.name))
+}
+
+type Meanwhile = price | photo | places | taken_out | deleted
+
+test "nothing opens if the collection or any of its drafts has changed since the buyer saw it" {
+  play(() => {
+    (hale, admin) = (head_buyer(), signed_in("admin"))
+    id = planned(hale, ["Dress", "Coat", "Skirt"])
+    stale = seen_plan(hale, id)
+    (was, coat) = (stale.value.plan, stale.value.drafts[1])
+    match each(Meanwhile.price, :photo, :places, :taken_out, :deleted) {
+      :price => {
+        dearer = Edit.of(coat.garment, Garment { ..coat.garment, price: 950 })
+        _ = admin.send(Server.drafts.update(coat.id, dearer))
+      }
+      :photo => admin.send(setting_photo(coat.id))
+      :places => _ = admin.send(Server.plans.update(id, Edit.of(was, summer(was.draft_ids, 3))))
+      :taken_out => {
+        fewer = summer([was.draft_ids[0], was.draft_ids[1]])
+        _ = admin.send(Server.plans.update(id, Edit.of(was, fewer)))
+      }
+      :deleted => admin.send(Server.drafts.delete(Seen.of(coat)))
+    }
+
+    expect hale.send(Server.collections.open_votes(stale)) fails e and e.code == "changed_elsewhere"
+    expect open_names(hale) == []
+  })
+}
+
+test "a collection needs two samples to open" {
+  play(() => {
+    hale = head_buyer()
+    expect opened_summer(hale, each([], ["Dress"])) fails e
+      and e.message == "A collection needs at least two samples to open."
+  })
+}
+
+test "once a collection is open, nothing about it changes and no draft joins it" {
+  play(() => {
+    hale = head_buyer()
+    (spare, plan_id) =
+      (hale.send(Server.drafts.add(dress("Tee"))), planned(hale, ["Dress", "Coat"]))
+    seen = seen_plan(hale, plan_id)
+    (was, id) = (seen.value.plan, open_plan(hale, plan_id).id)
+    change = Edit.of(was, each(summer(was.draft_ids, 3), summer([spare])))
+    expect hale.send(Server.plans.update(each(plan_id, id), change)) fails e
+      and e.kind is :not_found
+    expect hale.send(Server.collections.open_votes(seen)) fails e and e.kind is :not_found
+    expect open_names(hale) == ["Dress", "Coat"]
+    expect hale.send(Server.drafts.list()).map(it => it.id) == [spare]
+  })
+}
+
+test "two buyers who open a collection at once open it once" {
+  play(() => {
+    buyers = [head_buyer(), signed_in("admin")]
+    opening =
+      Server.collections.open_votes(seen_plan(buyers[0], planned(buyers[0], ["Dress", "Coat"])))
+    replies = simulate(only: [], () => tasks.map_index(2, i => buyers[i].post_call(opening)))
+    expect replies.count(reply => reply.status() == 200) == 1
+    expect open_names(buyers[0]) == ["Dress", "Coat"]
+  })
+}
+
+test "a sample is withdrawn alone to a draft outside any collection, unless it's the last" {
+  play(() => {
+    hale = head_buyer()
+    ids = opened_summer(hale, ["Dress", "Coat"]).samples
+    coat = hale.send(Server.drafts.get(hale.send(Server.samples.withdraw(ids[1]))))
+    _ = hale.send(Server.samples.open_vote(Seen.of(coat)))
+    expect hale.send(Server.samples.withdraw(ids[0])) fails e
+      and e.message == "This is the last sample in its collection. Withdraw the whole collection."
+    expect hale.send(Server.samples.list_open()).map(it => it.collection is not none)
+      == [true, false]
+  })
+}
+
+test "a withdrawn collection is back in preparation, and none of its votes come back with it" {
+  play(() => {
+    (hale, ali) = (head_buyer(), joined("Ali"))
+    (tee, first) = (opened(hale, "Tee"), opened_summer(hale, ["Dress", "Coat"]))
+    for id in first.samples + [tee] { vote(ali, id, :yes) }
+    expect ali.send(Server.collections.withdraw(first.id)) fails e and e.kind is :forbidden
+    plan_id = hale.send(Server.collections.withdraw(first.id))
+    expect open_names(ali) == ["Tee"]
+
+    was = hale.send(Server.plans.get(plan_id)).plan
+    expect was == summer(was.draft_ids)
+    _ = hale.send(Server.plans.update(plan_id, Edit.of(was, summer(was.draft_ids, 1))))
+    _ = open_plan(hale, plan_id)
+    expect vote(ali, first.samples[0], :yes) fails e and e.kind is :not_found
+    expect hale.send(Server.collections.withdraw(first.id)) fails e and e.kind is :not_found
+    expect ali.send(Server.samples.list_open())
+        .map(it => "{it.sample.garment.name} {it.poll.turnout}")
+      == ["Tee 1", "Dress 0", "Coat 0"]
+  })
+}
