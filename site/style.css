@@ -107,6 +107,7 @@ form > footer { align-items: center }
 .trays li a:hover { text-decoration: underline }
 
 /* Collections */
+.collection h2 a { color: inherit }
 #collections { grid-column: 1 / -1 }
 .draft-choices { display: grid; grid-template-columns: repeat(auto-fill, minmax(min(20rem, 100%), 1fr)); gap: .75rem 1.5rem }
 .draft-choices > label { display: flex; gap: .75rem; align-items: center; overflow-wrap: anywhere }

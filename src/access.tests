@@ -24,6 +24,7 @@ test "each route keeps users apart" with scenarios {
     :shared("/_calls/samples/list_open"),
     :shared("/_calls/samples/get"),
     :shared("/_calls/archive/*"),
+    :shared("/_calls/collections/get"),
     :shared("/photos/:id"),
     :shared("/_calls/voting/*"),
   ])
@@ -167,6 +168,7 @@ fn add_samples(buyer: TestClient, voter: TestClient, name: garment.Name) {
   _ = voter.send(explaining(open, :yes, "Good cloth"))
 
   draft = buyer.send(Server.drafts.add(dress(name)))
+  _ = buyer.send(Server.drafts.update(draft, calls.Edit.of(dress(name), dress(name, 120))))
   buyer.send(setting_photo(draft))
   buyer.send(Server.photos.remove(calls.Seen.of(buyer.send(Server.drafts.get(draft)))))
   buyer.send(setting_photo(draft))

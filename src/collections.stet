@@ -4,6 +4,7 @@ import server/backend { Staff, Tx, User }
 import ../share/collection { Places, Weeks }
 import ./access
 import ./plans { ShownPlan }
+import ./samples { OpenSample }
 import ./state { Collection, Design, Sample, State }
 
 pub data ShownCollection { key id: Text, name: Text, places: Places, weeks: Weeks }
@@ -11,6 +12,15 @@ pub data ShownCollection { key id: Text, name: Text, places: Places, weeks: Week
 pub fn shown(id: Str, found: Collection) -> ShownCollection {
   terms = found.terms
   ShownCollection { id, name: terms.name, places: terms.places, weeks: terms.weeks }
+}
+
+pub data CollectionPage { collection: ShownCollection, open: List<OpenSample> }
+
+export query get(user: User, db: State, id: Text) -> CollectionPage {
+  CollectionPage {
+    collection: shown(id, access.collection(db, user, id)),
+    open: samples.list_open(user, db).filter(it => it.collection?.id == id),
+  }
 }
 
 // The collection and its samples get new ids each time that it's opened. So nothing that's sent

@@ -1,16 +1,18 @@
 import calls { Edit }
 import tasks
-import server/scenarios { TestClient }
+import test_tabs { css }
+import server/scenarios { TestClient, becomes_true }
 import ../share/garment { Garment, Name }
 import ./account { joined, signed_in }
 import ./drafts { dress, head_buyer }
 import ./main { play }
+import ./outcomes { enter, sold, voted_on }
 import ./photos { setting_photo }
 import ./plans { planned, seen_plan, summer }
 import ./samples { opened }
 import ./voting { vote }
 
-with scenarios
+with scenarios, test_tabs
 
 // An open collection's id, and those of its samples.
 pub data Opened { id: Text, samples: List<Text> }
@@ -18,6 +20,22 @@ pub data Opened { id: Text, samples: List<Text> }
 // Puts Summer to the vote, with a new sample of each name.
 pub fn opened_summer(buyer: TestClient, names: List<Name>, places: Places = 2) -> Opened {
   open_plan(buyer, planned(buyer, names, places))
+}
+
+pub data Team { hale: TestClient, ali: TestClient, can: TestClient, ece: TestClient }
+
+pub fn new_team() -> Team {
+  Team { hale: head_buyer(), ali: joined("Ali"), can: joined("Can"), ece: joined("Ece") }
+}
+
+// Ali weighs seven, Can and Ece three, and Hale five.
+pub fn team_with_a_past() -> Team {
+  team = new_team()
+  for _ in 0..2 {
+    enter(team.hale, voted_on(team.hale, "Earlier", [team.ali], [team.can, team.ece]), sold(150))
+  }
+
+  team
 }
 
 fn open_plan(buyer: TestClient, plan_id: Text) -> Opened {
@@ -28,6 +46,64 @@ fn open_plan(buyer: TestClient, plan_id: Text) -> Opened {
 
 fn open_names(viewer: TestClient) -> List<Text> {
   viewer.send(Server.samples.list_open()).map(it => Text(it.sample.garment.name))
+}
+
+test "the team sees a collection once it opens, which is only on what the buyer has seen" {
+  play(() => {
+    team = team_with_a_past()
+    id = planned(team.hale, ["Dress", "Coat", "Skirt", "Tee", "Blouse"])
+    (office, tab) = (team.hale.open_tab("/desk/collections/{id}"), team.ali.open_tab("/"))
+    expect not tab.received_text().contains("Summer")
+
+    coat = team.hale.send(Server.drafts.list())[1]
+    dearer = Edit.of(coat.garment, Garment { ..coat.garment, price: 950 })
+    _ = signed_in("admin").send(Server.drafts.update(coat.id, dearer))
+    expect becomes_true(15s, () => office.has_text(css("#drafts"), "₺950.00"))
+    office.click("Open the votes")
+    office.click("Open them")
+    expect office.screen().contains("has changed") and open_names(team.hale) == []
+    office.click("Open the votes")
+    office.click("Open them")
+    expect office.is_visible("Voting is open") and not office.is_visible("Edit")
+
+    expect becomes_true(15s, () => tab.is_visible("You've voted on 0 of 5"))
+    expect tab.texts(css(".collection :is(h2, hgroup p, h3)"))
+      == ["Summer", "2 places", "Dress", "Coat", "Skirt", "Tee", "Blouse"]
+    expect tab.count(css(".collection span", text: "100 pieces in 8 weeks")) == 5
+  })
+}
+
+test "each collection shows my own progress, apart from other samples and other people's votes" {
+  play(() => {
+    (hale, ali) = (head_buyer(), joined("Ali"))
+    (first, _) = (opened_summer(hale, ["Dress", "Coat", "Skirt"]), opened(hale, "Scarf"))
+    _ = opened_summer(hale, ["Tee", "Blouse"])
+    vote(hale, first.samples[2], :yes)
+    tab = ali.open_tab("/")
+    for button in ["Yes to Dress", "No to Coat", "Yes to Scarf"] { tab.click(button) }
+    expect tab.texts(css(".progress")) == ["You've voted on 2 of 3", "You've voted on 0 of 2"]
+    expect tab.texts(css("#open h3, #open p")) == ["Scarf", "₺900.00 · Target 100"]
+    expect tab.is_visible("3 samples are waiting for your vote.")
+
+    tab.click("Coat")
+    expect tab.texts(css(".facts dd")) == ["100 pieces in 8 weeks", "₺900.00"]
+    tab.click("Collection: Summer")
+    expect tab.texts(css("h3")) == ["Dress", "Coat", "Skirt"]
+    expect not tab.is_visible("Withdraw the collection")
+  })
+}
+
+test "a head buyer finds an open collection on the desk, and withdraws it from the team's sight" {
+  play(() => {
+    (hale, ali) = (head_buyer(), joined("Ali"))
+    _ = opened_summer(hale, ["Dress", "Coat"])
+    (office, tab) = (hale.open_tab("/desk"), ali.open_tab("/"))
+    office.click("Summer")
+    office.click("Withdraw the collection")
+    office.click("Withdraw it")
+    expect office.is_visible("In preparation") and office.texts(css("h3")) == ["Dress", "Coat"]
+    expect becomes_true(15s, () => not tab.is_visible("Summer"))
+  })
 }
 
 type Meanwhile = price | photo | places | taken_out | deleted

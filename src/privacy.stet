@@ -4,6 +4,7 @@
 import server/backend { Staff, User }
 import ./account
 import ./archive
+import ./collections
 import ./drafts
 import ./history
 import ./plans
@@ -85,6 +86,17 @@ pub fn a_plan_hides_votes(user: Staff, one: State, other: State, id: Text) -> Pr
   claim if one.looks_the_same_to(user.id, other) { result }
 
   same_reply(one, other, db => plans.get(user, db, id))
+}
+
+pub fn a_collections_screen_hides_votes(
+  user: User,
+  one: State,
+  other: State,
+  id: Text,
+) -> ProofOnly<Bool> {
+  claim if one.looks_the_same_to(user.id, other) { result }
+
+  same_reply(one, other, db => collections.get(user, db, id))
 }
 
 // This can't fail, so no query gets out of its proof by refusing.

@@ -71,6 +71,7 @@ fn try_collections(caller: TestClient, id: Text, edit reasons: Set<Text>) {
   attempt(caller, Server.plans.add(summer([id])), edit reasons)
   attempt(caller, Server.plans.update(id, Edit.of(summer([]), summer([id]))), edit reasons)
   attempt(caller, Server.plans.delete(seen), edit reasons)
+  attempt(caller, Server.collections.get(id), edit reasons)
   attempt(caller, Server.collections.open_votes(seen), edit reasons)
   attempt(caller, Server.collections.withdraw(id), edit reasons)
 }

@@ -406,5 +406,14 @@
   "text: Its drafts are kept.": "Taslakları silinmez.",
   "text: A collection needs at least two samples to open.": "Bir koleksiyonun açılması için en az iki numune gerekir.",
   "text: That collection has been withdrawn, or was never here.": "Bu koleksiyon geri çekilmiş ya da hiç var olmamış.",
-  "text: This is the last sample in its collection. Withdraw the whole collection.": "Bu, koleksiyonundaki son numune. Koleksiyonun tamamını geri çekin."
+  "text: This is the last sample in its collection. Withdraw the whole collection.": "Bu, koleksiyonundaki son numune. Koleksiyonun tamamını geri çekin.",
+  "site/src/garment_words.Say.period: {pieces} in {weeks, plural, one {# week} other {# weeks}}": "{weeks, plural, one {# haftada} other {# haftada}} {pieces}",
+  "site/src/vote_screen.Say.progress: You've voted on {voted, number} of {all, number}": "{all, number} numuneden {voted, number} tanesine oy verdiniz",
+  "text: Withdraw the collection": "Koleksiyonu geri çek",
+  "text: Withdraw this collection?": "Bu koleksiyon geri çekilsin mi?",
+  "text: All its votes are thrown away unseen, and it goes back into preparation.": "Bütün oyları açılmadan silinir ve koleksiyon hazırlık aşamasına döner.",
+  "text: Open the votes": "Oylamaları aç",
+  "text: Open all the votes?": "Bütün oylamalar açılsın mı?",
+  "text: The team will see this collection. Nothing about it can change then, and no sample can join it.": "Ekip bu koleksiyonu görecek. Bilgileri artık değiştirilemeyecek ve numune eklenemeyecek.",
+  "text: Open them": "Hepsini aç"
 }

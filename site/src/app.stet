@@ -4,6 +4,7 @@ import messages { translate }
 import site
 import ./layout { Doorway, Layout }
 import ./account_screen
+import ./collection_screen
 import ./desk_screen
 import ./draft_screens
 import ./people_screen

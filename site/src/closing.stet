@@ -2,6 +2,7 @@
 import messages { translate }
 import router
 import widgets/dialog
+import ../../src/collections
 import ../../src/people
 import ../../src/samples { Poll }
 import ../../src/verdicts
@@ -51,4 +52,28 @@ fn withdraw(id: Text) {
 
   draft_id = await Server.samples.withdraw(id)
   router.replace("/desk/drafts/{draft_id}")
+}
+
+pub view CollectionClosingCard(id: Text) {
+  <div class="card stack">
+    <h2>{translate("For the head buyer")}</h2>
+    <div class="row">
+      <button class="ghost end" on.click={await withdraw_collection(id)}>
+        {translate("Withdraw the collection")}
+      </button>
+    </div>
+  </div>
+}
+
+fn withdraw_collection(id: Text) {
+  is_sure = await dialog.confirm(
+    translate("Withdraw this collection?"),
+    detail: translate("All its votes are thrown away unseen, and it goes back into preparation."),
+    accept: translate("Withdraw it"),
+    is_destructive: true,
+  )
+  if not is_sure { return }
+
+  plan_id = await Server.collections.withdraw(id)
+  router.replace("/desk/collections/{plan_id}")
 }

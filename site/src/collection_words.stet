@@ -9,6 +9,8 @@ table Say                         | text: Literal? {
 
 Say is translated
 
-pub fn terms(places: Int, weeks: Int) -> Text { say(:terms(say(:places(places)), weeks)) }
+pub fn terms(place_count: Int, weeks: Int) -> Text { say(:terms(places(place_count), weeks)) }
 
 pub fn part_of(name: Text) -> Text { say(:part_of(name)) }
+
+pub fn places(count: Int) -> Text { say(:places(count)) }

@@ -3,8 +3,9 @@ import icons { Icon }
 import messages { translate }
 import widgets/relative_time { RelativeTime }
 import ../../src/archive { Summary }
+import ../../src/collections { ShownCollection }
 import ../../src/drafts
-import ../../src/plans
+import ../../src/plans { ShownPlan }
 import ../../src/samples { ShownSample }
 import ./ballot
 import ./collection_words
@@ -13,6 +14,7 @@ import ./layout { Shell }
 import ./picture { Picture }
 import ./plan_screens { plan_of }
 import ./verdict { BothTallies }
+import ./vote_screen { collections_of }
 
 view DeskScreen() at "/desk" in Shell {
   live all_drafts = await Server.drafts.list()
@@ -34,19 +36,7 @@ view DeskScreen() at "/desk" in Shell {
     </div>
   </header>
   <div class="trays">
-    if not @all_plans.is_empty() {
-      <Tray id="collections" title={translate("Collections")} size={@all_plans.size} empty="">
-        for shown in @all_plans {
-          <li>
-            <div>
-              <a href="/desk/collections/{shown.id}">{shown.plan.name}</a>
-              <small>{collection_words.terms(shown.plan.places, shown.plan.weeks)}</small>
-            </div>
-            <span class="badge">{translate("In preparation")}</span>
-          </li>
-        }
-      </Tray>
-    }
+    <CollectionTray planned={@all_plans} open={collections_of(@open)}/>
     <Tray
       id="drafts"
       title={translate("Drafts")}
@@ -68,7 +58,11 @@ view DeskScreen() at "/desk" in Shell {
       empty={translate("No vote is open.")}
     >
       for item in @open key item.sample.id {
-        <DeskRow sample={item.sample} href="/samples/{item.sample.id}">
+        <DeskRow
+          sample={item.sample}
+          href="/samples/{item.sample.id}"
+          collection={item.collection?.name}
+        >
           <p class="turnout">
             <span class="badge">{ballot.turnout(item.poll)}</span>
             <span class="muted">
@@ -98,6 +92,33 @@ view Tray(title: Str, size: Int, empty: Str, children: view(), ...section) {
     <h2>{title} <span class="muted">" {size}"</span></h2>
     if size == 0 { <p class="muted">{empty}</p> } else { <ul class="list">children()</ul> }
   </section>
+}
+
+view CollectionTray(planned: List<ShownPlan>, open: List<ShownCollection>) {
+  live size = planned.size + open.size
+
+  if @size > 0 {
+    <Tray id="collections" title={translate("Collections")} size={@size} empty="">
+      for shown in planned {
+        <li>
+          <div>
+            <a href="/desk/collections/{shown.id}">{shown.plan.name}</a>
+            <small>{collection_words.terms(shown.plan.places, shown.plan.weeks)}</small>
+          </div>
+          <span class="badge">{translate("In preparation")}</span>
+        </li>
+      }
+      for shown in open {
+        <li>
+          <div>
+            <a href="/collections/{shown.id}">{shown.name}</a>
+            <small>{collection_words.terms(shown.places, shown.weeks)}</small>
+          </div>
+          <span class="badge primary">{translate("Voting is open")}</span>
+        </li>
+      }
+    </Tray>
+  }
 }
 
 view ClosedTray(id: HtmlName, title: Str, summaries: List<Summary>, empty: Str) {

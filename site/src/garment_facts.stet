@@ -3,7 +3,7 @@ import messages { translate }
 import ../../share/garment { Garment }
 import ./garment_words { color_name, kind_name }
 
-pub view GarmentFacts(garment: Garment, children: view()) {
+pub view GarmentFacts(garment: Garment, weeks: Int? = none, children: view()) {
   <div class="row">children()</div>
   <hgroup>
     <h1 class="as-typed">{garment.name}</h1>
@@ -11,7 +11,9 @@ pub view GarmentFacts(garment: Garment, children: view()) {
   </hgroup>
   if not garment.notes.is_blank() { <p class="as-typed">{garment.notes}</p> }
   <dl class="stats facts">
-    <div><dt>{translate("Sales target")}</dt><dd>{garment_words.pieces(garment.target)}</dd></div>
+    <div>
+      <dt>{translate("Sales target")}</dt><dd>{garment_words.pieces(garment.target, weeks)}</dd>
+    </div>
     <div><dt>{translate("Price")}</dt><dd>{garment_words.price(garment)}</dd></div>
   </dl>
 }

@@ -3,9 +3,10 @@ import locale
 import messages { translate }
 import ../../share/garment { Color, Garment, Kind }
 
-table Say             | text: Literal? {
-  target(pieces: Int) | `Target {pieces, number}`
-  pieces(count: Int)  | `{count, plural, one {# piece} other {# pieces}}`
+table Say                          | text: Literal? {
+  target(pieces: Int)              | `Target {pieces, number}`
+  pieces(count: Int)               | `{count, plural, one {# piece} other {# pieces}}`
+  period(pieces: Text, weeks: Int) | `{pieces} in {weeks, plural, one {# week} other {# weeks}}`
 }
 
 Say is translated
@@ -44,7 +45,11 @@ pub table color_name(color: Color) -> Text {
 // The sign is written here, since English would otherwise show "TRY".
 pub fn price(garment: Garment) -> Text { "₺{locale.number(garment.price, decimals: 2)}" }
 
-pub fn pieces(count: Int) -> Text { say(:pieces(count)) }
+// A sample has `weeks` if it's in a collection.
+pub fn pieces(count: Int, weeks: Int?) -> Text {
+  amount = say(:pieces(count))
+  if weeks is some(period) { say(:period(amount, period)) } else { amount }
+}
 
 pub fn target(count: Int) -> Text { say(:target(count)) }
 

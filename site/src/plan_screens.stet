@@ -3,7 +3,9 @@ import calls
 import editing { Draft }
 import messages { translate }
 import router
+import uploads
 import widgets/dialog
+import ../../src/collections
 import ../../src/drafts
 import ../../src/plans { Plan, ShownPlan }
 import ../../src/samples { ShownSample }
@@ -88,6 +90,20 @@ fn outside(others: [ShownPlan], all_drafts: [ShownSample]) -> List<ShownSample> 
 view PlanButtons(shown: ShownPlan, on.edit) {
   live decision = calls.deciding_on(shown)
 
+  fn open_votes() {
+    is_sure = await dialog.confirm(
+      translate("Open all the votes?"),
+      detail: translate(
+        "The team will see this collection. Nothing about it can change then, and no sample can join it."
+      ),
+      accept: translate("Open them"),
+    )
+    if not is_sure { return }
+
+    id = await Server.collections.open_votes(@decision.seen)
+    router.replace("/collections/{id}")
+  }
+
   fn delete() {
     is_sure = await dialog.confirm(
       translate("Delete this collection?"),
@@ -103,7 +119,17 @@ view PlanButtons(shown: ShownPlan, on.edit) {
 
   <div class="card stack">
     <p>{translate("The team can't see this collection yet.")}</p>
+    if shown.drafts.size < 2 {
+      <p class="muted">{translate("A collection needs at least two samples to open.")}</p>
+    }
     <div class="row">
+      <button
+        class="primary"
+        disabled={shown.drafts.size < 2 or shown.drafts.any(it => uploads.is_sending(it.id))}
+        on.click={await open_votes()}
+      >
+        {translate("Open the votes")}
+      </button>
       <button on.click={on.edit()}>{translate("Edit")}</button>
       <button class="ghost end" on.click={await delete()}>{translate("Delete")}</button>
     </div>

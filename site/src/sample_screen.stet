@@ -4,6 +4,7 @@ import ../../src/account
 import ../../src/samples
 import ./ballot { BallotCard }
 import ./closing { ClosingCard }
+import ./collection_words
 import ./garment_facts { GarmentFacts }
 import ./layout { Shell }
 import ./outcome { OutcomeCard }
@@ -20,9 +21,14 @@ view SampleScreen(id: Text) at "/samples/{id}" in Shell {
   <div class="spread">
     <LargePicture sample={@sample}/>
     <div class="stack">
+      if @found.collection is some(collection) {
+        <a class="as-typed" href="/collections/{collection.id}">
+          {collection_words.part_of(collection.name)}
+        </a>
+      }
       match @found.stage {
         :open(poll) => {
-          <GarmentFacts garment={@sample.garment}>
+          <GarmentFacts garment={@sample.garment} weeks={@found.collection?.weeks}>
             <span class="badge primary">{translate("Voting is open")}</span>
             <small class="muted">{ballot.turnout(poll)}</small>
           </GarmentFacts>
@@ -30,7 +36,7 @@ view SampleScreen(id: Text) at "/samples/{id}" in Shell {
           if @me.is_buyer { <ClosingCard sample_id={id} poll={poll}/> }
         }
         :closed(review) => {
-          <GarmentFacts garment={@sample.garment}>
+          <GarmentFacts garment={@sample.garment} weeks={@found.collection?.weeks}>
             <OutcomeBadge outcome={review.standing.outcome} target={@sample.garment.target}/>
           </GarmentFacts>
           <VerdictCard verdict={review.verdict}/>

@@ -3,16 +3,19 @@ import icons { Icon }
 import messages { translate }
 import ../../src/account
 import ../../src/archive { Summary }
+import ../../src/collections { ShownCollection }
 import ../../src/history
-import ../../src/samples { Poll, ShownSample }
+import ../../src/samples { OpenSample, ShownSample }
 import ./ballot { ChoiceButtons }
+import ./collection_words
 import ./garment_words
 import ./layout { Shell }
 import ./picture { Picture }
 import ./verdict { BothTallies }
 
-table Say             | text: Literal? {
-  waiting(count: Int) | `{count, plural, =0 {You've voted on every sample.} one {# sample is waiting for your vote.} other {# samples are waiting for your vote.}}`
+table Say                        | text: Literal? {
+  waiting(count: Int)            | `{count, plural, =0 {You've voted on every sample.} one {# sample is waiting for your vote.} other {# samples are waiting for your vote.}}`
+  progress(voted: Int, all: Int) | `You've voted on {voted, number} of {all, number}`
 }
 
 Say is translated
@@ -51,10 +54,38 @@ view VoteScreen() at "/" in Shell {
       {say(:waiting(@waiting))}
     </p>
   }
-  <ul id="open" class="rail">
-    for item in @open key item.sample.id { <OpenCard sample={item.sample} poll={item.poll}/> }
-  </ul>
+  <OpenCards id="open" items={@open.filter(it => it.collection is none)}/>
+  for collection in collections_of(@open) {
+    <OpenCollection
+      collection={collection}
+      items={@open.filter(it => it.collection?.id == collection.id)}
+    />
+  }
   if not @latest.is_empty() { <LatestVerdicts latest={@latest}/> }
+}
+
+// Gives each once, in the order that they opened.
+pub fn collections_of(open: [OpenSample]) -> List<ShownCollection> {
+  Map.of(open.filter_map(it => it.collection), it => (it.id, it)).values()
+}
+
+view OpenCollection(collection: ShownCollection, items: List<OpenSample>) {
+  <section class="collection">
+    <header>
+      <hgroup>
+        <h2 class="as-typed"><a href="/collections/{collection.id}">{collection.name}</a></h2>
+        <p>{collection_words.places(collection.places)}</p>
+      </hgroup>
+      <Progress items={items}/>
+    </header>
+    <OpenCards items={items}/>
+  </section>
+}
+
+pub view Progress(items: List<OpenSample>) {
+  <p class="progress">
+    {say(:progress(items.count(it => it.poll.my_vote is not none), items.size))}
+  </p>
 }
 
 view LatestVerdicts(latest: List<Summary>) {
@@ -81,11 +112,26 @@ view CardTop(sample: ShownSample) {
   </a>
 }
 
-view OpenCard(sample: ShownSample, poll: Poll) {
+pub view OpenCards(items: List<OpenSample>, ...ul) {
+  <ul class="rail" ...>
+    for item in items key item.sample.id { <OpenCard item={item}/> }
+  </ul>
+}
+
+view OpenCard(item: OpenSample) {
+  live garment = item.sample.garment
+
   <li>
-    <CardTop sample={sample}/>
-    <p class="muted">{garment_words.price_and_target(sample.garment)}</p>
-    <ChoiceButtons sample={sample} chosen={poll.my_vote?.choice}/>
-    <small class="muted">{ballot.turnout(poll)}</small>
+    <CardTop sample={item.sample}/>
+    <p class="muted">
+      if item.collection is some(collection) {
+        "{garment_words.price(@garment)} · "
+        <span>{garment_words.pieces(@garment.target, collection.weeks)}</span>
+      } else {
+        {garment_words.price_and_target(@garment)}
+      }
+    </p>
+    <ChoiceButtons sample={item.sample} chosen={item.poll.my_vote?.choice}/>
+    <small class="muted">{ballot.turnout(item.poll)}</small>
   </li>
 }

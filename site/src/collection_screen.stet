@@ -1,0 +1,26 @@
+// A collection that has been put to the vote.
+import messages { translate }
+import ../../src/account
+import ../../src/collections
+import ./closing { CollectionClosingCard }
+import ./collection_words
+import ./layout { Shell }
+import ./vote_screen { OpenCards, Progress }
+
+view CollectionScreen(id: Text) at "/collections/{id}" in Shell {
+  live me = await Server.account.me()
+  live found = await Server.collections.get(id)
+  live shown = @found.collection
+
+  <title>{@shown.name}</title>
+  <header>
+    <hgroup>
+      <h1 class="as-typed">{@shown.name}</h1>
+      <p id="terms">{collection_words.terms(@shown.places, @shown.weeks)}</p>
+    </hgroup>
+    <span class="badge primary">{translate("Voting is open")}</span>
+  </header>
+  if @me.is_buyer { <CollectionClosingCard id={id}/> }
+  <Progress items={@found.open}/>
+  <OpenCards items={@found.open}/>
+}
