@@ -102,6 +102,12 @@ pub fn collection(db: State, _user: User, id: Str) -> Collection {
     else fail calls.not_found("That collection has been withdrawn, or was never here.")
 }
 
+pub fn open_collection(db: State, user: User, id: Str) -> Collection {
+  found = collection(db, user, id)
+  if found.closed_at is not none { fail calls.invalid("This collection has already closed.") }
+  found
+}
+
 // Returns none if the sample is in no collection.
 pub fn collection_with(db: State, _user: User, member: Sample) -> (Text, Collection)? {
   id = try member.design.collection_id

@@ -140,7 +140,7 @@ fn set_up_users(name: Str) -> Customer {
       "/_calls/people/*", "/_calls/drafts/*", "/_calls/samples/open_vote",
       "/_calls/samples/withdraw", "/_calls/verdicts/close", "/_calls/outcomes/*",
       "/_calls/photos/*", "/_calls/plans/*", "/_calls/collections/open_votes",
-      "/_calls/collections/withdraw",
+      "/_calls/collections/withdraw", "/_calls/verdicts/close_collection",
     ],
     refused: [(signed_out, "/_calls/account/me"), (clerk, only_for_admins)],
     leavers: [(leaver, admin.new_call(Server.people.set_disabled(leaver_id, true)))],
@@ -181,7 +181,7 @@ fn add_samples(buyer: TestClient, voter: TestClient, name: garment.Name) {
     Server.plans.update(plan.id, calls.Edit.of(plan.plan, summer(plan.plan.draft_ids, 1)))
   )
   buyer.send(Server.plans.delete(seen_plan(buyer, planned(buyer, [name]))))
-  _ = opened_summer(buyer, [name, name])
+  for id in opened_summer(buyer, [name, name]).samples { vote(voter, id, :yes) }
 }
 
 test "no request breaks a rule" (seed: request_search.Seed) with scenarios {

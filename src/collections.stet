@@ -52,7 +52,7 @@ export mutation open_votes(
 // Returns the id of the plan that the collection becomes.
 export mutation withdraw(buyer: Staff, edit db: State, edit tx: Tx, id: Text) -> Text {
   user = User.of_staff(buyer)
-  found = access.collection(db, user, id)
+  found = access.open_collection(db, user, id)
   plan_id = tx.new_id()
   db.plans.insert(plan_id, found.terms)
   for sample_id in db.samples_in(id) {

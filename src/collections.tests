@@ -10,6 +10,7 @@ import ./outcomes { enter, sold, voted_on }
 import ./photos { setting_photo }
 import ./plans { planned, seen_plan, summer }
 import ./samples { opened }
+import ./verdicts { review_of, verdict_on }
 import ./voting { vote }
 
 with scenarios, test_tabs
@@ -199,5 +200,93 @@ test "a withdrawn collection is back in preparation, and none of its votes come 
     expect ali.send(Server.samples.list_open())
         .map(it => "{it.sample.garment.name} {it.poll.turnout}")
       == ["Tee 1", "Dress 0", "Coat 0"]
+  })
+}
+
+test "a collection closes all at once, at the weights of that moment, when every sample has a vote" {
+  play(() => {
+    (hale, ali) = (head_buyer(), joined("Ali"))
+    earlier = voted_on(hale, "Earlier", [ali], [])
+    open = opened_summer(hale, ["Dress", "Coat", "Skirt"])
+    for id in open.samples[..2] { vote(ali, id, :yes) }
+    expect hale.send(Server.verdicts.close(open.samples[0])) fails e
+      and e.message == "This sample is in a collection, so its vote closes with the others."
+
+    office = hale.open_tab("/collections/{open.id}")
+    office.click("Close the votes")
+    office.click("Close them")
+    expect office.is_visible("The collection can't close yet, since nobody has voted on: Skirt")
+    expect open_names(ali) == ["Dress", "Coat", "Skirt"]
+
+    office.click("Skirt")
+    expect not office.is_visible("Close the vote")
+    office.click("Withdraw")
+    office.click("Withdraw it")
+    expect office.is_visible("Open the vote") and not office.is_visible("Collection: Summer")
+    expect ali.open_tab("/").is_visible("You've voted on 2 of 2")
+
+    enter(hale, earlier, sold(150))
+    office.visit("/collections/{open.id}")
+    office.click("Close the votes")
+    office.click("Close them")
+    reached = open.samples[..2].map(id => verdict_on(ali, id))
+    expect reached.map(it => it.weighted.yes) == [6, 6]
+    expect reached[0].closed_at == reached[1].closed_at
+  })
+}
+
+test "only a head buyer closes a collection, and then it can't be closed again or withdrawn" {
+  play(() => {
+    (hale, ali) = (head_buyer(), joined("Ali"))
+    open = opened_summer(hale, ["Dress", "Coat"])
+    closing = Server.verdicts.close_collection(open.id)
+    expect hale.send(closing) fails e and e.message.ends_with("nobody has voted on: Dress, Coat")
+    for id in open.samples { vote(ali, id, :yes) }
+    expect ali.send(closing) fails e and e.kind is :forbidden
+    hale.send(closing)
+    closed = "This collection has already closed."
+    expect hale.send(closing) fails e and e.message == closed
+    expect hale.send(Server.collections.withdraw(open.id)) fails e and e.message == closed
+    expect hale.send(Server.samples.withdraw(open.samples[0])) fails e and e.kind is :invalid
+  })
+}
+
+test "when a vote, a take-back and sales race the close, it's all or none, with one weight each" {
+  play(() => {
+    (hale, ali, can) = (head_buyer(), joined("Ali"), joined("Can"))
+    earlier = Seen.of(review_of(hale, voted_on(hale, "Earlier", [ali], [])).standing)
+    open = opened_summer(hale, ["Dress", "Coat", "Skirt"])
+    for id in open.samples { vote(ali, id, :yes) }
+    replies = simulate(only: [], () => {
+      tasks.map_index(4, i => match i {
+        0 => hale.post_call(Server.verdicts.close_collection(open.id))
+        1 => can.post_call(Server.voting.cast(open.samples[0], :no))
+        2 => ali.post_call(Server.voting.take_back(open.samples[2]))
+        else => hale.post_call(Server.outcomes.record(earlier, sold(150)))
+      })
+    })
+
+    was_accepted = replies.map(reply => reply.status() == 200)
+    expect was_accepted[0] != was_accepted[2]
+    if was_accepted[0] {
+      tallies = open.samples.map(id => verdict_on(hale, id).weighted)
+      expect tallies.all(it => it.yes == tallies[0].yes)
+      expect tallies.map(it => it.no) == [if was_accepted[1] { 5 } else { 0 }, 0, 0]
+    } else {
+      expect open_names(hale) == ["Dress", "Coat", "Skirt"]
+    }
+  })
+}
+
+test "a collection's close is saved whole and once, even if the server crashes or its disk fails" {
+  play(() => {
+    (hale, ali) = (head_buyer(), joined("Ali"))
+    open = opened_summer(hale, ["Dress", "Coat"])
+    for id in open.samples { vote(ali, id, :yes) }
+    same_call = hale.with_header("idempotency-key", "closing")
+    _ = simulate(() => same_call.post_call(Server.verdicts.close_collection(open.id)))
+    expect open_names(ali).size is 0 | 2
+    same_call.send(Server.verdicts.close_collection(open.id))
+    expect open.samples.map(id => verdict_on(ali, id).weighted.yes) == [5, 5]
   })
 }

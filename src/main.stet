@@ -24,13 +24,19 @@ import ./verdicts
 
 // A ballot is only looked at for its own voter, to close its vote, or to check a change's rules.
 claim never uses private_rows.read_as except [access.own_vote, access.unseal, state.State.rules]
-claim never uses access.unseal except [verdicts.close]
+claim never uses access.unseal except [verdicts.close, verdicts.close_collection]
 
 // Otherwise any route could close a copy of the State, and so show an open vote's verdict.
 claim never uses verdicts.close except [verdicts.add_routes]
+claim never uses verdicts.close_collection except [verdicts.add_routes]
 
 // The same goes for finding out who has voted.
-claim never uses state.State.voters except [verdicts.close, state.State.rules]
+claim never uses state.State.voters except [
+  verdicts.close,
+  verdicts.close_collection,
+  state.State.rules,
+]
+
 claim never uses state.State.sealed_ballot except [access.own_vote, access.unseal]
 
 // These three keep track of whose invitations are waiting, and src/people.tests checks how. Any

@@ -14,7 +14,7 @@ import ./people { invited }
 import ./photos { setting_photo }
 import ./plans { ShownPlan, planned, summer }
 import ./samples { ShownSample, opened }
-import ./voting { explaining }
+import ./voting { explaining, vote }
 
 const turkish: Str = embed "../site/catalogs/tr.json"
 
@@ -26,7 +26,10 @@ test "whoever is refused whatever call, the reason has a Turkish translation" wi
 
     plan = hale.send(Server.plans.get(planned(hale, ["Planned"])))
     open = opened_summer(hale, ["Dress", "Coat"])
-    collected: List<Text> = ["unknown", plan.id, plan.drafts[0].id, open.id]
+    closed = opened_summer(hale, ["Tee", "Blouse"])
+    for id in closed.samples { vote(ali, id, :yes) }
+    hale.send(Server.verdicts.close_collection(closed.id))
+    collected: List<Text> = ["unknown", plan.id, plan.drafts[0].id, open.id, closed.id]
 
     var reasons = Set<Text>()
     for caller in [anonymous(), ali, hale, signed_in("admin")] {
@@ -73,6 +76,7 @@ fn try_collections(caller: TestClient, id: Text, edit reasons: Set<Text>) {
   attempt(caller, Server.plans.delete(seen), edit reasons)
   attempt(caller, Server.collections.get(id), edit reasons)
   attempt(caller, Server.collections.open_votes(seen), edit reasons)
+  attempt(caller, Server.verdicts.close_collection(id), edit reasons)
   attempt(caller, Server.collections.withdraw(id), edit reasons)
 }
 

@@ -84,19 +84,23 @@ fn closed_ballots_are_gone(before: State, after: State) -> Bool {
 }
 
 fn verdicts_are_fair(before: State, after: State) -> Bool {
+  if after.verdicts.all_changes(before.verdicts, (_, _, _) => false) { return true }
+
+  closing = before.ballots.all().keys().filter(((sample_id, _)) => after.verdicts.has(sample_id))
+  weights = weighing.weights_of(before, closing.map(((_, voter_id)) => voter_id))
   after.verdicts.all_changes(before.verdicts, (id, _, verdict) => {
     counted = verdict?.votes else return true
     counted.map(vote => vote.voter_id) == before.voters(id)
-      and counted.all(vote => is_as_cast(before, id, vote))
+      and counted.all(vote => is_as_cast(before, id, vote, weights))
   })
 }
 
-fn is_as_cast(db: State, sample_id: Str, vote: CountedVote) -> Bool {
+fn is_as_cast(db: State, sample_id: Str, vote: CountedVote, weights: Map<Text, Weight>) -> Bool {
   sealed = db.ballots.get((sample_id, vote.voter_id)) else return false
   ballot = sealed.read(private_rows.read_as(sealed.owner)) else return false
   vote.choice == ballot.choice
     and vote.reason == ballot.reason
-    and vote.weight == weighing.weight_of(db, vote.voter_id)
+    and weights.get(vote.voter_id) == vote.weight
 }
 
 fn verdicts_are_final(before: State, after: State) -> Bool {
@@ -160,5 +164,23 @@ fn collections_open_together(before: State, after: State) -> Bool {
 fn withdrawn_collections_are_gone(before: State, after: State) -> Bool {
   after.collections.all_changes(before.collections, (id, _, now) => {
     now is not none or after.samples_in(id).is_empty()
+  })
+}
+
+fn closed_collections_are_final(before: State, after: State) -> Bool {
+  after.collections.all_old_rows(before.collections, was => was.closed_at is none)
+}
+
+fn collections_close_together(before: State, after: State, tx: Tx) -> Bool {
+  none_closes_alone = after.verdicts.all_changes(before.verdicts, (sample_id, _, _) => {
+    id = after.collection_of(sample_id) else return true
+    before.collections.get(id)?.closed_at is none
+      and after.collections.get(id)?.closed_at is not none
+  })
+
+  none_closes_alone and after.collections.all_changes(before.collections, (id, _, now) => {
+    closed_at = now?.closed_at else return true
+    closed_at == tx.now
+      and after.samples_in(id).all(it => before.is_open(it) and after.verdicts.has(it))
   })
 }

@@ -9,7 +9,7 @@ import server/saved_state { Tx }
 import server/store
 import ../share/collection { Places, Weeks }
 import ../share/garment { Garment, Name }
-import ../share/votes { Choice, CountedVote, Reason }
+import ../share/votes { Choice, CountedVote, Reason, Weight }
 import ../share/weights { Outcome }
 import ./account
 import ./names
@@ -33,7 +33,7 @@ pub data Sample { design: Design, opened_at: Moment }
 pub data Terms { name: Name, places: Places, weeks: Weeks }
 
 // A collection that has been put to the vote.
-pub data Collection { terms: Terms }
+pub data Collection { terms: Terms, closed_at: Moment? = none }
 
 pub data Ballot { choice: Choice, reason: Reason = "" }
 
@@ -292,5 +292,17 @@ pub State is saved_state.Stored {
       withdrawn_collections_are_gone(before, after),
     )
     proved require kept_whole
+
+    kept_closed = tx.keeps_rule(
+      "a closed collection is never changed or removed",
+      closed_collections_are_final(before, after),
+    )
+    proved require kept_closed
+
+    kept_together = tx.keeps_rule(
+      "a collection's votes close together",
+      collections_close_together(before, after, tx),
+    )
+    proved require kept_together
   }
 }

@@ -31,6 +31,7 @@ fn starting_state() -> State {
     db.ballots.insert((id, "ali"), ballot("ali", :yes))
   }
 
+  db.collections.insert("spring", Collection { terms: terms(2), closed_at: Moment.epoch() })
   db.samples.insert("unvoted", sample(100))
   db.samples.insert("closed", sample(100))
   db.verdicts.insert("closed", verdict([counted("ali", :yes, 5)]))
@@ -54,7 +55,7 @@ fn entry(entered_by: Str, outcome: Outcome) -> OutcomeEntry {
   OutcomeEntry { outcome, entered_by, entered_at: Moment.epoch(), signed_as: name_for(entered_by) }
 }
 
-fn counted(voter_id: Str, choice: Choice, weight: votes.Weight) -> CountedVote {
+fn counted(voter_id: Str, choice: Choice, weight: Weight) -> CountedVote {
   CountedVote { voter_id, choice, weight, voter_name: name_for(voter_id) }
 }
 
@@ -295,4 +296,36 @@ test "a withdrawn collection leaves no sample behind" {
   })
 
   expect if is_whole { broken is none } else { broken == rule }
+}
+
+test "a closed collection is never changed or removed" {
+  rule = "a closed collection is never changed or removed"
+  expect broken_by("hale", db => db.collections.put("spring", Collection { terms: terms(2) }))
+    == rule
+  expect broken_by("hale", db => db.collections.remove("spring")) == rule
+}
+
+// Gives each of these samples Ali's yes, at the weight that's beside it.
+fn close_summer(edit db: State, closed_at: Moment?, weighed: List<(Text, Weight)>) {
+  db.collections.put("summer", Collection { terms: terms(2), closed_at })
+  for (id, weight) in weighed { close(edit db, id, verdict([counted("ali", :yes, weight)])) }
+}
+
+test "a collection's votes close together" {
+  (rule, now) = ("a collection's votes close together", Moment.epoch())
+  expect broken_by("hale", db => close_summer(edit db, now, [("dress", 6), ("skirt", 6)])) is none
+  expect broken_by("hale", db => close_summer(edit db, each(none, some(now)), [("dress", 6)]))
+    == rule
+  expect broken_by("hale", db => close_summer(edit db, now, [])) == rule
+
+  undated = each(none, some(now + 1s))
+  expect broken_by("hale", db => close_summer(edit db, undated, [("dress", 6), ("skirt", 6)]))
+    == rule
+}
+
+test "a collection's verdicts give each person one weight" {
+  rule = "a verdict counts every vote once, at its voter's weight at the close"
+  expect broken_by("hale", db => close_summer(edit db, Moment.epoch(), [
+    ("dress", 6), ("skirt", 7),
+  ])) == rule
 }

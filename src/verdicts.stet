@@ -1,10 +1,10 @@
 // Closing a vote, and the verdict that comes of it.
 import calls
 import server/backend { Staff, Tx, User }
-import ../share/votes { Choice, CountedVote, Tally, plain_tally, weighted_tally }
+import ../share/votes { Choice, CountedVote, Tally, Weight, plain_tally, weighted_tally }
 import ./access
 import ./account
-import ./state { State, Verdict }
+import ./state { Collection, State, Verdict }
 import ./weighing
 
 pub data NamedVote {
@@ -72,36 +72,69 @@ pub fn shown(db: State, user: User, verdict: Verdict) -> ShownVerdict {
   }
 }
 
-// Each weight and name is copied into the verdict, which is how later changes leave it alone.
 export mutation close(buyer: Staff, edit db: State, edit tx: Tx, id: Text) {
   // It's never refused while there's a vote to count, so a refusal can't give its votes away.
-  claim succeeds == ((old db).is_open(id) and (old db).turnout(id) > 0)
+  claim succeeds
+    == ((old db).is_open(id) and (old db).collection_of(id) is none and (old db).turnout(id) > 0)
   claim if succeeds { db.is_closed(id) }
   claim db.differs_only_at_sample(old db, id)
 
-  _ = access.open_sample(db, User.of_staff(buyer), id)
+  if access.open_sample(db, User.of_staff(buyer), id).design.collection_id is not none {
+    fail calls.invalid("This sample is in a collection, so its vote closes with the others.")
+  }
+
   if db.turnout(id) == 0 {
     fail calls.invalid("Nobody has voted yet, so there's no verdict to reach.")
   }
 
-  counted = db.voters(id).map(voter_id => count(db, buyer, id, voter_id))
-  db.verdicts.insert(id, Verdict {
-    closed_at: tx.now,
-    closed_by: tx.user_id,
-    votes: counted,
-    closer_name: account.name_of(db, tx.user_id),
-  })
-
+  db.verdicts.insert(id, reach(db, buyer, tx, id, weighing.weights_of(db, db.voters(id))))
   db.clear_ballots(id)
 }
 
-fn count(db: State, buyer: Staff, sample_id: Str, voter_id: Str) -> CountedVote {
+export mutation close_collection(buyer: Staff, edit db: State, edit tx: Tx, id: Text) {
+  user = User.of_staff(buyer)
+  found = access.open_collection(db, user, id)
+  sample_ids = db.samples_in(id)
+  unvoted = sample_ids.filter(it => db.turnout(it) == 0)
+  if not unvoted.is_empty() {
+    names = unvoted.map(it => access.sample(db, user, it).design.garment.name).join(", ")
+    fail calls.invalid(`The collection can't close yet, since nobody has voted on: {names}`)
+      .with_value("names", names)
+  }
+
+  weights = weighing.weights_of(db, sample_ids.flat_map(it => db.voters(it)))
+  reached = sample_ids.map(it => reach(db, buyer, tx, it, weights))
+  for i, sample_id in sample_ids {
+    db.verdicts.insert(sample_id, reached[i])
+    db.clear_ballots(sample_id)
+  }
+
+  db.collections.put(id, Collection { ..found, closed_at: tx.now })
+}
+
+// Each weight and name is copied into the verdict, which is how later changes leave it alone.
+fn reach(db: State, buyer: Staff, tx: Tx, sample_id: Str, weights: Map<Text, Weight>) -> Verdict {
+  Verdict {
+    closed_at: tx.now,
+    closed_by: tx.user_id,
+    votes: db.voters(sample_id).map(voter_id => count(db, buyer, sample_id, voter_id, weights)),
+    closer_name: account.name_of(db, tx.user_id),
+  }
+}
+
+fn count(
+  db: State,
+  buyer: Staff,
+  sample_id: Str,
+  voter_id: Str,
+  weights: Map<Text, Weight>,
+) -> CountedVote {
   ballot = access.unseal(db, buyer, sample_id, voter_id)
   CountedVote {
     voter_id,
     choice: ballot.choice,
     reason: ballot.reason,
-    weight: weighing.weight_of(db, voter_id),
+    weight: weights.get(voter_id) else panic("every voter has been weighed"),
     voter_name: account.name_of(db, voter_id),
   }
 }

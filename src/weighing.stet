@@ -13,6 +13,19 @@ pub fn weight_of(db: State, person_id: Str) -> Weight {
   Score.of(db.verdicts.all().keys().map(id => judgment(db, person_id, id))).weight()
 }
 
+// Weighs each of these people once, however many of a collection's samples they've voted on.
+pub fn weights_of(db: State, person_ids: [Text]) -> Map<Text, Weight> {
+  claim every id in person_ids { result.has(id) }
+  claim every id, weight in result { weight == weight_of(db, id) }
+
+  var weights = Map<Text, Weight>()
+  for id in person_ids {
+    if not weights.has(id) { weights[id] = weight_of(db, id) }
+  }
+
+  weights
+}
+
 // How a person's vote on one sample has turned out.
 pub fn judgment(db: State, person_id: Str, sample_id: Str) -> Judgment {
   claim if db.verdicts.row(sample_id) is some(closed)

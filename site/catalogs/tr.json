@@ -415,5 +415,12 @@
   "text: Open the votes": "Oylamaları aç",
   "text: Open all the votes?": "Bütün oylamalar açılsın mı?",
   "text: The team will see this collection. Nothing about it can change then, and no sample can join it.": "Ekip bu koleksiyonu görecek. Bilgileri artık değiştirilemeyecek ve numune eklenemeyecek.",
-  "text: Open them": "Hepsini aç"
+  "text: Open them": "Hepsini aç",
+  "text: Close the votes": "Oylamaları kapat",
+  "text: Close all the votes?": "Bütün oylamalar kapatılsın mı?",
+  "text: Everyone will see the votes and the ranking. They can't be opened again.": "Oyları ve sıralamayı herkes görecek. Oylamalar yeniden açılamaz.",
+  "text: Close them": "Hepsini kapat",
+  "text: This sample is in a collection, so its vote closes with the others.": "Bu numune bir koleksiyonda olduğu için oylaması diğerleriyle birlikte kapanır.",
+  "text: The collection can't close yet, since nobody has voted on: {names}": "Şu numunelere kimse oy vermediği için koleksiyon henüz kapatılamaz: {names}",
+  "text: This collection has already closed.": "Bu koleksiyonun oylaması kapandı."
 }

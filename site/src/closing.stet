@@ -13,7 +13,7 @@ table Say                       | text: Literal? {
 
 Say is translated
 
-pub view ClosingCard(sample_id: Text, poll: Poll) {
+pub view ClosingCard(sample_id: Text, poll: Poll, is_in_collection: Bool) {
   live team_size = Server.people.team_size()
 
   <div class="card stack">
@@ -21,10 +21,15 @@ pub view ClosingCard(sample_id: Text, poll: Poll) {
     <p>
       if @team_size is some(size) { {say(:team(poll.turnout, size))} }
     </p>
+    if is_in_collection {
+      <p>{translate("This sample is in a collection, so its vote closes with the others.")}</p>
+    }
     <div class="row">
-      <button class="primary" disabled={poll.turnout == 0} on.click={await close(sample_id)}>
-        {translate("Close the vote")}
-      </button>
+      if not is_in_collection {
+        <button class="primary" disabled={poll.turnout == 0} on.click={await close(sample_id)}>
+          {translate("Close the vote")}
+        </button>
+      }
       <button class="ghost end" on.click={await withdraw(sample_id)}>
         {translate("Withdraw")}
       </button>
@@ -58,11 +63,23 @@ pub view CollectionClosingCard(id: Text) {
   <div class="card stack">
     <h2>{translate("For the head buyer")}</h2>
     <div class="row">
+      <button class="primary" on.click={await close_collection(id)}>
+        {translate("Close the votes")}
+      </button>
       <button class="ghost end" on.click={await withdraw_collection(id)}>
         {translate("Withdraw the collection")}
       </button>
     </div>
   </div>
+}
+
+fn close_collection(id: Text) {
+  is_sure = await dialog.confirm(
+    translate("Close all the votes?"),
+    detail: translate("Everyone will see the votes and the ranking. They can't be opened again."),
+    accept: translate("Close them"),
+  )
+  if is_sure { await Server.verdicts.close_collection(id) }
 }
 
 fn withdraw_collection(id: Text) {

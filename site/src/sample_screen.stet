@@ -33,7 +33,13 @@ view SampleScreen(id: Text) at "/samples/{id}" in Shell {
             <small class="muted">{ballot.turnout(poll)}</small>
           </GarmentFacts>
           <BallotCard sample={@sample} poll={poll}/>
-          if @me.is_buyer { <ClosingCard sample_id={id} poll={poll}/> }
+          if @me.is_buyer {
+            <ClosingCard
+              sample_id={id}
+              poll={poll}
+              is_in_collection={@found.collection is not none}
+            />
+          }
         }
         :closed(review) => {
           <GarmentFacts garment={@sample.garment} weeks={@found.collection?.weeks}>
