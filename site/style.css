@@ -108,6 +108,9 @@ form > footer { align-items: center }
 
 /* Collections */
 .collection h2 a { color: inherit }
+#rankings ul { display: grid; grid-template-columns: repeat(auto-fill, minmax(min(14rem, 42%), 1fr)); gap: .75rem 1.25rem; padding: 0; list-style: none }
+#rankings li { display: grid; align-content: start; margin: 0 }
+#ranking small { display: block }
 #collections { grid-column: 1 / -1 }
 .draft-choices { display: grid; grid-template-columns: repeat(auto-fill, minmax(min(20rem, 100%), 1fr)); gap: .75rem 1.5rem }
 .draft-choices > label { display: flex; gap: .75rem; align-items: center; overflow-wrap: anywhere }

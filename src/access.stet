@@ -108,6 +108,10 @@ pub fn open_collection(db: State, user: User, id: Str) -> Collection {
   found
 }
 
+pub fn closed_collections(db: State, _user: User) -> List<(Text, Collection)> {
+  db.collections.all().to_list().filter(((_, found)) => found.closed_at is not none)
+}
+
 // Returns none if the sample is in no collection.
 pub fn collection_with(db: State, _user: User, member: Sample) -> (Text, Collection)? {
   id = try member.design.collection_id

@@ -13,6 +13,7 @@ import ./photos { setting_photo }
 import ./plans { planned, seen_plan, summer }
 import ./samples { opened }
 import ./voting { explaining, vote }
+import ./verdicts
 
 // This fails if a user can see or change what's another's, or use what's only for staff. It finds
 // each export by itself, so whatever the whole team is meant to share is listed here.
@@ -25,6 +26,7 @@ test "each route keeps users apart" with scenarios {
     :shared("/_calls/samples/get"),
     :shared("/_calls/archive/*"),
     :shared("/_calls/collections/get"),
+    :shared("/_calls/collections/list_closed"),
     :shared("/photos/:id"),
     :shared("/_calls/voting/*"),
   ])
@@ -112,6 +114,26 @@ test "nobody can tell who else has voted, which way or why, not even a head buye
   )
 }
 
+test "nothing but the close gives away a collection's ranking" with scenarios {
+  set_time_limit(5m)
+  two_worlds.run(
+    play,
+    worlds => {
+      (hale, ali, can) = (head_buyer(), joined("Ali"), joined("Can"))
+      ids = opened_summer(hale, ["Dress", "Coat"], places: 1).samples
+      for id in ids { vote(can, id, :yes) }
+      _ = worlds.secretly_either(
+        owner: ali,
+        outsiders: [can, hale],
+        () => ali.post_call(Server.voting.cast(ids[0], :yes)),
+        () => ali.post_call(Server.voting.cast(ids[0], :no)),
+      )
+      try_photo([can, hale], ids[0])
+    },
+    except: ["POST /_calls/verdicts/close_collection"],
+  )
+}
+
 // two_worlds can't make up a file, so the scenes send one.
 fn try_photo(outsiders: [TestClient], id: Text) {
   for outsider in outsiders { _ = outsider.post_call(setting_photo(id)) }
@@ -131,8 +153,8 @@ fn set_up_users(name: Str) -> Customer {
   ((clerk, _), (leaver, leaver_id)) =
     (invited("clerk-{name}", :buyer), invited("left-{name}", :buyer))
   _ = user.send(Server.account.rename(calls.Edit.of(name, "{name} K.")))
-  change_the_team(admin, name)
   add_samples(clerk, user, garment.Name.of("Coat for {name}") else panic("that's short enough"))
+  change_the_team(admin, name)
   Customer {
     people: [user],
     staff: [copy admin, copy clerk],  // They may see every user's data.
@@ -182,6 +204,10 @@ fn add_samples(buyer: TestClient, voter: TestClient, name: garment.Name) {
   )
   buyer.send(Server.plans.delete(seen_plan(buyer, planned(buyer, [name]))))
   for id in opened_summer(buyer, [name, name]).samples { vote(voter, id, :yes) }
+
+  closed = opened_summer(buyer, [name, name])
+  for id in closed.samples { vote(voter, id, :yes) }
+  buyer.send(Server.verdicts.close_collection(closed.id))
 }
 
 test "no request breaks a rule" (seed: request_search.Seed) with scenarios {

@@ -1,10 +1,11 @@
 import calls { Edit }
 import tasks
-import test_tabs { css }
+import test_tabs { BrowserTab, css }
 import server/scenarios { TestClient, becomes_true }
 import ../share/garment { Garment, Name }
 import ./account { joined, signed_in }
 import ./drafts { dress, head_buyer }
+import ./history { column }
 import ./main { play }
 import ./outcomes { enter, sold, voted_on }
 import ./photos { setting_photo }
@@ -37,6 +38,38 @@ pub fn team_with_a_past() -> Team {
   }
 
   team
+}
+
+// Has a whole vote on Summer. Each sample is its name, who says yes and who says no.
+fn closed_summer(
+  buyer: TestClient,
+  places: Places,
+  ballots: List<(Name, List<TestClient>, List<TestClient>)>,
+) -> Opened {
+  open = opened_summer(buyer, ballots.map(it => it.0), places)
+  for i, (_, yes, no) in ballots {
+    for voter in yes { vote(voter, open.samples[i], :yes) }
+    for voter in no { vote(voter, open.samples[i], :no) }
+  }
+
+  buyer.send(Server.verdicts.close_collection(open.id))
+  open
+}
+
+pub fn the_summer_of(team: Team, places: Places = 2) -> Opened {
+  Team { hale, ali, can, ece } = team
+  closed_summer(hale, places, [
+    ("Dress", [ali, can], [ece]),
+    ("Coat", [ali], [can, ece]),
+    ("Skirt", [can, ece], [ali]),
+    ("Tee", [can, ece], []),
+    ("Blouse", [], [ali, can, ece]),
+  ])
+}
+
+// Each row's rank, name, pick, weighted verdict, plain count and plain rank.
+pub fn ranking_on(tab: BrowserTab) -> List<Text> {
+  tab.texts(css("#ranking tbody tr > :nth-child(-n+6)")).chunks(6).map(row => row.join(" | "))
 }
 
 fn open_plan(buyer: TestClient, plan_id: Text) -> Opened {
@@ -232,6 +265,7 @@ test "a collection closes all at once, at the weights of that moment, when every
     reached = open.samples[..2].map(id => verdict_on(ali, id))
     expect reached.map(it => it.weighted.yes) == [6, 6]
     expect reached[0].closed_at == reached[1].closed_at
+    expect column(office, 2) == ["Dress", "Coat"]
   })
 }
 
@@ -288,5 +322,87 @@ test "a collection's close is saved whole and once, even if the server crashes o
     expect open_names(ali).size is 0 | 2
     same_call.send(Server.verdicts.close_collection(open.id))
     expect open.samples.map(id => verdict_on(ali, id).weighted.yes) == [5, 5]
+  })
+}
+
+test "everyone finds the ranking from Verdicts and from its samples" {
+  play(() => {
+    team = team_with_a_past()
+    _ = the_summer_of(team)
+    _ = opened_summer(team.hale, ["Still open", "Also open"])
+    tab = team.ece.open_tab("/verdicts")
+    expect tab.texts(css("#rankings :is(a, small)")) == ["Summer", "2 places · Mar 1, 2027"]
+    tab.click("Summer")
+    expect ranking_on(tab) == [
+      "1 | Dress | Picked | Yes 10–3 | Yes 2–1 | 2",
+      "2 | Tee | Picked | Yes 6–0 | Yes 2–0 | 1",
+      "3 | Coat |  | Yes 7–6 | No 1–2 | 4",
+      "4 | Skirt |  | No 6–7 | Yes 2–1 | 2",
+      "5 | Blouse |  | No 0–13 | No 0–3 | 5",
+    ]
+    expect tab.count(css("#ranking .picture")) == 5
+
+    tab.click("Skirt")
+    expect tab.texts(css("#said-no b")) == ["Ali"]
+    tab.click("Collection: Summer")
+    expect ranking_on(tab).size == 5
+  })
+}
+
+test "with four places, one stays empty" {
+  play(() => {
+    team = team_with_a_past()
+    tab = team.ali.open_tab("/collections/{the_summer_of(team, places: 4).id}")
+    expect column(tab, 3) == ["Picked", "Picked", "Picked", "", ""]
+  })
+}
+
+test "equals share a rank, and are tied for a place if only some of them fit" {
+  play(() => {
+    Team { hale, ali, can, ece } = new_team()
+    places = Places.of(each(1..=4)) else panic("that's in range")
+    closed = closed_summer(hale, places, [
+      ("Dress", [ali, can, ece], []),
+      ("Coat", [ali], []),
+      ("Skirt", [ali, can], [ece]),
+      ("Tee", [ali], [can]),
+    ])
+    tab = ali.open_tab("/collections/{closed.id}")
+    second = match places {
+      1 => ""
+      2 => "Tied for a place"
+      else => "Picked"
+    }
+
+    expect ranking_on(tab) == [
+      "1 | Dress | Picked | Yes 15–0 | Yes 3–0 | 1",
+      "2 | Coat | {second} | Yes 5–0 | Yes 1–0 | 2",
+      "2 | Skirt | {second} | Yes 10–5 | Yes 2–1 | 2",
+      "4 | Tee |  | Tie 5–5 | Tie 1–1 | 4",
+    ]
+  })
+}
+
+test "the plain count decides between equal weighted margins" {
+  play(() => {
+    Team { hale, ali, can, ece } = team_with_a_past()
+    closed = closed_summer(hale, 1, [("Coat", [ali], [can]), ("Skirt", [hale, can, ece], [ali])])
+    expect ranking_on(ali.open_tab("/collections/{closed.id}"))
+      == ["1 | Skirt | Picked | Yes 11–7 | Yes 3–1 | 1", "2 | Coat |  | Yes 7–3 | Tie 1–1 | 2"]
+  })
+}
+
+test "a collection that's withdrawn, reopened and left with one sample ranks just that one" {
+  play(() => {
+    Team { hale, ali, can, ece: _ } = new_team()
+    first = opened_summer(hale, ["Dress", "Coat"])
+    for id in first.samples { vote(ali, id, :no) }
+    second = open_plan(hale, hale.send(Server.collections.withdraw(first.id)))
+    _ = hale.send(Server.samples.withdraw(second.samples[1]))
+    vote(can, second.samples[0], :yes)
+    expect hale.send(Server.verdicts.close_collection(first.id)) fails e and e.kind is :not_found
+    hale.send(Server.verdicts.close_collection(second.id))
+    expect ranking_on(ali.open_tab("/collections/{second.id}"))
+      == ["1 | Dress | Picked | Yes 5–0 | Yes 1–0 | 1"]
   })
 }

@@ -99,6 +99,12 @@ pub fn a_collections_screen_hides_votes(
   same_reply(one, other, db => collections.get(user, db, id))
 }
 
+pub fn the_collection_list_hides_votes(user: User, one: State, other: State) -> ProofOnly<Bool> {
+  claim if one.looks_the_same_to(user.id, other) { result }
+
+  same_reply(one, other, db => collections.list_closed(user, db))
+}
+
 // This can't fail, so no query gets out of its proof by refusing.
 fn same_reply<T, E>(one: State, other: State, query: fn(State) -> T fails E) -> ProofOnly<Bool>
     fails nothing {

@@ -422,5 +422,12 @@
   "text: Close them": "Hepsini kapat",
   "text: This sample is in a collection, so its vote closes with the others.": "Bu numune bir koleksiyonda olduğu için oylaması diğerleriyle birlikte kapanır.",
   "text: The collection can't close yet, since nobody has voted on: {names}": "Şu numunelere kimse oy vermediği için koleksiyon henüz kapatılamaz: {names}",
-  "text: This collection has already closed.": "Bu koleksiyonun oylaması kapandı."
+  "text: This collection has already closed.": "Bu koleksiyonun oylaması kapandı.",
+  "text: Samples rank by yes weight minus no weight, and then by the plain count. A pick is only advice.": "Numuneler önce evet ve hayır ağırlıklarının farkına, sonra düz sayıma göre sıralanır. Seçim yalnızca bir öneridir.",
+  "text: Rank": "Sıra",
+  "text: Advice": "Öneri",
+  "text: Plain rank": "Düz sayım sırası",
+  "text: Ranking": "Sıralama",
+  "text: Picked": "Seçildi",
+  "text: Tied for a place": "Kontenjan için berabere"
 }

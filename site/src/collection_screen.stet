@@ -5,6 +5,7 @@ import ../../src/collections
 import ./closing { CollectionClosingCard }
 import ./collection_words
 import ./layout { Shell }
+import ./ranking_table { RankingTable }
 import ./vote_screen { OpenCards, Progress }
 
 view CollectionScreen(id: Text) at "/collections/{id}" in Shell {
@@ -18,9 +19,23 @@ view CollectionScreen(id: Text) at "/collections/{id}" in Shell {
       <h1 class="as-typed">{@shown.name}</h1>
       <p id="terms">{collection_words.terms(@shown.places, @shown.weeks)}</p>
     </hgroup>
-    <span class="badge primary">{translate("Voting is open")}</span>
+    if @found.stage is :open(_) {
+      <span class="badge primary">{translate("Voting is open")}</span>
+    }
   </header>
-  if @me.is_buyer { <CollectionClosingCard id={id}/> }
-  <Progress items={@found.open}/>
-  <OpenCards items={@found.open}/>
+  match @found.stage {
+    :open(items) => {
+      if @me.is_buyer { <CollectionClosingCard id={id}/> }
+      <Progress items={items}/>
+      <OpenCards items={items}/>
+    }
+    :closed(ranked) => {
+      <p class="muted">
+        {translate(
+          "Samples rank by yes weight minus no weight, and then by the plain count. A pick is only advice."
+        )}
+      </p>
+      <RankingTable ranked={ranked} weeks={@shown.weeks}/>
+    }
+  }
 }

@@ -6,6 +6,8 @@ import extra/data_table { DataTable, column }
 import ../../share/votes { Tally }
 import ../../share/weights { Score, judge }
 import ../../src/archive { Summary }
+import ../../src/collections { ShownCollection }
+import ./collection_words
 import ./garment_words { kind_name }
 import ./layout { Shell }
 import ./outcome_words { OutcomeBadge }
@@ -20,6 +22,7 @@ Say is translated
 
 view VerdictsScreen() at "/verdicts" in Shell {
   live all = await Server.archive.list()
+  live closed = await Server.collections.list_closed()
 
   <title>{translate("Verdicts")}</title>
   <header>
@@ -47,7 +50,25 @@ view VerdictsScreen() at "/verdicts" in Shell {
       </dd>
     </div>
   </dl>
+  if not @closed.is_empty() { <CollectionLinks closed={@closed}/> }
   <VerdictTable summaries={@all}/>
+}
+
+view CollectionLinks(closed: List<ShownCollection>) {
+  <section id="rankings">
+    <h2>{translate("Collections")}</h2>
+    <ul>
+      for shown in closed {
+        <li>
+          <a class="as-typed" href="/collections/{shown.id}">{shown.name}</a>
+          <small class="muted">
+            {collection_words.places(shown.places)}
+            if shown.closed_at is some(moment) { " · {locale.moment_date(moment)}" }
+          </small>
+        </li>
+      }
+    </ul>
+  </section>
 }
 
 // How often one way of counting was right, among the samples whose sales can tell. A tie made no
