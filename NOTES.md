@@ -73,7 +73,7 @@ Collections:
   "Tied for a place" if there's room for only some of its rank. Places may stay empty.
 - A save on a collection's screen adds one signed entry for each changed row, or else saves nothing.
   A changed row is marked if it's invalid, or if someone else has changed that sample's outcome since
-  the screen was opened or last saved. The mark says what it's now, and saving again replaces that.
+  the screen was opened. The mark says what it's now, and saving again replaces that.
 - Correcting sales corrects today's weights too, as if the right figure had been entered then. So
   the call keeps its date and its place in a history. Sales that are removed and entered again date
   from the new entry.

@@ -52,6 +52,7 @@ form > footer { align-items: center }
 .choices { display: grid; grid-template-columns: 1fr 1fr; gap: .5rem }
 .rail p { margin: 0 }
 .rail .choices { margin-top: auto; padding-top: .4rem }
+.rail .choices button { padding-inline: .25rem }
 .choices button { min-height: 2.75rem; border: 1px solid var(--input); background: var(--card); color: var(--side) }
 .choices button:hover { border-color: var(--side) }
 .choices button[aria-pressed=true] { border-color: var(--side); background: var(--side); color: var(--background) }
@@ -111,6 +112,17 @@ form > footer { align-items: center }
 #rankings ul { display: grid; grid-template-columns: repeat(auto-fill, minmax(min(14rem, 42%), 1fr)); gap: .75rem 1.25rem; padding: 0; list-style: none }
 #rankings li { display: grid; align-content: start; margin: 0 }
 #ranking small { display: block }
+#ranking :is(th, th *, small, .badge) { white-space: normal }
+@media (width >= 48rem) {
+  #ranking :is(th, td) { padding-inline: .5rem }
+}
+#ranking .sample-link { min-width: 8rem; overflow-wrap: anywhere }
+form.decisions { max-width: none }
+/* A click that misses a field mustn't leave the form. */
+.decisions .row-link::before, .decisions .row-link::after { content: none }
+.decision { display: grid; grid-template-columns: 1fr 1fr; gap: .35rem; width: min(13rem, 54vw); padding-block: .25rem; white-space: normal }
+.decision > select, .decision > .field-error { grid-column: 1 / -1 }
+#ranking tr:has([aria-invalid=true]) { --row-background: color-mix(in srgb, var(--destructive) 8%, var(--background)) }
 #collections { grid-column: 1 / -1 }
 .draft-choices { display: grid; grid-template-columns: repeat(auto-fill, minmax(min(20rem, 100%), 1fr)); gap: .75rem 1.5rem }
 .draft-choices > label { display: flex; gap: .75rem; align-items: center; overflow-wrap: anywhere }

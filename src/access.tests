@@ -7,7 +7,7 @@ import ./account { address_of, joined, signed_in }
 import ./collections { opened_summer }
 import ./drafts { dress, head_buyer }
 import ./main { play }
-import ./outcomes { enter, sold, voted_on }
+import ./outcomes { Change, Standing, changing, enter, sold, voted_on }
 import ./people { id_of, invited }
 import ./photos { setting_photo }
 import ./plans { planned, seen_plan, summer }
@@ -109,6 +109,7 @@ test "nobody can tell who else has voted, which way or why, not even a head buye
         },
       )
       try_photo(outsiders, coat)
+      try_saving_rows(outsiders, coat)
     },
     except: ["POST /_calls/verdicts/close"],
   )
@@ -121,13 +122,15 @@ test "nothing but the close gives away a collection's ranking" with scenarios {
     worlds => {
       (hale, ali, can) = (head_buyer(), joined("Ali"), joined("Can"))
       ids = opened_summer(hale, ["Dress", "Coat"], places: 1).samples
-      for id in ids { vote(can, id, :yes) }
+      for id in ids + [opened(hale, "Scarf")] { vote(can, id, :yes) }
       _ = worlds.secretly_either(
         owner: ali,
         outsiders: [can, hale],
         () => ali.post_call(Server.voting.cast(ids[0], :yes)),
         () => ali.post_call(Server.voting.cast(ids[0], :no)),
       )
+      for outsider in [can, hale] { _ = outsider.post_call(Server.verdicts.close(ids[0])) }
+      try_saving_rows([can, hale], ids[0])
       try_photo([can, hale], ids[0])
     },
     except: ["POST /_calls/verdicts/close_collection"],
@@ -137,6 +140,18 @@ test "nothing but the close gives away a collection's ranking" with scenarios {
 // two_worlds can't make up a file, so the scenes send one.
 fn try_photo(outsiders: [TestClient], id: Text) {
   for outsider in outsiders { _ = outsider.post_call(setting_photo(id)) }
+}
+
+// Nor can it make up a row, which has to be as the sample stands.
+fn try_saving_rows(outsiders: [TestClient], id: Text) {
+  row = Change {
+    seen: Standing { sample_id: id, outcome: :undecided, revision: 0 },
+    outcome: :not_made,
+  }
+
+  for outsider in outsiders {
+    _ = outsider.post_call(Server.outcomes.record_all(id, [row]))
+  }
 }
 
 // List what a lower role may use after `except`, so that a route that's added later is refused too.
@@ -153,8 +168,8 @@ fn set_up_users(name: Str) -> Customer {
   ((clerk, _), (leaver, leaver_id)) =
     (invited("clerk-{name}", :buyer), invited("left-{name}", :buyer))
   _ = user.send(Server.account.rename(calls.Edit.of(name, "{name} K.")))
-  add_samples(clerk, user, garment.Name.of("Coat for {name}") else panic("that's short enough"))
   change_the_team(admin, name)
+  add_samples(clerk, user, garment.Name.of("Coat for {name}") else panic("that's short enough"))
   Customer {
     people: [user],
     staff: [copy admin, copy clerk],  // They may see every user's data.
@@ -208,6 +223,9 @@ fn add_samples(buyer: TestClient, voter: TestClient, name: garment.Name) {
   closed = opened_summer(buyer, [name, name])
   for id in closed.samples { vote(voter, id, :yes) }
   buyer.send(Server.verdicts.close_collection(closed.id))
+  _ = buyer.send(Server.outcomes.record_all(closed.id, [
+    changing(buyer, closed.samples[0], sold(150)),
+  ]))
 }
 
 test "no request breaks a rule" (seed: request_search.Seed) with scenarios {

@@ -62,6 +62,39 @@ export mutation record(
   (user, id) = (User.of_staff(buyer), seen.value.sample_id)
   _ = access.closed_sample(db, user, id)
   seen.check_unchanged(standing(db, user, id))
+  add_entry(edit db, tx, user, id, outcome)
+}
+
+// One changed row of a collection's screen.
+pub data Change { seen: Standing, outcome: Outcome }
+
+// Saves all of the changes or none, and returns how their samples now stand.
+export mutation record_all(
+  buyer: Staff,
+  edit db: State,
+  edit tx: Tx,
+  id: Text,
+  changes: List<Change>,
+) -> List<Standing> {
+  user = User.of_staff(buyer)
+  for i, change in changes {
+    sample_id = change.seen.sample_id
+    if access.closed_sample(db, user, sample_id).design.collection_id != id
+        or changes[..i].any(it => it.seen.sample_id == sample_id) {
+      fail calls.invalid("Each row has to be a different sample of this collection.")
+    }
+
+    Seen.of(change.seen).check_unchanged(standing(db, user, sample_id))
+  }
+
+  for change in changes {
+    add_entry(edit db, tx, user, change.seen.sample_id, change.outcome)
+  }
+
+  changes.map(it => standing(db, user, it.seen.sample_id))
+}
+
+fn add_entry(edit db: State, tx: Tx, user: User, id: Str, outcome: Outcome) {
   if outcome == db.outcome(id) { return }
 
   var entries = access.outcome_log(db, user, id)

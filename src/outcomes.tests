@@ -1,9 +1,11 @@
+import tasks
 import test_tabs { BrowserTab, css }
-import server/scenarios { TestClient, kill, start }
+import server/scenarios { TestClient, becomes_true, kill, start }
 import ../share/garment { Name }
 import ../share/votes { Tally }
 import ../share/weights { PiecesSold, Sales }
 import ./account { joined, signed_in }
+import ./collections { ranking_on, team_with_a_past, the_summer_of }
 import ./drafts { head_buyer }
 import ./history { column }
 import ./main { play }
@@ -24,6 +26,10 @@ pub fn voted_on(buyer: TestClient, name: Name, yes: [TestClient], no: [TestClien
 
 pub fn enter(buyer: TestClient, id: Text, outcome: Outcome) {
   buyer.send(Server.outcomes.record(Seen.of(review_of(buyer, id).standing), outcome))
+}
+
+pub fn changing(buyer: TestClient, id: Text, outcome: Outcome) -> Change {
+  Change { seen: review_of(buyer, id).standing, outcome }
 }
 
 pub fn sold(count: PiecesSold) -> Outcome { :sold(Sales { made: 200, sold: count }) }
@@ -261,5 +267,179 @@ test "a run that sells out below its target judges nobody, and any other run doe
       record: "1 of 1",
       red_marks: 0,
     }
+  })
+}
+
+// ## A whole collection in one save
+
+fn type_sales(tab: BrowserTab, name: Str, sold_count: Str, made: Str) {
+  tab.type("Decision on {name}", "sold")
+  tab.type("{name}: pieces made", made)
+  tab.type("{name}: pieces sold", sold_count)
+}
+
+fn marked_rows(tab: BrowserTab) -> List<Text> {
+  tab.texts(css("#ranking tr:has([aria-invalid=true]) a"))
+}
+
+fn entry_counts(viewer: TestClient, ids: [Text]) -> List<Int> {
+  ids.map(id => Int(review_of(viewer, id).log.size))
+}
+
+test "one save adds an entry for each changed row, or none if a row is invalid" {
+  play(() => {
+    team = team_with_a_past()
+    summer = the_summer_of(team)
+    tab = team.hale.open_tab("/collections/{summer.id}")
+    ranking = ranking_on(tab)
+    type_sales(tab, "Dress", "150", "200")
+    type_sales(tab, "Tee", "60", "60")
+    type_sales(tab, "Coat", each("201", "", "-1"), "200")
+    tab.type("Decision on Skirt", "not_made")
+    tab.click("Save changes")
+    expect marked_rows(tab) == ["Coat"]
+      and entry_counts(team.ali, summer.samples) == [0, 0, 0, 0, 0]
+    expect tab.value("Dress: pieces sold") == "150" and tab.value("Coat: pieces made") == "200"
+
+    tab.type("Coat: pieces sold", "40")
+    tab.click("Save changes")
+    expect marked_rows(tab) == [] and entry_counts(team.ali, summer.samples) == [1, 1, 1, 1, 0]
+    expect review_of(team.ali, summer.samples[1]).log[0].entered_by == "Hale"
+    expect [team.ali, team.can, team.ece].map(it => it.send(Server.history.my_weight()))
+      == [7, 5, 3]
+    tab.click("Save changes")
+    expect entry_counts(team.ali, summer.samples) == [1, 1, 1, 1, 0] and ranking_on(tab) == ranking
+
+    kill()
+    start([])
+    later = team.ali.open_tab("/collections/{summer.id}")
+    expect ranking_on(later) == ranking and not later.is_visible("Save changes")
+    expect later.texts(css("#ranking td:last-child > *")) == [
+      "Met its target", "150 sold of 200 made",
+      "Sold out below target", "60 sold of 60 made",
+      "Missed its target", "40 sold of 200 made",
+      "Not made",
+      "Not decided",
+    ]
+  })
+}
+
+// Dress has sold 150 and Coat 40, and Hale has the screen open when Admin corrects Dress to 160.
+// She may have been sent that before she types, after it, or not at all.
+type Arrival = before_typing | after_typing | too_late
+
+fn while_admin_corrects_dress(
+  type_changes: fn(BrowserTab),
+  check: fn(BrowserTab, TestClient, [Text]),
+) {
+  arrival = each(Arrival.before_typing, :after_typing, :too_late)
+  play(() => {
+    (team, admin) = (team_with_a_past(), signed_in("admin"))
+    summer = the_summer_of(team)
+    ids = summer.samples[..2]
+    enter(team.hale, ids[0], sold(150))
+    enter(team.hale, ids[1], sold(40))
+    tab = team.hale.open_tab("/collections/{summer.id}")
+    if arrival is :after_typing { type_changes(tab) }
+    if arrival is :too_late { tab.set_network(:offline) }
+    enter(admin, ids[0], sold(160))
+    if arrival is not :too_late {
+      expect becomes_true(15s, () => tab.is_visible("160 sold of 200 made"))
+    }
+
+    if arrival is not :after_typing { type_changes(tab) }
+    expect tab.is_visible("150 sold of 200 made") == (arrival is :too_late)
+    tab.set_network(:ok)
+    tab.click("Save changes")
+    check(tab, team.ali, ids)
+  })
+}
+
+fn outcomes_of(viewer: TestClient, ids: [Text]) -> List<Outcome> {
+  ids.map(id => review_of(viewer, id).standing.outcome)
+}
+
+test "a row that someone else has changed stops the save, until the buyer has been told" {
+  while_admin_corrects_dress(
+    tab => {
+      tab.type("Dress: pieces sold", "155")
+      tab.type("Coat: pieces sold", "45")
+    },
+    (tab, ali, ids) => {
+      expect marked_rows(tab) == ["Dress"] and outcomes_of(ali, ids) == [sold(160), sold(40)]
+      expect tab.is_visible(
+        "This was changed meanwhile to “160 sold of 200 made”. Save again to replace that."
+      )
+      expect tab.value("Dress: pieces sold") == "155" and tab.value("Coat: pieces sold") == "45"
+      tab.click("Save changes")
+      expect marked_rows(tab) == [] and outcomes_of(ali, ids) == [sold(155), sold(45)]
+    },
+  )
+}
+
+test "someone else's change to another row is kept, and doesn't stop the save" {
+  while_admin_corrects_dress(
+    tab => tab.type("Coat: pieces sold", "45"),
+    (tab, ali, ids) => {
+      expect outcomes_of(ali, ids) == [sold(160), sold(45)] and entry_counts(ali, ids) == [2, 2]
+      expect tab.value("Dress: pieces sold") == "160"
+
+      // Her own save isn't taken for someone else's.
+      tab.type("Decision on Coat", "in_production")
+      tab.click("Save changes")
+      expect outcomes_of(ali, ids) == [sold(160), :in_production]
+    },
+  )
+}
+
+test "figures that are being typed stay when someone else removes that row's sales" {
+  play(() => {
+    team = team_with_a_past()
+    summer = the_summer_of(team)
+    enter(team.hale, summer.samples[0], sold(150))
+    tab = team.hale.open_tab("/collections/{summer.id}")
+    tab.type("Dress: pieces sold", "155")
+    enter(signed_in("admin"), summer.samples[0], :not_made)
+    expect becomes_true(15s, () => not tab.is_visible("150 sold of 200 made"))
+    tab.click("Save changes")
+    expect marked_rows(tab) == ["Dress"]
+    expect tab.value("Dress: pieces sold") == "155" and tab.value("Dress: pieces made") == "200"
+  })
+}
+
+test "a save is only for a head buyer, and for one row each of the collection's own samples" {
+  play(() => {
+    team = team_with_a_past()
+    (hale, summer) = (copy team.hale, the_summer_of(team))
+    first = changing(hale, summer.samples[0], :in_production)
+    expect team.ali.send(Server.outcomes.record_all(summer.id, [first])) fails e
+      and e.kind is :forbidden
+
+    again = Change {
+      seen: Standing { ..first.seen, outcome: :in_production, revision: 1 },
+      outcome: :not_made,
+    }
+
+    stranger = changing(hale, voted_on(hale, "Scarf", [hale], []), :not_made)
+    expect hale.send(Server.outcomes.record_all(summer.id, [
+      first,
+      each(first, again, stranger),
+    ])) fails e and e.message == "Each row has to be a different sample of this collection."
+    expect entry_counts(hale, summer.samples) == [0, 0, 0, 0, 0]
+  })
+}
+
+test "when two saves that share a row race, one is saved whole and the other not at all" {
+  play(() => {
+    team = team_with_a_past()
+    (summer, buyers) = (the_summer_of(team), [copy team.hale, signed_in("admin")])
+    saves = List.filled_by(2, i => {
+      rows = [summer.samples[i], summer.samples[2]].map(id => changing(buyers[i], id, :not_made))
+      Server.outcomes.record_all(summer.id, rows)
+    })
+
+    replies = simulate(only: [], () => tasks.map_index(2, i => buyers[i].post_call(saves[i])))
+    won = replies.map(reply => Int(reply.status() == 200))
+    expect won.sum() == 1 and entry_counts(team.ali, summer.samples) == [won[0], won[1], 1, 0, 0]
   })
 }

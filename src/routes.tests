@@ -9,7 +9,7 @@ import ./account { address_of, signed_in }
 import ./collections { opened_summer }
 import ./drafts { dress }
 import ./main { play }
-import ./outcomes { Standing, voted_on }
+import ./outcomes { Change, Standing, voted_on }
 import ./people { invited }
 import ./photos { setting_photo }
 import ./plans { ShownPlan, planned, summer }
@@ -36,6 +36,15 @@ test "whoever is refused whatever call, the reason has a Turkish translation" wi
       attempt(caller, Server.samples.open_vote(Seen.of(plan.drafts[0])), edit reasons)
       attempt(caller, Server.collections.open_votes(Seen.of(plan)), edit reasons)
       for id in open.samples { try_samples(caller, id, edit reasons) }
+      for id in ids + closed.samples {
+        stale = Change {
+          seen: Standing { sample_id: id, outcome: :not_made, revision: 9 },
+          outcome: :in_production,
+        }
+
+        attempt(caller, Server.outcomes.record_all(closed.id, [stale]), edit reasons)
+      }
+
       for id in collected { try_collections(caller, id, edit reasons) }
       for id in ids { try_samples(caller, id, edit reasons) }
       for id in ["unknown", ali_id, hale_id] { try_people(caller, id, edit reasons) }

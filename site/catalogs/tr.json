@@ -429,5 +429,17 @@
   "text: Plain rank": "Düz sayım sırası",
   "text: Ranking": "Sıralama",
   "text: Picked": "Seçildi",
-  "text: Tied for a place": "Kontenjan için berabere"
+  "text: Tied for a place": "Kontenjan için berabere",
+  "site/src/decisions.Say.decision: Decision on {sample}": "{sample} için karar",
+  "site/src/decisions.Say.made: {sample}: pieces made": "{sample}: üretilen adet",
+  "site/src/decisions.Say.sold: {sample}: pieces sold": "{sample}: satılan adet",
+  "site/src/decisions.Say.changed: This was changed meanwhile to “{outcome}”. Save again to replace that.": "Bu arada “{outcome}” olarak değiştirildi. Üzerine yazmak için yeniden kaydedin.",
+  "text: Made and sold": "Üretildi ve satıldı",
+  "text: Your changes are saved.": "Değişiklikleriniz kaydedildi.",
+  "text: Sales can change their voters' weights from now on. No verdict or rank changes.": "Satışlar, oy verenlerin bundan sonraki ağırlığını değiştirebilir. Hiçbir karar ya da sıra değişmez.",
+  "text: Save changes": "Değişiklikleri kaydet",
+  "text: Decision and sales": "Karar ve satışlar",
+  "text: Each row has to be a different sample of this collection.": "Her satır bu koleksiyonun farklı bir numunesi olmalıdır.",
+  "text: That isn't valid.": "Bu geçerli değil.",
+  "text: Samples": "Numuneler"
 }

@@ -4,6 +4,7 @@ import ../../src/account
 import ../../src/collections
 import ./closing { CollectionClosingCard }
 import ./collection_words
+import ./decisions { DecisionForm }
 import ./layout { Shell }
 import ./ranking_table { RankingTable }
 import ./vote_screen { OpenCards, Progress }
@@ -35,7 +36,13 @@ view CollectionScreen(id: Text) at "/collections/{id}" in Shell {
           "Samples rank by yes weight minus no weight, and then by the plain count. A pick is only advice."
         )}
       </p>
-      <RankingTable ranked={ranked} weeks={@shown.weeks}/>
+      if @me.is_buyer {
+        <DecisionForm id={id} standings={ranked.map(it => it.standing)}>
+          <RankingTable ranked={ranked} weeks={@shown.weeks} has_fields={true}/>
+        </DecisionForm>
+      } else {
+        <RankingTable ranked={ranked} weeks={@shown.weeks}/>
+      }
     }
   }
 }

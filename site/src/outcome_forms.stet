@@ -100,6 +100,6 @@ view SalesForm(saved: Sales?, target: Pieces, on.save: Outcome, on.cancel) {
   </form>
 }
 
-fn digits(count: Int?) -> Text {
+pub fn digits(count: Int?) -> Text {
   if count is some(number) { "{number}" } else { "" }
 }

@@ -50,7 +50,10 @@ view VerdictsScreen() at "/verdicts" in Shell {
       </dd>
     </div>
   </dl>
-  if not @closed.is_empty() { <CollectionLinks closed={@closed}/> }
+  if not @closed.is_empty() {
+    <CollectionLinks closed={@closed}/>
+    <h2>{translate("Samples")}</h2>
+  }
   <VerdictTable summaries={@all}/>
 }
 
