@@ -22,8 +22,9 @@ class Server:
     def wait_for(self, pattern, count=1):
         """Returns the pattern's `count`th match in the log."""
         for _ in range(600):
-            with open(self.log) as file:
-                found = re.findall(pattern, file.read())
+            with open(self.log, "rb") as file:
+                whole_lines = file.read().rpartition(b"\n")[0]  # The server may be partway through one.
+            found = re.findall(pattern, whole_lines.decode())
             if len(found) >= count:
                 return found[count - 1]
             time.sleep(0.1)
@@ -57,6 +58,15 @@ def signed_in(name, email):
     client = Client(name)
     client.call("account/sign_in", email=email, password=PASSWORD)
     return client
+
+
+def invite(buyer, server, number, name):
+    """Returns the `number`th person to be invited since the server started, signed in."""
+    email = f"person{number}@example.com"
+    buyer.call("people/invite", name=name, email=email, role="member")
+    code = server.wait_for(r"/reset#([\w-]+)", number)
+    Client().call("reset/set_password", code=code, password=PASSWORD)
+    return signed_in(name, email)
 
 
 def check(sent, expected):

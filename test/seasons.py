@@ -3,14 +3,14 @@
 
 Several votes are open at once, each with a target of its own. People change, explain and take back
 their votes and take each other's old names, the buyer withdraws samples and corrects sales, and the
-server is killed now and then.
+server is killed now and then. Some samples are in collections, which are ranked.
 
 The number of verdicts is the first argument, and a seed is the second. It prints how long the
 heaviest calls take at the end.
 """
 import collections, dataclasses, itertools, random, sys, tempfile, time
 
-from built_server import PASSWORD, Client, Server, check, signed_in
+from built_server import Server, check, invite, signed_in
 
 VERDICTS = int(sys.argv[1]) if len(sys.argv) > 1 else 200
 SEED = int(sys.argv[2]) if len(sys.argv) > 2 else 1
@@ -21,17 +21,6 @@ MOST_PIECES = 1_000_000
 TARGETS = [1, 2, 40, 100, 750, MOST_PIECES]
 
 
-def invite_team(buyer, server):
-    team = []
-    for number in range(1, TEAM_SIZE + 1):
-        name, email = f"Person {number}", f"person{number}@example.com"
-        buyer.call("people/invite", name=name, email=email, role="member")
-        code = server.wait_for(r"/reset#([\w-]+)", number)
-        Client().call("reset/set_password", code=code, password=PASSWORD)
-        team.append(signed_in(name, email))
-    return team
-
-
 # The model, which is written from SPEC.md and NOTES.md
 
 
@@ -40,6 +29,7 @@ class Sample:
     id: str
     target: int
     will_sell: bool  # This only steers the votes and the first sales.
+    collection: "Collection" = None
     votes: dict = dataclasses.field(default_factory=dict)  # by voter
     weights: dict = dataclasses.field(default_factory=dict)  # by voter, as they were at the close
     names: dict = dataclasses.field(default_factory=dict)  # by person, as they were at the close
@@ -73,6 +63,24 @@ class Sample:
         return dict(turnout=len(self.votes), **my_vote)
 
 
+@dataclasses.dataclass(eq=False)
+class Collection:
+    id: str
+    places: int
+    samples: list = dataclasses.field(default_factory=list)
+
+    def ranking(self):
+        """Hands out the places one rank at a time, and gives each sample with its placing."""
+        margins = {sample: tuple(tally["yes"] - tally["no"] for tally in sample.tallies()) for sample in self.samples}
+        plain_order = sorted((plain for _, plain in margins.values()), reverse=True)
+        rows = []
+        for (weighted, plain), level in itertools.groupby(sorted(self.samples, key=margins.get, reverse=True), margins.get):
+            level, rank, room = list(level), len(rows) + 1, self.places - len(rows)
+            pick = "not_picked" if weighted <= 0 or room <= 0 else "picked" if len(level) <= room else "tied"
+            rows += [(sample, dict(rank=rank, plain_rank=plain_order.index(plain) + 1, pick=pick)) for sample in level]
+        return rows
+
+
 def signed(field, name, person):
     """The fields that give the name that someone had, and today's if it differs."""
     return {field: name} | ({f"{field}_now": person.name} if person.name != name else {})
@@ -87,9 +95,10 @@ class Shop:
 
     def __init__(self, server):
         self.server, self.open, self.closed = server, [], []
+        self.ranked = []  # the closed collections
         self.reached, self.places = collections.Counter(), itertools.count()
         self.buyer = signed_in("Admin", "admin@example.com")
-        self.team = invite_team(self.buyer, server) + [self.buyer]
+        self.team = [invite(self.buyer, server, number, f"Person {number}") for number in range(1, TEAM_SIZE + 1)] + [self.buyer]
 
     def weight(self, person):
         judgments = [sample.judgment(person) for sample in self.closed]
@@ -107,9 +116,35 @@ class Shop:
         person.name = name
         self.reached["closer renamed" if person is self.buyer else "voter renamed"] += bool(self.closed)
 
+    def add_draft(self, target=1):
+        garment = dict(name="Coat", kind="coat", color="navy", price=900, target=target, notes="Wool. " * 40)
+        return self.buyer.call("drafts/add", garment=garment)
+
     def add_sample(self):
-        garment = dict(name="Coat", kind="coat", color="navy", price=900, target=1, notes="Wool. " * 40)
-        self.open_vote(self.buyer.call("drafts/add", garment=garment))
+        self.open_vote(self.add_draft())
+
+    def add_collection(self):
+        targets, places = random.choices(TARGETS, k=random.randint(2, 6)), random.choice([1, 1, 2, 3])
+        drafts = [self.add_draft(target=target) for target in targets]
+        self.open_collection(self.buyer.call("plans/add", plan=dict(name="Summer", places=places, weeks=8, draft_ids=drafts)), places, targets)
+
+    def open_collection(self, plan_id, places, targets):
+        seen = self.buyer.call("plans/get", id=plan_id)
+        if len(targets) < 2:
+            self.buyer.is_refused("at least two", "collections/open_votes", seen=seen)
+            self.buyer.call("plans/delete", seen=seen)
+            return self.open_vote(seen["drafts"][0]["id"])
+        collection = Collection(self.buyer.call("collections/open_votes", seen=seen), places)
+        rows = self.buyer.call("collections/get", id=collection.id)["stage"]["open"]
+        check(len(rows), len(targets))
+        collection.samples = [Sample(row["sample"]["id"], target, random.random() < 0.5, collection) for row, target in zip(rows, targets)]
+        self.open += collection.samples
+
+    def withdraw_collection(self, collection, person):
+        self.open = [sample for sample in self.open if sample not in collection.samples]
+        self.open_collection(self.buyer.call("collections/withdraw", id=collection.id), collection.places, [sample.target for sample in collection.samples])
+        person.is_refused("has been withdrawn", "voting/cast", id=collection.samples[0].id, choice="yes")
+        self.reached["collection withdrawn"] += 1
 
     def open_vote(self, draft_id):
         was, target = self.buyer.call("drafts/get", id=draft_id)["garment"], random.choice(TARGETS)
@@ -118,6 +153,13 @@ class Shop:
         self.open.append(Sample(id, target, will_sell=random.random() < 0.5))
 
     def withdraw(self, sample, person):
+        if collection := sample.collection:
+            if len(collection.samples) == 1:
+                self.buyer.is_refused("last sample", "samples/withdraw", id=sample.id)
+            if len(collection.samples) == 1 or random.random() < 0.4:
+                return self.withdraw_collection(collection, person)
+            collection.samples.remove(sample)
+            self.reached["withdrawn from a collection"] += 1
         self.open.remove(sample)
         self.open_vote(self.buyer.call("samples/withdraw", id=sample.id))
         person.is_refused("has been withdrawn", "voting/cast", id=sample.id, choice="yes")
@@ -147,10 +189,39 @@ class Shop:
         self.reached["vote taken back"] += sample.votes.pop(person, None) is not None
 
     def close(self, sample, person):
+        if sample.collection:
+            self.buyer.is_refused("closes with the others", "verdicts/close", id=sample.id)
+            return self.close_collection(sample.collection, person)
         if not sample.votes:
             self.reached["close with no votes"] += 1
             return self.buyer.is_refused("Nobody has voted", "verdicts/close", id=sample.id)
         self.buyer.call("verdicts/close", id=sample.id)
+        self.reach_verdict(sample, person)
+
+    def close_collection(self, collection, person):
+        if not all(sample.votes for sample in collection.samples):
+            self.reached["collection with a sample unvoted"] += 1
+            return self.buyer.is_refused("nobody has voted on", "verdicts/close_collection", id=collection.id)
+        if random.random() < 0.5:
+            favorite = max(collection.samples, key=lambda sample: sum(1 if vote["choice"] == "yes" else -1 for vote in sample.votes.values()))
+            self.vote_alike(favorite, collection.samples[-1])
+        self.buyer.call("verdicts/close_collection", id=collection.id)
+        for sample in collection.samples:
+            self.reach_verdict(sample, person)
+        self.ranked.append(collection)
+        self.check_ranking(collection, person)
+        self.reached.update(placing["pick"] for _, placing in collection.ranking())
+
+    def vote_alike(self, first, second):
+        """Samples would otherwise seldom share a rank."""
+        choices = {voter: vote["choice"] for voter, vote in first.votes.items()}
+        for voter in self.team:
+            self.take_back(second, voter)
+        for voter, choice in choices.items():
+            voter.call("voting/cast", id=second.id, choice=choice)
+            second.votes[voter] = dict(choice=choice, reason="")
+
+    def reach_verdict(self, sample, person):
         self.move_to_the_end(sample)
         sample.weights = {voter: self.weight(voter) for voter in sample.votes}
         sample.names = {colleague: colleague.name for colleague in self.team}
@@ -161,34 +232,55 @@ class Shop:
         self.reached.update(f"weight {weight}" for weight in sample.weights.values())
         self.reached["close beside another's votes"] += any(other.votes for other in self.open)
 
+    def draw_change(self, sample, is_correction):
+        is_seller = random.random() < 0.5 if is_correction else sample.will_sell
+        sold = random.choice([sample.target, MOST_PIECES] if is_seller else [0, sample.target - 1])
+        sales = dict(sold=dict(made=random.choice([max(sold, 1), min(sold + 1, MOST_PIECES), MOST_PIECES]), sold=sold))
+        seen = dict(sample_id=sample.id, outcome=sample.outcome(), revision=len(sample.outcomes))
+        return dict(seen=seen, outcome=random.choice([sales] * 7 + ["not_made", "in_production", "undecided"]))
+
     def enter_outcome(self, person):
         """Mostly fills in a missing outcome, and otherwise corrects any."""
         waiting = [sample for sample in self.closed if sample.outcome() in ("undecided", "in_production")]
         is_correction = not waiting or random.random() < 0.3
         sample = random.choice(self.closed if is_correction else waiting)
-        is_seller = random.random() < 0.5 if is_correction else sample.will_sell
-        sold = random.choice([sample.target, MOST_PIECES] if is_seller else [0, sample.target - 1])
-        sales = dict(sold=dict(made=random.choice([max(sold, 1), min(sold + 1, MOST_PIECES), MOST_PIECES]), sold=sold))
-        outcome = random.choice([sales] * 7 + ["not_made", "in_production", "undecided"])
+        if sample.collection and random.random() < 0.5:
+            others = [other for other in sample.collection.samples if other is sample or random.random() < 0.6]
+            self.save_rows(sample.collection, {other: self.draw_change(other, is_correction) for other in others}, person)
+        else:
+            change = self.draw_change(sample, is_correction)
+            self.buyer.call("outcomes/record", **change)
+            self.note_outcome(sample, change["outcome"], person)
+        check(person.call("history/my_weight"), self.weight(person))
 
-        seen = dict(sample_id=sample.id, outcome=sample.outcome(), revision=len(sample.outcomes))
-        self.buyer.call("outcomes/record", seen=seen, outcome=outcome)
+    def save_rows(self, collection, changes, person):
+        if random.random() < 0.2:
+            random.choice(list(changes.values()))["seen"]["revision"] -= 1
+            self.buyer.is_refused("has changed", "outcomes/record_all", id=collection.id, changes=list(changes.values()))
+            self.reached["stale row"] += len(changes) > 1
+        else:
+            self.buyer.call("outcomes/record_all", id=collection.id, changes=list(changes.values()))
+            for sample, change in changes.items():
+                self.note_outcome(sample, change["outcome"], person)
+            self.reached["rows saved together"] += len(changes) > 1
+        self.check_ranking(collection, person)
+
+    def note_outcome(self, sample, outcome, person):
         was = sample.judgment(person)
         if outcome != sample.outcome():
             # A corrected figure counts as if it had been entered in the first place.
-            if not (outcome is sales and isinstance(sample.outcome(), dict)):
+            if not (isinstance(outcome, dict) and isinstance(sample.outcome(), dict)):
                 self.move_to_the_end(sample)
             sample.outcomes.append(outcome)
             sample.signatures.append(self.buyer.name)
         self.reached["sold out below target"] += sample.ran_out()
         self.reached[f"{was} became {sample.judgment(person)}"] += 1
         self.check_verdict(sample, person)
-        check(person.call("history/my_weight"), self.weight(person))
 
     def take_a_step(self):
         person = random.choice(self.team)
         if not self.open or (len(self.open) < MOST_OPEN and random.random() < 0.2):
-            self.add_sample()
+            self.add_collection() if random.random() < 0.25 else self.add_sample()
         elif self.closed and random.random() < 0.08:
             self.enter_outcome(person)
         elif random.random() < 0.03:
@@ -202,8 +294,8 @@ class Shop:
     # Checks
 
     def check_open_list(self, person):
-        sent = [(row["sample"]["id"], row["sample"]["garment"]["target"], row["poll"]) for row in person.call("samples/list_open")]
-        check(sent, [(sample.id, sample.target, sample.poll(person)) for sample in self.open])
+        sent = [(row["sample"]["id"], row["sample"]["garment"]["target"], row["poll"], row.get("collection", {}).get("id")) for row in person.call("samples/list_open")]
+        check(sent, [(sample.id, sample.target, sample.poll(person), sample.collection and sample.collection.id) for sample in self.open])
 
     def check_verdict(self, sample, person):
         review = person.call("samples/get", id=sample.id)["stage"]["closed"]
@@ -219,12 +311,18 @@ class Shop:
         check(review["standing"]["outcome"], sample.outcome())
         check([entry["outcome"] for entry in review["log"]], sample.outcomes[::-1])
 
+    def check_ranking(self, collection, person):
+        rows = person.call("collections/get", id=collection.id)["stage"]["closed"]
+        sent = [(row["sample"]["id"], row["placing"], (row["tallies"]["weighted"], row["tallies"]["plain"]), row["standing"]["outcome"]) for row in rows]
+        check(sent, [(sample.id, placing, sample.tallies(), sample.outcome()) for sample, placing in collection.ranking()])
+
     def check_archive(self, person):
         def listed(export):
             return [(row["sample"]["id"], row["weighted"], row["plain"], row["outcome"]) for row in person.call(export)]
 
         rows = [(sample.id, *sample.tallies(), sample.outcome()) for sample in self.closed]
         check(listed("archive/list"), rows[::-1])
+        check([row["id"] for row in person.call("collections/list_closed")], [collection.id for collection in self.ranked[::-1]])
         check(listed("archive/latest"), rows[::-1][:4])
         check(listed("archive/unfinished"), [row for row in rows if row[-1] in ("undecided", "in_production")])
 
@@ -242,6 +340,8 @@ class Shop:
         self.check_archive(random.choice(self.team))
         for sample in self.closed:
             self.check_verdict(sample, random.choice(self.team))
+        for collection in self.ranked:
+            self.check_ranking(collection, random.choice(self.team))
 
 
 # If a change to the steps lost one of these, the checks would pass without trying it.
@@ -249,6 +349,8 @@ CASES = [
     "reason kept", "reason dropped", "vote taken back", "votes withdrawn", "close with no votes",
     "close beside another's votes", "right became wrong", "wrong became right", "right became unjudged",
     "voter renamed", "closer renamed", "sold out below target",
+    "collection withdrawn", "withdrawn from a collection", "collection with a sample unvoted",
+    "picked", "tied", "not_picked", "rows saved together", "stale row",
     *(f"weight {weight}" for weight in range(1, 11)),
 ]
 

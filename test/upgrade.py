@@ -49,6 +49,18 @@ def old_verdicts_and_entries_show_todays_names():
     check([(entry["entered_by"], entry.get("entered_by_now")) for entry in coat["log"]], [("Hale", "Hale Demir"), ("Hale Demir", None)])
 
 
+def old_samples_are_in_no_collection_and_a_new_one_is_ranked():
+    hale = person("Hale")
+    garment = dict(name="Tee", price=900, target=100)
+    plan = dict(name="Summer", places=1, weeks=8, draft_ids=[hale.call("drafts/add", garment=garment) for _ in range(2)])
+    id = hale.call("collections/open_votes", seen=hale.call("plans/get", id=hale.call("plans/add", plan=plan)))
+    for row, choice in zip(hale.call("samples/list_open"), ["no", "yes"]):
+        hale.call("voting/cast", id=row["sample"]["id"], choice=choice)
+    hale.call("verdicts/close_collection", id=id)
+    check([row["placing"]["pick"] for row in hale.call("collections/get", id=id)["stage"]["closed"]], ["picked", "not_picked"])
+    check(["collection" in hale.call("samples/get", id=row["sample"]["id"]) for row in hale.call("archive/list")], [True, True, False, False])
+
+
 def an_old_invitation_ends_when_a_head_buyer_is_disabled():
     admin = person("Admin")
     admin.call("people/set_disabled", id=id_of(admin, "Ece"), is_disabled=True)
@@ -77,6 +89,7 @@ def an_old_invitation_that_is_sent_again_has_a_sender():
 for case in [
     an_old_run_that_sold_out_moves_no_weight_and_no_verdict,
     old_verdicts_and_entries_show_todays_names,
+    old_samples_are_in_no_collection_and_a_new_one_is_ranked,
     an_old_invitation_ends_when_a_head_buyer_is_disabled,
     an_old_invitation_ends_when_an_admin_is_demoted,
     an_old_invitation_that_is_sent_again_has_a_sender,
