@@ -45,6 +45,17 @@ pub spec fn State.ballot(self, sample_id: Text, voter_id: Text) -> Ballot? {
   sealed.read(private_rows.read_as(voter_id))
 }
 
+// Whether this verdict has each of the sample's ballots once, as it was cast and at today's weight.
+pub spec fn State.is_counted_in(self, sample_id: Text, verdict: Verdict) -> Bool {
+  verdict.votes.map(vote => vote.voter_id) == @voters(sample_id) and every vote in verdict.votes {
+    @ballots.row((sample_id, vote.voter_id)) is some(sealed)
+      and sealed.read(private_rows.read_as(sealed.owner)) is some(cast)
+      and vote.choice == cast.choice
+      and vote.reason == cast.reason
+      and vote.weight == weighing.weight_of(self, vote.voter_id)
+  }
+}
+
 // Whether a change left alone every other sample, and its votes, verdict and sales.
 pub spec fn State.differs_only_at_sample(self, earlier: State, sample_id: Text) -> Bool {
   @samples.differs_only_at(earlier.samples, sample_id)
@@ -53,6 +64,33 @@ pub spec fn State.differs_only_at_sample(self, earlier: State, sample_id: Text) 
     and every key: (Text, Text) {
       if key.0 != sample_id { identical(@ballots.row(key), earlier.ballots.row(key)) }
     }
+}
+
+// Whether these samples' ballots are gone, and all others are as they were.
+pub spec fn State.has_cleared_ballots(self, earlier: State, sample_ids: [Text]) -> Bool {
+  every key: (Text, Text) {
+    if sample_ids.has(key.0) {
+      @ballots.row(key) is none
+    } else {
+      identical(@ballots.row(key), earlier.ballots.row(key))
+    }
+  }
+}
+
+// Whether a change left alone every sample outside this collection, and its votes, verdict and
+// sales.
+pub spec fn State.differs_only_in_collection(self, earlier: State, collection_id: Text) -> Bool {
+  every id: Text {
+    if @collection_of(id) != some(collection_id)
+        and earlier.collection_of(id) != some(collection_id) {
+      identical(@samples.row(id), earlier.samples.row(id))
+        and identical(@verdicts.row(id), earlier.verdicts.row(id))
+        and identical(@outcomes.row(id), earlier.outcomes.row(id))
+        and every voter_id: Text {
+          identical(@ballots.row((id, voter_id)), earlier.ballots.row((id, voter_id)))
+        }
+    }
+  }
 }
 
 // Whether two States differ only in what's hidden from this person: which other people have voted

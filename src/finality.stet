@@ -4,6 +4,7 @@
 import server/backend { User }
 import ../share/votes { plain_tally, weighted_tally }
 import ./archive
+import ./collections
 import ./samples
 import ./state { State }
 
@@ -60,4 +61,34 @@ pub proof fn the_archive_keeps_its_verdicts(user: User, earlier: State, later: S
       }
     }
   }
+}
+
+// `State.rules` also keeps a closed collection's places as they were, and lets no sample join or
+// leave it.
+pub proof fn a_collection_keeps_its_ranks_and_picks(
+  user: User,
+  earlier: State,
+  later: State,
+  id: Text,
+) {
+  require identical(earlier.collections.row(id), later.collections.row(id))
+  require earlier.samples_in(id) == later.samples_in(id)
+  require every sample_id in earlier.samples_in(id) { share_verdict(earlier, later, sample_id) }
+
+  claim if collections.get(user, earlier, id) returns first
+      and collections.get(user, later, id) returns second
+      and first.stage is :closed(old_rows) {
+    second.stage is :closed(new_rows) and every was in old_rows {
+      every now in new_rows {
+        if now.sample.id == was.sample.id { now.placing == was.placing }
+      }
+    }
+  }
+
+  spec ids = earlier.samples_in(id)
+  prove every it in ids {
+    collections.saved_tallies(earlier, it) == collections.saved_tallies(later, it)
+  }
+
+  prove identical(collections.saved_field(earlier, id), collections.saved_field(later, id))
 }

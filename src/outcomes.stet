@@ -76,8 +76,29 @@ export mutation record_all(
   id: Text,
   changes: List<Change>,
 ) -> List<Standing> {
+  claim if succeeds {
+    every change in changes {
+      change.seen == standing(old db, User.of_staff(buyer), change.seen.sample_id)
+        and db.outcome(change.seen.sample_id) == change.outcome
+    }
+  }
+
+  // Other rows add no entry.
+  claim every other: Text {
+    if not changes.any(it => it.seen.sample_id == other and it.outcome != it.seen.outcome) {
+      identical(db.outcomes.row(other), (old db).outcomes.row(other))
+    }
+  }
+
+  claim if fails { identical(db, old db) }
+
   user = User.of_staff(buyer)
   for i, change in changes {
+    invariant changes[..i].all_distinct(it => it.seen.sample_id)
+    invariant changes[..i].all(
+      it => db.is_closed(it.seen.sample_id) and it.seen == standing(db, user, it.seen.sample_id)
+    )
+
     sample_id = change.seen.sample_id
     if access.closed_sample(db, user, sample_id).design.collection_id != id
         or changes[..i].any(it => it.seen.sample_id == sample_id) {
@@ -87,7 +108,20 @@ export mutation record_all(
     Seen.of(change.seen).check_unchanged(standing(db, user, sample_id))
   }
 
-  for change in changes {
+  for done, change in changes {
+    invariant every key: Text {
+      changes[..done].any(it => it.seen.sample_id == key and it.outcome != it.seen.outcome)
+        or identical(db.outcomes.row(key), (old db).outcomes.row(key))
+    }
+
+    invariant every it in changes[..done] {
+      it.outcome == it.seen.outcome
+        or (db.outcomes.row(it.seen.sample_id) is some(entries)
+          and entries
+            == ((old db).outcomes.row(it.seen.sample_id) else [])
+              + [signed(old db, tx, it.outcome)])
+    }
+
     add_entry(edit db, tx, user, change.seen.sample_id, change.outcome)
   }
 
@@ -98,7 +132,11 @@ fn add_entry(edit db: State, tx: Tx, user: User, id: Str, outcome: Outcome) {
   if outcome == db.outcome(id) { return }
 
   var entries = access.outcome_log(db, user, id)
-  signed_as = account.name_of(db, tx.user_id)
-  entries.push(OutcomeEntry { outcome, entered_by: tx.user_id, entered_at: tx.now, signed_as })
+  entries.push(signed(db, tx, outcome))
   db.outcomes.put(id, entries)
+}
+
+fn signed(db: State, tx: Tx, outcome: Outcome) -> OutcomeEntry {
+  signed_as = account.name_of(db, tx.user_id)
+  OutcomeEntry { outcome, entered_by: tx.user_id, entered_at: tx.now, signed_as }
 }

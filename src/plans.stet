@@ -69,7 +69,13 @@ fn gather(edit db: State, buyer: Staff, plan_id: Text, draft_ids: [Text]) {
 }
 
 fn release_drafts(edit db: State, plan_id: Str) {
-  for id in db.drafts_in(plan_id) {
+  ids = db.drafts_in(plan_id)
+  for done, id in ids {
+    invariant every key: Text {
+      db.drafts.row(key)?.collection_id
+        == if ids[..done].has(key) { none } else { (old db).drafts.row(key)?.collection_id }
+    }
+
     _ = db.drafts.update(id, draft => { draft.collection_id = none })
   }
 }

@@ -84,15 +84,31 @@ fn closed_ballots_are_gone(before: State, after: State) -> Bool {
 }
 
 fn verdicts_are_fair(before: State, after: State) -> Bool {
+  claim result or any id: Text {
+    after.verdicts.row(id) is some(verdict)
+      and before.verdicts.row(id) != some(verdict)
+      and not before.is_counted_in(id, verdict)
+  }
+
   if after.verdicts.all_changes(before.verdicts, (_, _, _) => false) { return true }
 
-  closing = before.ballots.all().keys().filter(((sample_id, _)) => after.verdicts.has(sample_id))
-  weights = weighing.weights_of(before, closing.map(((_, voter_id)) => voter_id))
+  weights = closing_weights(before, after)
   after.verdicts.all_changes(before.verdicts, (id, _, verdict) => {
     counted = verdict?.votes else return true
     counted.map(vote => vote.voter_id) == before.voters(id)
       and counted.all(vote => is_as_cast(before, id, vote, weights))
   })
+}
+
+// Weighing someone afresh for each of a collection's verdicts would take seconds.
+fn closing_weights(before: State, after: State) -> Map<Text, Weight> {
+  claim every id, weight in result { weight == weighing.weight_of(before, id) }
+  claim every key: (Text, Text) {
+    if before.ballots.row(key) is not none and after.verdicts.has(key.0) { result.has(key.1) }
+  }
+
+  closing = before.ballots.all().keys().filter(((sample_id, _)) => after.verdicts.has(sample_id))
+  weighing.weights_of(before, closing.map(((_, voter_id)) => voter_id))
 }
 
 fn is_as_cast(db: State, sample_id: Str, vote: CountedVote, weights: Map<Text, Weight>) -> Bool {

@@ -125,6 +125,10 @@ pub fn State.collection_of(self, sample_id: Str) -> Text? {
   @samples.get(sample_id)?.design.collection_id
 }
 
+pub spec fn State.is_collection_open(self, id: Text) -> Bool {
+  @collections.row(id) is some(found) and found.closed_at is none
+}
+
 // The ids of the samples that are in this collection, in the order that their drafts had.
 pub fn State.samples_in(self, collection_id: Text) -> List<Text> {
   claim every id: Text {

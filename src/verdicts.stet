@@ -92,6 +92,15 @@ export mutation close(buyer: Staff, edit db: State, edit tx: Tx, id: Text) {
 }
 
 export mutation close_collection(buyer: Staff, edit db: State, edit tx: Tx, id: Text) {
+  // Only the turnout decides a refusal, and everyone can see that.
+  claim succeeds
+    == ((old db).is_collection_open(id) and every sample_id: Text {
+      if (old db).collection_of(sample_id) == some(id) { (old db).turnout(sample_id) > 0 }
+    })
+
+  claim if succeeds { db.collections.row(id)?.closed_at == some(tx.now) }
+  claim db.differs_only_in_collection(old db, id)
+
   user = User.of_staff(buyer)
   found = access.open_collection(db, user, id)
   sample_ids = db.samples_in(id)
@@ -105,6 +114,16 @@ export mutation close_collection(buyer: Staff, edit db: State, edit tx: Tx, id: 
   weights = weighing.weights_of(db, sample_ids.flat_map(it => db.voters(it)))
   reached = sample_ids.map(it => reach(db, buyer, tx, it, weights))
   for i, sample_id in sample_ids {
+    invariant db.has_cleared_ballots(old db, sample_ids[..i])
+    invariant every j in 0..i {
+      (old db).verdicts.row(sample_ids[j]) is none
+        and identical(db.verdicts.row(sample_ids[j]), some(reached[j]))
+    }
+
+    invariant every key: Text {
+      sample_ids[..i].has(key) or identical(db.verdicts.row(key), (old db).verdicts.row(key))
+    }
+
     db.verdicts.insert(sample_id, reached[i])
     db.clear_ballots(sample_id)
   }
@@ -113,7 +132,11 @@ export mutation close_collection(buyer: Staff, edit db: State, edit tx: Tx, id: 
 }
 
 // Each weight and name is copied into the verdict, which is how later changes leave it alone.
-fn reach(db: State, buyer: Staff, tx: Tx, sample_id: Str, weights: Map<Text, Weight>) -> Verdict {
+fn reach(db: State, buyer: Staff, tx: Tx, sample_id: Text, weights: Map<Text, Weight>) -> Verdict {
+  proved require every id, weight in weights { weight == weighing.weight_of(db, id) }
+  claim db.is_counted_in(sample_id, result)
+  claim result.votes.all(vote => vote.voter_name == some(account.name_of(db, vote.voter_id)))
+
   Verdict {
     closed_at: tx.now,
     closed_by: tx.user_id,
