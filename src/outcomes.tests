@@ -5,7 +5,7 @@ import ../share/garment { Name }
 import ../share/votes { Tally }
 import ../share/weights { PiecesSold, Sales }
 import ./account { joined, signed_in }
-import ./collections { ranking_on, team_with_a_past, the_summer_of }
+import ./collections { opened_summer, ranking_on, team_with_a_past, the_summer_of }
 import ./drafts { head_buyer }
 import ./history { column }
 import ./main { play }
@@ -441,5 +441,42 @@ test "when two saves that share a row race, one is saved whole and the other not
     replies = simulate(only: [], () => tasks.map_index(2, i => buyers[i].post_call(saves[i])))
     won = replies.map(reply => Int(reply.status() == 200))
     expect won.sum() == 1 and entry_counts(team.ali, summer.samples) == [won[0], won[1], 1, 0, 0]
+  })
+}
+
+test "all sixty samples are on the screen, and the first and the last are saved together" {
+  play(() => {
+    hale = head_buyer()
+    names = List.filled_by(60, i => Name.of("No. {i + 1}") else panic("that's short"))
+    summer = opened_summer(hale, names, places: 60)
+    for id in summer.samples { vote(hale, id, :yes) }
+    hale.send(Server.verdicts.close_collection(summer.id))
+    tab = hale.open_tab("/collections/{summer.id}")
+    expect column(tab, 3) == List.filled(60, Text("Picked"))
+    tab.type("Decision on No. 1", "not_made")
+    type_sales(tab, "No. 60", "150", "200")
+    tab.click("Save changes")
+    expect outcomes_of(hale, [summer.samples[0], summer.samples[59]]) == [:not_made, sold(150)]
+    expect entry_counts(hale, summer.samples).sum() == 2
+  })
+}
+
+test "a marked row and a refused close are explained in Turkish" {
+  play(() => {
+    team = team_with_a_past()
+    summer = the_summer_of(team)
+    tab = team.hale.open_tab("/collections/{summer.id}?lang=tr")
+    enter(signed_in("admin"), summer.samples[3], :not_made)
+    tab.type("Tee için karar", "in_production")
+    tab.click("Değişiklikleri kaydet")
+    expect tab.texts(css(".field-error"))
+      == ["Bu arada “Üretilmedi” olarak değiştirildi. Üzerine yazmak için yeniden kaydedin."]
+
+    tab.visit("/collections/{opened_summer(team.hale, ["Etek", "Kaban"]).id}")
+    tab.click("Oylamaları kapat")
+    tab.click("Hepsini kapat")
+    expect tab.is_visible(
+      "Şu numunelere kimse oy vermediği için koleksiyon henüz kapatılamaz: Etek, Kaban"
+    )
   })
 }
