@@ -84,6 +84,7 @@ fn closed_ballots_are_gone(before: State, after: State) -> Bool {
 }
 
 fn verdicts_are_fair(before: State, after: State) -> Bool {
+  // This lets a close's proof go by its verdicts alone, and not by how the voters are weighed here.
   claim result or any id: Text {
     after.verdicts.row(id) is some(verdict)
       and before.verdicts.row(id) != some(verdict)
