@@ -50,6 +50,13 @@ Collections:
 13. No more samples are picked than there are places, and none is picked while one that ranks above
     it isn't. A pick is only advice, and changes no outcome or weight.
 
+Trying again:
+
+14. Only a head buyer tries a sample again, and only a closed one. That changes no verdict, ranking,
+    outcome or weight.
+15. No sample has more than one next try, and no link between tries leads to something that's gone.
+    The two stay linked until the new one's draft is deleted.
+
 ## Other rules that a user would notice
 - A vote can be changed or taken back until the close. It may have a short reason, which is dropped
   if the vote changes sides. A call to give a reason, even an empty one, is refused if it would
@@ -74,6 +81,14 @@ Collections:
 - A save on a collection's screen adds one signed entry for each changed row, or else saves nothing.
   A changed row is marked if it's invalid, or if someone else has changed that sample's outcome since
   the screen was opened. The mark says what it's now, and saving again replaces that.
+- The Desk lists a closed collection, as "Closed", while any of its samples is waiting for a decision
+  or sales. Those come after the open ones, with the earliest close first.
+- "Try again" makes an ordinary draft with the sample's details, target and photo, outside any
+  collection. It starts with no votes, and is judged by its own target and sales.
+- Each try links only to the one just before it and the one just after, by their current names. A
+  sample that has a next try can't be tried again, unless that one's draft is deleted.
+- Since only head buyers see drafts, a team member reads "Tried again as …" only once the new try's
+  vote has opened, and no longer if it's withdrawn.
 - Correcting sales corrects today's weights too, as if the right figure had been entered then. So
   the call keeps its date and its place in a history. Sales that are removed and entered again date
   from the new entry.
