@@ -118,6 +118,18 @@ pub fn collection_with(db: State, _user: User, member: Sample) -> (Text, Collect
   (id, try db.collections.get(id))
 }
 
+// ## Tries
+
+// Refuses unless the sample has closed, and has no next try.
+pub fn sample_to_try_again(db: State, buyer: Staff, id: Text) -> Sample {
+  found = closed_sample(db, User.of_staff(buyer), id)
+  if db.next_try_count(id) > 0 {
+    fail calls.invalid("This sample has already been tried again.")
+  }
+
+  found
+}
+
 // ## Ballots, which are hidden until the close
 
 pub fn own_vote(db: State, user: User, sample_id: Str) -> Vote? {

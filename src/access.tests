@@ -14,6 +14,7 @@ import ./plans { planned, seen_plan, summer }
 import ./samples { opened }
 import ./voting { explaining, vote }
 import ./verdicts
+import ./tries
 
 // This fails if a user can see or change what's another's, or use what's only for staff. It finds
 // each export by itself, so whatever the whole team is meant to share is listed here.
@@ -177,7 +178,7 @@ fn set_up_users(name: Str) -> Customer {
       "/_calls/people/*", "/_calls/drafts/*", "/_calls/samples/open_vote",
       "/_calls/samples/withdraw", "/_calls/verdicts/close", "/_calls/outcomes/*",
       "/_calls/photos/*", "/_calls/plans/*", "/_calls/collections/open_votes",
-      "/_calls/collections/withdraw", "/_calls/verdicts/close_collection",
+      "/_calls/collections/withdraw", "/_calls/verdicts/close_collection", "/_calls/tries/add",
     ],
     refused: [(signed_out, "/_calls/account/me"), (clerk, only_for_admins)],
     leavers: [(leaver, admin.new_call(Server.people.set_disabled(leaver_id, true)))],
@@ -226,6 +227,7 @@ fn add_samples(buyer: TestClient, voter: TestClient, name: garment.Name) {
   _ = buyer.send(Server.outcomes.record_all(closed.id, [
     changing(buyer, closed.samples[0], sold(150)),
   ]))
+  _ = buyer.send(Server.tries.add(closed.samples[1]))
 }
 
 test "no request breaks a rule" (seed: request_search.Seed) with scenarios {

@@ -15,6 +15,7 @@ import ./plans
 import ./reset
 import ./samples
 import ./state { database }
+import ./tries
 import ./verdicts
 import ./voting
 
@@ -38,6 +39,7 @@ pub fn add(edit router: backend.Router) {
   plans.add_routes(edit router)
   reset.add_routes(edit router)
   samples.add_routes(edit router)
+  tries.add_routes(edit router)
   verdicts.add_routes(edit router)
   voting.add_routes(edit router)
   router.stream("GET /photos/:id", photos.send)

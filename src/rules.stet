@@ -201,3 +201,25 @@ fn collections_close_together(before: State, after: State, tx: Tx) -> Bool {
       and after.samples_in(id).all(it => before.is_open(it) and after.verdicts.has(it))
   })
 }
+
+// ## Tries
+
+fn drafts_keep_links(before: State, after: State) -> Bool {
+  after.drafts.all_changes(before.drafts, (_, was, now) => {
+    was is none or now is none or now?.earlier_id == was?.earlier_id
+  })
+}
+
+// Tests the id of each sample that a draft or a sample has just become another try at.
+fn all_new_links(before: State, after: State, is_sound: fn(Text) -> Bool) -> Bool {
+  after.drafts.all_new_values(
+    before.drafts,
+    draft => draft.earlier_id,
+    id => { is_sound(id else return true) },
+  )
+    and after.samples.all_new_values(
+      before.samples,
+      sample => sample.design.earlier_id,
+      id => { is_sound(id else return true) },
+    )
+}

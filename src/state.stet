@@ -24,10 +24,33 @@ pub data Photo { id: Text, file: SavedFile }
 
 // All that a head buyer prepares, and that the team then votes on. A draft's `collection_id` is a
 // key of `plans`, and a sample's is one of `collections`.
-pub data Design { garment: Garment, photo: Photo? = none, collection_id: Text? = none }
+pub data Design {
+  garment: Garment,
+  photo: Photo? = none,
+  collection_id: Text? = none,
+
+  // The closed sample that this is another try at. The link is only saved at this end, since a
+  // design gets a new id whenever it's opened or withdrawn, and a closed sample never does.
+  earlier_id: Text? = none,
+}
 
 // A design that has been put to the vote.
 pub data Sample { design: Design, opened_at: Moment }
+
+// Finds the draft or the sample that's another try at a closed sample.
+pub data TryIndex { earlier: store.Index<Text> }
+
+pub TryIndex is store.Indexes<Text, Design> {
+  fn add_keys(edit self, _id: Text, draft: Design) {
+    if draft.earlier_id is some(id) { @earlier.add(id) }
+  }
+}
+
+pub TryIndex is store.Indexes<Text, Sample> {
+  fn add_keys(edit self, _id: Text, sample: Sample) {
+    if sample.design.earlier_id is some(id) { @earlier.add(id) }
+  }
+}
 
 // What a head buyer sets for a collection.
 pub data Terms { name: Name, places: Places, weeks: Weeks }
@@ -55,8 +78,8 @@ pub data OutcomeEntry {
 pub type State {
   // By user id. Show these to others, and not email addresses.
   pub names: store.Table<Text, UserName> = store.Table(),
-  pub drafts: store.Table<Text, Design> = store.Table(),   // by id
-  pub samples: store.Table<Text, Sample> = store.Table(),  // by id
+  pub drafts: store.Table<Text, Design, store.InMemory, TryIndex> = store.Table(),   // by id
+  pub samples: store.Table<Text, Sample, store.InMemory, TryIndex> = store.Table(),  // by id
 
   // The votes that are still hidden, by sample id and voter id. The keys say who has voted, which
   // is hidden too, so other modules only reach this through ballots.stet.
@@ -138,6 +161,11 @@ pub fn State.samples_in(self, collection_id: Text) -> List<Text> {
   claim result.all_distinct(id => id)
 
   @samples.all().keys().filter(id => @collection_of(id) == some(collection_id))
+}
+
+// How many drafts and samples are another try at this sample.
+pub fn State.next_try_count(self, sample_id: Text) -> Int {
+  @drafts.count_by(it => it.earlier, sample_id) + @samples.count_by(it => it.earlier, sample_id)
 }
 
 pub const database = saved_state.Database<State>.new()
@@ -308,5 +336,24 @@ pub State is saved_state.Stored {
       collections_close_together(before, after, tx),
     )
     proved require kept_together
+
+    kept_linked = tx.keeps_rule(
+      "editing a draft never changes what it's a try at",
+      drafts_keep_links(before, after),
+    )
+    proved require kept_linked
+  }
+
+  // These run after every change too, and on all the rows when a new release starts.
+  fn invariants(before: State, after: State, edit checks: saved_state.Checks) {
+    checks.guard_rule(
+      "a try's earlier sample is there, and has closed",
+      all_new_links(before, after, id => after.samples.has(id) and after.verdicts.has(id)),
+    )
+
+    checks.guard_rule(
+      "no sample has more than one next try",
+      all_new_links(before, after, id => after.next_try_count(id) <= 1),
+    )
   }
 }

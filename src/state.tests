@@ -14,7 +14,8 @@ fn broken_by(user_id: Str, make_edit: fn(edit State)) -> Text? {
 }
 
 // Ali and Nur have voted on "open". Ali weighs 6, since his yes to "sold" was right. He has
-// also voted on both samples in the collection "summer".
+// also voted on both samples in the collection "summer". The draft "retry" is another try at
+// "sold".
 fn starting_state() -> State {
   var db = State {}
   for id in ["ali", "hale", "nur"] { db.names.insert(id, name_for(id)) }
@@ -39,6 +40,7 @@ fn starting_state() -> State {
   db.samples.insert("sold", sample(100))
   db.verdicts.insert("sold", verdict([counted("ali", :yes, 5)]))
   db.outcomes.insert("sold", [entry("hale", :sold(weights.Sales { made: 200, sold: 100 }))])
+  db.drafts.insert("retry", try_at("sold"))
   db
 }
 
@@ -81,6 +83,8 @@ fn design_in(collection_id: Text) -> Design { Design { garment: dress("Coat"), c
 fn sample_in(collection_id: Text) -> Sample {
   Sample { design: design_in(collection_id), opened_at: Moment.epoch() }
 }
+
+fn try_at(earlier_id: Text?) -> Design { Design { garment: dress("Coat"), earlier_id } }
 
 fn withdraw(edit db: State, id: Str) {
   db.samples.remove(id)
@@ -328,4 +332,44 @@ test "a collection's verdicts give each person one weight" {
   expect broken_by("hale", db => close_summer(edit db, Moment.epoch(), [
     ("dress", 6), ("skirt", 7),
   ])) == rule
+}
+
+test "editing a draft never changes what it's a try at" {
+  rule = "editing a draft never changes what it's a try at"
+  renamed = Design { ..try_at("sold"), garment: dress("Short coat") }
+  expect broken_by("hale", db => db.drafts.put("retry", renamed)) is none
+  other = try_at(each(none, some(Text("closed"))))
+  expect broken_by("hale", db => db.drafts.put("retry", other)) == rule
+  expect broken_by("hale", db => db.drafts.put("draft", try_at("closed"))) == rule
+}
+
+// Adds another try at this sample, whose vote may be open already.
+fn add_try(edit db: State, id: Str, earlier_id: Text, is_open: Bool) {
+  design = try_at(earlier_id)
+  if is_open {
+    db.samples.insert(id, Sample { design, opened_at: Moment.epoch() })
+  } else {
+    db.drafts.insert(id, design)
+  }
+}
+
+test "a try's earlier sample is there, and has closed" {
+  (rule, is_open) = ("a try's earlier sample is there, and has closed", each(false, true))
+  expect broken_by("hale", db => add_try(edit db, "new", "closed", is_open)) is none
+  not_closed = each("open", "draft", "unknown")
+  expect broken_by("hale", db => add_try(edit db, "new", not_closed, is_open)) == rule
+}
+
+test "no sample has more than one next try" {
+  (rule, is_open) = ("no sample has more than one next try", each(false, true))
+  expect broken_by("hale", db => {
+    db.drafts.remove("retry")
+    add_try(edit db, "new", "sold", is_open)
+  }) is none
+
+  expect broken_by("hale", db => add_try(edit db, "new", "sold", is_open)) == rule
+  expect broken_by("hale", db => {
+    add_try(edit db, "first", "closed", is_open: true)
+    add_try(edit db, "second", "closed", is_open)
+  }) == rule
 }

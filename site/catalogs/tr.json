@@ -441,5 +441,6 @@
   "text: Decision and sales": "Karar ve satışlar",
   "text: Each row has to be a different sample of this collection.": "Her satır bu koleksiyonun farklı bir numunesi olmalıdır.",
   "text: That isn't valid.": "Bu geçerli değil.",
-  "text: Samples": "Numuneler"
+  "text: Samples": "Numuneler",
+  "text: This sample has already been tried again.": "Bu numune zaten yeniden denendi."
 }
