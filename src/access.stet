@@ -28,10 +28,12 @@ pub fn draft_as_seen(db: State, buyer: Staff, seen: Seen<ShownSample>) -> Design
 }
 
 // `id` may be a sample's or a draft's.
-pub fn photo(db: State, user: User, id: Str) -> Photo? {
-  if db.samples.get(id) is some(found) { return found.design.photo }
-  if is_buyer(user) { db.drafts.get(id)?.photo } else { none }
+pub fn design(db: State, user: User, id: Str) -> Design? {
+  if db.samples.get(id) is some(found) { return found.design }
+  if is_buyer(user) { db.drafts.get(id) } else { none }
 }
+
+pub fn photo(db: State, user: User, id: Str) -> Photo? { design(db, user, id)?.photo }
 
 // ## Collections that are being prepared, which only head buyers see
 
@@ -128,6 +130,18 @@ pub fn sample_to_try_again(db: State, buyer: Staff, id: Text) -> Sample {
   }
 
   found
+}
+
+// `id` may be a sample's or a draft's.
+pub fn earlier_try(db: State, user: User, id: Str) -> (Text, Design)? {
+  earlier_id = try design(db, user, id)?.earlier_id
+  (earlier_id, try db.samples.get(earlier_id)?.design)
+}
+
+// The team doesn't see a next try while it's a draft.
+pub fn next_try(db: State, user: User, sample_id: Text) -> (Text, Design)? {
+  id = try db.next_try_ids(sample_id).first()
+  (id, try design(db, user, id))
 }
 
 // ## Ballots, which are hidden until the close

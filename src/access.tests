@@ -28,6 +28,7 @@ test "each route keeps users apart" with scenarios {
     :shared("/_calls/archive/*"),
     :shared("/_calls/collections/get"),
     :shared("/_calls/collections/list_closed"),
+    :shared("/_calls/tries/links"),
     :shared("/photos/:id"),
     :shared("/_calls/voting/*"),
   ])
@@ -74,6 +75,20 @@ test "only a head buyer can tell that a collection is being prepared" with scena
       owner: hale,
       outsiders: [ali, anonymous()],
       () => hale.post_call(Server.plans.add(summer([coat]))),
+    )
+    try_photo([ali, anonymous()], coat)
+  })
+}
+
+test "only a head buyer can tell that a sample's next try is being prepared" with scenarios {
+  set_time_limit(5m)
+  two_worlds.run(play, worlds => {
+    (hale, ali) = (head_buyer(), joined("Ali"))
+    coat = voted_on(hale, "Coat", [ali], [])
+    _ = worlds.secretly(
+      owner: hale,
+      outsiders: [ali, anonymous()],
+      () => hale.post_call(Server.tries.add(coat)),
     )
     try_photo([ali, anonymous()], coat)
   })

@@ -41,7 +41,7 @@ pub fn team_with_a_past() -> Team {
 }
 
 // Has a whole vote on Summer. Each sample is its name, who says yes and who says no.
-fn closed_summer(
+pub fn closed_summer(
   buyer: TestClient,
   places: Places,
   ballots: List<(Name, List<TestClient>, List<TestClient>)>,
@@ -72,7 +72,7 @@ pub fn ranking_on(tab: BrowserTab) -> List<Text> {
   tab.texts(css("#ranking tbody tr > :nth-child(-n+6)")).chunks(6).map(row => row.join(" | "))
 }
 
-fn open_plan(buyer: TestClient, plan_id: Text) -> Opened {
+pub fn open_plan(buyer: TestClient, plan_id: Text) -> Opened {
   id = buyer.send(Server.collections.open_votes(seen_plan(buyer, plan_id)))
   own = buyer.send(Server.samples.list_open()).filter(it => it.collection?.id == id)
   Opened { id, samples: own.map(it => it.sample.id) }

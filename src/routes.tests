@@ -75,6 +75,7 @@ fn try_samples(caller: TestClient, id: Text, edit reasons: Set<Text>) {
   attempt(caller, Server.voting.explain(id, turning), edit reasons)
   attempt(caller, Server.voting.take_back(id), edit reasons)
   attempt(caller, Server.samples.withdraw(id), edit reasons)
+  attempt(caller, Server.tries.links(id), edit reasons)
   attempt(caller, Server.tries.add(id), edit reasons)
 }
 

@@ -168,6 +168,11 @@ pub fn State.next_try_count(self, sample_id: Text) -> Int {
   @drafts.count_by(it => it.earlier, sample_id) + @samples.count_by(it => it.earlier, sample_id)
 }
 
+pub fn State.next_try_ids(self, sample_id: Text) -> List<Text> {
+  @samples.all_with_key(it => it.earlier, sample_id).keys()
+    + @drafts.all_with_key(it => it.earlier, sample_id).keys()
+}
+
 pub const database = saved_state.Database<State>.new()
 
 // Users sign in with an email address that they've shown is theirs. Their session is in a cookie.

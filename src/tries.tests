@@ -1,20 +1,23 @@
 import calls { Seen }
 import tasks
-import server/scenarios { TestClient, kill, start, wait }
+import test_tabs { BrowserTab, css }
+import server/scenarios { TestClient, becomes_true, kill, start, wait }
 import ../share/garment { Color, Garment, Kind }
-import ../share/weights { Outcome }
+import ../share/votes { Tally }
+import ../share/weights { Outcome, Sales }
 import ./account { joined, signed_in }
-import ./collections { Team, new_team }
+import ./collections { Team, closed_summer, new_team, open_plan, ranking_on }
 import ./drafts { head_buyer }
 import ./main { play }
 import ./outcomes { enter, sold, voted_on }
 import ./photos { setting_photo }
+import ./plans { Plan }
 import ./samples { opened }
 import ./voting { vote }
-import ./verdicts
-import ./history
+import ./verdicts { review_of, verdict_on }
+import ./history { column }
 
-with scenarios
+with scenarios, test_tabs
 
 const coat = Garment {
   name: "Coat",
@@ -43,6 +46,26 @@ fn open_draft(buyer: TestClient, id: Text) -> Text {
 }
 
 fn draft_count(buyer: TestClient) -> Int { buyer.send(Server.drafts.list()).size }
+
+// The words of the screen's links to other tries.
+fn links_on(tab: BrowserTab) -> List<Text> { tab.texts(css(".try-link")) }
+
+fn id_on(tab: BrowserTab) -> Text {
+  Text(tab.address().cut_last('/').1 else panic("it has no id"))
+}
+
+fn rename_draft(tab: BrowserTab, name: Str, price: Str = "700", target: Str = "80") {
+  tab.click("Edit")
+  tab.type("Name", name)
+  tab.type("Price in lira", price)
+  tab.type("Sales target", target)
+  tab.click("Save draft")
+}
+
+fn open_by_button(tab: BrowserTab) {
+  tab.click("Open the vote")
+  tab.click("Open it")
+}
 
 test "whatever its verdict or outcome, trying a sample again adds a draft and changes nothing else" {
   play(() => {
@@ -122,5 +145,174 @@ test "the earlier sample keeps its photo, whatever becomes of the draft's" {
     start([])
     expect hale.get("/photos/{draft.id}").body != photo
     expect team.ali.get("/photos/{id}").body == photo
+  })
+}
+
+test "Coat is tried again as Short coat, and that as Cropped coat" {
+  set_time_limit(2m)
+  play(() => {
+    team = new_team()
+    (hale, first) = (team.hale, lost_coat(team))
+    office = hale.open_tab("/samples/{first}")
+    expect links_on(office) == []
+    office.click("Try again")
+    draft = hale.send(Server.drafts.get(id_on(office)))
+    expect office.texts(css("h1")) == ["Coat"] and links_on(office) == ["Another try at Coat"]
+    expect draft.garment == coat and office.count(css(".picture img")) == 1
+
+    rename_draft(office, "Short coat")
+    office.click("Another try at Coat")
+    expect links_on(office) == ["Tried again as Short coat"] and not office.is_visible("Try again")
+    expect office.texts(css(".facts dd")) == ["100 pieces", "₺900.00"]
+    office.click("Tried again as Short coat")
+    expect office.address() == "/desk/drafts/{draft.id}"
+    expect office.texts(css(".facts dd")) == ["80 pieces", "₺700.00"]
+
+    // The new try has its own votes, target and sales.
+    open_by_button(office)
+    second = id_on(office)
+    expect hale.send(Server.samples.list_open()).map(it => it.poll.turnout) == [0]
+    tab = team.ali.open_tab("/samples/{second}")
+    tab.click("Another try at Coat")
+    expect tab.address() == "/samples/{first}"
+    tab.click("Tried again as Short coat")
+    expect tab.address() == "/samples/{second}"
+    for voter in [team.ali, team.can] { vote(voter, second, :yes) }
+    vote(team.ece, second, :no)
+    hale.send(Server.verdicts.close(second))
+    enter(hale, second, :sold(Sales { made: 120, sold: 90 }))
+    expect verdict_on(hale, second).weighted == Tally { yes: 10, no: 5 }
+    expect [team.ali, team.can, team.ece].map(it => Int(it.send(Server.history.my_weight())))
+      == [6, 6, 4]
+    expect verdict_on(hale, first).weighted == Tally { yes: 5, no: 10 }
+    expect review_of(hale, first).standing.outcome is :not_made
+    tab.visit("/weight")
+    expect column(tab, 1).sorted() == ["Coat", "Short coat"]
+
+    // Each links only to its neighbors.
+    office.reload()
+    office.click("Try again")
+    rename_draft(office, "Cropped coat")
+    open_by_button(office)
+    third = id_on(office)
+    for is_restarted in [false, true] {
+      if is_restarted {
+        kill()
+        start([])
+      }
+
+      tab.visit("/samples/{first}")
+      expect links_on(tab) == ["Tried again as Short coat"]
+      tab.click("Tried again as Short coat")
+      expect links_on(tab) == ["Another try at Coat", "Tried again as Cropped coat"]
+      tab.click("Tried again as Cropped coat")
+      expect tab.address() == "/samples/{third}" and links_on(tab) == ["Another try at Short coat"]
+      tab.click("Another try at Short coat")
+      expect tab.address() == "/samples/{second}"
+    }
+  })
+}
+
+test "a second buyer's request is refused, and deleting the draft brings the button back" {
+  play(() => {
+    (hale, admin) = (head_buyer(), signed_in("admin"))
+    skirt = voted_on(hale, "Skirt", [hale], [])
+    (office, other) = (hale.open_tab("/samples/{skirt}"), admin.open_tab("/samples/{skirt}"))
+    other.set_network(:late_request(5s))
+    other.click("Try again")
+    office.click("Try again")
+    wait(10s)
+    expect other.is_visible("This sample has already been tried again.")
+    expect draft_count(hale) == 1 and office.count(css(".picture .sketch")) == 1
+
+    office.click("Delete")
+    office.click("Delete it")
+    office.visit("/samples/{skirt}")
+    expect links_on(office) == [] and draft_count(hale) == 0
+    office.click("Try again")
+    expect links_on(office) == ["Another try at Skirt"] and draft_count(hale) == 1
+  })
+}
+
+test "the button is only for a head buyer, on a closed sample" {
+  play(() => {
+    (hale, ali) = (head_buyer(), joined("Ali"))
+    (skirt, tee) = (voted_on(hale, "Skirt", [ali], []), opened(hale, "Tee"))
+    expect hale.open_tab("/samples/{skirt}").is_visible("Try again")
+    expect not ali.open_tab("/samples/{skirt}").is_visible("Try again")
+    expect not hale.open_tab("/samples/{tee}").is_visible("Try again")
+  })
+}
+
+test "the team only learns of a next try while it isn't a draft" {
+  play(() => {
+    (hale, ali) = (head_buyer(), joined("Ali"))
+    first = voted_on(hale, "Coat", [ali], [])
+    office = hale.open_tab("/samples/{first}")
+    office.click("Try again")
+    rename_draft(office, "Short coat")
+    tab = ali.open_tab("/samples/{first}")
+    expect links_on(tab) == [] and not tab.received_text().contains("Short coat")
+    expect ali.send(Server.tries.links(id_on(office))) == Links { earlier: none, next: none }
+
+    open_by_button(office)
+    expect becomes_true(15s, () => links_on(tab) == ["Tried again as Short coat"])
+    office.click("Withdraw")
+    office.click("Withdraw it")
+    expect becomes_true(15s, () => links_on(tab) == [])
+    office.click("Another try at Coat")
+    office.click("Tried again as Short coat")
+    expect office.is_visible("Draft") and office.texts(css("h1")) == ["Short coat"]
+  })
+}
+
+// Whether each of the earlier samples links to the one that's in its place in `next_ids`, and back.
+fn are_linked(buyer: TestClient, earlier_ids: [Text], next_ids: [Text]) -> Bool {
+  earlier_ids.map(id => buyer.send(Server.tries.links(id)).next?.id else "") == next_ids
+    and next_ids.map(id => buyer.send(Server.tries.links(id)).earlier?.id else "") == earlier_ids
+}
+
+test "samples that tied for a place stay linked to their run-off, which leaves the tie alone" {
+  play(() => {
+    Team { hale, ali, can, ece } = new_team()
+    summer = closed_summer(hale, 2, [
+      ("Dress", [ali, can, ece], []),
+      ("Coat", [ali], []),
+      ("Skirt", [ali], []),
+    ])
+    tied = summer.samples[1..]
+    draft_ids = tied.map(id => hale.send(Server.tries.add(id)))
+    office = hale.open_tab("/desk/drafts/{draft_ids[0]}")
+    expect office.is_visible("Open the vote") and not office.is_visible("Collection: Summer")
+
+    plan = Plan { name: "Run-off", places: 1, weeks: 8, draft_ids: [draft_ids[0], draft_ids[1]] }
+    withdrawn = open_plan(hale, hale.send(Server.plans.add(plan)))
+    expect are_linked(hale, tied, withdrawn.samples)
+    plan_id = hale.send(Server.collections.withdraw(withdrawn.id))
+    expect are_linked(hale, tied, hale.send(Server.plans.get(plan_id)).plan.draft_ids)
+    run_off = open_plan(hale, plan_id)
+    expect are_linked(hale, tied, run_off.samples)
+
+    vote(ali, run_off.samples[0], :yes)
+    vote(ali, run_off.samples[1], :no)
+    hale.send(Server.verdicts.close_collection(run_off.id))
+    expect are_linked(hale, tied, run_off.samples)
+    expect ranking_on(ali.open_tab("/collections/{run_off.id}"))
+      == ["1 | Coat | Picked | Yes 5–0 | Yes 1–0 | 1", "2 | Skirt |  | No 0–5 | No 0–1 | 2"]
+    expect ranking_on(ali.open_tab("/collections/{summer.id}")) == [
+      "1 | Dress | Picked | Yes 15–0 | Yes 3–0 | 1",
+      "2 | Coat | Tied for a place | Yes 5–0 | Yes 1–0 | 2",
+      "2 | Skirt | Tied for a place | Yes 5–0 | Yes 1–0 | 2",
+    ]
+  })
+}
+
+test "the button and the links are in Turkish too" {
+  play(() => {
+    hale = head_buyer()
+    tab = hale.open_tab("/samples/{voted_on(hale, "Kaban", [hale], [])}?lang=tr")
+    tab.click("Yeniden dene")
+    tab.click("Kaban için yeni bir deneme")
+    expect links_on(tab) == ["Kaban adıyla yeniden denendi"]
   })
 }

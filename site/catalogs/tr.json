@@ -442,5 +442,8 @@
   "text: Each row has to be a different sample of this collection.": "Her satır bu koleksiyonun farklı bir numunesi olmalıdır.",
   "text: That isn't valid.": "Bu geçerli değil.",
   "text: Samples": "Numuneler",
-  "text: This sample has already been tried again.": "Bu numune zaten yeniden denendi."
+  "text: This sample has already been tried again.": "Bu numune zaten yeniden denendi.",
+  "site/src/try_links.Say.another_try: Another try at {name}": "{name} için yeni bir deneme",
+  "site/src/try_links.Say.tried_again: Tried again as {name}": "{name} adıyla yeniden denendi",
+  "text: Makes a draft with the same details, target and photo.": "Aynı bilgiler, hedef ve fotoğrafla bir taslak oluşturur."
 }

@@ -9,6 +9,7 @@ import ../../share/garment { Color, Garment, Kind }
 import ../../src/drafts
 import ../../src/plans { ShownPlan }
 import ../../src/samples { ShownSample }
+import ../../src/tries
 import ./collection_words
 import ./garment_facts { GarmentFacts }
 import ./garment_words { color_name, kind_name }
@@ -16,6 +17,7 @@ import ./layout { Field, Shell }
 import ./photo_picker { PhotoPicker }
 import ./plan_screens { plan_of }
 import ./sketch { Sketch }
+import ./try_links { TryLinks }
 
 view NewSample() at "/desk/new" in Shell {
   var typed = Draft<Garment>.blank()
@@ -49,12 +51,14 @@ view NewSample() at "/desk/new" in Shell {
 view DraftScreen(id: Text) at "/desk/drafts/{id}" in Shell {
   live draft = await Server.drafts.get(id)
   live all_plans = await Server.plans.list()
+  live links = await Server.tries.links(id)
   var is_editing = false
 
   <title>{@draft.garment.name}</title>
   <div class="spread">
     <PhotoPicker draft={@draft}/>
     <div class="stack">
+      <TryLinks links={@links}/>
       if @is_editing {
         <h1>{translate("Edit the draft")}</h1>
         <DraftEditor draft={@draft} on.close={@is_editing = false}/>

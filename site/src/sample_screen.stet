@@ -2,6 +2,7 @@
 import messages { translate }
 import ../../src/account
 import ../../src/samples
+import ../../src/tries
 import ./ballot { BallotCard }
 import ./closing { ClosingCard }
 import ./collection_words
@@ -10,11 +11,13 @@ import ./layout { Shell }
 import ./outcome { OutcomeCard }
 import ./outcome_words { OutcomeBadge }
 import ./picture { LargePicture }
+import ./try_links { TryAgainButton, TryLinks }
 import ./verdict { VerdictCard, Voters }
 
 view SampleScreen(id: Text) at "/samples/{id}" in Shell {
   live me = await Server.account.me()
   live found = await Server.samples.get(id)
+  live links = await Server.tries.links(id)
   live sample = @found.sample
 
   <title>{@sample.garment.name}</title>
@@ -26,6 +29,7 @@ view SampleScreen(id: Text) at "/samples/{id}" in Shell {
           {collection_words.part_of(collection.name)}
         </a>
       }
+      <TryLinks links={@links}/>
       match @found.stage {
         :open(poll) => {
           <GarmentFacts garment={@sample.garment} weeks={@found.collection?.weeks}>
@@ -47,6 +51,7 @@ view SampleScreen(id: Text) at "/samples/{id}" in Shell {
           </GarmentFacts>
           <VerdictCard verdict={review.verdict}/>
           <OutcomeCard review={review} target={@sample.garment.target} is_buyer={@me.is_buyer}/>
+          if @me.is_buyer and @links.next is none { <TryAgainButton sample_id={id}/> }
         }
       }
     </div>
