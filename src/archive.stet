@@ -12,6 +12,7 @@ pub data Summary {
   weighted: Tally,
   plain: Tally,
   outcome: Outcome,
+  collection_id: Text?,
 }
 
 // The tallies come from the saved verdict alone, and only `outcome` from the sales.
@@ -21,6 +22,7 @@ spec fn Summary.is_as_saved(self, db: State) -> Bool {
     and @plain == plain_tally(saved.votes)
     and @closed_at == saved.closed_at
     and @outcome == db.outcome(@sample.id)
+    and @collection_id == db.collection_of(@sample.id)
     and @sample.is_as_saved(db)
 }
 
@@ -57,6 +59,7 @@ fn summarize(db: State, user: User, id: Text, sample: Sample) -> Summary {
     weighted: weighted_tally(verdict.votes),
     plain: plain_tally(verdict.votes),
     outcome: db.outcome(id),
+    collection_id: sample.design.collection_id,
   }
 }
 

@@ -349,6 +349,55 @@ test "everyone finds the ranking from Verdicts and from its samples" {
   })
 }
 
+test "the desk lists a closed collection until none of its samples waits for a decision or sales" {
+  play(() => {
+    (hale, ali) = (head_buyer(), joined("Ali"))
+    _ = voted_on(hale, "Scarf", [ali], [])
+    closed =
+      closed_summer(hale, 2, [("Dress", [ali], []), ("Coat", [], [ali]), ("Skirt", [], [ali])])
+    (tab, rows) = (hale.open_tab("/desk"), css("#collections :is(a, .badge)"))
+    expect tab.texts(rows) == ["Summer", "Closed"]
+    tab.click("Summer")
+    expect column(tab, 2) == ["Dress", "Coat", "Skirt"]
+
+    enter(hale, closed.samples[0], :in_production)
+    for id in closed.samples[1..] { enter(hale, id, :not_made) }
+    tab.visit("/desk")
+    expect tab.texts(rows) == ["Summer", "Closed"]
+
+    enter(hale, closed.samples[0], sold(150))
+    expect becomes_true(15s, () => tab.count(css("#collections")) == 0)
+    tab.click("Verdicts")
+    expect tab.texts(css("#rankings a")) == ["Summer"]
+
+    enter(hale, closed.samples[1], :in_production)
+    tab.visit("/desk?lang=tr")
+    expect tab.texts(rows) == ["Summer", "Kapandı"]
+  })
+}
+
+test "the desk's closed collections come last, with the one that has waited longest first" {
+  play(() => {
+    hale = head_buyer()
+    for places in [Places.of(1), Places.of(2), Places.of(3)].filter_map(it => it) {
+      closed = closed_summer(hale, places, [("Dress", [hale], []), ("Coat", [hale], [])])
+      if places == 2 {
+        for id in closed.samples { enter(hale, id, :not_made) }
+      }
+    }
+
+    (_, _) = (opened_summer(hale, ["Tee", "Blouse"], 4), planned(hale, [], 5))
+    tab = hale.open_tab("/desk")
+    expect tab.texts(css("#collections :is(h2, small, .badge)")) == [
+      "Collections 4",
+      "5 places · 8 weeks on sale", "In preparation",
+      "4 places · 8 weeks on sale", "Voting is open",
+      "1 place · 8 weeks on sale", "Closed",
+      "3 places · 8 weeks on sale", "Closed",
+    ]
+  })
+}
+
 test "with four places, one stays empty" {
   play(() => {
     team = team_with_a_past()

@@ -16,11 +16,20 @@ import ./plan_screens { plan_of }
 import ./verdict { BothTallies }
 import ./vote_screen { collections_of }
 
+// "Closed" is also the heading of a column of dates, which is another word in Turkish.
+table Say | text: Literal? {
+  closed  | `Closed`
+}
+
+Say is translated
+
 view DeskScreen() at "/desk" in Shell {
   live all_drafts = await Server.drafts.list()
   live all_plans = await Server.plans.list()
   live open = await Server.samples.list_open()
   live unfinished = await Server.archive.unfinished()
+  live closed = await Server.collections.list_closed()
+  live waiting = @closed.filter(shown => @unfinished.any(it => it.collection_id == shown.id))
 
   <title>{translate("Buyer's desk")}</title>
   <header>
@@ -36,7 +45,7 @@ view DeskScreen() at "/desk" in Shell {
     </div>
   </header>
   <div class="trays">
-    <CollectionTray planned={@all_plans} open={collections_of(@open)}/>
+    <CollectionTray planned={@all_plans} open={collections_of(@open)} closed={@waiting.reversed()}/>
     <Tray
       id="drafts"
       title={translate("Drafts")}
@@ -94,8 +103,8 @@ view Tray(title: Str, size: Int, empty: Str, children: view(), ...section) {
   </section>
 }
 
-view CollectionTray(planned: List<ShownPlan>, open: List<ShownCollection>) {
-  live size = planned.size + open.size
+view CollectionTray(planned: List<ShownPlan>, open: List<ShownCollection>, closed: List<ShownCollection>) {
+  live size = planned.size + open.size + closed.size
 
   if @size > 0 {
     <Tray id="collections" title={translate("Collections")} size={@size} empty="">
@@ -108,17 +117,24 @@ view CollectionTray(planned: List<ShownPlan>, open: List<ShownCollection>) {
           <span class="badge">{translate("In preparation")}</span>
         </li>
       }
-      for shown in open {
-        <li>
-          <div>
-            <a href="/collections/{shown.id}">{shown.name}</a>
-            <small>{collection_words.terms(shown.places, shown.weeks)}</small>
-          </div>
-          <span class="badge primary">{translate("Voting is open")}</span>
-        </li>
-      }
+      for shown in open { <CollectionRow shown={shown}/> }
+      for shown in closed { <CollectionRow shown={shown}/> }
     </Tray>
   }
+}
+
+view CollectionRow(shown: ShownCollection) {
+  <li>
+    <div>
+      <a href="/collections/{shown.id}">{shown.name}</a>
+      <small>{collection_words.terms(shown.places, shown.weeks)}</small>
+    </div>
+    if shown.closed_at is none {
+      <span class="badge primary">{translate("Voting is open")}</span>
+    } else {
+      <span class="badge">{say(:closed)}</span>
+    }
+  </li>
 }
 
 view ClosedTray(id: HtmlName, title: Str, summaries: List<Summary>, empty: Str) {
