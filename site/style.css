@@ -116,6 +116,9 @@ form > footer { align-items: center }
 @media (width >= 48rem) {
   #ranking :is(th, td) { padding-inline: .5rem }
 }
+/* On a phone's card, the picture and the name follow the rank, and take the rest of its line. */
+#ranking tbody tr > :first-child { flex: none; min-width: 2ch }
+#ranking tbody .card-top { flex: 1 1 0 }
 #ranking .sample-link { min-width: 8rem; overflow-wrap: anywhere }
 form.decisions { max-width: none }
 /* A click that misses a field mustn't leave the form. */

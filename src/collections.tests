@@ -398,6 +398,29 @@ test "the desk's closed collections come last, with the one that has waited long
   })
 }
 
+test "on a phone, a card's picture and name are beside its rank, however long the name is" {
+  set_time_limit(2m)
+  play(() => {
+    (hale, ali) = (head_buyer(), joined("Ali"))
+    closed = closed_summer(hale, 1, [
+      ("Dress", [ali], []),
+      ("A long linen coat with patch pockets, and a belt at the waist", [], [ali]),
+    ])
+
+    for viewer in [hale, ali] {
+      tab = viewer.open_tab("/collections/{closed.id}")
+      tab.resize(360, 800)
+      ranks = tab.bounding_boxes(css("#ranking tbody tr > :first-child"))
+      links = tab.bounding_boxes(css("#ranking .sample-link"))
+      expect ranks.size == 2 and not tab.overflows_horizontally(css("#ranking"))
+      for i, rank in ranks {
+        expect rank.x < links[i].x < rank.x + 40.0
+        expect links[i].y <= rank.y < links[i].y + links[i].height
+      }
+    }
+  })
+}
+
 test "with four places, one stays empty" {
   play(() => {
     team = team_with_a_past()
