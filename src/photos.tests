@@ -8,7 +8,7 @@ import ./main { play }
 with scenarios, test_tabs
 
 // A picture of one pixel.
-fn png() -> List<u8> {
+pub fn png() -> List<u8> {
   encoded = "iVBORw0KGgoAAAANSUhEUgAAAAEAAAABCAYAAAAfFcSJAAAADUlEQVR42mP8z8BQDwAEhQGAhKmMIQAAAABJRU5ErkJggg=="
   codec.from_base64(encoded) else panic("that's base64")
 }

@@ -10,7 +10,7 @@ import ./collections { Team, closed_summer, new_team, open_plan, ranking_on }
 import ./drafts { head_buyer }
 import ./main { play }
 import ./outcomes { enter, sold, voted_on }
-import ./photos { setting_photo }
+import ./photos { png, setting_photo }
 import ./plans { Plan }
 import ./samples { opened }
 import ./voting { vote }
@@ -130,9 +130,9 @@ test "the earlier sample keeps its photo, whatever becomes of the draft's" {
   play(() => {
     team = new_team()
     (hale, id) = (team.hale, lost_coat(team))
-    photo = hale.get("/photos/{id}").body
+    photo = png()
     draft = hale.send(Server.drafts.get(hale.send(Server.tries.add(id))))
-    expect hale.get("/photos/{draft.id}").body == photo
+    expect hale.get("/photos/{draft.id}").bytes() == photo
     expect team.ali.get("/photos/{draft.id}").status() == 404
     match each(PhotoFate.replaced, :removed, :deleted) {
       :replaced => hale.send(setting_photo(draft.id, "GIF89a, another picture".bytes))
@@ -143,8 +143,8 @@ test "the earlier sample keeps its photo, whatever becomes of the draft's" {
     wait(48h, jumps: 8)  // The store clears away unused files later.
     kill()
     start([])
-    expect hale.get("/photos/{draft.id}").body != photo
-    expect team.ali.get("/photos/{id}").body == photo
+    expect hale.get("/photos/{draft.id}").bytes() != photo
+    expect team.ali.get("/photos/{id}").bytes() == photo
   })
 }
 
@@ -231,6 +231,18 @@ test "a second buyer's request is refused, and deleting the draft brings the but
     expect links_on(office) == [] and draft_count(hale) == 0
     office.click("Try again")
     expect links_on(office) == ["Another try at Skirt"] and draft_count(hale) == 1
+  })
+}
+
+test "the buyer lands on the one new draft, even if the reply is lost or late" {
+  play(() => {
+    hale = head_buyer()
+    tab = hale.open_tab("/samples/{voted_on(hale, "Skirt", [hale], [])}")
+    tab.set_network(each(:lost_reply(1), :late_reply(5s), :repeat(5s)))
+    tab.click("Try again")
+    wait(30s)
+    expect links_on(tab) == ["Another try at Skirt"]
+    expect hale.send(Server.drafts.list()).map(it => it.id) == [id_on(tab)]
   })
 }
 

@@ -445,6 +445,5 @@
   "text: This sample has already been tried again.": "Bu numune zaten yeniden denendi.",
   "site/src/try_links.Say.another_try: Another try at {name}": "{name} için yeni bir deneme",
   "site/src/try_links.Say.tried_again: Tried again as {name}": "{name} adıyla yeniden denendi",
-  "text: Makes a draft with the same details, target and photo.": "Aynı bilgiler, hedef ve fotoğrafla bir taslak oluşturur.",
   "site/src/desk_screen.Say.closed: Closed": "Kapandı"
 }

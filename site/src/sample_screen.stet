@@ -48,10 +48,10 @@ view SampleScreen(id: Text) at "/samples/{id}" in Shell {
         :closed(review) => {
           <GarmentFacts garment={@sample.garment} weeks={@found.collection?.weeks}>
             <OutcomeBadge outcome={review.standing.outcome} target={@sample.garment.target}/>
+            if @me.is_buyer and @links.next is none { <TryAgainButton sample_id={id}/> }
           </GarmentFacts>
           <VerdictCard verdict={review.verdict}/>
           <OutcomeCard review={review} target={@sample.garment.target} is_buyer={@me.is_buyer}/>
-          if @me.is_buyer and @links.next is none { <TryAgainButton sample_id={id}/> }
         }
       }
     </div>

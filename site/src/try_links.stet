@@ -25,15 +25,13 @@ view TryLink(link: Link, words: Str) {
 }
 
 pub view TryAgainButton(sample_id: Text) {
-  <div class="row">
-    <button
-      on.click={
-        draft_id = await Server.tries.add(sample_id)
-        router.push("/desk/drafts/{draft_id}")
-      }
-    >
-      {translate("Try again")}
-    </button>
-    <small class="muted">{translate("Makes a draft with the same details, target and photo.")}</small>
-  </div>
+  <button
+    class="end"
+    on.click={
+      draft_id = await Server.tries.add(sample_id)
+      router.push("/desk/drafts/{draft_id}")
+    }
+  >
+    {translate("Try again")}
+  </button>
 }
