@@ -2,7 +2,8 @@
 """Takes the largest collection through the built server, and checks that it closes within 5 seconds.
 
 It has 60 samples and 50 voters, after 1,250 verdicts that all have sales. Every name and note is as
-long as it may be, and so is every reason in the last collection.
+long as it may be, and so is every reason in the last collection. Each sample after the first
+collection is another try at an earlier one.
 
 The first argument is how many people voted in each earlier verdict. With all 50, casting those votes
 takes two minutes, so it's 5 by default.
@@ -25,7 +26,8 @@ def timed(client, export, **arguments):
 
 
 def prepare(buyer, size):
-    plan = dict(name="👗" * 80, places=12, weeks=52, draft_ids=[buyer.call("drafts/add", garment=GARMENT) for _ in range(size)])
+    draft_ids = [timed(buyer, "tries/add", id=untried.pop()) if untried else buyer.call("drafts/add", garment=GARMENT) for _ in range(size)]
+    plan = dict(name="👗" * 80, places=12, weeks=52, draft_ids=draft_ids)
     id = timed(buyer, "plans/add", plan=plan)
     timed(buyer, "plans/update", id=id, change=dict(was=plan, now=plan | dict(weeks=8)))
     return id
@@ -53,6 +55,7 @@ def close_and_sell(buyer, id, turnout):
     check({sum(row["tallies"]["plain"].values()) for row in rows}, {turnout})
     changes = [dict(seen=row["standing"], outcome=dict(sold=dict(made=200, sold=random.choice([50, 150])))) for row in rows]
     timed(buyer, "outcomes/record_all", id=id, changes=changes)
+    untried.extend(row["sample"]["id"] for row in rows)
 
 
 def play(server):
@@ -68,6 +71,8 @@ def play(server):
     timed(team[0], "samples/list_open")
     close_and_sell(buyer, id, VOTERS)
     timed(team[0], "collections/list_closed")
+    timed(buyer, "archive/unfinished")
+    check(list(timed(team[0], "tries/links", id=untried[-1])), ["earlier"])
     timed(buyer, "plans/delete", seen=buyer.call("plans/get", id=prepare(buyer, SAMPLES)))
 
     for export, seconds in slowest.items():
@@ -75,7 +80,7 @@ def play(server):
     assert slowest["verdicts/close_collection"] < 5
 
 
-slowest = {}
+slowest, untried = {}, []
 with tempfile.TemporaryDirectory() as folder:
     server = Server(folder)
     try:

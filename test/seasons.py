@@ -3,7 +3,8 @@
 
 Several votes are open at once, each with a target of its own. People change, explain and take back
 their votes and take each other's old names, the buyer withdraws samples and corrects sales, and the
-server is killed now and then. Some samples are in collections, which are ranked.
+server is killed now and then. Some samples are in collections, which are ranked, and some are
+another try at a closed one.
 
 The number of verdicts is the first argument, and a seed is the second. It prints how long the
 heaviest calls take at the end.
@@ -30,6 +31,7 @@ class Sample:
     target: int
     will_sell: bool  # This only steers the votes and the first sales.
     collection: "Collection" = None
+    earlier: "Sample" = None  # what this is another try at
     votes: dict = dataclasses.field(default_factory=dict)  # by voter
     weights: dict = dataclasses.field(default_factory=dict)  # by voter, as they were at the close
     names: dict = dataclasses.field(default_factory=dict)  # by person, as they were at the close
@@ -81,6 +83,15 @@ class Collection:
         return rows
 
 
+def name_for(target):
+    """A draft is renamed whenever its target changes, so that a link with an old name would show."""
+    return f"Coat {target}"
+
+
+def link(id, target, is_draft=False):
+    return dict(id=id, name=name_for(target), is_draft=is_draft)
+
+
 def signed(field, name, person):
     """The fields that give the name that someone had, and today's if it differs."""
     return {field: name} | ({f"{field}_now": person.name} if person.name != name else {})
@@ -96,6 +107,7 @@ class Shop:
     def __init__(self, server):
         self.server, self.open, self.closed = server, [], []
         self.ranked = []  # the closed collections
+        self.drafted_tries = {}  # by draft id, the earlier sample and the draft's target
         self.reached, self.places = collections.Counter(), itertools.count()
         self.buyer = signed_in("Admin", "admin@example.com")
         self.team = [invite(self.buyer, server, number, f"Person {number}") for number in range(1, TEAM_SIZE + 1)] + [self.buyer]
@@ -103,6 +115,20 @@ class Shop:
     def weight(self, person):
         judgments = [sample.judgment(person) for sample in self.closed]
         return max(1, min(10, 5 + judgments.count("right") - judgments.count("wrong")))
+
+    def next_tries(self, earlier):
+        drafts = [link(id, target, is_draft=True) for id, (sample, target) in self.drafted_tries.items() if sample is earlier]
+        return drafts + [link(sample.id, sample.target) for sample in self.open + self.closed if sample.earlier is earlier]
+
+    def leave_the_drafts(self, draft_id):
+        """Returns the sample that it was another try at, if any."""
+        return self.drafted_tries.pop(draft_id, (None, None))[0]
+
+    def return_to_the_drafts(self, sample, draft_id, person):
+        if sample.earlier:
+            self.drafted_tries[draft_id] = (sample.earlier, sample.target)
+            self.check_links(sample.earlier, person)
+            self.reached["try withdrawn from a collection" if sample.collection else "try withdrawn"] += 1
 
     def move_to_the_end(self, sample):
         sample.place = next(self.places)
@@ -116,17 +142,46 @@ class Shop:
         person.name = name
         self.reached["closer renamed" if person is self.buyer else "voter renamed"] += bool(self.closed)
 
-    def add_draft(self, target=1):
-        garment = dict(name="Coat", kind="coat", color="navy", price=900, target=target, notes="Wool. " * 40)
+    def add_draft(self, target=1, taken=()):
+        if self.drafted_tries and random.random() < 0.5:
+            if free := [id for id in self.drafted_tries if id not in taken]:
+                return self.set_target(random.choice(free), target)
+        garment = dict(name=name_for(target), kind="coat", color="navy", price=900, target=target, notes="Wool. " * 40)
         return self.buyer.call("drafts/add", garment=garment)
+
+    def set_target(self, draft_id, target):
+        was = self.buyer.call("drafts/get", id=draft_id)["garment"]
+        self.buyer.call("drafts/update", id=draft_id, change=dict(was=was, now=was | dict(name=name_for(target), target=target)))
+        if draft_id in self.drafted_tries:
+            self.drafted_tries[draft_id] = (self.drafted_tries[draft_id][0], target)
+        return draft_id
+
+    def try_again(self, person):
+        sample = random.choice(self.closed[-10:] + self.open[:1])
+        if sample in self.open:
+            return self.buyer.is_refused("Close the vote", "tries/add", id=sample.id)
+        if not (found := self.next_tries(sample)):
+            self.drafted_tries[self.buyer.call("tries/add", id=sample.id)] = (sample, sample.target)
+            self.reached["try tried again"] += sample.earlier is not None
+        else:
+            self.buyer.is_refused("already been tried again", "tries/add", id=sample.id)
+            self.reached["second try refused"] += 1
+            if found[0]["is_draft"]:
+                self.buyer.call("drafts/delete", seen=self.buyer.call("drafts/get", id=found[0]["id"]))
+                self.leave_the_drafts(found[0]["id"])
+                self.reached["try deleted"] += 1
+        self.check_verdict(sample, person)
 
     def add_sample(self):
         self.open_vote(self.add_draft())
 
     def add_collection(self):
         targets, places = random.choices(TARGETS, k=random.randint(2, 6)), random.choice([1, 1, 2, 3])
-        drafts = [self.add_draft(target=target) for target in targets]
-        self.open_collection(self.buyer.call("plans/add", plan=dict(name="Summer", places=places, weeks=8, draft_ids=drafts)), places, targets)
+        drafts = {}
+        for target in targets:
+            drafts[self.add_draft(target=target, taken=drafts)] = target
+        plan_id = self.buyer.call("plans/add", plan=dict(name="Summer", places=places, weeks=8, draft_ids=list(drafts)))
+        self.open_collection(plan_id, places, [drafts[id] for id in sorted(drafts)])  # Older ids sort first.
 
     def open_collection(self, plan_id, places, targets):
         seen = self.buyer.call("plans/get", id=plan_id)
@@ -137,20 +192,26 @@ class Shop:
         collection = Collection(self.buyer.call("collections/open_votes", seen=seen), places)
         rows = self.buyer.call("collections/get", id=collection.id)["stage"]["open"]
         check(len(rows), len(targets))
-        collection.samples = [Sample(row["sample"]["id"], target, random.random() < 0.5, collection) for row, target in zip(rows, targets)]
+        collection.samples = [
+            Sample(row["sample"]["id"], target, random.random() < 0.5, collection, self.leave_the_drafts(draft["id"]))
+            for row, target, draft in zip(rows, targets, seen["drafts"])
+        ]
         self.open += collection.samples
 
     def withdraw_collection(self, collection, person):
         self.open = [sample for sample in self.open if sample not in collection.samples]
-        self.open_collection(self.buyer.call("collections/withdraw", id=collection.id), collection.places, [sample.target for sample in collection.samples])
+        plan_id = self.buyer.call("collections/withdraw", id=collection.id)
+        for sample, draft in zip(collection.samples, self.buyer.call("plans/get", id=plan_id)["drafts"]):
+            self.return_to_the_drafts(sample, draft["id"], person)
+        self.open_collection(plan_id, collection.places, [sample.target for sample in collection.samples])
         person.is_refused("has been withdrawn", "voting/cast", id=collection.samples[0].id, choice="yes")
         self.reached["collection withdrawn"] += 1
 
     def open_vote(self, draft_id):
-        was, target = self.buyer.call("drafts/get", id=draft_id)["garment"], random.choice(TARGETS)
-        self.buyer.call("drafts/update", id=draft_id, change=dict(was=was, now=was | dict(target=target)))
+        target = random.choice(TARGETS)
+        self.set_target(draft_id, target)
         id = self.buyer.call("samples/open_vote", seen=self.buyer.call("drafts/get", id=draft_id))
-        self.open.append(Sample(id, target, will_sell=random.random() < 0.5))
+        self.open.append(Sample(id, target, will_sell=random.random() < 0.5, earlier=self.leave_the_drafts(draft_id)))
 
     def withdraw(self, sample, person):
         if collection := sample.collection:
@@ -161,7 +222,9 @@ class Shop:
             collection.samples.remove(sample)
             self.reached["withdrawn from a collection"] += 1
         self.open.remove(sample)
-        self.open_vote(self.buyer.call("samples/withdraw", id=sample.id))
+        draft_id = self.buyer.call("samples/withdraw", id=sample.id)
+        self.return_to_the_drafts(sample, draft_id, person)
+        self.open_vote(draft_id)
         person.is_refused("has been withdrawn", "voting/cast", id=sample.id, choice="yes")
         self.reached["votes withdrawn"] += len(sample.votes)
 
@@ -285,6 +348,8 @@ class Shop:
             self.enter_outcome(person)
         elif random.random() < 0.03:
             self.rename(person)
+        elif self.closed and random.random() < 0.04:
+            self.try_again(person)
         else:
             steps = {self.cast: 70, self.explain: 18, self.take_back: 6, self.close: 5, self.withdraw: 1}
             [step] = random.choices(list(steps), list(steps.values()))
@@ -310,6 +375,13 @@ class Shop:
         check([part(entry, "entered_by") for entry in review["log"]], [signed("entered_by", name, self.buyer) for name in sample.signatures[::-1]])
         check(review["standing"]["outcome"], sample.outcome())
         check([entry["outcome"] for entry in review["log"]], sample.outcomes[::-1])
+        self.check_links(sample, person)
+
+    def check_links(self, sample, person):
+        for viewer in [person, self.buyer]:
+            links = [("earlier", link(sample.earlier.id, sample.earlier.target))] if sample.earlier else []
+            links += [("next", found) for found in self.next_tries(sample) if viewer is self.buyer or not found["is_draft"]]
+            check(list(viewer.call("tries/links", id=sample.id).items()), links)
 
     def check_ranking(self, collection, person):
         rows = person.call("collections/get", id=collection.id)["stage"]["closed"]
@@ -340,6 +412,10 @@ class Shop:
         self.check_archive(random.choice(self.team))
         for sample in self.closed:
             self.check_verdict(sample, random.choice(self.team))
+        for sample in self.open:
+            self.check_links(sample, random.choice(self.team))
+        for id, (earlier, _) in self.drafted_tries.items():
+            check(self.buyer.call("tries/links", id=id), dict(earlier=link(earlier.id, earlier.target)))
         for collection in self.ranked:
             self.check_ranking(collection, random.choice(self.team))
 
@@ -351,6 +427,7 @@ CASES = [
     "voter renamed", "closer renamed", "sold out below target",
     "collection withdrawn", "withdrawn from a collection", "collection with a sample unvoted",
     "picked", "tied", "not_picked", "rows saved together", "stale row",
+    "try tried again", "second try refused", "try deleted", "try withdrawn", "try withdrawn from a collection",
     *(f"weight {weight}" for weight in range(1, 11)),
 ]
 

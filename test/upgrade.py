@@ -61,6 +61,15 @@ def old_samples_are_in_no_collection_and_a_new_one_is_ranked():
     check(["collection" in hale.call("samples/get", id=row["sample"]["id"]) for row in hale.call("archive/list")], [True, True, False, False])
 
 
+def an_old_sample_has_no_links_and_can_be_tried_again():
+    hale = person("Hale")
+    skirt = hale.call("archive/list")[0]["sample"]
+    check(hale.call("tries/links", id=skirt["id"]), {})
+    draft = hale.call("drafts/get", id=hale.call("tries/add", id=skirt["id"]))
+    check(draft["garment"], skirt["garment"])
+    check(hale.call("tries/links", id=skirt["id"]), dict(next=dict(id=draft["id"], name="Skirt", is_draft=True)))
+
+
 def an_old_invitation_ends_when_a_head_buyer_is_disabled():
     admin = person("Admin")
     admin.call("people/set_disabled", id=id_of(admin, "Ece"), is_disabled=True)
@@ -90,6 +99,7 @@ for case in [
     an_old_run_that_sold_out_moves_no_weight_and_no_verdict,
     old_verdicts_and_entries_show_todays_names,
     old_samples_are_in_no_collection_and_a_new_one_is_ranked,
+    an_old_sample_has_no_links_and_can_be_tried_again,
     an_old_invitation_ends_when_a_head_buyer_is_disabled,
     an_old_invitation_ends_when_an_admin_is_demoted,
     an_old_invitation_that_is_sent_again_has_a_sender,
