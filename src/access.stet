@@ -9,6 +9,7 @@ import ./plans { ShownPlan }
 import ./roles { Role }
 import ./samples { ShownSample }
 import ./state { Ballot, Collection, Design, OutcomeEntry, Photo, Sample, State, Terms, Verdict }
+import ./tries { Link }
 
 pub fn is_buyer(user: User) -> Bool { user.role >= Role.buyer.rank() }
 
@@ -125,7 +126,7 @@ pub fn collection_with(db: State, _user: User, member: Sample) -> (Text, Collect
 // Refuses unless the sample has closed, and has no next try.
 pub fn sample_to_try_again(db: State, buyer: Staff, id: Text) -> Sample {
   found = closed_sample(db, User.of_staff(buyer), id)
-  if db.next_try_count(id) > 0 {
+  if not db.next_tries(id).is_empty() {
     fail calls.invalid("This sample has already been tried again.")
   }
 
@@ -133,15 +134,20 @@ pub fn sample_to_try_again(db: State, buyer: Staff, id: Text) -> Sample {
 }
 
 // `id` may be a sample's or a draft's.
-pub fn earlier_try(db: State, user: User, id: Str) -> (Text, Design)? {
+pub fn earlier_try(db: State, user: User, id: Str) -> Link? {
   earlier_id = try design(db, user, id)?.earlier_id
-  (earlier_id, try db.samples.get(earlier_id)?.design)
+  Link(earlier_id, try db.samples.get(earlier_id)?.design, is_draft: false)
 }
 
 // The team doesn't see a next try while it's a draft.
-pub fn next_try(db: State, user: User, sample_id: Text) -> (Text, Design)? {
-  id = try db.next_try_ids(sample_id).first()
-  (id, try design(db, user, id))
+pub fn next_try(db: State, user: User, sample_id: Text) -> Link? {
+  if db.samples.all_with_key(it => it.earlier, sample_id).to_list().first() is some((id, found)) {
+    return Link(id, found.design, is_draft: false)
+  }
+
+  if not is_buyer(user) { return none }
+  (id, found) = try db.drafts.all_with_key(it => it.earlier, sample_id).to_list().first()
+  Link(id, found, is_draft: true)
 }
 
 // ## Ballots, which are hidden until the close

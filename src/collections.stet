@@ -156,7 +156,9 @@ export mutation open_votes(
   claim if succeeds {
     every draft in seen_drafts {
       any id: Text {
-        db.collection_of(id) == some(result) and db.samples.row(id)?.design.garment == draft.garment
+        db.collection_of(id) == some(result)
+          and db.samples.row(id)?.design.garment == draft.garment
+          and db.samples.row(id)?.design.earlier_id == (old db).drafts.row(draft.id)?.earlier_id
       }
     }
   }
@@ -184,6 +186,8 @@ export mutation open_votes(
       )
     }
 
+    invariant if (old db).has_sound_links() { db.has_sound_links() }
+
     design = Design { ..access.draft(db, buyer, draft_id), collection_id: id }
     db.drafts.remove(draft_id)
     db.samples.insert(tx.new_id(), Sample { design, opened_at: tx.now })
@@ -197,6 +201,18 @@ export mutation open_votes(
 export mutation withdraw(buyer: Staff, edit db: State, edit tx: Tx, id: Text) -> Text {
   claim if succeeds {
     not db.collections.has(id) and db.plans.row(result) == (old db).collections.row(id)?.terms
+  }
+
+  // Each of its samples becomes a draft that's a try at the same thing.
+  claim if succeeds {
+    every sample_id in (old db).samples_in(id) {
+      any draft_id: Text {
+        db.drafts.row(draft_id)?.collection_id == some(result)
+          and db.drafts.row(draft_id)?.garment == (old db).samples.row(sample_id)?.design.garment
+          and db.drafts.row(draft_id)?.earlier_id
+            == (old db).samples.row(sample_id)?.design.earlier_id
+      }
+    }
   }
 
   claim db.differs_only_in_collection(old db, id)
@@ -215,6 +231,11 @@ export mutation withdraw(buyer: Staff, edit db: State, edit tx: Tx, id: Text) ->
     }
 
     invariant db.has_cleared_ballots(old db, sample_ids[..done])
+    invariant every key: Text {
+      (old db).drafts.row(key) is none or identical(db.drafts.row(key), (old db).drafts.row(key))
+    }
+
+    invariant if (old db).has_sound_links() { db.has_sound_links() }
 
     design = Design { ..access.open_sample(db, user, sample_id).design, collection_id: plan_id }
     db.samples.remove(sample_id)

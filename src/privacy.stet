@@ -1,7 +1,8 @@
 // Proves that until the close, it makes no difference to what someone is sent who else has voted,
 // which way or why. Nothing calls this code. There's a proof for each query that's given the State,
-// so add one for a new query.
+// so add one for a new query. One more proves that the links between tries give no draft away.
 import server/backend { Staff, User }
+import ./access
 import ./account
 import ./archive
 import ./collections
@@ -10,6 +11,7 @@ import ./history
 import ./plans
 import ./samples
 import ./state { State }
+import ./tries
 
 pub fn a_samples_screen_hides_votes(
   user: User,
@@ -103,6 +105,19 @@ pub fn the_collection_list_hides_votes(user: User, one: State, other: State) -> 
   claim if one.looks_the_same_to(user.id, other) { result }
 
   same_reply(one, other, db => collections.list_closed(user, db))
+}
+
+pub fn the_links_hide_votes(user: User, one: State, other: State, id: Text) -> ProofOnly<Bool> {
+  claim if one.looks_the_same_to(user.id, other) { result }
+
+  same_reply(one, other, db => tries.links(user, db, id))
+}
+
+// Whatever the drafts are, a team member is sent the same links.
+pub fn the_links_hide_drafts(user: User, one: State, other: State, id: Text) -> ProofOnly<Bool> {
+  claim if not access.is_buyer(user) and identical(one.samples, other.samples) { result }
+
+  same_reply(one, other, db => tries.links(user, db, id))
 }
 
 // This can't fail, so no query gets out of its proof by refusing.

@@ -99,6 +99,9 @@ export mutation open_vote(
   claim if succeeds { db.samples.row(result)?.design.garment == seen.value.garment }
   claim if succeeds { db.differs_only_at_sample(old db, result) }
   claim if succeeds { (old db).drafts.row(seen.value.id)?.collection_id is none }
+  claim if succeeds {
+    db.samples.row(result)?.design.earlier_id == (old db).drafts.row(seen.value.id)?.earlier_id
+  }
 
   design = access.draft_as_seen(db, buyer, seen)
   if design.collection_id is not none {
@@ -120,6 +123,7 @@ export mutation withdraw(buyer: Staff, edit db: State, edit tx: Tx, id: Text) ->
     not db.samples.has(id)
       and db.drafts.row(result)?.collection_id is none
       and db.drafts.row(result)?.garment == (old db).samples.row(id)?.design.garment
+      and db.drafts.row(result)?.earlier_id == (old db).samples.row(id)?.design.earlier_id
   }
 
   claim db.differs_only_at_sample(old db, id)

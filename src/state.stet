@@ -163,14 +163,41 @@ pub fn State.samples_in(self, collection_id: Text) -> List<Text> {
   @samples.all().keys().filter(id => @collection_of(id) == some(collection_id))
 }
 
-// How many drafts and samples are another try at this sample.
-pub fn State.next_try_count(self, sample_id: Text) -> Int {
-  @drafts.count_by(it => it.earlier, sample_id) + @samples.count_by(it => it.earlier, sample_id)
+// Whether this id is of a draft or a sample that's another try at the earlier one.
+pub spec fn State.is_try_at(self, id: Text, earlier_id: Text) -> Bool {
+  @drafts.row(id)?.earlier_id == some(earlier_id)
+    or @samples.row(id)?.design.earlier_id == some(earlier_id)
 }
 
-pub fn State.next_try_ids(self, sample_id: Text) -> List<Text> {
-  @samples.all_with_key(it => it.earlier, sample_id).keys()
-    + @drafts.all_with_key(it => it.earlier, sample_id).keys()
+// The ids of the drafts and samples that are another try at this sample.
+pub fn State.next_tries(self, sample_id: Text) -> List<Text> {
+  claim every id: Text { result.has(id) == @is_try_at(id, sample_id) }
+
+  @drafts.all_with_key(it => it.earlier, sample_id).keys()
+    + @samples.all_with_key(it => it.earlier, sample_id).keys()
+}
+
+// Whether every link leads to a closed sample, and no two lead to the same one.
+pub spec fn State.has_sound_links(self) -> Bool {
+  every id: Text, earlier_id: Text {
+    if @is_try_at(id, earlier_id) {
+      @is_closed(earlier_id)
+        and @drafts.row(id)?.earlier_id != @samples.row(id)?.design.earlier_id
+        and every other: Text { other == id or not @is_try_at(other, earlier_id) }
+    }
+  }
+}
+
+// That's so of a new server, and of any data from before samples could be tried again.
+pub proof fn data_with_no_links_is_sound(db: State) {
+  claim State {}.has_sound_links()
+  claim if every id: Text, earlier_id: Text { not db.is_try_at(id, earlier_id) } {
+    db.has_sound_links()
+  }
+}
+
+pub spec fn State.differs_only_in_drafts(self, earlier: State) -> Bool {
+  identical(self, State { ..earlier, drafts: @drafts })
 }
 
 pub const database = saved_state.Database<State>.new()
@@ -347,18 +374,21 @@ pub State is saved_state.Stored {
       drafts_keep_links(before, after),
     )
     proved require kept_linked
-  }
 
-  // These run after every change too, and on all the rows when a new release starts.
-  fn invariants(before: State, after: State, edit checks: saved_state.Checks) {
-    checks.guard_rule(
+    tx.guard_rule(
       "a try's earlier sample is there, and has closed",
       all_new_links(before, after, id => after.samples.has(id) and after.verdicts.has(id)),
     )
 
-    checks.guard_rule(
+    tx.guard_rule(
       "no sample has more than one next try",
-      all_new_links(before, after, id => after.next_try_count(id) <= 1),
+      all_new_links(before, after, id => after.next_tries(id).size <= 1),
     )
+
+    // Opening or withdrawing a try moves a link that was there already. So those two rules are
+    // proved of all the rows, starting from data that has no links.
+    if not tx.skips_proof {
+      proved require if before.has_sound_links() { after.has_sound_links() }
+    }
   }
 }

@@ -103,7 +103,11 @@ view Tray(title: Str, size: Int, empty: Str, children: view(), ...section) {
   </section>
 }
 
-view CollectionTray(planned: List<ShownPlan>, open: List<ShownCollection>, closed: List<ShownCollection>) {
+view CollectionTray(
+  planned: List<ShownPlan>,
+  open: List<ShownCollection>,
+  closed: List<ShownCollection>,
+) {
   live size = planned.size + open.size + closed.size
 
   if @size > 0 {

@@ -11,8 +11,12 @@ table Say                 | text: Literal? {
 Say is translated
 
 pub view TryLinks(links: Links) {
-  if links.earlier is some(link) { <TryLink link={link} words={say(:another_try(link.name))}/> }
-  if links.next is some(link) { <TryLink link={link} words={say(:tried_again(link.name))}/> }
+  if links.earlier is some(link) {
+    <TryLink link={link} words={say(:another_try(link.name))}/>
+  }
+  if links.next is some(link) {
+    <TryLink link={link} words={say(:tried_again(link.name))}/>
+  }
 }
 
 view TryLink(link: Link, words: Str) {
