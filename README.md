@@ -1,6 +1,6 @@
 # An Eye for Sellers
 
-A fashion team votes yes or no on sample garments, and each person's vote grows or shrinks with how their earlier calls sold. The head buyer sets a sales target, opens and closes the vote, and later enters the sales. Everyone sees the weighted verdict, the plain count beside it and the history behind their own weight. Samples can also be put to the vote as a collection, which is ranked at its close, and whose decisions and sales are saved in one go. The page is in Turkish and English. NOTES.md has the rules.
+A fashion team votes yes or no on sample garments, and each person's vote grows or shrinks with how their earlier calls sold. The head buyer sets a sales target, opens and closes the vote, and later enters the sales. Everyone sees the weighted verdict, the plain count beside it and the history behind their own weight. Samples can also be put to the vote as a collection, which is ranked at its close, and whose decisions and sales are saved in one go. A closed sample can be tried again as a new draft, and the two link to each other. The page is in Turkish and English. NOTES.md has the rules.
 
 ## Starting it
 
@@ -10,7 +10,7 @@ Open http://127.0.0.1:8081 and sign in with those. Invite the team under People,
 
 A verdict keeps the names that people had at the close, with two limits. Verdicts and entries from before names were kept go on showing today's names. And a name may use lookalike letters from another alphabet, so it can look like a colleague's.
 
-Back up the data before you upgrade. Old data opens, but an earlier release refuses data that has collections.
+Back up the data before you upgrade. Old data opens, but an earlier release refuses data that has something it doesn't know, such as a collection or a sample that was tried again.
 
 If you upgrade from a release that didn't save who sent each invitation, look under People for anyone who is "Invited" with no sender, and withdraw the invitation or send it again. Its sender may have lost access before the upgrade, and nothing recorded that. So it works until its link expires, or the next head buyer or admin is disabled or demoted.
 
@@ -30,6 +30,7 @@ For every change that the server can save (`State.rules` in src/state.stet, whic
 - Only a head buyer or an admin prepares, opens, withdraws or closes a collection. A draft is in one at most, and only while that's being prepared.
 - A collection's votes open in one change, and no sample joins it later. From then on its name, places and period are fixed. Withdrawing it leaves none of its samples open.
 - Its votes close in one change, so at one time and with one weight for each person. A closed collection is never changed or removed, and never gains or loses a sample.
+- No sample has more than one next try, and a try's earlier sample is always there, and closed. Editing a draft never changes what it's a try at.
 
 That the main actions work (claims on each mutation):
 - While a vote is open, you can always cast or take back yours, and a head buyer can always withdraw it, or close it if anyone has voted. The exceptions are that a collection's last sample can't be withdrawn alone, and none of its samples can be closed alone. Sales are accepted after the close, unless the buyer's screen was out of date.
@@ -40,6 +41,8 @@ That the main actions work (claims on each mutation):
 - A collection opens with the name, places and period that the buyer saw, and with a sample for the details and target of each draft that they saw, of which there are at least two.
 - A head buyer can close an open collection just when each of its samples has a vote. Opening, withdrawing or closing it leaves every other sample's votes, verdict and sales alone.
 - A save of several rows only succeeds if each still stood as the page says that it was seen. Each then has the outcome that was entered, no other sample gets an entry, and a refused save changes nothing.
+- A head buyer can try a sample again just when it has closed and has no next try. That adds one draft, with the same details, target and photo and in no collection, and changes no other row. So it changes no verdict, ranking, outcome or weight.
+- A try keeps its link when it's opened or withdrawn, alone or with a collection.
 
 About the sums (share/ and src/weighing.stet):
 - The weight that a verdict uses is five, plus right calls, minus wrong ones, kept between one and ten. Only samples whose latest entry is a sales figure count.
@@ -47,16 +50,17 @@ About the sums (share/ and src/weighing.stet):
 - The weighted tally and the plain count add up those votes correctly, and weights never overrule a team that agrees. One more right call never lowers a weight, and one more wrong call never raises it.
 - A sample's rank, its plain rank and whether it's picked or tied for a place are as NOTES.md gives them.
 
-About what the server sends (src/samples.stet, archive.stet, collections.stet, history.stet and finality.stet):
+About what the server sends (src/samples.stet, archive.stet, collections.stet, tries.stet, history.stet and finality.stet):
 - A closed sample's screen is sent just the saved verdict's votes and weights, and their tallies. The archive's three lists have those tallies too. So later sales and changes of name make no difference to them.
 - That screen is sent each name that the verdict or an entry kept, and today's too just where that differs. It's sent every entry, newest first.
 - A collection's screen is sent a ranking just when it has closed. That has each of its samples once, best first, with the saved verdict's tallies. Its ranks and picks come from those and the places alone, so they never change.
 - In that ranking, no more are picked than there are places, and none is picked while one that ranks above or level with it isn't.
+- A screen is sent links to just the try before and the try after, if there are any that its reader may see. Each leads to something that's there, by its current name. The drafts make no difference to the links that a team member is sent.
 - The full archive has every closed sample exactly once, and the desk's list has every one that's waiting for a decision or its sales.
 - Your history has each of your closed votes exactly once, as it was counted, and judged by the latest sales. It's in order of date, and correcting a sales figure leaves its call's date alone. It adds up to the weight that you're shown, which is the one that your vote would be given at a close right now.
 
 About hidden votes (src/privacy.stet, and the claims in src/main.stet):
-- Who else has voted on an open sample, which way and why make no difference to any reply or refusal from the fourteen queries that are given the saved data. So none of them gives away a ranking. How many have voted is shown on purpose.
+- Who else has voted on an open sample, which way and why make no difference to any reply or refusal from the fifteen queries that are given the saved data. So none of them gives away a ranking. How many have voted is shown on purpose.
 - For every route, including any added later, the compiler checks that other people's ballots are only listed, looked up or opened to close a vote and to check a change against the rules. That doesn't cover a new function in src/state.stet or its two parts, which can reach the table itself. Nor does it cover a new route in src/verdicts.stet that closes a copy of the data, or one that runs the rules on a guessed verdict.
 
 ### Where the proofs stop
@@ -71,14 +75,15 @@ About hidden votes (src/privacy.stet, and the claims in src/main.stet):
 ## What's only tested
 - All that the page shows, including the history, its chart and each way of counting's track record.
 - Editing drafts, photos, accounts and invitations, that a reason is saved as it was typed, and the order of the desk. So is that the list of open samples is whole, with the right turnout.
-- Preparing, changing and deleting a collection, and that a draft can't be taken from another one. So is that a valid opening, withdrawal or save of rows is accepted, that an opening has no sample or photo that the buyer didn't see, and that a withdrawn collection gets its samples back as drafts.
-- Which samples a refused close names, the list of closed collections, and which rows the page sends and marks.
+- Preparing, changing and deleting a collection, and that a draft can't be taken from another one. So is that a valid opening, withdrawal or save of rows is accepted, that an opening has no sample or photo that the buyer didn't see, and that a withdrawn collection's drafts keep their photos.
+- That deleting a try's draft lets its sample be tried again, and that a sample keeps its photo whatever becomes of the draft that shares it.
+- Which samples a refused close names, the list of closed collections, which of them the Desk shows, and which rows the page sends and marks.
 - That nobody gets in by an invitation whose sender has since been disabled or demoted. src/people.tests compares every mailed link with a model, over drawn steps. The compiler checks that no other route calls the library to invite, demote or disable someone.
 - That old data still opens, and is treated as NOTES.md says. test/upgrade.py starts the built server on a data folder that the first release wrote.
 - That no mutation or other route tells who has voted, which way or why, or that there's a draft or a collection in preparation. src/access.tests plays each secret in two worlds and compares the replies. It also tests that strangers, photos and accounts are kept apart.
 - That refusals are in Turkish too, for those that src/routes.tests provokes.
 - Stale screens, races, lost replies, crashes and restarts.
-- test/seasons.py compares the built server with a plain model over 200 verdicts. It has several targets and open votes, changed and retracted votes, changes of name, withdrawals, corrected sales, runs that sell out, collections and crashes. A close's time grows with the verdicts and with the square of the team, and was 0.1 s for 1,250 verdicts and 50 people who all had the longest names and reasons. The server stops a call after 10 s.
+- test/seasons.py compares the built server with a plain model over 200 verdicts. It has several targets and open votes, changed and retracted votes, changes of name, withdrawals, corrected sales, runs that sell out, collections, tries and crashes. A close's time grows with the verdicts and with the square of the team, and was 0.1 s for 1,250 verdicts and 50 people who all had the longest names and reasons. The server stops a call after 10 s.
 - test/largest_collection.py closes 60 samples with 50 voters after 1,250 verdicts, and fails if that takes five seconds. With the argument 50, so that everyone has voted in every earlier verdict, the close took 0.33 s, and no other call on a collection took over 25 ms.
 
 The turnout itself can tell who has voted, as when everyone has, or when someone watches it rise. Whoever can read the server's data folder can read open votes, and its log says who cast a vote and when. The Turkish hasn't been read by a native speaker.
