@@ -62,6 +62,7 @@ test "only a head buyer can tell that there's a draft" with scenarios {
       () => hale.post_call(Server.drafts.add(dress("Coat"))),
     )
     try_photo([ali, anonymous()], "no-such-draft")
+    try_another_try([ali, anonymous()], "no-such-draft")
   })
 }
 
@@ -77,6 +78,7 @@ test "only a head buyer can tell that a collection is being prepared" with scena
       () => hale.post_call(Server.plans.add(summer([coat]))),
     )
     try_photo([ali, anonymous()], coat)
+    try_another_try([ali, anonymous()], coat)
   })
 }
 
@@ -168,6 +170,11 @@ fn try_saving_rows(outsiders: [TestClient], id: Text) {
   for outsider in outsiders {
     _ = outsider.post_call(Server.outcomes.record_all(id, [row]))
   }
+}
+
+// Nor, where no sample has closed, can it find one to try again.
+fn try_another_try(outsiders: [TestClient], id: Text) {
+  for outsider in outsiders { _ = outsider.post_call(Server.tries.add(id)) }
 }
 
 // List what a lower role may use after `except`, so that a route that's added later is refused too.
