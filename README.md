@@ -25,22 +25,23 @@ For every change that the server can save (`State.rules` in src/state.stet, whic
 - A new verdict keeps the names that its voters and its closer had at the close, and a new entry keeps the name of whoever entered it.
 - A verdict is never changed or removed, whatever sells later and whoever is renamed.
 - Only a head buyer or an admin prepares, opens, withdraws or closes a vote, or enters sales. Sales come only after the close, each entry is signed and dated, and a correction leaves the earlier figures on record.
-- Nobody is given a name that someone else has. Which spellings count as the same name is only tested.
-- An invitation's saved sender is the head buyer or admin who made that change. That a sender is saved at all, and that their invitations end, is only tested.
+- Nobody is given a name that someone else has. Which spellings count as the same name is only tested, and some that look the same get through (REVIEWS.md).
+- An invitation is never recorded in the name of anyone but the head buyer or admin who sent it. That its sender is recorded at all, and that it ends when they lose access, is only tested.
 - Only a head buyer or an admin prepares, opens, withdraws or closes a collection. A draft is in one at most, and only while that's being prepared.
-- A collection's votes open in one change, and no sample joins it later. From then on its name, places and period are fixed. Withdrawing it leaves none of its samples open.
-- Its votes close in one change, so at one time and with one weight for each person. A closed collection is never changed or removed, and never gains or loses a sample.
-- No sample has more than one next try, and a try's earlier sample is always there, and closed. Editing a draft never changes what it's a try at.
+- A collection's votes all open at once, and no sample joins it later. From then on its name, places and period are fixed. Withdrawing it leaves none of its samples open.
+- Its votes all close at once, with one weight for each person. A closed collection is never changed or removed, and never gains or loses a sample.
+- No sample has more than one next try, and a try's earlier sample is always there, and closed. Editing a draft never changes which sample it's another try at.
 
 That the main actions work (claims on each mutation):
-- While a vote is open, you can always cast or take back yours, and a head buyer can always withdraw it, or close it if anyone has voted. The exceptions are that a collection's last sample can't be withdrawn alone, and none of its samples can be closed alone. Sales are accepted after the close, unless the buyer's screen was out of date.
+- While a vote is open, you can always cast or take back yours, and a head buyer can always withdraw it, or close it if anyone has voted. The exceptions are that a collection's last sample can't be withdrawn alone, and none of its samples can be closed alone.
+- After the close, the server always accepts one sample's sales, unless the buyer's screen was out of date.
 - The side that you chose and the sales that were entered are what's saved, and a vote opens on the details and target that the buyer saw.
 - Giving a reason never changes your side, and a call to give one that's refused saves nothing.
 - Voting on a sample, opening, withdrawing or closing it, or entering its sales leaves every other sample's votes, verdict and sales alone.
 - A draft in a collection can't be opened alone, and a sample that's withdrawn alone becomes a draft in no collection.
-- A collection opens with the name, places and period that the buyer saw, and with a sample for the details and target of each draft that they saw, of which there are at least two.
+- A collection only opens if the buyer saw at least two drafts in it. It has the name, places and period that they saw, and each of those drafts' details and target. That it has exactly one sample for each draft is only tested.
 - A head buyer can close an open collection just when each of its samples has a vote. Opening, withdrawing or closing it leaves every other sample's votes, verdict and sales alone.
-- A save of several rows only succeeds if each still stood as the page says that it was seen. Each then has the outcome that was entered, no other sample gets an entry, and a refused save changes nothing.
+- A collection's decisions and sales are saved whole or not at all, and no other sample gets an entry. The save is refused if a row's outcome isn't the one that the page says the buyer saw.
 - A head buyer can try a sample again just when it has closed and has no next try. That adds one draft, with the same details, target and photo and in no collection, and changes no other row. So it changes no verdict, ranking, outcome or weight.
 - A try keeps its link when it's opened or withdrawn, alone or with a collection.
 
@@ -51,21 +52,22 @@ About the sums (share/ and src/weighing.stet):
 - A sample's rank, its plain rank and whether it's picked or tied for a place are as NOTES.md gives them.
 
 About what the server sends (src/samples.stet, archive.stet, collections.stet, tries.stet, history.stet and finality.stet):
-- A closed sample's screen is sent just the saved verdict's votes and weights, and their tallies. The archive's three lists have those tallies too. So later sales and changes of name make no difference to them.
-- That screen is sent each name that the verdict or an entry kept, and today's too just where that differs. It's sent every entry, newest first.
-- A collection's screen is sent a ranking just when it has closed. That has each of its samples once, best first, with the saved verdict's tallies. Its ranks and picks come from those and the places alone, so they never change.
+- A closed sample's screen is sent just the saved verdict's votes and weights, and their tallies. Verdicts, the Desk and "Latest verdicts" are sent those tallies too. So later sales and changes of name make no difference to them.
+- A closed sample's screen is sent the names that people had at the time, and today's too where they differ. It's sent every entry under "Who entered what", newest first.
+- A collection's screen is sent a ranking just when it has closed. That has each of its samples once, best first, with the saved verdict's tallies. Its ranks and picks come from those and the places alone, so they never change. The name, target and outcome that are sent in each row are only tested.
 - In that ranking, no more are picked than there are places, and none is picked while one that ranks above or level with it isn't.
-- A screen is sent links to just the try before and the try after, if there are any that its reader may see. Each leads to something that's there, by its current name. The drafts make no difference to the links that a team member is sent.
-- The full archive has every closed sample exactly once, and the desk's list has every one that's waiting for a decision or its sales.
+- A sample's or a draft's screen is sent links to just the try before and the try after. Each leads to something that's there, by its current name. A team member's links give no draft away.
+- Verdicts is sent every closed sample exactly once, and the Desk every one that's waiting for a decision or its sales.
 - Your history has each of your closed votes exactly once, as it was counted, and judged by the latest sales. It's in order of date, and correcting a sales figure leaves its call's date alone. It adds up to the weight that you're shown, which is the one that your vote would be given at a close right now.
 
 About hidden votes (src/privacy.stet, and the claims in src/main.stet):
-- Who else has voted on an open sample, which way and why make no difference to any reply or refusal from the fifteen queries that are given the saved data. So none of them gives away a ranking. How many have voted is shown on purpose.
+- When you read samples, collections, drafts, verdicts or your history, all that you learn of other people's open votes is how many there are. Nothing else depends on who cast them, which way or why, so no ranking is given away. For the list of people, the team's size and the replies to changes, that's only tested.
 - For every route, including any added later, the compiler checks that other people's ballots are only listed, looked up or opened to close a vote and to check a change against the rules. That doesn't cover a new function in src/state.stet or its two parts, which can reach the table itself. Nor does it cover a new route in src/verdicts.stet that closes a copy of the data, or one that runs the rules on a guessed verdict.
 
 ### Where the proofs stop
-- They end at what a query returns. Sending that, and all that the page does with it, is only tested.
-- They take Stet's store and sign-in on trust, including that an export's user is the one whom its change is made for. They don't cover a call that panics, a full disk, or how long a reply takes.
+- They cover what the server does with a request, and the reply that it works out. Delivering those, and all that the page sends and shows, is only tested. That includes what the page says the buyer saw or changed, where REVIEWS.md has a known bug.
+- Which roles count as a head buyer is only tested. So is that a photo stays with its sample when a vote is opened or withdrawn.
+- They take Stet's store and sign-in on trust, including who made each request. They don't cover a call that panics, a full disk, or how long a reply takes.
 - The rules are about this build's changes. Rows from a backup or another build aren't checked again.
 
 ## What's checked as it runs
