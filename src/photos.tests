@@ -1,9 +1,10 @@
 import codec
-import test_tabs { css }
-import server/scenarios { anonymous, becomes_true }
-import ./account { joined }
+import test_tabs { BrowserTab, css }
+import server/scenarios { TestClient, anonymous, becomes_true, wait }
+import ./account { joined, signed_in }
 import ./drafts { dress, head_buyer }
 import ./main { play }
+import ./plans { planned }
 
 with scenarios, test_tabs
 
@@ -62,5 +63,108 @@ test "a head buyer adds a photo, which is sent as a JPEG, and removes it" {
     expect hale.get("/photos/{id}").header("content-type") == "image/jpeg"
     tab.click("Remove the photo")
     expect tab.count(css(".picture .sketch")) == 1 and hale.get("/photos/{id}").status() == 404
+  })
+}
+
+// ## Photos that are on their way, or have failed
+
+// These tests tell photos apart by their widths. This is a black bitmap that's one pixel high.
+fn bitmap(width: u8) -> List<u8> {
+  var bytes = concat(["BM"])
+  size = 4 * u32(width)
+  for field in [54 + size, 0, 54, 40, u32(width), 1, 0x20_0001, 0, size, 0, 0, 0, 0] {
+    bytes.put_le32(field)
+  }
+
+  bytes + List.filled(Int(size), u8(0))
+}
+
+fn choose(tab: BrowserTab, width: u8) {
+  tab.add_file("{width}.bmp", "image/bmp", bitmap(width))
+  tab.drop_files(css(".picture"), ["{width}.bmp"])
+}
+
+// The width of the photo that the page saved. It's 0 for `png()`, and none if there's no photo.
+fn saved_width(viewer: TestClient, id: Text) -> Int? {
+  reply = viewer.get("/photos/{id}")
+  if reply.status() == 404 { return none }
+  if reply.header("content-type") == "image/png" { return 0 }
+  frame = reply.body.find_bytes([0xff, 0xc0, 0x00, 0x11]) else panic("a JPEG has a frame")
+  Int(reply.body.be16(frame + 7) else panic("a frame has a width"))
+}
+
+fn go_to(tab: BrowserTab, name: Str) {
+  tab.click("Desk")
+  tab.click(name)
+}
+
+fn has_failed(tab: BrowserTab) -> Bool { tab.count(css(".uploads [data-stage=failed]")) == 1 }
+
+fn choose_offline(tab: BrowserTab, width: u8) {
+  tab.set_network(:offline)
+  choose(tab, width)
+  expect becomes_true(2m, () => has_failed(tab))
+  tab.set_network(:ok)
+}
+
+test "a failed photo holds up its own vote and no other photo, and is sent again alone" {
+  set_time_limit(2m)
+  play(() => {
+    hale = head_buyer()
+    (coat, skirt) =
+      (hale.send(Server.drafts.add(dress("Coat"))), hale.send(Server.drafts.add(dress("Skirt"))))
+    tab = hale.open_tab("/desk/drafts/{coat}")
+    choose_offline(tab, 1)
+    go_to(tab, "Skirt")
+    choose(tab, 2)
+    expect becomes_true(20s, () => saved_width(hale, skirt) == 2)
+    expect becomes_true(20s, () => tab.is_enabled("Open the vote"))
+    signed_in("admin").send(setting_photo(skirt))
+
+    go_to(tab, "Coat")
+    expect has_failed(tab) and tab.is_disabled("Open the vote")
+    expect tab.is_visible("Waiting for this photo to be saved or removed: Coat")
+    tab.click(css(".uploads button", text: "Try again"))
+    expect becomes_true(20s, () => tab.is_enabled("Open the vote"))
+    wait(1m)
+    expect saved_width(hale, coat) == 1 and saved_width(hale, skirt) == 0
+  })
+}
+
+test "a collection waits for each photo that's on its way, and names it" {
+  set_time_limit(2m)
+  play(() => {
+    hale = head_buyer()
+    tab = hale.open_tab("/desk/collections/{planned(hale, ["Coat", "Skirt"])}")
+    for (name, width) in [("Coat", u8(1)), ("Skirt", u8(2))] {
+      tab.click(name)
+      tab.set_network(:late_request(20s), only: "photos/set")
+      choose(tab, width)
+      expect becomes_true(2s, () => tab.count(css(".uploads [data-stage=sending]")) == 1)
+      wait(2s)
+      tab.click("Collection: Summer")
+    }
+
+    expect tab.is_disabled("Open the votes")
+    expect tab.is_visible("Waiting for these photos to be saved or removed: Coat, Skirt")
+    expect becomes_true(1m, () => tab.is_enabled("Open the votes"))
+    tab.click("Open the votes")
+    tab.click("Open them")
+    expect hale.send(Server.samples.list_open()).map(it => saved_width(hale, it.sample.id))
+      == [some(1), some(2)]
+  })
+}
+
+test "a newer photo replaces one that failed, which is no longer offered or sent" {
+  set_time_limit(2m)
+  play(() => {
+    hale = head_buyer()
+    tee = hale.send(Server.drafts.add(dress("Tee")))
+    tab = hale.open_tab("/desk/drafts/{tee}")
+    choose_offline(tab, 1)
+    choose(tab, 2)
+    expect becomes_true(20s, () => tab.count(css(".uploads li")) == 0)
+    wait(2m)
+    expect saved_width(hale, tee) == 2 and tab.is_enabled("Open the vote")
   })
 }
