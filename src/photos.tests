@@ -89,8 +89,9 @@ fn saved_width(viewer: TestClient, id: Text) -> Int? {
   reply = viewer.get("/photos/{id}")
   if reply.status() == 404 { return none }
   if reply.header("content-type") == "image/png" { return 0 }
-  frame = reply.body.find_bytes([0xff, 0xc0, 0x00, 0x11]) else panic("a JPEG has a frame")
-  Int(reply.body.be16(frame + 7) else panic("a frame has a width"))
+  jpeg = reply.bytes()
+  frame = jpeg.find_bytes([0xff, 0xc0, 0x00, 0x11]) else panic("a JPEG has a frame")
+  Int(jpeg.be16(frame + 7) else panic("a frame has a width"))
 }
 
 fn go_to(tab: BrowserTab, name: Str) {
@@ -141,7 +142,7 @@ test "a collection waits for each photo that's on its way, and names it" {
       tab.set_network(:late_request(20s), only: "photos/set")
       choose(tab, width)
       expect becomes_true(2s, () => tab.count(css(".uploads [data-stage=sending]")) == 1)
-      wait(2s)
+      wait(5s)  // A link waits a few seconds for a save that's on its way.
       tab.click("Collection: Summer")
     }
 
@@ -167,4 +168,98 @@ test "a newer photo replaces one that failed, which is no longer offered or sent
     wait(2m)
     expect saved_width(hale, tee) == 2 and tab.is_enabled("Open the vote")
   })
+}
+
+// What Hale and Admin can do to the photo of one of two drafts.
+type Which = coat | skirt
+type Link = good | slow_request | slow_reply | down
+type Step = choose(Which, Link) | try_again(Which) | remove(Which) | admin_sets(Which)
+type Steps = List<Step> where it.size <= 5
+
+// A draft's photo by the rules in NOTES.md, once nothing is on its way.
+data Expected { saved: Int? = none, failed: Int? = none }
+
+fn wait_for_photos(tab: BrowserTab) {
+  for which in Which.all {
+    go_to(tab, which.name)
+    expect becomes_true(3m, () => tab.count(css(".uploads li:not([data-stage=failed])")) == 0)
+  }
+}
+
+fn play_out(steps: [Step]) {
+  play(() => {
+    (hale, admin) = (head_buyer(), signed_in("admin"))
+    ids = [
+      hale.send(Server.drafts.add(dress("coat"))),
+      hale.send(Server.drafts.add(dress("skirt"))),
+    ]
+    tab = hale.open_tab("/desk")
+    var model = [Expected {}, Expected {}]
+    for i, step in steps {
+      // Only another choice over a working link races with the photos that are on their way.
+      if step is not :choose(_, :good | :slow_request | :slow_reply) { wait_for_photos(tab) }
+      match step {
+        :choose(which, link) => {
+          width = u8(i + 1)
+          go_to(tab, which.name)
+          if link is :down {
+            tab.set_network(:offline)
+            choose(tab, width)
+            expect becomes_true(2m, () => has_failed(tab))
+            expect tab.has_text(css(".uploads"), "{width}.bmp")
+            tab.set_network(:ok)
+            model[Int(which)].failed = width
+          } else {
+            if link is :slow_request { tab.set_network(:late_request(20s), optional: true) }
+            if link is :slow_reply { tab.set_network(:late_reply(20s), optional: true) }
+            choose(tab, width)
+            expect becomes_true(1s, () => {
+              tab.count(css(".uploads li", showing: "{width}.bmp")) == 1
+                or saved_width(hale, ids[Int(which)]) == i + 1
+            })
+
+            wait(2s)
+            model[Int(which)] = Expected { saved: width }
+          }
+        }
+        :try_again(which) | :remove(which) => {
+          failed = model[Int(which)].failed.take() else continue
+          go_to(tab, which.name)
+          label = if step is :remove(_) { "Remove" } else { "Try again" }
+          tab.click(css(".uploads button", text: label))
+          if step is :try_again(_) { model[Int(which)].saved = failed }
+        }
+        :admin_sets(which) => {
+          admin.send(setting_photo(ids[Int(which)]))
+          model[Int(which)].saved = 0
+        }
+      }
+    }
+
+    wait_for_photos(tab)
+    wait(1m)  // Nothing that was replaced arrives late.
+    for which in Which.all {
+      Expected { saved, failed } = model[Int(which)]
+      go_to(tab, which.name)
+      expect saved_width(hale, ids[Int(which)]) == saved
+      expect has_failed(tab) == (failed is not none)
+      expect tab.is_disabled("Open the vote") == (failed is not none)
+    }
+  })
+}
+
+test "each draft ends with the last photo that was chosen for it, or shows that as failed" (
+  steps: Steps,
+) {
+  set_time_limit(5m)
+  play_out(steps)
+}
+
+// A scene is only given a few drawn inputs, unless the tests are thorough.
+test "that holds when a second choice follows a first that's in trouble" {
+  set_time_limit(5m)
+  play_out([
+    :choose(:coat, each(Link.slow_request, :slow_reply, :down)),
+    :choose(each(Which.coat, :skirt), each(Link.good, :down)),
+  ])
 }
