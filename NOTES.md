@@ -57,6 +57,11 @@ Trying again:
 15. No sample has more than one next try, and no link between tries leads to something that's gone.
     The two stay linked until the new one's draft is deleted.
 
+Keeping people's work:
+
+16. A photo, decision or vote that I chose is saved, or shown as unsaved, unless I replace or discard
+    it. A reload or signing out may drop it.
+
 ## Other rules that a user would notice
 - A vote can be changed or taken back until the close. It may have a short reason, which is dropped
   if the vote changes sides. A call to give a reason, even an empty one, is refused if it would
@@ -104,5 +109,9 @@ Trying again:
   does anyone who lost access before senders were saved, which README.md has advice on.
 - An admin who's added by ADMIN_EMAIL is called "Admin", or "Admin 2" and so on if that's taken.
 - A sample has one photo, which the page shrinks to 1,600 pixels. Without one, it gets a sketch.
+- A chosen photo shows on its own draft at once, as on its way or as failed. A failed one holds up no
+  other, and trying it again sends no other. A newer choice for the same draft replaces it.
+- Until that photo is saved or removed, its tab can't open the draft's vote or its collection's, and
+  names the draft. If another buyer deletes or opens the draft meanwhile, the Desk shows the photo.
 - The page is in Turkish or English, by the browser's language or the account menu. Mail is in both.
 - Prices are in Turkish lira.

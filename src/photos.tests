@@ -1,6 +1,7 @@
 import codec
 import test_tabs { BrowserTab, css }
 import server/scenarios { TestClient, anonymous, becomes_true, wait }
+import ../share/garment { Name }
 import ./account { joined, signed_in }
 import ./drafts { dress, head_buyer }
 import ./main { play }
@@ -167,6 +168,58 @@ test "a newer photo replaces one that failed, which is no longer offered or sent
     expect becomes_true(20s, () => tab.count(css(".uploads li")) == 0)
     wait(2m)
     expect saved_width(hale, tee) == 2 and tab.is_enabled("Open the vote")
+  })
+}
+
+test "a newer photo replaces one that was refused, or whose replies were lost" {
+  set_time_limit(2m)
+  play(() => {
+    hale = head_buyer()
+    tee = hale.send(Server.drafts.add(dress("Tee")))
+    tab = hale.open_tab("/desk/drafts/{tee}")
+    if each(true, false) {
+      tab.add_file("notes.png", "image/png", "not a picture".bytes)
+      tab.drop_files(css(".picture"), ["notes.png"])
+      expect becomes_true(20s, () => has_failed(tab))
+    } else {
+      tab.set_network(:lost_reply(100), only: "photos/set")
+      choose(tab, 1)
+      wait(each(5s, 28s, 3m))
+    }
+
+    expect tab.is_disabled("Open the vote")
+    choose(tab, 2)
+    wait(each(0s, 15s))
+    tab.set_network(:ok)
+    wait(3m)
+    expect saved_width(hale, tee) == 2 and tab.is_enabled("Open the vote")
+  })
+}
+
+test "a failed photo whose draft has gone is shown on the Desk, unless she deleted that herself" {
+  set_time_limit(2m)
+  play(() => {
+    (hale, admin) = (head_buyer(), signed_in("admin"))
+    tab = hale.open_tab("/desk")
+    for name in ["Tee", "Coat"] {
+      id = hale.send(Server.drafts.add(dress(Name.of(name) else panic("that's short"))))
+      go_to(tab, name)
+      choose_offline(tab, 1)
+      if name == "Tee" {
+        tab.click("Delete")
+        tab.click("Delete it")
+      } else {
+        _ = admin.send(Server.samples.open_vote(Seen.of(admin.send(Server.drafts.get(id)))))
+      }
+    }
+
+    tab.click("Desk")
+    expect becomes_true(20s, () => has_failed(tab))
+    expect tab.is_visible(
+      "This photo isn't saved, and its draft has been deleted or put to the vote."
+    )
+    tab.click("Remove")
+    expect tab.count(css(".uploads")) == 0
   })
 }
 

@@ -445,5 +445,7 @@
   "text: This sample has already been tried again.": "Bu numune zaten yeniden denendi.",
   "site/src/try_links.Say.another_try: Another try at {name}": "{name} için yeni bir deneme",
   "site/src/try_links.Say.tried_again: Tried again as {name}": "{name} adıyla yeniden denendi",
-  "site/src/desk_screen.Say.closed: Closed": "Kapandı"
+  "site/src/desk_screen.Say.closed: Closed": "Kapandı",
+  "site/src/photo_picker.Say.waiting: {count, plural, one {Waiting for this photo} other {Waiting for these photos}} to be saved or removed: {drafts}": "{count, plural, one {Şu fotoğrafın} other {Şu fotoğrafların}} kaydedilmesi ya da kaldırılması bekleniyor: {drafts}",
+  "text: This photo isn't saved, and its draft has been deleted or put to the vote.": "Bu fotoğraf kaydedilmedi. Taslağı silinmiş ya da oylamaya açılmış."
 }

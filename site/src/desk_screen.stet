@@ -11,6 +11,7 @@ import ./ballot
 import ./collection_words
 import ./garment_words
 import ./layout { Shell }
+import ./photo_picker { StrandedPhotos }
 import ./picture { Picture }
 import ./plan_screens { plan_of }
 import ./verdict { BothTallies }
@@ -44,6 +45,7 @@ view DeskScreen() at "/desk" in Shell {
       </a>
     </div>
   </header>
+  <StrandedPhotos all_drafts={@all_drafts}/>
   <div class="trays">
     <CollectionTray planned={@all_plans} open={collections_of(@open)} closed={@waiting.reversed()}/>
     <Tray

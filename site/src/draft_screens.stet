@@ -3,7 +3,6 @@ import calls
 import editing { Draft }
 import messages { translate }
 import router
-import uploads
 import widgets/dialog
 import ../../share/garment { Color, Garment, Kind }
 import ../../src/drafts
@@ -14,7 +13,7 @@ import ./collection_words
 import ./garment_facts { GarmentFacts }
 import ./garment_words { color_name, kind_name }
 import ./layout { Field, Shell }
-import ./photo_picker { PhotoPicker }
+import ./photo_picker { AwaitedPhotos, PhotoPicker, has_unsaved_photo }
 import ./plan_screens { plan_of }
 import ./sketch { Sketch }
 import ./try_links { TryLinks }
@@ -97,6 +96,7 @@ view DraftButtons(draft: ShownSample, in_plan: ShownPlan?, on.edit) {
     question = translate("Delete this draft?")
     if await dialog.confirm(question, accept: translate("Delete it"), is_destructive: true) {
       await Server.drafts.delete(@decision.seen)
+      photo_picker.discard_unsaved(draft.id)
       router.replace("/desk")
     }
   }
@@ -107,13 +107,10 @@ view DraftButtons(draft: ShownSample, in_plan: ShownPlan?, on.edit) {
       <p>{translate("This draft is in a collection, so its vote opens with the others.")}</p>
       <a href="/desk/collections/{shown.id}">{collection_words.part_of(shown.plan.name)}</a>
     }
+    <AwaitedPhotos drafts={[draft]}/>
     <div class="row">
       if in_plan is none {
-        <button
-          class="primary"
-          disabled={uploads.is_sending(draft.id)}
-          on.click={await open_vote()}
-        >
+        <button class="primary" disabled={has_unsaved_photo(draft)} on.click={await open_vote()}>
           {translate("Open the vote")}
         </button>
       }

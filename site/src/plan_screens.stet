@@ -3,7 +3,6 @@ import calls
 import editing { Draft }
 import messages { translate }
 import router
-import uploads
 import widgets/dialog
 import ../../src/collections
 import ../../src/drafts
@@ -12,6 +11,7 @@ import ../../src/samples { ShownSample }
 import ./collection_words
 import ./garment_words
 import ./layout { Field, Shell }
+import ./photo_picker { AwaitedPhotos, has_unsaved_photo }
 import ./picture { Picture }
 
 table Say            | text: Literal? {
@@ -122,10 +122,11 @@ view PlanButtons(shown: ShownPlan, on.edit) {
     if shown.drafts.size < 2 {
       <p class="muted">{translate("A collection needs at least two samples to open.")}</p>
     }
+    <AwaitedPhotos drafts={shown.drafts}/>
     <div class="row">
       <button
         class="primary"
-        disabled={shown.drafts.size < 2 or shown.drafts.any(it => uploads.is_sending(it.id))}
+        disabled={shown.drafts.size < 2 or shown.drafts.any(it => has_unsaved_photo(it))}
         on.click={await open_votes()}
       >
         {translate("Open the votes")}
