@@ -1,6 +1,6 @@
 import tasks
 import test_tabs { BrowserTab, css }
-import server/scenarios { TestClient, becomes_true }
+import server/scenarios { TestClient, becomes_true, kill, start, wait }
 import ./account { joined, signed_in }
 import ./drafts { dress, head_buyer }
 import ./main { play }
@@ -179,5 +179,48 @@ test "only head buyers see or prepare a collection" {
     expect ali.send(Server.plans.get(seen.value.id)) fails e and e.kind is :forbidden
     expect ali.send(Server.plans.add(summer([]))) fails e and e.kind is :forbidden
     expect ali.send(Server.plans.delete(seen)) fails e and e.kind is :forbidden
+  })
+}
+
+// ## Two buyers on one collection
+
+// Has this buyer tick or untick the drafts on the collection's own screen.
+fn toggle(buyer: TestClient, id: Text, names: [Str]) {
+  tab = buyer.open_tab("/desk/collections/{id}")
+  tab.click("Edit")
+  for name in names { tab.click(name) }
+  tab.click("Save collection")
+  expect tab.is_visible("In preparation")
+  tab.close()
+}
+
+type Gap = offline | offline_after_typing | restart | moved_in
+
+test "saving new places keeps a draft that was added while the buyer was cut off" {
+  play(() => {
+    (hale, admin, gap) = (head_buyer(), signed_in("admin"), each(Gap.all))
+    id = planned(hale, ["Dress", "Coat"])
+    winter = if gap is :moved_in { planned(admin, ["Skirt"]) } else { "" }
+    tab = hale.open_tab("/desk/collections/{id}")
+    tab.click("Edit")
+    if gap is :offline_after_typing { tab.type("Places", "3") }
+    if gap is :restart {
+      kill()
+      start([])
+    } else {
+      tab.set_network(:offline)
+    }
+
+    if gap is :moved_in { toggle(admin, winter, ["Skirt"]) } else { _ = drafted(admin, ["Skirt"]) }
+    toggle(admin, id, ["Skirt"])
+    tab.set_network(:ok)
+    wait(each(0s, 30s))
+    if gap is not :offline_after_typing { tab.type("Places", "3") }
+    unticks_coat = each(false, true)
+    if unticks_coat { tab.click("Coat") }
+    tab.click("Save collection")
+    expect tab.is_visible("3 places · 8 weeks on sale")
+    expect names_in(hale, id).join(" ")
+      == if unticks_coat { "Dress Skirt" } else { "Dress Coat Skirt" }
   })
 }
