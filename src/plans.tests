@@ -224,3 +224,66 @@ test "saving new places keeps a draft that was added while the buyer was cut off
       == if unticks_coat { "Dress Skirt" } else { "Dress Coat Skirt" }
   })
 }
+
+// What can happen while Hale has Summer's form open. It begins with Dress and Coat.
+type Piece = dress | coat | skirt | tee
+type Step = hale_toggles(Piece) | admin_toggles(Piece) | admin_deletes(Piece) | cut_off | reconnect
+type Steps = List<Step> where it.size <= 8
+
+fn play_out(steps: [Step]) {
+  play(() => {
+    (hale, admin) = (head_buyer(), signed_in("admin"))
+    id = planned(hale, ["dress", "coat"])
+    _ = drafted(hale, ["skirt", "tee"])
+    tab = hale.open_tab("/desk/collections/{id}")
+    tab.click("Edit")
+    tab.type("Places", "3")
+    var saved = [true, true, false, false], deleted = Set<Piece>(), hers = Map<Piece, Bool>()
+    for step in steps {
+      match step {
+        :hale_toggles(piece) => if not hers.has(piece) and tab.is_visible(piece.name) {
+          tab.click(piece.name)
+          hers[piece] = tab.is_checked(piece.name)
+        }
+        :admin_toggles(piece) => if not deleted.has(piece) {
+          toggle(admin, id, [piece.name])
+          saved[Int(piece)] = not saved[Int(piece)]
+        }
+        :admin_deletes(piece) => if deleted.add(piece) {
+          draft = admin.send(Server.drafts.list()).first_where(it => it.garment.name == piece.name)
+          admin.send(Server.drafts.delete(Seen.of(draft else panic("it's still there"))))
+        }
+        :cut_off => tab.set_network(:offline, optional: true)
+        :reconnect => tab.set_network(:ok)
+      }
+
+      wait(15s)
+    }
+
+    tab.set_network(:ok)
+    wait(15s)
+    expected = Piece.all.filter(it => not deleted.has(it) and (hers.get(it) else saved[Int(it)]))
+    expect tab.count(css(".draft-choices :checked")) == expected.size
+    tab.click("Save collection")
+    expect tab.is_visible("3 places · 8 weeks on sale")
+    expect names_in(hale, id) == expected.map(it => Text(it.name))
+  })
+}
+
+test "a save changes just the drafts that the buyer ticked or unticked" (steps: Steps) {
+  set_time_limit(5m)
+  play_out(steps)
+}
+
+// A scene is only given a few drawn inputs, unless the tests are thorough.
+test "that holds for any one change by each buyer" {
+  set_time_limit(5m)
+  theirs: List<Step> = [
+    :admin_toggles(:coat), :admin_toggles(:skirt), :admin_deletes(:coat), :admin_deletes(:skirt),
+  ]
+  play_out([
+    each(Step.cut_off, :reconnect),
+    theirs[each(0..theirs.size)],
+    :hale_toggles(each(Piece.dress, :coat, :skirt)),
+  ])
+}
