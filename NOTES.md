@@ -61,6 +61,7 @@ Keeping people's work:
 
 16. A photo, decision or vote that I chose is saved, or shown as unsaved, unless I replace or discard
     it. A reload or signing out may drop it.
+17. My save never undoes a colleague's change to something that I didn't touch.
 
 ## Other rules that a user would notice
 - A vote can be changed or taken back until the close. It may have a short reason, which is dropped
@@ -77,6 +78,9 @@ Keeping people's work:
   puts it back in preparation, with the samples that it still has.
 - A collection has a name of up to 80 characters, 1 to 60 places, a selling period of 1 to 52 weeks
   and up to 60 drafts, and needs two to open. The period only tells people what to count.
+- Saving a collection adds the drafts that the buyer ticked and takes out those that she unticked. The
+  rest stay as they now are, and she's asked nothing about them. A box that she put back as it was
+  counts as untouched.
 - Deleting a collection keeps its drafts. A draft in a collection can still be edited or deleted.
 - A collection's samples rank by yes weight minus no weight, and then by yes votes minus no votes.
   Equals share a rank, as in 1, 2, 2, 4. The plain rank goes by the second margin alone. Within a

@@ -10,7 +10,7 @@ import ./main { play }
 import ./outcomes { Change, Standing, changing, enter, sold, voted_on }
 import ./people { id_of, invited }
 import ./photos { setting_photo }
-import ./plans { planned, seen_plan, summer }
+import ./plans { planned, seen_plan, summer, updating }
 import ./samples { opened }
 import ./voting { explaining, vote }
 import ./verdicts
@@ -237,9 +237,7 @@ fn add_samples(buyer: TestClient, voter: TestClient, name: garment.Name) {
   buyer.send(Server.drafts.delete(calls.Seen.of(spare)))
 
   plan = buyer.send(Server.plans.get(planned(buyer, [name, name])))
-  _ = buyer.send(
-    Server.plans.update(plan.id, calls.Edit.of(plan.plan, summer(plan.plan.draft_ids, 1)))
-  )
+  _ = buyer.send(updating(plan.id, places: 1))
   buyer.send(Server.plans.delete(seen_plan(buyer, planned(buyer, [name]))))
   for id in opened_summer(buyer, [name, name]).samples { vote(voter, id, :yes) }
 

@@ -9,7 +9,7 @@ import ./history { column }
 import ./main { play }
 import ./outcomes { enter, sold, voted_on }
 import ./photos { setting_photo }
-import ./plans { planned, seen_plan, summer }
+import ./plans { planned, seen_plan, summer, updating }
 import ./samples { opened }
 import ./verdicts { review_of, verdict_on }
 import ./voting { vote }
@@ -154,11 +154,8 @@ test "nothing opens if the collection or any of its drafts has changed since the
         _ = admin.send(Server.drafts.update(coat.id, dearer))
       }
       :photo => admin.send(setting_photo(coat.id))
-      :places => _ = admin.send(Server.plans.update(id, Edit.of(was, summer(was.draft_ids, 3))))
-      :taken_out => {
-        fewer = summer([was.draft_ids[0], was.draft_ids[1]])
-        _ = admin.send(Server.plans.update(id, Edit.of(was, fewer)))
-      }
+      :places => _ = admin.send(updating(id, places: 3))
+      :taken_out => _ = admin.send(updating(id, unticked: [was.draft_ids[2]]))
       :deleted => admin.send(Server.drafts.delete(Seen.of(coat)))
     }
 
@@ -181,9 +178,9 @@ test "once a collection is open, nothing about it changes and no draft joins it"
     (spare, plan_id) =
       (hale.send(Server.drafts.add(dress("Tee"))), planned(hale, ["Dress", "Coat"]))
     seen = seen_plan(hale, plan_id)
-    (was, id) = (seen.value.plan, open_plan(hale, plan_id).id)
-    change = Edit.of(was, each(summer(was.draft_ids, 3), summer([spare])))
-    expect hale.send(Server.plans.update(each(plan_id, id), change)) fails e
+    open_id = open_plan(hale, plan_id).id
+    id = each(plan_id, open_id)
+    expect hale.send(each(updating(id, places: 3), updating(id, ticked: [spare]))) fails e
       and e.kind is :not_found
     expect hale.send(Server.collections.open_votes(seen)) fails e and e.kind is :not_found
     expect open_names(hale) == ["Dress", "Coat"]
@@ -226,7 +223,7 @@ test "a withdrawn collection is back in preparation, and none of its votes come 
 
     was = hale.send(Server.plans.get(plan_id)).plan
     expect was == summer(was.draft_ids)
-    _ = hale.send(Server.plans.update(plan_id, Edit.of(was, summer(was.draft_ids, 1))))
+    _ = hale.send(updating(plan_id, places: 1))
     _ = open_plan(hale, plan_id)
     expect vote(ali, first.samples[0], :yes) fails e and e.kind is :not_found
     expect hale.send(Server.collections.withdraw(first.id)) fails e and e.kind is :not_found

@@ -9,10 +9,12 @@ import ./state { Design, State, Terms }
 
 pub type DraftIds = List<Text> where it.size <= 60, "Choose up to 60 drafts."
 
-// What the buyer's form edits.
 pub data Plan { name: Name, places: Places, weeks: Weeks, draft_ids: DraftIds = [] }
 
 fn Plan.terms(self) -> Terms { Terms { name: @name, places: @places, weeks: @weeks } }
+
+// What the form for a saved plan edits, apart from its drafts.
+pub data Details { name: Name, places: Places, weeks: Weeks }
 
 pub data ShownPlan { key id: Text, plan: Plan, drafts: List<ShownSample> }
 
@@ -42,17 +44,50 @@ export mutation add(buyer: Staff, edit db: State, edit tx: Tx, plan: Plan) -> Te
   id
 }
 
-export mutation update(buyer: Staff, edit db: State, id: Text, change: Edit<Plan>) -> Plan {
-  plan = change.over(as_saved(db, id, access.plan(db, buyer, id)))
-  db.plans.put(id, plan.terms())
-  release_drafts(edit db, id)
-  gather(edit db, buyer, id, plan.draft_ids)
-  as_saved(db, id, plan.terms())
+// This takes just the drafts that the buyer ticked and unticked, and not the whole list, which
+// another buyer may have changed meanwhile.
+export mutation update(
+  buyer: Staff,
+  edit db: State,
+  id: Text,
+  ticked: List<Text>,
+  unticked: List<Text>,
+  change: Edit<Details>,
+) -> Details {
+  spec was = (old db).drafts
+  claim every key: Text {
+    if not ticked.has(key) and not unticked.has(key) { identical(db.drafts.row(key), was.row(key)) }
+  }
+
+  // No draft is ever taken from another collection.
+  claim every key: Text {
+    if was.row(key)?.collection_id is some(other) and other != id {
+      db.drafts.row(key)?.collection_id == some(other)
+    }
+  }
+
+  claim if succeeds {
+    every key in ticked { db.drafts.row(key)?.collection_id == some(id) }
+  }
+
+  claim if succeeds {
+    every key in unticked {
+      ticked.has(key) or db.drafts.row(key)?.collection_id != some(id)
+    }
+  }
+
+  Terms { name, places, weeks } = access.plan(db, buyer, id)
+  details = change.over(Details { name, places, weeks })
+  db.plans.put(id, Terms { name: details.name, places: details.places, weeks: details.weeks })
+  release(edit db, db.drafts_in(id).filter(it => unticked.has(it)))
+  gather(edit db, buyer, id, ticked)
+  if DraftIds.of(db.drafts_in(id)) is none { fail calls.invalid("Choose up to 60 drafts.") }
+  details
 }
 
 export mutation delete(buyer: Staff, edit db: State, seen: Seen<ShownPlan>) {
   _ = access.plan_as_seen(db, buyer, seen)
-  release_drafts(edit db, seen.value.id)
+  release(edit db, db.drafts_in(seen.value.id))
   db.plans.remove(seen.value.id)
 }
 
@@ -68,8 +103,7 @@ fn gather(edit db: State, buyer: Staff, plan_id: Text, draft_ids: [Text]) {
   }
 }
 
-fn release_drafts(edit db: State, plan_id: Str) {
-  ids = db.drafts_in(plan_id)
+fn release(edit db: State, ids: [Text]) {
   for done, id in ids {
     invariant every key: Text {
       db.drafts.row(key)?.collection_id

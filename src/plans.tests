@@ -11,6 +11,17 @@ pub fn summer(draft_ids: DraftIds, places: Places = 2) -> Plan {
   Plan { name: "Summer", places, weeks: 8, draft_ids }
 }
 
+// A save of Summer's form, which showed the two places that it begins with.
+pub fn updating(
+  id: Text,
+  places: Places = 2,
+  ticked: List<Text> = [],
+  unticked: List<Text> = [],
+) -> calls.ExportCall<Details> {
+  was = Details { name: "Summer", places: 2, weeks: 8 }
+  Server.plans.update(id, ticked, unticked, Edit.of(was, Details { ..was, places }))
+}
+
 // Prepares Summer with a new draft of each name, and returns its id.
 pub fn planned(buyer: TestClient, names: List<Name>, places: Places = 2) -> Text {
   ids = DraftIds.of(drafted(buyer, names)) else panic("too many drafts")
@@ -97,6 +108,14 @@ test "a collection takes up to 60 drafts" {
     tab.click("No. 61")
     tab.click("Save collection")
     expect tab.count(css("#drafts li")) == 60
+
+    tab.click("Edit")
+    tab.click("No. 61")
+    tab.click("Save collection")
+    expect tab.has_text(css("form"), "Choose up to 60 drafts.")
+    tab.click("No. 1")
+    tab.click("Save collection")
+    expect tab.count(css("#drafts li")) == 60 and tab.texts(css("#drafts h3"))[59] == "No. 61"
   })
 }
 
@@ -134,9 +153,9 @@ test "a draft is free again once it's taken out, or its collection is deleted" {
   play(() => {
     hale = head_buyer()
     id = planned(hale, ["Dress", "Coat"])
-    (was, drafts) = (hale.send(Server.plans.get(id)).plan, hale.send(Server.drafts.list()))
-    twice = summer([drafts[1].id, drafts[1].id], 5)
-    expect hale.send(Server.plans.update(id, Edit.of(was, twice))) == summer([drafts[1].id], 5)
+    drafts = hale.send(Server.drafts.list())
+    _ = hale.send(updating(id, 5, ticked: [drafts[1].id, drafts[1].id], unticked: [drafts[0].id]))
+    expect hale.send(Server.plans.get(id)).plan == summer([drafts[1].id], 5)
     _ = hale.send(Server.samples.open_vote(Seen.of(drafts[0])))
 
     hale.send(Server.plans.delete(seen_plan(hale, id)))
@@ -145,16 +164,25 @@ test "a draft is free again once it's taken out, or its collection is deleted" {
   })
 }
 
-test "a deleted draft leaves its collection, and older screens can't change or delete that" {
+test "a deleted draft leaves its collection, and older screens can't delete that" {
   play(() => {
     (hale, admin) = (head_buyer(), signed_in("admin"))
     id = planned(hale, ["Dress", "Coat"])
     stale = seen_plan(hale, id)
     admin.send(Server.drafts.delete(Seen.of(stale.value.drafts[0])))
-    expect hale.send(Server.plans.update(id, Edit.of(stale.value.plan, summer([])))) fails e
-      and e.code == "changed_elsewhere"
     expect hale.send(Server.plans.delete(stale)) fails e and e.code == "changed_elsewhere"
     expect names_in(hale, id) == ["Coat"]
+  })
+}
+
+test "an older screen can't undo another buyer's places, and then changes no draft either" {
+  play(() => {
+    hale = head_buyer()
+    id = planned(hale, ["Dress", "Coat"])
+    draft_ids = hale.send(Server.plans.get(id)).plan.draft_ids
+    _ = signed_in("admin").send(updating(id, 3))
+    expect hale.send(updating(id, unticked: draft_ids)) fails e and e.code == "changed_elsewhere"
+    expect hale.send(Server.plans.get(id)).plan == summer(draft_ids, 3)
   })
 }
 
@@ -222,6 +250,33 @@ test "saving new places keeps a draft that was added while the buyer was cut off
     expect tab.is_visible("3 places · 8 weeks on sale")
     expect names_in(hale, id).join(" ")
       == if unticks_coat { "Dress Skirt" } else { "Dress Coat Skirt" }
+  })
+}
+
+test "a box that was ticked and unticked again counts as untouched" {
+  play(() => {
+    hale = head_buyer()
+    id = planned(hale, ["Dress", "Coat"])
+    _ = drafted(hale, ["Skirt"])
+    tab = hale.open_tab("/desk/collections/{id}")
+    tab.click("Edit")
+    for name in ["Coat", "Skirt", "Coat", "Skirt"] { tab.click(name) }
+    toggle(signed_in("admin"), id, ["Coat", "Skirt"])
+    wait(each(0s, 15s))
+    tab.click("Save collection")
+    expect tab.texts(css("#drafts h3")) == ["Dress", "Skirt"]
+  })
+}
+
+test "two buyers who save different drafts at once both keep their changes" {
+  play(() => {
+    buyers = [head_buyer(), signed_in("admin")]
+    (id, spare) = (planned(buyers[0], ["Dress"]), drafted(buyers[0], ["Coat", "Skirt"]))
+    _ = simulate(only: [], () => {
+      tasks.map_index(2, i => buyers[i].post_call(updating(id, ticked: [spare[i]])))
+    })
+
+    expect names_in(buyers[0], id) == ["Dress", "Coat", "Skirt"]
   })
 }
 

@@ -12,7 +12,7 @@ import ./main { play }
 import ./outcomes { Change, Standing, voted_on }
 import ./people { invited }
 import ./photos { setting_photo }
-import ./plans { ShownPlan, planned, summer }
+import ./plans { ShownPlan, planned, summer, updating }
 import ./samples { ShownSample, opened }
 import ./voting { explaining, vote }
 
@@ -83,7 +83,7 @@ fn try_collections(caller: TestClient, id: Text, edit reasons: Set<Text>) {
   seen = Seen.of(ShownPlan { id, plan: summer([]), drafts: [] })
   attempt(caller, Server.plans.get(id), edit reasons)
   attempt(caller, Server.plans.add(summer([id])), edit reasons)
-  attempt(caller, Server.plans.update(id, Edit.of(summer([]), summer([id]))), edit reasons)
+  attempt(caller, updating(id, ticked: [id]), edit reasons)
   attempt(caller, Server.plans.delete(seen), edit reasons)
   attempt(caller, Server.collections.get(id), edit reasons)
   attempt(caller, Server.collections.open_votes(seen), edit reasons)

@@ -27,9 +27,10 @@ def timed(client, export, **arguments):
 
 def prepare(buyer, size):
     draft_ids = [timed(buyer, "tries/add", id=untried.pop()) if untried else buyer.call("drafts/add", garment=GARMENT) for _ in range(size)]
-    plan = dict(name="👗" * 80, places=12, weeks=52, draft_ids=draft_ids)
-    id = timed(buyer, "plans/add", plan=plan)
-    timed(buyer, "plans/update", id=id, change=dict(was=plan, now=plan | dict(weeks=8)))
+    terms = dict(name="👗" * 80, places=12, weeks=52)
+    id = timed(buyer, "plans/add", plan=terms | dict(draft_ids=draft_ids))
+    timed(buyer, "plans/update", id=id, ticked=[], unticked=draft_ids, change=dict(was=terms, now=terms))
+    timed(buyer, "plans/update", id=id, ticked=draft_ids, unticked=[], change=dict(was=terms, now=terms | dict(weeks=8)))
     return id
 
 

@@ -4,9 +4,11 @@ import editing { Draft }
 import messages { translate }
 import router
 import widgets/dialog
+import ../../share/collection { Places, Weeks }
+import ../../share/garment { Name }
 import ../../src/collections
 import ../../src/drafts
-import ../../src/plans { Plan, ShownPlan }
+import ../../src/plans { Details, Plan, ShownPlan }
 import ../../src/samples { ShownSample }
 import ./collection_words
 import ./garment_words
@@ -24,6 +26,15 @@ view NewCollection() at "/desk/new-collection" in Shell {
   live all_drafts = await Server.drafts.list()
   live all_plans = await Server.plans.list()
   var typed = Draft<Plan>.blank()
+  live offered = outside(@all_plans, @all_drafts)
+  live gone = @typed.draft_ids.filter(id => not @offered.any(it => it.id == id.text())).size
+
+  // If another buyer takes a ticked draft, its box goes, and nobody could untick it.
+  task drop_those_that_have_gone {
+    run while @gone > 0
+
+    @typed.draft_ids.retain(id => @offered.any(it => it.id == id.text()))
+  }
 
   <title>{translate("New collection")}</title>
   <h1>{translate("New collection")}</h1>
@@ -36,7 +47,17 @@ view NewCollection() at "/desk/new-collection" in Shell {
       router.replace("/desk/collections/{id}")
     }
   >
-    <PlanFields plan={edit @typed} offered={outside(@all_plans, @all_drafts)}/>
+    <DetailFields name={edit @typed.name} places={edit @typed.places} weeks={edit @typed.weeks}/>
+    <DraftChoices offered={@offered} chosen_count={@typed.draft_ids.size}>
+      view box(draft) {
+        <input
+          type="checkbox"
+          aria-label={draft.garment.name}
+          value={draft.id}
+          checked={edit @typed.draft_ids}
+        />
+      }
+    </DraftChoices>
     <footer><button class="primary">{translate("Save collection")}</button></footer>
   </form>
 }
@@ -138,17 +159,43 @@ view PlanButtons(shown: ShownPlan, on.edit) {
 }
 
 view PlanEditor(shown: ShownPlan, offered: List<ShownSample>, on.close) {
-  var typed = Draft.of(shown.plan)
+  var typed =
+    Draft.of(Details { name: shown.plan.name, places: shown.plan.places, weeks: shown.plan.weeks })
+
+  // The boxes that this buyer has changed, by draft id. The rest follow what's saved.
+  var changed = Map<Text, Bool>()
+  live chosen =
+    offered.map(it => it.id).filter(id => @changed.get(id) else shown.plan.draft_ids.has(id))
+  live ticked = @chosen.filter(id => @changed.has(id))
+  live unticked = @changed.keys().filter(id => @changed.get(id) == false)
+
+  fn set_box(id: Text, is_ticked: Bool) {
+    if is_ticked == shown.plan.draft_ids.has(id) {
+      _ = @changed.swap_remove(id)
+    } else {
+      @changed[id] = is_ticked
+    }
+  }
 
   <form
     edits={edit @typed}
     key={shown.id}
     on.submit={
-      await Server.plans.update(shown.id, form)
+      await Server.plans.update(shown.id, @ticked, @unticked, form)
       on.close()
     }
   >
-    <PlanFields plan={edit @typed} offered={offered}/>
+    <DetailFields name={edit @typed.name} places={edit @typed.places} weeks={edit @typed.weeks}/>
+    <DraftChoices offered={offered} chosen_count={@chosen.size}>
+      view box(draft) {
+        <input
+          type="checkbox"
+          aria-label={draft.garment.name}
+          checked={@chosen.has(draft.id)}
+          on.change={set_box(draft.id, checked)}
+        />
+      }
+    </DraftChoices>
     <footer>
       <button class="primary">{translate("Save collection")}</button>
       <button type="button" on.click={on.close()}>{translate("Cancel")}</button>
@@ -156,39 +203,28 @@ view PlanEditor(shown: ShownPlan, offered: List<ShownSample>, on.close) {
   </form>
 }
 
-view PlanFields(edit plan: Draft<Plan>, offered: List<ShownSample>) {
-  live gone = @plan.draft_ids.filter(id => not offered.any(it => it.id == id.text())).size
-
-  // If another buyer takes a ticked draft, its box goes, and nobody could untick it.
-  task drop_those_that_have_gone {
-    run while @gone > 0
-
-    @plan.draft_ids.retain(id => offered.any(it => it.id == id.text()))
-  }
-
-  <Field label={translate("Name")} value={edit @plan.name} required autocomplete="off"/>
+view DetailFields(edit name: Draft<Name>, edit places: Draft<Places>, edit weeks: Draft<Weeks>) {
+  <Field label={translate("Name")} value={edit @name} required autocomplete="off"/>
   <div class="pair">
-    <Field label={translate("Places")} type="number" value={edit @plan.places} required/>
-    <Field label={translate("Weeks on sale")} type="number" value={edit @plan.weeks} required/>
+    <Field label={translate("Places")} type="number" value={edit @places} required/>
+    <Field label={translate("Weeks on sale")} type="number" value={edit @weeks} required/>
   </div>
   <p class="muted">
     {translate(
       "Places are how many samples the shop can make. The weeks tell people which sales to count."
     )}
   </p>
+}
+
+view DraftChoices(offered: List<ShownSample>, chosen_count: Int, box: view(ShownSample)) {
   <fieldset class="draft-choices">
-    <legend>{say(:chosen(@plan.draft_ids.size))}</legend>
+    <legend>{say(:chosen(chosen_count))}</legend>
     if offered.is_empty() {
       <p class="muted">{translate("No draft is free. You can add some later.")}</p>
     }
     for draft in offered {
       <label>
-        <input
-          type="checkbox"
-          aria-label={draft.garment.name}
-          value={draft.id}
-          checked={edit @plan.draft_ids}
-        />
+        box(draft)
         <Picture sample={draft}/>
         <span>
           <b>{draft.garment.name}</b>
