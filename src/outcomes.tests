@@ -1,11 +1,11 @@
 import tasks
 import test_tabs { BrowserTab, css }
-import server/scenarios { TestClient, becomes_true, kill, start }
+import server/scenarios { TestClient, becomes_true, kill, start, wait }
 import ../share/garment { Name }
 import ../share/votes { Tally }
 import ../share/weights { PiecesSold, Sales }
-import ./account { joined, signed_in }
-import ./collections { opened_summer, ranking_on, team_with_a_past, the_summer_of }
+import ./account { joined, sign_in_by_form, signed_in }
+import ./collections { closed_summer, opened_summer, ranking_on, team_with_a_past, the_summer_of }
 import ./drafts { head_buyer }
 import ./history { column }
 import ./main { play }
@@ -478,5 +478,82 @@ test "a marked row and a refused close are explained in Turkish" {
     expect tab.is_visible(
       "Şu numunelere kimse oy vermediği için koleksiyon henüz kapatılamaz: Etek, Kaban"
     )
+  })
+}
+
+// ## Rows that haven't been saved
+
+// Summer has closed with Dress, Coat and Skirt, in that order, and Dress has sold 150 of 200.
+fn with_summer_on_screen(scene: fn(BrowserTab, TestClient, [Text])) {
+  play(() => {
+    (hale, ali) = (head_buyer(), joined("Ali"))
+    summer =
+      closed_summer(hale, 2, [("Dress", [ali], []), ("Coat", [ali], []), ("Skirt", [ali], [])])
+    enter(hale, summer.samples[0], sold(150))
+    scene(hale.open_tab("/collections/{summer.id}"), ali, summer.samples)
+  })
+}
+
+fn unsaved_rows(tab: BrowserTab) -> List<Text> { tab.texts(css("#ranking tr:has(.unsaved) a")) }
+
+test "unsaved rows come back after a link, Back or a reload, until they're saved or discarded" {
+  with_summer_on_screen((tab, ali, ids) => {
+    tab.type("Dress: pieces sold", "155")
+    tab.type("Decision on Coat", "in_production")
+    tab.type("Decision on Skirt", "not_made")
+    if each(false, true) {
+      tab.reload()
+    } else {
+      tab.click("Coat")
+      tab.click("Collection: Summer")
+    }
+
+    expect tab.value("Dress: pieces sold") == "155" and tab.value("Dress: pieces made") == "200"
+    expect tab.value("Decision on Coat") == "in_production"
+    expect tab.value("Decision on Skirt") == "not_made"
+    expect unsaved_rows(tab) == ["Dress", "Coat", "Skirt"]
+    expect tab.is_visible("3 rows have unsaved changes.")
+    expect outcomes_of(ali, ids) == [sold(150), :undecided, :undecided]
+
+    tab.click("Save changes")
+    expect outcomes_of(ali, ids) == [sold(155), :in_production, :not_made]
+    expect entry_counts(ali, ids) == [2, 1, 1] and unsaved_rows(tab) == []
+
+    tab.type("Decision on Coat", "not_made")
+    tab.click("Dress")
+    tab.back()
+    expect tab.value("Decision on Coat") == "not_made" and unsaved_rows(tab) == ["Coat"]
+    tab.click("Discard changes")
+    expect tab.value("Decision on Coat") == "in_production" and unsaved_rows(tab) == []
+    tab.click("Save changes")
+    expect entry_counts(ali, ids) == [2, 1, 1]
+  })
+}
+
+test "a row that was changed while the buyer was away is marked, and nobody else gets her rows" {
+  with_summer_on_screen((tab, ali, ids) => {
+    (admin, address) = (signed_in("admin"), tab.address())
+    tab.type("Dress: pieces sold", "155")
+    tab.click("Desk")
+    enter(admin, ids[0], sold(160))
+    enter(admin, ids[1], :not_made)
+    if each(false, true) { tab.back() } else { tab.click("Summer") }
+    expect becomes_true(5s, () => tab.value("Decision on Coat") == "not_made")
+    expect tab.value("Dress: pieces sold") == "155"
+    wait(1s)
+    tab.click("Save changes")
+    expect marked_rows(tab) == ["Dress"] and outcomes_of(ali, ids)[0] == sold(160)
+    expect tab.has_text(css("#ranking"), "changed meanwhile to “160 sold of 200 made”")
+    tab.click("Save changes")
+    expect outcomes_of(ali, ids) == [sold(155), :not_made, :undecided]
+    expect entry_counts(ali, ids) == [3, 1, 0]
+
+    tab.type("Dress: pieces sold", "170")
+    tab.click("Account menu")
+    tab.click("Sign out")
+    sign_in_by_form(tab, "admin", "a-password")
+    tab.visit(address)
+    expect tab.value("Dress: pieces sold") == "155" and unsaved_rows(tab) == []
+    expect not tab.screen().contains("170")
   })
 }
