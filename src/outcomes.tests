@@ -557,3 +557,136 @@ test "a row that was changed while the buyer was away is marked, and nobody else
     expect not tab.screen().contains("170")
   })
 }
+
+// What can happen to two rows of a collection's screen. Dress begins with 150 sold.
+type Piece = dress | coat
+type Entry = in_production | not_made | sold_150 | sold_160
+type Trip = by_link | by_back | reload
+type Step = hale_enters(Piece, Entry) | admin_saves(Piece, Entry) | leave(Trip) | save | discard
+type Steps = List<Step> where it.size <= 12
+
+table outcome_of(entry: Entry) -> Outcome {
+  :in_production => :in_production
+  :not_made      => :not_made
+  :sold_150      => sold(150)
+  :sold_160      => sold(160)
+}
+
+// A row by the rules in NOTES.md. `has_news` is whether Admin has changed it without Hale's being
+// told, since she opened the screen on which she began to change it.
+data ModelRow {
+  name: Text,
+  saved: Outcome,
+  entries: Int,
+  hers: Outcome? = none,
+  has_news: Bool = false,
+}
+
+fn ModelRow.save(edit self, outcome: Outcome) {
+  if outcome != @saved { @entries += 1 }
+  @saved = outcome
+  if @hers == outcome { @hers = none }
+}
+
+fn take_step(
+  tab: BrowserTab,
+  admin: TestClient,
+  ids: [Text],
+  edit rows: List<ModelRow>,
+  step: Step,
+) {
+  match step {
+    :hale_enters(piece, entry) => {
+      edit row = rows[Int(piece)]
+      if outcome_of(entry) is :sold(sales) {
+        type_sales(tab, row.name, "{sales.sold}", "200")
+      } else {
+        tab.type("Decision on {row.name}", entry.name)
+      }
+
+      row.hers = if outcome_of(entry) == row.saved { none } else { outcome_of(entry) }
+    }
+    :admin_saves(piece, entry) => {
+      edit row = rows[Int(piece)]
+      enter(admin, ids[Int(piece)], outcome_of(entry))
+      if outcome_of(entry) != row.saved { row.has_news = true }
+      row.save(outcome_of(entry))
+    }
+    :leave(trip) => {
+      if trip is :reload { tab.reload() } else { tab.click("Skirt") }
+      if trip is :by_link { tab.click("Collection: Summer") }
+      if trip is :by_back { tab.back() }
+      for edit row in rows { row.has_news = row.has_news and row.hers is not none }
+    }
+    :save => {
+      tab.click("Save changes")
+      marked = rows.filter(it => it.hers is not none and it.has_news).map(it => it.name)
+      expect marked_rows(tab) == marked
+      for edit row in rows {
+        outcome = copy (row.hers else continue)
+        row.has_news = false
+        if marked.is_empty() { row.save(outcome) }
+      }
+    }
+    :discard => if rows.any(it => it.hers is not none) {
+      tab.click("Discard changes")
+      if rows.all(it => it.hers is not none) { tab.click("Discard them") }
+      for edit row in rows {
+        if row.hers.take() is not none { row.has_news = false }
+      }
+
+      expect marked_rows(tab) == []
+    }
+  }
+}
+
+fn play_out(steps: [Step]) {
+  with_summer_on_screen((tab, ali, ids) => {
+    admin = signed_in("admin")
+    var rows: List<ModelRow> = [
+      ModelRow { name: "Dress", saved: sold(150), entries: 1 },
+      ModelRow { name: "Coat", saved: :undecided, entries: 0 },
+    ]
+    for step in steps + [Step.leave(:by_link), :save] {
+      take_step(tab, admin, ids, edit rows, step)
+      wait(3s)
+      for row in rows {
+        shown = row.hers else row.saved
+        expect tab.value("Decision on {row.name}") == match shown {
+          :undecided => "undecided"
+          :in_production => "in_production"
+          :not_made => "not_made"
+          :sold(_) => "sold"
+        }
+
+        if shown is :sold(sales) {
+          expect tab.value("{row.name}: pieces sold") == "{sales.sold}"
+        }
+      }
+
+      expect unsaved_rows(tab) == rows.filter(it => it.hers is not none).map(it => it.name)
+      expect outcomes_of(ali, ids[..2]) == rows.map(it => it.saved)
+      expect entry_counts(ali, ids[..2]) == rows.map(it => it.entries)
+    }
+  })
+}
+
+test "each row shows the buyer's choice as unsaved, or else what's saved" (steps: Steps) {
+  set_time_limit(5m)
+  play_out(steps)
+}
+
+// A scene is only given a few drawn inputs, unless the tests are thorough.
+test "that holds for any two steps after she has changed a figure" {
+  set_time_limit(5m)
+  steps: List<Step> = [
+    :hale_enters(:dress, :sold_150), :hale_enters(:coat, :not_made),
+    :admin_saves(:dress, :sold_160), :admin_saves(:dress, :not_made), :leave(:by_back),
+    :leave(:reload), :save, :discard,
+  ]
+  play_out([
+    :hale_enters(:dress, :sold_160),
+    steps[each(0..steps.size)],
+    steps[each(0..steps.size)],
+  ])
+}
