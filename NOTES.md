@@ -89,7 +89,11 @@ Keeping people's work:
   "Tied for a place" if there's room for only some of its rank. Places may stay empty.
 - A save on a collection's screen adds one signed entry for each changed row, or else saves nothing.
   A changed row is marked if it's invalid, or if someone else has changed that sample's outcome since
-  the screen was opened. The mark says what it's now, and saving again replaces that.
+  the screen was opened, or since the earlier visit on which she changed the row. The mark says what
+  it's now, and saving again replaces that.
+- Changed rows are shown as unsaved, and stay in that tab through links, Back and reloads until they're
+  saved or discarded. Discarding several asks first. Signing out or closing the tab drops them. A row
+  that comes to read just as it's saved is no longer unsaved.
 - The Desk lists a closed collection, as "Closed", while any of its samples is waiting for a decision
   or sales. Those come after the open ones, with the earliest close first.
 - "Try again" makes an ordinary draft with the sample's details, target and photo, outside any

@@ -124,7 +124,15 @@ form.decisions { max-width: none }
 /* A click that misses a field mustn't leave the form. */
 .decisions .row-link::before, .decisions .row-link::after { content: none }
 .decision { display: grid; grid-template-columns: 1fr 1fr; gap: .35rem; width: min(13rem, 54vw); padding-block: .25rem; white-space: normal }
-.decision > select, .decision > .field-error { grid-column: 1 / -1 }
+.decision > select, .decision > .field-error, .decision > .unsaved { grid-column: 1 / -1 }
+.decision > .unsaved { justify-self: start }
+.decisions > footer.has-changes { position: sticky; bottom: 0; z-index: 3; padding-block: .75rem; border-top: 1px solid var(--border); background: var(--background) }
+html:has(.has-changes) { scroll-padding-bottom: 11rem }
+@media (width < 48rem) {
+  /* It sits on the bar of links at the foot of a phone's screen. */
+  .decisions > footer.has-changes { bottom: calc(3.5rem + env(safe-area-inset-bottom)); padding-block: .5rem }
+  .has-changes > b { order: -1; flex-basis: 100% }
+}
 #ranking tr:has([aria-invalid=true]) { --row-background: color-mix(in srgb, var(--destructive) 8%, var(--background)) }
 #collections { grid-column: 1 / -1 }
 .draft-choices { display: grid; grid-template-columns: repeat(auto-fill, minmax(min(20rem, 100%), 1fr)); gap: .75rem 1.5rem }

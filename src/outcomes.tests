@@ -558,6 +558,72 @@ test "a row that was changed while the buyer was away is marked, and nobody else
   })
 }
 
+test "half-typed figures come back as they were, and discarding them clears their marks" {
+  with_summer_on_screen((tab, ali, ids) => {
+    type_sales(tab, "Coat", "", "200")
+    tab.type("Dress: pieces sold", "999")
+    tab.click("Skirt")
+    if each(false, true) { tab.back() } else { tab.click("Collection: Summer") }
+    expect tab.value("Coat: pieces made") == "200" and tab.value("Coat: pieces sold") == ""
+    expect not tab.has_text(css("body"), "You had typed")
+    tab.type("Coat: pieces sold", "201")
+    tab.click("Save changes")
+    expect marked_rows(tab) == ["Dress", "Coat"]
+
+    tab.click("Discard changes")
+    tab.click("Cancel")
+    expect unsaved_rows(tab) == ["Dress", "Coat"]
+    tab.click("Discard changes")
+    tab.click("Discard them")
+    expect marked_rows(tab) == [] and tab.value("Dress: pieces sold") == "150"
+    expect not tab.has_text(css("body"), "You had typed")
+    tab.reload()
+    expect unsaved_rows(tab) == [] and entry_counts(ali, ids) == [1, 0, 0]
+  })
+}
+
+test "a figure that passes through a colleague's as it's typed is still marked" {
+  with_summer_on_screen((tab, ali, ids) => {
+    tab.type("Dress: pieces sold", "155")
+    tab.click("Desk")
+    enter(signed_in("admin"), ids[0], sold(16))
+    tab.click("Summer")
+    for typed in ["1", "16", "165"] { tab.type("Dress: pieces sold", typed) }
+    tab.click("Save changes")
+    expect marked_rows(tab) == ["Dress"] and outcomes_of(ali, ids)[0] == sold(16)
+  })
+}
+
+test "rows stay unsaved through an outage, and say so in Turkish too" {
+  with_summer_on_screen((tab, ali, ids) => {
+    tab.type("Decision on Coat", "not_made")
+    tab.set_network(:offline)
+    tab.click("Save changes")
+    wait(1m)
+    tab.set_network(:ok)
+    wait(1m)
+    tab.visit("{tab.address()}?lang=tr")
+    expect tab.is_visible("1 satırda kaydedilmemiş değişiklik var.")
+      and unsaved_rows(tab) == ["Coat"]
+    tab.click("Değişiklikleri kaydet")
+    expect outcomes_of(ali, ids)[1] is :not_made and unsaved_rows(tab) == []
+  })
+}
+
+test "a row whose save went through unanswered isn't offered again later" {
+  with_summer_on_screen((tab, ali, ids) => {
+    tab.type("Decision on Coat", "not_made")
+    tab.set_network(:lost_reply(100))
+    tab.click("Save changes")
+    wait(1m)
+    tab.set_network(:ok)
+    wait(1m)
+    expect outcomes_of(ali, ids)[1] is :not_made and unsaved_rows(tab) == []
+    enter(signed_in("admin"), ids[1], :in_production)
+    expect becomes_true(15s, () => tab.value("Decision on Coat") == "in_production")
+  })
+}
+
 // What can happen to two rows of a collection's screen. Dress begins with 150 sold.
 type Piece = dress | coat
 type Entry = in_production | not_made | sold_150 | sold_160

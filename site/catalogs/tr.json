@@ -438,6 +438,7 @@
   "text: Your changes are saved.": "Değişiklikleriniz kaydedildi.",
   "text: Sales can change their voters' weights from now on. No verdict or rank changes.": "Satışlar, oy verenlerin bundan sonraki ağırlığını değiştirebilir. Hiçbir karar ya da sıra değişmez.",
   "text: Save changes": "Değişiklikleri kaydet",
+  "text: Your changes couldn't be saved on this device.": "Değişiklikleriniz bu cihazda saklanamadı.",
   "text: Decision and sales": "Karar ve satışlar",
   "text: Each row has to be a different sample of this collection.": "Her satır bu koleksiyonun farklı bir numunesi olmalıdır.",
   "text: That isn't valid.": "Bu geçerli değil.",
@@ -447,5 +448,10 @@
   "site/src/try_links.Say.tried_again: Tried again as {name}": "{name} adıyla yeniden denendi",
   "site/src/desk_screen.Say.closed: Closed": "Kapandı",
   "site/src/photo_picker.Say.waiting: {count, plural, one {Waiting for this photo} other {Waiting for these photos}} to be saved or removed: {drafts}": "{count, plural, one {Şu fotoğrafın} other {Şu fotoğrafların}} kaydedilmesi ya da kaldırılması bekleniyor: {drafts}",
-  "text: This photo isn't saved, and its draft has been deleted or put to the vote.": "Bu fotoğraf kaydedilmedi. Taslağı silinmiş ya da oylamaya açılmış."
+  "text: This photo isn't saved, and its draft has been deleted or put to the vote.": "Bu fotoğraf kaydedilmedi. Taslağı silinmiş ya da oylamaya açılmış.",
+  "site/src/decisions.Say.unsaved: {count, plural, one {# row has} other {# rows have}} unsaved changes.": "{count, plural, one {# satırda} other {# satırda}} kaydedilmemiş değişiklik var.",
+  "text: Unsaved": "Kaydedilmedi",
+  "text: Discard changes": "Değişikliklerden vazgeç",
+  "text: Discard your unsaved changes?": "Kaydedilmemiş değişiklikleriniz silinsin mi?",
+  "text: Discard them": "Hepsini sil"
 }

@@ -37,9 +37,7 @@ view CollectionScreen(id: Text) at "/collections/{id}" in Shell {
         )}
       </p>
       if @me.is_buyer {
-        <DecisionForm id={id} standings={ranked.map(it => it.standing)}>
-          <RankingTable ranked={ranked} weeks={@shown.weeks} has_fields={true}/>
-        </DecisionForm>
+        <DecisionForm id={id} ranked={ranked} weeks={@shown.weeks}/>
       } else {
         <RankingTable ranked={ranked} weeks={@shown.weeks}/>
       }

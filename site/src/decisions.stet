@@ -1,24 +1,31 @@
 // Where a head buyer enters what became of a whole collection, in one save.
 import calls { CallError }
+import json { Json }
 import messages { translate }
+import storage
+import widgets/dialog
 import widgets/toasts
 import ../../share/garment { Pieces }
 import ../../share/weights { Outcome, PiecesSold, Sales }
-import ../../src/collections
+import ../../src/collections { RankedSample }
 import ../../src/outcomes { Change, Standing }
 import ./outcome_forms { digits }
 import ./outcome_words { describe }
+import ./ranking_table { RankingTable }
 
 table Say                | text: Literal? {
   decision(sample: Text) | `Decision on {sample}`
   made(sample: Text)     | `{sample}: pieces made`
   sold(sample: Text)     | `{sample}: pieces sold`
   changed(outcome: Text) | `This was changed meanwhile to “{outcome}”. Save again to replace that.`
+  unsaved(count: Int)    | `{count, plural, one {# row has} other {# rows have}} unsaved changes.`
 }
 
 Say is translated
 
-type Decision = undecided | in_production | not_made | sold
+pub type Decision = undecided | in_production | not_made | sold
+
+Decision is Json
 
 table decision_in(outcome: Outcome) -> Decision {
   :undecided     => :undecided
@@ -27,11 +34,33 @@ table decision_in(outcome: Outcome) -> Decision {
   :sold(_)       => :sold
 }
 
-// What one row's fields hold. The figures are only there for `:sold`.
-data Typed { decision: Decision, made: Pieces?, sold: PiecesSold? }
+// What one row's fields show. The figures are as they were typed, and only count for `:sold`.
+pub data Typed { decision: Decision, made: Text, sold: Text }
+
+Typed is Json
+
+fn Typed.of(outcome: Outcome) -> Typed {
+  sales: Sales? = if outcome is :sold(entered) { entered } else { none }
+  Typed { decision: decision_in(outcome), made: digits(sales?.made), sold: digits(sales?.sold) }
+}
+
+// A row that the buyer has changed, and how its sample stood as far as she knew.
+pub data Unsaved { typed: Typed, seen: Standing }
+
+Unsaved is Json
+
+// Whether the row reads just as it's saved. After Back, `shown` may be older than what she saw.
+fn Unsaved.is_settled_by(self, shown: Standing) -> Bool {
+  if shown.sample_id != @seen.sample_id or shown.revision < @seen.revision { return false }
+  saved = Typed.of(shown.outcome)
+  @typed.decision == saved.decision and (saved.decision is not :sold or @typed == saved)
+}
+
+// One row's fields, as the form reads them at a save.
+data Entered { decision: Decision, made: Pieces?, sold: PiecesSold? }
 
 // Returns none if the figures can't be right.
-fn Typed.outcome(self) -> Outcome? {
+fn Entered.outcome(self) -> Outcome? {
   match @decision {
     :undecided => Outcome.undecided
     :in_production => Outcome.in_production
@@ -44,42 +73,67 @@ fn Typed.outcome(self) -> Outcome? {
   }
 }
 
-// Its children draw a `DecisionFields` for each of the standings, in the same order.
-pub view DecisionForm(id: Text, standings: List<Standing>, children: view()) {
+pub view DecisionForm(id: Text, ranked: List<RankedSample>, weeks: Int) {
+  // By sample id. This area lasts as long as the tab, and no other account can read it.
+  live stored = storage.slot("decisions {id}", Map<Text, Unsaved>(), area: :session)
+  live unsaved = @stored.value
+  live standings = ranked.map(it => it.standing)
+
   // The screen follows other people's changes, but the buyer may not have noticed one. So a row is
   // compared with how it stood when they opened the screen, saved it or were told of a change.
-  var known = Map.of(standings, it => (it.sample_id, it))
-  var save_count = 0
+  var known = Map.of(ranked, it => (it.sample.id, it.standing))
 
-  fn save(rows: List<Typed>) {
+  live settled = @unsaved.values().filter(row => @standings.any(it => row.is_settled_by(it)))
+
+  // A row that reads as it's saved has nothing to lose, and goes back to following what's saved.
+  task forget_settled_rows {
+    run while not @settled.is_empty()
+
+    forget(@settled)
+  }
+
+  // A row that has been changed again, as during a slow save, is kept.
+  fn forget(done: List<Unsaved>) {
+    @stored.change(rows => rows.retain((_, row) => not done.has(row)))
+  }
+
+  fn change_row(sample_id: Text, typed: Typed) {
+    seen = @unsaved.get(sample_id)?.seen else @known[sample_id]
+    @known[sample_id] = seen  // in case the row is settled partway through a figure
+    @stored.change(rows => rows[sample_id] = Unsaved { typed, seen })
+  }
+
+  fn save(rows: List<Entered>) {
     var changes = List<Change>(), problems = List<CallError>()
     for i, row in rows {
+      seen = @unsaved.get(@standings[i].sample_id)?.seen else continue
       if row.outcome() is some(outcome) {
-        if outcome == standings[i].outcome { continue }
-        changes.push(Change { seen: @known[standings[i].sample_id], outcome })
+        changes.push(Change { seen, outcome })
       } else {
         problems.push(calls.invalid("You can't sell more than were made.", field: "rows[{i}].sold"))
       }
     }
 
     if not problems.is_empty() { fail calls.invalid_fields(problems) }
+    sent = @unsaved.values()
     saved = await Server.outcomes.record_all(id, changes) catch refusal {
       if refusal.code == "changed_elsewhere" { await mark_changed_rows(changes) }
       fail refusal
     }
 
     for standing in saved { @known[standing.sample_id] = standing }
-    @save_count += 1
+    forget(sent)
     toasts.show(translate("Your changes are saved."), kind: :success)
   }
 
   fn mark_changed_rows(changes: List<Change>) {
-    :closed(ranked) = (await Server.collections.get(id)).stage else return
+    :closed(latest) = (await Server.collections.get(id)).stage else return
     var problems = List<CallError>()
-    for i, row in ranked {
+    for i, row in latest {
       now = row.standing
       if changes.any(it => it.seen.sample_id == now.sample_id and it.seen != now) {
         @known[now.sample_id] = now
+        @stored.change(rows => if edit rows.get(now.sample_id) is some(hers) { hers.seen = now })
         problems.push(
           calls.invalid(say(:changed(describe(now.outcome))), field: "rows[{i}].decision")
         )
@@ -89,47 +143,74 @@ pub view DecisionForm(id: Text, standings: List<Standing>, children: view()) {
     if not problems.is_empty() { fail calls.invalid_fields(problems) }
   }
 
+  fn discard() {
+    is_sure = @unsaved.size == 1
+      or await dialog.confirm(
+        translate("Discard your unsaved changes?"),
+        accept: translate("Discard them"),
+        is_destructive: true,
+      )
+    if not is_sure { return }
+
+    for now in @standings.filter(it => @unsaved.has(it.sample_id)) { @known[now.sample_id] = now }
+    forget(@unsaved.values())
+  }
+
   // allow(unchecked-edit): each changed row carries what was seen, and the server checks that.
-  <form class="decisions" key={@save_count} on.submit={await save(form)}>
-    children()
-    <footer>
-      <span class="muted">
-        {translate(
-          "Sales can change their voters' weights from now on. No verdict or rank changes."
-        )}
-      </span>
+  <form class="decisions" data-never-store="" on.submit={await save(form)}>
+    <RankingTable
+      ranked={ranked}
+      weeks={weeks}
+      has_fields={true}
+      unsaved={@unsaved}
+      on.change={change_row(value.0, value.1)}
+    />
+    <p class="muted">
+      {translate("Sales can change their voters' weights from now on. No verdict or rank changes.")}
+    </p>
+    <footer class.has-changes={not @unsaved.is_empty()}>
       <button class="primary">{translate("Save changes")}</button>
+      if not @unsaved.is_empty() {
+        <b role="status">{say(:unsaved(@unsaved.size))}</b>
+        <button type="button" class="ghost end" on.click={await discard()}>
+          {translate("Discard changes")}
+        </button>
+      }
     </footer>
   </form>
 }
 
-// The fields follow what's saved until the buyer begins to change one of them.
-pub view DecisionFields(position: Int, name: Text, saved: Outcome) {
-  var began_with: Outcome? = none
-  var chosen: Decision? = none
-  live shown = @began_with else saved
-  live sales: Sales? = if @shown is :sold(entered) { entered } else { none }
+// The fields follow what's saved unless the buyer has changed the row.
+pub view DecisionFields(
+  position: Int,
+  name: Text,
+  saved: Outcome,
+  unsaved: Typed?,
+  on.change: Typed,
+) {
+  live shown = unsaved else Typed.of(saved)
 
-  <div class="decision" on.input={@began_with = @shown}>
+  <div class="decision">
     <select
       name="rows[{position}].decision"
       aria-label={say(:decision(name))}
-      value={decision_in(@shown).name}
-      on.change={@chosen = Decision.from_name(value)}
+      value={@shown.decision}
+      on.change={on.change(Typed { ..@shown, decision: value })}
     >
-      if @shown is :undecided { <option value="undecided">{describe(:undecided)}</option> }
+      if saved is :undecided { <option value="undecided">{describe(:undecided)}</option> }
       <option value="in_production">{describe(:in_production)}</option>
       <option value="not_made">{describe(:not_made)}</option>
       <option value="sold">{translate("Made and sold")}</option>
     </select>
-    if (@chosen else decision_in(@shown)) is :sold {
+    if @shown.decision is :sold {
       <label>
         {translate("Pieces made")}
         <input
           name="rows[{position}].made"
           aria-label={say(:made(name))}
           type="number"
-          value={digits(@sales?.made)}
+          value={@shown.made}
+          on.input={on.change(Typed { ..@shown, made: value })}
           required
         />
       </label>
@@ -139,10 +220,14 @@ pub view DecisionFields(position: Int, name: Text, saved: Outcome) {
           name="rows[{position}].sold"
           aria-label={say(:sold(name))}
           type="number"
-          value={digits(@sales?.sold)}
+          value={@shown.sold}
+          on.input={on.change(Typed { ..@shown, sold: value })}
           required
         />
       </label>
+    }
+    if unsaved is not none {
+      <span class="badge warning unsaved">{translate("Unsaved")}</span>
     }
   </div>
 }

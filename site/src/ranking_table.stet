@@ -4,7 +4,7 @@ import messages { translate }
 import extra/data_table { Query, column }
 import ../../share/ranking { Pick }
 import ../../src/collections { RankedSample }
-import ./decisions { DecisionFields }
+import ./decisions { DecisionFields, Typed, Unsaved }
 import ./garment_words
 import ./outcome_words { OutcomeBadge, describe }
 import ./picture { SampleLink }
@@ -15,7 +15,13 @@ data Row { position: Int, ranked: RankedSample }
 Row is fields.Fields
 
 // With `has_fields`, it's part of a head buyer's form, and each row can be changed.
-pub view RankingTable(ranked: List<RankedSample>, weeks: Int, has_fields: Bool = false) {
+pub view RankingTable(
+  ranked: List<RankedSample>,
+  weeks: Int,
+  has_fields: Bool = false,
+  unsaved: Map<Text, Unsaved> = Map(),
+  on.change: (Text, Typed),
+) {
   live for_all: List<data_table.Column> = [
     column("ranked.placing.rank", translate("Rank"), sortable: false),
     column("sample", translate("Sample"), cell_class: "card-top", has_data: false),
@@ -48,6 +54,8 @@ pub view RankingTable(ranked: List<RankedSample>, weeks: Int, has_fields: Bool =
           position={row.position}
           name={sample.garment.name}
           saved={outcome}
+          unsaved={unsaved.get(sample.id)?.typed}
+          on.change={on.change((sample.id, value))}
         />
         else => "{@table.cell_text(row, field)}"
       }
