@@ -1,3 +1,4 @@
+import test_server { NetworkMode }
 import test_tabs { css }
 import server/scenarios { TestClient, becomes_true, kill, start, wait }
 import ./account { joined }
@@ -123,5 +124,30 @@ test "the page speaks Turkish, down to its numbers and the server's refusals" {
     expect tab.is_visible("Bütün numunelere oy verdiniz.")
     tab.visit("/samples/yok")
     expect tab.is_visible("Bu numune geri çekilmiş ya da hiç var olmamış.")
+  })
+}
+
+// ## Quick presses on a slow connection
+
+test "the last of several quick presses on a sample is the vote" {
+  play(() => {
+    (hale, ali) = (head_buyer(), joined("Ali"))
+    _ = (opened(hale, "Coat"), opened(hale, "Skirt"))
+    tab = ali.open_tab("/")
+    slowly = each(:late_reply(1s), NetworkMode.late_request(1s))
+    for label in [
+      "Yes to Coat", "No to Coat", "Yes to Coat", "No to Skirt", "Yes to Skirt", "No to Skirt",
+    ] {
+      tab.set_network(slowly, optional: true)
+      tab.click(label)
+      wait(300ms)
+    }
+
+    wait(30s)
+    expect ali.send(Server.samples.list_open()).map(it => it.poll) == [
+      Poll { my_vote: Vote { choice: :yes }, turnout: 1 },
+      Poll { my_vote: Vote { choice: :no }, turnout: 1 },
+    ]
+    expect tab.texts(css("#open [aria-pressed=true]")) == ["Yes", "No"]
   })
 }
