@@ -151,3 +151,60 @@ test "the last of several quick presses on a sample is the vote" {
     expect tab.texts(css("#open [aria-pressed=true]")) == ["Yes", "No"]
   })
 }
+
+type Button = yes | no | take_back | save_reason
+type Link = good | slow_request | slow_reply | lost_request | lost_reply
+data Press { button: Button, link: Link, is_quick: Bool }
+type Presses = List<Press> where it.size <= 8
+
+table label_of(button: Button) -> Str {
+  :yes         => "Yes to Coat"
+  :no          => "No to Coat"
+  :take_back   => "Take back my vote"
+  :save_reason => "Save reason"
+}
+
+table mode_of(link: Link) -> NetworkMode {
+  :good         => :ok
+  :slow_request => :late_request(3s)
+  :slow_reply   => :late_reply(3s)
+  :lost_request => :lost_request(1)
+  :lost_reply   => :lost_reply(1)
+}
+
+// Ali has voted yes, and presses whichever of these buttons are on the sample's screen.
+fn play_out(presses: [Press]) {
+  play(() => {
+    (coat, ali) = (opened(head_buyer(), "Coat"), joined("Ali"))
+    vote(ali, coat, :yes)
+    tab = ali.open_tab("/samples/{coat}")
+    var last: Choice? = :yes
+    for press in presses {
+      if not tab.is_visible(label_of(press.button)) { continue }
+      tab.set_network(mode_of(press.link), optional: true)
+      tab.click(label_of(press.button))
+      if press.button is not :save_reason { last = Choice.from_name(press.button.name) }
+      wait(if press.is_quick { 300ms } else { 5s })
+    }
+
+    wait(1m)
+    expect poll(ali).my_vote?.choice == last and poll(ali).turnout == Int(last is not none)
+    expect tab.count(css(".yes[aria-pressed=true]")) == Int(last is some(:yes))
+    expect tab.count(css(".no[aria-pressed=true]")) == Int(last is some(:no))
+  })
+}
+
+test "the last press stands, whatever the network does to each" (presses: Presses) {
+  set_time_limit(5m)
+  play_out(presses)
+}
+
+// A scene is only given a few drawn inputs, unless the tests are thorough.
+test "that holds for any three quick presses while the first is held up" {
+  set_time_limit(5m)
+  play_out([
+    Press { button: each(Button.all), link: each(Link.slow_request, :slow_reply), is_quick: true },
+    Press { button: each(Button.yes, :no, :take_back), link: :slow_reply, is_quick: true },
+    Press { button: each(Button.yes, :no, :take_back), link: :slow_reply, is_quick: true },
+  ])
+}
