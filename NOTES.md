@@ -67,6 +67,8 @@ Keeping people's work:
 - A vote can be changed or taken back until the close. It may have a short reason, which is dropped
   if the vote changes sides. A call to give a reason, even an empty one, is refused if it would
   change the side.
+- The last press on a sample stands, however quickly it follows the others. Its button is dimmed until
+  it's saved. If it fails, that sample says so until the next press on it.
 - A verdict keeps the names that its voters and its closer had at the close, and each entry under
   "Who entered what" keeps the name that it was signed with. If today's name is different at all,
   both are shown, as in "Can (now Ali)". README.md gives the two limits of that.

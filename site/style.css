@@ -56,6 +56,8 @@ form > footer { align-items: center }
 .choices button { min-height: 2.75rem; border: 1px solid var(--input); background: var(--card); color: var(--side) }
 .choices button:hover { border-color: var(--side) }
 .choices button[aria-pressed=true] { border-color: var(--side); background: var(--side); color: var(--background) }
+.choices button.sending { border: 1px dashed var(--side); opacity: .6 }
+.choices > p { grid-column: 1 / -1; order: -1; margin: 0 }
 .with-icon { display: flex; gap: .5rem }
 .with-icon > svg { flex: none; margin-top: .15em }
 

@@ -152,6 +152,31 @@ test "the last of several quick presses on a sample is the vote" {
   })
 }
 
+test "a press that's on its way shows so, and one that fails is told though another is saved" {
+  play(() => {
+    (hale, ali) = (head_buyer(), joined("Ali"))
+    (coat, _) = (opened(hale, "Coat"), opened(hale, "Skirt"))
+    vote(ali, coat, :yes)
+    tab = ali.open_tab("/")
+    tab.set_network(:offline)
+    tab.click("No to Coat")
+    expect tab.texts(css("#open .sending")) == ["No"]
+    expect tab.texts(css("#open [aria-pressed=true]")) == ["Yes"]
+    wait(20s)
+    tab.click("Yes to Skirt")
+    wait(15s)
+    tab.set_network(:ok)
+    wait(1m)
+    expect tab.texts(css("#open [aria-pressed=true]")) == ["Yes", "Yes"]
+    expect tab.texts(css("#open li:has(.danger) h3")) == ["Coat"]
+      and tab.count(css(".sending")) == 0
+    tab.click("Coat")
+    expect tab.is_visible("Your last press wasn't saved.")
+    tab.click("No to Coat")
+    expect tab.count(css(".danger")) == 0 and poll(ali).my_vote == Vote { choice: :no }
+  })
+}
+
 type Button = yes | no | take_back | save_reason
 type Link = good | slow_request | slow_reply | lost_request | lost_reply
 data Press { button: Button, link: Link, is_quick: Bool }

@@ -453,5 +453,6 @@
   "text: Unsaved": "Kaydedilmedi",
   "text: Discard changes": "Değişikliklerden vazgeç",
   "text: Discard your unsaved changes?": "Kaydedilmemiş değişiklikleriniz silinsin mi?",
-  "text: Discard them": "Hepsini sil"
+  "text: Discard them": "Hepsini sil",
+  "text: Your last press wasn't saved.": "Son tıklamanız kaydedilmedi."
 }
