@@ -122,3 +122,34 @@ test "someone who picks a colleague's name is told so, in Turkish too" with scen
     expect tab.value("Adınız") == "CAN"
   })
 }
+
+const taken = "Someone else has that name. Add a surname or an initial."
+const not_allowed = "A name can only have letters, digits, spaces, full stops, hyphens and apostrophes, and needs at least one letter."
+
+test "a name that could pass for a colleague's is refused, for oneself or in an invitation"
+    with scenarios {
+  play(() => {
+    (hale, ali, ece) = (head_buyer(), joined("Ali"), joined("Ece"))
+    take_name(ali, "Ali Kaya")
+    refusals: List<(UserName, Text)> = [
+      ("AliKaya", taken), ("ali-kaya", taken), ("Ali Kaya.", taken), ("Ali Ka\u{200a}ya", taken),
+      ("Ali Kaya\u{2800}", not_allowed), ("Ali Kaya\u{fffc}", not_allowed),
+      ("Ali Kaya\u{fff9}", not_allowed), ("\u{202e}ayaK ilA", not_allowed),
+      ("\u{3164}", not_allowed), ("Can (now Ali)", not_allowed), ("Can (şimdi Ali)", not_allowed),
+      ("Can (you)", not_allowed),
+    ]
+    for (name, why) in refusals {
+      expect take_name(ece, name) fails e and e.message == why
+      expect hale.send(Server.people.invite(name, "new@example.com", :member)) fails e
+        and e.message == why
+    }
+
+    expect hale.send(Server.people.list()).map(it => it.name).sorted()
+      == ["Admin", "Ali Kaya", "Ece", "Hale"]
+    allowed: List<UserName> = [
+      "Ayşe-Nur Öztürk", "Ali K.", "Ali Kaya 2", "O'Neil", "O’Brien", "Мария",
+    ]
+    for name in allowed { expect take_name(ece, name) succeeds }
+    expect take_name(ali, "ALİ KAYA") succeeds
+  })
+}
