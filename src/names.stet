@@ -13,3 +13,36 @@ pub fn key(name: Str) -> Text {
   folded = unicode.name_key(unicode.nfkc(visible)).replace("i\u{307}", "i").replace("ı", "i")
   unicode.words(folded).join(" ")
 }
+
+// Whether this may be someone's new name. Anything else could hide in a name, reorder it, or copy
+// the words that a verdict puts after one, as in "Can (you)".
+pub fn is_allowed(name: Str) -> Bool {
+  var has_letter = false, follows_letter = false
+  for character in name.chars {
+    part = part_of_name(character)
+    if part is :invisible | :other or (part is :accent and not follows_letter) { return false }
+    follows_letter = part is :letter | :accent
+    has_letter = has_letter or part is :letter
+  }
+
+  has_letter
+}
+
+type Part = letter | accent | digit | separator | invisible | other
+
+fn part_of_name(character: Char) -> Part {
+  if unicode.is_default_ignorable(character) { return :invisible }
+  match character {
+    // Unicode calls these letters or marks, but they're drawn as blanks.
+    '\u{13441}' | '\u{13442}' | '\u{16fe4}' => :invisible
+    '.' | '-' | '\u{2010}' | '\u{2011}' => :separator
+    // Unicode calls the last few of these apostrophes letters too.
+    '\'' | '‘' | '’' | '\u{2b9}'..='\u{2bf}' => :separator
+    else => match unicode.category(character) {
+      :nonspacing_mark | :spacing_mark => :accent
+      :decimal_number => :digit
+      :space_separator => :separator
+      else => if unicode.is_letter(character) { :letter } else { :other }
+    }
+  }
+}

@@ -14,6 +14,10 @@ fn names_are_distinct(before: State, after: State) -> Bool {
   })
 }
 
+fn new_names_are_allowed(before: State, after: State) -> Bool {
+  after.names.all_changes(before.names, (_, _, now) => names.is_allowed(now else return true))
+}
+
 fn invitations_are_signed(before: State, after: State, tx: Tx) -> Bool {
   after.senders.all_changes(before.senders, (_, _, sender_id) => {
     is_buyer(tx) and (sender_id is none or sender_id == tx.user_id)

@@ -243,6 +243,12 @@ pub State is saved_state.Stored {
     )
     proved require kept_names
 
+    kept_plain = tx.keeps_rule(
+      "a new name has only letters, digits, spaces and a few marks",
+      new_names_are_allowed(before, after),
+    )
+    proved require kept_plain
+
     kept_senders = tx.keeps_rule(
       "only a head buyer sends an invitation, and never in someone else's name",
       invitations_are_signed(before, after, tx),

@@ -109,6 +109,13 @@ test "nobody is given a name that reads like someone else's" {
   expect broken_by(user, db => db.names.put("ali", each("Nur", "NUR "))) == rule
 }
 
+test "a new name has only letters, digits, spaces and a few marks" {
+  (rule, user) =
+    ("a new name has only letters, digits, spaces and a few marks", each("ali", "hale"))
+  expect broken_by(user, db => db.names.put("ali", "Ali O'Neil-Kaya 2.")) is none
+  expect broken_by(user, db => db.names.put("ali", each("Ali (you)", "2."))) == rule
+}
+
 test "only a head buyer sends an invitation, and never in someone else's name" {
   rule = "only a head buyer sends an invitation, and never in someone else's name"
   guest = each("selin", "derya")
