@@ -15,7 +15,10 @@ Who may do what:
 - One head buyer is trusted alone with sales and invitations, and may vote too. A verdict is only
   advice to them, and every figure that they enter stays on record.
 - Nobody is given a name that someone else has, even someone who's only invited or has left. Case,
-  spacing, invisible characters and the dot on an i don't make a name different.
+  spacing, punctuation, invisible characters and the dot on an i don't make a name different.
+- A new name has only letters of any alphabet, their accents, digits, spaces, full stops, hyphens and
+  apostrophes, with at least one letter that can be seen. Names that people already have, and those
+  that verdicts kept, stay as they are.
 
 Voting:
 1. The target is a number of pieces, and is set before anyone votes. Once a vote is open, nothing
@@ -117,6 +120,10 @@ Keeping people's work:
 - An invitation from before senders were saved ends when any head buyer or admin is disabled or
   demoted. Someone who is only invited to be one doesn't count, since they can't have sent it. Nor
   does anyone who lost access before senders were saved, which README.md has advice on.
+- A name from before those rules can be saved again as it is, or have its invitation sent again. Once
+  it's changed, it can't be taken back unless it meets them. Its symbols count as punctuation, so
+  "Ece 👗" keeps anyone else from being "Ece".
+- A new name can't have an invisible character at all, or an accent that isn't on a letter.
 - An admin who's added by ADMIN_EMAIL is called "Admin", or "Admin 2" and so on if that's taken.
 - A sample has one photo, which the page shrinks to 1,600 pixels. Without one, it gets a sketch.
 - A chosen photo shows on its own draft at once, as on its way or as failed. A failed one holds up no

@@ -5,6 +5,7 @@ import server/backend { Password, Session, User }
 import ../share/joining { anyone_may_join }
 import ./access
 import ./account_mail
+import ./names
 import ./roles { Role }
 import ./state { database, State }
 
@@ -33,9 +34,13 @@ pub fn name_now(db: State, user_id: Str, kept: Text?) -> Text? {
 }
 
 const name_is_taken = "Someone else has that name. Add a surname or an initial."
+const name_is_not_allowed = "A name can only have letters, digits, spaces, full stops, hyphens and apostrophes, and needs at least one letter."
 
-// A verdict shows its voters by name alone, so no two people may share one.
+// A verdict shows its voters by name alone, so no two people may share one. Anyone may keep the
+// name that they have, even if it couldn't be given today.
 pub fn set_name(edit db: State, user_id: Str, name: UserName) {
+  if db.names.get(user_id) == name { return }
+  if not names.is_allowed(name) { fail calls.invalid(name_is_not_allowed) }
   if not db.is_name_free(name, user_id) { fail calls.invalid(name_is_taken) }
   db.names.put(user_id, name)
 }
@@ -71,6 +76,7 @@ export mutation join(
   safe to repeat
 
   if not anyone_may_join { fail calls.forbidden("You need an invitation to join.") }
+  if not names.is_allowed(name) { fail calls.invalid(name_is_not_allowed) }
   account_mail.check_can_send()
   backend.sign_up_with_code(edit session, email, password, code, database, (draft, user) => {
     set_name(edit draft.state, user.id, name) catch _ { fail error.conflict(name_is_taken) }

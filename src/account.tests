@@ -123,6 +123,18 @@ test "someone who picks a colleague's name is told so, in Turkish too" with scen
   })
 }
 
+test "someone who picks a name that isn't allowed is told what is, in Turkish too"
+    with scenarios, test_tabs {
+  play(() => {
+    tab = joined("Can").open_tab("/account?lang=tr")
+    tab.type("Adınız", "Can (siz)")
+    tab.click("Adı değiştir")
+    expect tab.is_visible(
+      "Bir adda yalnızca harf, rakam, boşluk, nokta, kısa çizgi ve kesme işareti olabilir. En az bir harf gerekir."
+    )
+  })
+}
+
 const taken = "Someone else has that name. Add a surname or an initial."
 const not_allowed = "A name can only have letters, digits, spaces, full stops, hyphens and apostrophes, and needs at least one letter."
 

@@ -1,17 +1,31 @@
 // Telling people's names apart, since a name is all that a verdict shows of its voters.
 import unicode
 
-// Two names have the same key if they differ only in case, spacing, invisible characters or how a
-// letter is encoded.
+// Two names have the same key if they have the same letters, accents and digits in the same order,
+// whatever their case or encoding. A name from before `is_allowed` can hold anything.
 pub fn key(name: Str) -> Text {
   var visible = ""
   for character in name.chars {
-    if not unicode.is_default_ignorable(character) { visible.push_char(character) }
+    if part_of_name(character) is not :invisible { visible.push_char(character) }
   }
 
   // A capital I is an i in English and an ı in Turkish, so the dot can't tell two names apart.
-  folded = unicode.name_key(unicode.nfkc(visible)).replace("i\u{307}", "i").replace("ı", "i")
-  unicode.words(folded).join(" ")
+  folded = unicode.nfkd(unicode.name_key(unicode.nfkd(visible))).replace("ı", "i")
+  var kept = "", base: Char? = none
+  for character in folded.chars {
+    match part_of_name(character) {
+      :letter | :digit => {
+        kept.push_char(character)
+        base = character
+      }
+      :accent => if base is some(letter) and (letter, character) != ('i', '\u{307}') {
+        kept.push_char(character)
+      }
+      :separator | :invisible | :other => base = none
+    }
+  }
+
+  kept
 }
 
 // Whether this may be someone's new name. Anything else could hide in a name, reorder it, or copy

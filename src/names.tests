@@ -8,12 +8,39 @@ test "names that read alike have the same key" {
       "İp\u{200b}ek Işık\u{200e}",
       "I\u{307}pek Is\u{327}ık",
       "İ\u{ff50}ek Işık",
+      "İpekIşık",
+      "İpek-Işık.",
+      "ı\u{307}pek Işı\u{307}\u{307}k",
+      "İpek\u{2bc}Işık",
+      "İpek´Işık",
+      "İpek (Işık)\u{2800}\u{fffc}",
+      "İpek Işık\u{3164}\u{13441}",
     )
   )
 }
 
 test "names that read differently don't" {
   expect key("İpek Işık") != key(each("İpek", "İpek Işık 2", "İpek A. Işık", "İpek Isık"))
+}
+
+test is_allowed {
+  "Ays\u{327}e"     => true
+  "प्रिया शर्मा"      => true
+  "李 明"           => true
+  "O\u{2bc}Neil"    => true
+  "Ali\u{a0}Kaya"   => true
+  "2"               => false
+  "-. '"            => false
+  "\u{2bc}"         => false
+  "\u{301}Ali"      => false
+  "Ali \u{301}Kaya" => false
+  "Ali\u{20dd}"     => false
+  "Ali\u{3164}"     => false
+  "Ali\u{fe0f}"     => false
+  "\u{13441}"       => false
+  "Ali\nKaya"       => false
+  "Ali, Can"        => false
+  "Ali 👗"          => false
 }
 
 test "no space, punctuation or invisible character in all of Unicode makes a name different" {

@@ -10,6 +10,7 @@ import server/password_reset
 import ./account
 import ./account { UserName }
 import ./account_mail
+import ./names
 import ./roles
 import ./roles { Role }
 import ./state { database, State }
@@ -30,10 +31,10 @@ pub fn add_first_admin() {
 
 // An earlier admin may still be called "Admin", and that mustn't keep a new one out.
 fn admin_name(db: State, admin_id: Str) -> UserName {
-  claim db.is_name_free(result, admin_id)
+  claim names.is_allowed(result) and db.is_name_free(result, admin_id)
 
   var name: UserName = "Admin", number = 1
-  while not db.is_name_free(name, admin_id) {
+  while not (names.is_allowed(name) and db.is_name_free(name, admin_id)) {
     number += 1
     name = UserName.of("Admin {number}") else panic("that's short enough")
   }

@@ -93,6 +93,7 @@ fn try_collections(caller: TestClient, id: Text, edit reasons: Set<Text>) {
 
 fn try_people(caller: TestClient, id: Text, edit reasons: Set<Text>) {
   attempt(caller, Server.account.rename(Edit.of("Ali", "Hale")), edit reasons)
+  attempt(caller, Server.account.rename(Edit.of("Ali", "Ali (you)")), edit reasons)
   attempt(caller, Server.account.change_password("a-wrong-one", "a-new-password"), edit reasons)
   attempt(caller, Server.reset.set_password(id, "a-new-password"), edit reasons)
   for address in ["no address", address_of("Ali"), address_of("Ece")] {

@@ -1,16 +1,20 @@
 #!/usr/bin/env python3
-"""Starts the built server on data that its first release wrote, which saved no senders or names.
+"""Starts the built server on data that earlier releases wrote.
 
-first_release.tar.gz is that release's data folder, from commit 29f6f32, after these steps. Admin
+first_release.tar.gz is from commit 29f6f32, which saved no senders or names, after these steps. Admin
 invited Hale as a head buyer, and Ali, Can and Ece as team members, who all joined. Ali voted yes
 and Can no on Coat, whose target was 100, and Hale closed the vote and entered 60 sold of 60. They
 voted the same way on Skirt, whose verdict was no, 4 to 6. Admin invited Nur, who hasn't joined.
+
+free_names.tar.gz is from commit a9d509e, when a name could hold anything. Hale is a head buyer, and
+Ali, Can and Ece are called "Ali Kaya", "AliKaya" and "Ece (tasarım)". Those three voted yes on Coat,
+which has closed. Hale invited "Nur (depo)", who hasn't joined.
 """
 import os, subprocess, tempfile
 
 from built_server import Server, check, signed_in
 
-OLD_DATA = os.path.join(os.path.dirname(os.path.abspath(__file__)), "first_release.tar.gz")
+HERE = os.path.dirname(os.path.abspath(__file__))
 
 
 def person(name):
@@ -95,7 +99,41 @@ def an_old_invitation_that_is_sent_again_has_a_sender():
     check(waiting(admin), dict(Nur="Admin"))
 
 
-for case in [
+def old_names_stay_and_their_owners_can_vote():
+    hale, names = person("Hale"), ["Ali Kaya", "AliKaya", "Ece (tasarım)"]
+    draft = hale.call("drafts/add", garment=dict(name="Skirt", price=900, target=100))
+    id = hale.call("samples/open_vote", seen=hale.call("drafts/get", id=draft))
+    for voter in ["Ali", "Can", "Ece"]:
+        person(voter).call("voting/cast", id=id, choice="no")
+    hale.call("verdicts/close", id=id)
+    for sample in ["Coat", "Skirt"]:
+        check(sorted(vote["name"] for vote in review(hale, sample)["verdict"]["votes"]), names)
+
+    person("Ece").call("account/rename", change=dict(was=names[2], now=names[2]))
+    hale.call("people/invite", name="Nur (depo)", email="nur@example.com", role="member")
+
+
+def old_names_are_taken_and_cannot_be_given_again():
+    hale, can = person("Hale"), person("Can")
+    hale.call("people/invite", name="Deniz", email="deniz@example.com", role="member")
+    hale.is_refused("Someone else has", "people/invite", name="Ece Tasarım", email="new@example.com", role="member")
+    can.call("account/rename", change=dict(was="AliKaya", now="Ali Demir"))
+    can.is_refused("Someone else has", "account/rename", change=dict(was="Ali Demir", now="AliKaya"))
+
+
+def run(old_data, cases):
+    for case in cases:
+        with tempfile.TemporaryDirectory() as folder:
+            subprocess.run(["tar", "-xzf", os.path.join(HERE, old_data), "-C", folder], check=True)
+            server = Server(folder)
+            try:
+                server.start()
+                case()
+            finally:
+                server.kill()
+
+
+run("first_release.tar.gz", [
     an_old_run_that_sold_out_moves_no_weight_and_no_verdict,
     old_verdicts_and_entries_show_todays_names,
     old_samples_are_in_no_collection_and_a_new_one_is_ranked,
@@ -103,12 +141,5 @@ for case in [
     an_old_invitation_ends_when_a_head_buyer_is_disabled,
     an_old_invitation_ends_when_an_admin_is_demoted,
     an_old_invitation_that_is_sent_again_has_a_sender,
-]:
-    with tempfile.TemporaryDirectory() as folder:
-        subprocess.run(["tar", "-xzf", OLD_DATA, "-C", folder], check=True)
-        server = Server(folder)
-        try:
-            server.start()
-            case()
-        finally:
-            server.kill()
+])
+run("free_names.tar.gz", [old_names_stay_and_their_owners_can_vote, old_names_are_taken_and_cannot_be_given_again])

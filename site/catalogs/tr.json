@@ -454,5 +454,6 @@
   "text: Discard changes": "Değişikliklerden vazgeç",
   "text: Discard your unsaved changes?": "Kaydedilmemiş değişiklikleriniz silinsin mi?",
   "text: Discard them": "Hepsini sil",
-  "text: Your last press wasn't saved.": "Son tıklamanız kaydedilmedi."
+  "text: Your last press wasn't saved.": "Son tıklamanız kaydedilmedi.",
+  "text: A name can only have letters, digits, spaces, full stops, hyphens and apostrophes, and needs at least one letter.": "Bir adda yalnızca harf, rakam, boşluk, nokta, kısa çizgi ve kesme işareti olabilir. En az bir harf gerekir."
 }
