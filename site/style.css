@@ -23,6 +23,7 @@ h2 { font: 500 1.35rem/1.25 var(--font-heading) }
 /* A sample's picture, and a screen that has one beside its details */
 .picture { position: relative; aspect-ratio: 5 / 6; overflow: hidden; border-radius: var(--radius); background: var(--backdrop) }
 .picture > img { display: block; width: 100%; height: 100%; object-fit: contain }
+.uploads [data-stage=failed] > :not(img, button) { flex: 1 1 18rem }
 .list .picture { flex: none; width: 3rem }
 .sketch { display: block; width: 100%; height: 100%; fill: none; stroke: #2a2622; stroke-width: 1.1; stroke-linejoin: round; stroke-linecap: round }
 .sketch .seams { stroke-width: .8; opacity: .6 }
