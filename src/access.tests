@@ -237,7 +237,8 @@ fn add_samples(buyer: TestClient, voter: TestClient, name: garment.Name) {
   buyer.send(Server.drafts.delete(calls.Seen.of(spare)))
 
   plan = buyer.send(Server.plans.get(planned(buyer, [name, name])))
-  _ = buyer.send(updating(plan.id, places: 1))
+  _ = buyer.send(updating(plan.id, unticked: plan.plan.draft_ids))
+  _ = buyer.send(updating(plan.id, places: 1, ticked: plan.plan.draft_ids))
   buyer.send(Server.plans.delete(seen_plan(buyer, planned(buyer, [name]))))
   for id in opened_summer(buyer, [name, name]).samples { vote(voter, id, :yes) }
 

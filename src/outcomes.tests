@@ -624,6 +624,22 @@ test "a row whose save went through unanswered isn't offered again later" {
   })
 }
 
+test "sixty unsaved rows all come back, each in its own place" {
+  set_time_limit(5m)
+  play(() => {
+    hale = head_buyer()
+    names = List.filled_by(60, i => Name.of("No. {i + 1}") else panic("that's short"))
+    summer = closed_summer(hale, 60, names.map(name => (name, [copy hale], [])))
+    tab = hale.open_tab("/collections/{summer.id}")
+    for i, name in names { type_sales(tab, name, "{i}", "200") }
+    tab.click("No. 60")
+    tab.click("Collection: Summer")
+    expect tab.is_visible("60 rows have unsaved changes.")
+    tab.click("Save changes")
+    expect outcomes_of(hale, summer.samples) == List.filled_by(60, i => sold(i))
+  })
+}
+
 // What can happen to two rows of a collection's screen. Dress begins with 150 sold.
 type Piece = dress | coat
 type Entry = in_production | not_made | sold_150 | sold_160
