@@ -74,7 +74,7 @@ Keeping people's work:
   it's saved. If it fails, that sample says so until the next press on it.
 - A verdict keeps the names that its voters and its closer had at the close, and each entry under
   "Who entered what" keeps the name that it was signed with. If today's name is different at all,
-  both are shown, as in "Can (now Ali)". README.md gives the two limits of that.
+  both are shown, as in "Can (now Ali)". README.md gives the limits of that.
 - Equal weight on both sides is a tie, which is neither a yes nor a no.
 - A vote that nobody has voted in can't be closed, only withdrawn. Nor can its collection, and the
   buyer is told which samples have no votes.
@@ -97,8 +97,8 @@ Keeping people's work:
   the screen was opened, or since the earlier visit on which she changed the row. The mark says what
   it's now, and saving again replaces that.
 - Changed rows are shown as unsaved, and stay in that tab through links, Back and reloads until they're
-  saved or discarded. Discarding several asks first. Signing out or closing the tab drops them. A row
-  that comes to read just as it's saved is no longer unsaved.
+  saved or discarded. Discarding several asks first. A row that comes to read just as it's saved is
+  no longer unsaved.
 - The Desk lists a closed collection, as "Closed", while any of its samples is waiting for a decision
   or sales. Those come after the open ones, with the earliest close first.
 - "Try again" makes an ordinary draft with the sample's details, target and photo, outside any
@@ -120,9 +120,9 @@ Keeping people's work:
 - An invitation from before senders were saved ends when any head buyer or admin is disabled or
   demoted. Someone who is only invited to be one doesn't count, since they can't have sent it. Nor
   does anyone who lost access before senders were saved, which README.md has advice on.
-- A name from before those rules can be saved again as it is, or have its invitation sent again. Once
-  it's changed, it can't be taken back unless it meets them. Its symbols count as punctuation, so
-  "Ece 👗" keeps anyone else from being "Ece".
+- An old name that couldn't be given today can be saved again as it is, or have its invitation sent
+  again. Once it's changed, it can't be taken back. Its symbols count as punctuation, so "Ece 👗"
+  keeps anyone else from being "Ece".
 - A new name can't have an invisible character at all, or an accent that isn't on a letter.
 - An admin who's added by ADMIN_EMAIL is called "Admin", or "Admin 2" and so on if that's taken.
 - A sample has one photo, which the page shrinks to 1,600 pixels. Without one, it gets a sketch.

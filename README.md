@@ -8,13 +8,19 @@ A fashion team votes yes or no on sample garments, and each person's vote grows 
 
 Open http://127.0.0.1:8081 and sign in with those. Invite the team under People, and add a sample or a collection under Desk. `stet run` prints each invitation in place of mailing it. Without those two settings the server still starts, but nobody can sign in until it has been given them once. Admins can demote or disable each other.
 
-A verdict keeps the names that people had at the close, with two limits. Verdicts and entries from before names were kept go on showing today's names. And a name may use lookalike letters from another alphabet, so it can look like a colleague's.
-
 Back up the data before you upgrade. Old data opens, but an earlier release refuses data that has something it doesn't know, such as a collection or a sample that was tried again.
 
 If you upgrade from a release that didn't save who sent each invitation, look under People for anyone who is "Invited" with no sender, and withdraw the invitation or send it again. Its sender may have lost access before the upgrade, and nothing recorded that. So it works until its link expires, or the next head buyer or admin is disabled or demoted.
 
 `stet prove --thorough` and `stet test --thorough --scripts` check it. The tests need Node 22.15 or later, Python 3.9 or later, and Chromium.
+
+## Limits
+- A name may use lookalike letters, such as those of another alphabet, so it can look like a colleague's. Names from before the rules for new ones stay as they are, even two that read alike.
+- A verdict keeps the names that people had at the close, but verdicts and entries from before names were kept go on showing today's names.
+- If the mail relay refuses an invitation, that shows only in the server's log. People still lists the person as "Invited".
+- Someone who has joined stays when their inviter is disabled, and People doesn't show who invited them.
+- Verdicts doesn't remember its sort order.
+- A photo or a vote that hasn't been saved is only in its tab, and a reload drops it. A collection's unsaved decisions last through a reload, but not a closed tab or a sign-out.
 
 ## What's proved
 For every change that the server can save (`State.rules` in src/state.stet, which no change may skip):
@@ -25,7 +31,7 @@ For every change that the server can save (`State.rules` in src/state.stet, whic
 - A new verdict keeps the names that its voters and its closer had at the close, and a new entry keeps the name of whoever entered it.
 - A verdict is never changed or removed, whatever sells later and whoever is renamed.
 - Only a head buyer or an admin prepares, opens, withdraws or closes a vote, or enters sales. Sales come only after the close, each entry is signed and dated, and a correction leaves the earlier figures on record.
-- Nobody is given a name that someone else has. Which spellings count as the same name is only tested, and some that look the same get through (REVIEWS.md).
+- Nobody is given a name that someone else has, or a new one that the check of its characters refuses. Which spellings count as the same name, and which characters pass that check, are only tested.
 - An invitation is never recorded in the name of anyone but the head buyer or admin who sent it. That its sender is recorded at all, and that it ends when they lose access, is only tested.
 - Only a head buyer or an admin prepares, opens, withdraws or closes a collection. A draft is in one at most, and only while that's being prepared.
 - A collection's votes all open at once, and no sample joins it later. From then on its name, places and period are fixed. Withdrawing it leaves none of its samples open.
@@ -39,6 +45,7 @@ That the main actions work (claims on each mutation):
 - Giving a reason never changes your side, and a call to give one that's refused saves nothing.
 - Voting on a sample, opening, withdrawing or closing it, or entering its sales leaves every other sample's votes, verdict and sales alone.
 - A draft in a collection can't be opened alone, and a sample that's withdrawn alone becomes a draft in no collection.
+- Saving a collection changes no draft but those that the page says were ticked or unticked, and never takes one from another collection. If it's accepted, the ticked ones are in and the other unticked ones are out.
 - A collection only opens if the buyer saw at least two drafts in it. It has the name, places and period that they saw, and each of those drafts' details and target. That it has exactly one sample for each draft is only tested.
 - A head buyer can close an open collection just when each of its samples has a vote. Opening, withdrawing or closing it leaves every other sample's votes, verdict and sales alone.
 - A collection's decisions and sales are saved whole or not at all, and no other sample gets an entry. The save is refused if a row's outcome isn't the one that the page says the buyer saw.
@@ -65,7 +72,7 @@ About hidden votes (src/privacy.stet, and the claims in src/main.stet):
 - For every route, including any added later, the compiler checks that other people's ballots are only listed, looked up or opened to close a vote and to check a change against the rules. That doesn't cover a new function in src/state.stet or its two parts, which can reach the table itself. Nor does it cover a new route in src/verdicts.stet that closes a copy of the data, or one that runs the rules on a guessed verdict.
 
 ### Where the proofs stop
-- They cover what the server does with a request, and the reply that it works out. Delivering those, and all that the page sends and shows, is only tested. That includes what the page says the buyer saw or changed, where REVIEWS.md has a known bug.
+- They cover what the server does with a request, and the reply that it works out. Delivering those, and all that the page sends and shows, is only tested. That includes what the page says the buyer saw or changed.
 - Which roles count as a head buyer is only tested. So is that a photo stays with its sample when a vote is opened or withdrawn.
 - They take Stet's store and sign-in on trust, including who made each request. They don't cover a call that panics, a full disk, or how long a reply takes.
 - The rules are about this build's changes. Rows from a backup or another build aren't checked again.
@@ -77,11 +84,13 @@ About hidden votes (src/privacy.stet, and the claims in src/main.stet):
 ## What's only tested
 - All that the page shows, including the history, its chart and each way of counting's track record.
 - Editing drafts, photos, accounts and invitations, that a reason is saved as it was typed, and the order of the desk. So is that the list of open samples is whole, with the right turnout.
-- Preparing, changing and deleting a collection, and that a draft can't be taken from another one. So is that a valid opening, withdrawal or save of rows is accepted, that an opening has no sample or photo that the buyer didn't see, and that a withdrawn collection's drafts keep their photos.
+- That a chosen photo, decision or vote is saved or shown as unsaved, and that a collection's form sends just the boxes that were changed. src/photos.tests, outcomes.tests, voting.tests and plans.tests each compare the page with a plain model, over drawn steps.
+- That spaces, punctuation and invisible characters don't make a name different. src/names.tests tries every one that Unicode lists.
+- Preparing and deleting a collection, changing its name, places and period, and that a new one can't take a draft from another. So is that a valid opening, withdrawal or save of rows is accepted, that an opening has no sample or photo that the buyer didn't see, and that a withdrawn collection's drafts keep their photos.
 - That deleting a try's draft lets its sample be tried again, and that a sample keeps its photo whatever becomes of the draft that shares it.
 - Which samples a refused close names, the list of closed collections, which of them the Desk shows, and which rows the page sends and marks.
 - That nobody gets in by an invitation whose sender has since been disabled or demoted. src/people.tests compares every mailed link with a model, over drawn steps. The compiler checks that no other route calls the library to invite, demote or disable someone.
-- That old data still opens, and is treated as NOTES.md says. test/upgrade.py starts the built server on a data folder that the first release wrote.
+- That old data still opens, and is treated as NOTES.md says. test/upgrade.py starts the built server on data folders that two earlier releases wrote.
 - That no mutation or other route tells who has voted, which way or why, or that there's a draft or a collection in preparation. src/access.tests plays each secret in two worlds and compares the replies. It also tests that strangers, photos and accounts are kept apart.
 - That refusals are in Turkish too, for those that src/routes.tests provokes.
 - Stale screens, races, lost replies, crashes and restarts.
@@ -93,7 +102,7 @@ The turnout itself can tell who has voted, as when everyone has, or when someone
 ## Finding your way
 - share/ has the sums, which both sides use. src/ is the server: start at state.stet, its parts rules.stet and ballots.stet, and access.stet. A collection is a *plan* while it's being prepared. site/ is the page, which starts in site/src/app.stet.
 - After changing the page's words, run `stet build`, and translate what site/tmp/tr.missing.json lists into site/catalogs/tr.json.
-- The page uses Stet's look, data_table, zoomable, uploads, icons, dialog, menus and toasts. It leaves out tabs, since each screen has its own address, and shortcuts, since a stray key shouldn't cast a vote. A collection's drafts are ticked in a list, and not typed into combobox's MultiSelect, since buyers pick dozens by their pictures. The ranking has ordinary fields in its rows, and not data_table's grid, since they're saved together and have to work as cards on a phone. The chart and the bars are plain SVG, as Stet has no part for them.
+- The page uses Stet's look, data_table, zoomable, uploads, icons, dialog, menus and toasts. It leaves out tabs, since each screen has its own address, and shortcuts, since a stray key shouldn't cast a vote. A collection's drafts are ticked in a list, and not typed into combobox's MultiSelect, since buyers pick dozens by their pictures. The ranking has ordinary fields in its rows, and not data_table's grid, since they're saved together and have to work as cards on a phone. Its unsaved rows are in a storage slot, and not drafts.Autosave, whose form would stop a save over a colleague's change to another row. The chart and the bars are plain SVG, as Stet has no part for them.
 
 ## Putting it online
 Stet's pages are experimental.

@@ -1,5 +1,8 @@
 # Reviews
 
+The three bugs below have since been fixed. So have the unsaved decisions, the dropped last press and
+names that copy the page's words. README.md's Limits has those of the rest that the owner chose to keep.
+
 ## 2027-01-09, second review, at bb5145a
 I read the server and the page, and ran the built program through Chromium, looking where the first
 review didn't. I found one new bug. No code has changed since that review, so its two are still open.
