@@ -3,18 +3,20 @@ import server/request_search
 import server/scenarios { TestClient, anonymous }
 import server/two_worlds
 import ../share/garment
-import ./account { address_of, joined, signed_in }
-import ./collections { opened_summer }
-import ./drafts { dress, head_buyer }
+import ./account
+import ./drafts
+import ./helpers {
+  address_of, changing, dress, enter, explaining, head_buyer, id_of, invited, joined, opened,
+  opened_summer, planned, seen_plan, setting_photo, signed_in, sold, summer, updating, vote,
+  voted_on,
+}
 import ./main { play }
-import ./outcomes { Change, Standing, changing, enter, sold, voted_on }
-import ./people { id_of, invited }
-import ./photos { setting_photo }
-import ./plans { planned, seen_plan, summer, updating }
-import ./samples { opened }
-import ./voting { explaining, vote }
-import ./verdicts
+import ./outcomes { Change, Standing }
+import ./people
+import ./photos
 import ./tries
+import ./verdicts
+import ./voting
 
 // This fails if a user can see or change what's another's, or use what's only for staff. It finds
 // each export by itself, so whatever the whole team is meant to share is listed here.

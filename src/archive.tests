@@ -1,12 +1,7 @@
 import test_tabs { css }
 import server/scenarios { TestClient, wait }
-import ./account { joined }
-import ./drafts { head_buyer }
-import ./history { column }
+import ./helpers { column, enter, head_buyer, joined, opened, sold, vote, voted_on }
 import ./main { play }
-import ./outcomes { enter, sold, voted_on }
-import ./samples { opened }
-import ./voting { vote }
 import ./verdicts
 
 with scenarios, test_tabs

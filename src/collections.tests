@@ -1,82 +1,19 @@
 import calls { Edit }
 import tasks
-import test_tabs { BrowserTab, css }
+import test_tabs { css }
 import server/scenarios { TestClient, becomes_true }
-import ../share/garment { Garment, Name }
-import ./account { joined, signed_in }
-import ./drafts { dress, head_buyer }
-import ./history { column }
+import ../share/garment { Garment }
+import ./drafts
+import ./helpers {
+  Team, closed_summer, column, dress, enter, head_buyer, joined, new_team, open_plan, opened,
+  opened_summer, planned, ranking_on, review_of, seen_plan, setting_photo, signed_in, sold, summer,
+  team_with_a_past, the_summer_of, updating, verdict_on, vote, voted_on,
+}
 import ./main { play }
-import ./outcomes { enter, sold, voted_on }
-import ./photos { setting_photo }
-import ./plans { planned, seen_plan, summer, updating }
-import ./samples { opened }
-import ./verdicts { review_of, verdict_on }
-import ./voting { vote }
+import ./verdicts
+import ./voting
 
 with scenarios, test_tabs
-
-// An open collection's id, and those of its samples.
-pub data Opened { id: Text, samples: List<Text> }
-
-// Puts Summer to the vote, with a new sample of each name.
-pub fn opened_summer(buyer: TestClient, names: List<Name>, places: Places = 2) -> Opened {
-  open_plan(buyer, planned(buyer, names, places))
-}
-
-pub data Team { hale: TestClient, ali: TestClient, can: TestClient, ece: TestClient }
-
-pub fn new_team() -> Team {
-  Team { hale: head_buyer(), ali: joined("Ali"), can: joined("Can"), ece: joined("Ece") }
-}
-
-// Ali weighs seven, Can and Ece three, and Hale five.
-pub fn team_with_a_past() -> Team {
-  team = new_team()
-  for _ in 0..2 {
-    enter(team.hale, voted_on(team.hale, "Earlier", [team.ali], [team.can, team.ece]), sold(150))
-  }
-
-  team
-}
-
-// Has a whole vote on Summer. Each sample is its name, who says yes and who says no.
-pub fn closed_summer(
-  buyer: TestClient,
-  places: Places,
-  ballots: List<(Name, List<TestClient>, List<TestClient>)>,
-) -> Opened {
-  open = opened_summer(buyer, ballots.map(it => it.0), places)
-  for i, (_, yes, no) in ballots {
-    for voter in yes { vote(voter, open.samples[i], :yes) }
-    for voter in no { vote(voter, open.samples[i], :no) }
-  }
-
-  buyer.send(Server.verdicts.close_collection(open.id))
-  open
-}
-
-pub fn the_summer_of(team: Team, places: Places = 2) -> Opened {
-  Team { hale, ali, can, ece } = team
-  closed_summer(hale, places, [
-    ("Dress", [ali, can], [ece]),
-    ("Coat", [ali], [can, ece]),
-    ("Skirt", [can, ece], [ali]),
-    ("Tee", [can, ece], []),
-    ("Blouse", [], [ali, can, ece]),
-  ])
-}
-
-// Each row's rank, name, pick, weighted verdict, plain count and plain rank.
-pub fn ranking_on(tab: BrowserTab) -> List<Text> {
-  tab.texts(css("#ranking tbody tr > :nth-child(-n+6)")).chunks(6).map(row => row.join(" | "))
-}
-
-pub fn open_plan(buyer: TestClient, plan_id: Text) -> Opened {
-  id = buyer.send(Server.collections.open_votes(seen_plan(buyer, plan_id)))
-  own = buyer.send(Server.samples.list_open()).filter(it => it.collection?.id == id)
-  Opened { id, samples: own.map(it => it.sample.id) }
-}
 
 fn open_names(viewer: TestClient) -> List<Text> {
   viewer.send(Server.samples.list_open()).map(it => Text(it.sample.garment.name))

@@ -1,15 +1,9 @@
 import test_tabs { BrowserTab, css }
-import server/scenarios { TestClient, anonymous }
-import ../share/garment { Name, Pieces }
-import ./account { joined, signed_in }
+import server/scenarios { anonymous }
+import ./helpers { dress, head_buyer, joined, signed_in }
 import ./main { play }
-import ./people { invited }
 
 with scenarios, test_tabs
-
-pub fn head_buyer() -> TestClient { invited("Hale", :buyer).0 }
-
-pub fn dress(name: Name, target: Pieces = 100) -> Garment { Garment { name, price: 900, target } }
 
 fn fill_in(tab: BrowserTab, target: Str) {
   tab.type("Name", "Linen coat")

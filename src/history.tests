@@ -1,19 +1,9 @@
-import test_tabs { BrowserTab, css }
+import test_tabs { css }
 import server/scenarios { becomes_true, wait }
-import ./account { joined }
-import ./drafts { head_buyer }
+import ./helpers { column, enter, head_buyer, joined, opened, sold, verdict_on, vote, voted_on }
 import ./main { play }
-import ./outcomes { enter, sold, voted_on }
-import ./samples { opened }
-import ./verdicts { verdict_on }
-import ./voting { vote }
 
 with scenarios, test_tabs
-
-// Reads a table's column from top to bottom. The first is 1.
-pub fn column(tab: BrowserTab, number: Int) -> List<Text> {
-  tab.texts(css("tbody tr > :nth-child({number})"))
-}
 
 test "a newcomer weighs five, and has no history" {
   play(() => {

@@ -3,36 +3,17 @@ import test_tabs { BrowserTab, css }
 import server/scenarios { TestClient, becomes_true, kill, start, wait }
 import ../share/garment { Name }
 import ../share/votes { Tally }
-import ../share/weights { PiecesSold, Sales }
-import ./account { joined, sign_in_by_form, signed_in }
-import ./collections { closed_summer, opened_summer, ranking_on, team_with_a_past, the_summer_of }
-import ./drafts { head_buyer }
-import ./history { column }
+import ../share/weights { Sales }
+import ./helpers {
+  changing, closed_summer, column, enter, head_buyer, joined, opened, opened_summer, ranking_on,
+  review_of, sign_in_by_form, signed_in, sold, team_with_a_past, the_summer_of, verdict_on, vote,
+  voted_on,
+}
+import ./history
 import ./main { play }
-import ./samples { opened }
-import ./verdicts { review_of, verdict_on }
-import ./voting { vote }
+import ./verdicts
 
 with scenarios, test_tabs
-
-// Holds a whole vote on a sample whose target is 100, and returns its id.
-pub fn voted_on(buyer: TestClient, name: Name, yes: [TestClient], no: [TestClient]) -> Text {
-  id = opened(buyer, name, 100)
-  for voter in yes { vote(voter, id, :yes) }
-  for voter in no { vote(voter, id, :no) }
-  buyer.send(Server.verdicts.close(id))
-  id
-}
-
-pub fn enter(buyer: TestClient, id: Text, outcome: Outcome) {
-  buyer.send(Server.outcomes.record(Seen.of(review_of(buyer, id).standing), outcome))
-}
-
-pub fn changing(buyer: TestClient, id: Text, outcome: Outcome) -> Change {
-  Change { seen: review_of(buyer, id).standing, outcome }
-}
-
-pub fn sold(count: PiecesSold) -> Outcome { :sold(Sales { made: 200, sold: count }) }
 
 test "sales move the weights in the next verdict, and unmade samples don't" {
   play(() => {

@@ -1,26 +1,13 @@
 import tasks
 import test_tabs { css, open_tab }
 import server/scenarios { TestClient, anonymous, checkpoint, kill, start, wait }
-import ./account { address_of, mailed_code, signed_in }
-import ./history { column }
+import ./helpers {
+  address_of, column, follow_link, id_of, invited, mailed_code, send_invitation, signed_in,
+}
 import ./main { play }
 import ./people
 import ./reset
 import ./roles { Role }
-
-// Returns someone whom the admin has invited, and their account's id.
-pub fn invited(name: Str, role: Role = :member) -> (TestClient, Text) {
-  admin = signed_in("admin")
-  follow(send_invitation(admin, name, role))
-  (signed_in(name), id_of(admin, name))
-}
-
-// Returns the code in the link that's mailed.
-fn send_invitation(sender: TestClient, name: Str, role: Role = :member) -> Text {
-  since = checkpoint()
-  sender.send(Server.people.invite(name, address_of(name), role))
-  mailed_code(name, since)
-}
 
 fn forgot_password(name: Str) -> Text {
   wait(11m, jumps: 2)  // An address is mailed at most one link in ten minutes.
@@ -29,12 +16,8 @@ fn forgot_password(name: Str) -> Text {
   mailed_code(name, since)
 }
 
-fn follow(code: Text) {
-  anonymous().send(Server.reset.set_password(code, "a-password"))
-}
-
 fn lets_in(code: Text) -> Bool {
-  _ = follow(code) catch refusal {
+  _ = follow_link(code) catch refusal {
     expect refusal.code == "bad-link"
     return false
   }
@@ -44,11 +27,6 @@ fn lets_in(code: Text) -> Bool {
 
 fn names_listed(staff: TestClient) -> List<Text> {
   staff.send(Server.people.list()).map(it => it.name).sorted()
-}
-
-pub fn id_of(staff: TestClient, name: Str) -> Text {
-  everyone = staff.send(Server.people.list())
-  copy (everyone.first_where(it => it.email == address_of(name)) else panic("not listed")).id
 }
 
 test "an admin invites someone as a head buyer, demotes them, and disables them"
@@ -132,7 +110,7 @@ test "a disabled admin can't come back by an invitation that they sent" with sce
   play(() => {
     (admin, (deniz, deniz_id)) = (signed_in("admin"), invited("Deniz", :admin))
     invitation = send_invitation(deniz, "Derya", :admin)
-    follow(send_invitation(deniz, "Nur"))
+    follow_link(send_invitation(deniz, "Nur"))
     links = [invitation, forgot_password("Derya")]
 
     for is_disabled in [true, false] {

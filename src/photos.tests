@@ -1,27 +1,11 @@
-import codec
 import test_tabs { BrowserTab, css }
 import server/scenarios { TestClient, anonymous, becomes_true, wait }
 import ../share/garment { Name }
-import ./account { joined, signed_in }
-import ./drafts { dress, head_buyer }
+import ./drafts
+import ./helpers { dress, head_buyer, joined, planned, png, setting_photo, signed_in }
 import ./main { play }
-import ./plans { planned }
 
 with scenarios, test_tabs
-
-// A picture of one pixel.
-pub fn png() -> List<u8> {
-  encoded = "iVBORw0KGgoAAAANSUhEUgAAAAEAAAABCAYAAAAfFcSJAAAADUlEQVR42mP8z8BQDwAEhQGAhKmMIQAAAABJRU5ErkJggg=="
-  codec.from_base64(encoded) else panic("that's base64")
-}
-
-pub fn setting_photo(id: Text, bytes: List<u8> = png()) -> calls.ExportCall<()> {
-  Server.photos.set(id, calls.Upload {
-    client_file_name: "a.png",
-    client_content_type: "image/png",
-    bytes,
-  })
-}
 
 test "the team sees a photo only once the vote opens, and then it can't be changed" {
   play(() => {

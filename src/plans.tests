@@ -1,40 +1,13 @@
 import tasks
 import test_tabs { BrowserTab, css }
 import server/scenarios { TestClient, becomes_true, kill, start, wait }
-import ./account { joined, signed_in }
-import ./drafts { dress, head_buyer }
+import ./drafts
+import ./helpers {
+  drafted, dress, head_buyer, joined, planned, seen_plan, signed_in, summer, updating,
+}
 import ./main { play }
 
 with scenarios, test_tabs
-
-pub fn summer(draft_ids: DraftIds, places: Places = 2) -> Plan {
-  Plan { name: "Summer", places, weeks: 8, draft_ids }
-}
-
-// A save of Summer's form, which showed the two places that it begins with.
-pub fn updating(
-  id: Text,
-  places: Places = 2,
-  ticked: List<Text> = [],
-  unticked: List<Text> = [],
-) -> calls.ExportCall<Details> {
-  was = Details { name: "Summer", places: 2, weeks: 8 }
-  Server.plans.update(id, ticked, unticked, Edit.of(was, Details { ..was, places }))
-}
-
-// Prepares Summer with a new draft of each name, and returns its id.
-pub fn planned(buyer: TestClient, names: List<Name>, places: Places = 2) -> Text {
-  ids = DraftIds.of(drafted(buyer, names)) else panic("too many drafts")
-  buyer.send(Server.plans.add(summer(ids, places)))
-}
-
-fn drafted(buyer: TestClient, names: List<Name>) -> List<Text> {
-  names.map(name => buyer.send(Server.drafts.add(dress(name))))
-}
-
-pub fn seen_plan(buyer: TestClient, id: Text) -> Seen<ShownPlan> {
-  Seen.of(buyer.send(Server.plans.get(id)))
-}
 
 fn names_in(buyer: TestClient, id: Text) -> List<Text> {
   buyer.send(Server.plans.get(id)).drafts.map(it => Text(it.garment.name))

@@ -5,16 +5,14 @@ import json
 import messages
 import server/scenarios { TestClient, anonymous }
 import ../share/votes { Vote }
-import ./account { address_of, signed_in }
-import ./collections { opened_summer }
-import ./drafts { dress }
+import ./helpers {
+  address_of, dress, explaining, invited, opened, opened_summer, planned, setting_photo, signed_in,
+  summer, updating, vote, voted_on,
+}
 import ./main { play }
-import ./outcomes { Change, Standing, voted_on }
-import ./people { invited }
-import ./photos { setting_photo }
-import ./plans { ShownPlan, planned, summer, updating }
-import ./samples { ShownSample, opened }
-import ./voting { explaining, vote }
+import ./outcomes { Change, Standing }
+import ./plans { ShownPlan }
+import ./samples { ShownSample }
 
 const turkish: Str = embed "../site/catalogs/tr.json"
 

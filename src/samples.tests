@@ -1,18 +1,11 @@
 import calls { Edit }
 import test_tabs { css }
-import server/scenarios { TestClient, anonymous }
-import ../share/garment { Name, Pieces }
-import ./account { joined, signed_in }
-import ./drafts { dress, head_buyer }
+import server/scenarios { anonymous }
+import ./drafts
+import ./helpers { dress, head_buyer, joined, opened, signed_in }
 import ./main { play }
 
 with scenarios, test_tabs
-
-// Puts a new sample to the vote, and returns its id.
-pub fn opened(buyer: TestClient, name: Name, target: Pieces = 100) -> Text {
-  id = buyer.send(Server.drafts.add(dress(name, target)))
-  buyer.send(Server.samples.open_vote(Seen.of(buyer.send(Server.drafts.get(id)))))
-}
 
 test "the team sees a sample only once its vote is open" {
   play(() => {

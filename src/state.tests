@@ -1,7 +1,7 @@
 // These tests break each rule on purpose. The mutations never do, so nothing else would notice if
 // a rule were weakened or removed. Each names its rule, or another rule could hide that.
 import ../share/garment { Pieces }
-import ./drafts { dress }
+import ./helpers { dress }
 
 // Returns the first rule that `user_id` breaks by making this edit. Only Hale is a head buyer.
 fn broken_by(user_id: Str, make_edit: fn(edit State)) -> Text? {

@@ -5,17 +5,18 @@ import server/scenarios { TestClient, becomes_true, kill, start, wait }
 import ../share/garment { Color, Garment, Kind }
 import ../share/votes { Tally }
 import ../share/weights { Outcome, Sales }
-import ./account { joined, signed_in }
-import ./collections { Team, closed_summer, new_team, open_plan, ranking_on }
-import ./drafts { head_buyer }
+import ./collections
+import ./drafts
+import ./helpers {
+  Team, closed_summer, column, enter, head_buyer, joined, new_team, open_draft, open_plan, opened,
+  png, ranking_on, review_of, setting_photo, signed_in, sold, verdict_on, vote, voted_on,
+}
+import ./history
 import ./main { play }
-import ./outcomes { enter, sold, voted_on }
-import ./photos { png, setting_photo }
+import ./photos
 import ./plans { Plan }
-import ./samples { opened }
-import ./voting { vote }
-import ./verdicts { review_of, verdict_on }
-import ./history { column }
+import ./samples
+import ./verdicts
 
 with scenarios, test_tabs
 
@@ -39,10 +40,6 @@ fn lost_coat(team: Team) -> Text {
   hale.send(Server.verdicts.close(id))
   enter(hale, id, :not_made)
   id
-}
-
-fn open_draft(buyer: TestClient, id: Text) -> Text {
-  buyer.send(Server.samples.open_vote(Seen.of(buyer.send(Server.drafts.get(id)))))
 }
 
 fn draft_count(buyer: TestClient) -> Int { buyer.send(Server.drafts.list()).size }

@@ -1,24 +1,16 @@
 import tasks
 import test_tabs { css }
-import server/scenarios { TestClient, becomes_true }
-import ./account { joined, take_name }
-import ./drafts { head_buyer }
+import server/scenarios { becomes_true }
+import ./helpers {
+  enter, explaining, head_buyer, invited, joined, opened, sold, take_name, verdict_on, vote,
+  voted_on,
+}
 import ./main { play }
-import ./outcomes { enter, sold, voted_on }
-import ./people { invited }
-import ./samples { Review, opened }
-import ./voting { explaining, vote }
+import ./people
+import ./samples
+import ./voting
 
 with scenarios, test_tabs
-
-pub fn verdict_on(viewer: TestClient, id: Text) -> ShownVerdict {
-  copy review_of(viewer, id).verdict
-}
-
-pub fn review_of(viewer: TestClient, id: Text) -> Review {
-  :closed(review) = viewer.send(Server.samples.get(id)).stage else panic("the vote is still open")
-  copy review
-}
 
 test "votes and reasons reach nobody until the close, and then everybody" {
   play(() => {

@@ -1,20 +1,12 @@
 import test_server { NetworkMode }
 import test_tabs { css }
 import server/scenarios { TestClient, becomes_true, kill, start, wait }
-import ./account { joined }
-import ./drafts { head_buyer }
+import ./drafts
+import ./helpers { explaining, head_buyer, joined, opened, vote }
 import ./main { play }
-import ./samples { Poll, opened }
+import ./samples { Poll }
 
 with scenarios, test_tabs
-
-pub fn vote(voter: TestClient, id: Text, choice: Choice) {
-  voter.send(Server.voting.cast(id, choice))
-}
-
-pub fn explaining(id: Text, choice: Choice, reason: votes.Reason) -> calls.ExportCall<Vote> {
-  Server.voting.explain(id, Edit.of(Vote { choice }, Vote { choice, reason }))
-}
 
 fn poll(viewer: TestClient) -> Poll { copy viewer.send(Server.samples.list_open())[0].poll }
 
