@@ -6,9 +6,9 @@ import ../share/garment
 import ./account
 import ./drafts
 import ./helpers {
-  address_of, changing, dress, enter, explaining, head_buyer, id_of, invited, joined, opened,
-  opened_summer, planned, seen_plan, setting_photo, signed_in, sold, summer, updating, vote,
-  voted_on,
+  address_of, changing, collection_in_preparation, collection_open_for_votes, drafted, dress, enter,
+  explaining, head_buyer, id_of, invited, joined, opened, seen_plan, setting_photo, signed_in, sold,
+  unsaved_plan, updating, vote, voted_on,
 }
 import ./main { play }
 import ./outcomes { Change, Standing }
@@ -73,11 +73,11 @@ test "only a head buyer can tell that a collection is being prepared" with scena
   two_worlds.run(play, worlds => {
     (hale, ali) = (head_buyer(), joined("Ali"))
     vote(ali, opened(hale, "Skirt"), :yes)
-    coat = hale.send(Server.drafts.add(dress("Coat")))
+    coat = drafted(hale, "Coat")
     _ = worlds.secretly(
       owner: hale,
       outsiders: [ali, anonymous()],
-      () => hale.post_call(Server.plans.add(summer([coat]))),
+      () => hale.post_call(Server.plans.add(unsaved_plan([coat]))),
     )
     try_photo([ali, anonymous()], coat)
     try_another_try([ali, anonymous()], coat)
@@ -141,7 +141,7 @@ test "nothing but the close gives away a collection's ranking" with scenarios {
     play,
     worlds => {
       (hale, ali, can) = (head_buyer(), joined("Ali"), joined("Can"))
-      ids = opened_summer(hale, ["Dress", "Coat"], places: 1).samples
+      ids = collection_open_for_votes(hale, ["Dress", "Coat"], places: 1).samples
       for id in ids + [opened(hale, "Scarf")] { vote(can, id, :yes) }
       _ = worlds.secretly_either(
         owner: ali,
@@ -229,22 +229,22 @@ fn add_samples(buyer: TestClient, voter: TestClient, name: garment.Name) {
   vote(voter, open, :yes)
   _ = voter.send(explaining(open, :yes, "Good cloth"))
 
-  draft = buyer.send(Server.drafts.add(dress(name)))
+  draft = drafted(buyer, name)
   _ = buyer.send(Server.drafts.update(draft, calls.Edit.of(dress(name), dress(name, 120))))
   buyer.send(setting_photo(draft))
   buyer.send(Server.photos.remove(calls.Seen.of(buyer.send(Server.drafts.get(draft)))))
   buyer.send(setting_photo(draft))
 
-  spare = buyer.send(Server.drafts.get(buyer.send(Server.drafts.add(dress(name)))))
+  spare = buyer.send(Server.drafts.get(drafted(buyer, name)))
   buyer.send(Server.drafts.delete(calls.Seen.of(spare)))
 
-  plan = buyer.send(Server.plans.get(planned(buyer, [name, name])))
+  plan = buyer.send(Server.plans.get(collection_in_preparation(buyer, [name, name])))
   _ = buyer.send(updating(plan.id, unticked: plan.plan.draft_ids))
   _ = buyer.send(updating(plan.id, places: 1, ticked: plan.plan.draft_ids))
-  buyer.send(Server.plans.delete(seen_plan(buyer, planned(buyer, [name]))))
-  for id in opened_summer(buyer, [name, name]).samples { vote(voter, id, :yes) }
+  buyer.send(Server.plans.delete(seen_plan(buyer, collection_in_preparation(buyer, [name]))))
+  for id in collection_open_for_votes(buyer, [name, name]).samples { vote(voter, id, :yes) }
 
-  closed = opened_summer(buyer, [name, name])
+  closed = collection_open_for_votes(buyer, [name, name])
   for id in closed.samples { vote(voter, id, :yes) }
   buyer.send(Server.verdicts.close_collection(closed.id))
   _ = buyer.send(Server.outcomes.record_all(closed.id, [

@@ -5,9 +5,10 @@ import server/scenarios { TestClient, becomes_true }
 import ../share/garment { Garment }
 import ./drafts
 import ./helpers {
-  Team, closed_summer, column, dress, enter, head_buyer, joined, new_team, open_plan, opened,
-  opened_summer, planned, ranking_on, review_of, seen_plan, setting_photo, signed_in, sold, summer,
-  team_with_a_past, the_summer_of, updating, verdict_on, vote, voted_on,
+  Team, closed_collection_of_five, collection_closed_with_votes, collection_in_preparation,
+  collection_open_for_votes, column, drafted, enter, head_buyer, joined, new_team, open_draft,
+  open_plan, opened, ranking_on, review_of, seen_plan, setting_photo, signed_in, sold,
+  team_with_a_past, unsaved_plan, updating, verdict_on, vote, voted_on,
 }
 import ./main { play }
 import ./verdicts
@@ -22,7 +23,7 @@ fn open_names(viewer: TestClient) -> List<Text> {
 test "the team sees a collection once it opens, which is only on what the buyer has seen" {
   play(() => {
     team = team_with_a_past()
-    id = planned(team.hale, ["Dress", "Coat", "Skirt", "Tee", "Blouse"])
+    id = collection_in_preparation(team.hale, ["Dress", "Coat", "Skirt", "Tee", "Blouse"])
     (office, tab) = (team.hale.open_tab("/desk/collections/{id}"), team.ali.open_tab("/"))
     expect not tab.received_text().contains("Summer")
 
@@ -47,8 +48,9 @@ test "the team sees a collection once it opens, which is only on what the buyer 
 test "each collection shows my own progress, apart from other samples and other people's votes" {
   play(() => {
     (hale, ali) = (head_buyer(), joined("Ali"))
-    (first, _) = (opened_summer(hale, ["Dress", "Coat", "Skirt"]), opened(hale, "Scarf"))
-    _ = opened_summer(hale, ["Tee", "Blouse"])
+    (first, _) =
+      (collection_open_for_votes(hale, ["Dress", "Coat", "Skirt"]), opened(hale, "Scarf"))
+    _ = collection_open_for_votes(hale, ["Tee", "Blouse"])
     vote(hale, first.samples[2], :yes)
     tab = ali.open_tab("/")
     for button in ["Yes to Dress", "No to Coat", "Yes to Scarf"] { tab.click(button) }
@@ -67,7 +69,7 @@ test "each collection shows my own progress, apart from other samples and other 
 test "a head buyer finds an open collection on the desk, and withdraws it from the team's sight" {
   play(() => {
     (hale, ali) = (head_buyer(), joined("Ali"))
-    _ = opened_summer(hale, ["Dress", "Coat"])
+    _ = collection_open_for_votes(hale, ["Dress", "Coat"])
     (office, tab) = (hale.open_tab("/desk"), ali.open_tab("/"))
     office.click("Summer")
     office.click("Withdraw the collection")
@@ -82,7 +84,7 @@ type Meanwhile = price | photo | places | taken_out | deleted
 test "nothing opens if the collection or any of its drafts has changed since the buyer saw it" {
   play(() => {
     (hale, admin) = (head_buyer(), signed_in("admin"))
-    id = planned(hale, ["Dress", "Coat", "Skirt"])
+    id = collection_in_preparation(hale, ["Dress", "Coat", "Skirt"])
     stale = seen_plan(hale, id)
     (was, coat) = (stale.value.plan, stale.value.drafts[1])
     match each(Meanwhile.price, :photo, :places, :taken_out, :deleted) {
@@ -104,7 +106,7 @@ test "nothing opens if the collection or any of its drafts has changed since the
 test "a collection needs two samples to open" {
   play(() => {
     hale = head_buyer()
-    expect opened_summer(hale, each([], ["Dress"])) fails e
+    expect collection_open_for_votes(hale, each([], ["Dress"])) fails e
       and e.message == "A collection needs at least two samples to open."
   })
 }
@@ -112,8 +114,7 @@ test "a collection needs two samples to open" {
 test "once a collection is open, nothing about it changes and no draft joins it" {
   play(() => {
     hale = head_buyer()
-    (spare, plan_id) =
-      (hale.send(Server.drafts.add(dress("Tee"))), planned(hale, ["Dress", "Coat"]))
+    (spare, plan_id) = (drafted(hale, "Tee"), collection_in_preparation(hale, ["Dress", "Coat"]))
     seen = seen_plan(hale, plan_id)
     open_id = open_plan(hale, plan_id).id
     id = each(plan_id, open_id)
@@ -128,8 +129,9 @@ test "once a collection is open, nothing about it changes and no draft joins it"
 test "two buyers who open a collection at once open it once" {
   play(() => {
     buyers = [head_buyer(), signed_in("admin")]
-    opening =
-      Server.collections.open_votes(seen_plan(buyers[0], planned(buyers[0], ["Dress", "Coat"])))
+    opening = Server.collections.open_votes(
+      seen_plan(buyers[0], collection_in_preparation(buyers[0], ["Dress", "Coat"]))
+    )
     replies = simulate(only: [], () => tasks.map_index(2, i => buyers[i].post_call(opening)))
     expect replies.count(reply => reply.status() == 200) == 1
     expect open_names(buyers[0]) == ["Dress", "Coat"]
@@ -139,9 +141,8 @@ test "two buyers who open a collection at once open it once" {
 test "a sample is withdrawn alone to a draft outside any collection, unless it's the last" {
   play(() => {
     hale = head_buyer()
-    ids = opened_summer(hale, ["Dress", "Coat"]).samples
-    coat = hale.send(Server.drafts.get(hale.send(Server.samples.withdraw(ids[1]))))
-    _ = hale.send(Server.samples.open_vote(Seen.of(coat)))
+    ids = collection_open_for_votes(hale, ["Dress", "Coat"]).samples
+    _ = open_draft(hale, hale.send(Server.samples.withdraw(ids[1])))
     expect hale.send(Server.samples.withdraw(ids[0])) fails e
       and e.message == "This is the last sample in its collection. Withdraw the whole collection."
     expect hale.send(Server.samples.list_open()).map(it => it.collection is not none)
@@ -152,14 +153,14 @@ test "a sample is withdrawn alone to a draft outside any collection, unless it's
 test "a withdrawn collection is back in preparation, and none of its votes come back with it" {
   play(() => {
     (hale, ali) = (head_buyer(), joined("Ali"))
-    (tee, first) = (opened(hale, "Tee"), opened_summer(hale, ["Dress", "Coat"]))
+    (tee, first) = (opened(hale, "Tee"), collection_open_for_votes(hale, ["Dress", "Coat"]))
     for id in first.samples + [tee] { vote(ali, id, :yes) }
     expect ali.send(Server.collections.withdraw(first.id)) fails e and e.kind is :forbidden
     plan_id = hale.send(Server.collections.withdraw(first.id))
     expect open_names(ali) == ["Tee"]
 
     was = hale.send(Server.plans.get(plan_id)).plan
-    expect was == summer(was.draft_ids)
+    expect was == unsaved_plan(was.draft_ids)
     _ = hale.send(updating(plan_id, places: 1))
     _ = open_plan(hale, plan_id)
     expect vote(ali, first.samples[0], :yes) fails e and e.kind is :not_found
@@ -174,7 +175,7 @@ test "a collection closes all at once, at the weights of that moment, when every
   play(() => {
     (hale, ali) = (head_buyer(), joined("Ali"))
     earlier = voted_on(hale, "Earlier", [ali], [])
-    open = opened_summer(hale, ["Dress", "Coat", "Skirt"])
+    open = collection_open_for_votes(hale, ["Dress", "Coat", "Skirt"])
     for id in open.samples[..2] { vote(ali, id, :yes) }
     expect hale.send(Server.verdicts.close(open.samples[0])) fails e
       and e.message == "This sample is in a collection, so its vote closes with the others."
@@ -206,7 +207,7 @@ test "a collection closes all at once, at the weights of that moment, when every
 test "only a head buyer closes a collection, and then it can't be closed again or withdrawn" {
   play(() => {
     (hale, ali) = (head_buyer(), joined("Ali"))
-    open = opened_summer(hale, ["Dress", "Coat"])
+    open = collection_open_for_votes(hale, ["Dress", "Coat"])
     closing = Server.verdicts.close_collection(open.id)
     expect hale.send(closing) fails e and e.message.ends_with("nobody has voted on: Dress, Coat")
     for id in open.samples { vote(ali, id, :yes) }
@@ -223,7 +224,7 @@ test "when a vote, a take-back and sales race the close, it's all or none, with 
   play(() => {
     (hale, ali, can) = (head_buyer(), joined("Ali"), joined("Can"))
     earlier = Seen.of(review_of(hale, voted_on(hale, "Earlier", [ali], [])).standing)
-    open = opened_summer(hale, ["Dress", "Coat", "Skirt"])
+    open = collection_open_for_votes(hale, ["Dress", "Coat", "Skirt"])
     for id in open.samples { vote(ali, id, :yes) }
     replies = simulate(only: [], () => {
       tasks.map_index(4, i => match i {
@@ -249,7 +250,7 @@ test "when a vote, a take-back and sales race the close, it's all or none, with 
 test "a collection's close is saved whole and once, even if the server crashes or its disk fails" {
   play(() => {
     (hale, ali) = (head_buyer(), joined("Ali"))
-    open = opened_summer(hale, ["Dress", "Coat"])
+    open = collection_open_for_votes(hale, ["Dress", "Coat"])
     for id in open.samples { vote(ali, id, :yes) }
     same_call = hale.with_header("idempotency-key", "closing")
     _ = simulate(() => same_call.post_call(Server.verdicts.close_collection(open.id)))
@@ -262,8 +263,8 @@ test "a collection's close is saved whole and once, even if the server crashes o
 test "everyone finds the ranking from Verdicts and from its samples" {
   play(() => {
     team = team_with_a_past()
-    _ = the_summer_of(team)
-    _ = opened_summer(team.hale, ["Still open", "Also open"])
+    _ = closed_collection_of_five(team)
+    _ = collection_open_for_votes(team.hale, ["Still open", "Also open"])
     tab = team.ece.open_tab("/verdicts")
     expect tab.texts(css("#rankings :is(a, small)")) == ["Summer", "2 places · Mar 1, 2027"]
     tab.click("Summer")
@@ -287,8 +288,11 @@ test "the desk lists a closed collection until none of its samples waits for a d
   play(() => {
     (hale, ali) = (head_buyer(), joined("Ali"))
     _ = voted_on(hale, "Scarf", [ali], [])
-    closed =
-      closed_summer(hale, 2, [("Dress", [ali], []), ("Coat", [], [ali]), ("Skirt", [], [ali])])
+    closed = collection_closed_with_votes(hale, 2, [
+      ("Dress", [ali], []),
+      ("Coat", [], [ali]),
+      ("Skirt", [], [ali]),
+    ])
     (tab, rows) = (hale.open_tab("/desk"), css("#collections :is(a, .badge)"))
     expect tab.texts(rows) == ["Summer", "Closed"]
     tab.click("Summer")
@@ -314,13 +318,17 @@ test "the desk's closed collections come last, with the one that has waited long
   play(() => {
     hale = head_buyer()
     for places in [Places.of(1), Places.of(2), Places.of(3)].filter_map(it => it) {
-      closed = closed_summer(hale, places, [("Dress", [hale], []), ("Coat", [hale], [])])
+      closed =
+        collection_closed_with_votes(hale, places, [("Dress", [hale], []), ("Coat", [hale], [])])
       if places == 2 {
         for id in closed.samples { enter(hale, id, :not_made) }
       }
     }
 
-    (_, _) = (opened_summer(hale, ["Tee", "Blouse"], 4), planned(hale, [], 5))
+    (_, _) = (
+      collection_open_for_votes(hale, ["Tee", "Blouse"], 4),
+      collection_in_preparation(hale, [], 5),
+    )
     tab = hale.open_tab("/desk")
     expect tab.texts(css("#collections :is(h2, small, .badge)")) == [
       "Collections 4",
@@ -336,7 +344,7 @@ test "on a phone, a card's picture and name are beside its rank, however long th
   set_time_limit(2m)
   play(() => {
     (hale, ali) = (head_buyer(), joined("Ali"))
-    closed = closed_summer(hale, 1, [
+    closed = collection_closed_with_votes(hale, 1, [
       ("Dress", [ali], []),
       ("A long linen coat with patch pockets, and a belt at the waist", [], [ali]),
     ])
@@ -358,7 +366,7 @@ test "on a phone, a card's picture and name are beside its rank, however long th
 test "with four places, one stays empty" {
   play(() => {
     team = team_with_a_past()
-    tab = team.ali.open_tab("/collections/{the_summer_of(team, places: 4).id}")
+    tab = team.ali.open_tab("/collections/{closed_collection_of_five(team, places: 4).id}")
     expect column(tab, 3) == ["Picked", "Picked", "Picked", "", ""]
   })
 }
@@ -367,7 +375,7 @@ test "equals share a rank, and are tied for a place if only some of them fit" {
   play(() => {
     Team { hale, ali, can, ece } = new_team()
     places = Places.of(each(1..=4)) else panic("that's in range")
-    closed = closed_summer(hale, places, [
+    closed = collection_closed_with_votes(hale, places, [
       ("Dress", [ali, can, ece], []),
       ("Coat", [ali], []),
       ("Skirt", [ali, can], [ece]),
@@ -392,7 +400,10 @@ test "equals share a rank, and are tied for a place if only some of them fit" {
 test "the plain count decides between equal weighted margins" {
   play(() => {
     Team { hale, ali, can, ece } = team_with_a_past()
-    closed = closed_summer(hale, 1, [("Coat", [ali], [can]), ("Skirt", [hale, can, ece], [ali])])
+    closed = collection_closed_with_votes(hale, 1, [
+      ("Coat", [ali], [can]),
+      ("Skirt", [hale, can, ece], [ali]),
+    ])
     expect ranking_on(ali.open_tab("/collections/{closed.id}"))
       == ["1 | Skirt | Picked | Yes 11–7 | Yes 3–1 | 1", "2 | Coat |  | Yes 7–3 | Tie 1–1 | 2"]
   })
@@ -401,7 +412,7 @@ test "the plain count decides between equal weighted margins" {
 test "a collection that's withdrawn, reopened and left with one sample ranks just that one" {
   play(() => {
     Team { hale, ali, can, ece: _ } = new_team()
-    first = opened_summer(hale, ["Dress", "Coat"])
+    first = collection_open_for_votes(hale, ["Dress", "Coat"])
     for id in first.samples { vote(ali, id, :no) }
     second = open_plan(hale, hale.send(Server.collections.withdraw(first.id)))
     _ = hale.send(Server.samples.withdraw(second.samples[1]))

@@ -1,6 +1,6 @@
 import test_tabs { BrowserTab, css }
 import server/scenarios { anonymous }
-import ./helpers { dress, head_buyer, joined, signed_in }
+import ./helpers { drafted, dress, head_buyer, joined, signed_in }
 import ./main { play }
 
 with scenarios, test_tabs
@@ -50,7 +50,7 @@ test "only head buyers see or add drafts" {
 test "a draft is edited, and is only deleted once that's confirmed" {
   play(() => {
     hale = head_buyer()
-    tab = hale.open_tab("/desk/drafts/{hale.send(Server.drafts.add(dress("Coat")))}")
+    tab = hale.open_tab("/desk/drafts/{drafted(hale, "Coat")}")
     tab.click("Edit")
     fill_in(tab, "250")
     tab.click("Save draft")
@@ -67,7 +67,7 @@ test "a draft is edited, and is only deleted once that's confirmed" {
 test "a screen that's out of date can't overwrite or delete another buyer's edit" {
   play(() => {
     (hale, admin) = (head_buyer(), signed_in("admin"))
-    id = hale.send(Server.drafts.add(dress("Coat", 100)))
+    id = drafted(hale, "Coat", 100)
     seen = hale.send(Server.drafts.get(id))
     _ = admin.send(Server.drafts.update(id, Edit.of(seen.garment, dress("Coat", 500))))
     late_edit = Server.drafts.update(id, Edit.of(seen.garment, dress("Parka", 100)))

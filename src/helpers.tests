@@ -104,8 +104,13 @@ pub fn take_name(person: TestClient, name: UserName) {
 
 pub fn dress(name: Name, target: Pieces = 100) -> Garment { Garment { name, price: 900, target } }
 
-pub fn drafted(buyer: TestClient, names: List<Name>) -> List<Text> {
-  names.map(name => buyer.send(Server.drafts.add(dress(name))))
+// Adds a draft, and returns its id.
+pub fn drafted(buyer: TestClient, name: Name, target: Pieces = 100) -> Text {
+  buyer.send(Server.drafts.add(dress(name, target)))
+}
+
+pub fn all_drafted(buyer: TestClient, names: List<Name>) -> List<Text> {
+  names.map(name => drafted(buyer, name))
 }
 
 // A picture of one pixel.
@@ -124,14 +129,14 @@ pub fn setting_photo(id: Text, bytes: List<u8> = png()) -> ExportCall<()> {
 
 // ## Votes on single samples
 
+// Puts a draft to the vote as it now stands, and returns the sample's id.
 pub fn open_draft(buyer: TestClient, id: Text) -> Text {
   buyer.send(Server.samples.open_vote(Seen.of(buyer.send(Server.drafts.get(id)))))
 }
 
 // Puts a new sample to the vote, and returns its id.
 pub fn opened(buyer: TestClient, name: Name, target: Pieces = 100) -> Text {
-  id = buyer.send(Server.drafts.add(dress(name, target)))
-  buyer.send(Server.samples.open_vote(Seen.of(buyer.send(Server.drafts.get(id)))))
+  open_draft(buyer, drafted(buyer, name, target))
 }
 
 pub fn vote(voter: TestClient, id: Text, choice: Choice) {
@@ -173,15 +178,17 @@ pub fn changing(buyer: TestClient, id: Text, outcome: Outcome) -> Change {
 }
 
 // ## Collections
+// Each is called Summer, and is on sale for eight weeks.
 
-pub fn summer(draft_ids: DraftIds, places: Places = 2) -> Plan {
+// What the form for a new collection would send.
+pub fn unsaved_plan(draft_ids: DraftIds, places: Places = 2) -> Plan {
   Plan { name: "Summer", places, weeks: 8, draft_ids }
 }
 
-// Prepares Summer with a new draft of each name, and returns its id.
-pub fn planned(buyer: TestClient, names: List<Name>, places: Places = 2) -> Text {
-  ids = DraftIds.of(drafted(buyer, names)) else panic("too many drafts")
-  buyer.send(Server.plans.add(summer(ids, places)))
+// Saves a plan with a new draft of each name, and returns its id.
+pub fn collection_in_preparation(buyer: TestClient, names: List<Name>, places: Places = 2) -> Text {
+  ids = DraftIds.of(all_drafted(buyer, names)) else panic("too many drafts")
+  buyer.send(Server.plans.add(unsaved_plan(ids, places)))
 }
 
 pub fn seen_plan(buyer: TestClient, id: Text) -> Seen<ShownPlan> {
@@ -208,18 +215,22 @@ pub fn open_plan(buyer: TestClient, plan_id: Text) -> Opened {
   Opened { id, samples: own.map(it => it.sample.id) }
 }
 
-// Puts Summer to the vote, with a new sample of each name.
-pub fn opened_summer(buyer: TestClient, names: List<Name>, places: Places = 2) -> Opened {
-  open_plan(buyer, planned(buyer, names, places))
+// It has a new sample of each name, and nobody has voted yet.
+pub fn collection_open_for_votes(
+  buyer: TestClient,
+  names: List<Name>,
+  places: Places = 2,
+) -> Opened {
+  open_plan(buyer, collection_in_preparation(buyer, names, places))
 }
 
-// Has a whole vote on Summer. Each sample is its name, who says yes and who says no.
-pub fn closed_summer(
+// Each sample is its name, who says yes and who says no.
+pub fn collection_closed_with_votes(
   buyer: TestClient,
   places: Places,
   ballots: List<(Name, List<TestClient>, List<TestClient>)>,
 ) -> Opened {
-  open = opened_summer(buyer, ballots.map(it => it.0), places)
+  open = collection_open_for_votes(buyer, ballots.map(it => it.0), places)
   for i, (_, yes, no) in ballots {
     for voter in yes { vote(voter, open.samples[i], :yes) }
     for voter in no { vote(voter, open.samples[i], :no) }
@@ -229,9 +240,11 @@ pub fn closed_summer(
   open
 }
 
-pub fn the_summer_of(team: Team, places: Places = 2) -> Opened {
+// With `team_with_a_past`, they rank Dress, Tee, Coat, Skirt and Blouse.
+// differs.
+pub fn closed_collection_of_five(team: Team, places: Places = 2) -> Opened {
   Team { hale, ali, can, ece } = team
-  closed_summer(hale, places, [
+  collection_closed_with_votes(hale, places, [
     ("Dress", [ali, can], [ece]),
     ("Coat", [ali], [can, ece]),
     ("Skirt", [can, ece], [ali]),

@@ -5,9 +5,9 @@ import ../share/garment { Name }
 import ../share/votes { Tally }
 import ../share/weights { Sales }
 import ./helpers {
-  changing, closed_summer, column, enter, head_buyer, joined, opened, opened_summer, ranking_on,
-  review_of, sign_in_by_form, signed_in, sold, team_with_a_past, the_summer_of, verdict_on, vote,
-  voted_on,
+  changing, closed_collection_of_five, collection_closed_with_votes, collection_open_for_votes,
+  column, enter, head_buyer, joined, opened, ranking_on, review_of, sign_in_by_form, signed_in,
+  sold, team_with_a_past, verdict_on, vote, voted_on,
 }
 import ./history
 import ./main { play }
@@ -270,7 +270,7 @@ fn entry_counts(viewer: TestClient, ids: [Text]) -> List<Int> {
 test "one save adds an entry for each changed row, or none if a row is invalid" {
   play(() => {
     team = team_with_a_past()
-    summer = the_summer_of(team)
+    summer = closed_collection_of_five(team)
     tab = team.hale.open_tab("/collections/{summer.id}")
     ranking = ranking_on(tab)
     type_sales(tab, "Dress", "150", "200")
@@ -316,7 +316,7 @@ fn while_admin_corrects_dress(
   arrival = each(Arrival.before_typing, :after_typing, :too_late)
   play(() => {
     (team, admin) = (team_with_a_past(), signed_in("admin"))
-    summer = the_summer_of(team)
+    summer = closed_collection_of_five(team)
     ids = summer.samples[..2]
     enter(team.hale, ids[0], sold(150))
     enter(team.hale, ids[1], sold(40))
@@ -376,7 +376,7 @@ test "someone else's change to another row is kept, and doesn't stop the save" {
 test "figures that are being typed stay when someone else removes that row's sales" {
   play(() => {
     team = team_with_a_past()
-    summer = the_summer_of(team)
+    summer = closed_collection_of_five(team)
     enter(team.hale, summer.samples[0], sold(150))
     tab = team.hale.open_tab("/collections/{summer.id}")
     tab.type("Dress: pieces sold", "155")
@@ -391,7 +391,7 @@ test "figures that are being typed stay when someone else removes that row's sal
 test "a save is only for a head buyer, and for one row each of the collection's own samples" {
   play(() => {
     team = team_with_a_past()
-    (hale, summer) = (copy team.hale, the_summer_of(team))
+    (hale, summer) = (copy team.hale, closed_collection_of_five(team))
     first = changing(hale, summer.samples[0], :in_production)
     expect team.ali.send(Server.outcomes.record_all(summer.id, [first])) fails e
       and e.kind is :forbidden
@@ -413,7 +413,7 @@ test "a save is only for a head buyer, and for one row each of the collection's 
 test "when two saves that share a row race, one is saved whole and the other not at all" {
   play(() => {
     team = team_with_a_past()
-    (summer, buyers) = (the_summer_of(team), [copy team.hale, signed_in("admin")])
+    (summer, buyers) = (closed_collection_of_five(team), [copy team.hale, signed_in("admin")])
     saves = List.filled_by(2, i => {
       rows = [summer.samples[i], summer.samples[2]].map(id => changing(buyers[i], id, :not_made))
       Server.outcomes.record_all(summer.id, rows)
@@ -429,7 +429,7 @@ test "all sixty samples are on the screen, and the first and the last are saved 
   play(() => {
     hale = head_buyer()
     names = List.filled_by(60, i => Name.of("No. {i + 1}") else panic("that's short"))
-    summer = opened_summer(hale, names, places: 60)
+    summer = collection_open_for_votes(hale, names, places: 60)
     for id in summer.samples { vote(hale, id, :yes) }
     hale.send(Server.verdicts.close_collection(summer.id))
     tab = hale.open_tab("/collections/{summer.id}")
@@ -445,7 +445,7 @@ test "all sixty samples are on the screen, and the first and the last are saved 
 test "a marked row and a refused close are explained in Turkish" {
   play(() => {
     team = team_with_a_past()
-    summer = the_summer_of(team)
+    summer = closed_collection_of_five(team)
     tab = team.hale.open_tab("/collections/{summer.id}?lang=tr")
     enter(signed_in("admin"), summer.samples[3], :not_made)
     tab.type("Tee için karar", "in_production")
@@ -453,7 +453,7 @@ test "a marked row and a refused close are explained in Turkish" {
     expect tab.texts(css(".field-error"))
       == ["Bu arada “Üretilmedi” olarak değiştirildi. Üzerine yazmak için yeniden kaydedin."]
 
-    tab.visit("/collections/{opened_summer(team.hale, ["Etek", "Kaban"]).id}")
+    tab.visit("/collections/{collection_open_for_votes(team.hale, ["Etek", "Kaban"]).id}")
     tab.click("Oylamaları kapat")
     tab.click("Hepsini kapat")
     expect tab.is_visible(
@@ -468,8 +468,11 @@ test "a marked row and a refused close are explained in Turkish" {
 fn with_summer_on_screen(scene: fn(BrowserTab, TestClient, [Text])) {
   play(() => {
     (hale, ali) = (head_buyer(), joined("Ali"))
-    summer =
-      closed_summer(hale, 2, [("Dress", [ali], []), ("Coat", [ali], []), ("Skirt", [ali], [])])
+    summer = collection_closed_with_votes(hale, 2, [
+      ("Dress", [ali], []),
+      ("Coat", [ali], []),
+      ("Skirt", [ali], []),
+    ])
     enter(hale, summer.samples[0], sold(150))
     scene(hale.open_tab("/collections/{summer.id}"), ali, summer.samples)
   })
@@ -610,7 +613,7 @@ test "sixty unsaved rows all come back, each in its own place" {
   play(() => {
     hale = head_buyer()
     names = List.filled_by(60, i => Name.of("No. {i + 1}") else panic("that's short"))
-    summer = closed_summer(hale, 60, names.map(name => (name, [copy hale], [])))
+    summer = collection_closed_with_votes(hale, 60, names.map(name => (name, [copy hale], [])))
     tab = hale.open_tab("/collections/{summer.id}")
     for i, name in names { type_sales(tab, name, "{i}", "200") }
     tab.click("No. 60")

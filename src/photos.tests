@@ -1,8 +1,10 @@
 import test_tabs { BrowserTab, css }
 import server/scenarios { TestClient, anonymous, becomes_true, wait }
 import ../share/garment { Name }
-import ./drafts
-import ./helpers { dress, head_buyer, joined, planned, png, setting_photo, signed_in }
+import ./helpers {
+  all_drafted, collection_in_preparation, drafted, head_buyer, joined, open_draft, png,
+  setting_photo, signed_in,
+}
 import ./main { play }
 
 with scenarios, test_tabs
@@ -10,13 +12,13 @@ with scenarios, test_tabs
 test "the team sees a photo only once the vote opens, and then it can't be changed" {
   play(() => {
     (hale, ali) = (head_buyer(), joined("Ali"))
-    draft_id = hale.send(Server.drafts.add(dress("Coat")))
+    draft_id = drafted(hale, "Coat")
     hale.send(setting_photo(draft_id))
     expect hale.get("/photos/{draft_id}").status() == 200
     expect ali.get("/photos/{draft_id}").status() == 404
     expect ali.send(setting_photo(draft_id)) fails e and e.kind is :forbidden
 
-    id = hale.send(Server.samples.open_vote(Seen.of(hale.send(Server.drafts.get(draft_id)))))
+    id = open_draft(hale, draft_id)
     expect ali.get("/photos/{id}").status() == 200
     expect anonymous().get("/photos/{id}").status() == 401
     expect hale.send(setting_photo(id)) fails e and e.kind is :not_found
@@ -27,7 +29,7 @@ test "the team sees a photo only once the vote opens, and then it can't be chang
 test "the server refuses a file that only claims to be a picture" {
   play(() => {
     hale = head_buyer()
-    fake = setting_photo(hale.send(Server.drafts.add(dress("Coat"))), "<script></script>".bytes)
+    fake = setting_photo(drafted(hale, "Coat"), "<script></script>".bytes)
     expect hale.send(fake) fails e and e.message == "Choose a JPEG, PNG or WebP picture."
   })
 }
@@ -36,7 +38,7 @@ test "a head buyer adds a photo, which is sent as a JPEG, and removes it" {
   set_time_limit(2m)
   play(() => {
     hale = head_buyer()
-    id = hale.send(Server.drafts.add(dress("Coat")))
+    id = drafted(hale, "Coat")
     tab = hale.open_tab("/desk/drafts/{id}")
     tab.add_file("notes.png", "image/png", "not a picture".bytes)
     tab.drop_files(css(".picture"), ["notes.png"])
@@ -97,8 +99,7 @@ test "a failed photo holds up its own vote and no other photo, and is sent again
   set_time_limit(2m)
   play(() => {
     hale = head_buyer()
-    (coat, skirt) =
-      (hale.send(Server.drafts.add(dress("Coat"))), hale.send(Server.drafts.add(dress("Skirt"))))
+    (coat, skirt) = (drafted(hale, "Coat"), drafted(hale, "Skirt"))
     tab = hale.open_tab("/desk/drafts/{coat}")
     choose_offline(tab, 1)
     go_to(tab, "Skirt")
@@ -121,7 +122,7 @@ test "a collection waits for each photo that's on its way, and names it" {
   set_time_limit(2m)
   play(() => {
     hale = head_buyer()
-    tab = hale.open_tab("/desk/collections/{planned(hale, ["Coat", "Skirt"])}")
+    tab = hale.open_tab("/desk/collections/{collection_in_preparation(hale, ["Coat", "Skirt"])}")
     for (name, width) in [("Coat", u8(1)), ("Skirt", u8(2))] {
       tab.click(name)
       tab.set_network(:late_request(20s), only: "photos/set")
@@ -145,7 +146,7 @@ test "a newer photo replaces one that failed, which is no longer offered or sent
   set_time_limit(2m)
   play(() => {
     hale = head_buyer()
-    tee = hale.send(Server.drafts.add(dress("Tee")))
+    tee = drafted(hale, "Tee")
     tab = hale.open_tab("/desk/drafts/{tee}")
     choose_offline(tab, 1)
     choose(tab, 2)
@@ -159,7 +160,7 @@ test "a newer photo replaces one that was refused, or whose replies were lost" {
   set_time_limit(2m)
   play(() => {
     hale = head_buyer()
-    tee = hale.send(Server.drafts.add(dress("Tee")))
+    tee = drafted(hale, "Tee")
     tab = hale.open_tab("/desk/drafts/{tee}")
     if each(true, false) {
       tab.add_file("notes.png", "image/png", "not a picture".bytes)
@@ -186,14 +187,14 @@ test "a failed photo whose draft has gone is shown on the Desk, unless she delet
     (hale, admin) = (head_buyer(), signed_in("admin"))
     tab = hale.open_tab("/desk")
     for name in ["Tee", "Coat"] {
-      id = hale.send(Server.drafts.add(dress(Name.of(name) else panic("that's short"))))
+      id = drafted(hale, Name.of(name) else panic("that's short"))
       go_to(tab, name)
       choose_offline(tab, 1)
       if name == "Tee" {
         tab.click("Delete")
         tab.click("Delete it")
       } else {
-        _ = admin.send(Server.samples.open_vote(Seen.of(admin.send(Server.drafts.get(id)))))
+        _ = open_draft(admin, id)
       }
     }
 
@@ -226,10 +227,7 @@ fn wait_for_photos(tab: BrowserTab) {
 fn play_out(steps: [Step]) {
   play(() => {
     (hale, admin) = (head_buyer(), signed_in("admin"))
-    ids = [
-      hale.send(Server.drafts.add(dress("coat"))),
-      hale.send(Server.drafts.add(dress("skirt"))),
-    ]
+    ids = all_drafted(hale, ["coat", "skirt"])
     tab = hale.open_tab("/desk")
     var model = [Expected {}, Expected {}]
     for i, step in steps {

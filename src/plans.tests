@@ -3,7 +3,8 @@ import test_tabs { BrowserTab, css }
 import server/scenarios { TestClient, becomes_true, kill, start, wait }
 import ./drafts
 import ./helpers {
-  drafted, dress, head_buyer, joined, planned, seen_plan, signed_in, summer, updating,
+  all_drafted, collection_in_preparation, drafted, head_buyer, joined, open_draft, seen_plan,
+  signed_in, unsaved_plan, updating,
 }
 import ./main { play }
 
@@ -22,7 +23,7 @@ fn fill_in(tab: BrowserTab, places: Str = "2", weeks: Str = "8") {
 test "a head buyer prepares a collection, changes it, and deletes it without losing its drafts" {
   play(() => {
     hale = head_buyer()
-    _ = drafted(hale, ["Dress", "Coat", "Skirt"])
+    _ = all_drafted(hale, ["Dress", "Coat", "Skirt"])
     tab = hale.open_tab("/desk")
     tab.click("New collection")
     fill_in(tab)
@@ -70,7 +71,7 @@ test "a collection takes up to 60 drafts" {
   play(() => {
     hale = head_buyer()
     for number in 1..=61 {
-      _ = hale.send(Server.drafts.add(dress(Name.of("No. {number}") else panic("that's short"))))
+      _ = drafted(hale, Name.of("No. {number}") else panic("that's short"))
     }
 
     tab = hale.open_tab("/desk/new-collection")
@@ -95,12 +96,12 @@ test "a collection takes up to 60 drafts" {
 test "a ticked draft that another buyer takes is dropped from the form" {
   play(() => {
     (hale, admin) = (head_buyer(), signed_in("admin"))
-    ids = drafted(hale, ["Coat", "Tee"])
+    ids = all_drafted(hale, ["Coat", "Tee"])
     tab = hale.open_tab("/desk/new-collection")
     fill_in(tab)
     tab.click("Coat")
     tab.click("Tee")
-    _ = admin.send(Server.plans.add(summer([ids[0]])))
+    _ = admin.send(Server.plans.add(unsaved_plan([ids[0]])))
     expect becomes_true(15s, () => tab.is_visible("1 draft chosen"))
     tab.click("Save collection")
     expect tab.texts(css("#drafts h3")) == ["Tee"]
@@ -110,25 +111,24 @@ test "a ticked draft that another buyer takes is dropped from the form" {
 test "a draft in a collection can't be opened alone, or put in a second one" {
   play(() => {
     hale = head_buyer()
-    id = planned(hale, ["Dress", "Coat"])
-    (first, spare) =
-      (hale.send(Server.drafts.list())[0], hale.send(Server.drafts.add(dress("Tee"))))
+    id = collection_in_preparation(hale, ["Dress", "Coat"])
+    (first, spare) = (hale.send(Server.drafts.list())[0], drafted(hale, "Tee"))
     expect hale.send(Server.samples.open_vote(Seen.of(first))) fails e
       and e.message == "This draft is in a collection, so its vote opens with the others."
-    expect hale.send(Server.plans.add(summer([spare, first.id]))) fails e
+    expect hale.send(Server.plans.add(unsaved_plan([spare, first.id]))) fails e
       and e.message == "Dress is already in another collection."
     expect hale.send(Server.plans.list()).map(it => it.id) == [id]
-    _ = hale.send(Server.samples.open_vote(Seen.of(hale.send(Server.drafts.get(spare)))))
+    _ = open_draft(hale, spare)
   })
 }
 
 test "a draft is free again once it's taken out, or its collection is deleted" {
   play(() => {
     hale = head_buyer()
-    id = planned(hale, ["Dress", "Coat"])
+    id = collection_in_preparation(hale, ["Dress", "Coat"])
     drafts = hale.send(Server.drafts.list())
     _ = hale.send(updating(id, 5, ticked: [drafts[1].id, drafts[1].id], unticked: [drafts[0].id]))
-    expect hale.send(Server.plans.get(id)).plan == summer([drafts[1].id], 5)
+    expect hale.send(Server.plans.get(id)).plan == unsaved_plan([drafts[1].id], 5)
     _ = hale.send(Server.samples.open_vote(Seen.of(drafts[0])))
 
     hale.send(Server.plans.delete(seen_plan(hale, id)))
@@ -140,7 +140,7 @@ test "a draft is free again once it's taken out, or its collection is deleted" {
 test "a deleted draft leaves its collection, and older screens can't delete that" {
   play(() => {
     (hale, admin) = (head_buyer(), signed_in("admin"))
-    id = planned(hale, ["Dress", "Coat"])
+    id = collection_in_preparation(hale, ["Dress", "Coat"])
     stale = seen_plan(hale, id)
     admin.send(Server.drafts.delete(Seen.of(stale.value.drafts[0])))
     expect hale.send(Server.plans.delete(stale)) fails e and e.code == "changed_elsewhere"
@@ -151,34 +151,34 @@ test "a deleted draft leaves its collection, and older screens can't delete that
 test "an older screen can't undo another buyer's places, and then changes no draft either" {
   play(() => {
     hale = head_buyer()
-    id = planned(hale, ["Dress", "Coat"])
+    id = collection_in_preparation(hale, ["Dress", "Coat"])
     draft_ids = hale.send(Server.plans.get(id)).plan.draft_ids
     _ = signed_in("admin").send(updating(id, 3))
     expect hale.send(updating(id, unticked: draft_ids)) fails e and e.code == "changed_elsewhere"
-    expect hale.send(Server.plans.get(id)).plan == summer(draft_ids, 3)
+    expect hale.send(Server.plans.get(id)).plan == unsaved_plan(draft_ids, 3)
   })
 }
 
 test "when two buyers race for a draft, just one gets it" {
   play(() => {
     buyers = [head_buyer(), signed_in("admin")]
-    coat = buyers[0].send(Server.drafts.add(dress("Coat")))
+    coat = drafted(buyers[0], "Coat")
     replies = simulate(only: [], () => {
-      tasks.map_index(2, i => buyers[i].post_call(Server.plans.add(summer([coat]))))
+      tasks.map_index(2, i => buyers[i].post_call(Server.plans.add(unsaved_plan([coat]))))
     })
 
     expect replies.count(reply => reply.status() == 200) == 1
-    expect buyers[0].send(Server.plans.list()).map(it => it.plan) == [summer([coat])]
+    expect buyers[0].send(Server.plans.list()).map(it => it.plan) == [unsaved_plan([coat])]
   })
 }
 
 test "only head buyers see or prepare a collection" {
   play(() => {
     (hale, ali) = (head_buyer(), joined("Ali"))
-    seen = seen_plan(hale, planned(hale, ["Dress", "Coat"]))
+    seen = seen_plan(hale, collection_in_preparation(hale, ["Dress", "Coat"]))
     expect ali.send(Server.plans.list()) fails e and e.kind is :forbidden
     expect ali.send(Server.plans.get(seen.value.id)) fails e and e.kind is :forbidden
-    expect ali.send(Server.plans.add(summer([]))) fails e and e.kind is :forbidden
+    expect ali.send(Server.plans.add(unsaved_plan([]))) fails e and e.kind is :forbidden
     expect ali.send(Server.plans.delete(seen)) fails e and e.kind is :forbidden
   })
 }
@@ -200,8 +200,8 @@ type Gap = offline | offline_after_typing | restart | moved_in
 test "saving new places keeps a draft that was added while the buyer was cut off" {
   play(() => {
     (hale, admin, gap) = (head_buyer(), signed_in("admin"), each(Gap.all))
-    id = planned(hale, ["Dress", "Coat"])
-    winter = if gap is :moved_in { planned(admin, ["Skirt"]) } else { "" }
+    id = collection_in_preparation(hale, ["Dress", "Coat"])
+    winter = if gap is :moved_in { collection_in_preparation(admin, ["Skirt"]) } else { "" }
     tab = hale.open_tab("/desk/collections/{id}")
     tab.click("Edit")
     if gap is :offline_after_typing { tab.type("Places", "3") }
@@ -212,7 +212,7 @@ test "saving new places keeps a draft that was added while the buyer was cut off
       tab.set_network(:offline)
     }
 
-    if gap is :moved_in { toggle(admin, winter, ["Skirt"]) } else { _ = drafted(admin, ["Skirt"]) }
+    if gap is :moved_in { toggle(admin, winter, ["Skirt"]) } else { _ = drafted(admin, "Skirt") }
     toggle(admin, id, ["Skirt"])
     tab.set_network(:ok)
     wait(each(0s, 30s))
@@ -229,8 +229,8 @@ test "saving new places keeps a draft that was added while the buyer was cut off
 test "a box that was ticked and unticked again counts as untouched" {
   play(() => {
     hale = head_buyer()
-    id = planned(hale, ["Dress", "Coat"])
-    _ = drafted(hale, ["Skirt"])
+    id = collection_in_preparation(hale, ["Dress", "Coat"])
+    _ = drafted(hale, "Skirt")
     tab = hale.open_tab("/desk/collections/{id}")
     tab.click("Edit")
     for name in ["Coat", "Skirt", "Coat", "Skirt"] { tab.click(name) }
@@ -244,7 +244,8 @@ test "a box that was ticked and unticked again counts as untouched" {
 test "two buyers who save different drafts at once both keep their changes" {
   play(() => {
     buyers = [head_buyer(), signed_in("admin")]
-    (id, spare) = (planned(buyers[0], ["Dress"]), drafted(buyers[0], ["Coat", "Skirt"]))
+    (id, spare) =
+      (collection_in_preparation(buyers[0], ["Dress"]), all_drafted(buyers[0], ["Coat", "Skirt"]))
     _ = simulate(only: [], () => {
       tasks.map_index(2, i => buyers[i].post_call(updating(id, ticked: [spare[i]])))
     })
@@ -261,8 +262,8 @@ type Steps = List<Step> where it.size <= 8
 fn play_out(steps: [Step]) {
   play(() => {
     (hale, admin) = (head_buyer(), signed_in("admin"))
-    id = planned(hale, ["dress", "coat"])
-    _ = drafted(hale, ["skirt", "tee"])
+    id = collection_in_preparation(hale, ["dress", "coat"])
+    _ = all_drafted(hale, ["skirt", "tee"])
     tab = hale.open_tab("/desk/collections/{id}")
     tab.click("Edit")
     tab.type("Places", "3")

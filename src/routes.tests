@@ -6,8 +6,8 @@ import messages
 import server/scenarios { TestClient, anonymous }
 import ../share/votes { Vote }
 import ./helpers {
-  address_of, dress, explaining, invited, opened, opened_summer, planned, setting_photo, signed_in,
-  summer, updating, vote, voted_on,
+  address_of, collection_in_preparation, collection_open_for_votes, drafted, dress, explaining,
+  invited, opened, setting_photo, signed_in, unsaved_plan, updating, vote, voted_on,
 }
 import ./main { play }
 import ./outcomes { Change, Standing }
@@ -19,12 +19,12 @@ const turkish: Str = embed "../site/catalogs/tr.json"
 test "whoever is refused whatever call, the reason has a Turkish translation" with scenarios {
   play(() => {
     ((hale, hale_id), (ali, ali_id)) = (invited("Hale", :buyer), invited("Ali"))
-    draft = hale.send(Server.drafts.add(dress("Draft")))
+    draft = drafted(hale, "Draft")
     ids: List<Text> = ["unknown", draft, opened(hale, "Open"), voted_on(hale, "Closed", [ali], [])]
 
-    plan = hale.send(Server.plans.get(planned(hale, ["Planned"])))
-    open = opened_summer(hale, ["Dress", "Coat"])
-    closed = opened_summer(hale, ["Tee", "Blouse"])
+    plan = hale.send(Server.plans.get(collection_in_preparation(hale, ["Planned"])))
+    open = collection_open_for_votes(hale, ["Dress", "Coat"])
+    closed = collection_open_for_votes(hale, ["Tee", "Blouse"])
     for id in closed.samples { vote(ali, id, :yes) }
     hale.send(Server.verdicts.close_collection(closed.id))
     collected: List<Text> = ["unknown", plan.id, plan.drafts[0].id, open.id, closed.id]
@@ -78,9 +78,9 @@ fn try_samples(caller: TestClient, id: Text, edit reasons: Set<Text>) {
 }
 
 fn try_collections(caller: TestClient, id: Text, edit reasons: Set<Text>) {
-  seen = Seen.of(ShownPlan { id, plan: summer([]), drafts: [] })
+  seen = Seen.of(ShownPlan { id, plan: unsaved_plan([]), drafts: [] })
   attempt(caller, Server.plans.get(id), edit reasons)
-  attempt(caller, Server.plans.add(summer([id])), edit reasons)
+  attempt(caller, Server.plans.add(unsaved_plan([id])), edit reasons)
   attempt(caller, updating(id, ticked: [id]), edit reasons)
   attempt(caller, Server.plans.delete(seen), edit reasons)
   attempt(caller, Server.collections.get(id), edit reasons)

@@ -2,7 +2,7 @@ import calls { Edit }
 import test_tabs { css }
 import server/scenarios { anonymous }
 import ./drafts
-import ./helpers { dress, head_buyer, joined, opened, signed_in }
+import ./helpers { drafted, dress, head_buyer, joined, opened, signed_in }
 import ./main { play }
 
 with scenarios, test_tabs
@@ -10,7 +10,7 @@ with scenarios, test_tabs
 test "the team sees a sample only once its vote is open" {
   play(() => {
     (hale, ali) = (head_buyer(), joined("Ali").open_tab("/"))
-    tab = hale.open_tab("/desk/drafts/{hale.send(Server.drafts.add(dress("Coat", 1_250)))}")
+    tab = hale.open_tab("/desk/drafts/{drafted(hale, "Coat", 1_250)}")
     expect ali.count(css("#open li")) == 0 and ali.has_text(css("main"), "No samples are open.")
     expect not ali.is_visible("New sample") and hale.open_tab("/").is_visible("New sample")
     tab.click("Open the vote")
@@ -24,7 +24,7 @@ test "the team sees a sample only once its vote is open" {
 test "a vote isn't opened on a target that the buyer hasn't seen, or opened twice" {
   play(() => {
     (hale, admin) = (head_buyer(), signed_in("admin"))
-    id = hale.send(Server.drafts.add(dress("Coat", 100)))
+    id = drafted(hale, "Coat", 100)
     stale = hale.send(Server.drafts.get(id))
     _ = admin.send(Server.drafts.update(id, Edit.of(stale.garment, dress("Coat", 900))))
     expect hale.send(Server.samples.open_vote(Seen.of(stale))) fails e
@@ -63,7 +63,7 @@ test "a withdrawn sample goes back among the drafts, and its old address says so
 test "only a head buyer opens or withdraws a vote" {
   play(() => {
     (hale, ali) = (head_buyer(), joined("Ali"))
-    (coat, draft_id) = (opened(hale, "Coat"), hale.send(Server.drafts.add(dress("Skirt"))))
+    (coat, draft_id) = (opened(hale, "Coat"), drafted(hale, "Skirt"))
     draft = Seen.of(hale.send(Server.drafts.get(draft_id)))
     expect not ali.open_tab("/samples/{coat}").is_visible("Withdraw")
     expect ali.send(Server.samples.withdraw(coat)) fails e and e.kind is :forbidden

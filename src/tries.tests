@@ -8,8 +8,9 @@ import ../share/weights { Outcome, Sales }
 import ./collections
 import ./drafts
 import ./helpers {
-  Team, closed_summer, column, enter, head_buyer, joined, new_team, open_draft, open_plan, opened,
-  png, ranking_on, review_of, setting_photo, signed_in, sold, verdict_on, vote, voted_on,
+  Team, collection_closed_with_votes, column, enter, head_buyer, joined, new_team, open_draft,
+  open_plan, opened, png, ranking_on, review_of, setting_photo, signed_in, sold, verdict_on, vote,
+  voted_on,
 }
 import ./history
 import ./main { play }
@@ -284,7 +285,7 @@ fn are_linked(buyer: TestClient, earlier_ids: [Text], next_ids: [Text]) -> Bool 
 test "samples that tied for a place stay linked to their run-off, which leaves the tie alone" {
   play(() => {
     Team { hale, ali, can, ece } = new_team()
-    summer = closed_summer(hale, 2, [
+    summer = collection_closed_with_votes(hale, 2, [
       ("Dress", [ali, can, ece], []),
       ("Coat", [ali], []),
       ("Skirt", [ali], []),

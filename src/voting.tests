@@ -1,8 +1,7 @@
 import test_server { NetworkMode }
 import test_tabs { css }
 import server/scenarios { TestClient, becomes_true, kill, start, wait }
-import ./drafts
-import ./helpers { explaining, head_buyer, joined, opened, vote }
+import ./helpers { explaining, head_buyer, joined, open_draft, opened, vote }
 import ./main { play }
 import ./samples { Poll }
 
@@ -98,8 +97,7 @@ test "votes on a withdrawn sample don't carry over when it's opened again" {
     (hale, ali) = (head_buyer(), joined("Ali"))
     coat = opened(hale, "Coat")
     vote(ali, coat, :yes)
-    draft = hale.send(Server.drafts.get(hale.send(Server.samples.withdraw(coat))))
-    _ = hale.send(Server.samples.open_vote(calls.Seen.of(draft)))
+    _ = open_draft(hale, hale.send(Server.samples.withdraw(coat)))
     expect vote(ali, coat, :no) fails e and e.message.contains("has been withdrawn")
     expect poll(ali) == Poll { my_vote: none, turnout: 0 }
   })
