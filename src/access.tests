@@ -5,11 +5,7 @@ import server/two_worlds
 import ../share/garment
 import ./account
 import ./drafts
-import ./helpers {
-  address_of, changing, collection_in_preparation, collection_open_for_votes, drafted, dress, enter,
-  explaining, head_buyer, id_of, invited, joined, opened, seen_plan, setting_photo, signed_in, sold,
-  unsaved_plan, updating, vote, voted_on,
-}
+import ./helpers { address_of, changing, collection_in_preparation, collection_open_for_votes, drafted, dress, enter, explaining, head_buyer, id_of, invited, joined, opened, seen_plan, setting_photo, signed_in, sold, unsaved_plan, updating, vote, voted_on }
 import ./main { play }
 import ./outcomes { Change, Standing }
 import ./people

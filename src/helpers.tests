@@ -177,6 +177,15 @@ pub fn changing(buyer: TestClient, id: Text, outcome: Outcome) -> Change {
   Change { seen: review_of(buyer, id).standing, outcome }
 }
 
+pub fn outcomes_of(viewer: TestClient, ids: [Text]) -> List<Outcome> {
+  ids.map(id => review_of(viewer, id).standing.outcome)
+}
+
+// How many entries each sample has under "Who entered what".
+pub fn entry_counts(viewer: TestClient, ids: [Text]) -> List<Int> {
+  ids.map(id => Int(review_of(viewer, id).log.size))
+}
+
 // ## Collections
 // Each is called Summer, and is on sale for eight weeks.
 
@@ -253,7 +262,7 @@ pub fn closed_collection_of_five(team: Team, places: Places = 2) -> Opened {
   ])
 }
 
-// ## Reading a screen
+// ## Screens
 
 // Reads a table's column from top to bottom. The first is 1.
 pub fn column(tab: BrowserTab, number: Int) -> List<Text> {
@@ -263,4 +272,16 @@ pub fn column(tab: BrowserTab, number: Int) -> List<Text> {
 // Each row's rank, name, pick, weighted verdict, plain count and plain rank.
 pub fn ranking_on(tab: BrowserTab) -> List<Text> {
   tab.texts(css("#ranking tbody tr > :nth-child(-n+6)")).chunks(6).map(row => row.join(" | "))
+}
+
+// Fills in a sample's row on a closed collection's screen.
+pub fn type_sales(tab: BrowserTab, name: Str, sold_count: Str, made: Str) {
+  tab.type("Decision on {name}", "sold")
+  tab.type("{name}: pieces made", made)
+  tab.type("{name}: pieces sold", sold_count)
+}
+
+// The names of the rows that stopped a save.
+pub fn marked_rows(tab: BrowserTab) -> List<Text> {
+  tab.texts(css("#ranking tr:has([aria-invalid=true]) a"))
 }

@@ -1,9 +1,7 @@
 import tasks
 import test_tabs { css, open_tab }
 import server/scenarios { TestClient, anonymous, checkpoint, kill, start, wait }
-import ./helpers {
-  address_of, column, follow_link, id_of, invited, mailed_code, send_invitation, signed_in,
-}
+import ./helpers { address_of, column, follow_link, id_of, invited, mailed_code, send_invitation, signed_in }
 import ./main { play }
 import ./people
 import ./reset

@@ -1,10 +1,7 @@
 import test_tabs { BrowserTab, css }
 import server/scenarios { TestClient, anonymous, becomes_true, wait }
 import ../share/garment { Name }
-import ./helpers {
-  all_drafted, collection_in_preparation, drafted, head_buyer, joined, open_draft, png,
-  setting_photo, signed_in,
-}
+import ./helpers { all_drafted, collection_in_preparation, drafted, head_buyer, joined, open_draft, png, setting_photo, signed_in }
 import ./main { play }
 
 with scenarios, test_tabs

@@ -2,10 +2,7 @@ import tasks
 import test_tabs { BrowserTab, css }
 import server/scenarios { TestClient, becomes_true, kill, start, wait }
 import ./drafts
-import ./helpers {
-  all_drafted, collection_in_preparation, drafted, head_buyer, joined, open_draft, seen_plan,
-  signed_in, unsaved_plan, updating,
-}
+import ./helpers { all_drafted, collection_in_preparation, drafted, head_buyer, joined, open_draft, seen_plan, signed_in, unsaved_plan, updating }
 import ./main { play }
 
 with scenarios, test_tabs
