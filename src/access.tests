@@ -5,7 +5,11 @@ import server/two_worlds
 import ../share/garment
 import ./account
 import ./drafts
-import ./helpers { address_of, changing, collection_in_preparation, collection_open_for_votes, drafted, dress, enter, explaining, head_buyer, id_of, invited, joined, opened, seen_plan, setting_photo, signed_in, sold, unsaved_plan, updating, vote, voted_on }
+import ./helpers {
+  address_of, changing, collection_closed_with_votes, collection_in_preparation,
+  collection_open_for_votes, drafted, dress, enter, explaining, head_buyer, id_of, invited, joined,
+  opened, seen_plan, setting_photo, signed_in, sold, unsaved_plan, updating, vote, voted_on,
+}
 import ./main { play }
 import ./outcomes { Change, Standing }
 import ./people
@@ -108,6 +112,9 @@ test "nobody can tell who else has voted, which way or why, not even a head buye
 
       // This leaves Ali heavier than Nur, so a sum of the voters' weights would tell them apart.
       enter(hale, voted_on(hale, "Tee", [ali], [nur]), sold(150))
+
+      // This gives the outsiders a row that can be saved.
+      closed = collection_closed_with_votes(hale, 1, [("Dress", [can], []), ("Skirt", [can], [])])
       coat = opened(hale, "Coat")
       vote(can, coat, :yes)
       if secret is :why { vote(ali, coat, :yes) }
@@ -125,7 +132,7 @@ test "nobody can tell who else has voted, which way or why, not even a head buye
         },
       )
       try_photo(outsiders, coat)
-      try_saving_rows(outsiders, coat)
+      for id in [coat, closed.samples[0]] { try_saving_row(outsiders, closed.id, id) }
     },
     except: ["POST /_calls/verdicts/close"],
   )
@@ -137,7 +144,8 @@ test "nothing but the close gives away a collection's ranking" with scenarios {
     play,
     worlds => {
       (hale, ali, can) = (head_buyer(), joined("Ali"), joined("Can"))
-      ids = collection_open_for_votes(hale, ["Dress", "Coat"], places: 1).samples
+      open = collection_open_for_votes(hale, ["Dress", "Coat"], places: 1)
+      ids = open.samples
       for id in ids + [opened(hale, "Scarf")] { vote(can, id, :yes) }
       _ = worlds.secretly_either(
         owner: ali,
@@ -146,7 +154,7 @@ test "nothing but the close gives away a collection's ranking" with scenarios {
         () => ali.post_call(Server.voting.cast(ids[0], :no)),
       )
       for outsider in [can, hale] { _ = outsider.post_call(Server.verdicts.close(ids[0])) }
-      try_saving_rows([can, hale], ids[0])
+      try_saving_row([can, hale], open.id, ids[0])
       try_photo([can, hale], ids[0])
     },
     except: ["POST /_calls/verdicts/close_collection"],
@@ -159,14 +167,14 @@ fn try_photo(outsiders: [TestClient], id: Text) {
 }
 
 // Nor can it make up a row, which has to be as the sample stands.
-fn try_saving_rows(outsiders: [TestClient], id: Text) {
+fn try_saving_row(outsiders: [TestClient], collection_id: Text, sample_id: Text) {
   row = Change {
-    seen: Standing { sample_id: id, outcome: :undecided, revision: 0 },
+    seen: Standing { sample_id, outcome: :undecided, revision: 0 },
     outcome: :not_made,
   }
 
   for outsider in outsiders {
-    _ = outsider.post_call(Server.outcomes.record_all(id, [row]))
+    _ = outsider.post_call(Server.outcomes.record_all(collection_id, [row]))
   }
 }
 
