@@ -1,6 +1,9 @@
 import test_tabs { open_tab }
 import server/scenarios { Reply, anonymous, checkpoint }
-import ./helpers { address_of, head_buyer, joined, mailed_code, sign_in_by_form, signed_in, take_name, verdict_on, voted_on }
+import ./helpers {
+  address_of, head_buyer, joined, mailed_code, sign_in_by_form, signed_in, take_name, verdict_on,
+  voted_on,
+}
 import ./main { play }
 import ./people
 

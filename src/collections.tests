@@ -4,7 +4,12 @@ import test_tabs { css }
 import server/scenarios { TestClient, becomes_true }
 import ../share/garment { Garment }
 import ./drafts
-import ./helpers { Team, closed_collection_of_five, collection_closed_with_votes, collection_in_preparation, collection_open_for_votes, column, drafted, enter, head_buyer, joined, new_team, open_draft, open_plan, opened, ranking_on, review_of, seen_plan, setting_photo, signed_in, sold, team_with_a_past, unsaved_plan, updating, verdict_on, vote, voted_on }
+import ./helpers {
+  Team, closed_collection_of_five, collection_closed_with_votes, collection_in_preparation,
+  collection_open_for_votes, column, drafted, enter, head_buyer, joined, new_team, open_draft,
+  open_plan, opened, ranking_on, review_of, seen_plan, setting_photo, signed_in, sold,
+  team_with_a_past, unsaved_plan, updating, verdict_on, vote, voted_on,
+}
 import ./main { play }
 import ./verdicts
 import ./voting

@@ -1,7 +1,9 @@
 import tasks
 import test_tabs { css, open_tab }
 import server/scenarios { TestClient, anonymous, checkpoint, kill, start, wait }
-import ./helpers { address_of, column, follow_link, id_of, invited, mailed_code, send_invitation, signed_in }
+import ./helpers {
+  address_of, column, follow_link, id_of, invited, mailed_code, send_invitation, signed_in,
+}
 import ./main { play }
 import ./people
 import ./reset
@@ -280,7 +282,7 @@ test "a link lets someone in just while its sender has kept their access" (steps
 }
 
 // A scene is only given a few drawn inputs, unless the tests are thorough.
-test "that holds after any two steps that touch one invitation" with scenarios {
+test "after any two steps, a link works just if its sender has kept their access" with scenarios {
   set_time_limit(5m)
   steps: List<Step> = [
     :invite(:hale, :nur), :invite(:deniz, :nur), :forget_password(:nur), :join(:nur),

@@ -1,7 +1,10 @@
 import test_tabs { BrowserTab, css }
 import server/scenarios { TestClient, anonymous, becomes_true, wait }
 import ../share/garment { Name }
-import ./helpers { all_drafted, collection_in_preparation, drafted, head_buyer, joined, open_draft, png, setting_photo, signed_in }
+import ./helpers {
+  all_drafted, collection_in_preparation, drafted, head_buyer, joined, open_draft, png,
+  setting_photo, signed_in,
+}
 import ./main { play }
 
 with scenarios, test_tabs
@@ -288,7 +291,7 @@ test "each draft ends with the last photo that was chosen for it, or shows that 
 }
 
 // A scene is only given a few drawn inputs, unless the tests are thorough.
-test "that holds when a second choice follows a first that's in trouble" {
+test "a photo that's chosen while another is in trouble is saved, or shown as failed" {
   set_time_limit(5m)
   play_out([
     :choose(:coat, each(Link.slow_request, :slow_reply, :down)),

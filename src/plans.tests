@@ -2,7 +2,10 @@ import tasks
 import test_tabs { BrowserTab, css }
 import server/scenarios { TestClient, becomes_true, kill, start, wait }
 import ./drafts
-import ./helpers { all_drafted, collection_in_preparation, drafted, head_buyer, joined, open_draft, seen_plan, signed_in, unsaved_plan, updating }
+import ./helpers {
+  all_drafted, collection_in_preparation, drafted, head_buyer, joined, open_draft, seen_plan,
+  signed_in, unsaved_plan, updating,
+}
 import ./main { play }
 
 with scenarios, test_tabs
@@ -302,7 +305,7 @@ test "a save changes just the drafts that the buyer ticked or unticked" (steps: 
 }
 
 // A scene is only given a few drawn inputs, unless the tests are thorough.
-test "that holds for any one change by each buyer" {
+test "a save keeps any one change to the drafts by each of two buyers" {
   set_time_limit(5m)
   theirs: List<Step> = [
     :admin_toggles(:coat), :admin_toggles(:skirt), :admin_deletes(:coat), :admin_deletes(:skirt),

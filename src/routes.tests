@@ -5,7 +5,10 @@ import json
 import messages
 import server/scenarios { TestClient, anonymous }
 import ../share/votes { Vote }
-import ./helpers { address_of, collection_in_preparation, collection_open_for_votes, drafted, dress, explaining, invited, opened, setting_photo, signed_in, unsaved_plan, updating, vote, voted_on }
+import ./helpers {
+  address_of, collection_in_preparation, collection_open_for_votes, drafted, dress, explaining,
+  invited, opened, setting_photo, signed_in, unsaved_plan, updating, vote, voted_on,
+}
 import ./main { play }
 import ./outcomes { Change, Standing }
 import ./plans { ShownPlan }

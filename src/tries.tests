@@ -7,7 +7,11 @@ import ../share/votes { Tally }
 import ../share/weights { Outcome, Sales }
 import ./collections
 import ./drafts
-import ./helpers { Team, collection_closed_with_votes, column, enter, head_buyer, joined, new_team, open_draft, open_plan, opened, png, ranking_on, review_of, setting_photo, signed_in, sold, verdict_on, vote, voted_on }
+import ./helpers {
+  Team, collection_closed_with_votes, column, enter, head_buyer, joined, new_team, open_draft,
+  open_plan, opened, png, ranking_on, review_of, setting_photo, signed_in, sold, verdict_on, vote,
+  voted_on,
+}
 import ./history
 import ./main { play }
 import ./photos

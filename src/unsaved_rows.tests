@@ -290,7 +290,7 @@ test "each row shows the buyer's choice as unsaved, or else what's saved" (steps
 }
 
 // A scene is only given a few drawn inputs, unless the tests are thorough.
-test "that holds for any two steps after she has changed a figure" {
+test "a changed figure is shown as unsaved, or else saved, after any two more steps" {
   set_time_limit(5m)
   steps: List<Step> = [
     :hale_enters(:dress, :sold_150), :hale_enters(:coat, :not_made),

@@ -1,7 +1,10 @@
 import tasks
 import test_tabs { css }
 import server/scenarios { becomes_true }
-import ./helpers { enter, explaining, head_buyer, invited, joined, opened, sold, take_name, verdict_on, vote, voted_on }
+import ./helpers {
+  enter, explaining, head_buyer, invited, joined, opened, sold, take_name, verdict_on, vote,
+  voted_on,
+}
 import ./main { play }
 import ./people
 import ./samples

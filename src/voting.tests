@@ -215,7 +215,7 @@ test "the last press stands, whatever the network does to each" (presses: Presse
 }
 
 // A scene is only given a few drawn inputs, unless the tests are thorough.
-test "that holds for any three quick presses while the first is held up" {
+test "the last of any three quick presses stands, while the first is held up" {
   set_time_limit(5m)
   play_out([
     Press { button: each(Button.all), link: each(Link.slow_request, :slow_reply), is_quick: true },
