@@ -1,4 +1,4 @@
-import test_tabs { open_tab }
+import test_tabs { css, open_tab }
 import server/scenarios { Reply, anonymous, checkpoint }
 import ./helpers {
   address_of, head_buyer, joined, mailed_code, sign_in_by_form, signed_in, take_name, verdict_on,
@@ -33,6 +33,22 @@ test "nobody joins without the code that was mailed to their address" with scena
     refusal = if anyone_may_join { "That code is wrong" } else { "You need an invitation" }
     expect post_join("bo", code).contains(refusal)
     expect anonymous().send(Server.account.sign_in("bo@example.com", "a-password")) fails _
+  })
+}
+
+test "a visitor is offered a sign-in, and no way to create an account" with scenarios, test_tabs {
+  play(() => {
+    tab = open_tab("/")
+    expect tab.texts(css(".sign-in :is(button, a)")) == ["Sign in", "Forgot your password?"]
+  })
+}
+
+test "an unknown address says so, and links to the samples" with scenarios, test_tabs {
+  play(() => {
+    tab = joined("Ali").open_tab("/nowhere")
+    expect tab.is_visible("There's nothing at this address.")
+    tab.click("Go to the samples")
+    expect tab.address() == "/" and tab.is_visible("Will it sell?")
   })
 }
 

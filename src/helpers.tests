@@ -187,11 +187,11 @@ pub fn entry_counts(viewer: TestClient, ids: [Text]) -> List<Int> {
 }
 
 // ## Collections
-// Each is called Summer, and is on sale for eight weeks.
+// Each is called Summer unless it's given a name, and is on sale for eight weeks.
 
 // What the form for a new collection would send.
-pub fn unsaved_plan(draft_ids: DraftIds, places: Places = 2) -> Plan {
-  Plan { name: "Summer", places, weeks: 8, draft_ids }
+pub fn unsaved_plan(draft_ids: DraftIds, places: Places = 2, name: Name = "Summer") -> Plan {
+  Plan { name, places, weeks: 8, draft_ids }
 }
 
 // Saves a plan with a new draft of each name, and returns its id.

@@ -6,6 +6,7 @@ import ../share/weights { Sales }
 import ./helpers {
   column, enter, head_buyer, joined, opened, review_of, signed_in, sold, verdict_on, vote, voted_on,
 }
+import ./history
 import ./main { play }
 import ./verdicts
 
@@ -148,6 +149,20 @@ test "the sales form explains an impossible figure, and warns of a run below the
     expect not tab.has_text(css("form"), "fewer than the target")
     tab.click("Remove the sales")
     expect review_of(hale, coat).standing.outcome is :in_production
+  })
+}
+
+test "sales that are typed and canceled leave no entry, and move no weight" {
+  play(() => {
+    (hale, ali) = (head_buyer(), joined("Ali"))
+    tab = hale.open_tab("/samples/{voted_on(hale, "Coat", [ali], [])}")
+    tab.click("Make it")
+    tab.click("Enter sales")
+    tab.type("Pieces made", "200")
+    tab.type("Pieces sold", "150")
+    for label in ["Cancel", "It wasn't made", "Who entered what"] { tab.click(label) }
+    expect tab.texts(css("#log span")) == ["Not made", "In production"]
+    expect ali.send(Server.history.my_weight()) == 5
   })
 }
 

@@ -2,7 +2,8 @@ import tasks
 import test_tabs { css, open_tab }
 import server/scenarios { TestClient, anonymous, checkpoint, kill, start, wait }
 import ./helpers {
-  address_of, column, follow_link, id_of, invited, mailed_code, send_invitation, signed_in,
+  address_of, column, follow_link, head_buyer, id_of, invited, joined, mailed_code, send_invitation,
+  signed_in,
 }
 import ./main { play }
 import ./people
@@ -50,6 +51,27 @@ test "an admin invites someone as a head buyer, demotes them, and disables them"
     expect column(office, 2) == ["Admin", "Team member"]
       and column(office, 3) == ["Active", "Disabled"]
     expect ann.send(Server.people.list()) fails e and e.kind is :signed_out
+  })
+}
+
+test "a head buyer withdraws an invitation, and disables and enables a team member"
+    with scenarios, test_tabs {
+  play(() => {
+    (hale, _) = (head_buyer(), joined("Ali"))
+    _ = send_invitation(hale, "Nur")
+    tab = hale.open_tab("/people")
+    tab.click("Manage nur@example.com")
+    tab.click("Withdraw the invitation")
+    expect tab.texts(css(".person b")) == ["Admin", "Ali", "Hale"]
+    expect hale.send(Server.people.invite("Nur", "other@example.com", :member)) succeeds
+
+    for (label, status) in [("Disable", "Disabled"), ("Enable", "Active")] {
+      tab.click("Manage ali@example.com")
+      tab.click(label)
+      expect column(tab, 3)[1] == status
+    }
+
+    expect signed_in("Ali").send(Server.account.me()).name == "Ali"
   })
 }
 

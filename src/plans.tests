@@ -14,6 +14,8 @@ fn names_in(buyer: TestClient, id: Text) -> List<Text> {
   buyer.send(Server.plans.get(id)).drafts.map(it => Text(it.garment.name))
 }
 
+fn ticked_on(tab: BrowserTab) -> List<Text> { tab.texts(css("label:has(:checked) b")) }
+
 fn fill_in(tab: BrowserTab, places: Str = "2", weeks: Str = "8") {
   tab.type("Name", "Summer")
   tab.type("Places", places)
@@ -105,6 +107,41 @@ test "a ticked draft that another buyer takes is dropped from the form" {
     expect becomes_true(15s, () => tab.is_visible("1 draft chosen"))
     tab.click("Save collection")
     expect tab.texts(css("#drafts h3")) == ["Tee"]
+  })
+}
+
+test "a new collection's ticks come back after a reload or Back" {
+  play(() => {
+    hale = head_buyer()
+    _ = all_drafted(hale, ["Dress", "Coat", "Skirt"])
+    tab = hale.open_tab("/desk/new-collection")
+    fill_in(tab)
+    for name in ["Coat", "Skirt"] { tab.click(name) }
+    if each(false, true) {
+      tab.reload()
+    } else {
+      tab.click("Verdicts")
+      tab.back()
+    }
+
+    expect ticked_on(tab) == ["Coat", "Skirt"] and tab.is_visible("2 drafts chosen")
+    tab.click("Save collection")
+    expect tab.texts(css("h1, #drafts h3")) == ["Summer", "Coat", "Skirt"]
+  })
+}
+
+test "a draft that's taken and freed again keeps its tick in a saved collection, but not a new one" {
+  play(() => {
+    (hale, admin, is_new) = (head_buyer(), signed_in("admin"), each(false, true))
+    (id, skirt) = (collection_in_preparation(hale, []), drafted(hale, "Skirt"))
+    tab = hale.open_tab(if is_new { "/desk/new-collection" } else { "/desk/collections/{id}" })
+    if not is_new { tab.click("Edit") }
+    tab.click("Skirt")
+    winter = admin.send(Server.plans.add(unsaved_plan([skirt], name: "Winter")))
+    expect becomes_true(15s, () => tab.is_visible("No drafts chosen"))
+    admin.send(Server.plans.delete(seen_plan(admin, winter)))
+    expect becomes_true(15s, () => tab.is_visible("Skirt"))
+    expect tab.is_checked("Skirt") == not is_new
   })
 }
 
@@ -223,6 +260,47 @@ test "saving new places keeps a draft that was added while the buyer was cut off
     expect tab.is_visible("3 places · 8 weeks on sale")
     expect names_in(hale, id).join(" ")
       == if unticks_coat { "Dress Skirt" } else { "Dress Coat Skirt" }
+  })
+}
+
+test "a ticked draft that goes to another collection stays there, and the rest are saved" {
+  play(() => {
+    (hale, admin) = (head_buyer(), signed_in("admin"))
+    id = collection_in_preparation(hale, ["Dress", "Coat"])
+    free = all_drafted(hale, ["Skirt", "Tee"])
+    tab = hale.open_tab("/desk/collections/{id}")
+    for label in ["Edit", "Skirt", "Tee"] { tab.click(label) }
+    expect tab.is_visible("4 drafts chosen")
+    winter = admin.send(Server.plans.add(unsaved_plan([free[0]], name: "Winter")))
+    expect becomes_true(15s, () => tab.is_visible("3 drafts chosen"))
+    expect not tab.is_visible("Skirt")
+    tab.click("Save collection")
+    expect names_in(hale, id) == ["Dress", "Coat", "Tee"] and names_in(hale, winter) == ["Skirt"]
+  })
+}
+
+test "Cancel drops a buyer's changes, and a colleague's new places stop her save once" {
+  play(() => {
+    hale = head_buyer()
+    id = collection_in_preparation(hale, ["Dress", "Coat"])
+    was = hale.send(Server.plans.get(id))
+    tab = hale.open_tab("/desk/collections/{id}")
+    for label in ["Edit", "Coat"] { tab.click(label) }
+    tab.type("Places", "5")
+    tab.click("Cancel")
+    expect hale.send(Server.plans.get(id)) == was
+    tab.click("Edit")
+    expect tab.value("Places") == "2" and ticked_on(tab) == ["Dress", "Coat"]
+
+    tab.click("Coat")
+    _ = signed_in("admin").send(updating(id, places: 3))
+    wait(15s)  // Her page hears of it.
+    tab.click("Save collection")
+    expect tab.value("Places") == "3"
+    expect tab.has_text(css("form"), "This changed while you were editing.")
+    expect names_in(hale, id) == ["Dress", "Coat"]
+    tab.click("Save collection")
+    expect tab.texts(css("#terms, h3")) == ["3 places · 8 weeks on sale", "Dress"]
   })
 }
 

@@ -4,10 +4,14 @@ import server/scenarios { TestClient, becomes_true, wait }
 import ../share/garment { Name }
 import ../share/weights { Outcome }
 import ./helpers {
-  collection_closed_with_votes, enter, entry_counts, head_buyer, joined, marked_rows, outcomes_of,
-  sign_in_by_form, signed_in, sold, type_sales,
+  collection_closed_with_votes, drafted, enter, entry_counts, head_buyer, id_of, joined,
+  marked_rows, open_plan, outcomes_of, sign_in_by_form, signed_in, sold, type_sales, unsaved_plan,
+  vote,
 }
 import ./main { play }
+import ./people
+import ./plans
+import ./verdicts
 
 with scenarios, test_tabs
 
@@ -86,6 +90,75 @@ test "a row that was changed while the buyer was away is marked, and nobody else
     tab.visit(address)
     expect tab.value("Dress: pieces sold") == "155" and unsaved_rows(tab) == []
     expect not tab.screen().contains("170")
+  })
+}
+
+test "each collection has its own unsaved rows, and so does each tab" {
+  play(() => {
+    (hale, ali) = (head_buyer(), joined("Ali"))
+    summer = collection_closed_with_votes(hale, 2, [("Dress", [ali], []), ("Coat", [ali], [])])
+    plan = unsaved_plan([drafted(hale, "Skirt"), drafted(hale, "Tee")], name: "Winter")
+    winter = open_plan(hale, hale.send(Server.plans.add(plan)))
+    for id in winter.samples { vote(ali, id, :yes) }
+    hale.send(Server.verdicts.close_collection(winter.id))
+
+    tab = hale.open_tab("/collections/{summer.id}")
+    tab.type("Decision on Coat", "not_made")
+    tab.click("Desk")
+    tab.click("Winter")
+    expect unsaved_rows(tab) == [] and not tab.screen().contains("unsaved")
+    tab.type("Decision on Tee", "in_production")
+    tab.click("Save changes")
+    expect outcomes_of(ali, [winter.samples[1], summer.samples[1]]) == [:in_production, :undecided]
+
+    tab.click("Desk")
+    tab.click("Summer")
+    expect tab.value("Decision on Coat") == "not_made"
+    expect tab.is_visible("1 row has unsaved changes.")
+    expect hale.open_tab("/collections/{summer.id}").value("Decision on Coat") == "undecided"
+  })
+}
+
+test "unsaved rows are hidden when a session ends, and are back once she signs in there" {
+  with_summer_on_screen((tab, _, _) => {
+    tab.type("Decision on Coat", "not_made")
+    admin = signed_in("admin")
+    for is_disabled in [true, false] {
+      admin.send(Server.people.set_disabled(id_of(admin, "Hale"), is_disabled))
+    }
+
+    expect becomes_true(1m, () => tab.is_visible("Your session has ended."))
+    expect not tab.screen().contains("Summer") and not tab.screen().contains("Coat")
+    sign_in_by_form(tab, "Hale", "a-password")
+    expect tab.value("Decision on Coat") == "not_made" and unsaved_rows(tab) == ["Coat"]
+  })
+}
+
+test "a row that a colleague saved just as she had it, while she was away, stops no later save" {
+  with_summer_on_screen((tab, ali, ids) => {
+    tab.type("Decision on Coat", "not_made")
+    tab.click("Desk")
+    enter(signed_in("admin"), ids[1], :not_made)
+    tab.click("Summer")
+    expect unsaved_rows(tab) == []
+    tab.type("Decision on Coat", "in_production")
+    tab.click("Save changes")
+    expect marked_rows(tab) == [] and outcomes_of(ali, ids)[1] is :in_production
+  })
+}
+
+test "a buyer is told just once of a colleague's change, even one that matches her own" {
+  with_summer_on_screen((tab, ali, ids) => {
+    tab.type("Decision on Coat", "not_made")
+    tab.set_network(:late_request(5s), only: "outcomes/record_all")
+    tab.click("Save changes")
+    enter(signed_in("admin"), ids[1], :not_made)
+    wait(30s)
+    expect tab.has_text(css("#ranking"), "changed meanwhile to “Not made”")
+    expect unsaved_rows(tab) == []
+    tab.type("Decision on Coat", "in_production")
+    tab.click("Save changes")
+    expect marked_rows(tab) == [] and outcomes_of(ali, ids)[1] is :in_production
   })
 }
 

@@ -167,6 +167,23 @@ test "a press that's on its way shows so, and one that fails is told though anot
   })
 }
 
+test "taking a vote back says so if it fails, and works when it's pressed again" {
+  play(() => {
+    (coat, ali) = (opened(head_buyer(), "Coat"), joined("Ali"))
+    vote(ali, coat, :yes)
+    (tab, pressed) = (ali.open_tab("/samples/{coat}"), css(".choices [aria-pressed=true]"))
+    tab.set_network(:offline)
+    tab.click("Take back my vote")
+    wait(2m)
+    tab.set_network(:ok)
+    expect tab.texts(pressed) == ["Yes"] and tab.is_visible("1 vote so far")
+    expect tab.is_visible("Your last press wasn't saved.")
+    tab.click("Take back my vote")
+    expect tab.texts(pressed) == [] and tab.is_visible("No votes yet")
+    expect not tab.is_visible("Your last press wasn't saved.")
+  })
+}
+
 type Button = yes | no | take_back | save_reason
 type Link = good | slow_request | slow_reply | lost_request | lost_reply
 data Press { button: Button, link: Link, is_quick: Bool }
