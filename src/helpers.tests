@@ -74,13 +74,12 @@ pub fn id_of(staff: TestClient, name: Str) -> Text {
 
 pub fn address_of(name: Str) -> Text { "{name.lower_ascii()}@example.com" }
 
-// Returns the code in the newest mail to them, which starts with that or with a link that ends in
-// it.
+// Returns the code at the end of the link that begins the newest mail to them.
 pub fn mailed_code(name: Str, since: Checkpoint) -> Text {
   to_them: Text = "MAIL {address_of(name)}"
   expect becomes_true(20s, () => not since.outgoing_calls(to_them).is_empty())
   line = copy last_as_reply(since.outgoing_calls(to_them)).body.lines()[0]
-  Text(line.cut('#').1 else line)
+  Text(line.cut('#').1 else panic("the link has no code"))
 }
 
 // The settings in `play` add an admin, who is `signed_in("admin")`.

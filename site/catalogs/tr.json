@@ -304,10 +304,6 @@
   "text: Sign in": "Giriş yap",
   "text: Your session has ended.": "Oturumunuz sona erdi.",
   "text: Continue as a visitor": "Ziyaretçi olarak devam et",
-  "text: Your account may have been created. If you can't sign in, try again.": "Hesabınız oluşturulmuş olabilir. Giriş yapamazsanız yeniden deneyin.",
-  "text: We've emailed you a code.": "Size e-postayla bir kod gönderdik.",
-  "text: Code": "Kod",
-  "text: Join": "Katıl",
   "text: Said yes": "Evet diyenler",
   "text: Said no": "Hayır diyenler",
   "text: Tie": "Eşit",
@@ -350,7 +346,6 @@
   "text: That account has been disabled.": "Bu hesap devre dışı bırakıldı.",
   "text: That account may be in use, so it can't be withdrawn.": "Bu hesap kullanımda olabileceği için daveti geri çekilemez.",
   "text: That account needs a code to sign in, and this page can't take one.": "Bu hesap giriş için kod istiyor, ancak bu sayfa kod alamıyor.",
-  "text: That code is wrong or has expired.": "Kod yanlış ya da süresi dolmuş.",
   "text: That didn't go through, because this has changed since you saw it. Please check it and try again.": "Siz gördükten sonra değiştiği için işlem yapılmadı. Lütfen kontrol edip yeniden deneyin.",
   "text: That draft has been deleted, or put to the vote.": "Bu taslak silinmiş ya da oylamaya açılmış.",
   "text: That email address already has an account. If it's yours, sign in.": "Bu e-posta adresinin zaten bir hesabı var. Sizinse giriş yapın.",
@@ -362,7 +357,6 @@
   "text: That name or email address already has an account. If it's yours, sign in.": "Bu adın ya da e-posta adresinin zaten bir hesabı var. Sizinse giriş yapın.",
   "text: That password is too common.": "Bu şifre çok yaygın.",
   "text: That sample has been withdrawn, or was never here.": "Bu numune geri çekilmiş ya da hiç var olmamış.",
-  "text: The password can't be the name that you sign in with.": "Şifre, giriş adınızla aynı olamaz.",
   "text: The password is too long. It can be at most {count} bytes.": "Şifre çok uzun. En çok {count} bayt olabilir.",
   "text: The password is too long. It can have at most {count} characters.": "Şifre çok uzun. En çok {count} karakter olabilir.",
   "text: The password is too short. It needs at least {count} characters.": "Şifre çok kısa. En az {count} karakter olmalıdır.",
@@ -380,8 +374,6 @@
   "text: You don't have permission to do that.": "Bunu yapma yetkiniz yok.",
   "text: You need an invitation to join.": "Katılmak için davet gerekir.",
   "text: You sign in with your organization's account, so you can't add another way to sign in.": "Kurumunuzun hesabıyla giriş yaptığınız için başka bir giriş yolu ekleyemezsiniz.",
-  "text: You've already been invited. To choose a password, open the link in your invitation. If that's lost or has expired, ask to be invited again.": "Zaten davet edildiniz. Şifre belirlemek için davetinizdeki bağlantıyı açın. Kaybolduysa ya da süresi dolduysa yeniden davet isteyin.",
-  "text: Your account has been created. Please sign in.": "Hesabınız oluşturuldu. Lütfen giriş yapın.",
   "text: That collection has been deleted, or put to the vote.": "Bu koleksiyon silinmiş ya da oylamaya açılmış.",
   "text: This draft is in a collection, so its vote opens with the others.": "Bu taslak bir koleksiyonda olduğu için oylaması diğerleriyle birlikte açılır.",
   "text: {name} is already in another collection.": "{name} zaten başka bir koleksiyonda.",
