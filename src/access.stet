@@ -4,11 +4,12 @@
 import calls { Seen }
 import server/backend { Staff, User }
 import server/private_rows
+import ../share/collection { Terms }
 import ../share/votes { Vote }
 import ./plans { ShownPlan }
 import ./roles { Role }
 import ./samples { ShownSample }
-import ./state { Ballot, Collection, Design, OutcomeEntry, Photo, Sample, State, Terms, Verdict }
+import ./state { Ballot, Collection, Design, OutcomeEntry, Photo, Sample, State, Verdict }
 import ./tries { Link }
 
 pub fn is_buyer(user: User) -> Bool { user.role >= Role.buyer.rank() }

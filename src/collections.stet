@@ -1,26 +1,20 @@
 // Putting a whole collection to the vote, and what the team sees of it.
 import calls { Seen }
+import format { Flat }
 import server/backend { Staff, Tx, User }
-import ../share/collection { Places, Weeks }
+import ../share/collection { Places, Terms }
 import ../share/ranking { Placing, Tallies }
 import ../share/votes { plain_tally, weighted_tally }
 import ./access
 import ./outcomes { Standing }
 import ./plans { ShownPlan }
 import ./samples { OpenSample, ShownSample }
-import ./state { Collection, Design, Sample, State, Terms }
+import ./state { Collection, Design, Sample, State }
 
-pub data ShownCollection {
-  key id: Text,
-  name: Text,
-  places: Places,
-  weeks: Weeks,
-  closed_at: Moment?,
-}
+pub data ShownCollection { key id: Text, terms: Flat<Terms>, closed_at: Moment? }
 
 pub fn shown(id: Str, found: Collection) -> ShownCollection {
-  Terms { name, places, weeks } = found.terms
-  ShownCollection { id, name, places, weeks, closed_at: found.closed_at }
+  ShownCollection { id, terms: Flat(found.terms), closed_at: found.closed_at }
 }
 
 pub data RankedSample {
@@ -136,6 +130,7 @@ export query list_closed(user: User, db: State) -> List<ShownCollection> {
 
 // The collection and its samples get new ids each time that it's opened. So nothing that's sent
 // from a screen that still shows a withdrawn one can land on its successor.
+// allow(mass-assignment): the terms that were seen are only compared.
 export mutation open_votes(
   buyer: Staff,
   edit db: State,
@@ -144,12 +139,10 @@ export mutation open_votes(
 ) -> Text {
   // The team votes on just the collection, the details and the targets that the buyer was looking
   // at.
-  spec plan = seen.value.plan
   spec seen_drafts = seen.value.drafts
   claim if succeeds {
     db.is_collection_open(result)
-      and db.collections.row(result)?.terms
-        == Terms { name: plan.name, places: plan.places, weeks: plan.weeks }
+      and db.collections.row(result)?.terms == seen.value.plan.terms.value
       and seen_drafts.size >= 2
   }
 

@@ -4,11 +4,12 @@
 // the result, or fails as it would on the page. `post_call` returns the whole reply.
 import calls { Edit, ExportCall, Seen }
 import codec
+import format { Flat }
 import test_tabs { BrowserTab, css }
 import server/scenarios {
   Checkpoint, TestClient, anonymous, as_user, becomes_true, checkpoint, last_as_reply,
 }
-import ../share/collection { Places }
+import ../share/collection { Places, Terms }
 import ../share/garment { Garment, Name, Pieces }
 import ../share/votes { Choice, Reason, Vote }
 import ../share/weights { Outcome, PiecesSold, Sales }
@@ -18,7 +19,7 @@ import ./drafts
 import ./outcomes { Change }
 import ./people
 import ./photos
-import ./plans { Details, DraftIds, Plan, ShownPlan }
+import ./plans { DraftIds, Plan, ShownPlan }
 import ./reset
 import ./roles { Role }
 import ./samples { Review }
@@ -190,7 +191,7 @@ pub fn entry_counts(viewer: TestClient, ids: [Text]) -> List<Int> {
 
 // What the form for a new collection would send.
 pub fn unsaved_plan(draft_ids: DraftIds, places: Places = 2, name: Name = "Summer") -> Plan {
-  Plan { name, places, weeks: 8, draft_ids }
+  Plan { terms: Flat(Terms { name, places, weeks: 8 }), draft_ids }
 }
 
 // Saves a plan with a new draft of each name, and returns its id.
@@ -209,9 +210,9 @@ pub fn updating(
   places: Places = 2,
   ticked: List<Text> = [],
   unticked: List<Text> = [],
-) -> ExportCall<Details> {
-  was = Details { name: "Summer", places: 2, weeks: 8 }
-  Server.plans.update(id, ticked, unticked, Edit.of(was, Details { ..was, places }))
+) -> ExportCall<Terms> {
+  was = Terms { name: "Summer", places: 2, weeks: 8 }
+  Server.plans.update(id, ticked, unticked, Edit.of(was, Terms { ..was, places }))
 }
 
 // An open collection's id, and those of its samples.

@@ -1,32 +1,24 @@
 // A plan is a collection that a head buyer is still preparing. The team can't see it yet.
 import calls { Edit, Seen }
+import format { Flat }
+import json
 import server/backend { Staff, Tx }
-import ../share/collection { Places, Weeks }
-import ../share/garment { Name }
+import ../share/collection { Terms }
 import ./access
 import ./samples { ShownSample }
-import ./state { Design, State, Terms }
+import ./state { Design, State }
 
 pub type DraftIds = List<Text> where it.size <= 60, "Choose up to 60 drafts."
 
-pub data Plan { name: Name, places: Places, weeks: Weeks, draft_ids: DraftIds = [] }
-
-fn Plan.terms(self) -> Terms { Terms { name: @name, places: @places, weeks: @weeks } }
-
-// What the form for a saved plan edits, apart from its drafts.
-pub data Details { name: Name, places: Places, weeks: Weeks }
+// Flat puts the terms' fields beside `draft_ids` in a request or a reply.
+pub data Plan { terms: Flat<Terms>, draft_ids: DraftIds = [] }
 
 pub data ShownPlan { key id: Text, plan: Plan, drafts: List<ShownSample> }
 
 pub fn shown(db: State, buyer: Staff, id: Str, terms: Terms) -> ShownPlan {
-  plan = as_saved(db, id, terms)
-  drafts = plan.draft_ids.map(it => samples.shown(it, access.draft(db, buyer, it)))
-  ShownPlan { id, plan, drafts }
-}
-
-fn as_saved(db: State, id: Str, terms: Terms) -> Plan {
   draft_ids = DraftIds.of(db.drafts_in(id)) else panic("no plan is given more than 60")
-  Plan { name: terms.name, places: terms.places, weeks: terms.weeks, draft_ids }
+  drafts = draft_ids.map(it => samples.shown(it, access.draft(db, buyer, it)))
+  ShownPlan { id, plan: Plan { terms: Flat(terms), draft_ids }, drafts }
 }
 
 export query list(buyer: Staff, db: State) -> List<ShownPlan> {
@@ -37,23 +29,25 @@ export query get(buyer: Staff, db: State, id: Text) -> ShownPlan {
   shown(db, buyer, id, access.plan(db, buyer, id))
 }
 
+// allow(mass-assignment): a head buyer sets all of the terms.
 export mutation add(buyer: Staff, edit db: State, edit tx: Tx, plan: Plan) -> Text {
   id = tx.new_id()
-  db.plans.insert(id, plan.terms())
+  db.plans.insert(id, plan.terms.value)
   gather(edit db, buyer, id, plan.draft_ids)
   id
 }
 
 // This takes just the drafts that the buyer ticked and unticked, and not the whole list, which
 // another buyer may have changed meanwhile.
+// allow(mass-assignment): a head buyer sets all of the terms.
 export mutation update(
   buyer: Staff,
   edit db: State,
   id: Text,
   ticked: List<Text>,
   unticked: List<Text>,
-  change: Edit<Details>,
-) -> Details {
+  change: Edit<Terms>,
+) -> Terms {
   spec was = (old db).drafts
   claim every key: Text {
     if not ticked.has(key) and not unticked.has(key) { identical(db.drafts.row(key), was.row(key)) }
@@ -76,15 +70,22 @@ export mutation update(
     }
   }
 
-  Terms { name, places, weeks } = access.plan(db, buyer, id)
-  details = change.over(Details { name, places, weeks })
-  db.plans.put(id, Terms { name: details.name, places: details.places, weeks: details.weeks })
+  terms = change.over(access.plan(db, buyer, id))
+  db.plans.put(id, terms)
   release(edit db, db.drafts_in(id).filter(it => unticked.has(it)))
   gather(edit db, buyer, id, ticked)
-  if DraftIds.of(db.drafts_in(id)) is none { fail calls.invalid("Choose up to 60 drafts.") }
-  details
+  check_draft_count(db.drafts_in(id))
+  terms
 }
 
+// Refuses too many drafts with the message of `DraftIds`, which code can only get by reading one.
+fn check_draft_count(ids: List<Text>) {
+  _ = json.decode<DraftIds>(json.encode(ids)) catch refusal {
+    fail calls.invalid("{refusal.reason}")
+  }
+}
+
+// allow(mass-assignment): the terms that were seen are only compared.
 export mutation delete(buyer: Staff, edit db: State, seen: Seen<ShownPlan>) {
   _ = access.plan_as_seen(db, buyer, seen)
   release(edit db, db.drafts_in(seen.value.id))

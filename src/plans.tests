@@ -1,6 +1,7 @@
 import tasks
 import test_tabs { BrowserTab, css }
 import server/scenarios { TestClient, becomes_true, kill, start, wait }
+import ../share/garment { Name }
 import ./drafts
 import ./helpers {
   all_drafted, collection_in_preparation, drafted, head_buyer, joined, open_draft, seen_plan,

@@ -7,8 +7,8 @@ import server/members
 import server/private_rows { Private }
 import server/saved_state { Tx }
 import server/store
-import ../share/collection { Places, Weeks }
-import ../share/garment { Garment, Name }
+import ../share/collection { Terms }
+import ../share/garment { Garment }
 import ../share/votes { Choice, CountedVote, Reason, Weight }
 import ../share/weights { Outcome }
 import ./account
@@ -51,9 +51,6 @@ pub TryIndex is store.Indexes<Text, Sample> {
     if sample.design.earlier_id is some(id) { @earlier.add(id) }
   }
 }
-
-// What a head buyer sets for a collection.
-pub data Terms { name: Name, places: Places, weeks: Weeks }
 
 // A collection that has been put to the vote.
 pub data Collection { terms: Terms, closed_at: Moment? = none }

@@ -1,5 +1,6 @@
 // These tests break each rule on purpose. The mutations never do, so nothing else would notice if
 // a rule were weakened or removed. Each names its rule, or another rule could hide that.
+import ../share/collection { Places }
 import ../share/garment { Pieces }
 import ./helpers { dress }
 

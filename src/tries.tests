@@ -9,13 +9,13 @@ import ./collections
 import ./drafts
 import ./helpers {
   Team, collection_closed_with_votes, column, enter, head_buyer, joined, new_team, open_draft,
-  open_plan, opened, png, ranking_on, review_of, setting_photo, signed_in, sold, verdict_on, vote,
-  voted_on,
+  open_plan, opened, png, ranking_on, review_of, setting_photo, signed_in, sold, unsaved_plan,
+  verdict_on, vote, voted_on,
 }
 import ./history
 import ./main { play }
 import ./photos
-import ./plans { Plan }
+import ./plans
 import ./samples
 import ./verdicts
 
@@ -295,7 +295,7 @@ test "samples that tied for a place stay linked to their run-off, which leaves t
     office = hale.open_tab("/desk/drafts/{draft_ids[0]}")
     expect office.is_visible("Open the vote") and not office.is_visible("Collection: Summer")
 
-    plan = Plan { name: "Run-off", places: 1, weeks: 8, draft_ids: [draft_ids[0], draft_ids[1]] }
+    plan = unsaved_plan([draft_ids[0], draft_ids[1]], places: 1, name: "Run-off")
     withdrawn = open_plan(hale, hale.send(Server.plans.add(plan)))
     expect are_linked(hale, tied, withdrawn.samples)
     plan_id = hale.send(Server.collections.withdraw(withdrawn.id))

@@ -380,7 +380,7 @@
   "site/src/collection_words.Say.places: {count, plural, one {# place} other {# places}}": "{count, plural, one {# kontenjan} other {# kontenjan}}",
   "site/src/collection_words.Say.terms: {places} · {weeks, plural, one {# week} other {# weeks}} on sale": "{places} · {weeks, plural, one {# hafta} other {# hafta}} satışta",
   "site/src/collection_words.Say.part_of: Collection: {name}": "Koleksiyon: {name}",
-  "site/src/plan_screens.Say.chosen: {count, plural, =0 {No drafts chosen} one {# draft chosen} other {# drafts chosen}}": "{count, plural, =0 {Taslak seçilmedi} one {# taslak seçildi} other {# taslak seçildi}}",
+  "site/src/draft_choices.Say.chosen: {count, plural, =0 {No drafts chosen} one {# draft chosen} other {# drafts chosen}}": "{count, plural, =0 {Taslak seçilmedi} one {# taslak seçildi} other {# taslak seçildi}}",
   "text: Choose up to 60 drafts.": "En çok 60 taslak seçin.",
   "text: Enter a whole number from 1 to 52.": "1 ile 52 arasında bir tam sayı girin.",
   "text: Enter a whole number from 1 to 60.": "1 ile 60 arasında bir tam sayı girin.",

@@ -12,13 +12,13 @@ import ./vote_screen { OpenCards, Progress }
 view CollectionScreen(id: Text) at "/collections/{id}" in Shell {
   live me = await Server.account.me()
   live found = await Server.collections.get(id)
-  live shown = @found.collection
+  live terms = @found.collection.terms.value
 
-  <title>{@shown.name}</title>
+  <title>{@terms.name}</title>
   <header>
     <hgroup>
-      <h1 class="as-typed">{@shown.name}</h1>
-      <p id="terms">{collection_words.terms(@shown.places, @shown.weeks)}</p>
+      <h1 class="as-typed">{@terms.name}</h1>
+      <p id="terms">{collection_words.terms(@terms)}</p>
     </hgroup>
     if @found.stage is :open(_) {
       <span class="badge primary">{translate("Voting is open")}</span>
@@ -37,9 +37,9 @@ view CollectionScreen(id: Text) at "/collections/{id}" in Shell {
         )}
       </p>
       if @me.is_buyer {
-        <DecisionForm id={id} ranked={ranked} weeks={@shown.weeks}/>
+        <DecisionForm id={id} ranked={ranked} weeks={@terms.weeks}/>
       } else {
-        <RankingTable ranked={ranked} weeks={@shown.weeks}/>
+        <RankingTable ranked={ranked} weeks={@terms.weeks}/>
       }
     }
   }

@@ -1,5 +1,6 @@
 // How a collection is described, in the reader's language.
 import messages
+import ../../share/collection { Terms }
 
 table Say                         | text: Literal? {
   places(count: Int)              | `{count, plural, one {# place} other {# places}}`
@@ -9,7 +10,7 @@ table Say                         | text: Literal? {
 
 Say is translated
 
-pub fn terms(place_count: Int, weeks: Int) -> Text { say(:terms(places(place_count), weeks)) }
+pub fn terms(given: Terms) -> Text { say(:terms(places(given.places), given.weeks)) }
 
 pub fn part_of(name: Text) -> Text { say(:part_of(name)) }
 

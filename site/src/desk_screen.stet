@@ -58,7 +58,7 @@ view DeskScreen() at "/desk" in Shell {
         <DeskRow
           sample={draft}
           href="/desk/drafts/{draft.id}"
-          collection={plan_of(draft.id, @all_plans)?.plan.name}
+          collection={plan_of(draft.id, @all_plans)?.plan.terms.value.name}
         />
       }
     </Tray>
@@ -72,7 +72,7 @@ view DeskScreen() at "/desk" in Shell {
         <DeskRow
           sample={item.sample}
           href="/samples/{item.sample.id}"
-          collection={item.collection?.name}
+          collection={item.collection?.terms.value.name}
         >
           <p class="turnout">
             <span class="badge">{ballot.turnout(item.poll)}</span>
@@ -117,8 +117,8 @@ view CollectionTray(
       for shown in planned {
         <li>
           <div>
-            <a href="/desk/collections/{shown.id}">{shown.plan.name}</a>
-            <small>{collection_words.terms(shown.plan.places, shown.plan.weeks)}</small>
+            <a href="/desk/collections/{shown.id}">{shown.plan.terms.value.name}</a>
+            <small>{collection_words.terms(shown.plan.terms.value)}</small>
           </div>
           <span class="badge">{translate("In preparation")}</span>
         </li>
@@ -132,8 +132,8 @@ view CollectionTray(
 view CollectionRow(shown: ShownCollection) {
   <li>
     <div>
-      <a href="/collections/{shown.id}">{shown.name}</a>
-      <small>{collection_words.terms(shown.places, shown.weeks)}</small>
+      <a href="/collections/{shown.id}">{shown.terms.value.name}</a>
+      <small>{collection_words.terms(shown.terms.value)}</small>
     </div>
     if shown.closed_at is none {
       <span class="badge primary">{translate("Voting is open")}</span>

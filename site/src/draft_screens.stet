@@ -105,7 +105,9 @@ view DraftButtons(draft: ShownSample, in_plan: ShownPlan?, on.edit) {
     <p>{translate("The team can't see this sample yet.")}</p>
     if in_plan is some(shown) {
       <p>{translate("This draft is in a collection, so its vote opens with the others.")}</p>
-      <a href="/desk/collections/{shown.id}">{collection_words.part_of(shown.plan.name)}</a>
+      <a href="/desk/collections/{shown.id}">
+        {collection_words.part_of(shown.plan.terms.value.name)}
+      </a>
     }
     <AwaitedPhotos drafts={[draft]}/>
     <div class="row">

@@ -1,40 +1,27 @@
 // Where a head buyer prepares a collection.
 import calls
 import editing { Draft }
+import format { Flat }
 import messages { translate }
 import router
 import widgets/dialog
-import ../../share/collection { Places, Weeks }
-import ../../share/garment { Name }
+import ../../share/collection { Places, Terms, Weeks }
 import ../../src/collections
 import ../../src/drafts
-import ../../src/plans { Details, Plan, ShownPlan }
+import ../../src/plans { DraftIds, Plan, ShownPlan }
 import ../../src/samples { ShownSample }
 import ./collection_words
+import ./draft_choices { DraftBoxes, DraftChoices, ticked, unticked }
 import ./garment_words
 import ./layout { Field, Shell }
 import ./photo_picker { AwaitedPhotos, has_unsaved_photo }
 import ./picture { Picture }
 
-table Say            | text: Literal? {
-  chosen(count: Int) | `{count, plural, =0 {No drafts chosen} one {# draft chosen} other {# drafts chosen}}`
-}
-
-Say is translated
-
 view NewCollection() at "/desk/new-collection" in Shell {
   live all_drafts = await Server.drafts.list()
   live all_plans = await Server.plans.list()
-  var typed = Draft<Plan>.blank()
-  live offered = outside(@all_plans, @all_drafts)
-  live gone = @typed.draft_ids.filter(id => not @offered.any(it => it.id == id.text())).size
-
-  // If another buyer takes a ticked draft, its box goes, and nobody could untick it.
-  task drop_those_that_have_gone {
-    run while @gone > 0
-
-    @typed.draft_ids.retain(id => @offered.any(it => it.id == id.text()))
-  }
+  var typed = Draft<Terms>.blank()
+  var boxes = DraftBoxes()
 
   <title>{translate("New collection")}</title>
   <h1>{translate("New collection")}</h1>
@@ -42,33 +29,30 @@ view NewCollection() at "/desk/new-collection" in Shell {
     edits={edit @typed}
     key={1}
     on.submit={
-      id = await Server.plans.add(form)
+      id = await add(form)
       form.reset()
       router.replace("/desk/collections/{id}")
     }
   >
-    <DetailFields name={edit @typed.name} places={edit @typed.places} weeks={edit @typed.weeks}/>
-    <DraftChoices offered={@offered} chosen_count={@typed.draft_ids.size}>
-      view box(draft) {
-        <input
-          type="checkbox"
-          aria-label={draft.garment.name}
-          value={draft.id}
-          checked={edit @typed.draft_ids}
-        />
-      }
-    </DraftChoices>
+    <TermsFields terms={edit @typed}/>
+    <DraftChoices offered={outside(@all_plans, @all_drafts)} boxes={edit @boxes}/>
     <footer><button class="primary">{translate("Save collection")}</button></footer>
   </form>
+}
+
+// The form reads `draft_ids` from the boxes, and so marks them if there are too many.
+fn add(terms: Terms, draft_ids: DraftIds) -> Text {
+  await Server.plans.add(Plan { terms: Flat(terms), draft_ids })
 }
 
 view PlanScreen(id: Text) at "/desk/collections/{id}" in Shell {
   live shown = await Server.plans.get(id)
   live all_drafts = await Server.drafts.list()
   live all_plans = await Server.plans.list()
+  live terms = @shown.plan.terms.value
   var is_editing = false
 
-  <title>{@shown.plan.name}</title>
+  <title>{@terms.name}</title>
   if @is_editing {
     <h1>{translate("Edit the collection")}</h1>
     <PlanEditor
@@ -79,8 +63,8 @@ view PlanScreen(id: Text) at "/desk/collections/{id}" in Shell {
   } else {
     <header>
       <hgroup>
-        <h1 class="as-typed">{@shown.plan.name}</h1>
-        <p id="terms">{collection_words.terms(@shown.plan.places, @shown.plan.weeks)}</p>
+        <h1 class="as-typed">{@terms.name}</h1>
+        <p id="terms">{collection_words.terms(@terms)}</p>
       </hgroup>
       <span class="badge">{translate("In preparation")}</span>
     </header>
@@ -159,43 +143,24 @@ view PlanButtons(shown: ShownPlan, on.edit) {
 }
 
 view PlanEditor(shown: ShownPlan, offered: List<ShownSample>, on.close) {
-  var typed =
-    Draft.of(Details { name: shown.plan.name, places: shown.plan.places, weeks: shown.plan.weeks })
-
-  // The boxes that this buyer has changed, by draft id. The rest follow what's saved.
-  var changed = Map<Text, Bool>()
-  live chosen =
-    offered.map(it => it.id).filter(id => @changed.get(id) else shown.plan.draft_ids.has(id))
-  live ticked = @chosen.filter(id => @changed.has(id))
-  live unticked = @changed.keys().filter(id => @changed.get(id) == false)
-
-  fn set_box(id: Text, is_ticked: Bool) {
-    if is_ticked == shown.plan.draft_ids.has(id) {
-      _ = @changed.swap_remove(id)
-    } else {
-      @changed[id] = is_ticked
-    }
-  }
+  var typed = Draft.of(shown.plan.terms.value)
+  var boxes = DraftBoxes()
 
   <form
     edits={edit @typed}
     key={shown.id}
     on.submit={
-      await Server.plans.update(shown.id, @ticked, @unticked, form)
+      await Server.plans.update(shown.id, ticked(@boxes, offered), unticked(@boxes), form)
       on.close()
     }
   >
-    <DetailFields name={edit @typed.name} places={edit @typed.places} weeks={edit @typed.weeks}/>
-    <DraftChoices offered={offered} chosen_count={@chosen.size}>
-      view box(draft) {
-        <input
-          type="checkbox"
-          aria-label={draft.garment.name}
-          checked={@chosen.has(draft.id)}
-          on.change={set_box(draft.id, checked)}
-        />
-      }
-    </DraftChoices>
+    <TermsFields terms={edit @typed}/>
+    <DraftChoices
+      offered={offered}
+      saved={shown.plan.draft_ids}
+      boxes={edit @boxes}
+      remembers_gone_drafts={true}
+    />
     <footer>
       <button class="primary">{translate("Save collection")}</button>
       <button type="button" on.click={on.close()}>{translate("Cancel")}</button>
@@ -203,34 +168,15 @@ view PlanEditor(shown: ShownPlan, offered: List<ShownSample>, on.close) {
   </form>
 }
 
-view DetailFields(edit name: Draft<Name>, edit places: Draft<Places>, edit weeks: Draft<Weeks>) {
-  <Field label={translate("Name")} value={edit @name} required autocomplete="off"/>
+view TermsFields(edit terms: Draft<Terms>) {
+  <Field label={translate("Name")} value={edit @terms.name} required autocomplete="off"/>
   <div class="pair">
-    <Field label={translate("Places")} type="number" value={edit @places} required/>
-    <Field label={translate("Weeks on sale")} type="number" value={edit @weeks} required/>
+    <Field label={translate("Places")} type="number" value={edit @terms.places} required/>
+    <Field label={translate("Weeks on sale")} type="number" value={edit @terms.weeks} required/>
   </div>
   <p class="muted">
     {translate(
       "Places are how many samples the shop can make. The weeks tell people which sales to count."
     )}
   </p>
-}
-
-view DraftChoices(offered: List<ShownSample>, chosen_count: Int, box: view(ShownSample)) {
-  <fieldset class="draft-choices">
-    <legend>{say(:chosen(chosen_count))}</legend>
-    if offered.is_empty() {
-      <p class="muted">{translate("No draft is free. You can add some later.")}</p>
-    }
-    for draft in offered {
-      <label>
-        box(draft)
-        <Picture sample={draft}/>
-        <span>
-          <b>{draft.garment.name}</b>
-          <small>{garment_words.summary(draft.garment)}</small>
-        </span>
-      </label>
-    }
-  </fieldset>
 }

@@ -19,6 +19,7 @@ view SampleScreen(id: Text) at "/samples/{id}" in Shell {
   live found = await Server.samples.get(id)
   live links = await Server.tries.links(id)
   live sample = @found.sample
+  live weeks = @found.collection?.terms.value.weeks
 
   <title>{@sample.garment.name}</title>
   <div class="spread">
@@ -26,13 +27,13 @@ view SampleScreen(id: Text) at "/samples/{id}" in Shell {
     <div class="stack">
       if @found.collection is some(collection) {
         <a class="as-typed" href="/collections/{collection.id}">
-          {collection_words.part_of(collection.name)}
+          {collection_words.part_of(collection.terms.value.name)}
         </a>
       }
       <TryLinks links={@links}/>
       match @found.stage {
         :open(poll) => {
-          <GarmentFacts garment={@sample.garment} weeks={@found.collection?.weeks}>
+          <GarmentFacts garment={@sample.garment} weeks={@weeks}>
             <span class="badge primary">{translate("Voting is open")}</span>
             <small class="muted">{ballot.turnout(poll)}</small>
           </GarmentFacts>
@@ -46,7 +47,7 @@ view SampleScreen(id: Text) at "/samples/{id}" in Shell {
           }
         }
         :closed(review) => {
-          <GarmentFacts garment={@sample.garment} weeks={@found.collection?.weeks}>
+          <GarmentFacts garment={@sample.garment} weeks={@weeks}>
             <OutcomeBadge outcome={review.standing.outcome} target={@sample.garment.target}/>
             if @me.is_buyer and @links.next is none { <TryAgainButton sample_id={id}/> }
           </GarmentFacts>

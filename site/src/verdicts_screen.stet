@@ -63,9 +63,9 @@ view CollectionLinks(closed: List<ShownCollection>) {
     <ul>
       for shown in closed {
         <li>
-          <a class="as-typed" href="/collections/{shown.id}">{shown.name}</a>
+          <a class="as-typed" href="/collections/{shown.id}">{shown.terms.value.name}</a>
           <small class="muted">
-            {collection_words.places(shown.places)}
+            {collection_words.places(shown.terms.value.places)}
             if shown.closed_at is some(moment) { " · {locale.moment_date(moment)}" }
           </small>
         </li>

@@ -73,8 +73,10 @@ view OpenCollection(collection: ShownCollection, items: List<OpenSample>) {
   <section class="collection">
     <header>
       <hgroup>
-        <h2 class="as-typed"><a href="/collections/{collection.id}">{collection.name}</a></h2>
-        <p>{collection_words.places(collection.places)}</p>
+        <h2 class="as-typed">
+          <a href="/collections/{collection.id}">{collection.terms.value.name}</a>
+        </h2>
+        <p>{collection_words.places(collection.terms.value.places)}</p>
       </hgroup>
       <Progress items={items}/>
     </header>
@@ -126,7 +128,7 @@ view OpenCard(item: OpenSample) {
     <p class="muted">
       if item.collection is some(collection) {
         "{garment_words.price(@garment)} · "
-        <span>{garment_words.pieces(@garment.target, collection.weeks)}</span>
+        <span>{garment_words.pieces(@garment.target, collection.terms.value.weeks)}</span>
       } else {
         {garment_words.price_and_target(@garment)}
       }
