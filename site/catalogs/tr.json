@@ -400,7 +400,7 @@
   "text: That collection has been withdrawn, or was never here.": "Bu koleksiyon geri çekilmiş ya da hiç var olmamış.",
   "text: This is the last sample in its collection. Withdraw the whole collection.": "Bu, koleksiyonundaki son numune. Koleksiyonun tamamını geri çekin.",
   "site/src/garment_words.Say.period: {pieces} in {weeks, plural, one {# week} other {# weeks}}": "{weeks, plural, one {# haftada} other {# haftada}} {pieces}",
-  "site/src/vote_screen.Say.progress: You've voted on {voted, number} of {all, number}": "{all, number} numuneden {voted, number} tanesine oy verdiniz",
+  "site/src/sample_cards.Say.progress: You've voted on {voted, number} of {all, number}": "{all, number} numuneden {voted, number} tanesine oy verdiniz",
   "text: Withdraw the collection": "Koleksiyonu geri çek",
   "text: Withdraw this collection?": "Bu koleksiyon geri çekilsin mi?",
   "text: All its votes are thrown away unseen, and it goes back into preparation.": "Bütün oyları açılmadan silinir ve koleksiyon hazırlık aşamasına döner.",

@@ -7,7 +7,7 @@ import ./collection_words
 import ./decisions { DecisionForm }
 import ./layout { Shell }
 import ./ranking_table { RankingTable }
-import ./vote_screen { OpenCards, Progress }
+import ./sample_cards { OpenCards, Progress }
 
 view CollectionScreen(id: Text) at "/collections/{id}" in Shell {
   live me = await Server.account.me()

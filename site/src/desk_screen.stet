@@ -2,6 +2,7 @@
 import icons { Icon }
 import messages { translate }
 import widgets/relative_time { RelativeTime }
+import ../../share/collection { Terms }
 import ../../src/archive { Summary }
 import ../../src/collections { ShownCollection }
 import ../../src/drafts
@@ -10,12 +11,11 @@ import ../../src/samples { ShownSample }
 import ./ballot
 import ./collection_words
 import ./garment_words
+import ./grouping { collections_of, plan_of }
 import ./layout { Shell }
 import ./photo_picker { StrandedPhotos }
 import ./picture { Picture }
-import ./plan_screens { plan_of }
 import ./verdict { BothTallies }
-import ./vote_screen { collections_of }
 
 // "Closed" is also the heading of a column of dates, which is another word in Turkish.
 table Say | text: Literal? {
@@ -115,31 +115,31 @@ view CollectionTray(
   if @size > 0 {
     <Tray id="collections" title={translate("Collections")} size={@size} empty="">
       for shown in planned {
-        <li>
-          <div>
-            <a href="/desk/collections/{shown.id}">{shown.plan.terms.value.name}</a>
-            <small>{collection_words.terms(shown.plan.terms.value)}</small>
-          </div>
+        <CollectionRow terms={shown.plan.terms.value} href="/desk/collections/{shown.id}">
           <span class="badge">{translate("In preparation")}</span>
-        </li>
+        </CollectionRow>
       }
-      for shown in open { <CollectionRow shown={shown}/> }
-      for shown in closed { <CollectionRow shown={shown}/> }
+      for shown in open {
+        <CollectionRow terms={shown.terms.value} href="/collections/{shown.id}">
+          <span class="badge primary">{translate("Voting is open")}</span>
+        </CollectionRow>
+      }
+      for shown in closed {
+        <CollectionRow terms={shown.terms.value} href="/collections/{shown.id}">
+          <span class="badge">{say(:closed)}</span>
+        </CollectionRow>
+      }
     </Tray>
   }
 }
 
-view CollectionRow(shown: ShownCollection) {
+view CollectionRow(terms: Terms, href: Href, children: view()) {
   <li>
     <div>
-      <a href="/collections/{shown.id}">{shown.terms.value.name}</a>
-      <small>{collection_words.terms(shown.terms.value)}</small>
+      <a href={href}>{terms.name}</a>
+      <small>{collection_words.terms(terms)}</small>
     </div>
-    if shown.closed_at is none {
-      <span class="badge primary">{translate("Voting is open")}</span>
-    } else {
-      <span class="badge">{say(:closed)}</span>
-    }
+    children()
   </li>
 }
 

@@ -14,7 +14,7 @@ import ./garment_facts { GarmentFacts }
 import ./garment_words { color_name, kind_name }
 import ./layout { Field, Shell }
 import ./photo_picker { AwaitedPhotos, PhotoPicker, has_unsaved_photo }
-import ./plan_screens { plan_of }
+import ./grouping { plan_of }
 import ./sketch { Sketch }
 import ./try_links { TryLinks }
 
@@ -76,7 +76,7 @@ view DraftScreen(id: Text) at "/desk/drafts/{id}" in Shell {
 }
 
 view DraftButtons(draft: ShownSample, in_plan: ShownPlan?, on.edit) {
-  live decision = calls.deciding_on(draft)
+  live stale_guard = calls.deciding_on(draft)
 
   fn open_vote() {
     is_sure = await dialog.confirm(
@@ -88,14 +88,14 @@ view DraftButtons(draft: ShownSample, in_plan: ShownPlan?, on.edit) {
     )
     if not is_sure { return }
 
-    id = await Server.samples.open_vote(@decision.seen)
+    id = await Server.samples.open_vote(@stale_guard.seen)
     router.replace("/samples/{id}")
   }
 
   fn delete() {
     question = translate("Delete this draft?")
     if await dialog.confirm(question, accept: translate("Delete it"), is_destructive: true) {
-      await Server.drafts.delete(@decision.seen)
+      await Server.drafts.delete(@stale_guard.seen)
       photo_picker.discard_unsaved(draft.id)
       router.replace("/desk")
     }

@@ -7,12 +7,12 @@ import ../../src/outcomes { Standing }
 import ./layout { Field }
 
 pub view OutcomeButtons(standing: Standing, target: Pieces) {
-  live decision = calls.deciding_on(standing)
+  live stale_guard = calls.deciding_on(standing)
   live sales: Sales? = if standing.outcome is :sold(entered) { entered } else { none }
   var is_entering = false
 
   fn record(outcome: Outcome) {
-    await Server.outcomes.record(@decision.seen, outcome)
+    await Server.outcomes.record(@stale_guard.seen, outcome)
     @is_entering = false
   }
 

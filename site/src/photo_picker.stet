@@ -15,7 +15,7 @@ table Say                           | text: Literal? {
 Say is translated
 
 pub view PhotoPicker(draft: ShownSample) {
-  live decision = calls.deciding_on(draft)
+  live stale_guard = calls.deciding_on(draft)
 
   <uploads.DropZone class="stack" on.files={attach(value, draft.id)}>
     <Picture sample={draft}/>
@@ -29,7 +29,7 @@ pub view PhotoPicker(draft: ShownSample) {
         }
       </uploads.FileButton>
       if draft.photo_id is not none {
-        <button class="ghost" on.click={await Server.photos.remove(@decision.seen)}>
+        <button class="ghost" on.click={await Server.photos.remove(@stale_guard.seen)}>
           {translate("Remove the photo")}
         </button>
       }

@@ -13,9 +13,10 @@ import ../../src/samples { ShownSample }
 import ./collection_words
 import ./draft_choices { DraftBoxes, DraftChoices, ticked, unticked }
 import ./garment_words
+import ./grouping { plan_of }
 import ./layout { Field, Shell }
 import ./photo_picker { AwaitedPhotos, has_unsaved_photo }
-import ./picture { Picture }
+import ./sample_cards { CardTop }
 
 view NewCollection() at "/desk/new-collection" in Shell {
   live all_drafts = await Server.drafts.list()
@@ -73,10 +74,7 @@ view PlanScreen(id: Text) at "/desk/collections/{id}" in Shell {
     <ul id="drafts" class="rail">
       for draft in @shown.drafts {
         <li>
-          <a href="/desk/drafts/{draft.id}" aria-label={draft.garment.name}>
-            <Picture sample={draft}/>
-            <h3>{draft.garment.name}</h3>
-          </a>
+          <CardTop sample={draft} href="/desk/drafts/{draft.id}"/>
           <p class="muted">{garment_words.summary(draft.garment)}</p>
         </li>
       }
@@ -84,16 +82,12 @@ view PlanScreen(id: Text) at "/desk/collections/{id}" in Shell {
   }
 }
 
-pub fn plan_of(draft_id: Text, among: [ShownPlan]) -> ShownPlan? {
-  among.first_where(it => it.plan.draft_ids.has(draft_id))
-}
-
 fn outside(others: [ShownPlan], all_drafts: [ShownSample]) -> List<ShownSample> {
   all_drafts.filter(draft => plan_of(draft.id, others) is none)
 }
 
 view PlanButtons(shown: ShownPlan, on.edit) {
-  live decision = calls.deciding_on(shown)
+  live stale_guard = calls.deciding_on(shown)
 
   fn open_votes() {
     is_sure = await dialog.confirm(
@@ -105,7 +99,7 @@ view PlanButtons(shown: ShownPlan, on.edit) {
     )
     if not is_sure { return }
 
-    id = await Server.collections.open_votes(@decision.seen)
+    id = await Server.collections.open_votes(@stale_guard.seen)
     router.replace("/collections/{id}")
   }
 
@@ -118,7 +112,7 @@ view PlanButtons(shown: ShownPlan, on.edit) {
     )
     if not is_sure { return }
 
-    await Server.plans.delete(@decision.seen)
+    await Server.plans.delete(@stale_guard.seen)
     router.replace("/desk")
   }
 

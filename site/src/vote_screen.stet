@@ -5,17 +5,15 @@ import ../../src/account
 import ../../src/archive { Summary }
 import ../../src/collections { ShownCollection }
 import ../../src/history
-import ../../src/samples { OpenSample, ShownSample }
-import ./ballot { ChoiceButtons }
+import ../../src/samples { OpenSample }
 import ./collection_words
-import ./garment_words
+import ./grouping { collections_of }
 import ./layout { Shell }
-import ./picture { Picture }
+import ./sample_cards { CardTop, OpenCards, Progress }
 import ./verdict { BothTallies }
 
-table Say                        | text: Literal? {
-  waiting(count: Int)            | `{count, plural, =0 {You've voted on every sample.} one {# sample is waiting for your vote.} other {# samples are waiting for your vote.}}`
-  progress(voted: Int, all: Int) | `You've voted on {voted, number} of {all, number}`
+table Say             | text: Literal? {
+  waiting(count: Int) | `{count, plural, =0 {You've voted on every sample.} one {# sample is waiting for your vote.} other {# samples are waiting for your vote.}}`
 }
 
 Say is translated
@@ -64,11 +62,6 @@ view VoteScreen() at "/" in Shell {
   if not @latest.is_empty() { <LatestVerdicts latest={@latest}/> }
 }
 
-// Gives each once, in the order that they opened.
-pub fn collections_of(open: [OpenSample]) -> List<ShownCollection> {
-  Map.of(open.filter_map(it => it.collection), it => (it.id, it)).values()
-}
-
 view OpenCollection(collection: ShownCollection, items: List<OpenSample>) {
   <section class="collection">
     <header>
@@ -84,12 +77,6 @@ view OpenCollection(collection: ShownCollection, items: List<OpenSample>) {
   </section>
 }
 
-pub view Progress(items: List<OpenSample>) {
-  <p class="progress">
-    {say(:progress(items.count(it => it.poll.my_vote is not none), items.size))}
-  </p>
-}
-
 view LatestVerdicts(latest: List<Summary>) {
   <section id="latest">
     <header>
@@ -99,41 +86,10 @@ view LatestVerdicts(latest: List<Summary>) {
     <ul class="rail">
       for summary in latest key summary.sample.id {
         <li>
-          <CardTop sample={summary.sample}/>
+          <CardTop sample={summary.sample} href="/samples/{summary.sample.id}"/>
           <BothTallies weighted={summary.weighted} plain={summary.plain}/>
         </li>
       }
     </ul>
   </section>
-}
-
-view CardTop(sample: ShownSample) {
-  <a href="/samples/{sample.id}" aria-label={sample.garment.name}>
-    <Picture sample={sample}/>
-    <h3>{sample.garment.name}</h3>
-  </a>
-}
-
-pub view OpenCards(items: List<OpenSample>, ...ul) {
-  <ul class="rail" ...>
-    for item in items key item.sample.id { <OpenCard item={item}/> }
-  </ul>
-}
-
-view OpenCard(item: OpenSample) {
-  live garment = item.sample.garment
-
-  <li>
-    <CardTop sample={item.sample}/>
-    <p class="muted">
-      if item.collection is some(collection) {
-        "{garment_words.price(@garment)} · "
-        <span>{garment_words.pieces(@garment.target, collection.terms.value.weeks)}</span>
-      } else {
-        {garment_words.price_and_target(@garment)}
-      }
-    </p>
-    <ChoiceButtons sample={item.sample} chosen={item.poll.my_vote?.choice}/>
-    <small class="muted">{ballot.turnout(item.poll)}</small>
-  </li>
 }
