@@ -8,6 +8,8 @@ import ./state { database, State }
 
 pub type UserName = state.UserName
 
+// Gives "?" for an id with no name. Every account is named as it's added, and a name only goes when
+// its invitation is withdrawn. So that's only seen if `people.list` is being read at that moment.
 pub fn name_of(db: State, user_id: Str) -> UserName {
   claim if db.names.row(user_id) is some(saved) { result == saved }
 

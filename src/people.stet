@@ -33,6 +33,8 @@ pub fn add_first_admin() {
 fn admin_name(db: State, admin_id: Str) -> UserName {
   claim names.is_allowed(result) and db.is_name_free(result, admin_id)
 
+  // Each of these names is allowed. The loop asks anyway, because the prover can't tell that by
+  // itself, and needs it for the rule on new names in `State.rules`.
   var name: UserName = "Admin", number = 1
   while not (names.is_allowed(name) and db.is_name_free(name, admin_id)) {
     number += 1

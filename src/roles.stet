@@ -4,7 +4,7 @@ import calls
 
 pub type Role = member | buyer | admin
 
-// The gap is for roles that you add later, since a saved rank can't change its meaning.
+// Ranks are saved with each account, so these numbers can't change. No role has those in between.
 pub table Role.rank(self) -> Int {
   :member => 0
   :buyer  => 1

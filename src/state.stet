@@ -73,7 +73,7 @@ pub data OutcomeEntry {
 
 // access.stet says who may see which of these rows.
 pub type State {
-  // By user id. Show these to others, and not email addresses.
+  // By user id. Team members are shown these, and never each other's email addresses.
   pub names: store.Table<Text, UserName> = store.Table(),
   pub drafts: store.Table<Text, Design, store.InMemory, TryIndex> = store.Table(),   // by id
   pub samples: store.Table<Text, Sample, store.InMemory, TryIndex> = store.Table(),  // by id
@@ -217,7 +217,8 @@ pub State is saved_state.Stored {
   staff_role = Role.buyer.rank()  // The lowest rank for an export that takes `Staff`.
 
   // This runs after every change, whichever mutation or job made it. If a rule is broken,
-  // nothing is saved. state.tests breaks each on purpose.
+  // nothing is saved. state.tests breaks each on purpose. Each `proved require` also has the prover
+  // show that no change breaks that rule.
   fn rules(before: State, after: State, edit tx: Tx) {
     // A new table won't compile until it's listed here. Give it a rule too.
     State {
@@ -232,25 +233,33 @@ pub State is saved_state.Stored {
       collections: _,
     } = after
 
-    tx.guard_rule("only a head buyer can set someone else's name", names_are_own(before, after, tx))
+    // ## Names and invitations
 
-    kept_names = tx.keeps_rule(
+    kept_own_names = tx.keeps_rule(
+      "only a head buyer can set someone else's name",
+      names_are_own(before, after, tx),
+    )
+    proved require kept_own_names
+
+    kept_distinct_names = tx.keeps_rule(
       "nobody is given a name that reads like someone else's",
       names_are_distinct(before, after),
     )
-    proved require kept_names
+    proved require kept_distinct_names
 
-    kept_plain = tx.keeps_rule(
+    kept_allowed_names = tx.keeps_rule(
       "a new name has only letters, digits, spaces and a few marks",
       new_names_are_allowed(before, after),
     )
-    proved require kept_plain
+    proved require kept_allowed_names
 
     kept_senders = tx.keeps_rule(
       "only a head buyer sends an invitation, and never in someone else's name",
       invitations_are_signed(before, after, tx),
     )
     proved require kept_senders
+
+    // ## Samples and their open votes
 
     kept_buyers = tx.keeps_rule(
       "only a head buyer prepares, opens or withdraws a sample",
@@ -279,6 +288,8 @@ pub State is saved_state.Stored {
       withdrawn_votes_are_gone(before, after),
     )
     proved require kept_withdrawn
+
+    // ## Verdicts
 
     kept_final = tx.keeps_rule(
       "a verdict and its sample are never changed or removed",
@@ -318,6 +329,8 @@ pub State is saved_state.Stored {
     )
     proved require kept_fair
 
+    // ## Decisions and sales
+
     kept_sales = tx.keeps_rule(
       "only a head buyer enters sales, and only after the close",
       buyers_enter_sales(before, after, tx),
@@ -329,6 +342,8 @@ pub State is saved_state.Stored {
       corrections_are_kept(before, after, tx),
     )
     proved require kept_corrections
+
+    // ## Collections
 
     kept_collectors = tx.keeps_rule(
       "only a head buyer prepares, opens, withdraws or closes a collection",
@@ -372,12 +387,17 @@ pub State is saved_state.Stored {
     )
     proved require kept_together
 
+    // ## Trying a sample again
+
     kept_linked = tx.keeps_rule(
       "editing a draft never changes what it's a try at",
       drafts_keep_links(before, after),
     )
     proved require kept_linked
 
+    // Opening or withdrawing a try moves a link that was there already, so the next two rules can't
+    // be proved of a change alone. They're checked on each change, and proved of all the rows,
+    // starting from data that has no links.
     tx.guard_rule(
       "a try's earlier sample is there, and has closed",
       all_new_links(before, after, id => after.samples.has(id) and after.verdicts.has(id)),
@@ -388,8 +408,6 @@ pub State is saved_state.Stored {
       all_new_links(before, after, id => after.next_tries(id).size <= 1),
     )
 
-    // Opening or withdrawing a try moves a link that was there already. So those two rules are
-    // proved of all the rows, starting from data that has no links.
     if not tx.skips_proof {
       proved require if before.has_sound_links() { after.has_sound_links() }
     }
