@@ -36,6 +36,7 @@ pub view DraftChoices(
   saved: List<Text> = [],
   edit boxes: DraftBoxes,
   remembers_gone_drafts: Bool = false,
+  field: HtmlName? = none,  // For a form that reads the ticked ids itself.
 ) {
   task follow_other_buyers {
     restart on offered, saved
@@ -65,7 +66,7 @@ pub view DraftChoices(
       <label>
         <input
           type="checkbox"
-          name="draft_ids"
+          name={field}
           value={draft.id}
           aria-label={draft.garment.name}
           checked={edit @boxes[draft.id].is_ticked}

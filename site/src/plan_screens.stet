@@ -36,7 +36,7 @@ view NewCollection() at "/desk/new-collection" in Shell {
     }
   >
     <TermsFields terms={edit @typed}/>
-    <DraftChoices offered={outside(@all_plans, @all_drafts)} boxes={edit @boxes}/>
+    <DraftChoices offered={outside(@all_plans, @all_drafts)} boxes={edit @boxes} field="draft_ids"/>
     <footer><button class="primary">{translate("Save collection")}</button></footer>
   </form>
 }
