@@ -29,7 +29,7 @@ Start the server from this folder. It saves its data in data/.
 - Verdicts doesn't remember its sort order.
 - A photo or a vote that hasn't been saved is only in its tab, and a reload drops it. A collection's unsaved decisions last through a reload, but not a closed tab or a sign-out.
 - The turnout can tell who has voted, as when everyone has, or when someone watches it rise. Whoever can read the server's data folder can read open votes, and its log says who cast a vote and when.
-- A close takes longer as the verdicts and the team grow, and the server stops a call after ten seconds. Closing 60 samples with 50 voters, who had all voted in 1,250 earlier verdicts, took about a third of a second.
+- A close takes longer as the verdicts and the team grow, and the server stops a call after ten seconds. Closing 60 samples with 50 voters, who had all voted in 1,250 earlier verdicts, took under half a second.
 - The Turkish hasn't been read by a native speaker.
 
 ## What's proved
